@@ -1,0 +1,47 @@
+// The truck: how fast it goes, how much it holds, and when it works.
+import ./geometry { feet_per_mile }
+import ./signs { Hours }
+
+pub type Speed = Int where 1 <= it <= 60, "Enter a speed from 1 to 60."
+pub type YardMinutes = Int where 1 <= it <= 240, "Enter from 1 to 240 minutes."
+pub type Miles = Decimal(1) where 0.1 <= it <= 999.0, "Enter from 0.1 to 999 miles."
+
+// `hopper_miles` and `water_miles` are how much ordinary curb one hopper and one tank will do.
+pub data Sweeper {
+  sweeping_mph: Speed = 4,
+  driving_mph: Speed = 15,
+  hopper_miles: Miles = 6.0,
+  water_miles: Miles = 5.0,
+  yard_minutes: YardMinutes = 15,
+  shift: Hours = Hours { from: 6 * 60, until: 15 * 60 },
+  // Without this, it turns round only at a dead end or in the yard.
+  can_u_turn: Bool = false,
+}
+
+// How much of the hopper and of the tank has been used, in feet of ordinary curb.
+pub data Load { debris: Int = 0, water: Int = 0 }
+
+pub fn Load.plus(self, other: Load) -> Load {
+  Load { debris: @debris + other.debris, water: @water + other.water }
+}
+
+pub fn Load.fits(self, limit: Load) -> Bool { @debris <= limit.debris and @water <= limit.water }
+
+fn feet_in(miles: Miles) -> Int { miles.units * (feet_per_mile / 10) }
+
+pub fn Sweeper.capacity(self) -> Load {
+  Load { debris: feet_in(@hopper_miles), water: feet_in(@water_miles) }
+}
+
+pub fn Sweeper.hopper_percent(self, load: Load) -> Int { load.debris * 100 / @capacity().debris }
+pub fn Sweeper.water_percent(self, load: Load) -> Int { 100 - load.water * 100 / @capacity().water }
+
+// The time to cover a distance, rounded up to a whole second.
+pub fn seconds_for(feet: Int, mph: Speed) -> Int {
+  claim (result - 1) * mph * 5280 < feet * 3600 <= result * mph * 5280
+
+  (feet * 3600).ceil_div(mph * feet_per_mile)
+}
+
+expect seconds_for(5280, 4) == 15 * 60 and seconds_for(1, 60) == 1
+expect Sweeper { hopper_miles: 0.5 }.capacity() == Load { debris: 2640, water: 26_400 }
