@@ -142,6 +142,11 @@ pub fn Town.curbs_due(self, day: Day) -> List<Curb> {
 
   var due = List<Curb>()
   for block, _ in @blocks {
+    invariant every curb: Curb {
+      is_listed = not _rest.has(curb.block) and @hours_at(curb, day) is not none
+      due.count(it => it == curb) == if is_listed { 1 } else { 0 }
+    }
+
     (left, right) = (Curb { block, side: :left }, Curb { block, side: :right })
     if @hours_at(left, day) is not none { due.push(left) }
     if @hours_at(right, day) is not none { due.push(right) }

@@ -1,0 +1,206 @@
+// A day's route, and the rules that every route keeps. The page can show or print only a Route, and
+// only this file can make one, so the planner that proposes the steps needn't be trusted.
+import ../town/signs { Day }
+import ../town/sweeper { Load, seconds_for }
+import ../town/town { Curb, Lane, Town, Turn }
+
+// One pass along one block. The brushes are up unless there's a `swept` curb. A step that
+// `leaves_yard` begins with an empty hopper and a full tank, and `load` is as of the step's end.
+pub data Step { lane: Lane, swept: Curb?, leaves_yard: Bool, start: Int, end: Int, load: Load }
+
+pub type Route {
+  pub readonly town: Town,
+  pub readonly day: Day,
+  pub readonly steps: List<Step>,
+  pub readonly missed: List<Curb>,
+}
+  // A curb that's posted for this day is swept once or missed once, and no other curb is either.
+  claim every curb: Curb {
+    times = @steps.count(step => step.swept == curb) + @missed.count(it => it == curb)
+    times == if is_posted(@town, curb, @day) { 1 } else { 0 }
+  }
+  claim every step in @steps { is_within_hours(@town, @day, step) }
+  claim every step in @steps { goes_with_traffic(@town, step) }
+  claim every step in @steps { can_be_driven(@town, step) }
+  claim every i in 0..@steps.size { is_entered_legally(@town, @steps, i) }
+  claim every i in 0..@steps.size { is_within_capacity(@town, @steps, i) }
+  claim if @steps.last() is some(last) { @town.line_of(last.lane).to == @town.yard }
+
+// The rules below read the town's own fields, and not the helpers that the planner uses, so that
+// one slip can't change both.
+
+spec fn posted_sign(town: Town, curb: Curb) -> signs.Sign? {
+  block = try town.blocks.get(curb.block)
+  match curb.side {
+    :left => block.left_sign
+    :right => block.right_sign
+  }
+}
+
+spec fn is_posted(town: Town, curb: Curb, day: Day) -> Bool {
+  posted_sign(town, curb) is some(sign) and sign.days.has(day)
+}
+
+spec fn is_within_hours(town: Town, day: Day, step: Step) -> Bool {
+  curb = step.swept else return true
+  sign = posted_sign(town, curb) else return false
+  sign.days.has(day) and sign.hours.from * 60 <= step.start and step.end <= sign.hours.until * 60
+}
+
+// Sweeping the far curb of a two-way block would be driving against traffic too.
+spec fn goes_with_traffic(town: Town, step: Step) -> Bool {
+  block = town.blocks.get(step.lane.block) else return false
+  if step.swept is some(curb) and curb.block != step.lane.block { return false }
+  match block.traffic {
+    :forward_only => step.lane.is_forward
+    :backward_only => not step.lane.is_forward
+    :two_way => step.swept?.side != if step.lane.is_forward { :left } else { :right }
+  }
+}
+
+// The step is within the shift, and is no faster than the sweeper can go.
+spec fn can_be_driven(town: Town, step: Step) -> Bool {
+  block = town.blocks.get(step.lane.block) else return false
+  shift = town.sweeper.shift
+  mph = if step.swept is none { town.sweeper.driving_mph } else { town.sweeper.sweeping_mph }
+  shift.from * 60 <= step.start <= step.end <= shift.until * 60
+    and block.line.feet() * 3600 <= (step.end - step.start) * mph * 5280
+}
+
+// A step begins where and after the last one ended, by a legal turn or by a stop in the yard.
+spec fn is_entered_legally(town: Town, steps: [Step], i: Int) -> Bool {
+  require 0 <= i < steps.size
+
+  step = steps[i]
+  corner = town.line_of(step.lane).from
+  if i == 0 { return step.leaves_yard and corner == town.yard }
+
+  last = steps[i - 1]
+  if town.line_of(last.lane).to != corner { return false }
+  if step.leaves_yard {
+    return corner == town.yard and step.start >= last.end + town.sweeper.yard_minutes * 60
+  }
+
+  is_u_turn = step.lane.block == last.lane.block and step.lane.is_forward != last.lane.is_forward
+  is_dead_end = every id, block in town.blocks {
+    id == last.lane.block or (block.line.from != corner and block.line.to != corner)
+  }
+
+  step.start >= last.end
+    and not town.forbidden_turns.has(Turn { from: last.lane, into: step.lane })
+    and (not is_u_turn or is_dead_end or town.sweeper.can_u_turn)
+}
+
+// The load counts all that was swept since the yard, and the hopper and the tank are enough for it.
+spec fn is_within_capacity(town: Town, steps: [Step], i: Int) -> Bool {
+  require 0 <= i < steps.size
+
+  step = steps[i]
+  block = town.blocks.get(step.lane.block) else return false
+  before = if i == 0 or step.leaves_yard { Load {} } else { steps[i - 1].load }
+  feet = if step.swept is none { 0 } else { block.line.feet() }
+  step.load.water == before.water + feet
+    and step.load.debris == before.debris + (if block.is_leafy { 3 * feet } else { feet })
+    and step.load.water <= town.sweeper.water_miles.units * 528
+    and step.load.debris <= town.sweeper.hopper_miles.units * 528
+}
+
+// Returns none if the steps break a rule.
+pub fn Route.new(take town: Town, day: Day, take steps: List<Step>) -> Route? {
+  claim if result is some(route) {
+    identical(route.town, town) and route.day == day and route.steps == steps
+  }
+
+  if not steps.all(step => is_legal(town, day, step)) { return none }
+  for i in 0..steps.size {
+    if not follows_on(town, steps, i) or not has_true_load(town, steps, i) { return none }
+  }
+
+  if steps.last() is some(last) and town.line_of(last.lane).to != town.yard { return none }
+
+  swept = try swept_once(steps)
+  missed = town.curbs_due(day).filter(curb => not swept.has(curb))
+  Route { town, day, steps, missed }
+}
+
+fn is_legal(town: Town, day: Day, step: Step) -> Bool {
+  claim result
+    == (is_within_hours(town, day, step)
+      and goes_with_traffic(town, step)
+      and can_be_driven(town, step))
+
+  if not town.is_open(step.lane) { return false }
+  if step.swept is some(curb) {
+    hours = town.hours_at(curb, day) else return false
+    if not is_during(step, hours) or town.lane_beside(curb) != step.lane { return false }
+  }
+
+  mph = if step.swept is none { town.sweeper.driving_mph } else { town.sweeper.sweeping_mph }
+  is_during(step, town.sweeper.shift)
+    and step.end - step.start >= seconds_for(town.block(step.lane.block).line.feet(), mph)
+}
+
+fn is_during(step: Step, hours: signs.Hours) -> Bool {
+  hours.first_second() <= step.start <= step.end <= hours.last_second()
+}
+
+fn follows_on(town: Town, steps: [Step], i: Size) -> Bool {
+  require i < steps.size
+  claim result == is_entered_legally(town, steps, i)
+
+  step = steps[i]
+  if step.leaves_yard and town.line_of(step.lane).from != town.yard { return false }
+  if i == 0 { return step.leaves_yard }
+
+  last = steps[i - 1]
+  if step.leaves_yard {
+    town.line_of(last.lane).to == town.yard
+      and step.start - last.end >= town.sweeper.yard_minutes * 60
+  } else {
+    town.is_allowed(Turn { from: last.lane, into: step.lane }) and step.start >= last.end
+  }
+}
+
+fn has_true_load(town: Town, steps: [Step], i: Size) -> Bool {
+  require i < steps.size
+  claim result == is_within_capacity(town, steps, i)
+
+  step = steps[i]
+  block = town.blocks.get(step.lane.block) else return false
+  before = if i == 0 or step.leaves_yard { Load {} } else { steps[i - 1].load }
+  after = if step.swept is none { before } else { before.plus(block.load()) }
+  step.load == after and after.fits(town.sweeper.capacity())
+}
+
+// The curbs that the steps sweep, or none if they sweep one twice.
+fn swept_once(steps: [Step]) -> Set<Curb>? {
+  claim if result is some(curbs) {
+    every curb: Curb {
+      steps.count(step => step.swept == curb) == if curbs.has(curb) { 1 } else { 0 }
+    }
+  }
+
+  var swept = Set<Curb>()
+  for step in steps {
+    curb = step.swept else continue
+    if swept.has(curb) { return none }
+    swept.add(curb)
+  }
+
+  swept
+}
+
+pub fn Route.swept(self) -> List<Curb> { @steps.filter_map(step => step.swept) }
+
+pub fn Route.feet_of(self, step: Step) -> Int { @town.block(step.lane.block).line.feet() }
+
+pub fn Route.sweeping_feet(self) -> Int {
+  @steps.sum(step => if step.swept is none { 0 } else { @feet_of(step) })
+}
+
+pub fn Route.brushes_up_feet(self) -> Int {
+  @steps.sum(step => if step.swept is none { @feet_of(step) } else { 0 })
+}
+
+// The trips back to the yard during the day, which doesn't count the one that ends it.
+pub fn Route.yard_trips(self) -> Int { max(@steps.count(step => step.leaves_yard) - 1, 0) }

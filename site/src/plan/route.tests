@@ -1,0 +1,74 @@
+import ../town/fixtures { backward, block_in, forward, left, right, sign, square_town }
+
+const eight_am = 8 * 3600
+
+fn posted_town() -> Town {
+  var town = square_town()
+  block_in(edit town, 1).right_sign = sign(8, 10)
+  block_in(edit town, 1).left_sign = sign(8, 10)
+  town
+}
+
+// Sweeps the south side of North St, and drives on round the square to the yard.
+fn lap(start: Int) -> List<Step> {
+  load = Load { debris: 2640, water: 2640 }
+  var steps: List<Step> = [
+    Step { lane: forward(1), swept: right(1), leaves_yard: true, start, end: start + 360, load },
+  ]
+  for block in 2..=4 {
+    time = start + 120 + block * 120
+    steps.push(Step {
+      lane: forward(block),
+      swept: none,
+      leaves_yard: false,
+      start: time,
+      end: time + 120,
+      load,
+    })
+  }
+
+  steps
+}
+
+fn is_accepted(town: Town, steps: List<Step>) -> Bool { Route(town, :monday, steps) is not none }
+
+test "the side that a route doesn't sweep is listed as missed" {
+  route = Route(posted_town(), :monday, lap(eight_am)) else panic("the lap is legal")
+  expect route.swept() == [right(1)] and route.missed == [left(1)]
+  expect (route.sweeping_feet(), route.brushes_up_feet(), route.yard_trips()) == (2640, 7920, 0)
+}
+
+test "sweeping has to start and end within the posted hours, on the posted day" {
+  expect not is_accepted(posted_town(), lap(eight_am - 1))
+  expect is_accepted(posted_town(), lap(10 * 3600 - 360))
+  expect not is_accepted(posted_town(), lap(10 * 3600 - 359))
+  expect Route(posted_town(), :tuesday, lap(eight_am)) is none
+}
+
+test "a curb can't be swept twice" {
+  expect not is_accepted(posted_town(), lap(eight_am) + lap(eight_am + 3600))
+}
+
+test "a wrong way or a forbidden turn is refused, even with the brushes up" {
+  var town = posted_town()
+  block_in(edit town, 3).traffic = :backward_only
+  expect not is_accepted(town, lap(eight_am))
+
+  turn = Turn { from: forward(2), into: forward(3) }
+  expect not is_accepted(Town { ..posted_town(), forbidden_turns: [turn] }, lap(eight_am))
+}
+
+test "a route can't skip a block, turn round mid-street or end away from the yard" {
+  steps = lap(eight_am)
+  expect not is_accepted(posted_town(), [steps[0], steps[2], steps[3]])
+  expect not is_accepted(posted_town(), [steps[0], Step { ..steps[1], lane: backward(1) }])
+  expect not is_accepted(posted_town(), steps[..3])
+}
+
+test "a route can't use more water than the tank holds" {
+  var town = posted_town()
+  town.sweeper.water_miles = 0.5
+  expect is_accepted(town, lap(eight_am))
+  town.sweeper.water_miles = 0.4
+  expect not is_accepted(town, lap(eight_am))
+}
