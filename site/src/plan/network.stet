@@ -1,0 +1,99 @@
+// The shortest legal way from any lane to any other. The search runs over lanes and not corners,
+// since where the sweeper may go next depends on where it came from.
+import ../town/geometry { Point }
+import ../town/sweeper { seconds_for }
+import ../town/town { Lane, Town, Turn }
+
+// A turn counts as this much extra driving, so that a grid isn't crossed in a staircase.
+const feet_per_turn = 30
+
+// A place is the yard, which is 0, or one of the open lanes, which are numbered from 1.
+pub type Place = Int
+pub const yard: Place = 0
+
+// A drive from the end of one place to the start of another. `via` is the last lane on the way.
+pub data Leg { feet: Int = 0, seconds: Int = 0, turns: Int = 0, via: Place? = none }
+
+pub type Network { lanes: List<Lane>, places: Map<Lane, Place>, legs: List<List<Leg?>> }
+
+// A place, with what it takes to drive its length and where the sweeper may go from there.
+data Link { feet: Int, seconds: Int, exits: List<Exit> }
+data Exit { into: Place, turns: Int = 0 }
+
+pub fn Network.new(town: Town) -> Network {
+  lanes = town.open_lanes()
+  var places = Map<Lane, Place>(), leaving = Map<Point, List<Place>>()
+  for i, lane in lanes {
+    places[lane] = i + 1
+    leaving.get_or_insert(town.line_of(lane).from, []).push(i + 1)
+  }
+
+  gates = if town.yard is some(corner) { leaving.get(corner) else [] } else { [] }
+  var links: List<Link> = [Link { feet: 0, seconds: 0, exits: gates.map(into => Exit { into }) }]
+  for lane in lanes {
+    onward = leaving.get(town.line_of(lane).to) else []
+    links.push(link_of(town, lane, onward.map(place => (place, lanes[place - 1]))))
+  }
+
+  Network { lanes, places, legs: List.filled_by(links.size, from => legs_from(links, from)) }
+}
+
+fn link_of(town: Town, lane: Lane, onward: [(Place, Lane)]) -> Link {
+  line = town.line_of(lane)
+  var exits = List<Exit>()
+  if line.to == town.yard { exits.push(Exit { into: yard }) }
+  for (place, next) in onward {
+    if not town.is_allowed(Turn { from: lane, into: next }) { continue }
+    is_straight = line.bend_into(town.line_of(next)) == :straight
+    exits.push(Exit { into: place, turns: if is_straight { 0 } else { 1 } })
+  }
+
+  Link { feet: line.feet(), seconds: seconds_for(line.feet(), town.sweeper.driving_mph), exits }
+}
+
+fn is_shorter(a: (Place, Leg), b: (Place, Leg)) -> Bool {
+  a.1.feet + a.1.turns * feet_per_turn < b.1.feet + b.1.turns * feet_per_turn
+}
+
+// This is Dijkstra's algorithm. No leg cuts through the yard, since going in means stopping there.
+fn legs_from(links: [Link], from: Place) -> List<Leg?> {
+  var legs = List<Leg?>.filled(links.size, none), frontier = Heap<(Place, Leg)>()
+  if from == yard { legs[yard] = Leg {} }
+  for exit in links[from].exits {
+    frontier.push((exit.into, Leg { turns: exit.turns }), is_shorter)
+  }
+
+  while frontier.pop(is_shorter) is some((place, leg)) {
+    if legs[place] is not none { continue }
+    legs[place] = leg
+    if place == yard { continue }
+
+    link = links[place]
+    (feet, seconds) = (leg.feet + link.feet, leg.seconds + link.seconds)
+    for exit in link.exits {
+      if legs[exit.into] is not none { continue }
+      longer = Leg { feet, seconds, turns: leg.turns + exit.turns, via: place }
+      frontier.push((exit.into, longer), is_shorter)
+    }
+  }
+
+  legs
+}
+
+pub fn Network.place_of(self, lane: Lane) -> Place {
+  @places.get(lane) else panic("the lane isn't open")
+}
+
+// Returns none if there's no legal way.
+pub fn Network.leg(self, from: Place, to: Place) -> read Leg? { @legs[from][to] }
+
+// The lanes that a leg drives along, in order.
+pub fn Network.path(self, from: Place, to: Place) -> List<Lane> {
+  var path = List<Lane>(), place = to
+  while @leg(from, place)?.via is some(via) {
+    path.push(@lanes[via - 1])
+    place = via
+  }
+
+  path.reversed()
+}

@@ -1,0 +1,35 @@
+import ../town/fixtures { backward, block_in, forward, square_town }
+
+fn path_between(town: Town, from: Lane, to: Lane) -> List<Lane>? {
+  network = Network(town)
+  _ = try network.leg(network.place_of(from), network.place_of(to))
+  network.path(network.place_of(from), network.place_of(to))
+}
+
+test "to come back along a block, the sweeper turns round in the dead end" {
+  expect path_between(square_town(), forward(1), backward(1)) == some([forward(5), backward(5)])
+
+  network = Network(square_town())
+  leg = network.leg(network.place_of(forward(1)), network.place_of(backward(1)))
+  expect leg?.feet == 5280 and leg?.seconds == 240
+}
+
+test "to drive a block again, it goes round the square" {
+  expect path_between(square_town(), forward(1), forward(1))
+    == some([forward(2), forward(3), forward(4)])
+}
+
+test "a forbidden turn is replaced by a detour" {
+  var town = square_town()
+  expect path_between(town, forward(1), forward(2)) == some([])
+  town.forbidden_turns.push(Turn { from: forward(1), into: forward(2) })
+  expect path_between(town, forward(1), forward(2)) == some([forward(5), backward(5)])
+}
+
+test "there's no way out of a one-way dead end" {
+  var town = square_town()
+  block_in(edit town, 5).traffic = :forward_only
+  network = Network(town)
+  expect network.leg(yard, network.place_of(forward(5)))?.feet == 2640
+  expect network.leg(network.place_of(forward(5)), yard) is none
+}
