@@ -1,0 +1,30 @@
+import ../town/fixtures { block_in, right, sign, square_town }
+
+fn posted_town() -> Town {
+  var town = square_town()
+  block_in(edit town, 1).right_sign = sign(8, 9)
+  block_in(edit town, 3).right_sign = sign(10, 11)
+  town
+}
+
+fn cost_of(town: Town, stops: [Stop]) -> Int? {
+  network = Network(town)
+  Problem(town, network, :monday).stretch_of(stops)?.cost
+}
+
+test "curbs can be joined only in the order of their hours" {
+  expect cost_of(posted_town(), [:curb(right(1)), :curb(right(3))]) == 2640
+  expect cost_of(posted_town(), [:curb(right(3)), :curb(right(1))]) is none
+}
+
+test "leaves fill the hopper sooner, and a stop in the yard empties it" {
+  var town = posted_town()
+  town.sweeper.hopper_miles = 1.5
+  expect cost_of(town, [:curb(right(1)), :curb(right(3))]) == 2640
+
+  block_in(edit town, 3).is_leafy = true
+  expect cost_of(town, [:curb(right(1)), :curb(right(3))]) is none
+
+  // It's three blocks to the yard, and two back out.
+  expect cost_of(town, [:curb(right(1)), :yard, :curb(right(3))]) == 5 * 2640 + yard_stop_cost
+}
