@@ -1,0 +1,40 @@
+import ../town/fixtures { block_in, left, right, sign, square_town }
+import ../town/town { Town }
+import ./network { Network }
+import ./problem { Stop }
+
+fn best_stops(town: Town) -> List<Stop> {
+  network = Network(town)
+  problem = Problem(town, network, :monday)
+  problem.stops_of(improve(problem, Tour(problem, []), seed: 1, rounds_per_job: 20).pieces)
+}
+
+fn inside_posted() -> Town {
+  var town = square_town()
+  for id in 1..=4 { block_in(edit town, id).right_sign = sign(8, 10) }
+  town
+}
+
+test "the inside of the square is swept in one lap" {
+  expect best_stops(inside_posted()) == [1, 2, 3, 4].map(id => Stop.curb(right(id)))
+}
+
+test "a tank that lasts half a lap is refilled once" {
+  var town = inside_posted()
+  town.sweeper.water_miles = 1.0
+  expect best_stops(town).size == 5 and best_stops(town)[2] == :yard
+}
+
+test "earlier hours come first, however far away" {
+  var town = inside_posted()
+  block_in(edit town, 5).left_sign = sign(7, 8)
+  expect best_stops(town).first() == Stop.curb(left(5))
+}
+
+test "an earlier order is followed, without its repeats or the curbs that are no longer due" {
+  town = inside_posted()
+  network = Network(town)
+  problem = Problem(town, network, :monday)
+  tour = Tour.following(problem, [3, 9, 1, 3].map(id => Stop.curb(right(id))))
+  expect problem.stops_of(tour.pieces) == [:curb(right(3)), :curb(right(1))]
+}

@@ -1,0 +1,110 @@
+// An order for the day's jobs, with the two things that the search does to one: taking pieces out,
+// and putting jobs in where they cost least.
+import ./problem { JobId, PieceId, Problem, Stop, Way, yard_piece }
+import ./stretch { Stretch }
+
+// A tour can always be driven. `before[i]` sums up the day as far as piece i, and `after[i]` the
+// day from piece i on.
+pub type Tour { pub readonly pieces: List<PieceId>, before: List<Stretch>, after: List<Stretch> }
+
+// Keeps as many of the pieces as it can, in order, and goes by the yard wherever it has to.
+pub fn Tour.new(problem: Problem, wanted: [PieceId]) -> Tour {
+  var tour = Tour { pieces: [], before: [problem.home], after: [] }
+  for id in wanted {
+    if not tour.append(problem, [id]) { _ = tour.append(problem, [yard_piece, id]) }
+  }
+
+  tour.after = List.filled(tour.pieces.size + 1, problem.home)
+  for i, id in reverse tour.pieces {
+    tour.after[i] = problem.join(problem.pieces[id].stretch, tour.after[i + 1])
+      else panic("a tour that can be driven has an end that can be")
+  }
+
+  tour
+}
+
+// Follows an earlier order of stops as closely as the problem now allows.
+pub fn Tour.following(problem: Problem, stops: [Stop]) -> Tour {
+  var wanted = List<PieceId>(), done = Set<JobId>()
+  for at in 0..stops.size {
+    id = problem.pieces.find_where(piece => stops[at..].starts_with(piece.stops)) else continue
+    if problem.pieces[id].job is some(job) and not done.add(job) { continue }
+    wanted.push(id)
+  }
+
+  Tour(problem, wanted)
+}
+
+// Adds the pieces only if the sweeper could still get home afterward.
+fn Tour.append(edit self, problem: Problem, ids: [PieceId]) -> Bool {
+  for id in ids {
+    @before.push(problem.join(@before[@before.size - 1], problem.pieces[id].stretch) else break)
+  }
+
+  size = @pieces.size + ids.size
+  fits = @before.get(size) is some(so_far) and problem.join(so_far, problem.home) is not none
+  if fits { @pieces.extend(ids) } else { @before.truncate(@pieces.size + 1) }
+  fits
+}
+
+pub fn Tour.left_out(self, problem: Problem) -> List<JobId> {
+  var is_done = List.filled(problem.jobs.size, false)
+  for id in @pieces {
+    if problem.pieces[id].job is some(job) { is_done[job] = true }
+  }
+
+  List.filled_by(is_done.size, job => job).filter(job => not is_done[job])
+}
+
+pub fn Tour.cost(self, problem: Problem) -> Int {
+  driving = @cost_without(problem, 0, 0) else panic("a tour can always be driven")
+  driving + @left_out(problem).sum(job => problem.jobs[job].penalty)
+}
+
+// What the driving would cost without the pieces in `from..to`.
+fn Tour.cost_without(self, problem: Problem, from: Size, to: Size) -> Int? {
+  problem.join(@before[from], @after[to])?.cost
+}
+
+// What the driving would cost with this way put in at `at`, if that's less than `limit`.
+fn Tour.cost_with(self, problem: Problem, way: Way, at: Size, limit: Int) -> Int? {
+  there = try problem.network.leg(@before[at].last, way.stretch.first)
+  onward = try problem.network.leg(way.stretch.last, @after[at].first)
+  cost = @before[at].cost + there.feet + way.stretch.cost + onward.feet + @after[at].cost
+  if cost >= limit { return none }
+
+  problem.join(try problem.join(@before[at], way.stretch), @after[at])?.cost
+}
+
+fn Tour.insert(edit self, problem: Problem, job: JobId) {
+  var least = Int.max_value(), best: (Size, Size)? = none
+  ways = problem.jobs[job].ways
+  for choice, way in ways {
+    for at in 0..=@pieces.size {
+      least = @cost_with(problem, way, at, least) else continue
+      best = (choice, at)
+    }
+  }
+
+  (choice, at) = best else return
+  self = Tour(problem, @pieces[..at] + ways[choice].pieces + @pieces[at..])
+}
+
+// Puts each of the jobs, which have been left out, where it costs least, if it fits anywhere.
+pub fn Tour.fill(edit self, problem: Problem, jobs: [JobId]) {
+  for job in jobs { @insert(problem, job) }
+  while @needless_yard_stop(problem) is some(at) {
+    self = Tour(problem, @pieces[..at] + @pieces[at + 1..])
+  }
+}
+
+fn Tour.needless_yard_stop(self, problem: Problem) -> Size? {
+  cost = try @cost_without(problem, 0, 0)
+  for at, id in @pieces {
+    if id == yard_piece and @cost_without(problem, at, at + 1) is some(less) and less < cost {
+      return at
+    }
+  }
+
+  none
+}
