@@ -1,0 +1,57 @@
+// Turns an order of stops into a route, with every block driven and the time of each.
+import ../town/signs { Day }
+import ../town/sweeper { Load, seconds_for }
+import ../town/town { Curb, Lane, Town }
+import ./network { Network, Place, yard }
+import ./problem { Stop }
+import ./route { Route, Step }
+
+type Truck { place: Place = yard, time: Int, load: Load = Load {}, steps: List<Step> = [] }
+
+// Returns none if the stops can't be made in this order.
+pub fn schedule(town: Town, network: Network, day: Day, stops: [Stop]) -> Route? {
+  var truck = Truck { time: town.sweeper.shift.first_second() }
+  for stop in stops {
+    match stop {
+      :curb(curb) => truck.sweep(town, network, curb, (try town.hours_at(curb, day)).first_second())
+      :yard => truck.dump_and_refill(town, network)
+    }
+  }
+
+  truck.drive_to(town, network, yard)
+  Route(town, day, truck.steps)
+}
+
+fn Truck.sweep(edit self, town: Town, network: Network, curb: Curb, opens: Int) {
+  lane = town.lane_beside(curb)
+  place = network.place_of(lane)
+
+  // It's better to wait in the yard than at the curb.
+  if @place == yard and network.leg(yard, place) is some(leg) {
+    @time = max(@time, opens - leg.seconds)
+  }
+
+  @drive_to(town, network, place)
+  @time = max(@time, opens)
+  @load = @load.plus(town.block(curb.block).load())
+  @pass(town, network, lane, curb)
+}
+
+fn Truck.dump_and_refill(edit self, town: Town, network: Network) {
+  @drive_to(town, network, yard)
+  @place = yard
+  @time += town.sweeper.yard_minutes * 60
+  @load = Load {}
+}
+
+fn Truck.drive_to(edit self, town: Town, network: Network, place: Place) {
+  for lane in network.path(@place, place) { @pass(town, network, lane, none) }
+}
+
+fn Truck.pass(edit self, town: Town, network: Network, lane: Lane, swept: Curb?) {
+  mph = if swept is none { town.sweeper.driving_mph } else { town.sweeper.sweeping_mph }
+  end = @time + seconds_for(town.block(lane.block).line.feet(), mph)
+  @steps.push(Step { lane, swept, leaves_yard: @place == yard, start: @time, end, load: @load })
+  @place = network.place_of(lane)
+  @time = end
+}
