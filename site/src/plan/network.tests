@@ -1,4 +1,4 @@
-import ../town/fixtures { backward, block_in, forward, square_town }
+import ../town/fixtures { backward, forward, square_town }
 
 fn path_between(town: Town, from: Lane, to: Lane) -> List<Lane>? {
   network = Network(town)
@@ -28,7 +28,7 @@ test "a forbidden turn is replaced by a detour" {
 
 test "there's no way out of a one-way dead end" {
   var town = square_town()
-  block_in(edit town, 5).traffic = :forward_only
+  town.block(5).traffic = :forward_only
   network = Network(town)
   expect network.leg(yard, network.place_of(forward(5)))?.feet == 2640
   expect network.leg(network.place_of(forward(5)), yard) is none

@@ -1,9 +1,9 @@
-import ../town/fixtures { block_in, right, sign, square_town }
+import ../town/fixtures { right, sign, square_town }
 
 fn posted_town() -> Town {
   var town = square_town()
-  block_in(edit town, 1).right_sign = sign(8, 9)
-  block_in(edit town, 3).right_sign = sign(10, 11)
+  town.block(1).right_sign = sign(8, 9)
+  town.block(3).right_sign = sign(10, 11)
   town
 }
 
@@ -22,7 +22,7 @@ test "leaves fill the hopper sooner, and a stop in the yard empties it" {
   town.sweeper.hopper_miles = 1.5
   expect cost_of(town, [:curb(right(1)), :curb(right(3))]) == 2640
 
-  block_in(edit town, 3).is_leafy = true
+  town.block(3).is_leafy = true
   expect cost_of(town, [:curb(right(1)), :curb(right(3))]) is none
 
   // It's three blocks to the yard, and two back out.

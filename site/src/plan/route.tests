@@ -1,11 +1,11 @@
-import ../town/fixtures { backward, block_in, forward, left, right, sign, square_town }
+import ../town/fixtures { backward, forward, left, right, sign, square_town }
 
 const eight_am = 8 * 3600
 
 fn posted_town() -> Town {
   var town = square_town()
-  block_in(edit town, 1).right_sign = sign(8, 10)
-  block_in(edit town, 1).left_sign = sign(8, 10)
+  town.block(1).right_sign = sign(8, 10)
+  town.block(1).left_sign = sign(8, 10)
   town
 }
 
@@ -51,7 +51,7 @@ test "a curb can't be swept twice" {
 
 test "a wrong way or a forbidden turn is refused, even with the brushes up" {
   var town = posted_town()
-  block_in(edit town, 3).traffic = :backward_only
+  town.block(3).traffic = :backward_only
   expect not is_accepted(town, lap(eight_am))
 
   turn = Turn { from: forward(2), into: forward(3) }

@@ -1,10 +1,10 @@
-import ../town/fixtures { backward, block_in, forward, left, right, sign, square_town }
+import ../town/fixtures { backward, forward, left, right, sign, square_town }
 
 test "the sweeper leaves just in time, waits for later hours, and takes its time in the yard" {
   var town = square_town()
-  block_in(edit town, 2).right_sign = sign(8, 9)
-  block_in(edit town, 4).right_sign = sign(9, 10)
-  block_in(edit town, 1).left_sign = sign(9, 10)
+  town.block(2).right_sign = sign(8, 9)
+  town.block(4).right_sign = sign(9, 10)
+  town.block(1).left_sign = sign(9, 10)
   stops: List<Stop> = [:curb(right(2)), :curb(right(4)), :yard, :curb(left(1))]
   route = schedule(town, Network(town), :monday, stops) else panic("these stops can be made")
 

@@ -1,4 +1,4 @@
-import ../town/fixtures { block_in, left, right, sign, square_town }
+import ../town/fixtures { left, right, sign, square_town }
 import ../town/town { Town }
 import ./network { Network }
 import ./problem { Stop }
@@ -11,7 +11,7 @@ fn best_stops(town: Town) -> List<Stop> {
 
 fn inside_posted() -> Town {
   var town = square_town()
-  for id in 1..=4 { block_in(edit town, id).right_sign = sign(8, 10) }
+  for id in 1..=4 { town.block(id).right_sign = sign(8, 10) }
   town
 }
 
@@ -27,7 +27,7 @@ test "a tank that lasts half a lap is refilled once" {
 
 test "earlier hours come first, however far away" {
   var town = inside_posted()
-  block_in(edit town, 5).left_sign = sign(7, 8)
+  town.block(5).left_sign = sign(7, 8)
   expect best_stops(town).first() == Stop.curb(left(5))
 }
 

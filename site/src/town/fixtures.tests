@@ -41,7 +41,3 @@ pub fn square_town() -> Town {
     sweeper: Sweeper { sweeping_mph: 5, driving_mph: 15 },
   }
 }
-
-pub fn block_in(town: Town, id: BlockId) -> edit Block {
-  town.blocks.get(id) else panic("the test names a block that isn't there")
-}

@@ -58,7 +58,7 @@ table allows(traffic: Traffic, is_forward: Bool) -> Bool {
   _              | _     => true
 }
 
-pub fn Town.block(self, id: BlockId) -> read Block {
+pub fn Town.block(self, id: BlockId) -> edit Block {
   @blocks.get(id) else panic("no block has this id")
 }
 

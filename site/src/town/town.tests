@@ -1,10 +1,10 @@
-import ./fixtures { backward, block_in, forward, left, right, sign, square_town }
+import ./fixtures { backward, forward, left, right, sign, square_town }
 
 test "the sides of a two-way block are swept in opposite directions, and of a one-way in the same" {
   var town = square_town()
   expect town.lane_beside(right(1)) == forward(1) and town.lane_beside(left(1)) == backward(1)
 
-  block_in(edit town, 1).traffic = :backward_only
+  town.block(1).traffic = :backward_only
   expect town.lane_beside(right(1)) == backward(1) and town.lane_beside(left(1)) == backward(1)
   expect not town.is_open(forward(1)) and town.open_lanes().size == 9
 }
@@ -27,8 +27,8 @@ test "forbidding a turn leaves the opposite one alone" {
 
 test "each side is due on its own days" {
   var town = square_town()
-  block_in(edit town, 1).left_sign = sign(8, 10)
-  block_in(edit town, 1).right_sign = sign(8, 10, day: :tuesday)
+  town.block(1).left_sign = sign(8, 10)
+  town.block(1).right_sign = sign(8, 10, day: :tuesday)
   expect town.curbs_due(:monday) == [left(1)] and town.curbs_due(:tuesday) == [right(1)]
   expect town.curbs_due(:friday).is_empty()
   expect town.block(1).compass_side(:left) == :north

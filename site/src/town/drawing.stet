@@ -1,0 +1,104 @@
+// Changes to the shape of the town.
+import ./geometry { Line, Point }
+import ./town { Block, BlockId, Lane, Town }
+
+// Things that come within this many feet of each other are joined.
+const joining_distance = 25.0
+
+// Draws a straight street, with a corner wherever it meets or crosses another.
+pub fn draw_street(edit town: Town, line: Line, street: Str) {
+  var points: List<Point> = [line.from, line.to]
+  for _, block in town.blocks {
+    touching =
+      [block.line.from, block.line.to].filter(end => line.distance_to(end) <= joining_distance)
+    points.extend(touching)
+    if touching.is_empty() and line.crossing(block.line) is some(crossing) { points.push(crossing) }
+  }
+
+  points.sort_by(point => Line { from: line.from, to: point }.feet())
+  var corners = List<Point>()
+  for point in points { corners.push(make_corner(edit town, point)) }
+
+  for i in 1..corners.size {
+    (from, to) = (corners[i - 1], corners[i])
+    if from == to or are_joined(town, from, to) { continue }
+    town.blocks[unused_id(town)] = Block { street, line: Line { from, to } }
+  }
+
+  if town.yard is none { town.yard = town.corners().first() }
+}
+
+// A line that carries straight on from a street takes its name. Any other gets a number.
+pub fn name_for(town: Town, line: Line) -> Text {
+  for id in town.blocks_at(line.from) {
+    block = town.block(id)
+    arriving = if block.line.to == line.from { block.line } else { block.line.reversed() }
+    if arriving.bend_into(line) == :straight { return block.street }
+  }
+
+  kind = if line.heading() is :north | :south { "Avenue" } else { "Street" }
+  var number = 1
+  while town.blocks.any((_, block) => block.street == "{kind} {number}") { number += 1 }
+  "{kind} {number}"
+}
+
+// A corner that's put on another street joins it. Returns false, and changes nothing, if a block
+// would shrink to nothing or lie on top of another.
+pub fn move_corner(edit town: Town, corner: Point, target: Point) -> Bool {
+  var moved = copy town
+  to = make_corner(edit moved, target, except: corner)
+  for id in moved.blocks_at(corner) {
+    line = moved.block(id).line
+    far_end = if line.from == corner { line.to } else { line.from }
+    if to != corner and are_joined(moved, far_end, to) { return false }
+    if far_end.distance_to(to) <= joining_distance { return false }
+
+    toward = Line { from: far_end, to }
+    moved.block(id).line = if line.to == corner { toward } else { toward.reversed() }
+  }
+
+  if moved.yard == corner { moved.yard = to }
+  town = moved
+  true
+}
+
+pub fn remove_block(edit town: Town, id: BlockId) {
+  town.blocks.retain((other, _) => other != id)
+  town.forbidden_turns.retain(turn => turn.from.block != id and turn.into.block != id)
+  if town.yard is some(yard) and town.blocks_at(yard).is_empty() { town.yard = none }
+}
+
+fn unused_id(town: Town) -> BlockId { (town.blocks.keys().max() else 0) + 1 }
+
+fn are_joined(town: Town, a: Point, b: Point) -> Bool {
+  town.blocks.any((_, block) => block.line.has_end(a) and block.line.has_end(b))
+}
+
+// Returns the corner to use for this point, and splits a block to make one if the point is on it.
+// The blocks that meet at `except` are passed over.
+fn make_corner(edit town: Town, point: Point, except: Point? = none) -> Point {
+  near = town.blocks.keys().filter(id => {
+    line = town.block(id).line
+    line.from != except and line.to != except and line.distance_to(point) <= joining_distance
+  })
+
+  id = near.first() else return point
+  ends = near.flat_map(other => [town.block(other).line.from, town.block(other).line.to])
+  if ends.first_where(end => end.distance_to(point) <= joining_distance) is some(end) { return end }
+
+  corner = town.block(id).line.closest_to(point)
+  split(edit town, id, corner)
+  corner
+}
+
+// Both halves keep the block's signs, and the second takes over the turns at the far end.
+fn split(edit town: Town, id: BlockId, corner: Point) {
+  whole = copy town.block(id)
+  second = unused_id(town)
+  town.blocks[second] = Block { ..whole, line: Line { from: corner, to: whole.line.to } }
+  town.block(id).line = Line { from: whole.line.from, to: corner }
+  for edit turn in town.forbidden_turns {
+    if turn.from == (Lane { block: id, is_forward: true }) { turn.from.block = second }
+    if turn.into == (Lane { block: id, is_forward: false }) { turn.into.block = second }
+  }
+}
