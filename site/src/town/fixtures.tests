@@ -2,7 +2,7 @@
 import ./geometry { Coordinate, Line, Point }
 import ./signs { Day, Hours, Sign }
 import ./sweeper { Sweeper }
-import ./town { Block, BlockId, Curb, Lane, Town }
+import ./town { Block, BlockId, Curb, Lane, Town, Traffic }
 
 pub fn at(x: Coordinate, y: Coordinate) -> Point { Point { x, y } }
 pub fn forward(block: BlockId) -> Lane { Lane { block, is_forward: true } }
@@ -40,4 +40,48 @@ pub fn square_town() -> Town {
     yard: at(0, 0),
     sweeper: Sweeper { sweeping_mph: 5, driving_mph: 15 },
   }
+}
+
+// The square with its four inside curbs posted for Monday from 8 to 10.
+pub fn inside_posted() -> Town {
+  var town = square_town()
+  for id in 1..=4 { town.block(id).right_sign = sign(8, 10) }
+  town
+}
+
+pub type Small = Int where 0 <= it <= 11
+
+// A change to the square town, for generated tests. Hours are in quarters, so they often clash.
+pub type Quirk =
+  | post(curb: Small, start: Small, length: Small)
+  | post_on_tuesday(curb: Small)
+  | restrict(block: Small, traffic: Traffic)
+  | forbid(corner: Small, turn: Small)
+  | plant_trees(block: Small)
+  | shrink_tank
+  | allow_u_turns
+
+pub fn town_with(quirks: [Quirk]) -> Town {
+  var town = square_town()
+  curbs = town.curbs()
+  for quirk in quirks {
+    match quirk {
+      :post(curb, start, length) => {
+        from = 345 + start * 15
+        hours = Hours { from, until: from + 8 + length * 15 }
+        town.post(curbs[curb % 10], Sign { days: [:monday], hours })
+      }
+      :post_on_tuesday(curb) => town.post(curbs[curb % 10], sign(8, 10, day: :tuesday))
+      :restrict(block, traffic) => town.block(block % 5 + 1).traffic = traffic
+      :forbid(corner, turn) => {
+        turns = town.turns_at(town.corners()[corner % 5])
+        town.forbidden_turns.push(turns.get(turn % 6) else continue)
+      }
+      :plant_trees(block) => town.block(block % 5 + 1).is_leafy = true
+      :shrink_tank => town.sweeper.water_miles = 1.0
+      :allow_u_turns => town.sweeper.can_u_turn = true
+    }
+  }
+
+  town
 }

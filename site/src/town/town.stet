@@ -1,5 +1,5 @@
 // Everything that the supervisor enters, and the traffic rules that follow from it.
-import ./geometry { Compass, Line, Point, right_of }
+import ./geometry { Bend, Compass, Line, Point, right_of }
 import ./signs { Day, Hours, Sign }
 import ./sweeper { Load, Sweeper }
 
@@ -110,6 +110,18 @@ pub fn Town.is_allowed(self, turn: Turn) -> Bool {
   @is_possible(turn) and not @forbidden_turns.has(turn)
 }
 
+// The turns that are possible at a corner, including those that are forbidden.
+pub fn Town.turns_at(self, corner: Point) -> List<Turn> {
+  lanes = @open_lanes()
+  leaving = lanes.filter(lane => @line_of(lane).from == corner)
+  arriving = lanes.filter(lane => @line_of(lane).to == corner)
+  arriving
+    .flat_map(from => leaving.map(into => Turn { from, into }))
+    .filter(turn => @is_possible(turn))
+}
+
+pub fn Town.bend_of(self, turn: Turn) -> Bend { @line_of(turn.from).bend_into(@line_of(turn.into)) }
+
 // The sweeper keeps to the right, except on a one-way block, where it takes each side in turn.
 pub fn Town.lane_beside(self, curb: Curb) -> Lane {
   is_forward = match @block(curb.block).traffic {
@@ -122,6 +134,11 @@ pub fn Town.lane_beside(self, curb: Curb) -> Lane {
 }
 
 pub fn Town.sign_at(self, curb: Curb) -> Sign? { (try @blocks.get(curb.block)).sign(curb.side) }
+
+pub fn Town.post(edit self, curb: Curb, take sign: Sign?) {
+  edit block = @block(curb.block)
+  if curb.side == :left { block.left_sign = sign } else { block.right_sign = sign }
+}
 
 // A curb has to be swept on just those days for which it has hours.
 pub fn Town.hours_at(self, curb: Curb, day: Day) -> Hours? {

@@ -1,0 +1,43 @@
+// What's saved: the town, and the order of each day's stops. Keeping the orders means that a route
+// is the same tomorrow as on the sheet that was printed today.
+import json { Json }
+import ../town/signs { Day, Sign }
+import ../town/town { Town }
+import ./problem { Stop }
+
+// An order is stale once the town has changed in a way that bears on its day.
+pub data Order { stops: List<Stop> = [], is_stale: Bool = true }
+
+pub data Project { town: Town, orders: Map<Day, Order> = Map() }
+pub Project is Json
+
+pub fn Project.order_on(self, day: Day) -> Order { @orders.get(day) else Order {} }
+
+pub fn Project.settle(edit self, day: Day, take stops: List<Stop>) {
+  @orders[day] = Order { stops, is_stale: false }
+}
+
+pub fn Project.set_town(edit self, take town: Town) {
+  for day, edit order in @orders {
+    if as_planned_on(copy town, day) != as_planned_on(copy @town, day) { order.is_stale = true }
+  }
+
+  @town = town
+}
+
+// The town without its names and other days' signs, which make no difference to this day's route.
+fn as_planned_on(take town: Town, day: Day) -> Town {
+  town.name = ""
+  for _, edit block in town.blocks {
+    block.street = ""
+    block.left_sign = only_on(block.left_sign, day)
+    block.right_sign = only_on(block.right_sign, day)
+  }
+
+  town
+}
+
+fn only_on(sign: Sign?, day: Day) -> Sign? {
+  posted = try sign
+  if posted.days.has(day) { Sign { days: [day], hours: posted.hours } } else { none }
+}

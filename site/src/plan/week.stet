@@ -1,0 +1,57 @@
+// Plans every day of the week.
+import ../town/signs { Day }
+import ./missed { Miss, misses_of }
+import ./network { Network }
+import ./problem { Problem, Stop }
+import ./project { Project }
+import ./route { Route }
+import ./schedule { schedule }
+import ./search { improve }
+import ./tour { Tour }
+
+// How long the search goes on, in rounds for each job.
+const usual_effort = 20
+
+pub data DayPlan { route: Route, misses: List<Miss> }
+
+// `project` has the orders that these routes follow.
+pub type Week { pub readonly project: Project, pub readonly days: List<DayPlan> }
+  // Every day has its route, and each was checked against this very town.
+  claim @days.size == 7
+  claim every i, plan in @days {
+    Int(plan.route.day) == i and identical(plan.route.town, @project.town)
+  }
+  claim every plan in @days { plan.misses.map(miss => miss.curb) == plan.route.missed }
+
+pub fn Week.on(self, day: Day) -> read DayPlan { @days[Int(day)] }
+
+// Only the days whose orders are stale are searched again.
+pub fn plan_week(project: Project, effort: Int = usual_effort) -> Week {
+  claim identical(result.project.town, project.town)
+
+  town = project.town
+  network = Network(town)
+  var planned = Project { town }, days = List<DayPlan>()
+  for day in Day.all {
+    stops = stops_for(project, network, day, effort)
+    route = schedule(town, network, day, stops) else panic("the search proposed an illegal route")
+    days.push(DayPlan { misses: misses_of(route, network), route })
+    planned.settle(day, stops)
+  }
+
+  Week { project: planned, days }
+}
+
+fn stops_for(project: Project, network: Network, day: Day, effort: Int) -> List<Stop> {
+  order = project.order_on(day)
+
+  // A file that was edited by hand can have an order that isn't stale and still doesn't work.
+  if not order.is_stale and schedule(project.town, network, day, order.stops) is not none {
+    return order.stops
+  }
+
+  // The search starts from the old order, which therefore stays unless a better one turns up.
+  problem = Problem(project.town, network, day)
+  start = Tour.following(problem, order.stops)
+  problem.stops_of(improve(problem, start, seed: 1, rounds_per_job: effort).pieces)
+}
