@@ -7,6 +7,9 @@ import ./tour { Tour }
 const longest_cut = 10
 const most_cuts = 3
 
+// A small day gets as many rounds as one with this many jobs.
+const fewest_jobs = 25
+
 // How many feet worse a tour may be and still be built on. This falls to zero by the last round.
 const first_tolerance = 1500
 
@@ -16,7 +19,7 @@ pub fn improve(problem: Problem, take start: Tour, seed: Int, rounds_per_job: In
   current.fill(problem, current.left_out(problem))
 
   var best = current, best_cost = current.cost(problem), current_cost = best_cost
-  rounds = rounds_per_job * problem.jobs.size
+  rounds = rounds_per_job * max(problem.jobs.size, fewest_jobs)
   for round in 0..rounds {
     if current.pieces.is_empty() { break }
     tour = rebuilt(problem, current, edit rng)
@@ -35,6 +38,7 @@ fn rebuilt(problem: Problem, tour: Tour, edit rng: random.Rng) -> Tour {
   center = pieces[rng.below(pieces.size)]
   for _ in 0..=rng.below(most_cuts) { cut_near(problem, edit pieces, center, edit rng) }
   if rng.below(5) == 0 { move_yard_stop(edit pieces, edit rng) }
+  if rng.below(8) == 0 { displace(edit pieces, center, edit rng) }
 
   var repaired = Tour(problem, pieces), jobs = repaired.left_out(problem)
   rng.shuffle(edit jobs)
@@ -46,7 +50,7 @@ fn rebuilt(problem: Problem, tour: Tour, edit rng: random.Rng) -> Tour {
 fn cut_near(problem: Problem, edit pieces: List<PieceId>, center: PieceId, edit rng: random.Rng) {
   nearest = pieces.min_by(id => distance(problem, center, id)) else return
   at = pieces.find(nearest) else return
-  length = 1 + rng.below(longest_cut)
+  length = 1 + rng.below(min(longest_cut, pieces.size))
   from = max(at - rng.below(length), 0)
   pieces.remove_range(from, min(from + length, pieces.size))
 }
@@ -62,4 +66,9 @@ fn move_yard_stop(edit pieces: List<PieceId>, edit rng: random.Rng) {
   at = rng.below(pieces.size + 1)
   if pieces[at..].find(yard_piece) is some(later) { _ = pieces.remove(at + later) }
   pieces.insert(at, yard_piece)
+}
+
+// When hours are tight, the only order that misses nothing may put a piece where it isn't cheapest.
+fn displace(edit pieces: List<PieceId>, id: PieceId, edit rng: random.Rng) {
+  if not pieces.has(id) { pieces.insert(rng.below(pieces.size + 1), id) }
 }

@@ -62,3 +62,11 @@ test "in a small town, the search does as well as trying every order" (quirks: L
   route = plan_week(Project { town }).on(:monday).route
   expect score(route) == best_score(town, Network(town), [])
 }
+
+test "a long way round is found when it's the only one that misses nothing" {
+  town = town_with([
+    :post(3, 2, 2), :post(7, 1, 2), :post(5, 3, 0), :forbid(5, 11),
+    :restrict(8, :forward_only), :shrink_tank, :allow_u_turns,
+  ])
+  expect score(plan_week(Project { town }).on(:monday).route) == (0, 26_400)
+}
