@@ -1,4 +1,5 @@
 // One day's work, in the form that the search needs.
+import ../town/pins { Pin }
 import ../town/signs { Day }
 import ../town/sweeper { Load, seconds_for }
 import ../town/town { Curb, Town }
@@ -8,8 +9,9 @@ import ./stretch { Stretch, Timing }
 // A stop in the yard costs as much as this many feet, so it isn't made just to turn round.
 const yard_stop_cost = 2640
 
-// Missing a curb costs more than any driving that fits in a day.
+// Missing a curb costs more than any driving that fits in a day, and breaking a pin more again.
 const missed_curb_cost = 10_000_000
+const broken_pin_cost = 10_000 * missed_curb_cost
 
 // A route is settled by the order of its stops.
 pub type Stop = curb(Curb) | yard
@@ -22,7 +24,7 @@ pub data Piece { job: JobId?, stops: List<Stop>, stretch: Stretch }
 pub const yard_piece: PieceId = 0
 
 // A job is swept in one of its ways, or else left out at the price of its `penalty`.
-pub data Job { ways: List<Way>, penalty: Int }
+pub data Job { curbs: List<Curb>, ways: List<Way>, penalty: Int }
 pub data Way { pieces: List<PieceId>, stretch: Stretch }
 
 // Every tour begins and ends with `home`, which holds it to the shift.
@@ -36,7 +38,14 @@ pub data Problem {
   jobs: List<Job> = [],
 }
 
-pub fn Problem.new(town: Town, network: Network, day: Day) -> Problem {
+// A pin is one job, and so is each other curb that's due. `earlier` is the day's last order.
+pub fn Problem.new(
+  town: Town,
+  network: Network,
+  day: Day,
+  pins: List<Pin> = [],
+  earlier: List<Stop> = [],
+) -> Problem {
   shift = town.sweeper.shift
   timing = Timing {
     duration: 0,
@@ -50,12 +59,52 @@ pub fn Problem.new(town: Town, network: Network, day: Day) -> Problem {
   pieces: List<Piece> = [Piece { job: none, stops: [:yard], stretch }]
 
   var problem = Problem { town, network, day, capacity: town.sweeper.capacity(), home, pieces }
-  for curb in town.curbs_due(day) { problem.add_job([[:curb(curb)]], missed_curb_cost) }
+  var loose = town.curbs_due(day)
+  for pin in pins {
+    // A file that was edited by hand could pin a curb twice, or one that isn't due.
+    rest = loose.filter(curb => not pin.curbs.has(curb))
+    if rest.size + pin.curbs.size != loose.size { continue }
+    problem.add_job(pin.curbs, problem.choices_for(pin, earlier), broken_pin_cost)
+    loose = rest
+  }
+
+  for curb in loose { problem.add_job([curb], [[:curb(curb)]], missed_curb_cost) }
   problem
 }
 
+// A pin may break off for the yard wherever it did before, or first do so before any one curb.
+fn Problem.choices_for(self, pin: Pin, earlier: [Stop]) -> List<List<Stop>> {
+  stops = pin.curbs.map(curb => Stop.curb(curb))
+  var choices = List<List<Stop>>()
+  for at in 1..=stops.size {
+    choices.push(@with_yard_stops(stops, first_before: at) else continue)
+  }
+
+  from = earlier.find(stops.first() else return []) else return choices
+  to = from + (earlier[from..].find(stops[stops.size - 1]) else return choices)
+  if earlier[from..=to].filter(stop => stop != :yard) == stops { choices.push(earlier[from..=to]) }
+  choices
+}
+
+// Adds a stop in the yard at `first_before`, and wherever else the sweeper couldn't go on.
+fn Problem.with_yard_stops(self, stops: [Stop], first_before: Size = 0) -> List<Stop>? {
+  var so_far = @home, all = List<Stop>()
+  for at, stop in stops {
+    next = try @stretch_at(stop)
+    if at == first_before or @join(so_far, next) is none {
+      so_far = try @join(so_far, @pieces[yard_piece].stretch)
+      all.push(:yard)
+    }
+
+    so_far = try @join(so_far, next)
+    all.push(stop)
+  }
+
+  all
+}
+
 // Each of the `choices` is one list of stops that would get the job done.
-fn Problem.add_job(edit self, choices: [List<Stop>], penalty: Int) {
+fn Problem.add_job(edit self, curbs: [Curb], choices: [List<Stop>], penalty: Int) {
   var ways = List<Way>()
   for stops in choices {
     stretch = @stretch_of(stops) else continue
@@ -63,7 +112,7 @@ fn Problem.add_job(edit self, choices: [List<Stop>], penalty: Int) {
     ways.extend(@ways_to_do(@pieces.size - 1))
   }
 
-  @jobs.push(Job { ways, penalty })
+  @jobs.push(Job { curbs, ways, penalty })
 }
 
 // A piece may fit only with a stop in the yard before it, after it, or both.
@@ -74,7 +123,13 @@ fn Problem.ways_to_do(self, id: PieceId) -> List<Way> {
     [id, yard_piece],
     [yard_piece, id, yard_piece],
   ]
-  choices.filter_map(pieces => some(Way { pieces, stretch: try @stretch_of(@stops_of(pieces)) }))
+  choices.filter_map(pieces => some(Way { pieces, stretch: try @joined(pieces) }))
+}
+
+fn Problem.joined(self, pieces: [PieceId]) -> Stretch? {
+  var whole = @pieces[pieces[0]].stretch
+  for id in pieces[1..] { whole = try @join(whole, @pieces[id].stretch) }
+  whole
 }
 
 pub fn Problem.stops_of(self, pieces: [PieceId]) -> List<Stop> {

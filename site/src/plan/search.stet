@@ -1,7 +1,7 @@
 // Improves a tour by ruin and repair: cut a few strings of curbs out of one neighborhood, put them
 // back where they cost least, and go on from there if that isn't much worse.
 import random
-import ./problem { PieceId, Problem, yard_piece }
+import ./problem { PieceId, Problem, Stop, yard_piece }
 import ./tour { Tour }
 
 const longest_cut = 10
@@ -13,11 +13,21 @@ const fewest_jobs = 25
 // How many feet worse a tour may be and still be built on. This falls to zero by the last round.
 const first_tolerance = 1500
 
+// The old order with whatever it lacks put in. If it has no room for a pin, this tries starting
+// from nothing, where the pins are placed first.
+pub fn mend(problem: Problem, earlier: [Stop]) -> Tour {
+  var kept = Tour.following(problem, earlier)
+  kept.fill(problem, kept.left_out(problem))
+  if kept.left_out(problem).all(job => problem.jobs[job].curbs.size == 1) { return kept }
+
+  var fresh = Tour(problem, [])
+  fresh.fill(problem, fresh.left_out(problem))
+  if fresh.cost(problem) < kept.cost(problem) { fresh } else { kept }
+}
+
 // The result never costs more than `start`, and is the same for the same seed.
 pub fn improve(problem: Problem, take start: Tour, seed: Int, rounds_per_job: Int) -> Tour {
   var rng = random.new(seed), current = start
-  current.fill(problem, current.left_out(problem))
-
   var best = current, best_cost = current.cost(problem), current_cost = best_cost
   rounds = rounds_per_job * max(problem.jobs.size, fewest_jobs)
   for round in 0..rounds {

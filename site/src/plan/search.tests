@@ -1,12 +1,11 @@
 import ../town/fixtures { left, right, sign, square_town }
 import ../town/town { Town }
 import ./network { Network }
-import ./problem { Stop }
 
 fn best_stops(town: Town) -> List<Stop> {
   network = Network(town)
   problem = Problem(town, network, :monday)
-  problem.stops_of(improve(problem, Tour(problem, []), seed: 1, rounds_per_job: 20).pieces)
+  problem.stops_of(improve(problem, mend(problem, []), seed: 1, rounds_per_job: 20).pieces)
 }
 
 fn inside_posted() -> Town {

@@ -25,9 +25,11 @@ pub fn Tour.new(problem: Problem, wanted: [PieceId]) -> Tour {
 
 // Follows an earlier order of stops as closely as the problem now allows.
 pub fn Tour.following(problem: Problem, stops: [Stop]) -> Tour {
-  var wanted = List<PieceId>(), done = Set<JobId>()
+  var wanted = List<PieceId>(), done = Set<JobId>(), matched_to = 0
   for at in 0..stops.size {
+    if at < matched_to { continue }
     id = problem.pieces.find_where(piece => stops[at..].starts_with(piece.stops)) else continue
+    matched_to = at + problem.pieces[id].stops.size
     if problem.pieces[id].job is some(job) and not done.add(job) { continue }
     wanted.push(id)
   }

@@ -6,8 +6,8 @@ import ./problem { Problem, Stop }
 import ./project { Project }
 import ./route { Route }
 import ./schedule { schedule }
-import ./search { improve }
-import ./tour { Tour }
+import ./search { improve, mend }
+import ../town/town { Town }
 
 // How long the search goes on, in rounds for each job.
 const usual_effort = 20
@@ -51,7 +51,24 @@ fn stops_for(project: Project, network: Network, day: Day, effort: Int) -> List<
   }
 
   // The search starts from the old order, which therefore stays unless a better one turns up.
-  problem = Problem(project.town, network, day)
-  start = Tour.following(problem, order.stops)
-  problem.stops_of(improve(problem, start, seed: 1, rounds_per_job: effort).pieces)
+  search_day(project.town, network, day, order.stops, effort)
+}
+
+// A pin that can't be kept is set aside, so that its curbs are still swept if they can be.
+pub fn search_day(
+  town: Town,
+  network: Network,
+  day: Day,
+  earlier: [Stop],
+  effort: Int,
+  seed: Int = 1,
+) -> List<Stop> {
+  var pins = town.pins.filter(pin => pin.day == day), stops: List<Stop> = earlier
+  loop {
+    problem = Problem(town, network, day, pins, stops)
+    tour = improve(problem, mend(problem, stops), seed, rounds_per_job: effort)
+    left_out = tour.left_out(problem).map(job => problem.jobs[job].curbs)
+    stops = problem.stops_of(tour.pieces)
+    _ = pins.remove(pins.find_where(pin => left_out.has(pin.curbs)) else return stops)
+  }
 }

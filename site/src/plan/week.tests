@@ -1,4 +1,5 @@
-import ../town/fixtures { Quirk, inside_posted, left, right, sign, town_with }
+import ../town/fixtures { Quirk, Small, inside_posted, left, right, sign, town_with }
+import ../town/pins { Pin }
 import ../town/sample { sample_town }
 import ../town/town { Curb, Town }
 
@@ -69,4 +70,50 @@ test "a long way round is found when it's the only one that misses nothing" {
     :restrict(8, :forward_only), :shrink_tank, :allow_u_turns,
   ])
   expect score(plan_week(Project { town }).on(:monday).route) == (0, 26_400)
+}
+
+fn route_with_pin(take town: Town, take curbs: List<Curb>) -> Route {
+  town.pins.push(Pin { day: :monday, curbs })
+  plan_week(Project { town }).on(:monday).route
+}
+
+test "a pin is kept even though it's the long way, and the rest is planned round it" {
+  route = route_with_pin(inside_posted(), [right(3), right(2)])
+  expect route.town.pins[0].is_kept_by(route.swept()) and route.missed.is_empty()
+  expect route.brushes_up_feet() == 4 * 2640
+}
+
+test "a pin that's longer than a tank breaks off to refill" {
+  var town = inside_posted()
+  town.sweeper.water_miles = 0.5
+  route = route_with_pin(town, [4, 3, 2, 1].map(right))
+  expect route.swept() == [4, 3, 2, 1].map(right) and route.yard_trips() == 3
+}
+
+test "a pin that goes against the posted hours is set aside, and its curbs are still swept" {
+  var town = inside_posted()
+  town.post(right(1), sign(11, 12))
+  expect route_with_pin(town, [right(1), right(2)]).swept() == [2, 3, 4, 1].map(right)
+}
+
+test "whatever part of a route is pinned can be kept" (quirks: List<Quirk>, skipped: Small) {
+  before = plan_week(Project { town: town_with(quirks) }, effort: 1)
+  swept = before.on(:monday).route.swept()
+  pin = Pin { day: :monday, curbs: swept[min(skipped % 3, swept.size)..] }
+  var project = copy before.project
+  project.set_town(Town { ..project.town, pins: [pin] })
+
+  after = plan_week(project, effort: 1).on(:monday).route
+  expect pin.is_kept_by(after.swept()) and score(after) <= score(before.on(:monday).route)
+}
+
+test "pins that overlap or repeat still give a route" (
+  quirks: List<Quirk>,
+  picks: List<List<Small>>,
+) {
+  var town = town_with(quirks)
+  curbs = town.curbs()
+  town.pins = picks.map(pick => Pin { day: :monday, curbs: pick.map(i => curbs[i % 10]) })
+  route = plan_week(Project { town }, effort: 1).on(:monday).route
+  expect route.swept().size + route.missed.size == town.curbs_due(:monday).size
 }

@@ -1,5 +1,6 @@
 // Changes to the shape of the town.
 import ./geometry { Line, Point }
+import ./pins
 import ./town { Block, BlockId, Lane, Town }
 
 // Things that come within this many feet of each other are joined.
@@ -66,6 +67,7 @@ pub fn remove_block(edit town: Town, id: BlockId) {
   town.blocks.retain((other, _) => other != id)
   town.forbidden_turns.retain(turn => turn.from.block != id and turn.into.block != id)
   if town.yard is some(yard) and town.blocks_at(yard).is_empty() { town.yard = none }
+  pins.prune(edit town)
 }
 
 fn unused_id(town: Town) -> BlockId { (town.blocks.keys().max() else 0) + 1 }
@@ -97,6 +99,7 @@ fn split(edit town: Town, id: BlockId, corner: Point) {
   second = unused_id(town)
   town.blocks[second] = Block { ..whole, line: Line { from: corner, to: whole.line.to } }
   town.block(id).line = Line { from: whole.line.from, to: corner }
+  pins.follow_split(edit town, id, second)
   for edit turn in town.forbidden_turns {
     if turn.from == (Lane { block: id, is_forward: true }) { turn.from.block = second }
     if turn.into == (Lane { block: id, is_forward: false }) { turn.into.block = second }

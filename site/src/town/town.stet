@@ -1,5 +1,6 @@
 // Everything that the supervisor enters, and the traffic rules that follow from it.
 import ./geometry { Bend, Compass, Line, Point, right_of }
+import ./pins { Pin }
 import ./signs { Day, Hours, Sign }
 import ./sweeper { Load, Sweeper }
 
@@ -34,6 +35,7 @@ pub data Town {
   forbidden_turns: List<Turn> = [],
   yard: Point? = none,
   sweeper: Sweeper = Sweeper {},
+  pins: List<Pin> = [],
 }
 
 pub fn Lane.reversed(self) -> Lane { Lane { block: @block, is_forward: not @is_forward } }
@@ -138,6 +140,7 @@ pub fn Town.sign_at(self, curb: Curb) -> Sign? { (try @blocks.get(curb.block)).s
 pub fn Town.post(edit self, curb: Curb, take sign: Sign?) {
   edit block = @block(curb.block)
   if curb.side == :left { block.left_sign = sign } else { block.right_sign = sign }
+  pins.prune(edit self)
 }
 
 // A curb has to be swept on just those days for which it has hours.

@@ -1,0 +1,38 @@
+// Sequences that drivers prefer.
+import ./signs { Day }
+import ./town { BlockId, Curb, Town }
+
+// Curbs to be swept one straight after another. Only a trip to the yard may come between them.
+pub data Pin { day: Day, curbs: List<Curb>, note: Text = "" }
+
+pub fn is_pinned(town: Town, curb: Curb, day: Day) -> Bool {
+  town.pins.any(pin => pin.day == day and pin.curbs.has(curb))
+}
+
+// Whether the pin's curbs come together, and in its order, among those that were `swept`.
+pub fn Pin.is_kept_by(self, swept: [Curb]) -> Bool {
+  first = @curbs.first() else return true
+  swept.find(first) is some(at) and swept[at..].starts_with(@curbs)
+}
+
+// A pin loses the curbs that are no longer due on its day, and goes once it has no order to keep.
+pub fn prune(edit town: Town) {
+  trimmed = town.pins.map(pin => {
+    Pin { ..pin, curbs: pin.curbs.filter(curb => town.hours_at(curb, pin.day) is not none) }
+  })
+
+  town.pins = trimmed.filter(pin => pin.curbs.size >= 2)
+}
+
+// When a block is split, a pin takes both halves, in the order that they're driven.
+pub fn follow_split(edit town: Town, first: BlockId, second: BlockId) {
+  town.pins = town.pins.map(pin => {
+    Pin { ..pin, curbs: pin.curbs.flat_map(curb => halves_of(town, curb, first, second)) }
+  })
+}
+
+fn halves_of(town: Town, curb: Curb, first: BlockId, second: BlockId) -> List<Curb> {
+  if curb.block != first { return [curb] }
+  other = Curb { ..curb, block: second }
+  if town.lane_beside(curb).is_forward { [curb, other] } else { [other, curb] }
+}
