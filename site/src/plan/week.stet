@@ -1,5 +1,6 @@
 // Plans every day of the week.
 import ../town/signs { Day }
+import ../town/town { Town }
 import ./missed { Miss, misses_of }
 import ./network { Network }
 import ./problem { Problem, Stop }
@@ -7,7 +8,6 @@ import ./project { Project }
 import ./route { Route }
 import ./schedule { schedule }
 import ./search { improve, mend }
-import ../town/town { Town }
 
 // How long the search goes on, in rounds for each job.
 const usual_effort = 20

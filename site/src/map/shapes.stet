@@ -1,0 +1,44 @@
+// Where things are drawn on the map, and what's under the pointer. Sizes are in feet, and streets
+// are drawn wider than life so that their two sides can be told apart.
+import ../town/geometry { Line, Point }
+import ../town/town { Block, Curb, Town }
+
+const curb_offset = 44.0
+const corner_gap = 62.0
+const label_offset = 112.0
+
+// A line beside this one and to its right, which stops short of the corners.
+fn beside(line: Line, offset: F64) -> Line {
+  gap = min(corner_gap / line.length(), 0.3)
+  Line { from: line.point_at(gap, aside: offset), to: line.point_at(1.0 - gap, aside: offset) }
+}
+
+// The line runs the way that the curb is swept.
+pub fn curb_line(town: Town, curb: Curb) -> Line {
+  line = beside(
+    town.block(curb.block).line,
+    if curb.side == :right { curb_offset } else { -curb_offset },
+  )
+  if town.lane_beside(curb).is_forward { line } else { line.reversed() }
+}
+
+pub data Label { text: Text, at: Point, degrees: F64 }
+
+// Each street is named once, beside its middle block and the right way up.
+pub fn street_labels(town: Town) -> List<Label> {
+  var lines = Map<Text, List<Line>>()
+  for _, block in town.blocks { lines.get_or_insert(block.street, []).push(block.line) }
+
+  lines.map((text, all) => {
+    middle = all[(all.size - 1) / 2]
+    line = if -90.0 <= middle.degrees() < 90.0 { middle } else { middle.reversed() }
+    Label { text, at: line.point_at(0.5, aside: -label_offset), degrees: line.degrees() }
+  })
+}
+
+// A leafy block has trees along the side that its name isn't on.
+pub fn trees_of(block: Block) -> List<Point> {
+  if not block.is_leafy { return [] }
+  aside = if -90.0 <= block.line.degrees() < 90.0 { label_offset } else { -label_offset }
+  [0.3, 0.5, 0.7].map(share => block.line.point_at(share, aside: aside))
+}

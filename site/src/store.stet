@@ -1,0 +1,44 @@
+// The project that's open, which is saved in the browser at every change.
+import storage
+import extra/undo
+import ./plan/project { Project }
+import ./town/sample { sample_town }
+import ./town/town { Town }
+
+const first_project = Project { town: sample_town() }
+
+var history = undo.History<Project>.new(max_steps: 100)
+
+// Undo would erase another tab's work, so that tab's change clears the history.
+live saved =
+  storage.slot("project", first_project, area: :unsent, on.outside_change: @history.clear())
+
+pub live project = @saved.value
+pub live town = @project.town
+pub live is_unreadable = @saved.is_unreadable
+pub live can_undo = @history.can_undo()
+pub live can_redo = @history.can_redo()
+
+// Each call is one step for Undo, unless it changes nothing.
+pub fn set_project(next: Project) {
+  if next == @project { return }
+  @history.record(@project)
+  @saved.set(next)
+}
+
+pub fn change_town(change: fn(edit Town)) {
+  var next = copy @project, changed = copy @town
+  change(edit changed)
+  next.set_town(changed)
+  set_project(next)
+}
+
+pub fn undo_change() {
+  var earlier = copy @project
+  if @history.undo(edit earlier) { @saved.set(earlier) }
+}
+
+pub fn redo_change() {
+  var later = copy @project
+  if @history.redo(edit later) { @saved.set(later) }
+}

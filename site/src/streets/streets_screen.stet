@@ -1,0 +1,30 @@
+// The screen where the town is drawn and its signs are entered.
+import ../store
+import ../town/signs { Day }
+import ../workspace { Workspace }
+import ./streets_map { StreetsMap }
+
+pub view StreetsScreen() {
+  <Workspace>
+    view stage() { <StreetsMap/> }
+    view panel() { <Overview/> }
+  </Workspace>
+}
+
+view Overview() {
+  fn rename(name: Str) {
+    if not name.is_blank() { store.change_town(town => town.name = name.trim()) }
+  }
+
+  <label>"Town name" <input value={store.town.name} on.change={rename(value)}/></label>
+  <h2>"Curbs posted"</h2>
+  <ul class="day-key">
+    for day in Day.all {
+      <li class="day-{day.name}">
+        <i class="swatch"></i>{day.title}<b>"{store.town.curbs_due(day).size}"</b>
+      </li>
+    }
+    unposted = store.town.curbs().count(curb => store.town.sign_at(curb) is none)
+    <li><i class="swatch"></i>"No sign, so not swept"<b>"{unposted}"</b></li>
+  </ul>
+}

@@ -1,0 +1,31 @@
+// Steps that the page tests share.
+import json
+import test_tabs { BrowserTab, css, open_tab, wait }
+import ./plan/project { Project }
+import ./town/town { Town }
+
+pub fn open_with(town: Town) -> BrowserTab {
+  tab = open_tab("/")
+  tab.store(:unsent, "project", json.encode(Project { town }))
+  tab.reload()
+  wait(1s)
+  tab
+}
+
+pub fn saved_town(tab: BrowserTab) -> Town {
+  text = tab.stored(:unsent, "project") else panic("nothing is saved")
+  json.try_decode<Project>(text)?.town else panic("what's saved can't be read")
+}
+
+pub fn point_to(tab: BrowserTab, x: Int, y: Int) { tab.point_at(css("#map"), F64(x), F64(y)) }
+
+pub fn click_map(tab: BrowserTab, x: Int, y: Int) {
+  point_to(tab, x, y)
+  tab.pointer_down()
+  tab.pointer_up()
+}
+
+pub fn enter(tab: BrowserTab, field: Str, text: Str) {
+  tab.type(field, text)
+  tab.press("enter")
+}
