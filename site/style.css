@@ -1,5 +1,6 @@
 @import "stet/look";
 @import "./styles/map.css";
+@import "./styles/routes.css";
 @import "./styles/streets.css";
 
 @palette { color: #0b7a6b }
@@ -8,6 +9,7 @@
 
 .app { display: flex; flex-direction: column; }
 .screen { flex: 1; min-height: 0; padding: 0; margin: 0; }
+.screen > [role="tabpanel"] { height: 100%; padding: 0; margin: 0; }
 
 .top-bar {
   display: flex;
@@ -26,6 +28,8 @@
   background: var(--primary);
   color: var(--primary-foreground);
 }
+.top-bar [role="tablist"] { align-self: stretch; border: 0; box-shadow: none; }
+.top-bar [role="tab"] { height: auto; }
 .top-bar .actions { display: flex; align-items: center; gap: 0.25rem; margin-inline-start: auto; }
 
 .stage { position: relative; display: flex; flex-direction: column; height: 100%; }
@@ -34,6 +38,7 @@
 .panel :is(h2, h3, p) { margin: 0; }
 .panel h2 { font-size: 1.15rem; }
 .panel h3 { font-size: 0.95rem; }
+.panel-title { display: flex; align-items: center; justify-content: space-between; gap: 0.5rem; }
 
 .swatch { display: inline-block; width: 1.4rem; height: 0.3rem; border-radius: 1rem; background: var(--ink); }
 

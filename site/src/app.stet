@@ -2,7 +2,11 @@
 import icons { Icon }
 import site
 import widgets/shortcuts { Command }
+import widgets/tabs
 import widgets/tooltips
+import ./planning
+import ./routes/routes_screen { RoutesScreen }
+import ./screens { Screen }
 import ./store
 import ./streets/streets_screen { StreetsScreen }
 
@@ -28,16 +32,38 @@ view Page() {
   <div class="app" on.keydown={follow_key(event)}>
     <header class="top-bar">
       <h1><Icon name={icons.brush_cleaning}/>"Sweeping Routes"</h1>
-      <div class="actions"><HistoryButtons/></div>
+      <tabs.Tabs
+        id="screens"
+        aria-label="Screens"
+        items={Screen.all}
+        selected={screens.current}
+        on.select={screens.show(value)}
+      >
+        view label(screen) { {screen.label} }
+      </tabs.Tabs>
+      <div class="actions">
+        <span class="muted" role="status">
+          if not planning.is_current { "Planning…" }
+        </span>
+        <HistoryButtons/>
+      </div>
     </header>
     if store.is_unreadable {
       <p class="alert warning" role="alert">
         "The saved town couldn't be read, so this is the sample."
       </p>
     }
-    <main class="screen"><StreetsScreen/></main>
+    <main class="screen"><tabs.Panel id="screens"><CurrentScreen/></tabs.Panel></main>
     <tooltips.Tooltips/>
   </div>
+}
+
+view CurrentScreen() {
+  match (screens.current, planning.week) {
+    (:streets, _) => <StreetsScreen/>
+    (_, none) => <p class="empty">"Planning the week's routes…"</p>
+    (:routes, some(week)) => <RoutesScreen week={week}/>
+  }
 }
 
 view HistoryButtons() {

@@ -8,10 +8,9 @@ import ./town/town { Town }
 const first_project = Project { town: sample_town() }
 
 var history = undo.History<Project>.new(max_steps: 100)
+var was_changed_elsewhere = false
 
-// Undo would erase another tab's work, so that tab's change clears the history.
-live saved =
-  storage.slot("project", first_project, area: :unsent, on.outside_change: @history.clear())
+live saved = storage.slot("project", first_project, area: :unsent, on.outside_change: give_way())
 
 pub live project = @saved.value
 pub live town = @project.town
@@ -23,6 +22,7 @@ pub live can_redo = @history.can_redo()
 pub fn set_project(next: Project) {
   if next == @project { return }
   @history.record(@project)
+  @was_changed_elsewhere = false
   @saved.set(next)
 }
 
@@ -41,4 +41,21 @@ pub fn undo_change() {
 pub fn redo_change() {
   var later = copy @project
   if @history.redo(edit later) { @saved.set(later) }
+}
+
+// Saves the orders that the planner found, which isn't a step for Undo. Every tab finds the same
+// ones, so this is left to the tab that made the change.
+pub fn keep_orders(planned: Project, planned_from: Project) {
+  if @project == planned_from
+      and planned != planned_from
+      and not @was_changed_elsewhere
+      and not @is_unreadable {
+    @saved.set(planned)
+  }
+}
+
+// Undo would erase another tab's work, so that tab's change clears the history.
+fn give_way() {
+  @history.clear()
+  @was_changed_elsewhere = true
 }

@@ -9,6 +9,7 @@ import ./frame { Frame, Screen }
 pub view Canvas(
   home: Frame,
   children: view(),
+  overlay: view(),
   takes_drags: Bool = false,
   on.press: Point,
   on.point: Point?,
@@ -66,6 +67,7 @@ pub view Canvas(
     >
       children()
     </svg>
+    overlay()
     <buttons.Buttons
       can_zoom_in={@shown.can_zoom_in()}
       can_zoom_out={true}

@@ -1,8 +1,9 @@
 // Where things are drawn on the map, and what's under the pointer. Sizes are in feet, and streets
 // are drawn wider than life so that their two sides can be told apart.
 import ../town/geometry { Line, Point }
-import ../town/town { Block, Curb, Town }
+import ../town/town { Block, Curb, Lane, Town }
 
+const lane_offset = 13.0
 const curb_offset = 44.0
 const corner_gap = 62.0
 const label_offset = 112.0
@@ -20,6 +21,11 @@ pub fn curb_line(town: Town, curb: Curb) -> Line {
     if curb.side == :right { curb_offset } else { -curb_offset },
   )
   if town.lane_beside(curb).is_forward { line } else { line.reversed() }
+}
+
+pub fn driving_line(town: Town, lane: Lane) -> Line {
+  line = town.line_of(lane)
+  Line { from: line.point_at(0.0, aside: lane_offset), to: line.point_at(1.0, aside: lane_offset) }
 }
 
 pub data Label { text: Text, at: Point, degrees: F64 }

@@ -33,8 +33,7 @@ pub fn draw_street(edit town: Town, line: Line, street: Str) {
 pub fn name_for(town: Town, line: Line) -> Text {
   for id in town.blocks_at(line.from) {
     block = town.block(id)
-    arriving = if block.line.to == line.from { block.line } else { block.line.reversed() }
-    if arriving.bend_into(line) == :straight { return block.street }
+    if block.line.toward(line.from).bend_into(line) == :straight { return block.street }
   }
 
   kind = if line.heading() is :north | :south { "Avenue" } else { "Street" }

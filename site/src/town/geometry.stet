@@ -37,6 +37,12 @@ fn Line.down(self) -> F64 { F64(@to.y - @from.y) }
 pub fn Line.length(self) -> F64 { @from.distance_to(@to) }
 pub fn Line.feet(self) -> Int { @length().round().to_int_clamped(0, 3 * map_reach) }
 pub fn Line.reversed(self) -> Line { Line { from: @to, to: @from } }
+
+// The same line, turned round if need be so that this end of it comes last.
+pub fn Line.toward(self, end: Point) -> Line {
+  if @to == end { self } else { @reversed() }
+}
+
 pub fn Line.has_end(self, point: Point) -> Bool { @from == point or @to == point }
 
 // The line's direction, in degrees clockwise from east.

@@ -1,0 +1,44 @@
+// A route, drawn over the town.
+import ../map/layers { Marker, Stroke }
+import ../map/shapes
+import ../plan/route { Route }
+
+// The styles have this many colors for loads, which then repeat.
+pub const load_colors = 4
+
+pub view RouteLines(route: Route) {
+  loads = route.load_numbers()
+
+  for i, step in route.steps key i {
+    if step.swept is some(curb) {
+      line = shapes.curb_line(route.town, curb)
+      <g class="step load-{loads[i] % load_colors}">
+        <Stroke class="curb" along={line}/>
+        <Marker at={line.point_at(0.62)} degrees={line.degrees()}>
+          <path class="arrowhead" d="M-24 -31L30 0L-24 31Z"/>
+        </Marker>
+      </g>
+    } else {
+      <Stroke class="step brushes-up" along={shapes.driving_line(route.town, step.lane)}/>
+    }
+  }
+  for curb in route.missed key curb {
+    <Stroke class="curb missed" along={shapes.curb_line(route.town, curb)}/>
+  }
+}
+
+pub view RouteKey(route: Route) {
+  <ul class="map-key" aria-label="Key">
+    for load in 0..=min(route.yard_trips(), load_colors - 1) {
+      is_reused = load + load_colors <= route.yard_trips()
+      <li class="load-{load}">
+        <i class="swatch"></i>
+        if is_reused { "Loads {load + 1}, {load + 1 + load_colors}…" } else { "Load {load + 1}" }
+      </li>
+    }
+    <li class="brushes-up"><i class="swatch dashed"></i>"Brushes up"</li>
+    if not route.missed.is_empty() {
+      <li class="missed"><i class="swatch dashed"></i>"Missed"</li>
+    }
+  </ul>
+}

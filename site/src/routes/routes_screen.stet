@@ -1,0 +1,49 @@
+// The screen that shows one day's route.
+import ../plan/week { Week }
+import ../town/signs { Day }
+import ../workspace { Workspace }
+import ./route_map { RouteMap }
+import ./summary { Figures, MissedCurbs, working_hours }
+import ./viewing
+
+pub view RoutesScreen(week: Week) {
+  live plan = week.on(viewing.day)
+
+  <Workspace>
+    view stage() {
+      <DayPicker week={week}/>
+      <RouteMap route={@plan.route}/>
+    }
+    view panel() {
+      <header class="panel-title">
+        <hgroup><h2>{viewing.day.title}</h2><p>{working_hours(@plan.route)}</p></hgroup>
+      </header>
+      <Figures route={@plan.route}/>
+      <MissedCurbs plan={@plan}/>
+    }
+  </Workspace>
+}
+
+view DayPicker(week: Week) {
+  <div class="day-picker" role="group" aria-label="Day">
+    for day in Day.all {
+      route = week.on(day).route
+      swept = route.swept().size
+      <button
+        class="plain"
+        aria-label={day.title}
+        aria-pressed={day == viewing.day}
+        on.click={viewing.show_day(day)}
+      >
+        <b>{day.short}</b>
+        if not route.missed.is_empty() {
+          <small class="danger">"{route.missed.size} missed"</small>
+        } else {
+          <small>
+            if swept == 0 { "none" } else { {swept.with_noun("curb", "curbs")} }
+          </small>
+        }
+      </button>
+    }
+  </div>
+}

@@ -1,0 +1,44 @@
+import test_tabs { css, open_tab, wait }
+import ../town/fixtures { inside_posted, right, sign }
+import ../visits { enter, open_with }
+
+with test_tabs
+
+test "the figures and the map add up for a day with a refill" {
+  var town = inside_posted()
+  town.sweeper.water_miles = 1.0
+  town.post(right(4), none)
+  tab = open_with(town)
+
+  // That's two laps, with three blocks swept and five driven.
+  expect tab.texts(css(".figures dd")) == ["3 of 3", "1.5 mi", "2.5 mi", "1"]
+  expect tab.count(css("#map .curb")) == 3 and tab.count(css("#map .brushes-up")) == 5
+}
+
+test "a missed curb is listed on its own day, with the reason" {
+  var town = inside_posted()
+  town.post(right(5), sign(3, 5, day: :tuesday))
+  tab = open_with(town)
+  expect tab.texts(css(".day-picker small"))[..3] == ["4 curbs", "1 missed", "none"]
+  expect tab.is_visible("8:00 AM to 8:24 AM") and tab.count(css(".misses")) == 0
+
+  tab.click("Tuesday")
+  expect tab.texts(css(".figures dd")) == ["0 of 1", "0.0 mi", "0.0 mi", "0"]
+  expect tab.texts(css(".misses li"))
+    == ["Spur Ct, south side, East Ave to the dead end, 3–5 AM. Its hours don't fit in the shift."]
+  expect tab.attribute(css("#map .missed"), "y1") == "44"
+}
+
+test "a second tab follows along, and only its own changes clear the first one's Undo" {
+  first = open_with(inside_posted())
+  second = open_tab("/")
+  first.click("Streets")
+  second.click("Streets")
+  enter(first, "Town name", "Roundville")
+  wait(1s)
+  expect second.value("Town name") == "Roundville" and first.is_enabled("Undo")
+
+  enter(second, "Town name", "Ovalton")
+  wait(1s)
+  expect first.value("Town name") == "Ovalton" and first.is_disabled("Undo")
+}

@@ -1,0 +1,38 @@
+// A day's figures, and the curbs that it misses.
+import ../plan/route { Route }
+import ../plan/week { DayPlan }
+import ../town/geometry { miles_text }
+import ../town/names { curb_name }
+import ../town/signs { clock_text }
+
+pub fn working_hours(route: Route) -> Text {
+  (some(first), some(last)) = (route.steps.first(), route.steps.last()) else return "No route"
+  "{clock_text(first.start)} to {clock_text(last.end)}"
+}
+
+pub view Figures(route: Route) {
+  swept = route.swept().size
+
+  <dl class="figures">
+    <div><dt>"Curbs"</dt><dd>"{swept} of {swept + route.missed.size}"</dd></div>
+    <div><dt>"Sweeping"</dt><dd>{miles_text(route.sweeping_feet())}</dd></div>
+    <div><dt>"Brushes up"</dt><dd>{miles_text(route.brushes_up_feet())}</dd></div>
+    <div><dt>"Yard trips"</dt><dd>"{route.yard_trips()}"</dd></div>
+  </dl>
+}
+
+pub view MissedCurbs(plan: DayPlan) {
+  if plan.misses.is_empty() { return }
+
+  town = plan.route.town
+
+  <section class="misses">
+    <h3>"{plan.misses.size.with_noun("curb", "curbs")} missed"</h3>
+    <ul>
+      for miss in plan.misses {
+        hours = town.hours_at(miss.curb, plan.route.day)?.label() else ""
+        <li><b>"{curb_name(town, miss.curb)}, {hours}. "</b>{miss.reason.explanation}</li>
+      }
+    </ul>
+  </section>
+}

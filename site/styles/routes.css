@@ -1,0 +1,38 @@
+.day-picker { display: flex; gap: 0.4rem; padding: 0.75rem 1rem 0.4rem; background: var(--land); }
+.day-picker button {
+  display: flex;
+  flex: 1;
+  flex-wrap: wrap;
+  align-items: baseline;
+  justify-content: center;
+  gap: 0 0.5rem;
+  min-width: 0;
+  padding: 0.5rem 0.1rem;
+  border-radius: var(--radius);
+  background: var(--background);
+  box-shadow: 0 1px 2px #0002;
+  white-space: nowrap;
+}
+.day-picker small:not(.danger) { color: var(--muted-foreground); }
+.day-picker [aria-pressed="true"] { background: var(--primary); color: var(--primary-foreground); }
+.day-picker [aria-pressed="true"] small { color: inherit; }
+
+.figures { display: flex; justify-content: space-between; gap: 0.5rem; margin: 0; }
+.figures dt { color: var(--muted-foreground); font-size: 0.78rem; font-weight: 400; }
+.figures dd { margin: 0; font-size: 1.2rem; font-weight: 650; white-space: nowrap; }
+
+.misses {
+  padding: 0.6rem 0.8rem;
+  border-radius: var(--radius);
+  background: color-mix(in srgb, var(--sign-red) 9%, transparent);
+  font-size: 0.82rem;
+}
+.misses h3 { margin: 0; color: var(--sign-red); font-size: 0.95rem; }
+.misses ul { margin: 0.3rem 0 0; padding: 0; list-style: none; }
+.misses b { display: block; font-weight: 600; }
+.panel .misses ul { max-height: 8rem; overflow: auto; }
+
+@media screen and (max-width: 860px) {
+  .day-picker { gap: 0.2rem; padding-inline: 0.4rem; }
+  .day-picker small { width: 100%; font-size: 0.66rem; text-align: center; }
+}
