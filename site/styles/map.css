@@ -43,3 +43,7 @@ line.missed { stroke-width: 30; stroke-dasharray: 14 50; }
 .map-key li { display: flex; align-items: center; gap: 0.4rem; margin: 0; }
 .canvas > .map-key { position: absolute; inset: auto 9rem 0.9rem 1rem; pointer-events: none; }
 .swatch.dashed { height: 0; border-top: 3px dotted var(--ink); border-radius: 0; background: none; }
+
+.glow { stroke: var(--glow); stroke-width: 170; }
+.run-number circle { fill: var(--ink); stroke: var(--land); stroke-width: 8; }
+.run-number text { fill: var(--background); font-size: 60px; font-weight: 700; }

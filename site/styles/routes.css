@@ -32,6 +32,36 @@
 .misses b { display: block; font-weight: 600; }
 .panel .misses ul { max-height: 8rem; overflow: auto; }
 
+.turns { margin: 0 -0.5rem; padding: 0; list-style: none; }
+.turns > li { display: flex; align-items: center; margin: 0; border-radius: var(--radius); }
+.turns > :is(.in_yard, .waiting) { background: var(--muted); }
+.turns > li:hover { background: color-mix(in srgb, var(--glow) 20%, transparent); }
+.turn {
+  display: grid;
+  flex: 1;
+  grid-template-columns: auto auto 1fr auto;
+  align-items: center;
+  gap: 0 0.5rem;
+  padding: 0.4rem 0.5rem;
+  text-align: start;
+}
+.turn > :is(.ordinal, svg) { grid-row: span 2; }
+.turn b { font-weight: 600; }
+.turn :is(time, small) { color: var(--muted-foreground); font-size: 0.78rem; }
+.turn small { grid-column: span 2; }
+.driving .turn b { font-weight: 400; }
+
+.ordinal {
+  display: grid;
+  place-items: center;
+  width: 1.5rem;
+  height: 1.5rem;
+  border-radius: 50%;
+  color: var(--muted-foreground);
+  font-size: 0.74rem;
+}
+.sweeping .ordinal { background: var(--ink); color: var(--background); font-weight: 700; }
+
 @media screen and (max-width: 860px) {
   .day-picker { gap: 0.2rem; padding-inline: 0.4rem; }
   .day-picker small { width: 100%; font-size: 0.66rem; text-align: center; }

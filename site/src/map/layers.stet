@@ -31,7 +31,7 @@ pub view Landmarks(town: Town) {
   for id, block in town.blocks key id {
     if block.traffic == :two_way { continue }
     line = town.line_of(Lane { block: id, is_forward: block.traffic == :forward_only })
-    <Marker class="one-way" at={line.point_at(0.3)} degrees={line.degrees()}>
+    <Marker class="one-way" at={line.point_at(0.5)} degrees={line.degrees()}>
       <rect x="-56" y="-23" width="112" height="46" rx="8"/>
       <path d="M-42 -6H14V-17L46 0L14 17V6H-42Z"/>
     </Marker>

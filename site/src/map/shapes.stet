@@ -6,7 +6,7 @@ import ../town/town { Block, Curb, Lane, Town }
 const lane_offset = 13.0
 const curb_offset = 44.0
 const corner_gap = 62.0
-const label_offset = 112.0
+const label_offset = 132.0
 
 // A line beside this one and to its right, which stops short of the corners.
 fn beside(line: Line, offset: F64) -> Line {
@@ -15,11 +15,8 @@ fn beside(line: Line, offset: F64) -> Line {
 }
 
 // The line runs the way that the curb is swept.
-pub fn curb_line(town: Town, curb: Curb) -> Line {
-  line = beside(
-    town.block(curb.block).line,
-    if curb.side == :right { curb_offset } else { -curb_offset },
-  )
+pub fn curb_line(town: Town, curb: Curb, offset: F64 = curb_offset) -> Line {
+  line = beside(town.block(curb.block).line, if curb.side == :right { offset } else { -offset })
   if town.lane_beside(curb).is_forward { line } else { line.reversed() }
 }
 

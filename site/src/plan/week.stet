@@ -1,6 +1,7 @@
 // Plans every day of the week.
 import ../town/signs { Day }
 import ../town/town { Town }
+import ./directions { Instruction, directions_for }
 import ./missed { Miss, misses_of }
 import ./network { Network }
 import ./problem { Problem, Stop }
@@ -12,7 +13,7 @@ import ./search { improve, mend }
 // How long the search goes on, in rounds for each job.
 const usual_effort = 20
 
-pub data DayPlan { route: Route, misses: List<Miss> }
+pub data DayPlan { route: Route, misses: List<Miss>, directions: List<Instruction> }
 
 // `project` has the orders that these routes follow.
 pub type Week { pub readonly project: Project, pub readonly days: List<DayPlan> }
@@ -35,7 +36,12 @@ pub fn plan_week(project: Project, effort: Int = usual_effort) -> Week {
   for day in Day.all {
     stops = stops_for(project, network, day, effort)
     route = schedule(town, network, day, stops) else panic("the search proposed an illegal route")
-    days.push(DayPlan { misses: misses_of(route, network), route })
+    days.push(DayPlan {
+      misses: misses_of(route, network),
+      directions: directions_for(route),
+      route,
+    })
+
     planned.settle(day, stops)
   }
 

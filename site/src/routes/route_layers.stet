@@ -1,10 +1,19 @@
 // A route, drawn over the town.
+import ../map/frame { Frame }
 import ../map/layers { Marker, Stroke }
 import ../map/shapes
+import ../plan/directions { Instruction }
 import ../plan/route { Route }
 
 // The styles have this many colors for loads, which then repeat.
 pub const load_colors = 4
+
+// The part of the town that the day is about, or all of it on a day off.
+pub fn frame_for(route: Route) -> Frame {
+  blocks = route.steps.map(step => step.lane.block) + route.missed.map(curb => curb.block)
+  ends = blocks.map(id => route.town.block(id).line).flat_map(line => [line.from, line.to])
+  Frame.around(if ends.is_empty() { route.town.corners() } else { ends })
+}
 
 pub view RouteLines(route: Route) {
   loads = route.load_numbers()
@@ -14,7 +23,7 @@ pub view RouteLines(route: Route) {
       line = shapes.curb_line(route.town, curb)
       <g class="step load-{loads[i] % load_colors}">
         <Stroke class="curb" along={line}/>
-        <Marker at={line.point_at(0.62)} degrees={line.degrees()}>
+        <Marker at={line.point_at(0.7)} degrees={line.degrees()}>
           <path class="arrowhead" d="M-24 -31L30 0L-24 31Z"/>
         </Marker>
       </g>
@@ -24,6 +33,20 @@ pub view RouteLines(route: Route) {
   }
   for curb in route.missed key curb {
     <Stroke class="curb missed" along={shapes.curb_line(route.town, curb)}/>
+  }
+}
+
+// Each run of sweeping is marked, where it starts, with its number in the directions.
+pub view RunNumbers(route: Route, lines: [Instruction]) {
+  loads = route.load_numbers()
+
+  for i, line in lines key i {
+    curb = line.curbs.first() else continue
+    at = shapes.curb_line(route.town, curb, offset: 58.0).point_at(0.14)
+    <Marker class="step run-number load-{loads[line.first_step] % load_colors}" at={at}>
+      <circle r="50"/>
+      <text>"{i + 1}"</text>
+    </Marker>
   }
 }
 

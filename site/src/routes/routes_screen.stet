@@ -4,6 +4,7 @@ import ../town/signs { Day }
 import ../workspace { Workspace }
 import ./route_map { RouteMap }
 import ./summary { Figures, MissedCurbs, working_hours }
+import ./turn_list { TurnList }
 import ./viewing
 
 pub view RoutesScreen(week: Week) {
@@ -12,7 +13,7 @@ pub view RoutesScreen(week: Week) {
   <Workspace>
     view stage() {
       <DayPicker week={week}/>
-      <RouteMap route={@plan.route}/>
+      <RouteMap plan={@plan}/>
     }
     view panel() {
       <header class="panel-title">
@@ -20,6 +21,7 @@ pub view RoutesScreen(week: Week) {
       </header>
       <Figures route={@plan.route}/>
       <MissedCurbs plan={@plan}/>
+      <TurnList route={@plan.route} lines={@plan.directions}/>
     }
   </Workspace>
 }

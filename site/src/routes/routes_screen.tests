@@ -42,3 +42,19 @@ test "a second tab follows along, and only its own changes clear the first one's
   wait(1s)
   expect first.value("Town name") == "Ovalton" and first.is_disabled("Undo")
 }
+
+test "the directions are numbered as on the map, and pointing at one lights up its blocks" {
+  var town = inside_posted()
+  town.post(right(2), none)
+  tab = open_with(town)
+  expect tab.texts(css(".turn b")) == [
+    "Leave the yard east on North St", "Right onto East Ave", "Right onto South St",
+    "Right onto West Ave", "Finish at the yard",
+  ]
+  expect tab.texts(css(".turn time")) == ["8:00 AM", "8:06 AM", "8:08 AM", "8:14 AM", "8:20 AM"]
+  expect tab.texts(css("#map .run-number")) == ["1", "3", "4"]
+
+  tab.hover(css(".turns .driving"))
+  expect tab.attribute(css("#map .glow"), "x1") == "2640"
+    and tab.attribute(css("#map .glow"), "y1") == "0"
+}
