@@ -4,7 +4,7 @@ import ../town/geometry { Point }
 import ../town/sweeper { seconds_for }
 import ../town/town { Lane, Town, Turn }
 
-// A turn counts as this much extra driving, so that a grid isn't crossed in a staircase.
+// A turn counts as this much extra driving, so that long straight runs win a tie.
 const feet_per_turn = 30
 
 // A place is the yard, which is 0, or one of the open lanes, which are numbered from 1.
@@ -13,6 +13,8 @@ pub const yard: Place = 0
 
 // A drive from the end of one place to the start of another. `via` is the last lane on the way.
 pub data Leg { feet: Int = 0, seconds: Int = 0, turns: Int = 0, via: Place? = none }
+
+pub fn Leg.cost(self) -> Int { @feet + @turns * feet_per_turn }
 
 pub type Network { lanes: List<Lane>, places: Map<Lane, Place>, legs: List<List<Leg?>> }
 
@@ -51,9 +53,7 @@ fn link_of(town: Town, lane: Lane, onward: [(Place, Lane)]) -> Link {
   Link { feet: line.feet(), seconds: seconds_for(line.feet(), town.sweeper.driving_mph), exits }
 }
 
-fn is_shorter(a: (Place, Leg), b: (Place, Leg)) -> Bool {
-  a.1.feet + a.1.turns * feet_per_turn < b.1.feet + b.1.turns * feet_per_turn
-}
+fn is_shorter(a: (Place, Leg), b: (Place, Leg)) -> Bool { a.1.cost() < b.1.cost() }
 
 // This is Dijkstra's algorithm. No leg cuts through the yard, since going in means stopping there.
 fn legs_from(links: [Link], from: Place) -> List<Leg?> {

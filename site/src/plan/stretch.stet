@@ -38,8 +38,9 @@ fn Timing.then(self, drive: Int, next: Timing) -> Timing? {
   }
 }
 
-// `cost` is in feet driven with the brushes up. `first_load` is what's swept before the first stop
-// in the yard, and `last_load` what's swept after the last. With no such stop, they're the same.
+// `cost` is the feet driven with the brushes up, plus a charge for turns and yard stops.
+// `first_load` is what's swept before the first stop in the yard, and `last_load` what's swept
+// after the last. With no such stop, they're the same.
 pub data Stretch {
   first: Place,
   last: Place,
@@ -59,7 +60,7 @@ pub fn Stretch.then(self, leg: Leg, next: Stretch, capacity: Load) -> Stretch? {
     first: @first,
     last: next.last,
     timing: try @timing.then(leg.seconds, next.timing),
-    cost: @cost + leg.feet + next.cost,
+    cost: @cost + leg.cost() + next.cost,
     has_yard_stop: @has_yard_stop or next.has_yard_stop,
     first_load: if @has_yard_stop { @first_load } else { load },
     last_load: if next.has_yard_stop { next.last_load } else { load },

@@ -72,7 +72,7 @@ fn Tour.cost_without(self, problem: Problem, from: Size, to: Size) -> Int? {
 fn Tour.cost_with(self, problem: Problem, way: Way, at: Size, limit: Int) -> Int? {
   there = try problem.network.leg(@before[at].last, way.stretch.first)
   onward = try problem.network.leg(way.stretch.last, @after[at].first)
-  cost = @before[at].cost + there.feet + way.stretch.cost + onward.feet + @after[at].cost
+  cost = @before[at].cost + there.cost() + way.stretch.cost + onward.cost() + @after[at].cost
   if cost >= limit { return none }
 
   problem.join(try problem.join(@before[at], way.stretch), @after[at])?.cost
