@@ -2,6 +2,7 @@
 @import "./styles/map.css";
 @import "./styles/routes.css";
 @import "./styles/streets.css";
+@import "./styles/timeline.css";
 
 @palette { color: #0b7a6b }
 

@@ -47,3 +47,8 @@ line.missed { stroke-width: 30; stroke-dasharray: 14 50; }
 .glow { stroke: var(--glow); stroke-width: 170; }
 .run-number circle { fill: var(--ink); stroke: var(--land); stroke-width: 8; }
 .run-number text { fill: var(--background); font-size: 60px; font-weight: 700; }
+.ahead { opacity: 0.16; }
+
+.truck { fill: #26302f; stroke: #26302f; stroke-width: 8; }
+.truck rect { fill: #ffc21a; }
+.truck .brush { fill: none; stroke: var(--asphalt); stroke-width: 34; stroke-dasharray: 6 6.5; stroke-linecap: butt; }

@@ -36,6 +36,7 @@
 .turns > li { display: flex; align-items: center; margin: 0; border-radius: var(--radius); }
 .turns > :is(.in_yard, .waiting) { background: var(--muted); }
 .turns > li:hover { background: color-mix(in srgb, var(--glow) 20%, transparent); }
+.turns > li:has([aria-current="true"]) { background: color-mix(in srgb, var(--glow) 40%, transparent); }
 .turn {
   display: grid;
   flex: 1;

@@ -15,20 +15,26 @@ pub fn frame_for(route: Route) -> Frame {
   Frame.around(if ends.is_empty() { route.town.corners() } else { ends })
 }
 
-pub view RouteLines(route: Route) {
+// While a route is being played, the steps past `steps_begun` are faint.
+pub view RouteLines(route: Route, steps_begun: Int? = none) {
   loads = route.load_numbers()
 
   for i, step in route.steps key i {
+    is_ahead = i >= (steps_begun else route.steps.size)
     if step.swept is some(curb) {
       line = shapes.curb_line(route.town, curb)
-      <g class="step load-{loads[i] % load_colors}">
+      <g class="load-{loads[i] % load_colors}" class.ahead={is_ahead}>
         <Stroke class="curb" along={line}/>
         <Marker at={line.point_at(0.7)} degrees={line.degrees()}>
           <path class="arrowhead" d="M-24 -31L30 0L-24 31Z"/>
         </Marker>
       </g>
     } else {
-      <Stroke class="step brushes-up" along={shapes.driving_line(route.town, step.lane)}/>
+      <Stroke
+        class="brushes-up"
+        class.ahead={is_ahead}
+        along={shapes.driving_line(route.town, step.lane)}
+      />
     }
   }
   for curb in route.missed key curb {
@@ -37,13 +43,14 @@ pub view RouteLines(route: Route) {
 }
 
 // Each run of sweeping is marked, where it starts, with its number in the directions.
-pub view RunNumbers(route: Route, lines: [Instruction]) {
+pub view RunNumbers(route: Route, lines: [Instruction], steps_begun: Int? = none) {
   loads = route.load_numbers()
 
   for i, line in lines key i {
+    if line.first_step >= (steps_begun else route.steps.size) { continue }
     curb = line.curbs.first() else continue
     at = shapes.curb_line(route.town, curb, offset: 58.0).point_at(0.14)
-    <Marker class="step run-number load-{loads[line.first_step] % load_colors}" at={at}>
+    <Marker class="run-number load-{loads[line.first_step] % load_colors}" at={at}>
       <circle r="50"/>
       <text>"{i + 1}"</text>
     </Marker>

@@ -1,23 +1,47 @@
 // The map of the day's route.
 import ../map/canvas { Canvas }
-import ../map/layers { Landmarks, Roads, Stroke }
+import ../map/layers { Landmarks, Marker, Roads, Stroke }
+import ../plan/route { Route }
 import ../plan/week { DayPlan }
+import ./progress { progress_at }
 import ./route_layers { RouteKey, RouteLines, RunNumbers, frame_for }
 import ./viewing
 
 pub view RouteMap(plan: DayPlan) {
-  route = plan.route
+  live route = plan.route
+  live steps_begun = viewing.time.map(now => @route.steps.count(step => step.start <= now))
 
-  <Canvas key={route.day} home={frame_for(route)}>
-    view overlay() { <RouteKey route={route}/> }
-    <Roads town={route.town}/>
-    if viewing.highlighted is some(index) and plan.directions.get(index) is some(line) {
-      for i in line.first_step..line.end_step {
-        <Stroke class="glow" along={route.town.line_of(route.steps[i].lane)}/>
-      }
-    }
-    <RouteLines route={route}/>
-    <Landmarks town={route.town}/>
-    <RunNumbers route={route} lines={plan.directions}/>
+  <Canvas key={@route.day} home={frame_for(@route)}>
+    view overlay() { <RouteKey route={@route}/> }
+    <Roads town={@route.town}/>
+    <HighlightedLine plan={plan}/>
+    <RouteLines route={@route} steps_begun={@steps_begun}/>
+    <Landmarks town={@route.town}/>
+    <RunNumbers route={@route} lines={plan.directions} steps_begun={@steps_begun}/>
+    <Truck route={@route}/>
   </Canvas>
+}
+
+view HighlightedLine(plan: DayPlan) {
+  index = viewing.highlighted else return
+  line = plan.directions.get(index) else return
+
+  for i in line.first_step..line.end_step {
+    <Stroke class="glow" along={plan.route.town.line_of(plan.route.steps[i].lane)}/>
+  }
+}
+
+view Truck(route: Route) {
+  now = viewing.time else return
+  truck = progress_at(route, now) else return
+
+  <Marker class="truck" at={truck.at} degrees={truck.degrees}>
+    if truck.is_sweeping {
+      <circle class="brush" cx="20" cy="-52" r="24"/>
+      <circle class="brush" cx="20" cy="52" r="24"/>
+    }
+    <rect x="-95" y="-48" width="190" height="96" rx="22"/>
+    <path d="M44 -32H64Q78 0 64 32H44Z"/>
+    <path d="M-66 -22H10M-66 0H10M-66 22H10"/>
+  </Marker>
 }

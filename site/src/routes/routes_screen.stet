@@ -4,6 +4,7 @@ import ../town/signs { Day }
 import ../workspace { Workspace }
 import ./route_map { RouteMap }
 import ./summary { Figures, MissedCurbs, working_hours }
+import ./timeline { Timeline }
 import ./turn_list { TurnList }
 import ./viewing
 
@@ -14,6 +15,7 @@ pub view RoutesScreen(week: Week) {
     view stage() {
       <DayPicker week={week}/>
       <RouteMap plan={@plan}/>
+      <Timeline route={@plan.route}/>
     }
     view panel() {
       <header class="panel-title">

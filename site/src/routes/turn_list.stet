@@ -7,19 +7,29 @@ import ./route_layers { load_colors }
 import ./viewing
 
 pub view TurnList(route: Route, lines: [Instruction]) {
+  live current = if viewing.time is some(now) {
+    lines.find_last_where(line => line.start <= now)
+  } else {
+    none
+  }
+
   loads = route.load_numbers()
 
   <ol class="turns" aria-label="Directions" on.pointerleave={viewing.highlight(none)}>
     for i, line in lines key i {
       load = (loads.get(line.first_step) else 0) % load_colors
       <li class="{line.activity.name} load-{load}" on.pointerenter={viewing.highlight(i)}>
-        <div class="turn">
+        <button
+          class="plain turn"
+          aria-current={i == @current}
+          on.click={viewing.show_time(line.start)}
+        >
           <span class="ordinal">"{i + 1}"</span>
           <TurnIcon line={line}/>
           <b>{line.title}</b>
           <time>{clock_text(line.start)}</time>
           <small>{line.detail}</small>
-        </div>
+        </button>
       </li>
     }
   </ol>

@@ -1,0 +1,44 @@
+import test_tabs { css, wait }
+import ../town/fixtures { inside_posted, right, sign, square_town }
+import ../visits { open_with }
+
+with test_tabs
+
+test "the slider puts the truck where it would be, and reads its gauges" {
+  var town = inside_posted()
+  town.block(1).is_leafy = true
+  tab = open_with(town)
+  tab.type("Time of day", "489")
+
+  // By 8:09 it has done North St, whose leaves count three times, and half of East Ave.
+  expect tab.texts(css(".gauges > *")) == ["8:09 AM", "Hopper 29%", "Water 85%"]
+  expect tab.attribute(css(".truck"), "transform") == "translate(2640 1320) rotate(90)"
+  expect tab.count(css("#map .ahead .curb")) == 2
+
+  tab.click("Show the whole route")
+  expect tab.count(css(".truck")) == 0 and tab.count(css("#map .ahead")) == 0
+}
+
+test "the chart has the hopper rising and the water falling" {
+  var town = square_town()
+  town.post(right(4), sign(8, 10))
+  tab = open_with(town)
+  expect tab.attribute(css("polyline.hopper"), "points")?.ends_with("28800,100 29160,92") == true
+  expect tab.attribute(css("polyline.water"), "points")?.ends_with("28800,0 29160,10") == true
+}
+
+test "playing can be paused, and stops when another day is picked" {
+  tab = open_with(inside_posted())
+  tab.click("Play the route")
+  wait(3s)
+  tab.click("Pause")
+  wait(3s)
+  expect tab.texts(css(".gauges b")) == ["8:07 AM"]
+  expect tab.texts(css(".turns [aria-current=true] b")) == ["Right onto East Ave"]
+
+  tab.click("Play the route")
+  tab.click("Tuesday")
+  tab.click("Monday")
+  wait(1s)
+  expect tab.is_visible("Play the route") and tab.count(css(".truck")) == 0
+}
