@@ -3,8 +3,10 @@ import icons { Icon }
 import site
 import widgets/shortcuts { Command }
 import widgets/tabs
+import widgets/toasts
 import widgets/tooltips
 import ./planning
+import ./routes/pinning
 import ./routes/routes_screen { RoutesScreen }
 import ./screens { Screen }
 import ./store
@@ -12,11 +14,12 @@ import ./streets/streets_screen { StreetsScreen }
 
 const config = site.Config { base: "./" }
 
-type Shortcut = undo | redo
+type Shortcut = undo | redo | cancel
 
 const commands: List<Command<Shortcut>> = [
   Command { id: :undo, label: "Undo", keys: "mod+z" },
   Command { id: :redo, label: "Redo", keys: "mod+shift+z" },
+  Command { id: :cancel, label: "Cancel", keys: "escape" },
 ]
 
 view Page() {
@@ -26,6 +29,7 @@ view Page() {
     match @listener.press(event, commands) else return {
       :undo => store.undo_change()
       :redo => store.redo_change()
+      :cancel => pinning.cancel()
     }
   }
 
@@ -54,6 +58,7 @@ view Page() {
       </p>
     }
     <main class="screen"><tabs.Panel id="screens"><CurrentScreen/></tabs.Panel></main>
+    <toasts.ToastList/>
     <tooltips.Tooltips/>
   </div>
 }

@@ -52,3 +52,21 @@ line.missed { stroke-width: 30; stroke-dasharray: 14 50; }
 .truck { fill: #26302f; stroke: #26302f; stroke-width: 8; }
 .truck rect { fill: #ffc21a; }
 .truck .brush { fill: none; stroke: var(--asphalt); stroke-width: 34; stroke-dasharray: 6 6.5; stroke-linecap: butt; }
+
+.pinned { stroke: var(--glow); stroke-width: 78; }
+.picked { --ink: var(--asphalt); }
+.picked .curb { stroke-width: 36; }
+
+.map-bar {
+  position: absolute;
+  inset: 0.4rem 1rem auto;
+  display: flex;
+  flex-wrap: wrap;
+  align-items: center;
+  gap: 0.5rem;
+  padding: 0.4rem 0.5rem 0.4rem 0.9rem;
+  border-radius: var(--radius);
+  background: var(--background);
+  box-shadow: 0 3px 14px #0003;
+}
+.map-bar p { flex: 1 1 14rem; margin: 0; }

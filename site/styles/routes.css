@@ -63,6 +63,16 @@
 }
 .sweeping .ordinal { background: var(--ink); color: var(--background); font-weight: 700; }
 
+.turns > li:not(.sweeping) { padding-inline-end: 1.9rem; }
+.turns .icon { width: 1.9rem; color: var(--muted-foreground); }
+.turns .is-pinned svg { fill: var(--glow); color: var(--foreground); }
+.turns [aria-pressed="true"] svg { fill: currentColor; color: var(--foreground); }
+
+#sections { margin-bottom: -1rem; }
+.pin-card { padding: 0.75rem; --gap: 0.6rem; }
+.pin-card input { flex: 1; min-width: 0; }
+.curb-name { font-size: 0.82rem; }
+
 @media screen and (max-width: 860px) {
   .day-picker { gap: 0.2rem; padding-inline: 0.4rem; }
   .day-picker small { width: 100%; font-size: 0.66rem; text-align: center; }

@@ -69,7 +69,7 @@ pub fn search_day(
   effort: Int,
   seed: Int = 1,
 ) -> List<Stop> {
-  var pins = town.pins.filter(pin => pin.day == day), stops: List<Stop> = earlier
+  var pins = town.pins_on(day), stops: List<Stop> = earlier
   loop {
     problem = Problem(town, network, day, pins, stops)
     tour = improve(problem, mend(problem, stops), seed, rounds_per_job: effort)

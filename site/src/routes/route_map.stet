@@ -1,8 +1,11 @@
 // The map of the day's route.
 import ../map/canvas { Canvas }
 import ../map/layers { Landmarks, Marker, Roads, Stroke }
+import ../map/shapes { curb_near }
 import ../plan/route { Route }
 import ../plan/week { DayPlan }
+import ./pin_views { PickedCurbs, PickingBar, PinnedCurbs }
+import ./pinning
 import ./progress { progress_at }
 import ./route_layers { RouteKey, RouteLines, RunNumbers, frame_for }
 import ./viewing
@@ -11,13 +14,24 @@ pub view RouteMap(plan: DayPlan) {
   live route = plan.route
   live steps_begun = viewing.time.map(now => @route.steps.count(step => step.start <= now))
 
-  <Canvas key={@route.day} home={frame_for(@route)}>
-    view overlay() { <RouteKey route={@route}/> }
+  <Canvas
+    key={@route.day}
+    home={frame_for(@route)}
+    on.tap={pinning.toggle_curb(curb_near(@route.town, value) else return)}
+  >
+    view overlay() {
+      <RouteKey route={@route}/>
+      <PickingBar/>
+    }
     <Roads town={@route.town}/>
     <HighlightedLine plan={plan}/>
+    <PinnedCurbs route={@route}/>
     <RouteLines route={@route} steps_begun={@steps_begun}/>
     <Landmarks town={@route.town}/>
-    <RunNumbers route={@route} lines={plan.directions} steps_begun={@steps_begun}/>
+    if pinning.picked is none {
+      <RunNumbers route={@route} lines={plan.directions} steps_begun={@steps_begun}/>
+    }
+    <PickedCurbs route={@route}/>
     <Truck route={@route}/>
   </Canvas>
 }

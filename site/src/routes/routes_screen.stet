@@ -1,12 +1,14 @@
 // The screen that shows one day's route.
+import widgets/tabs
 import ../plan/week { Week }
 import ../town/signs { Day }
 import ../workspace { Workspace }
+import ./pin_views { PinCount, PinList }
 import ./route_map { RouteMap }
 import ./summary { Figures, MissedCurbs, working_hours }
 import ./timeline { Timeline }
 import ./turn_list { TurnList }
-import ./viewing
+import ./viewing { Section }
 
 pub view RoutesScreen(week: Week) {
   live plan = week.on(viewing.day)
@@ -23,9 +25,32 @@ pub view RoutesScreen(week: Week) {
       </header>
       <Figures route={@plan.route}/>
       <MissedCurbs plan={@plan}/>
-      <TurnList route={@plan.route} lines={@plan.directions}/>
+      <Sections week={week}/>
     }
   </Workspace>
+}
+
+view Sections(week: Week) {
+  live plan = week.on(viewing.day)
+
+  <tabs.Tabs
+    id="sections"
+    aria-label="About the route"
+    items={Section.all}
+    selected={viewing.section}
+    on.select={viewing.show_section(value)}
+  >
+    view label(section) {
+      {section.label}
+      if section == :pins { <PinCount route={@plan.route}/> }
+    }
+  </tabs.Tabs>
+  <tabs.Panel id="sections">
+    match viewing.section {
+      :directions => <TurnList route={@plan.route} lines={@plan.directions}/>
+      :pins => <PinList route={@plan.route}/>
+    }
+  </tabs.Panel>
 }
 
 view DayPicker(week: Week) {

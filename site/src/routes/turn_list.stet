@@ -2,7 +2,9 @@
 import icons { Icon }
 import ../plan/directions { Instruction }
 import ../plan/route { Route }
+import ../town/pins { is_pinned }
 import ../town/signs { clock_text }
+import ./pinning
 import ./route_layers { load_colors }
 import ./viewing
 
@@ -30,9 +32,35 @@ pub view TurnList(route: Route, lines: [Instruction]) {
           <time>{clock_text(line.start)}</time>
           <small>{line.detail}</small>
         </button>
+        <PinButton route={route} line={line} number={i + 1}/>
       </li>
     }
   </ol>
+}
+
+view PinButton(route: Route, line: Instruction, number: Int) {
+  curb = line.curbs.first() else return
+
+  if is_pinned(route.town, curb, route.day) {
+    <button
+      class="ghost icon small is-pinned"
+      aria-label="Step {number} is pinned"
+      data-tip="Pinned"
+      on.click={viewing.show_section(:pins)}
+    >
+      <Icon name={icons.pin}/>
+    </button>
+  } else {
+    <button
+      class="ghost icon small"
+      aria-label="Pick step {number}"
+      aria-pressed={pinning.is_picked(curb)}
+      data-tip={if pinning.picked is none { "Pin from here" } else { "Pin as far as here" }}
+      on.click={pinning.toggle_run(line.curbs, swept: route.swept())}
+    >
+      <Icon name={icons.pin}/>
+    </button>
+  }
 }
 
 pub view TurnIcon(line: Instruction) {

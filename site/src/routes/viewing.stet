@@ -5,7 +5,13 @@ import ../town/signs { Day }
 // Seconds of the route that play in each real one. Stops go by ten times as fast.
 const playing_speed = 150.0
 
+pub table Section | label: Str {
+  directions      | "Directions"
+  pins            | "Pins"
+}
+
 pub var day = Day.monday
+pub var section = Section.directions
 
 // The line of the directions that the pointer is on.
 pub var highlighted: Size? = none
@@ -14,6 +20,7 @@ pub var highlighted: Size? = none
 pub var time: Int? = none
 
 pub fn highlight(line: Size?) { @highlighted = line }
+pub fn show_section(next: Section) { @section = next }
 pub fn show_day(next: Day) { @day = next }
 
 pub fn show_time(next: Int?) {

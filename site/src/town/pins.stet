@@ -10,9 +10,20 @@ pub fn is_pinned(town: Town, curb: Curb, day: Day) -> Bool {
 }
 
 // Whether the pin's curbs come together, and in its order, among those that were `swept`.
-pub fn Pin.is_kept_by(self, swept: [Curb]) -> Bool {
-  first = @curbs.first() else return true
-  swept.find(first) is some(at) and swept[at..].starts_with(@curbs)
+pub fn Pin.is_kept_by(self, swept: [Curb]) -> Bool { is_stretch_of(@curbs, swept) }
+
+fn is_stretch_of(curbs: [Curb], swept: [Curb]) -> Bool {
+  first = curbs.first() else return true
+  swept.find(first) is some(at) and swept[at..].starts_with(curbs)
+}
+
+// Adds a run of curbs to a sequence. If that's a stretch of the day's route, so is the result,
+// which takes in whatever is `swept` between the two.
+pub fn extended(sequence: [Curb], run: [Curb], swept: [Curb]) -> List<Curb> {
+  both = sequence + run.filter(curb => not sequence.has(curb))
+  first = swept.find_where(curb => both.has(curb)) else return both
+  last = swept.find_last_where(curb => both.has(curb)) else return both
+  if is_stretch_of(sequence, swept) { swept[first..=last] } else { both }
 }
 
 // A pin loses the curbs that are no longer due on its day, and goes once it has no order to keep.

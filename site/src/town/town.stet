@@ -149,6 +149,8 @@ pub fn Town.hours_at(self, curb: Curb, day: Day) -> Hours? {
   if sign.days.has(day) { sign.hours } else { none }
 }
 
+pub fn Town.pins_on(self, day: Day) -> List<Pin> { @pins.filter(pin => pin.day == day) }
+
 pub fn curbs_of(block: BlockId) -> List<Curb> {
   [Curb { block, side: :left }, Curb { block, side: :right }]
 }

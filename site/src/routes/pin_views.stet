@@ -1,0 +1,117 @@
+// The controls for picking a sequence, and the list of a day's pins.
+import icons { Icon }
+import extra/sortable { Sortable }
+import ../map/layers { Marker, Stroke }
+import ../map/shapes
+import ../plan/route { Route }
+import ../planning
+import ../store
+import ../town/names { curb_name }
+import ../town/pins { Pin }
+import ../town/town { Curb }
+import ./pinning
+import ./viewing
+
+pub view PinnedCurbs(route: Route) {
+  pinned = route.town.pins_on(route.day).flat_map(pin => pin.curbs)
+
+  for i, curb in pinned key i {
+    <Stroke class="pinned" along={shapes.curb_line(route.town, curb)}/>
+  }
+}
+
+pub view PickedCurbs(route: Route) {
+  for i, curb in pinning.picked else [] key i {
+    if not route.town.blocks.has(curb.block) { continue }
+    line = shapes.curb_line(route.town, curb)
+    <g class="picked">
+      <Stroke class="curb" along={line}/>
+      <Marker class="run-number" at={line.point_at(0.4)}>
+        <circle r="50"/><text>"{i + 1}"</text>
+      </Marker>
+    </g>
+  }
+}
+
+pub view PickingBar() {
+  picked = pinning.picked else return
+
+  <div class="map-bar">
+    <p>
+      <b>"{picked.size.with_noun("curb", "curbs")} picked. "</b>
+      "Click curbs in the order to sweep them, or another pin in the directions."
+    </p>
+    <button class="primary" disabled={picked.size < 2} on.click={pinning.finish()}>
+      "Pin and redo the rest"
+    </button>
+    <button on.click={pinning.cancel()}>"Cancel"</button>
+  </div>
+}
+
+pub view PinCount(route: Route) {
+  day_pins = route.town.pins_on(route.day)
+  broken = day_pins.count(pin => not pin.is_kept_by(route.swept()))
+
+  if broken > 0 {
+    <span class="badge danger">"{broken} not kept"</span>
+  } else if not day_pins.is_empty() {
+    <span class="badge">"{day_pins.size}"</span>
+  }
+}
+
+pub view PinList(route: Route) {
+  live day_pins = store.town.pins_on(viewing.day)
+
+  <div class="stack">
+    <p class="muted">
+      "Pin a sequence that a driver prefers. Its curbs stay together and in order, and the rest of the day is planned around them."
+    </p>
+    <button
+      disabled={pinning.picked is not none or route.steps.is_empty()}
+      on.click={pinning.begin()}
+    >
+      <Icon name={icons.pin}/>"Pick curbs on the map"
+    </button>
+    for i, pin in @day_pins key i {
+      <PinCard
+        pin={pin}
+        number={i + 1}
+        is_broken={planning.is_current and not pin.is_kept_by(route.swept())}
+      />
+    }
+  </div>
+}
+
+data Row { curb: Curb, name: Text }
+
+view PinCard(pin: Pin, number: Int, is_broken: Bool) {
+  live rows = pin.curbs.map(curb => Row { curb, name: curb_name(store.town, curb) })
+
+  <section class="card stack pin-card">
+    <header class="panel-title">
+      <input
+        aria-label="Name of pin {number}"
+        placeholder="Pin {number}: whose is it?"
+        value={pin.note}
+        on.change={pinning.change_pin(pin, it => it.note = value.trim())}
+      />
+      <button class="ghost" aria-label="Unpin {number}" on.click={pinning.unpin(pin)}>
+        <Icon name={icons.pin_off}/>"Unpin"
+      </button>
+    </header>
+    if is_broken {
+      <p class="alert warning">
+        "No route was found that sweeps all of these in this order, so they're planned separately."
+      </p>
+    }
+    <Sortable
+      items={@rows}
+      id={row => row.curb}
+      name={row => row.name}
+      label="Curbs of pin {number}"
+      on.move={pinning.change_pin(pin, it => value.apply(edit it.curbs, curb => curb))}
+    >
+      view row(row) { <span class="curb-name">{row.name}</span> }
+    </Sortable>
+  </section>
+}

@@ -1,0 +1,63 @@
+import test_tabs { css, wait }
+import ../town/fixtures { inside_posted, right, sign }
+import ../visits { click_map, open_with, saved_town }
+
+with test_tabs
+
+test "curbs picked on the map are swept in that order until they're unpinned" {
+  tab = open_with(inside_posted())
+  click_map(tab, 1320, 2600)
+  expect tab.is_disabled("Pin and redo the rest")
+  click_map(tab, 2690, 1320)
+  expect tab.is_visible("That curb isn't posted for Monday.")
+  click_map(tab, 2590, 1320)
+  tab.click("Pin and redo the rest")
+  wait(1s)
+  expect tab.texts(css(".curb-name"))
+    == ["South St, north side, East Ave to West Ave", "East Ave, west side, North St to South St"]
+  expect tab.texts(css(".figures dd"))[2] == "2.0 mi" and tab.count(css("#map .pinned")) == 2
+
+  tab.click("Unpin 1")
+  wait(1s)
+  expect tab.texts(css(".figures dd"))[2] == "0.0 mi"
+}
+
+test "picking two lines of the directions takes in those between them" {
+  tab = open_with(inside_posted())
+  tab.click("Pick step 4")
+  tab.click("Pick step 2")
+  tab.click("Pin and redo the rest")
+  expect saved_town(tab).pins == [Pin { day: :monday, curbs: [2, 3, 4].map(right) }]
+}
+
+test "a sequence can't run through another pin, and is dropped by Escape or another day" {
+  var pinned = inside_posted()
+  pinned.pins = [Pin { day: :monday, curbs: [right(2), right(3)] }]
+  tab = open_with(pinned)
+  tab.click("Pick step 1")
+  tab.click("Pick step 4")
+  expect tab.is_visible("A curb can be in only one pin. Unpin it first.")
+  expect tab.is_visible("1 curb picked.")
+  tab.press("escape")
+  expect not tab.is_visible("1 curb picked.")
+
+  tab.click("Pick step 1")
+  tab.click("Tuesday")
+  expect not tab.is_visible("1 curb picked.")
+}
+
+test "a pin that goes against the hours says so, until it's put in another order" {
+  var pinned = inside_posted()
+  pinned.post(right(1), sign(11, 12))
+  pinned.pins = [Pin { day: :monday, curbs: [right(1), right(2)] }]
+  tab = open_with(pinned)
+  tab.click(css("[role=tab]:has(.danger)"))
+  expect tab.count(css(".pin-card .alert")) == 1 and tab.texts(css(".figures dd"))[0] == "4 of 4"
+
+  tab.press_in(css(".pin-card li:first-child button"), "space")
+  tab.press("down")
+  tab.press("space")
+  wait(1s)
+  expect saved_town(tab).pins[0].curbs == [right(2), right(1)]
+  expect tab.count(css(".pin-card .alert")) == 0
+}
