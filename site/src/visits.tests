@@ -4,9 +4,11 @@ import test_tabs { BrowserTab, css, open_tab, wait }
 import ./plan/project { Project }
 import ./town/town { Town }
 
-pub fn open_with(town: Town) -> BrowserTab {
+pub fn open_with(town: Town) -> BrowserTab { open_project(Project { town }) }
+
+pub fn open_project(project: Project) -> BrowserTab {
   tab = open_tab("/")
-  tab.store(:unsent, "project", json.encode(Project { town }))
+  tab.store(:unsent, "project", json.encode(project))
   tab.reload()
   wait(1s)
   tab

@@ -7,7 +7,7 @@ import ./network { Network, yard }
 import ./stretch { Stretch, Timing }
 
 // A stop in the yard costs as much as this many feet, so it isn't made just to turn round.
-const yard_stop_cost = 2640
+pub const yard_stop_cost = 2640
 
 // Missing a curb costs more than any driving that fits in a day, and breaking a pin more again.
 const missed_curb_cost = 10_000_000

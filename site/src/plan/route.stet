@@ -192,6 +192,10 @@ fn swept_once(steps: [Step]) -> Set<Curb>? {
 
 pub fn Route.swept(self) -> List<Curb> { @steps.filter_map(step => step.swept) }
 
+pub fn Route.broken_pins(self) -> Int {
+  @town.pins_on(@day).count(pin => not pin.is_kept_by(@swept()))
+}
+
 pub fn Route.feet_of(self, step: Step) -> Int { @town.block(step.lane.block).line.feet() }
 
 pub fn Route.sweeping_feet(self) -> Int {

@@ -50,7 +50,7 @@ pub view PickingBar() {
 
 pub view PinCount(route: Route) {
   day_pins = route.town.pins_on(route.day)
-  broken = day_pins.count(pin => not pin.is_kept_by(route.swept()))
+  broken = route.broken_pins()
 
   if broken > 0 {
     <span class="badge danger">"{broken} not kept"</span>

@@ -4,6 +4,7 @@ import ../plan/week { Week }
 import ../town/signs { Day }
 import ../workspace { Workspace }
 import ./pin_views { PinCount, PinList }
+import ./redo_button { RedoButton }
 import ./route_map { RouteMap }
 import ./summary { Figures, MissedCurbs, working_hours }
 import ./timeline { Timeline }
@@ -22,6 +23,7 @@ pub view RoutesScreen(week: Week) {
     view panel() {
       <header class="panel-title">
         <hgroup><h2>{viewing.day.title}</h2><p>{working_hours(@plan.route)}</p></hgroup>
+        <RedoButton week={week} day={viewing.day}/>
       </header>
       <Figures route={@plan.route}/>
       <MissedCurbs plan={@plan}/>

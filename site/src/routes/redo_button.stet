@@ -1,0 +1,54 @@
+// The button that asks for a better route.
+import icons { Icon }
+import worker
+import widgets/toasts
+import ../plan/redo { redo_day }
+import ../plan/route { Route }
+import ../plan/week { Week }
+import ../planning
+import ../store
+import ../town/geometry { distance_text }
+import ../town/signs { Day }
+
+pub view RedoButton(week: Week, day: Day) {
+  <button
+    disabled={redo_rest.running or not planning.is_current or week.on(day).route.steps.is_empty()}
+    aria-busy={redo_rest.running}
+    data-tip="Search longer for a better route that keeps the pins"
+    on.click={redo_rest(week, day)}
+  >
+    <Icon name={icons.refresh_cw}/>"Redo the rest"
+  </button>
+}
+
+action redo_rest(planned: Week, day: Day) {
+  skip if running
+
+  (before, seed) = (store.project, Random.below(1_000_000))
+  found = (await worker.run(() => redo_day(planned, day, seed))) else redo_day(planned, day, seed)
+
+  // Saving the answer now would undo whatever was changed during the search.
+  if store.project != before { return }
+  redone =
+    found else return toasts.show("No better route turned up, so {day.title}'s stays as it is.")
+  store.set_project(redone.project)
+  toasts.show(
+    "{day.title}'s new route {gain_text(planned.on(day).route, redone.route)}.",
+    kind: :success,
+  )
+}
+
+fn gain_text(before: Route, after: Route) -> Text {
+  rescued = before.missed.size - after.missed.size
+  saved = before.brushes_up_feet() - after.brushes_up_feet()
+  if after.broken_pins() < before.broken_pins() { return "keeps more of the pins" }
+  if rescued > 0 {
+    return "sweeps {rescued.with_noun("more curb", "more curbs")}"
+  }
+
+  if saved > 0 {
+    "has {distance_text(saved)} less with the brushes up"
+  } else {
+    "has fewer trips to the yard"
+  }
+}

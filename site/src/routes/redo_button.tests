@@ -1,0 +1,41 @@
+import test_tabs { css, wait }
+import ../plan/problem { Stop }
+import ../plan/project { Project }
+import ../town/fixtures { inside_posted, right }
+import ../town/pins { Pin }
+import ../visits { enter, open_project, saved_town }
+
+with test_tabs
+
+// It goes round the square once for each curb, and the pin accounts for just one extra lap.
+fn wasteful_project() -> Project {
+  var wasteful = Project { town: inside_posted() }
+  wasteful.town.pins = [Pin { day: :monday, curbs: [right(3), right(2)] }]
+  wasteful.settle(:monday, [4, 3, 2, 1].map(id => Stop.curb(right(id))))
+  wasteful
+}
+
+test "redoing the rest shortens the route round its pin, and can be undone" {
+  tab = open_project(wasteful_project())
+  expect tab.texts(css(".figures dd"))[2] == "6.0 mi"
+  tab.click("Redo the rest")
+  wait(1s)
+  expect tab.is_visible("Monday's new route has 4.0 mi less with the brushes up.")
+  expect tab.texts(css(".figures dd"))[2] == "2.0 mi"
+
+  tab.click("Redo the rest")
+  wait(1s)
+  expect tab.is_visible("No better route turned up, so Monday's stays as it is.")
+  tab.click("Undo")
+  wait(1s)
+  expect tab.texts(css(".figures dd"))[2] == "6.0 mi"
+}
+
+test "a change that's made during the search isn't lost" {
+  tab = open_project(wasteful_project())
+  tab.click("Redo the rest")
+  tab.click("Streets")
+  enter(tab, "Town name", "Roundville")
+  wait(1s)
+  expect saved_town(tab).name == "Roundville"
+}
