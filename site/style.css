@@ -43,6 +43,23 @@
 
 .swatch { display: inline-block; width: 1.4rem; height: 0.3rem; border-radius: 1rem; background: var(--ink); }
 
+.sign-plate {
+  display: inline-grid;
+  min-width: 6.2rem;
+  overflow: hidden;
+  border: 2px solid #c5202b;
+  border-radius: 6px;
+  background: #fff;
+  color: #c5202b;
+  font-size: 0.8rem;
+  font-weight: 700;
+  line-height: 1.35;
+  text-align: center;
+  text-transform: uppercase;
+}
+.sign-plate > * { padding-inline: 0.35rem; }
+.sign-plate small { margin-bottom: 0.1rem; background: #c5202b; color: #fff; font-size: 0.66rem; }
+
 @media screen {
   .app { height: 100dvh; }
   .screen { overflow: auto; }

@@ -1,5 +1,6 @@
 // Keeps the week's routes up to date with the project.
 import worker
+import ./plan/advice { Advice, advice_for }
 import ./plan/project { Project }
 import ./plan/week { Week, plan_week }
 import ./store
@@ -11,6 +12,17 @@ var planned_from: Project? = none
 
 pub live is_current = store.project == @planned_from or store.project == @week?.project
 
+var advised: (Project, List<Advice>)? = none
+
+// This is none until it has been worked out for the project as it is now.
+pub live sign_advice: List<Advice>? = if @is_current
+    and @advised is some((about, found))
+    and about == @week?.project {
+  found
+} else {
+  none
+}
+
 task replan {
   restart on store.project
 
@@ -19,4 +31,12 @@ task replan {
   planned = (await worker.run(() => plan_week(wanted))) else plan_week(wanted)
   store.keep_orders(planned.project, wanted)
   (@week, @planned_from) = (planned, wanted)
+}
+
+task advise {
+  restart on @week?.project
+
+  planned = @week else return
+  found = (await worker.run(() => advice_for(planned))) else advice_for(planned)
+  @advised = (planned.project, found)
 }

@@ -41,7 +41,15 @@ line.missed { stroke-width: 30; stroke-dasharray: 14 50; }
 
 .map-key { display: flex; flex-wrap: wrap; gap: 0.2rem 1rem; margin: 0; padding: 0; list-style: none; font-size: 0.8rem; }
 .map-key li { display: flex; align-items: center; gap: 0.4rem; margin: 0; }
-.canvas > .map-key { position: absolute; inset: auto 9rem 0.9rem 1rem; pointer-events: none; }
+.canvas > .map-key {
+  position: absolute;
+  inset: auto auto 0.6rem 0.6rem;
+  max-width: calc(100% - 9rem);
+  padding: 0.3rem 0.6rem;
+  border-radius: var(--radius);
+  background: var(--background);
+  pointer-events: none;
+}
 .swatch.dashed { height: 0; border-top: 3px dotted var(--ink); border-radius: 0; background: none; }
 
 .glow { stroke: var(--glow); stroke-width: 170; }
@@ -70,3 +78,7 @@ line.missed { stroke-width: 30; stroke-dasharray: 14 50; }
   box-shadow: 0 3px 14px #0003;
 }
 .map-bar p { flex: 1 1 14rem; margin: 0; }
+
+.advised, .advice { --ink: light-dark(#c2410c, #fb923c); }
+.advised .curb { stroke-width: 36; }
+.advised .run-number text { font-size: 96px; }

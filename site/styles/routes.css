@@ -68,10 +68,14 @@
 .turns .is-pinned svg { fill: var(--glow); color: var(--foreground); }
 .turns [aria-pressed="true"] svg { fill: currentColor; color: var(--foreground); }
 
-#sections { margin-bottom: -1rem; }
+#sections { margin-bottom: -0.4rem; }
 .pin-card { padding: 0.75rem; --gap: 0.6rem; }
 .pin-card input { flex: 1; min-width: 0; }
 .curb-name { font-size: 0.82rem; }
+
+.advice { display: grid; grid-template-columns: auto 1fr; gap: 0.6rem; padding: 0.8rem; }
+.advice .ordinal { background: var(--ink); color: var(--background); font-weight: 700; }
+.advice .row { grid-column: span 2; --gap: 0.4rem; }
 
 @media screen and (max-width: 860px) {
   .day-picker { gap: 0.2rem; padding-inline: 0.4rem; }

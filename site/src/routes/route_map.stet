@@ -1,9 +1,11 @@
 // The map of the day's route.
 import ../map/canvas { Canvas }
+import ../map/frame { Frame }
 import ../map/layers { Landmarks, Marker, Roads, Stroke }
 import ../map/shapes { curb_near }
 import ../plan/route { Route }
 import ../plan/week { DayPlan }
+import ./advice_views { AdvisedCurbs }
 import ./pin_views { PickedCurbs, PickingBar, PinnedCurbs }
 import ./pinning
 import ./progress { progress_at }
@@ -12,11 +14,17 @@ import ./viewing
 
 pub view RouteMap(plan: DayPlan) {
   live route = plan.route
-  live steps_begun = viewing.time.map(now => @route.steps.count(step => step.start <= now))
+  live shows_advice = viewing.section == :advice
+
+  // The advice is about the whole week, so the day's route fades behind it.
+  live steps_begun: Int? = match viewing.time {
+    some(now) => @route.steps.count(step => step.start <= now)
+    none => if @shows_advice { 0 } else { none }
+  }
 
   <Canvas
-    key={@route.day}
-    home={frame_for(@route)}
+    key="{@route.day.name} {@shows_advice}"
+    home={if @shows_advice { Frame.around(@route.town.corners()) } else { frame_for(@route) }}
     on.tap={pinning.toggle_curb(curb_near(@route.town, value) else return)}
   >
     view overlay() {
@@ -31,6 +39,7 @@ pub view RouteMap(plan: DayPlan) {
     if pinning.picked is none {
       <RunNumbers route={@route} lines={plan.directions} steps_begun={@steps_begun}/>
     }
+    if @shows_advice { <AdvisedCurbs town={@route.town}/> }
     <PickedCurbs route={@route}/>
     <Truck route={@route}/>
   </Canvas>

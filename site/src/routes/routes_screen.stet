@@ -1,8 +1,10 @@
 // The screen that shows one day's route.
 import widgets/tabs
 import ../plan/week { Week }
+import ../planning
 import ../town/signs { Day }
 import ../workspace { Workspace }
+import ./advice_views { AdviceList }
 import ./pin_views { PinCount, PinList }
 import ./redo_button { RedoButton }
 import ./route_map { RouteMap }
@@ -45,12 +47,16 @@ view Sections(week: Week) {
     view label(section) {
       {section.label}
       if section == :pins { <PinCount route={@plan.route}/> }
+      if section == :advice and planning.sign_advice is some(all) and not all.is_empty() {
+        <span class="badge warning">"{all.size}"</span>
+      }
     }
   </tabs.Tabs>
   <tabs.Panel id="sections">
     match viewing.section {
       :directions => <TurnList route={@plan.route} lines={@plan.directions}/>
       :pins => <PinList route={@plan.route}/>
+      :advice => <AdviceList/>
     }
   </tabs.Panel>
 }

@@ -24,8 +24,9 @@ test "a missed curb is listed on its own day, with the reason" {
 
   tab.click("Tuesday")
   expect tab.texts(css(".figures dd")) == ["0 of 1", "0.0 mi", "0.0 mi", "0"]
-  expect tab.texts(css(".misses li"))
-    == ["Spur Ct, south side, East Ave to the dead end, 3–5 AM. Its hours don't fit in the shift."]
+  expect tab.texts(css(".misses li")) == [
+    "Spur Ct, south side, East Ave to the dead end. Posted 3–5 AM. Its hours don't fit in the shift.",
+  ]
   expect tab.attribute(css("#map .missed"), "y1") == "44"
 }
 

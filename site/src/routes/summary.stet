@@ -31,7 +31,7 @@ pub view MissedCurbs(plan: DayPlan) {
     <ul>
       for miss in plan.misses {
         hours = town.hours_at(miss.curb, plan.route.day)?.label() else ""
-        <li><b>"{curb_name(town, miss.curb)}, {hours}. "</b>{miss.reason.explanation}</li>
+        <li><b>"{curb_name(town, miss.curb)}. "</b>"Posted {hours}. {miss.reason.explanation}"</li>
       }
     </ul>
   </section>

@@ -8,6 +8,7 @@ const playing_speed = 150.0
 pub table Section | label: Str {
   directions      | "Directions"
   pins            | "Pins"
+  advice          | "Costly signs"
 }
 
 pub var day = Day.monday

@@ -1,0 +1,144 @@
+// Finds the signs whose hours cause detours or misses, by trying their neighbors' hours on them.
+import ../town/geometry { feet_per_mile }
+import ../town/signs { Day, Sign }
+import ../town/town { Curb, Town, curbs_of }
+import ./network { Network }
+import ./problem { Stop }
+import ./project { Project }
+import ./schedule { schedule }
+import ./week { Week, search_day }
+
+// A shorter detour isn't worth changing a sign for.
+const long_detour_feet = feet_per_mile / 4
+
+// A larger patch of signs that agree is a neighborhood, and not something out of step with one.
+const largest_patch = 12
+
+// The effort of the search that measures a gain, once a quick try has shown that there is one.
+const closer_look = 5
+
+// What would be gained each week if these curbs had the `proposed` sign. `orders` has the routes
+// that gain it, so taking the advice saves just what it says.
+pub data Advice {
+  curbs: List<Curb>,
+  posted: Sign,
+  proposed: Sign,
+  feet_saved: Int = 0,
+  misses_saved: Int = 0,
+  orders: List<(Day, List<Stop>)> = [],
+}
+
+pub fn Advice.applied_to(self, take project: Project) -> Project {
+  for curb in @curbs { project.town.post(curb, copy @proposed) }
+  for (day, stops) in @orders { project.settle(day, stops) }
+  project
+}
+
+// The best comes first, and no curb is in more than one.
+pub fn advice_for(planned: Week) -> List<Advice> {
+  town = planned.project.town
+  network = Network(town)
+  var found = List<Advice>()
+  for (posted, curbs) in groups_of(town) {
+    for proposed in alternatives(town, curbs, posted) {
+      advice = tried(planned, network, Advice { curbs, posted, proposed }) else continue
+      if (advice.misses_saved, advice.feet_saved) >= (0, long_detour_feet) { found.push(advice) }
+    }
+  }
+
+  best_of(town, best_of(town, found).flat_map(advice => {
+    change = Advice { curbs: advice.curbs, posted: advice.posted, proposed: advice.proposed }
+    [advice, tried(planned, network, change, effort: closer_look) else advice]
+  }))
+}
+
+fn best_of(town: Town, found: [Advice]) -> List<Advice> {
+  var chosen = List<Advice>()
+  for advice in found.sorted_by(it => (-it.misses_saved, -it.feet_saved, it.curbs.size)) {
+    if not chosen.any(better => better.replaces(advice, town)) { chosen.push(advice) }
+  }
+
+  chosen
+}
+
+// Two signs that disagree could each be changed to match the other, and one of those is enough.
+fn Advice.replaces(self, other: Advice, town: Town) -> Bool {
+  is_opposite = @posted == other.proposed and @proposed == other.posted
+  covered = if is_opposite { @curbs.flat_map(curb => neighbors_of(town, curb)) } else { @curbs }
+  covered.any(curb => other.curbs.has(curb))
+}
+
+// Works out what the change gains, or returns none if it would disturb a pin. With no effort only
+// these curbs are moved, so that any gain is down to the sign and not to a luckier search.
+fn tried(planned: Week, network: Network, take advice: Advice, effort: Int = 0) -> Advice? {
+  town = advice.applied_to(Project { town: planned.project.town }).town
+  if town.pins != planned.project.town.pins { return none }
+
+  for day in Day.all {
+    if not advice.posted.days.has(day) and not advice.proposed.days.has(day) { continue }
+    rest = planned.project.order_on(day).stops
+      .filter(stop => { not (stop is :curb(curb) and advice.curbs.has(curb)) })
+
+    stops = search_day(town, network, day, rest, effort)
+    (before, after) = (planned.on(day).route, try schedule(town, network, day, stops))
+    if after.broken_pins() > before.broken_pins() { return none }
+    advice.feet_saved += before.brushes_up_feet() - after.brushes_up_feet()
+    advice.misses_saved += before.missed.size - after.missed.size
+    advice.orders.push((day, stops))
+  }
+
+  advice
+}
+
+// Curbs that would be re-signed together: those with the same sign on one street, or in a small
+// patch.
+fn groups_of(town: Town) -> List<(Sign, List<Curb>)> {
+  var groups = List<(Sign, List<Curb>)>(), seen = Set<Curb>()
+  for first in town.curbs() {
+    sign = town.sign_at(first) else continue
+    if not seen.add(first) { continue }
+
+    patch = patch_from(town, first, edit seen)
+    var streets = Map<Text, List<Curb>>()
+    for curb in patch {
+      streets.get_or_insert(town.block(curb.block).street, []).push(curb)
+    }
+
+    for _, curbs in streets { groups.push((sign, curbs)) }
+    if streets.size > 1 and patch.size <= largest_patch { groups.push((sign, patch)) }
+  }
+
+  groups
+}
+
+// The curbs that can be reached from `first` through neighbors that have the same sign.
+fn patch_from(town: Town, first: Curb, edit seen: Set<Curb>) -> List<Curb> {
+  var patch = List<Curb>(), waiting: List<Curb> = [first]
+  while waiting.pop() is some(curb) {
+    patch.push(curb)
+    for next in neighbors_of(town, curb) {
+      if town.sign_at(next) == town.sign_at(first) and seen.add(next) { waiting.push(next) }
+    }
+  }
+
+  patch
+}
+
+fn neighbors_of(town: Town, curb: Curb) -> List<Curb> {
+  line = town.block(curb.block).line
+  (town.blocks_at(line.from) + town.blocks_at(line.to)).flat_map(curbs_of)
+}
+
+// The neighbors' hours, on the same days or on theirs. A curb is never swept less often than now.
+fn alternatives(town: Town, curbs: [Curb], posted: Sign) -> List<Sign> {
+  var found = Set<Sign>()
+  for neighbor in curbs.flat_map(curb => neighbors_of(town, curb)) {
+    near = town.sign_at(neighbor) else continue
+    found.add(Sign { ..near, days: posted.days })
+    if near.days.size >= posted.days.size {
+      found.add(Sign { ..near, days: near.days[..posted.days.size] })
+    }
+  }
+
+  found.keys().filter(sign => sign != posted)
+}

@@ -1,0 +1,40 @@
+import ../town/fixtures { Quirk, inside_posted, left, right, sign, town_with }
+import ../town/pins { Pin }
+import ../town/sample { sample_town }
+import ./week { plan_week }
+
+fn stray_spur() -> Town {
+  var town = inside_posted()
+  for curb in curbs_of(5) { town.post(curb, sign(8, 10, day: :friday)) }
+  town
+}
+
+test "a dead end on a day of its own costs the drive there and back" {
+  [best, ..] = advice_for(plan_week(Project { town: stray_spur() })) else panic("there's no advice")
+  expect best.curbs == [left(5), right(5)] and best.proposed == sign(8, 10)
+  expect (best.feet_saved, best.misses_saved) == (5280, 0)
+}
+
+expect advice_for(plan_week(Project { town: inside_posted() })).is_empty()
+
+test "pinned curbs aren't moved to another day" {
+  town = Town { ..stray_spur(), pins: [Pin { day: :friday, curbs: [right(5), left(5)] }] }
+  expect advice_for(plan_week(Project { town })).all(advice => not advice.curbs.has(right(5)))
+}
+
+test "the sample's three odd signs come first" {
+  town = sample_town()
+  streets = advice_for(plan_week(Project { town })).map(it => town.block(it.curbs[0].block).street)
+  expect streets[..3].sorted() == ["9th Ave", "Heron Ct", "Quarry Ln"]
+}
+
+test "taking the advice gains just what it says, and sweeps as often" (quirks: List<Quirk>) {
+  before = plan_week(Project { town: town_with(quirks) }, effort: 1)
+  for advice in advice_for(before) {
+    after = plan_week(advice.applied_to(copy before.project))
+    feet = [before, after].map(it => it.days.sum(plan => plan.route.brushes_up_feet()))
+    misses = [before, after].map(it => it.days.sum(plan => plan.misses.size))
+    expect (feet[0] - feet[1], misses[0] - misses[1]) == (advice.feet_saved, advice.misses_saved)
+    expect advice.proposed.days.size == advice.posted.days.size
+  }
+}
