@@ -52,7 +52,7 @@ line.missed { stroke-width: 30; stroke-dasharray: 14 50; }
 }
 .swatch.dashed { height: 0; border-top: 3px dotted var(--ink); border-radius: 0; background: none; }
 
-.glow { stroke: var(--glow); stroke-width: 170; }
+.glow { fill: var(--glow); stroke: var(--glow); stroke-width: 170; }
 .run-number circle { fill: var(--ink); stroke: var(--land); stroke-width: 8; }
 .run-number text { fill: var(--background); font-size: 60px; font-weight: 700; }
 .ahead { opacity: 0.16; }

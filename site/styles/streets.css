@@ -9,3 +9,19 @@
 .day-key { display: grid; gap: 0.5rem; margin: 0; padding: 0; list-style: none; --ink: var(--verge); }
 .day-key li { display: flex; align-items: center; gap: 0.6rem; margin: 0; }
 .day-key b { margin-inline-start: auto; font-variant-numeric: tabular-nums; }
+
+.field-pair { display: grid; grid-template-columns: 1fr 1fr; gap: 0.75rem; align-items: start; }
+.field-pair :is(input, select) { width: 100%; min-width: 0; }
+.panel .segmented > button { flex: 1; }
+
+.side-sign { display: grid; gap: 0.5rem; padding-top: 0.8rem; border-top: 1px solid var(--border); }
+.side-sign h3::first-letter { text-transform: uppercase; }
+
+.sign-fields { display: grid; grid-template-columns: 1fr auto; align-items: center; gap: 0.6rem; }
+.hours-fields { display: flex; align-items: center; gap: 0.4rem; }
+.hours-fields select { flex: 1; width: 0; min-width: 0; }
+.day-toggles { display: flex; grid-column: span 2; gap: 0.2rem; }
+.day-toggles button { flex: 1; min-width: 0; padding-inline: 0; }
+.day-toggles [aria-pressed="true"] { background: color-mix(in srgb, var(--ink) 75%, black); color: #fff; }
+
+.approach { display: grid; gap: 0.3rem; }

@@ -47,6 +47,11 @@ pub fn trees_of(block: Block) -> List<Point> {
   [0.3, 0.5, 0.7].map(share => block.line.point_at(share, aside: aside))
 }
 
+pub fn corner_near(town: Town, point: Point) -> Point? {
+  corner = try town.corners().min_by(each => each.distance_to(point))
+  if corner.distance_to(point) <= pointer_reach { corner } else { none }
+}
+
 pub fn block_near(town: Town, point: Point) -> BlockId? {
   id = try town.blocks.keys().min_by(each => town.block(each).line.distance_to(point))
   if town.block(id).line.distance_to(point) <= pointer_reach { id } else { none }

@@ -6,13 +6,20 @@ import ../map/shapes
 import ../store
 import ../town/geometry { Line }
 import ../town/town { Town }
+import ./selecting
 
 pub view StreetsMap() {
-  <Canvas home={Frame.around(store.town.corners())}>
+  <Canvas home={Frame.around(store.town.corners())} on.tap={selecting.select_at(value)}>
     <Roads town={store.town}/>
+    <SelectionGlow/>
     <PostedCurbs town={store.town}/>
     <Landmarks town={store.town}/>
   </Canvas>
+}
+
+view SelectionGlow() {
+  for lane in selecting.lanes key lane { <Stroke class="glow" along={store.town.line_of(lane)}/> }
+  if selecting.selection is :corner(corner) { <circle class="glow" cx={corner.x} cy={corner.y} r="40"/> }
 }
 
 // A curb that's swept on several days is divided among their colors.

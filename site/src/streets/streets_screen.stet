@@ -2,12 +2,21 @@
 import ../store
 import ../town/signs { Day }
 import ../workspace { Workspace }
+import ./block_panel { BlockPanel }
+import ./corner_panel { CornerPanel }
+import ./selecting
 import ./streets_map { StreetsMap }
 
 pub view StreetsScreen() {
   <Workspace>
     view stage() { <StreetsMap/> }
-    view panel() { <Overview/> }
+    view panel() {
+      match selecting.selection {
+        :block(id) => <BlockPanel key={id} id={id}/>
+        :corner(corner) => <CornerPanel corner={corner}/>
+        :nothing => <Overview/>
+      }
+    }
   </Workspace>
 }
 
@@ -17,6 +26,12 @@ view Overview() {
   }
 
   <label>"Town name" <input value={store.town.name} on.change={rename(value)}/></label>
+  <p class="muted">
+    "Click a block to name it, make it one-way or enter its hours. Click a corner to forbid turns or put the yard there."
+  </p>
+  if store.town.yard is none and not store.town.blocks.is_empty() {
+    <p class="alert warning">"There's no yard, so nothing can be swept. Click a corner to put it there."</p>
+  }
   <h2>"Curbs posted"</h2>
   <ul class="day-key">
     for day in Day.all {

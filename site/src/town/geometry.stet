@@ -9,11 +9,11 @@ pub type Coordinate = Int where -map_reach <= it <= map_reach
 pub data Point { x: Coordinate, y: Coordinate }
 pub type Compass = north | east | south | west
 
-pub table Bend | label: Str {
-  straight     | "Straight"
-  left         | "Left"
-  right        | "Right"
-  back         | "U-turn"
+pub table Bend | label: Str | move: Str {
+  straight     | "Straight" | "driving straight"
+  left         | "Left" | "left turn"
+  right        | "Right" | "right turn"
+  back         | "U-turn" | "U-turn"
 }
 
 pub fn Point.nearest(x: F64, y: F64) -> Point {

@@ -18,6 +18,9 @@ pub type Minute = Int where 0 <= it <= minutes_per_day
 pub data Hours { from: Minute, until: Minute } where from < until
 pub data Sign { days: List<Day>, hours: Hours } where not days.is_empty()
 
+// What a new sign says until it's changed.
+pub const usual_sign = Sign { days: [:monday], hours: Hours { from: 8 * 60, until: 10 * 60 } }
+
 pub fn Hours.first_second(self) -> Int { @from * 60 }
 pub fn Hours.last_second(self) -> Int { @until * 60 }
 

@@ -1,0 +1,59 @@
+import test_tabs { css, wait }
+import ../town/fixtures { at, inside_posted, left, right, sign, square_town }
+import ../visits { click_map, enter, open_with, saved_town }
+
+with test_tabs
+
+test "a sign and a one-way reach the whole street, whichever way its blocks were drawn" {
+  set_time_limit(2m)
+  var drawn = square_town()
+  drawn.blocks[5] = Block { street: "North St", line: drawn.block(5).line.reversed() }
+  tab = open_with(drawn)
+  tab.click("Streets")
+  click_map(tab, 1320, 0)
+  tab.click("Change all 2 blocks")
+  tab.click("Post a sign on the north side")
+  tab.click("north side on Monday")
+  expect tab.is_visible("A sign needs a day. Pick the new one first.")
+  tab.click("north side on Friday")
+  tab.click("north side on Monday")
+  tab.type("north side from", "1:00 PM")
+  tab.type("Traffic", "One-way east")
+
+  saved = saved_town(tab)
+  expect saved.curbs_due(:friday) == [left(1), right(5)]
+  expect saved.sign_at(right(5)) == sign(13, 15, day: :friday)
+  expect (saved.block(1).traffic, saved.block(5).traffic) == (:forward_only, :backward_only)
+}
+
+test "a half-typed name goes to its own block, a blank one is refused, and a block can be deleted" {
+  set_time_limit(2m)
+  tab = open_with(inside_posted())
+  tab.click("Streets")
+  click_map(tab, 1320, 0)
+  tab.type("Street name", "Top St")
+  click_map(tab, 1320, 2640)
+  enter(tab, "Street name", " ")
+  expect saved_town(tab).block(1).street == "Top St" and tab.value("Street name") == "South St"
+
+  tab.click("Delete 1 block")
+  expect tab.texts(css(".day-key b"))[0] == "3"
+}
+
+test "the route starts from where the yard is put, and goes round a forbidden turn" {
+  set_time_limit(2m)
+  tab = open_with(inside_posted())
+  tab.click("Streets")
+  click_map(tab, 0, 2640)
+  tab.click("Put the yard here")
+  click_map(tab, 2640, 0)
+  tab.click("No right turn onto East Ave, going east on North St")
+  expect tab.count(css("#map .no-turn")) == 1 and saved_town(tab).yard == at(0, 2640)
+
+  tab.click("Routes")
+  wait(1s)
+  expect tab.texts(css(".turn b"))[..5] == [
+    "Leave the yard north on West Ave", "Right onto North St", "Continue on Spur Ct",
+    "Turn around on Spur Ct", "Left onto East Ave",
+  ]
+}
