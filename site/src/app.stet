@@ -11,6 +11,7 @@ import ./routes/routes_screen { RoutesScreen }
 import ./screens { Screen }
 import ./store
 import ./streets/streets_screen { StreetsScreen }
+import ./streets/tools
 
 const config = site.Config { base: "./" }
 
@@ -29,7 +30,7 @@ view Page() {
     match @listener.press(event, commands) else return {
       :undo => store.undo_change()
       :redo => store.redo_change()
-      :cancel => pinning.cancel()
+      :cancel => if screens.current == :streets { tools.cancel() } else { pinning.cancel() }
     }
   }
 

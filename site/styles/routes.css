@@ -1,5 +1,5 @@
-.day-picker { display: flex; gap: 0.4rem; padding: 0.75rem 1rem 0.4rem; background: var(--land); }
-.day-picker button {
+.picker { display: flex; gap: 0.4rem; padding: 0.75rem 1rem 0.4rem; background: var(--land); }
+.picker button {
   display: flex;
   flex: 1;
   flex-wrap: wrap;
@@ -9,13 +9,14 @@
   min-width: 0;
   padding: 0.5rem 0.1rem;
   border-radius: var(--radius);
-  background: var(--background);
+  background: var(--road);
   box-shadow: 0 1px 2px #0002;
   white-space: nowrap;
 }
-.day-picker small:not(.danger) { color: var(--muted-foreground); }
-.day-picker [aria-pressed="true"] { background: var(--primary); color: var(--primary-foreground); }
-.day-picker [aria-pressed="true"] small { color: inherit; }
+.picker svg { align-self: center; }
+.picker small:not(.danger) { color: var(--muted-foreground); }
+.picker [aria-pressed="true"] { background: var(--primary); color: var(--primary-foreground); }
+.picker [aria-pressed="true"] small { color: inherit; }
 
 .figures { display: flex; justify-content: space-between; gap: 0.5rem; margin: 0; }
 .figures dt { color: var(--muted-foreground); font-size: 0.78rem; font-weight: 400; }
@@ -78,6 +79,6 @@
 .advice .row { grid-column: span 2; --gap: 0.4rem; }
 
 @media screen and (max-width: 860px) {
-  .day-picker { gap: 0.2rem; padding-inline: 0.4rem; }
-  .day-picker small { width: 100%; font-size: 0.66rem; text-align: center; }
+  .picker { gap: 0.2rem; padding-inline: 0.4rem; }
+  .picker small { width: 100%; font-size: 0.66rem; text-align: center; }
 }

@@ -25,3 +25,9 @@
 .day-toggles [aria-pressed="true"] { background: color-mix(in srgb, var(--ink) 75%, black); color: #fff; }
 
 .approach { display: grid; gap: 0.3rem; }
+
+.map .grid { fill: url(#grid); }
+.grid-square { fill: none; stroke: var(--verge); stroke-width: 4; }
+.sketch { stroke: var(--asphalt); stroke-width: 44; opacity: 0.55; }
+.handle { fill: var(--background); stroke: var(--asphalt); stroke-width: 14; }
+.length { fill: var(--asphalt); font-size: 90px; font-weight: 700; }

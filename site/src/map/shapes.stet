@@ -1,13 +1,12 @@
 // Where things are drawn on the map, and what's under the pointer. Sizes are in feet, and streets
 // are drawn wider than life so that their two sides can be told apart.
 import ../town/geometry { Line, Point }
-import ../town/town { Block, BlockId, Curb, Lane, Town }
+import ../town/town { Block, Curb, Lane, Town }
 
 const lane_offset = 13.0
 const curb_offset = 44.0
 const corner_gap = 62.0
 const label_offset = 132.0
-const pointer_reach = 110.0
 
 // A line beside this one and to its right, which stops short of the corners.
 fn beside(line: Line, offset: F64) -> Line {
@@ -47,17 +46,3 @@ pub fn trees_of(block: Block) -> List<Point> {
   [0.3, 0.5, 0.7].map(share => block.line.point_at(share, aside: aside))
 }
 
-pub fn corner_near(town: Town, point: Point) -> Point? {
-  corner = try town.corners().min_by(each => each.distance_to(point))
-  if corner.distance_to(point) <= pointer_reach { corner } else { none }
-}
-
-pub fn block_near(town: Town, point: Point) -> BlockId? {
-  id = try town.blocks.keys().min_by(each => town.block(each).line.distance_to(point))
-  if town.block(id).line.distance_to(point) <= pointer_reach { id } else { none }
-}
-
-pub fn curb_near(town: Town, point: Point) -> Curb? {
-  block = try block_near(town, point)
-  Curb { block, side: if town.block(block).line.has_on_right(point) { :right } else { :left } }
-}

@@ -134,7 +134,7 @@ fn alternatives(town: Town, curbs: [Curb], posted: Sign) -> List<Sign> {
   var found = Set<Sign>()
   for neighbor in curbs.flat_map(curb => neighbors_of(town, curb)) {
     near = town.sign_at(neighbor) else continue
-    found.add(Sign { ..near, days: posted.days })
+    found.add(Sign { ..near, days: copy posted.days })
     if near.days.size >= posted.days.size {
       found.add(Sign { ..near, days: near.days[..posted.days.size] })
     }

@@ -2,7 +2,7 @@
 import ../map/canvas { Canvas }
 import ../map/frame { Frame }
 import ../map/layers { Landmarks, Marker, Roads, Stroke }
-import ../map/shapes { curb_near }
+import ../map/pointing { curb_near }
 import ../plan/route { Route }
 import ../plan/week { DayPlan }
 import ./advice_views { AdvisedCurbs }

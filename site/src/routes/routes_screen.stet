@@ -62,7 +62,7 @@ view Sections(week: Week) {
 }
 
 view DayPicker(week: Week) {
-  <div class="day-picker" role="group" aria-label="Day">
+  <div class="picker" role="group" aria-label="Day">
     for day in Day.all {
       route = week.on(day).route
       swept = route.swept().size

@@ -19,7 +19,7 @@ test "a missed curb is listed on its own day, with the reason" {
   var town = inside_posted()
   town.post(right(5), sign(3, 5, day: :tuesday))
   tab = open_with(town)
-  expect tab.texts(css(".day-picker small"))[..3] == ["4 curbs", "1 missed", "none"]
+  expect tab.texts(css(".picker small"))[..3] == ["4 curbs", "1 missed", "none"]
   expect tab.is_visible("8:00 AM to 8:24 AM") and tab.count(css(".misses")) == 0
 
   tab.click("Tuesday")

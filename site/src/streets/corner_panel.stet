@@ -26,7 +26,7 @@ view Approach(from: Lane, turns: [Turn]) {
   coming = "{store.town.line_of(from).heading().name} on {store.town.block(from.block).street}"
   <fieldset class="approach">
     <legend>"Going {coming}"</legend>
-    for turn in turns key turn {
+    for turn in turns.sorted_by(it => Int(store.town.bend_of(it))) key turn {
       rule = "No {store.town.bend_of(turn).move} onto {store.town.block(turn.into.block).street}"
       <label>
         <input type="checkbox" aria-label="{rule}, going {coming}" checked={store.town.forbidden_turns.has(turn)} on.change={set_forbidden(turn, checked)}/>

@@ -1,5 +1,5 @@
 // What's selected on the town's map.
-import ../map/shapes
+import ../map/pointing
 import ../store
 import ../town/geometry { Point }
 import ../town/streets { street_through }
@@ -29,7 +29,7 @@ pub fn select(next: Selection) { (@chosen, @is_whole_street) = (next, false) }
 pub fn set_whole_street(is_whole: Bool) { @is_whole_street = is_whole }
 
 pub fn select_at(point: Point) {
-  select(match (shapes.corner_near(store.town, point), shapes.block_near(store.town, point)) {
+  select(match (pointing.corner_near(store.town, point), pointing.block_near(store.town, point)) {
     (some(corner), _) => :corner(corner)
     (_, some(id)) => :block(id)
     else => :nothing

@@ -1,19 +1,25 @@
 // The town's map, with each curb in the colors of its days.
 import ../map/canvas { Canvas }
 import ../map/frame { Frame }
-import ../map/layers { Landmarks, Roads, Stroke }
+import ../map/layers { Landmarks, Marker, Roads, Stroke }
+import ../map/pointing
 import ../map/shapes
 import ../store
-import ../town/geometry { Line }
+import ../town/geometry { Line, Point, map_reach }
 import ../town/town { Town }
 import ./selecting
+import ./tools
 
 pub view StreetsMap() {
-  <Canvas home={Frame.around(store.town.corners())} on.tap={selecting.select_at(value)}>
+  <Canvas home={Frame.around(store.town.corners())} takes_drags={tools.drag != :nothing} on.press={tools.press(value)} on.point={tools.follow_pointer(value)} on.tap={tools.tap(value)} on.drop={tools.drop()} on.abandon={tools.abandon_drag()}>
+    <Grid/>
     <Roads town={store.town}/>
     <SelectionGlow/>
     <PostedCurbs town={store.town}/>
     <Landmarks town={store.town}/>
+    <DragPreview/>
+    <PointerPreview/>
+    if tools.anchor is some(corner) { <circle class="handle" cx={corner.x} cy={corner.y} r="36"/> }
   </Canvas>
 }
 
@@ -33,4 +39,46 @@ view PostedCurbs(town: Town) {
       <Stroke class="curb day-{day.name}" along={part}/>
     }
   }
+}
+
+view Grid() {
+  <pattern id="grid" width="500" height="500" patternUnits="userSpaceOnUse">
+    <rect class="grid-square" width="500" height="500"/>
+  </pattern>
+  <rect class="grid" x={-map_reach} y={-map_reach} width={2 * map_reach} height={2 * map_reach}/>
+}
+
+view DragPreview() {
+  match tools.drag {
+    :corner(from, to) => for id in store.town.blocks_at(from) {
+      <Stroke class="sketch" along={Line { ..store.town.block(id).line.toward(from), to }}/>
+    }
+    :curbs(painted) => for curb in painted key curb {
+      if store.town.blocks.has(curb.block) { <Stroke class="sketch" along={shapes.curb_line(store.town, curb)}/> }
+    }
+    :nothing => {}
+  }
+}
+
+// Shows what a click would do.
+view PointerPreview() {
+  point = tools.pointer else return
+  match tools.tool {
+    :select => if pointing.corner_near(store.town, point) is some(corner) {
+      <circle class="handle" cx={corner.x} cy={corner.y} r="36"/>
+    }
+    :paint => if pointing.curb_near(store.town, point) is some(curb) {
+      <Stroke class="sketch" along={shapes.curb_line(store.town, curb)}/>
+    }
+    :draw => <NextBlock to={tools.aim(point)}/>
+  }
+}
+
+view NextBlock(to: Point) {
+  if tools.anchor is some(from) and from != to {
+    line = Line { from, to }
+    <Stroke class="sketch" along={line}/>
+    <Marker at={to}><text class="length" y="-120">"{line.feet().with_commas()} ft"</text></Marker>
+  }
+  <circle class="handle" cx={to.x} cy={to.y} r="36"/>
 }

@@ -6,15 +6,22 @@ import ./block_panel { BlockPanel }
 import ./corner_panel { CornerPanel }
 import ./selecting
 import ./streets_map { StreetsMap }
+import ./tool_panels { DrawPanel, PaintPanel, ToolPicker }
+import ./tools
 
 pub view StreetsScreen() {
   <Workspace>
-    view stage() { <StreetsMap/> }
+    view stage() {
+      <ToolPicker/>
+      <StreetsMap/>
+    }
     view panel() {
-      match selecting.selection {
-        :block(id) => <BlockPanel key={id} id={id}/>
-        :corner(corner) => <CornerPanel corner={corner}/>
-        :nothing => <Overview/>
+      match (tools.tool, selecting.selection) {
+        (:draw, _) => <DrawPanel/>
+        (:paint, _) => <PaintPanel/>
+        (:select, :block(id)) => <BlockPanel key={id} id={id}/>
+        (:select, :corner(corner)) => <CornerPanel corner={corner}/>
+        (:select, :nothing) => <Overview/>
       }
     }
   </Workspace>

@@ -1,0 +1,61 @@
+import test_tabs { css, wait }
+import ../town/fixtures { at, inside_posted, left, sign, square_town }
+import ../town/town { Town }
+import ../visits { click_map, open_with, point_to, saved_town }
+
+with test_tabs
+
+test "a town is drawn from nothing, posted and routed" {
+  set_time_limit(2m)
+  tab = open_with(Town {})
+  tab.click("Streets")
+  tab.click("Draw streets")
+  tab.type("Name of the new street", "Elm St")
+  for (x, y) in [(-1000, 0), (1000, 30), (1000, 30), (0, -500), (0, 500)] { click_map(tab, x, y) }
+  expect tab.texts(css(".street-name")) == ["Elm St", "Avenue 1"]
+  expect saved_town(tab).blocks_at(at(0, 0)).size == 4
+
+  // The stroke crosses the avenue, which it leaves alone.
+  tab.click("Post signs")
+  point_to(tab, -700, 50)
+  tab.pointer_down()
+  point_to(tab, 700, 50)
+  tab.pointer_up()
+  tab.click("Routes")
+  wait(1s)
+  expect tab.texts(css(".figures dd")) == ["2 of 2", "0.4 mi", "0.4 mi", "0"]
+}
+
+test "a corner moves when it's dropped, and not if the drag is interrupted" {
+  set_time_limit(2m)
+  tab = open_with(square_town())
+  tab.click("Streets")
+  tab.finger_down(css("#map"), 5280.0, 0.0)
+  tab.finger_move(css("#map"), 4000.0, 1000.0)
+  tab.cancel_touch()
+  point_to(tab, 5280, 0)
+  tab.pointer_down()
+  point_to(tab, 4000, 1000)
+  tab.press("escape")
+  tab.pointer_up()
+  expect tab.is_disabled("Undo")
+
+  point_to(tab, 5280, 0)
+  tab.pointer_down()
+  point_to(tab, 4000, 1000)
+  tab.pointer_up()
+  expect saved_town(tab).block(5).line.to == at(4000, 1000)
+}
+
+test "a click puts up the chosen sign on one side, or takes one down" {
+  set_time_limit(2m)
+  tab = open_with(inside_posted())
+  tab.click("Streets")
+  tab.click("Post signs")
+  tab.type("Sign until", "11:00 AM")
+  click_map(tab, 1320, -50)
+  tab.click("Take signs down")
+  click_map(tab, 1320, 50)
+  expect saved_town(tab).sign_at(left(1)) == sign(8, 11)
+    and saved_town(tab).block(1).right_sign is none
+}
