@@ -1,6 +1,7 @@
 @import "stet/look";
 @import "./styles/map.css";
 @import "./styles/routes.css";
+@import "./styles/sheets.css";
 @import "./styles/streets.css";
 @import "./styles/timeline.css";
 

@@ -9,6 +9,7 @@ import ./planning
 import ./routes/pinning
 import ./routes/routes_screen { RoutesScreen }
 import ./screens { Screen }
+import ./sheets/sheets_screen { SheetsScreen }
 import ./store
 import ./streets/streets_screen { StreetsScreen }
 import ./streets/tools
@@ -67,8 +68,10 @@ view Page() {
 view CurrentScreen() {
   match (screens.current, planning.week) {
     (:streets, _) => <StreetsScreen/>
-    (_, none) => <p class="empty">"Planning the week's routes…"</p>
     (:routes, some(week)) => <RoutesScreen week={week}/>
+    // A sheet that's out of date mustn't be there to print, even for a moment.
+    (:sheets, some(week)) if planning.is_current => <SheetsScreen week={week}/>
+    else => <p class="empty">"Planning the week's routes…"</p>
   }
 }
 

@@ -11,16 +11,32 @@ pub view HoursFields(hours: Hours, name: Str, on.change: Hours) {
   }
 
   <div class="hours-fields">
-    <TimeSelect label="{name} from" minute={hours.from} first={0} last={minutes_per_day - 1} on.change={set_from(value)}/>
+    <TimeSelect
+      label="{name} from"
+      minute={hours.from}
+      first={0}
+      last={minutes_per_day - 1}
+      on.change={set_from(value)}
+    />
     "to"
-    <TimeSelect label="{name} until" minute={hours.until} first={hours.from + 1} last={minutes_per_day} on.change={on.change(Hours { ..hours, until: value })}/>
+    <TimeSelect
+      label="{name} until"
+      minute={hours.until}
+      first={hours.from + 1}
+      last={minutes_per_day}
+      on.change={on.change(Hours { ..hours, until: value })}
+    />
   </div>
 }
 
 view TimeSelect(label: Str, minute: Int, first: Int, last: Int, on.change: Int) {
-  live choices = List.filled_by(last - first + 1, i => first + i).filter(it => it % step_minutes == 0 or it == minute)
+  live choices = List
+    .filled_by(last - first + 1, i => first + i)
+    .filter(it => it % step_minutes == 0 or it == minute)
 
   <select aria-label={label} value={minute} on.change={on.change(value)}>
-    for choice in @choices { <option value="{choice}">{clock_text(choice * 60)}</option> }
+    for choice in @choices {
+      <option value="{choice}">{clock_text(choice * 60)}</option>
+    }
   </select>
 }

@@ -3,6 +3,7 @@
 pub table Screen | label: Str {
   routes         | "Routes"
   streets        | "Streets"
+  sheets         | "Sheets"
 }
 
 pub var current = Screen.routes

@@ -36,8 +36,8 @@ pub fn curbs_along(town: Town, stroke: Line) -> List<Curb> {
   found.keys()
 }
 
-// A nearby corner, or else a spot on a nearby block, or else one on the grid. The blocks that meet at
-// `except` are passed over.
+// A nearby corner, or else a spot on a nearby block, or else one on the grid. The blocks that meet
+// at `except` are passed over.
 pub fn snapped(town: Town, point: Point, except: Point? = none) -> Point {
   if corner_near(town, point) is some(corner) and corner != except { return corner }
 

@@ -45,4 +45,3 @@ pub fn trees_of(block: Block) -> List<Point> {
   aside = if -90.0 <= block.line.degrees() < 90.0 { label_offset } else { -label_offset }
   [0.3, 0.5, 0.7].map(share => block.line.point_at(share, aside: aside))
 }
-

@@ -192,6 +192,8 @@ fn swept_once(steps: [Step]) -> Set<Curb>? {
 
 pub fn Route.swept(self) -> List<Curb> { @steps.filter_map(step => step.swept) }
 
+pub fn Route.has_curbs_due(self) -> Bool { not @steps.is_empty() or not @missed.is_empty() }
+
 pub fn Route.broken_pins(self) -> Int {
   @town.pins_on(@day).count(pin => not pin.is_kept_by(@swept()))
 }

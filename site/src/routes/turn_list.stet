@@ -26,11 +26,7 @@ pub view TurnList(route: Route, lines: [Instruction]) {
           aria-current={i == @current}
           on.click={viewing.show_time(line.start)}
         >
-          <span class="ordinal">"{i + 1}"</span>
-          <TurnIcon line={line}/>
-          <b>{line.title}</b>
-          <time>{clock_text(line.start)}</time>
-          <small>{line.detail}</small>
+          <TurnText line={line} number={i + 1}/>
         </button>
         <PinButton route={route} line={line} number={i + 1}/>
       </li>
@@ -63,7 +59,15 @@ view PinButton(route: Route, line: Instruction, number: Int) {
   }
 }
 
-pub view TurnIcon(line: Instruction) {
+pub view TurnText(line: Instruction, number: Int) {
+  <span class="ordinal">"{number}"</span>
+  <TurnIcon line={line}/>
+  <b>{line.title}</b>
+  <time>{clock_text(line.start)}</time>
+  <small>{line.detail}</small>
+}
+
+view TurnIcon(line: Instruction) {
   <Icon
     name={match (line.activity, line.bend) {
       (:waiting, _) => icons.hourglass

@@ -10,13 +10,16 @@ pub view CornerPanel(corner: Point) {
 
   streets = Set.of(store.town.blocks_at(corner).map(id => store.town.block(id).street)).keys()
   is_yard = store.town.yard == corner
+
   <PanelTitle title={streets.join(" & ")} detail="Drag the corner to move it."/>
   <button disabled={is_yard} on.click={store.change_town(town => town.yard = corner)}>
     <Icon name={icons.warehouse}/>
     if is_yard { "The yard is here" } else { "Put the yard here" }
   </button>
   <h3>"Forbidden turns"</h3>
-  if @turns.is_empty() { <p class="muted">"One-way traffic leaves no turn to make here."</p> }
+  if @turns.is_empty() {
+    <p class="muted">"One-way traffic leaves no turn to make here."</p>
+  }
   for from in Set.of(@turns.map(turn => turn.from)).keys() key from {
     <Approach from={from} turns={@turns.filter(turn => turn.from == from)}/>
   }
@@ -24,12 +27,18 @@ pub view CornerPanel(corner: Point) {
 
 view Approach(from: Lane, turns: [Turn]) {
   coming = "{store.town.line_of(from).heading().name} on {store.town.block(from.block).street}"
+
   <fieldset class="approach">
     <legend>"Going {coming}"</legend>
     for turn in turns.sorted_by(it => Int(store.town.bend_of(it))) key turn {
       rule = "No {store.town.bend_of(turn).move} onto {store.town.block(turn.into.block).street}"
       <label>
-        <input type="checkbox" aria-label="{rule}, going {coming}" checked={store.town.forbidden_turns.has(turn)} on.change={set_forbidden(turn, checked)}/>
+        <input
+          type="checkbox"
+          aria-label="{rule}, going {coming}"
+          checked={store.town.forbidden_turns.has(turn)}
+          on.change={set_forbidden(turn, checked)}
+        />
         {rule}
       </label>
     }

@@ -11,7 +11,15 @@ import ./selecting
 import ./tools
 
 pub view StreetsMap() {
-  <Canvas home={Frame.around(store.town.corners())} takes_drags={tools.drag != :nothing} on.press={tools.press(value)} on.point={tools.follow_pointer(value)} on.tap={tools.tap(value)} on.drop={tools.drop()} on.abandon={tools.abandon_drag()}>
+  <Canvas
+    home={Frame.around(store.town.corners())}
+    takes_drags={tools.drag != :nothing}
+    on.press={tools.press(value)}
+    on.point={tools.follow_pointer(value)}
+    on.tap={tools.tap(value)}
+    on.drop={tools.drop()}
+    on.abandon={tools.abandon_drag()}
+  >
     <Grid/>
     <Roads town={store.town}/>
     <SelectionGlow/>
@@ -19,13 +27,17 @@ pub view StreetsMap() {
     <Landmarks town={store.town}/>
     <DragPreview/>
     <PointerPreview/>
-    if tools.anchor is some(corner) { <circle class="handle" cx={corner.x} cy={corner.y} r="36"/> }
+    if tools.anchor is some(corner) {
+      <circle class="handle" cx={corner.x} cy={corner.y} r="36"/>
+    }
   </Canvas>
 }
 
 view SelectionGlow() {
   for lane in selecting.lanes key lane { <Stroke class="glow" along={store.town.line_of(lane)}/> }
-  if selecting.selection is :corner(corner) { <circle class="glow" cx={corner.x} cy={corner.y} r="40"/> }
+  if selecting.selection is :corner(corner) {
+    <circle class="glow" cx={corner.x} cy={corner.y} r="40"/>
+  }
 }
 
 // A curb that's swept on several days is divided among their colors.
@@ -54,7 +66,9 @@ view DragPreview() {
       <Stroke class="sketch" along={Line { ..store.town.block(id).line.toward(from), to }}/>
     }
     :curbs(painted) => for curb in painted key curb {
-      if store.town.blocks.has(curb.block) { <Stroke class="sketch" along={shapes.curb_line(store.town, curb)}/> }
+      if store.town.blocks.has(curb.block) {
+        <Stroke class="sketch" along={shapes.curb_line(store.town, curb)}/>
+      }
     }
     :nothing => {}
   }
@@ -63,6 +77,7 @@ view DragPreview() {
 // Shows what a click would do.
 view PointerPreview() {
   point = tools.pointer else return
+
   match tools.tool {
     :select => if pointing.corner_near(store.town, point) is some(corner) {
       <circle class="handle" cx={corner.x} cy={corner.y} r="36"/>

@@ -37,7 +37,9 @@ view Overview() {
     "Click a block to name it, make it one-way or enter its hours. Click a corner to forbid turns or put the yard there."
   </p>
   if store.town.yard is none and not store.town.blocks.is_empty() {
-    <p class="alert warning">"There's no yard, so nothing can be swept. Click a corner to put it there."</p>
+    <p class="alert warning">
+      "There's no yard, so nothing can be swept. Click a corner to put it there."
+    </p>
   }
   <h2>"Curbs posted"</h2>
   <ul class="day-key">

@@ -25,18 +25,34 @@ pub view DrawPanel() {
   </p>
   <label>
     "Name of the new street"
-    <input placeholder="Leave blank to name it later" value={tools.street_name} on.input={tools.set_street_name(value)}/>
+    <input
+      placeholder="Leave blank to name it later"
+      value={tools.street_name}
+      on.input={tools.set_street_name(value)}
+    />
   </label>
-  <button class="primary" disabled={tools.anchor is none} on.click={tools.cancel()}>"Finish this street"</button>
-  <p class="muted">"Escape or a second click on the last corner finishes it too. The grid's squares are 500 ft across."</p>
+  <button class="primary" disabled={tools.anchor is none} on.click={tools.cancel()}>
+    "Finish this street"
+  </button>
+  <p class="muted">
+    "Escape or a second click on the last corner finishes it too. The grid's squares are 500 ft across."
+  </p>
 }
 
 pub view PaintPanel() {
   <h2>"Post signs on many curbs"</h2>
-  <p class="muted">"Set up the sign, and then click or drag along the side of each street that has it."</p>
+  <p class="muted">
+    "Set up the sign, and then click or drag along the side of each street that has it."
+  </p>
   <div class="segmented" role="group" aria-label="Painting">
-    <button aria-pressed={not tools.is_erasing} on.click={tools.set_erasing(false)}>"Put this sign up"</button>
-    <button aria-pressed={tools.is_erasing} on.click={tools.set_erasing(true)}>"Take signs down"</button>
+    <button aria-pressed={not tools.is_erasing} on.click={tools.set_erasing(false)}>
+      "Put this sign up"
+    </button>
+    <button aria-pressed={tools.is_erasing} on.click={tools.set_erasing(true)}>
+      "Take signs down"
+    </button>
   </div>
-  if not tools.is_erasing { <SignFields sign={tools.brush} name="Sign" on.change={tools.set_brush(value)}/> }
+  if not tools.is_erasing {
+    <SignFields sign={tools.brush} name="Sign" on.change={tools.set_brush(value)}/>
+  }
 }

@@ -11,9 +11,9 @@ pub type Compass = north | east | south | west
 
 pub table Bend | label: Str | move: Str {
   straight     | "Straight" | "driving straight"
-  left         | "Left" | "left turn"
-  right        | "Right" | "right turn"
-  back         | "U-turn" | "U-turn"
+  left         | "Left"     | "left turn"
+  right        | "Right"    | "right turn"
+  back         | "U-turn"   | "U-turn"
 }
 
 pub fn Point.nearest(x: F64, y: F64) -> Point {

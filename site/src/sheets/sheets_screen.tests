@@ -1,0 +1,39 @@
+import test_tabs { css }
+import ../town/fixtures { inside_posted, left, right, sign, square_town }
+import ../visits { open_with }
+
+with test_tabs
+
+test "each day that has curbs gets a sheet, with its turns and what it misses" {
+  var town = inside_posted()
+  town.post(left(4), sign(9, 10, day: :friday))
+  town.post(right(5), sign(3, 4, day: :friday))
+  tab = open_with(town)
+  tab.click("Sheets")
+  expect tab.texts(css(".route-sheet h2")) == ["Monday sweeping route", "Friday sweeping route"]
+
+  tab.type("Days to print", "Friday")
+  expect tab.is_visible("Print 1 route") and tab.is_visible("Squareton · 9:00 AM to 9:12 AM")
+  expect tab.texts(css(".figures dd")) == ["1 of 2", "0.5 mi", "1.5 mi", "0"]
+  expect tab.texts(css(".misses b")) == ["Spur Ct, south side, East Ave to the dead end."]
+  expect tab.texts(css(".turn b")) == [
+    "Leave the yard south on West Ave", "Left onto South St", "Left onto East Ave",
+    "Left onto North St", "Finish at the yard",
+  ]
+}
+
+test "a printout has the sheets and none of the controls" {
+  set_time_limit(2m)
+  tab = open_with(inside_posted())
+  tab.click("Sheets")
+  expect tab.is_visible("Print 1 route") and tab.is_visible("Streets")
+  tab.set_printing(true)
+  expect not tab.is_visible("Print 1 route") and not tab.is_visible("Streets")
+  expect tab.is_visible("Finish at the yard")
+}
+
+test "a town with no signs has nothing to print" {
+  tab = open_with(square_town())
+  tab.click("Sheets")
+  expect tab.is_visible("There's nothing to print until some curbs have signs.")
+}
