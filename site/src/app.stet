@@ -13,6 +13,7 @@ import ./sheets/sheets_screen { SheetsScreen }
 import ./store
 import ./streets/streets_screen { StreetsScreen }
 import ./streets/tools
+import ./sweeper_dialog { SweeperButton }
 
 const config = site.Config { base: "./" }
 
@@ -52,6 +53,7 @@ view Page() {
           if not planning.is_current { "Planning…" }
         </span>
         <HistoryButtons/>
+        <SweeperButton/>
       </div>
     </header>
     if store.is_unreadable {

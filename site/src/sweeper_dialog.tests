@@ -1,0 +1,44 @@
+import test_tabs { css, wait }
+import ./town/fixtures { inside_posted, sign }
+import ./town/sweeper { Sweeper }
+import ./visits { open_with, saved_town }
+
+with test_tabs
+
+test "every setting is saved, and the route follows" {
+  tab = open_with(inside_posted())
+  tab.click("Sweeper")
+  tab.type("Curb miles per hopper", "9")
+  tab.type("Curb miles per tank", "1.5")
+  tab.type("Sweeping speed (mph)", "6")
+  tab.type("Driving speed (mph)", "30")
+  tab.type("Minutes to dump and refill", "20")
+  tab.type("Shift from", "9:00 AM")
+  tab.click(css("dialog [type=checkbox]"))
+  tab.click("Save")
+  wait(1s)
+  expect saved_town(tab).sweeper == Sweeper {
+    sweeping_mph: 6,
+    driving_mph: 30,
+    hopper_miles: 9.0,
+    water_miles: 1.5,
+    yard_minutes: 20,
+    shift: sign(9, 15).hours,
+    can_u_turn: true,
+  }
+
+  // That's 20 minutes of sweeping, 20 in the yard, and a block there and back at a minute each.
+  expect tab.is_visible("9:00 AM to 9:42 AM")
+}
+
+test "a speed of zero isn't saved, and a form that's canceled is forgotten" {
+  tab = open_with(inside_posted())
+  tab.click("Sweeper")
+  tab.type("Driving speed (mph)", "25")
+  tab.type("Sweeping speed (mph)", "0")
+  tab.click("Save")
+  tab.click("Cancel")
+  expect tab.is_disabled("Undo")
+  tab.click("Sweeper")
+  expect tab.value("Driving speed (mph)") == "15"
+}
