@@ -1,10 +1,12 @@
 // A planner of street sweeping routes for a small town.
 import icons { Icon }
 import site
+import widgets/dialog
 import widgets/shortcuts { Command }
 import widgets/tabs
 import widgets/toasts
 import widgets/tooltips
+import ./file_buttons { FileButtons }
 import ./planning
 import ./routes/pinning
 import ./routes/routes_screen { RoutesScreen }
@@ -54,6 +56,7 @@ view Page() {
         </span>
         <HistoryButtons/>
         <SweeperButton/>
+        <FileButtons/>
       </div>
     </header>
     if store.is_unreadable {
@@ -62,6 +65,7 @@ view Page() {
       </p>
     }
     <main class="screen"><tabs.Panel id="screens"><CurrentScreen/></tabs.Panel></main>
+    <dialog.ConfirmDialog/>
     <toasts.ToastList/>
     <tooltips.Tooltips/>
   </div>

@@ -1,16 +1,22 @@
 // The project that's open, which is saved in the browser at every change.
 import storage
 import extra/undo
-import ./plan/project { Project }
+import ./plan/project { Project, read_project }
 import ./town/sample { sample_town }
 import ./town/town { Town }
 
-const first_project = Project { town: sample_town() }
+pub const sample_project = Project { town: sample_town() }
 
 var history = undo.History<Project>.new(max_steps: 100)
 var was_changed_elsewhere = false
 
-live saved = storage.slot("project", first_project, area: :unsent, on.outside_change: give_way())
+live saved = storage.slot(
+  "project",
+  sample_project,
+  from_text: read_project,
+  area: :unsent,
+  on.outside_change: give_way(),
+)
 
 pub live project = @saved.value
 pub live town = @project.town

@@ -1,6 +1,7 @@
 // What's saved: the town, and the order of each day's stops. Keeping the orders means that a route
 // is the same tomorrow as on the sheet that was printed today.
 import json { Json }
+import ../town/pins
 import ../town/signs { Day, Sign }
 import ../town/town { Town }
 import ./problem { Stop }
@@ -10,6 +11,13 @@ pub data Order { stops: List<Stop> = [], is_stale: Bool = true }
 
 pub data Project { town: Town, orders: Map<Day, Order> = Map() }
 pub Project is Json
+
+// Text that was edited by hand may pin curbs that aren't there.
+pub fn read_project(text: Str) -> Project? {
+  var project = try json.try_decode<Project>(text)
+  pins.prune(edit project.town)
+  project
+}
 
 pub fn Project.order_on(self, day: Day) -> Order { @orders.get(day) else Order {} }
 

@@ -29,7 +29,8 @@ pub fn extended(sequence: [Curb], run: [Curb], swept: [Curb]) -> List<Curb> {
 // A pin loses the curbs that are no longer due on its day, and goes once it has no order to keep.
 pub fn prune(edit town: Town) {
   trimmed = town.pins.map(pin => {
-    Pin { ..pin, curbs: pin.curbs.filter(curb => town.hours_at(curb, pin.day) is not none) }
+    due = pin.curbs.filter(curb => town.hours_at(curb, pin.day) is not none)
+    Pin { ..pin, curbs: Set.of(due).keys() }
   })
 
   town.pins = trimmed.filter(pin => pin.curbs.size >= 2)
