@@ -42,6 +42,9 @@
 .panel h3 { font-size: 0.95rem; }
 .panel-title { display: flex; align-items: center; justify-content: space-between; gap: 0.5rem; }
 
+.ledger { max-width: 72rem; margin: 0 auto; padding: 1.25rem 1rem; }
+.ledger .figures { gap: min(2.5rem, 5vw); }
+
 .swatch { display: inline-block; width: 1.4rem; height: 0.3rem; border-radius: 1rem; background: var(--ink); }
 
 .sign-plate {

@@ -6,6 +6,7 @@ import widgets/shortcuts { Command }
 import widgets/tabs
 import widgets/toasts
 import widgets/tooltips
+import ./curbs/curbs_screen { CurbsScreen }
 import ./file_buttons { FileButtons }
 import ./planning
 import ./routes/pinning
@@ -75,6 +76,7 @@ view CurrentScreen() {
   match (screens.current, planning.week) {
     (:streets, _) => <StreetsScreen/>
     (:routes, some(week)) => <RoutesScreen week={week}/>
+    (:curbs, some(week)) => <CurbsScreen week={week}/>
     // A sheet that's out of date mustn't be there to print, even for a moment.
     (:sheets, some(week)) if planning.is_current => <SheetsScreen week={week}/>
     else => <p class="empty">"Planning the week's routes…"</p>

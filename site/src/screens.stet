@@ -3,6 +3,7 @@
 pub table Screen | label: Str {
   routes         | "Routes"
   streets        | "Streets"
+  curbs          | "Curbs"
   sheets         | "Sheets"
 }
 

@@ -1,0 +1,23 @@
+import test_tabs { css }
+import ../town/fixtures { inside_posted, left, right, sign }
+import ../town/signs { Sign }
+import ../visits { open_with }
+
+with test_tabs
+
+test "each curb is listed once for each of its days, and leads to its block" {
+  var town = inside_posted()
+  town.post(right(2), Sign { ..sign(8, 10), days: [:monday, :friday] })
+  town.post(left(5), sign(3, 4))
+  tab = open_with(town)
+  tab.click("Curbs")
+
+  expect tab.texts(css(".figures dd")) == ["5", "1", "2.5 mi", "1.5 mi"]
+  expect tab.texts(css("td .badge")).join(",")
+    == "Swept,Swept,Swept,Swept,Missed,Swept,No sign,No sign,No sign,No sign,No sign"
+  expect tab.texts(css("tr:nth-child(2) td"))[..7]
+    == ["Monday", "East Ave", "west", "North St to South St", "8–10 AM", "Swept", "8:06 AM"]
+
+  tab.click(css("tr:has(.danger) button"))
+  expect tab.value("Street name") == "Spur Ct"
+}

@@ -1,0 +1,70 @@
+// What becomes of each curb over the week.
+import fields
+import ../plan/week { Week }
+import ../town/names { block_span }
+import ../town/signs { Day, Hours, clock_text }
+import ../town/town { BlockId, Curb, Town }
+
+pub table Outcome | label: Str {
+  swept           | "Swept"
+  missed          | "Missed"
+  no_sign         | "No sign"
+}
+
+// The times are here as seconds too, so that the table sorts by them and not by their text.
+pub data Entry {
+  id: Text,
+  block: BlockId,
+  street: Text,
+  side: Text,
+  span: Text,
+  outcome: Outcome = :no_sign,
+  day: Day?,
+  opens: Int?,
+  hours: Text,
+  start: Int? = none,
+  note: Text = "",
+}
+
+pub Entry is fields.Fields
+
+// A curb has an entry for each day on its sign, or just one if it has no sign.
+pub fn entries_of(planned: Week) -> List<Entry> {
+  town = planned.project.town
+  var entries = List<Entry>()
+  for plan in planned.days {
+    for step in plan.route.steps {
+      entry = entry_for(town, step.swept else continue, plan.route.day)
+      entries.push(Entry {
+        ..entry,
+        outcome: :swept,
+        start: step.start,
+        note: clock_text(step.start),
+      })
+    }
+
+    for miss in plan.misses {
+      entry = entry_for(town, miss.curb, plan.route.day)
+      entries.push(Entry { ..entry, outcome: :missed, note: miss.reason.explanation })
+    }
+  }
+
+  entries + town.curbs()
+    .filter(curb => town.sign_at(curb) is none)
+    .map(curb => entry_for(town, curb, none))
+}
+
+fn entry_for(town: Town, curb: Curb, day: Day?) -> Entry {
+  block = town.block(curb.block)
+  hours: Hours? = if day is some(due) { town.hours_at(curb, due) } else { none }
+  Entry {
+    id: "{curb.block} {curb.side.name} {day?.name else ""}",
+    block: curb.block,
+    street: block.street,
+    side: block.compass_side(curb.side).name,
+    span: block_span(town, curb.block),
+    day,
+    opens: hours?.first_second(),
+    hours: hours?.label() else "",
+  }
+}
