@@ -6,9 +6,12 @@ import ./tour { Tour }
 
 const longest_cut = 10
 const most_cuts = 3
+const most_retries = 4
 
-// A small day gets as many rounds as one with this many jobs.
+// A day gets more rounds for more jobs, but only between these numbers, so that a big town is
+// quick.
 const fewest_jobs = 25
+const most_jobs = 70
 
 // How many feet worse a tour may be and still be built on. This falls to zero by the last round.
 const first_tolerance = 1500
@@ -29,7 +32,7 @@ pub fn mend(problem: Problem, earlier: [Stop]) -> Tour {
 pub fn improve(problem: Problem, take start: Tour, seed: Int, rounds_per_job: Int) -> Tour {
   var rng = random.new(seed), current = start
   var best = current, best_cost = current.cost(problem), current_cost = best_cost
-  rounds = rounds_per_job * max(problem.jobs.size, fewest_jobs)
+  rounds = rounds_per_job * problem.jobs.size.clamp(fewest_jobs, most_jobs)
   for round in 0..rounds {
     if current.pieces.is_empty() { break }
     tour = rebuilt(problem, current, edit rng)
@@ -50,7 +53,13 @@ fn rebuilt(problem: Problem, tour: Tour, edit rng: random.Rng) -> Tour {
   if rng.below(5) == 0 { move_yard_stop(edit pieces, edit rng) }
   if rng.below(8) == 0 { displace(edit pieces, center, edit rng) }
 
-  var repaired = Tour(problem, pieces), jobs = repaired.left_out(problem)
+  // On a day with far too much to do, trying every missed curb in every round would take minutes.
+  var missed = tour.left_out(problem)
+  rng.shuffle(edit missed)
+  resting = Set.of(missed[min(most_retries, missed.size)..])
+
+  var repaired = Tour(problem, pieces)
+  var jobs = repaired.left_out(problem).filter(job => not resting.has(job))
   rng.shuffle(edit jobs)
   repaired.fill(problem, jobs)
   repaired

@@ -15,11 +15,7 @@ pub fn Tour.new(problem: Problem, wanted: [PieceId]) -> Tour {
   }
 
   tour.after = List.filled(tour.pieces.size + 1, problem.home)
-  for i, id in reverse tour.pieces {
-    tour.after[i] = problem.join(problem.pieces[id].stretch, tour.after[i + 1])
-      else panic("a tour that can be driven has an end that can be")
-  }
-
+  tour.sum_backward(problem, tour.pieces.size)
   tour
 }
 
@@ -59,8 +55,11 @@ pub fn Tour.left_out(self, problem: Problem) -> List<JobId> {
 }
 
 pub fn Tour.cost(self, problem: Problem) -> Int {
-  driving = @cost_without(problem, 0, 0) else panic("a tour can always be driven")
-  driving + @left_out(problem).sum(job => problem.jobs[job].penalty)
+  @driving_cost(problem) + @left_out(problem).sum(job => problem.jobs[job].penalty)
+}
+
+fn Tour.driving_cost(self, problem: Problem) -> Int {
+  @cost_without(problem, 0, 0) else panic("a tour can always be driven")
 }
 
 // What the driving would cost without the pieces in `from..to`.
@@ -80,8 +79,10 @@ fn Tour.cost_with(self, problem: Problem, way: Way, at: Size, limit: Int) -> Int
 
 fn Tour.insert(edit self, problem: Problem, job: JobId) {
   var least = Int.max_value(), best: (Size, Size)? = none
-  ways = problem.jobs[job].ways
+  (ways, driving) = (problem.jobs[job].ways[..], @driving_cost(problem))
   for choice, way in ways {
+    // A way that goes by the yard isn't worth trying once a cheap place has been found.
+    if driving + way.stretch.cost >= least { continue }
     for at in 0..=@pieces.size {
       least = @cost_with(problem, way, at, least) else continue
       best = (choice, at)
@@ -89,7 +90,32 @@ fn Tour.insert(edit self, problem: Problem, job: JobId) {
   }
 
   (choice, at) = best else return
-  self = Tour(problem, @pieces[..at] + ways[choice].pieces + @pieces[at..])
+  @splice(problem, ways[choice].pieces, at)
+}
+
+// Puts in pieces that are known to fit, and works out again only the summaries that include them.
+fn Tour.splice(edit self, problem: Problem, ids: [PieceId], at: Size) {
+  for id in reverse ids {
+    @pieces.insert(at, id)
+    @after.insert(at, problem.home)
+  }
+
+  @before.truncate(at + 1)
+  for i in at..@pieces.size {
+    @before.push(
+      problem.join(@before[i], problem.pieces[@pieces[i]].stretch)
+        else panic("the pieces were found to fit")
+    )
+  }
+
+  @sum_backward(problem, at + ids.size)
+}
+
+fn Tour.sum_backward(edit self, problem: Problem, from: Size) {
+  for i in reverse 0..from {
+    @after[i] = problem.join(problem.pieces[@pieces[i]].stretch, @after[i + 1])
+      else panic("a tour that can be driven has an end that can be")
+  }
 }
 
 // Puts each of the jobs, which have been left out, where it costs least, if it fits anywhere.
@@ -101,7 +127,7 @@ pub fn Tour.fill(edit self, problem: Problem, jobs: [JobId]) {
 }
 
 fn Tour.needless_yard_stop(self, problem: Problem) -> Size? {
-  cost = try @cost_without(problem, 0, 0)
+  cost = @driving_cost(problem)
   for at, id in @pieces {
     if id == yard_piece and @cost_without(problem, at, at + 1) is some(less) and less < cost {
       return at

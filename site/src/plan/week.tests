@@ -1,4 +1,4 @@
-import ../town/fixtures { Quirk, Small, inside_posted, left, right, sign, town_with }
+import ../town/fixtures { Quirk, Small, grid_town, inside_posted, left, right, sign, town_with }
 import ../town/pins { Pin }
 import ../town/sample { sample_town }
 import ../town/town { Curb, Town }
@@ -116,4 +116,11 @@ test "pins that overlap or repeat still give a route" (
   town.pins = picks.map(pick => Pin { day: :monday, curbs: pick.map(i => curbs[i % 10]) })
   route = plan_week(Project { town }, effort: 1).on(:monday).route
   expect route.swept().size + route.missed.size == town.curbs_due(:monday).size
+}
+
+test "a town of 480 blocks is swept in full, with under half as much driving as sweeping" {
+  set_time_limit(2m)
+  days = plan_week(Project { town: grid_town(15) }).days
+  expect days.sum(plan => plan.route.swept().size) == 960
+  expect days.sum(plan => plan.route.brushes_up_feet()) < 960 * 400 / 2
 }

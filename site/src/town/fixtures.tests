@@ -1,4 +1,5 @@
 // Small towns whose answers can be worked out by hand.
+import ./drawing { draw_street }
 import ./geometry { Coordinate, Line, Point }
 import ./signs { Day, Hours, Sign }
 import ./sweeper { Sweeper }
@@ -81,6 +82,23 @@ pub fn town_with(quirks: [Quirk]) -> Town {
       :shrink_tank => town.sweeper.water_miles = 1.0
       :allow_u_turns => town.sweeper.can_u_turn = true
     }
+  }
+
+  town
+}
+
+// A grid of 400-foot blocks, `size` each way, in five bands for Monday to Friday.
+pub fn grid_town(size: Int) -> Town {
+  var town = Town {}
+  for i in 0..=size {
+    draw_street(edit town, Line { from: at(0, i * 400), to: at(size * 400, i * 400) }, "Street {i}")
+    draw_street(edit town, Line { from: at(i * 400, 0), to: at(i * 400, size * 400) }, "Avenue {i}")
+  }
+
+  for curb in town.curbs() {
+    middle = town.block(curb.block).line.point_at(0.5)
+    from_hour = if middle.y < size * 200 { 7 } else { 10 }
+    town.post(curb, sign(from_hour, from_hour + 4, day: Day.all[middle.x * 5 / (size * 400 + 1)]))
   }
 
   town
