@@ -60,15 +60,14 @@ fn carries_on(route: Route, last: Step, next: Step) -> Bool {
 
 fn run(route: Route, first: Size, end: Size) -> Instruction {
   (town, steps) = (route.town, route.steps[first..end])
-  (step, last) = (route.steps[first], route.steps[end - 1])
+  step = route.steps[first]
   bend = if step.leaves_yard {
     Bend.straight
   } else {
     town.bend_of(Turn { from: route.steps[first - 1].lane, into: step.lane })
   }
 
-  goal = end_name(town, last.lane.block, town.line_of(last.lane).to)
-  reach = "{distance_text(steps.sum(each => route.feet_of(each)))} to {goal}"
+  reach = "{distance_text(steps.sum(each => route.feet_of(each)))} to {goal_of(route, end)}"
   Instruction {
     activity: if step.swept is none { :driving } else { :sweeping },
     start: step.start,
@@ -82,6 +81,18 @@ fn run(route: Route, first: Size, end: Size) -> Instruction {
     end_step: end,
     curbs: steps.filter_map(each => each.swept),
   }
+}
+
+// Where several streets meet, the one to look out for is the one that's taken next.
+fn goal_of(route: Route, end: Size) -> Text {
+  (town, from) = (route.town, route.steps[end - 1].lane)
+  if end == route.steps.size or route.steps[end].leaves_yard { return "the yard" }
+
+  into = route.steps[end].lane
+  street = town.block(into.block).street
+  is_turning_off =
+    street != town.block(from.block).street and town.bend_of(Turn { from, into }) != :straight
+  if is_turning_off { street } else { end_name(town, from.block, town.line_of(from).to) }
 }
 
 fn title_for(route: Route, at: Size, bend: Bend) -> Text {

@@ -1,4 +1,5 @@
-import ../town/fixtures { Quirk, inside_posted, left, right, sign, square_town, town_with }
+import ../town/fixtures { Quirk, at, inside_posted, left, right, sign, square_town, town_with }
+import ../town/geometry { Line }
 import ../town/town { Town }
 import ./network { Network }
 import ./problem { Stop }
@@ -22,11 +23,11 @@ test "a day with a wait, a refill and a dead end" {
     "8:00 AM Right onto East Ave: Sweep right curb 0.5 mi to South St (8–10 AM)",
     "8:06 AM Right onto South St: Brushes up 0.5 mi to West Ave",
     "8:08 AM Wait until 9:00 AM: No parking begins then on West Ave",
-    "9:00 AM Right onto West Ave: Sweep right curb 0.5 mi to North St (9–10 AM)",
+    "9:00 AM Right onto West Ave: Sweep right curb 0.5 mi to the yard (9–10 AM)",
     "9:06 AM Dump and refill at the yard: Hopper 33% full, 80% of the water left",
     "9:21 AM Leave the yard east on North St: Brushes up 1.0 mi to the dead end",
     "9:25 AM Turn around on North St: Brushes up 0.5 mi to East Ave",
-    "9:27 AM Continue on North St: Sweep right curb 0.5 mi to West Ave (9–11 AM)",
+    "9:27 AM Continue on North St: Sweep right curb 0.5 mi to the yard (9–11 AM)",
     "9:33 AM Finish at the yard: Hopper 8% full, 90% of the water left",
   ]
 }
@@ -49,4 +50,12 @@ test "the directions cover every step once, in order" (quirks: List<Quirk>) {
 
   expect covered == route.steps.size
   expect directions_for(route).flat_map(line => line.curbs) == route.swept()
+}
+
+test "at a corner of several streets, a run ends at the one that's taken next" {
+  var town = inside_posted()
+  town.block(5).line = Line { from: at(2640, 0), to: at(2640, -2640) }
+  town.post(right(5), sign(8, 10))
+  expect sheet_for(town, [:curb(right(5))])[0].ends_with("to Spur Ct")
+  expect sheet_for(town, [:curb(right(2))])[0].ends_with("to East Ave")
 }
