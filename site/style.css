@@ -12,6 +12,7 @@
 .app { display: flex; flex-direction: column; }
 .screen { flex: 1; min-height: 0; padding: 0; margin: 0; }
 .screen > [role="tabpanel"] { height: 100%; padding: 0; margin: 0; }
+.screen.outdated { opacity: 0.5; transition: opacity 0.2s 0.4s; }
 
 .top-bar {
   display: flex;
@@ -43,6 +44,7 @@
 .panel-title { display: flex; align-items: center; justify-content: space-between; gap: 0.5rem; }
 
 .ledger { max-width: 72rem; margin: 0 auto; padding: 1.25rem 1rem; }
+.ledger h2 { margin-inline-end: auto; font-size: 1.4rem; }
 .ledger .figures { gap: min(2.5rem, 5vw); }
 
 .swatch { display: inline-block; width: 1.4rem; height: 0.3rem; border-radius: 1rem; background: var(--ink); }
@@ -72,5 +74,10 @@
 @media screen and (max-width: 860px) {
   .app, .stage, .panel { height: auto; }
   .top-bar { gap: 0 0.5rem; padding: 0.4rem 0.75rem 0; }
-  .stage .canvas { flex: none; height: 50dvh; }
+  .top-bar h1 { font-size: 0.95rem; }
+  .top-bar [role="tablist"] { order: 1; width: 100%; height: 2.4rem; }
+  .top-bar .actions { gap: 0; }
+  .top-bar .actions > button { width: 2rem; padding: 0; }
+  .top-bar [role="status"] { position: absolute; top: 2.9rem; right: 1rem; }
+  .stage .canvas { flex: none; height: min(55dvh, 100vw); }
 }

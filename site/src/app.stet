@@ -65,7 +65,9 @@ view Page() {
         "The saved town couldn't be read, so this is the sample."
       </p>
     }
-    <main class="screen"><tabs.Panel id="screens"><CurrentScreen/></tabs.Panel></main>
+    <main class="screen" class.outdated={not planning.is_current and screens.current != :streets}>
+      <tabs.Panel id="screens"><CurrentScreen/></tabs.Panel>
+    </main>
     <dialog.ConfirmDialog/>
     <toasts.ToastList/>
     <tooltips.Tooltips/>

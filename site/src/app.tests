@@ -1,5 +1,6 @@
 import test_tabs { css, open_tab, role }
 import ./town/fixtures { inside_posted }
+import ./town/town { Town }
 import ./visits { enter, open_with }
 
 with test_tabs
@@ -28,4 +29,28 @@ test "a damaged save opens the sample, and says so" {
   tab.store(:unsent, "project", "not a town")
   tab.reload()
   expect tab.has_text(role(:alert), "couldn't be read")
+}
+
+test "every screen fits a phone" {
+  set_time_limit(2m)
+  tab = open_with(inside_posted())
+  tab.resize(390, 800)
+  for screen in Screen.all {
+    tab.click(role(:tab, screen.label))
+    expect not tab.overflows_horizontally(css("html"))
+      and not tab.overflows_horizontally(css("main"))
+  }
+}
+
+test "a town with no streets gets a sentence in place of each list" {
+  tab = open_with(Town {})
+  expect tab.is_visible("No curb is posted for Monday. Signs are put up under Streets.")
+  expect tab.is_disabled("Redo the rest")
+  tab.click(role(:tab, "Curbs"))
+  expect tab.is_visible("There are no streets yet.")
+}
+
+test "clicking about at random breaks nothing" {
+  set_time_limit(5m)
+  open_with(inside_posted()).run_random_steps(80)
 }

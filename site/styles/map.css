@@ -65,19 +65,20 @@ line.missed { stroke-width: 30; stroke-dasharray: 14 50; }
 .picked { --ink: var(--asphalt); }
 .picked .curb { stroke-width: 36; }
 
-.map-bar {
+.caption {
   position: absolute;
-  inset: 0.4rem 1rem auto;
-  display: flex;
-  flex-wrap: wrap;
-  align-items: center;
-  gap: 0.5rem;
-  padding: 0.4rem 0.5rem 0.4rem 0.9rem;
+  top: 0.3rem;
+  left: 1rem;
+  max-width: 15rem;
+  margin: 0;
+  padding: 0.4rem 0.7rem;
   border-radius: var(--radius);
-  background: var(--background);
-  box-shadow: 0 3px 14px #0003;
+  background: var(--asphalt);
+  color: var(--land);
+  font-size: 0.8rem;
+  pointer-events: none;
 }
-.map-bar p { flex: 1 1 14rem; margin: 0; }
+.caption b { display: block; }
 
 .advised, .advice { --ink: light-dark(#c2410c, #fb923c); }
 .advised .curb { stroke-width: 36; }

@@ -69,7 +69,8 @@
 .turns .is-pinned svg { fill: var(--glow); color: var(--foreground); }
 .turns [aria-pressed="true"] svg { fill: currentColor; color: var(--foreground); }
 
-#sections { margin-bottom: -0.4rem; }
+.panel > [role="tabpanel"] { flex: 1 1 auto; min-height: 12rem; margin: -1rem; padding: 0.75rem 1rem; overflow: auto; }
+
 .pin-card { padding: 0.75rem; --gap: 0.6rem; }
 .pin-card input { flex: 1; min-width: 0; }
 .curb-name { font-size: 0.82rem; }

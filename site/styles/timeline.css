@@ -1,4 +1,17 @@
-.timeline { display: flex; align-items: center; gap: 1rem; padding: 0.7rem 1rem; border-top: 1px solid var(--border); }
+/* These take turns under the map, and are the same height so that it doesn't jump. */
+.timeline, .picking-bar {
+  display: flex;
+  flex: none;
+  align-items: center;
+  gap: 1rem;
+  min-height: 7rem;
+  padding: 0.7rem 1rem;
+  border-top: 1px solid var(--border);
+}
+.picking-bar { flex-wrap: wrap; gap: 0.5rem; background: color-mix(in srgb, var(--glow) 22%, transparent); }
+.picking-bar p { flex: 1 1 14rem; margin: 0; }
+.picking-bar b { display: block; font-size: 1.15rem; }
+
 .timeline .hopper { --ink: light-dark(#96642c, #d9a566); }
 .timeline .water { --ink: light-dark(#1d8ae0, #62b6f7); }
 .play-buttons { display: grid; gap: 0.25rem; }

@@ -1,4 +1,4 @@
-// Every curb of the week in one table, for when someone rings to ask about theirs.
+// Every curb of the week in one table, for when someone calls to ask about theirs.
 import icons { Icon }
 import extra/data_table { DataTable, FilterOption, actions_column, column }
 import ../plan/week { Week }
@@ -49,7 +49,7 @@ pub view CurbsScreen(week: Week) {
 }
 
 view WeekFigures(week: Week) {
-  <dl class="figures end">
+  <dl class="figures">
     <div><dt>"Curbs swept"</dt><dd>"{week.days.sum(plan => plan.route.swept().size)}"</dd></div>
     <div><dt>"Missed"</dt><dd>"{week.days.sum(plan => plan.misses.size)}"</dd></div>
     <div>

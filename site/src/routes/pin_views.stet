@@ -36,7 +36,7 @@ pub view PickedCurbs(route: Route) {
 pub view PickingBar() {
   picked = pinning.picked else return
 
-  <div class="map-bar">
+  <div class="picking-bar">
     <p>
       <b>"{picked.size.with_noun("curb", "curbs")} picked. "</b>
       "Click curbs in the order to sweep them, or another pin in the directions."

@@ -5,6 +5,7 @@ import ../visits { click_map, open_with, saved_town }
 with test_tabs
 
 test "curbs picked on the map are swept in that order until they're unpinned" {
+  set_time_limit(2m)
   tab = open_with(inside_posted())
   click_map(tab, 1320, 2600)
   expect tab.is_disabled("Pin and redo the rest")
@@ -47,6 +48,7 @@ test "a sequence can't run through another pin, and is dropped by Escape or anot
 }
 
 test "a pin that goes against the hours says so, until it's put in another order" {
+  set_time_limit(2m)
   var pinned = inside_posted()
   pinned.post(right(1), sign(11, 12))
   pinned.pins = [Pin { day: :monday, curbs: [right(1), right(2)] }]

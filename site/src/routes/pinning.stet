@@ -39,7 +39,13 @@ pub fn toggle_run(run: [Curb], swept: List<Curb> = []) {
 
 pub fn finish() {
   pin = Pin { day: viewing.day, curbs: replace(edit @picked, none) else return }
-  store.change_town(town => town.pins.push(copy pin))
+  store.change_town(town => {
+    town.pins.push(copy pin)
+
+    // A curb that was picked from a route that's being replanned may no longer be due.
+    pins.prune(edit town)
+  })
+
   viewing.show_section(:pins)
 }
 

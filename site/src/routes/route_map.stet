@@ -6,7 +6,7 @@ import ../map/pointing { curb_near }
 import ../plan/route { Route }
 import ../plan/week { DayPlan }
 import ./advice_views { AdvisedCurbs }
-import ./pin_views { PickedCurbs, PickingBar, PinnedCurbs }
+import ./pin_views { PickedCurbs, PinnedCurbs }
 import ./pinning
 import ./progress { progress_at }
 import ./route_layers { RouteKey, RouteLines, RunNumbers, frame_for }
@@ -29,7 +29,7 @@ pub view RouteMap(plan: DayPlan) {
   >
     view overlay() {
       <RouteKey route={@route}/>
-      <PickingBar/>
+      <Caption plan={plan}/>
     }
     <Roads town={@route.town}/>
     <HighlightedLine plan={plan}/>
@@ -52,6 +52,13 @@ view HighlightedLine(plan: DayPlan) {
   for i in line.first_step..line.end_step {
     <Stroke class="glow" along={plan.route.town.line_of(plan.route.steps[i].lane)}/>
   }
+}
+
+view Caption(plan: DayPlan) {
+  now = viewing.time else return
+  line = plan.directions.last_where(it => it.start <= now) else return
+
+  <p class="caption"><b>"{line.title}. "</b>{line.detail}</p>
 }
 
 view Truck(route: Route) {

@@ -2,10 +2,12 @@
 import widgets/tabs
 import ../plan/week { Week }
 import ../planning
+import ../store
 import ../town/signs { Day }
 import ../workspace { Workspace }
 import ./advice_views { AdviceList }
-import ./pin_views { PinCount, PinList }
+import ./pin_views { PickingBar, PinCount, PinList }
+import ./pinning
 import ./redo_button { RedoButton }
 import ./route_map { RouteMap }
 import ./summary { Figures, MissedCurbs, working_hours }
@@ -20,13 +22,20 @@ pub view RoutesScreen(week: Week) {
     view stage() {
       <DayPicker week={week}/>
       <RouteMap plan={@plan}/>
-      <Timeline route={@plan.route}/>
+      if pinning.picked is none { <Timeline route={@plan.route}/> } else { <PickingBar/> }
     }
     view panel() {
       <header class="panel-title">
         <hgroup><h2>{viewing.day.title}</h2><p>{working_hours(@plan.route)}</p></hgroup>
         <RedoButton week={week} day={viewing.day}/>
       </header>
+      if @plan.route.town == store.sample_project.town {
+        <p class="muted">
+          <small>
+            "This is a sample town. Change it under Streets, or start your own with New."
+          </small>
+        </p>
+      }
       <Figures route={@plan.route}/>
       <MissedCurbs plan={@plan}/>
       <Sections week={week}/>
@@ -52,8 +61,11 @@ view Sections(week: Week) {
       }
     }
   </tabs.Tabs>
-  <tabs.Panel id="sections">
+  <tabs.Panel id="sections" key={(viewing.day, viewing.section)}>
     match viewing.section {
+      :directions if not @plan.route.has_curbs_due() => <p class="empty">
+        "No curb is posted for {viewing.day.title}. Signs are put up under Streets."
+      </p>
       :directions => <TurnList route={@plan.route} lines={@plan.directions}/>
       :pins => <PinList route={@plan.route}/>
       :advice => <AdviceList/>

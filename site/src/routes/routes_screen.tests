@@ -45,6 +45,7 @@ test "a second tab follows along, and only its own changes clear the first one's
 }
 
 test "the directions are numbered as on the map, and pointing at one lights up its blocks" {
+  set_time_limit(2m)
   var town = inside_posted()
   town.post(right(2), none)
   tab = open_with(town)

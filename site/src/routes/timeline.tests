@@ -13,6 +13,7 @@ test "the slider puts the truck where it would be, and reads its gauges" {
   // By 8:09 it has done North St, whose leaves count three times, and half of East Ave.
   expect tab.texts(css(".gauges > *")) == ["8:09 AM", "Hopper 29%", "Water 85%"]
   expect tab.attribute(css(".truck"), "transform") == "translate(2640 1320) rotate(90)"
+  expect tab.texts(css(".caption b")) == ["Right onto East Ave."]
   expect tab.count(css("#map .ahead .curb")) == 2
 
   tab.click("Show the whole route")
