@@ -66,7 +66,7 @@ view Page() {
       </p>
     }
     <main class="screen" class.outdated={not planning.is_current and screens.current != :streets}>
-      <tabs.Panel id="screens"><CurrentScreen/></tabs.Panel>
+      <tabs.Panel id="screens"><CurrentScreen key={file_buttons.towns_opened}/></tabs.Panel>
     </main>
     <dialog.ConfirmDialog/>
     <toasts.ToastList/>

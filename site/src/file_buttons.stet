@@ -12,6 +12,9 @@ import ./store
 import ./streets/tools
 import ./town/town { Town }
 
+// The screens start over when this changes, so that a map isn't left looking at the last town.
+pub var towns_opened = 0
+
 pub view FileButtons() {
   <menus.Menu class="ghost" aria-label="New">
     view label() {
@@ -51,6 +54,7 @@ action switch_to(next: Project) {
   }
 
   store.set_project(next)
+  @towns_opened += 1
   is_blank = next.town.blocks.is_empty()
   tools.choose(if is_blank { :draw } else { :select })
   screens.show(if is_blank { :streets } else { :routes })

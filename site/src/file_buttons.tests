@@ -38,3 +38,9 @@ test "a pin that was edited by hand is cleaned up" {
   opened = read_project(json.encode(Project { town: edited })) else panic("it should be readable")
   expect opened.town.pins[0].curbs == [right(1), right(2)]
 }
+
+test "a new town isn't seen through the last one's zoom" {
+  tab = open_with(inside_posted())
+  for button in ["Streets", "Zoom in", "New", "Blank town", "Replace"] { tab.click(button) }
+  expect tab.attribute(css("#map"), "viewBox") == "-2400 -1600 4800 3200"
+}

@@ -100,6 +100,11 @@ view Levels(route: Route) {
 fn level_points(route: Route, percent: fn(Load) -> Int) -> Text {
   var points = List<Text>()
   for i, step in route.steps {
+    // As on the gauges, a load stays until the sweeper leaves the yard.
+    if i > 0 and step.leaves_yard {
+      points.push("{step.start},{100 - percent(route.steps[i - 1].load)}")
+    }
+
     points.push("{step.start},{100 - percent(load_before(route, i))}")
     points.push("{step.end},{100 - percent(step.load)}")
   }

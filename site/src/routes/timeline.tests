@@ -43,3 +43,17 @@ test "playing can be paused, and stops when another day is picked" {
   wait(1s)
   expect tab.is_visible("Play the route") and tab.count(css(".truck")) == 0
 }
+
+test "the chart and the gauges agree during a stop in the yard" {
+  var town = square_town()
+  town.sweeper.water_miles = 0.5
+  town.post(right(4), sign(8, 9))
+  town.post(right(1), sign(9, 10))
+  tab = open_with(town)
+  tab.type("Time of day", "530")
+  expect tab.is_visible("Water 0%")
+
+  // The tank is empty from 8:06 until the sweeper leaves at 9:00.
+  points = tab.attribute(css("polyline.water"), "points") else ""
+  expect points.contains("29160,100 32400,100 32400,0 32760,100")
+}
