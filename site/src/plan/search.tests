@@ -1,4 +1,4 @@
-import ../town/fixtures { left, right, sign, square_town }
+import ../town/fixtures { inside_posted, left, right, sign }
 import ../town/town { Town }
 import ./network { Network }
 
@@ -6,12 +6,6 @@ fn best_stops(town: Town) -> List<Stop> {
   network = Network(town)
   problem = Problem(town, network, :monday)
   problem.stops_of(improve(problem, mend(problem, []), seed: 1, rounds_per_job: 20).pieces)
-}
-
-fn inside_posted() -> Town {
-  var town = square_town()
-  for id in 1..=4 { town.block(id).right_sign = sign(8, 10) }
-  town
 }
 
 test "the inside of the square is swept in one lap" {

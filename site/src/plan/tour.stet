@@ -3,6 +3,10 @@
 import ./problem { JobId, PieceId, Problem, Stop, Way, yard_piece }
 import ./stretch { Stretch }
 
+// Finishing this much later costs as much as a foot of driving. That's little more than a tiebreak,
+// which moves a trip to the yard into a wait.
+const seconds_per_foot = 10
+
 // A tour can always be driven. `before[i]` sums up the day as far as piece i, and `after[i]` the
 // day from piece i on.
 pub type Tour { pub readonly pieces: List<PieceId>, before: List<Stretch>, after: List<Stretch> }
@@ -55,7 +59,9 @@ pub fn Tour.left_out(self, problem: Problem) -> List<JobId> {
 }
 
 pub fn Tour.cost(self, problem: Problem) -> Int {
-  @driving_cost(problem) + @left_out(problem).sum(job => problem.jobs[job].penalty)
+  penalties = @left_out(problem).sum(job => problem.jobs[job].penalty)
+  finish = @before[@pieces.size].timing.earliest_end
+  @driving_cost(problem) + penalties + finish / seconds_per_foot
 }
 
 fn Tour.driving_cost(self, problem: Problem) -> Int {

@@ -12,6 +12,9 @@ test "the sample town is swept but for Heron Ct, which is posted before the shif
 
   // Putting each curb in where it's cheapest, with no search, drives over 30 miles.
   expect week.days.sum(plan => plan.route.brushes_up_feet()) < 17 * 5280
+
+  // Thursday's refill fits in its wait for the 8:00 signs. Anywhere else, the day runs past 9:00.
+  expect week.on(:thursday).route.steps.all(step => step.end < 9 * 3600)
 }
 
 expect plan_week(Project { town: Town {} }).days.all(plan => plan.route.steps.is_empty())
