@@ -105,11 +105,35 @@ spec fn is_within_capacity(town: Town, steps: [Step], i: Int) -> Bool {
     and step.load.debris <= town.sweeper.hopper_miles.units * 528
 }
 
+spec fn has_no_repeats(steps: [Step]) -> Bool {
+  every later in 0..steps.size {
+    every earlier in 0..later {
+      steps[later].swept is none or steps[earlier].swept != steps[later].swept
+    }
+  }
+}
+
+spec fn keep_the_rules(town: Town, day: Day, steps: [Step]) -> Bool {
+  each_is_legal = every step in steps {
+    is_within_hours(town, day, step) and goes_with_traffic(town, step) and can_be_driven(town, step)
+  }
+
+  each_is_legal
+    and has_no_repeats(steps)
+    and (every i in 0..steps.size {
+      is_entered_legally(town, steps, i) and is_within_capacity(town, steps, i)
+    })
+    and (steps.is_empty() or town.line_of(steps[steps.size - 1].lane).to == town.yard)
+}
+
 // Returns none if the steps break a rule.
 pub fn Route.new(take town: Town, day: Day, take steps: List<Step>) -> Route? {
   claim if result is some(route) {
     identical(route.town, town) and route.day == day and route.steps == steps
   }
+
+  // Steps that keep the rules are never refused.
+  claim if keep_the_rules(town, day, steps) { result is not none }
 
   if not steps.all(step => is_legal(town, day, step)) { return none }
   for i in 0..steps.size {
@@ -174,6 +198,7 @@ fn has_true_load(town: Town, steps: [Step], i: Size) -> Bool {
 
 // The curbs that the steps sweep, or none if they sweep one twice.
 fn swept_once(steps: [Step]) -> Set<Curb>? {
+  claim if has_no_repeats(steps) { result is not none }
   claim if result is some(curbs) {
     every curb: Curb {
       steps.count(step => step.swept == curb) == if curbs.has(curb) { 1 } else { 0 }

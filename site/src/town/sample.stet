@@ -1,9 +1,9 @@
 // The town that a first visit opens with. A few of its signs are out of step with their neighbors,
 // as real ones often are, so that there's something to point out.
 import ./drawing { draw_street }
-import ./geometry { Compass, Coordinate, Line, Point }
+import ./geometry { Coordinate, Line, Point }
 import ./signs { Day, Hours, Sign }
-import ./town { Block, Lane, Town, Turn }
+import ./town { Block, Town }
 
 const streets: List<(Text, List<(Coordinate, Coordinate)>)> = [
   ("Depot Rd", [(-600, 2240), (0, 2240)]),

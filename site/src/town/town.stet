@@ -65,6 +65,11 @@ pub fn Town.block(self, id: BlockId) -> edit Block {
 }
 
 pub fn Town.line_of(self, lane: Lane) -> Line {
+  claim if @blocks.get(lane.block) is some(block) {
+    (from, to) = (block.line.from, block.line.to)
+    (result.from, result.to) == if lane.is_forward { (from, to) } else { (to, from) }
+  }
+
   line = @block(lane.block).line
   if lane.is_forward { line } else { line.reversed() }
 }
