@@ -1,7 +1,7 @@
 import test_tabs { css, open_tab, role }
 import ./town/fixtures { inside_posted }
 import ./town/town { Town }
-import ./visits { enter, open_with }
+import ./visits { enter, open_with, saved_project }
 
 with test_tabs
 
@@ -53,4 +53,16 @@ test "a town with no streets gets a sentence in place of each list" {
 test "clicking about at random breaks nothing" {
   set_time_limit(5m)
   open_with(inside_posted()).run_random_steps(80)
+}
+
+test "a one-way arrow points with the traffic" {
+  var town = inside_posted()
+  town.block(1).traffic = :backward_only
+  expect open_with(town).attribute(css("#map .one-way"), "transform")
+    == "translate(1320 0) rotate(180)"
+}
+
+test "the orders that the planner finds are saved with the town" {
+  saved = saved_project(open_with(inside_posted())).order_on(:monday)
+  expect saved.stops.size == 4 and not saved.is_stale
 }

@@ -14,9 +14,11 @@ pub fn open_project(project: Project) -> BrowserTab {
   tab
 }
 
-pub fn saved_town(tab: BrowserTab) -> Town {
+pub fn saved_town(tab: BrowserTab) -> Town { saved_project(tab).town }
+
+pub fn saved_project(tab: BrowserTab) -> Project {
   text = tab.stored(:unsent, "project") else panic("nothing is saved")
-  json.try_decode<Project>(text)?.town else panic("what's saved can't be read")
+  json.try_decode<Project>(text) else panic("what's saved can't be read")
 }
 
 pub fn point_to(tab: BrowserTab, x: Int, y: Int) { tab.point_at(css("#map"), F64(x), F64(y)) }

@@ -1,5 +1,5 @@
 import test_tabs { css, open_tab, wait }
-import ../town/fixtures { inside_posted, right, sign }
+import ../town/fixtures { inside_posted, left, right, sign, square_town }
 import ../visits { enter, open_with }
 
 with test_tabs
@@ -59,4 +59,14 @@ test "the directions are numbered as on the map, and pointing at one lights up i
   tab.hover(css(".turns .driving"))
   expect tab.attribute(css("#map .glow"), "x1") == "2640"
     and tab.attribute(css("#map .glow"), "y1") == "0"
+}
+
+test "each curb's arrow points the way that it's swept, in the color of its load" {
+  var town = square_town()
+  town.sweeper.water_miles = 0.5
+  town.post(right(1), sign(8, 9))
+  town.post(left(1), sign(10, 11))
+  tab = open_with(town)
+  arrows = [0, 1].map(load => tab.attribute(css("#map .load-{load} > g"), "transform") else "")
+  expect arrows == ["translate(1823 44) rotate(0)", "translate(817 -44) rotate(180)"]
 }

@@ -57,3 +57,9 @@ test "the chart and the gauges agree during a stop in the yard" {
   points = tab.attribute(css("polyline.water"), "points") else ""
   expect points.contains("29160,100 32400,100 32400,0 32760,100")
 }
+
+test "clicking a direction goes to its moment" {
+  tab = open_with(inside_posted())
+  tab.click(css(".turns li:nth-child(3) .turn"))
+  expect tab.texts(css(".gauges b")) == ["8:12 AM"]
+}

@@ -1,4 +1,4 @@
-import test_tabs { css }
+import test_tabs { css, wait }
 import ../town/fixtures { inside_posted, left, right, sign, square_town }
 import ../visits { open_with }
 
@@ -36,4 +36,15 @@ test "a town with no signs has nothing to print" {
   tab = open_with(square_town())
   tab.click("Sheets")
   expect tab.is_visible("There's nothing to print until some curbs have signs.")
+}
+
+test "a sheet that's out of date can't be printed while the new one is planned" {
+  tab = open_with(inside_posted())
+  tab.click("Sheets")
+  tab.click("Sweeper")
+  tab.type("Sweeping speed (mph)", "6")
+  tab.click("Save")
+  expect tab.count(css(".route-sheet")) == 0
+  wait(1s)
+  expect tab.is_visible("Squareton · 8:00 AM to 8:20 AM")
 }
