@@ -1,5 +1,8 @@
+import random
 import ./fixtures { at, backward, forward, right, sign, square_town }
-import ./town { Turn }
+import ./pins { Pin }
+import ./scribbles { Stroke, any_stroke, furnish }
+import ./town { Curb, Turn }
 
 test "a street drawn across the town makes a corner at each crossing" {
   var town = square_town()
@@ -66,4 +69,90 @@ test "any scribble leaves every forbidden turn at a corner" (strokes: List<(u8, 
   }
 
   expect town.forbidden_turns.all(turn => town.is_possible(turn))
+}
+
+// What has become of a lane, in the order that it's driven. Each block has to have its own name.
+fn pieces_of(lane: Lane, before: Town, after: Town) -> List<Lane> {
+  ids = after.blocks.keys().filter(id => after.block(id).street == before.block(lane.block).street)
+  var rest = ids.map(block => Lane { ..lane, block }), pieces = List<Lane>()
+  while not rest.is_empty() {
+    first = rest.find_where(piece => {
+      not rest.any(other => after.line_of(other).to == after.line_of(piece).from)
+    })
+
+    pieces.push(rest.remove(first else panic("the pieces go round in a circle")))
+  }
+
+  pieces
+}
+
+// Each block is still one unbroken run with its own signs and traffic. Returns where each corner is
+// now, which has to be the same for all the blocks that met there.
+fn expect_blocks_kept(before: Town, after: Town, stroke: Stroke) -> Map<Point, Point> {
+  var corners = Map<Point, Point>()
+  for id, block in before.blocks {
+    pieces = pieces_of(forward(id), before, after).map(lane => after.block(lane.block))
+    expect pieces.is_empty() == (stroke == :delete(id))
+    first = pieces.first() else continue
+
+    var reached = copy corners.get_or_insert(block.line.from, first.line.from)
+    for piece in pieces {
+      expect piece == Block { ..block, line: Line { from: reached, to: piece.line.to } }
+      reached = piece.line.to
+    }
+
+    end = corners.get_or_insert(block.line.to, reached)
+    expect reached == end
+  }
+
+  corners
+}
+
+fn expect_rest_kept(before: Town, after: Town, stroke: Stroke) {
+  for was, now in expect_blocks_kept(before, after, stroke) {
+    if stroke is :drag(from, to) and from == was {
+      expect now.distance_to(to) <= 25.0
+    } else {
+      expect now == was
+    }
+
+    if before.yard == was { expect after.yard == now }
+  }
+
+  expect after.forbidden_turns == before.forbidden_turns.filter_map(turn => {
+    from = try pieces_of(turn.from, before, after).last()
+    some(Turn { from, into: try pieces_of(turn.into, before, after).first() })
+  })
+
+  followed = before.pins.map(pin => {
+    curbs = pin.curbs.flat_map(curb => {
+      pieces_of(before.lane_beside(curb), before, after).map(it => Curb { ..curb, block: it.block })
+    })
+
+    Pin { ..pin, curbs }
+  })
+
+  expect after.pins == followed.filter(pin => pin.curbs.size >= 2)
+  expect (after.name, after.sweeper) == (before.name, before.sweeper)
+}
+
+test "each stroke keeps the other blocks, and their signs, one-ways, turns and pins" (seed: u32) {
+  var rng = random.new(seed), town = square_town()
+  for _ in 0..14 {
+    furnish(edit town, edit rng)
+    for id, edit block in town.blocks { block.street = "Block {id}" }
+
+    before = copy town
+    stroke = any_stroke(town, edit rng)
+    if stroke.apply(edit town) {
+      expect_rest_kept(before, town, stroke)
+    } else {
+      expect town == before
+    }
+
+    for _, block in town.blocks {
+      if block.street.starts_with("Block") { continue }
+      expect stroke is :draw(_, street) and block == Block { street, line: block.line }
+    }
+  }
 }

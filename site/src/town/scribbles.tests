@@ -1,0 +1,78 @@
+// Towns that are drawn at random, with the editor's own functions. They have forks, loops, bridges
+// and very short blocks, and their streets share a few names.
+import random { Rng }
+import ./drawing { draw_street, move_corner, remove_block }
+import ./geometry { Line, Point }
+import ./pins { Pin }
+import ./signs { Day, Hours, Sign }
+import ./town { BlockId, Town, Traffic }
+
+pub type Stroke = draw(line: Line, street: Text) | drag(from: Point, to: Point) | delete(BlockId)
+
+const street_names: List<Text> = ["Oak Loop", "Oak Loop", "Elm St", "Mill Rd"]
+
+pub fn one_of<T: Copy>(choices: [T], edit rng: Rng) -> T { choices[rng.below(choices.size)] }
+
+// Most points are on a coarse grid or just off it, so that streets often meet, or nearly do.
+fn any_point(edit rng: Rng) -> Point {
+  stray = one_of([1, 1, 1, 40, 400], edit rng)
+  Point { x: rng.below(6) * 400 + rng.below(stray), y: rng.below(5) * 400 + rng.below(stray) }
+}
+
+pub fn any_stroke(town: Town, edit rng: Rng) -> Stroke {
+  match rng.below(8) {
+    0 if not town.blocks.is_empty() => :delete(one_of(town.blocks.keys(), edit rng))
+    1 | 2 if not town.blocks.is_empty() => :drag(one_of(town.corners(), edit rng), any_point(edit rng))
+    else => {
+      line = Line { from: any_point(edit rng), to: any_point(edit rng) }
+      :draw(line, one_of(street_names, edit rng))
+    }
+  }
+}
+
+// Returns false if the editor refuses.
+pub fn Stroke.apply(self, edit town: Town) -> Bool {
+  match self {
+    :draw(line, street) => draw_street(edit town, line, street)
+    :drag(from, to) => return move_corner(edit town, from, to)
+    :delete(id) => remove_block(edit town, id)
+  }
+
+  true
+}
+
+// The hours are short and close together, so a day seldom has time for every curb.
+pub fn any_sign(edit rng: Rng) -> Sign {
+  days: List<List<Day>> = [[:monday], [:monday], [:monday, :tuesday], [:tuesday]]
+  from = 6 * 60 + rng.below(8) * 15
+  Sign { days: one_of(days, edit rng), hours: Hours { from, until: from + 5 + rng.below(60) } }
+}
+
+// Gives the town new signs, one-ways, trees, forbidden turns and a pin.
+pub fn furnish(edit town: Town, edit rng: Rng) {
+  for _, edit block in town.blocks {
+    block.left_sign = if rng.below(4) == 0 { none } else { any_sign(edit rng) }
+    block.right_sign = if rng.below(4) == 0 { none } else { any_sign(edit rng) }
+    block.traffic = if rng.below(4) == 0 { one_of(Traffic.all, edit rng) } else { :two_way }
+    block.is_leafy = rng.below(5) == 0
+  }
+
+  turns = town.corners().flat_map(corner => town.turns_at(corner))
+  town.forbidden_turns = turns.filter(_ => rng.below(8) == 0)
+
+  var due = town.curbs_due(:monday)
+  rng.shuffle(edit due)
+  town.pins = [Pin { day: :monday, curbs: due[..min(rng.below(4), due.size)] }]
+  pins.prune(edit town)
+}
+
+pub fn scribbled_town(edit rng: Rng, strokes: Int) -> Town {
+  var town = Town {}
+  for _ in 0..strokes { _ = any_stroke(town, edit rng).apply(edit town) }
+  town.sweeper.can_u_turn = rng.below(3) == 0
+  if rng.below(2) == 0 { town.sweeper.water_miles = 1.0 }
+  if rng.below(2) == 0 { town.sweeper.hopper_miles = 1.5 }
+  town.sweeper.yard_minutes = 1 + rng.below(15)
+  furnish(edit town, edit rng)
+  town
+}
