@@ -20,10 +20,12 @@ pub fn draw_street(edit town: Town, line: Line, street: Str) {
   var corners = List<Point>()
   for point in points { corners.push(make_corner(edit town, point)) }
 
+  // A corner isn't always just at its point, and the street mustn't double back to it.
+  corners.sort_by(corner => line.dot(Line { from: line.from, to: corner }).to_int_clamped())
   for i in 1..corners.size {
-    (from, to) = (corners[i - 1], corners[i])
-    if from == to or are_joined(town, from, to) { continue }
-    town.blocks[unused_id(town)] = Block { street, line: Line { from, to } }
+    piece = Line { from: corners[i - 1], to: corners[i] }
+    if piece.from == piece.to or is_paved(town, piece) { continue }
+    town.blocks[unused_id(town)] = Block { street, line: piece }
   }
 
   if town.yard is none { town.yard = town.corners().first() }
@@ -47,14 +49,18 @@ pub fn name_for(town: Town, line: Line) -> Text {
 pub fn move_corner(edit town: Town, corner: Point, target: Point) -> Bool {
   var moved = copy town
   to = make_corner(edit moved, target, except: corner)
-  for id in moved.blocks_at(corner) {
+  dragged = moved.blocks_at(corner)
+  for id in dragged {
     line = moved.block(id).line
     far_end = if line.from == corner { line.to } else { line.from }
-    if to != corner and are_joined(moved, far_end, to) { return false }
     if far_end.distance_to(to) <= joining_distance { return false }
 
     toward = Line { from: far_end, to }
     moved.block(id).line = if line.to == corner { toward } else { toward.reversed() }
+  }
+
+  if to != corner and dragged.any(id => blocks_under(moved, moved.block(id).line) != [id]) {
+    return false
   }
 
   if moved.yard == corner { moved.yard = to }
@@ -71,8 +77,24 @@ pub fn remove_block(edit town: Town, id: BlockId) {
 
 fn unused_id(town: Town) -> BlockId { (town.blocks.keys().max() else 0) + 1 }
 
-fn are_joined(town: Town, a: Point, b: Point) -> Bool {
-  town.blocks.any((_, block) => block.line.has_end(a) and block.line.has_end(b))
+// Lines that part by more than a foot in ten are a fork, however short they are.
+fn leeway(line: Line) -> F64 { min(joining_distance, line.length() / 10.0) }
+
+fn lies_along(line: Line, longer: Line) -> Bool {
+  longer.distance_to(line.from) <= leeway(line) and longer.distance_to(line.to) <= leeway(line)
+}
+
+// A block that was laid on these would let a route past their one-ways and forbidden turns.
+fn blocks_under(town: Town, line: Line) -> List<BlockId> {
+  town.blocks.keys().filter(id => {
+    other = town.block(id).line
+    lies_along(line, other) or lies_along(other, line)
+  })
+}
+
+fn is_paved(town: Town, line: Line) -> Bool {
+  paved = blocks_under(town, line).sum(id => town.block(id).line.length())
+  paved >= line.length() - 2.0 * leeway(line)
 }
 
 // Returns the corner to use for this point, and splits a block to make one if the point is on it.
@@ -84,10 +106,12 @@ fn make_corner(edit town: Town, point: Point, except: Point? = none) -> Point {
   })
 
   id = near.first() else return point
-  ends = near.flat_map(other => [town.block(other).line.from, town.block(other).line.to])
-  if ends.first_where(end => end.distance_to(point) <= joining_distance) is some(end) { return end }
-
   corner = town.block(id).line.closest_to(point)
+  ends = near
+    .flat_map(other => [town.block(other).line.from, town.block(other).line.to])
+    .filter(end => min(end.distance_to(point), end.distance_to(corner)) <= joining_distance)
+  if ends.min_by(end => Line { from: point, to: end }.feet()) is some(end) { return end }
+
   split(edit town, id, corner)
   corner
 }

@@ -111,7 +111,8 @@ fn expect_blocks_kept(before: Town, after: Town, stroke: Stroke) -> Map<Point, P
 fn expect_rest_kept(before: Town, after: Town, stroke: Stroke) {
   for was, now in expect_blocks_kept(before, after, stroke) {
     if stroke is :drag(from, to) and from == was {
-      expect now.distance_to(to) <= 25.0
+      // It may join a street that's 25 feet away, or a corner that's 25 feet from that spot.
+      expect now.distance_to(to) <= if before.corners().has(now) { 50.0 } else { 25.0 }
     } else {
       expect now == was
     }
@@ -153,6 +154,74 @@ test "each stroke keeps the other blocks, and their signs, one-ways, turns and p
     for _, block in town.blocks {
       if block.street.starts_with("Block") { continue }
       expect stroke is :draw(_, street) and block == Block { street, line: block.line }
+    }
+  }
+}
+
+// A route could take the upper one of two such blocks, and so go the wrong way along the lower.
+fn has_blocks_on_top_of_each_other(town: Town) -> Bool {
+  town.corners().any(corner => {
+    ends = town.blocks_at(corner).map(id => town.block(id).line.toward(corner).from)
+    rays = ends.map(end => (end.x - corner.x, end.y - corner.y))
+    rays.any(a => rays.count(b => a.0 * b.1 == a.1 * b.0 and a.0 * b.0 + a.1 * b.1 > 0) > 1)
+  })
+}
+
+test "a block can't be dragged out along a one-way" {
+  var town = square_town()
+  town.block(5).traffic = :forward_only
+  expect not move_corner(edit town, at(0, 0), at(6000, 0))
+  expect not move_corner(edit town, at(0, 0), at(6000, 20))
+  expect move_corner(edit town, at(0, 0), at(6000, -200))
+}
+
+test "drawing over a one-way that has a bridge doesn't lay a two-way street on it" {
+  var town = square_town()
+  town.block(5).traffic = :forward_only
+  expect move_corner(edit town, at(5280, 0), at(0, 5280))
+  draw_street(edit town, Line { from: at(2640, 0), to: at(0, 5280) }, "Again")
+  expect town.blocks.all((_, block) => block.street != "Again")
+}
+
+test "a street that starts just short of another's end carries on from that end" {
+  var town = square_town()
+  draw_street(edit town, Line { from: at(5265, 22), to: at(6000, 0) }, "Again")
+  expect town.block(6).line == Line { from: at(5280, 0), to: at(6000, 0) }
+}
+
+test "a street that shares only part of its way with another is still drawn" {
+  var town = square_town()
+  draw_street(edit town, Line { from: at(2640, 0), to: at(7920, 60) }, "Again")
+  expect town.block(6).line == Line { from: at(2640, 0), to: at(7920, 60) }
+}
+
+test "a short stroke near a block's end doesn't lay another on it" {
+  var town = Town {}
+  draw_street(edit town, Line { from: at(1613, 825), to: at(0, 800) }, "First St")
+  draw_street(edit town, Line { from: at(1585, 844), to: at(1600, 800) }, "Again")
+  expect not has_blocks_on_top_of_each_other(town)
+}
+
+test "a street doesn't double back to a corner that's just behind its start" {
+  var town = square_town()
+  town.block(5).line = Line { from: at(0, 0), to: at(0, -21) }
+  town.blocks.retain((id, _) => id != 4)
+  draw_street(edit town, Line { from: at(0, 0), to: at(0, 400) }, "Again")
+  expect town.block(6).line == Line { from: at(0, 0), to: at(0, 400) }
+}
+
+test "a drawn line is paved all the way, and no block is left on top of another" (seed: u32) {
+  var rng = random.new(seed), town = Town {}
+  for _ in 0..14 {
+    stroke = any_stroke(town, edit rng)
+    _ = stroke.apply(edit town)
+    expect not has_blocks_on_top_of_each_other(town)
+
+    // Joining a corner can shift a street by 25 feet, and it may then run that far from another.
+    if stroke is :draw(line, _) and line.length() > 50.0 {
+      for point in [0.0, 0.3, 0.5, 0.9, 1.0].map(share => line.point_at(share)) {
+        expect town.blocks.any((_, block) => block.line.distance_to(point) <= 50.0)
+      }
     }
   }
 }

@@ -72,9 +72,11 @@ pub fn Line.point_at(self, share: F64, aside: F64 = 0.0) -> Point {
   )
 }
 
+// This is positive if `other` points within a right angle of the way that this line does.
+pub fn Line.dot(self, other: Line) -> F64 { other.across() * @across() + other.down() * @down() }
+
 pub fn Line.closest_to(self, point: Point) -> Point {
-  reach = Line { from: @from, to: point }
-  along = reach.across() * @across() + reach.down() * @down()
+  along = @dot(Line { from: @from, to: point })
   @point_at((along / max(@length() * @length(), 1.0)).clamp(0.0, 1.0))
 }
 

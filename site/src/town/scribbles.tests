@@ -22,7 +22,8 @@ fn any_point(edit rng: Rng) -> Point {
 pub fn any_stroke(town: Town, edit rng: Rng) -> Stroke {
   match rng.below(8) {
     0 if not town.blocks.is_empty() => :delete(one_of(town.blocks.keys(), edit rng))
-    1 | 2 if not town.blocks.is_empty() => :drag(one_of(town.corners(), edit rng), any_point(edit rng))
+    1 | 2 if not town.blocks.is_empty() =>
+      :drag(one_of(town.corners(), edit rng), any_point(edit rng))
     else => {
       line = Line { from: any_point(edit rng), to: any_point(edit rng) }
       :draw(line, one_of(street_names, edit rng))
