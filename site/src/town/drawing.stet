@@ -1,13 +1,16 @@
 // Changes to the shape of the town.
 import ./geometry { Line, Point }
+import ./kept { keeps_the_rest, only_moves }
 import ./pins
-import ./town { Block, BlockId, Lane, Town }
+import ./town { Block, BlockId, Lane, Town, Turn }
 
 // Things that come within this many feet of each other are joined.
 const joining_distance = 25.0
 
 // Draws a straight street, with a corner wherever it meets or crosses another.
 pub fn draw_street(edit town: Town, line: Line, street: Str) {
+  claim keeps_the_rest(old town, town)
+
   var points: List<Point> = [line.from, line.to]
   for _, block in town.blocks {
     touching =
@@ -18,11 +21,17 @@ pub fn draw_street(edit town: Town, line: Line, street: Str) {
 
   points.sort_by(point => Line { from: line.from, to: point }.feet())
   var corners = List<Point>()
-  for point in points { corners.push(make_corner(edit town, point)) }
+  for point in points {
+    invariant keeps_the_rest(old town, town)
+
+    corners.push(make_corner(edit town, point))
+  }
 
   // A corner isn't always just at its point, and the street mustn't double back to it.
   corners.sort_by(corner => line.dot(Line { from: line.from, to: corner }).to_int_clamped())
   for i in 1..corners.size {
+    invariant keeps_the_rest(old town, town)
+
     piece = Line { from: corners[i - 1], to: corners[i] }
     if piece.from == piece.to or is_paved(town, piece) { continue }
     town.blocks[unused_id(town)] = Block { street, line: piece }
@@ -47,28 +56,54 @@ pub fn name_for(town: Town, line: Line) -> Text {
 // A corner that's put on another street joins it. Returns false, and changes nothing, if a block
 // would shrink to nothing or lie on top of another.
 pub fn move_corner(edit town: Town, corner: Point, target: Point) -> Bool {
+  claim result or identical(town, old town)
+
+  // `joined` is the town once the block that the corner lands on has been split.
+  claim if result {
+    any joined: Town {
+      keeps_the_rest(old town, joined) and any end: Point { only_moves(joined, town, corner, end) }
+    }
+  }
+
   var moved = copy town
   to = make_corner(edit moved, target, except: corner)
   dragged = moved.blocks_at(corner)
-  for id in dragged {
-    line = moved.block(id).line
-    far_end = if line.from == corner { line.to } else { line.from }
-    if far_end.distance_to(to) <= joining_distance { return false }
+  far_ends = dragged.map(id => moved.block(id).line.toward(corner).from)
+  if far_ends.any(end => end.distance_to(to) <= joining_distance) { return false }
 
-    toward = Line { from: far_end, to }
-    moved.block(id).line = if line.to == corner { toward } else { toward.reversed() }
-  }
+  shift_corner(edit moved, corner, to)
+  is_on_top = dragged.any(id => blocks_under(moved, moved.block(id).line) != [id])
+  if is_on_top and to != corner { return false }
 
-  if to != corner and dragged.any(id => blocks_under(moved, moved.block(id).line) != [id]) {
-    return false
-  }
-
-  if moved.yard == corner { moved.yard = to }
   town = moved
   true
 }
 
+fn shift_corner(edit town: Town, corner: Point, to: Point) {
+  claim only_moves(old town, town, corner, to)
+
+  for _, edit block in town.blocks {
+    if block.line.from == corner {
+      block.line = Line { from: to, to: block.line.to }
+    } else if block.line.to == corner {
+      block.line = Line { from: block.line.from, to }
+    }
+  }
+
+  if town.yard == corner { town.yard = to }
+}
+
 pub fn remove_block(edit town: Town, id: BlockId) {
+  claim not town.blocks.has(id)
+  claim every other: BlockId {
+    other == id or town.blocks.get(other) == (old town).blocks.get(other)
+  }
+
+  claim every turn: Turn {
+    is_elsewhere = turn.from.block != id and turn.into.block != id
+    town.forbidden_turns.has(turn) == ((old town).forbidden_turns.has(turn) and is_elsewhere)
+  }
+
   town.blocks.retain((other, _) => other != id)
   town.forbidden_turns.retain(turn => turn.from.block != id and turn.into.block != id)
   if town.yard is some(yard) and town.blocks_at(yard).is_empty() { town.yard = none }
@@ -100,6 +135,8 @@ fn is_paved(town: Town, line: Line) -> Bool {
 // Returns the corner to use for this point, and splits a block to make one if the point is on it.
 // The blocks that meet at `except` are passed over.
 fn make_corner(edit town: Town, point: Point, except: Point? = none) -> Point {
+  claim keeps_the_rest(old town, town)
+
   near = town.blocks.keys().filter(id => {
     line = town.block(id).line
     line.from != except and line.to != except and line.distance_to(point) <= joining_distance
@@ -118,6 +155,8 @@ fn make_corner(edit town: Town, point: Point, except: Point? = none) -> Point {
 
 // Both halves keep the block's signs, and the second takes over the turns at the far end.
 fn split(edit town: Town, id: BlockId, corner: Point) {
+  claim keeps_the_rest(old town, town)
+
   whole = copy town.block(id)
   second = unused_id(town)
   town.blocks[second] = Block { ..whole, line: Line { from: corner, to: whole.line.to } }

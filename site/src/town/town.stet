@@ -143,6 +143,10 @@ pub fn Town.lane_beside(self, curb: Curb) -> Lane {
 pub fn Town.sign_at(self, curb: Curb) -> Sign? { (try @blocks.get(curb.block)).sign(curb.side) }
 
 pub fn Town.post(edit self, curb: Curb, take sign: Sign?) {
+  claim every other: Curb {
+    @sign_at(other) == if other == curb { sign } else { (old self).sign_at(other) }
+  }
+
   edit block = @block(curb.block)
   if curb.side == :left { block.left_sign = sign } else { block.right_sign = sign }
   pins.prune(edit self)
