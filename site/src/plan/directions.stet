@@ -1,8 +1,8 @@
-// A route in words, for the driver.
+// A route in words, for the driver. Each line has to leave just one way to go and place to stop.
 import ../town/geometry { Bend, distance_text }
-import ../town/names { end_name }
+import ../town/names { Landmark, fork_name, landmark_at, ordinal_text }
 import ../town/signs { Hours, clock_text }
-import ../town/town { Curb, Side, Turn }
+import ../town/town { Curb, Side, Town, Turn }
 import ./route { Route, Step }
 
 pub type Activity = sweeping | driving | waiting | in_yard
@@ -50,62 +50,93 @@ fn work_in(route: Route, step: Step) -> Work? {
 // Whether the driver can go from one step to the next without being told anything.
 fn carries_on(route: Route, last: Step, next: Step) -> Bool {
   town = route.town
-  bend = town.bend_of(Turn { from: last.lane, into: next.lane })
+  turn = Turn { from: last.lane, into: next.lane }
+  bend = town.bend_of(turn)
   is_curve = bend != :back and town.blocks_at(town.line_of(last.lane).to).size == 2
   (bend == :straight or is_curve)
     and next.start == last.end
     and town.block(last.lane.block).street == town.block(next.lane.block).street
     and work_in(route, last) == work_in(route, next)
+    and fork_of(town, turn) is none
+}
+
+fn fork_of(town: Town, turn: Turn) -> Text? {
+  fork_name(town, turn.into, way => town.line_of(turn.from).could_bend(way, town.bend_of(turn)))
 }
 
 fn run(route: Route, first: Size, end: Size) -> Instruction {
-  (town, steps) = (route.town, route.steps[first..end])
+  steps = route.steps[first..end]
   step = route.steps[first]
-  bend = if step.leaves_yard {
-    Bend.straight
-  } else {
-    town.bend_of(Turn { from: route.steps[first - 1].lane, into: step.lane })
-  }
-
-  reach = "{distance_text(steps.sum(each => route.feet_of(each)))} to {goal_of(route, end)}"
+  reach = reach_text(route, steps, goal_of(route, end))
   Instruction {
     activity: if step.swept is none { :driving } else { :sweeping },
     start: step.start,
-    title: title_for(route, first, bend),
+    title: title_for(route, first),
     detail: match work_in(route, step) {
       some(work) => "Sweep {work.hand.name} curb {reach} ({work.hours.label()})"
       none => "Brushes up {reach}"
     },
-    bend,
+    bend: if step.leaves_yard { :straight } else { route.town.bend_of(turn_into(route, first)) },
     first_step: first,
     end_step: end,
     curbs: steps.filter_map(each => each.swept),
   }
 }
 
+fn turn_into(route: Route, at: Size) -> Turn {
+  Turn { from: route.steps[at - 1].lane, into: route.steps[at].lane }
+}
+
+fn reach_text(route: Route, steps: [Step], goal: Landmark) -> Text {
+  feet = steps.sum(step => route.feet_of(step))
+
+  // A bend can be too slight to count, so it's found by its exact distance.
+  if goal == :bend { return "{feet.with_commas()} ft to {goal.label()}" }
+
+  reach = "{distance_text(feet)} to {goal.label()}"
+  times = steps.count(step => goal.is_at(route.town, route.town.line_of(step.lane).to))
+  if times > 1 { "{reach}, the {ordinal_text(times)} time you reach it" } else { reach }
+}
+
 // Where several streets meet, the one to look out for is the one that's taken next.
-fn goal_of(route: Route, end: Size) -> Text {
+fn goal_of(route: Route, end: Size) -> Landmark {
   (town, from) = (route.town, route.steps[end - 1].lane)
-  if end == route.steps.size or route.steps[end].leaves_yard { return "the yard" }
+  if end == route.steps.size or route.steps[end].leaves_yard { return :yard }
 
   into = route.steps[end].lane
   street = town.block(into.block).street
   is_turning_off =
     street != town.block(from.block).street and town.bend_of(Turn { from, into }) != :straight
-  if is_turning_off { street } else { end_name(town, from.block, town.line_of(from).to) }
+  if is_turning_off {
+    :street(street)
+  } else {
+    landmark_at(town, from.block, town.line_of(from).to)
+  }
 }
 
-fn title_for(route: Route, at: Size, bend: Bend) -> Text {
+fn title_for(route: Route, at: Size) -> Text {
+  town = route.town
   lane = route.steps[at].lane
-  street = route.town.block(lane.block).street
-  heading = route.town.line_of(lane).heading().name
-  if route.steps[at].leaves_yard { return "Leave the yard {heading} on {street}" }
+  street = town.block(lane.block).street
+  if route.steps[at].leaves_yard {
+    heading = town.line_of(lane).heading()
+    fork = fork_name(town, lane, way => way.bears(heading))
+    return with_fork("Leave the yard {heading.name} on {street}", fork)
+  }
 
-  match bend {
+  turn = turn_into(route, at)
+  bend = town.bend_of(turn)
+  title = match bend {
     :straight => "Continue on {street}"
     :left | :right => "{bend.label} onto {street}"
     :back => "Turn around on {street}"
   }
+
+  with_fork(title, fork_of(town, turn))
+}
+
+fn with_fork(title: Str, fork: Text?) -> Text {
+  if fork is some(name) { "{title}, {name}" } else { title }
 }
 
 fn wait_before(route: Route, at: Size) -> Instruction? {

@@ -1,14 +1,25 @@
-import ../town/fixtures { Quirk, at, inside_posted, left, right, sign, square_town, town_with }
+import random
+import ../town/fixtures {
+  Quirk, at, draw_through, inside_posted, left, oak_loop, right, sign, square_town, town_with,
+}
 import ../town/geometry { Line }
+import ../town/sample { sample_town }
+import ../town/scribbles { scribbled_town }
 import ../town/town { Town }
+import ./driver { drive, passes_of }
 import ./network { Network }
 import ./problem { Stop }
 import ./project { Project }
 import ./schedule { schedule }
 import ./week { plan_week }
 
+fn expect_followed(route: Route, lines: [Instruction]) {
+  expect drive(route.town, lines.map(line => (line.title, line.detail))) == passes_of(route)
+}
+
 fn sheet_for(town: Town, stops: [Stop]) -> List<Text> {
   route = schedule(town, Network(town), :monday, stops) else panic("these stops can be made")
+  expect_followed(route, directions_for(route))
   directions_for(route).map(line => "{clock_text(line.start)} {line.title}: {line.detail}")
 }
 
@@ -58,4 +69,63 @@ test "at a corner of several streets, a run ends at the one that's taken next" {
   town.post(right(5), sign(8, 10))
   expect sheet_for(town, [:curb(right(5))])[0].ends_with("to Spur Ct")
   expect sheet_for(town, [:curb(right(2))])[0].ends_with("to East Ave")
+}
+
+fn words_for(town: Town, curbs: [Curb]) -> List<Text> {
+  sheet_for(town, curbs.map(curb => Stop.curb(curb))).map(line => "{line["8:00 AM ".size..]}")
+}
+
+test "the two ways round a loop get different words" {
+  expect words_for(oak_loop(), [right(2), right(3), right(4), left(4), left(3), left(2)]) == [
+    "Leave the yard east on Oak Loop: Brushes up 1,000 ft to the fork",
+    "Continue on Oak Loop, right fork: Sweep right curb 0.3 mi to the fork (8–10 AM)",
+    "Continue on Oak Loop: Brushes up 1,000 ft to the yard",
+    "Turn around on Oak Loop: Brushes up 1,000 ft to the fork",
+    "Continue on Oak Loop, left fork: Sweep right curb 0.3 mi to the fork (8–10 AM)",
+    "Continue on Oak Loop: Brushes up 1,000 ft to the yard",
+    "Finish at the yard: Hopper 11% full, 87% of the water left",
+  ]
+}
+
+test "a fork gets a line of its own, even if the sweeping carries on" {
+  var town = oak_loop()
+  town.post(right(1), sign(8, 10))
+  expect words_for(town, [right(1), right(2), right(3)])[..2] == [
+    "Leave the yard east on Oak Loop: Sweep right curb 1,000 ft to the fork (8–10 AM)",
+    "Continue on Oak Loop, right fork: Sweep right curb 1,150 ft to the bend (8–10 AM)",
+  ]
+}
+
+test "forks at the yard's gate are counted from the left, including one that's closed" {
+  var town = Town { ..oak_loop(), yard: at(1000, 0) }
+  town.block(4).traffic = :forward_only
+  draw_through(edit town, "Oak Loop", [at(1000, 0), at(1400, 0)])
+  town.post(right(5), sign(8, 10))
+  expect words_for(town, [right(5)])[0]
+    .starts_with("Leave the yard east on Oak Loop, 2nd fork from the left: ")
+}
+
+test "a run that passes its goal before it ends says so" {
+  var town = Town {}
+  draw_through(edit town, "Main St", [0, 2000, 2100, 2200, 2300, 3000].map(x => at(x, 0)))
+  draw_through(edit town, "Elm St", [at(2000, 0), at(2050, 900), at(2100, 0)])
+  for curb in [left(7), right(5)] { town.post(curb, sign(8, 10)) }
+
+  // All four of these corners are 0.4 mi from the yard.
+  expect words_for(town, [left(7)])[0].ends_with("0.4 mi to Elm St, the 2nd time you reach it")
+  expect words_for(town, [right(5)])[0].ends_with("2,300 ft to the bend")
+}
+
+test "a driver who follows the sample's sheets drives its routes" {
+  for plan in plan_week(Project { town: sample_town() }, effort: 1).days {
+    expect_followed(plan.route, plan.directions)
+  }
+}
+
+test "in any town, the words of a sheet lead along its route and no other" (seed: u32) {
+  var rng = random.new(seed)
+  town = scribbled_town(edit rng, 3 + Int(seed % 10))
+  for plan in plan_week(Project { town }, effort: 0).days {
+    expect_followed(plan.route, plan.directions)
+  }
 }

@@ -1,5 +1,6 @@
 import test_tabs { css, wait }
-import ../town/fixtures { inside_posted, left, right, sign, square_town }
+import ../plan/driver { drive }
+import ../town/fixtures { inside_posted, left, oak_loop, right, sign, square_town }
 import ../visits { open_with }
 
 with test_tabs
@@ -20,6 +21,15 @@ test "each day that has curbs gets a sheet, with its turns and what it misses" {
     "Leave the yard south on West Ave", "Left onto South St", "Left onto East Ave",
     "Left onto North St", "Finish at the yard",
   ]
+}
+
+test "a driver who follows the printed sheet sweeps each side of a loop once" {
+  tab = open_with(oak_loop())
+  tab.click("Sheets")
+  (titles, details) = (tab.texts(css(".turn b")), tab.texts(css(".turn small")))
+  passes = drive(oak_loop(), List.filled_by(titles.size, i => (titles[i], details[i])))
+  expect passes.filter_map(pass => pass.swept).sorted_by(curb => (curb.block, Int(curb.side)))
+    == [left(2), right(2), left(3), right(3), left(4), right(4)]
 }
 
 test "a printout has the sheets and none of the controls" {

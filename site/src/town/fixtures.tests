@@ -50,6 +50,24 @@ pub fn inside_posted() -> Town {
   town
 }
 
+// Draws a street through the points, in order.
+pub fn draw_through(edit town: Town, street: Str, points: [Point]) {
+  for i in 1..points.size {
+    draw_street(edit town, Line { from: points[i - 1], to: points[i] }, street)
+  }
+}
+
+// Block 1 leads from the yard to a narrow loop, whose sides are posted for Monday from 8 to 10.
+// Blocks 2 to 4 go round it by the right fork, and all four have the same name.
+pub fn oak_loop() -> Town {
+  var town = Town {}
+  draw_through(edit town, "Oak Loop", [
+    at(0, 0), at(1000, 0), at(1600, 250), at(1600, -250), at(1000, 0),
+  ])
+  for curb in town.curbs()[2..] { town.post(curb, sign(8, 10)) }
+  town
+}
+
 pub type Small = Int where 0 <= it <= 11
 
 // A change to the square town, for generated tests. Hours are in quarters, so they often clash.

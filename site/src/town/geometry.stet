@@ -89,6 +89,16 @@ pub fn Line.has_on_right(self, point: Point) -> Bool {
   @cross(Line { from: @from, to: point }) > 0.0
 }
 
+// Whether the line goes at all in this direction.
+pub fn Line.bears(self, heading: Compass) -> Bool {
+  match heading {
+    :north => @to.y < @from.y
+    :east => @to.x > @from.x
+    :south => @to.y > @from.y
+    :west => @to.x < @from.x
+  }
+}
+
 pub fn Line.crossing(self, other: Line) -> Point? {
   slant = @cross(other)
   if slant == 0.0 { return none }
@@ -104,6 +114,16 @@ pub fn Line.bend_into(self, next: Line) -> Bend {
 
   angle = (next.degrees() - @degrees() + 180.0).floor_mod(360.0) - 180.0
   if angle.abs() <= 30.0 { :straight } else if angle > 0.0 { :right } else { :left }
+}
+
+// Whether someone might call the way into `next` by this name. A slight left may pass for straight.
+pub fn Line.could_bend(self, next: Line, bend: Bend) -> Bool {
+  match bend {
+    :straight => @dot(next) > 0.0
+    :left => @cross(next) < 0.0
+    :right => @cross(next) > 0.0
+    :back => next == @reversed()
+  }
 }
 
 // A distance such as "1.3 mi".

@@ -1,26 +1,82 @@
 // What places in the town are called.
-import ./geometry { Point }
-import ./town { BlockId, Curb, Town }
+import ./geometry { Line, Point }
+import ./town { BlockId, Curb, Lane, Town }
 
-// What a driver on this block would call one of its corners, which is by the street that crosses
-// it.
-pub fn end_name(town: Town, id: BlockId, corner: Point) -> Text {
-  block = town.block(id)
+pub type Landmark = street(Text) | yard | dead_end | fork | bend
+
+pub fn Landmark.label(self) -> Text {
+  match self {
+    :street(name) => name
+    :yard => "the yard"
+    :dead_end => "the dead end"
+    :fork => "the fork"
+    :bend => "the bend"
+  }
+}
+
+pub fn Landmark.is_at(self, town: Town, corner: Point) -> Bool {
+  streets = town.blocks_at(corner).map(id => town.block(id).street)
+  is_one_street = streets.all(street => street == streets[0])
+  match self {
+    :street(name) => streets.has(name)
+    :yard => corner == town.yard
+    :dead_end => streets.size == 1
+    :fork => is_one_street and streets.size > 2
+    :bend => is_one_street and streets.size == 2
+  }
+}
+
+// How a driver on this block would know one of its corners, which is by the street that crosses it.
+pub fn landmark_at(town: Town, id: BlockId, corner: Point) -> Landmark {
+  (block, meeting) = (town.block(id), town.blocks_at(corner))
   arriving = block.line.toward(corner)
-  others = town.blocks_at(corner).filter(other => town.block(other).street != block.street)
+  others = meeting.filter(other => town.block(other).street != block.street)
   crossing = others.first_where(other => {
     arriving.bend_into(town.block(other).line.toward(corner).reversed()) != :straight
   })
 
-  if (crossing else others.first()) is some(other) { return town.block(other).street }
-  if corner == town.yard { return "the yard" }
-  if town.blocks_at(corner).size == 1 { "the dead end" } else { "the bend" }
+  if (crossing else others.first()) is some(other) { return :street(town.block(other).street) }
+  if corner == town.yard { return :yard }
+  match meeting.size {
+    1 => :dead_end
+    2 => :bend
+    else => :fork
+  }
 }
+
+// Which fork a lane is, among the ways out of its corner that have its name and that `look_alike`.
+// Those that are closed to the sweeper count too. Returns none if there's no other.
+pub fn fork_name(town: Town, lane: Lane, look_alike: fn(Line) -> Bool) -> Text? {
+  line = town.line_of(lane)
+  others = town.blocks_at(line.from)
+    .filter(id => id != lane.block and town.block(id).street == town.block(lane.block).street)
+    .map(id => town.block(id).line.toward(line.from).reversed())
+    .filter(way => look_alike(way))
+
+  if others.is_empty() { return none }
+  match others.count(way => way.has_on_right(line.to)) {
+    0 => "left fork"
+    on_left if on_left < others.size => "{ordinal_text(on_left + 1)} fork from the left"
+    else => "right fork"
+  }
+}
+
+pub fn ordinal_text(number: Int) -> Text {
+  match (number / 10 % 10, number % 10) {
+    (1, _) => "{number}th"
+    (_, 1) => "{number}st"
+    (_, 2) => "{number}nd"
+    (_, 3) => "{number}rd"
+    else => "{number}th"
+  }
+}
+
+expect [2, 3, 4, 12, 21].map(ordinal_text) == ["2nd", "3rd", "4th", "12th", "21st"]
 
 // The ends of a block, such as "1st Ave to 2nd Ave".
 pub fn block_span(town: Town, id: BlockId) -> Text {
   line = town.block(id).line
-  "{end_name(town, id, line.from)} to {end_name(town, id, line.to)}"
+  "{landmark_at(town, id, line.from).label()} to {landmark_at(town, id, line.to).label()}"
 }
 
 pub fn curb_name(town: Town, curb: Curb) -> Text {
