@@ -53,7 +53,10 @@ fn link_of(town: Town, lane: Lane, onward: [(Place, Lane)]) -> Link {
   Link { feet: line.feet(), seconds: seconds_for(line.feet(), town.sweeper.driving_mph), exits }
 }
 
-fn is_shorter(a: (Place, Leg), b: (Place, Leg)) -> Bool { a.1.cost() < b.1.cost() }
+// Of two legs that cost the same, the quicker may be just what lets a curb fit.
+fn is_shorter(a: (Place, Leg), b: (Place, Leg)) -> Bool {
+  if a.1.cost() == b.1.cost() { a.1.seconds < b.1.seconds } else { a.1.cost() < b.1.cost() }
+}
 
 // This is Dijkstra's algorithm. No leg cuts through the yard, since going in means stopping there.
 fn legs_from(links: [Link], from: Place) -> List<Leg?> {

@@ -1,4 +1,7 @@
+import random
 import ../town/fixtures { backward, forward, square_town }
+import ../town/scribbles { scribbled_town }
+import ./atlas { Drive, atlas_of }
 
 fn path_between(town: Town, from: Lane, to: Lane) -> List<Lane>? {
   network = Network(town)
@@ -32,4 +35,22 @@ test "there's no way out of a one-way dead end" {
   network = Network(town)
   expect network.leg(yard, network.place_of(forward(5)))?.feet == 2640
   expect network.leg(network.place_of(forward(5)), yard) is none
+}
+
+test "every leg is the best legal drive, and is missing only if there's none" (seed: u32) {
+  var rng = random.new(seed)
+  town = scribbled_town(edit rng, 3 + Int(seed % 10))
+  (network, model) = (Network(town), atlas_of(town))
+  places = town.open_lanes().map(lane => (some(lane), network.place_of(lane))) + [(none, yard)]
+
+  var drives = Map<(Lane?, Lane?), Drive>()
+  for (start, from) in places {
+    for (end, to) in places {
+      leg = network.leg(from, to) else continue
+      drives[(start, end)] = Drive { cost: leg.cost(), seconds: leg.seconds }
+      expect drives.get((start, end)) == model.drives.get((start, end))
+    }
+  }
+
+  expect drives.size == model.drives.size
 }
