@@ -143,7 +143,7 @@ pub fn Problem.stretch_of(self, stops: [Stop]) -> Stretch? {
   whole
 }
 
-fn Problem.stretch_at(self, stop: Stop) -> Stretch? {
+pub fn Problem.stretch_at(self, stop: Stop) -> Stretch? {
   :curb(curb) = stop else return @pieces[yard_piece].stretch
   hours = try @town.hours_at(curb, @day)
   block = @town.block(curb.block)

@@ -6,6 +6,7 @@ import ./missed { Miss, misses_of }
 import ./network { Network }
 import ./problem { Problem, Stop }
 import ./project { Project }
+import ./room { topped_up }
 import ./route { Route }
 import ./schedule { schedule }
 import ./search { improve, mend }
@@ -75,6 +76,7 @@ pub fn search_day(
     tour = improve(problem, mend(problem, stops), seed, rounds_per_job: effort)
     left_out = tour.left_out(problem).map(job => problem.jobs[job].curbs)
     stops = problem.stops_of(tour.pieces)
-    _ = pins.remove(pins.find_where(pin => left_out.has(pin.curbs)) else return stops)
+    broken = pins.find_where(pin => left_out.has(pin.curbs)) else return topped_up(problem, stops)
+    _ = pins.remove(broken)
   }
 }

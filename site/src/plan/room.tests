@@ -1,0 +1,110 @@
+import random
+import ../town/fixtures { inside_posted, right, sign }
+import ../town/pins { Pin }
+import ../town/scribbles { any_sign, any_stroke, scribbled_town }
+import ../town/signs { Hours }
+import ../town/town { Lane }
+import ./atlas { Atlas, atlas_of, seconds_at }
+import ./network { Network }
+import ./project { Project }
+import ./week { Week, plan_week }
+
+// Drives the stops one by one, by the model's own roads.
+fn can_drive(town: Town, roads: Atlas, day: Day, stops: [Stop]) -> Bool {
+  sweeper = town.sweeper
+  var place: Lane? = none, time = sweeper.shift.from * 60, debris = 0, water = 0
+  for stop in stops {
+    next = if stop is :curb(curb) { some(town.lane_beside(curb)) } else { none }
+    time += roads.drives.get((place, next))?.seconds else return false
+    place = next
+    if stop is :curb(curb) {
+      (block, some(hours)) = (town.block(curb.block), town.hours_at(curb, day)) else return false
+      feet = block.line.feet()
+      time = max(time, hours.from * 60) + seconds_at(sweeper.sweeping_mph, feet)
+      debris += if block.is_leafy { 3 * feet } else { feet }
+      water += feet
+      if time > hours.until * 60 { return false }
+      if debris > sweeper.hopper_miles.units * 528 { return false }
+      if water > sweeper.water_miles.units * 528 { return false }
+    } else {
+      (time, debris, water) = (time + sweeper.yard_minutes * 60, 0, 0)
+    }
+  }
+
+  roads.drives.get((place, none)) is some(home) and time + home.seconds <= sweeper.shift.until * 60
+}
+
+fn pins_kept(town: Town, day: Day, stops: [Stop]) -> Int {
+  town.pins_on(day).count(pin => pin.is_kept_by(curbs_in(stops)))
+}
+
+fn expect_no_needless_misses(planned: Week) {
+  town = planned.project.town
+  roads = atlas_of(town)
+  for day in [Day.monday, :tuesday] {
+    stops = planned.project.order_on(day).stops
+    expect curbs_in(stops) == planned.on(day).route.swept()
+    expect stops.is_empty() or can_drive(town, roads, day, stops)
+    for miss in planned.on(day).misses {
+      stop = Stop.curb(miss.curb)
+
+      // Every other reason says that the curb couldn't be swept even on a day of its own.
+      expect (miss.reason == :no_time) == can_drive(town, roads, day, [stop])
+      ways: List<List<Stop>> = [[stop], [:yard, stop], [stop, :yard], [:yard, stop, :yard]]
+      for at in 0..=stops.size {
+        for longer in ways.map(way => stops[..at] + way + stops[at..]) {
+          expect not can_drive(town, roads, day, longer)
+            or pins_kept(town, day, longer) < pins_kept(town, day, stops)
+        }
+      }
+    }
+  }
+}
+
+// The sweeper is slow, so that a day has dozens of curbs and time for only some of them.
+fn crowded_town(edit rng: random.Rng) -> Town {
+  strokes = 14 + rng.below(10)
+  var town = scribbled_town(edit rng, strokes)
+  town.sweeper.sweeping_mph = 1
+  town.sweeper.shift = Hours { from: 6 * 60 + rng.below(20), until: 8 * 60 + rng.below(60) }
+  town
+}
+
+test "on a crowded day no missed curb could be put in, even after a change" (seed: u32) {
+  var rng = random.new(seed)
+  var town = crowded_town(edit rng)
+  planned = plan_week(Project { town }, effort: 1)
+  expect_no_needless_misses(planned)
+
+  if rng.below(2) == 0 { _ = any_stroke(town, edit rng).apply(edit town) }
+  if rng.choice(town.curbs()) is some(curb) { town.post(curb, any_sign(edit rng)) }
+  var changed = copy planned.project
+  changed.set_town(town)
+  expect_no_needless_misses(plan_week(changed, effort: 1))
+}
+
+test "a curb that even the full search leaves out is put in" {
+  var rng = random.new(326)
+  expect_no_needless_misses(plan_week(Project { town: crowded_town(edit rng) }))
+}
+
+fn topped_up_in(town: Town, blocks: [Int]) -> List<Stop> {
+  network = Network(town)
+  topped_up(Problem(town, network, :monday), blocks.map(inside))
+}
+
+fn inside(block: Int) -> Stop { :curb(right(block)) }
+
+test "a curb goes in where it costs least, but not in the middle of a pin" {
+  expect topped_up_in(inside_posted(), [1, 3]) == [1, 2, 3, 4].map(inside)
+
+  pinned = Town { ..inside_posted(), pins: [Pin { day: :monday, curbs: [right(1), right(3)] }] }
+  expect topped_up_in(pinned, [1, 3]) == [2, 4, 1, 3].map(inside)
+}
+
+test "a curb that needs a refill goes in with one" {
+  var town = inside_posted()
+  town.sweeper.water_miles = 1.5
+  town.post(right(4), sign(11, 12))
+  expect topped_up_in(town, [1, 2, 3]) == [inside(1), inside(2), inside(3), :yard, inside(4)]
+}
