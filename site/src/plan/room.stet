@@ -6,24 +6,37 @@ import ./problem { Problem, Stop }
 import ./stretch { Stretch }
 
 pub fn topped_up(problem: Problem, take stops: List<Stop>) -> List<Stop> {
-  loop { stops = with_one_more(problem, stops) else return stops }
+  loop { stops = with_more(problem, stops) else return stops }
 }
 
-fn with_one_more(problem: Problem, stops: [Stop]) -> List<Stop>? {
+// Tries each missed curb once, and returns none if there was room for none of them.
+fn with_more(problem: Problem, stops: [Stop]) -> List<Stop>? {
   made = Set.of(stops)
   missed = problem.town.curbs_due(problem.day).filter(curb => not made.has(:curb(curb)))
   if missed.is_empty() { return none }
 
-  gaps = gaps_in(problem, stops)
+  var longer: List<Stop> = stops, gaps = gaps_in(problem, stops), has_grown = false
   for curb in missed {
-    if with_curb(problem, stops, gaps, curb) is some(longer) { return longer }
+    longer = with_curb(problem, longer, gaps, curb) else continue
+    gaps = gaps_in(problem, longer)
+    has_grown = true
   }
 
-  none
+  if has_grown { longer } else { none }
 }
 
 // The day up to a point between two stops, and the day from there on.
 data Gap { before: Stretch?, after: Stretch? }
+
+fn Gap.filled(self, problem: Problem, middle: Stretch) -> Stretch? {
+  before = try @before
+  after = try @after
+
+  // On a crowded day, most gaps are too brief even without the driving.
+  end = max(before.timing.earliest_end + middle.timing.duration, middle.timing.earliest_end)
+  if end > after.timing.latest_start { return none }
+  problem.join(try problem.join(before, middle), after)
+}
 
 fn gaps_in(problem: Problem, stops: [Stop]) -> List<Gap> {
   var gaps = List.filled(stops.size + 1, Gap { before: problem.home, after: problem.home })
@@ -48,9 +61,9 @@ fn with_curb(problem: Problem, stops: [Stop], gaps: [Gap], curb: Curb) -> List<S
   ways: List<List<Stop>> = [[stop], [:yard, stop], [stop, :yard], [:yard, stop, :yard]]
   var best: List<Stop>? = none, least = 0
   for way in ways {
-    stretch = problem.stretch_of(way)
+    stretch = problem.stretch_of(way) else continue
     for at, gap in gaps {
-      whole = joined(problem, joined(problem, gap.before, stretch), gap.after) else continue
+      whole = gap.filled(problem, stretch) else continue
       if best is not none and whole.cost >= least { continue }
       if is_inside_pin(problem.town, problem.day, stops, at) { continue }
       (best, least) = (stops[..at] + way + stops[at..], whole.cost)
