@@ -13,10 +13,12 @@ pub const yard: Place = 0
 
 // A drive from the end of one place to the start of another. `via` is the last lane on the way.
 pub data Leg { feet: Int = 0, seconds: Int = 0, turns: Int = 0, via: Place? = none }
+  where seconds >= 0
 
 pub fn Leg.cost(self) -> Int { @feet + @turns * feet_per_turn }
 
 pub type Network { lanes: List<Lane>, places: Map<Lane, Place>, legs: List<List<Leg?>> }
+  claim @seconds_between(yard, yard) == 0
 
 // A place, with what it takes to drive its length and where the sweeper may go from there.
 data Link { feet: Int, seconds: Int, exits: List<Exit> }
@@ -60,6 +62,8 @@ fn is_shorter(a: (Place, Leg), b: (Place, Leg)) -> Bool {
 
 // This is Dijkstra's algorithm. No leg cuts through the yard, since going in means stopping there.
 fn legs_from(links: [Link], from: Place) -> List<Leg?> {
+  claim if from == yard { result.size > 0 and result[yard] == Leg {} }
+
   var legs = List<Leg?>.filled(links.size, none), frontier = Heap<(Place, Leg)>()
   if from == yard { legs[yard] = Leg {} }
   for exit in links[from].exits {
@@ -81,6 +85,12 @@ fn legs_from(links: [Link], from: Place) -> List<Leg?> {
   }
 
   legs
+}
+
+pub spec fn Network.place_if_open(self, lane: Lane) -> Place? { @places.get(lane) }
+
+pub spec fn Network.seconds_between(self, from: Int, to: Int) -> Int? {
+  (try (try @legs.get(from)).get(to))?.seconds
 }
 
 pub fn Network.place_of(self, lane: Lane) -> Place {

@@ -3,6 +3,7 @@ import ../town/pins { Pin }
 import ../town/signs { Day }
 import ../town/sweeper { Load, seconds_for }
 import ../town/town { Curb, Town }
+import ./drivable { is_join, sums_up, sums_up_both }
 import ./network { Network, yard }
 import ./stretch { Stretch, Timing }
 
@@ -28,14 +29,25 @@ pub data Job { curbs: List<Curb>, ways: List<Way>, penalty: Int }
 pub data Way { pieces: List<PieceId>, stretch: Stretch }
 
 // Every tour begins and ends with `home`, which holds it to the shift.
-pub data Problem {
-  town: read Town,
-  network: read Network,
-  day: Day,
+pub type Problem {
+  pub readonly town: read Town,
+  pub readonly network: read Network,
+  pub readonly day: Day,
   capacity: Load,
-  home: Stretch,
-  pieces: List<Piece>,
-  jobs: List<Job> = [],
+  pub readonly home: Stretch,
+  pub readonly pieces: List<Piece>,
+  pub readonly jobs: List<Job> = [],
+}
+  claim @capacity == @town.sweeper.capacity()
+  claim is_stay_in_yard(@town, @home, 0)
+  claim @pieces.size > 0 and is_stay_in_yard(@town, @pieces[0].stretch, @town.sweeper.yard_minutes)
+
+spec fn is_stay_in_yard(town: Town, stretch: Stretch, minutes: Int) -> Bool {
+  (stretch.first, stretch.last, stretch.has_yard_stop) == (yard, yard, true)
+    and (stretch.first_load, stretch.last_load) == (Load {}, Load {})
+    and stretch.timing.duration == minutes * 60
+    and stretch.timing.earliest_end == town.sweeper.shift.from * 60
+    and stretch.timing.latest_start == town.sweeper.shift.until * 60
 }
 
 // A pin is one job, and so is each other curb that's due. `earlier` is the day's last order.
@@ -46,6 +58,8 @@ pub fn Problem.new(
   pins: List<Pin> = [],
   earlier: List<Stop> = [],
 ) -> Problem {
+  claim identical(result.town, town) and identical(result.network, network) and result.day == day
+
   shift = town.sweeper.shift
   timing = Timing {
     duration: 0,
@@ -138,12 +152,24 @@ pub fn Problem.stops_of(self, pieces: [PieceId]) -> List<Stop> {
 
 // Returns none if the stops can't be made in this order.
 pub fn Problem.stretch_of(self, stops: [Stop]) -> Stretch? {
-  var whole = try @stretch_at(try stops.first())
-  for stop in stops[1..] { whole = try @join(whole, try @stretch_at(stop)) }
+  claim stops.is_empty() or sums_up(self, result, stops)
+
+  var whole = @stretch_at(try stops.first())
+  for at in 1..stops.size {
+    invariant sums_up(self, whole, stops[..at])
+
+    next = @stretch_at(stops[at])
+    both = @join_if_any(whole, next)
+    proof sums_up_both(self, both, whole, stops[..at], next, [stops[at]])
+    whole = both
+  }
+
   whole
 }
 
 pub fn Problem.stretch_at(self, stop: Stop) -> Stretch? {
+  claim sums_up(self, result, [stop])
+
   :curb(curb) = stop else return @pieces[yard_piece].stretch
   hours = try @town.hours_at(curb, @day)
   block = @town.block(curb.block)
@@ -152,6 +178,14 @@ pub fn Problem.stretch_at(self, stop: Stop) -> Stretch? {
   Stretch { first: place, last: place, timing, first_load: block.load(), last_load: block.load() }
 }
 
+pub fn Problem.join_if_any(self, before: Stretch?, after: Stretch?) -> Stretch? {
+  claim is_join(self, result, before, after)
+
+  @join(try before, try after)
+}
+
 pub fn Problem.join(self, before: Stretch, after: Stretch) -> Stretch? {
+  claim is_join(self, result, before, after)
+
   before.then(try @network.leg(before.last, after.first), after, @capacity)
 }

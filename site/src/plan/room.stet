@@ -1,22 +1,71 @@
 // Makes sure that no curb is missed which could simply be put into the route as it stands. The
 // search alone doesn't, since it tries only a few of the missed curbs in each round.
+import ../town/pins { Pin }
 import ../town/signs { Day }
 import ../town/town { Curb, Town }
+import ./drivable { begins_day, can_be_driven, ends_day, sums_up }
+import ./network { Network }
 import ./problem { Problem, Stop }
 import ./stretch { Stretch }
 
+// Each curb that's due is either among the stops, or can't be put in anywhere.
+pub spec fn is_full(town: Town, roads: Network, day: Day, stops: [Stop]) -> Bool {
+  every curb: Curb {
+    town.hours_at(curb, day) is none
+      or stops.has(:curb(curb))
+      or has_no_room(town, roads, day, stops, curb)
+  }
+}
+
+// A trip to the yard may be added before the curb, after it, or both.
+spec fn has_no_room(town: Town, roads: Network, day: Day, stops: [Stop], curb: Curb) -> Bool {
+  stop = Stop.curb(curb)
+  fits_nowhere(town, roads, day, stops, [stop])
+    and fits_nowhere(town, roads, day, stops, [:yard, stop])
+    and fits_nowhere(town, roads, day, stops, [stop, :yard])
+    and fits_nowhere(town, roads, day, stops, [:yard, stop, :yard])
+}
+
+spec fn fits_nowhere(town: Town, roads: Network, day: Day, stops: [Stop], more: [Stop]) -> Bool {
+  every at in 0..=stops.size {
+    not can_be_driven(town, roads, day, stops[..at] + more + stops[at..])
+      or any pin in town.pins { pin.day == day and is_split_at(pin, stops, at) }
+  }
+}
+
+spec fn is_split_at(pin: Pin, stops: [Stop], at: Int) -> Bool {
+  require 0 <= at <= stops.size
+
+  curbs_in(stops[..at]).any(curb => pin.curbs.has(curb))
+    and curbs_in(stops[at..]).any(curb => pin.curbs.has(curb))
+    and pin.is_kept_by(curbs_in(stops))
+}
+
 pub fn topped_up(problem: Problem, take stops: List<Stop>) -> List<Stop> {
+  claim is_full(problem.town, problem.network, problem.day, result)
+
   loop { stops = with_more(problem, stops) else return stops }
 }
 
 // Tries each missed curb once, and returns none if there was room for none of them.
 fn with_more(problem: Problem, stops: [Stop]) -> List<Stop>? {
+  claim if result is none { is_full(problem.town, problem.network, problem.day, stops) }
+
   made = Set.of(stops)
   missed = problem.town.curbs_due(problem.day).filter(curb => not made.has(:curb(curb)))
+  prove every curb: Curb {
+    problem.town.hours_at(curb, problem.day) is none or stops.has(:curb(curb)) or missed.has(curb)
+  }
+
   if missed.is_empty() { return none }
 
   var longer: List<Stop> = stops, gaps = gaps_in(problem, stops), has_grown = false
-  for curb in missed {
+  for at, curb in missed {
+    invariant are_gaps_in(problem, longer, gaps) and (has_grown or longer == stops)
+    invariant has_grown or every tried in missed[..at] {
+      has_no_room(problem.town, problem.network, problem.day, stops, tried)
+    }
+
     longer = with_curb(problem, longer, gaps, curb) else continue
     gaps = gaps_in(problem, longer)
     has_grown = true
@@ -28,9 +77,44 @@ fn with_more(problem: Problem, stops: [Stop]) -> List<Stop>? {
 // The day up to a point between two stops, and the day from there on.
 data Gap { before: Stretch?, after: Stretch? }
 
-fn Gap.filled(self, problem: Problem, middle: Stretch) -> Stretch? {
-  before = try @before
-  after = try @after
+spec fn are_gaps_in(problem: Problem, stops: [Stop], gaps: [Gap]) -> Bool {
+  gaps.size == stops.size + 1 and every at, gap in gaps {
+    begins_day(problem, gap.before, stops[..at]) and ends_day(problem, gap.after, stops[at..])
+  }
+}
+
+fn gaps_in(problem: Problem, stops: [Stop]) -> List<Gap> {
+  claim are_gaps_in(problem, stops, result)
+
+  var before: List<Stretch?> = [problem.home]
+  for at, stop in stops {
+    invariant before.size == at + 1
+    invariant every i, summary in before { begins_day(problem, summary, stops[..i]) }
+
+    next = problem.stretch_at(stop)
+    both = problem.join_if_any(before[at], next)
+    proof drivable.begins_with_both(problem, both, before[at], stops[..at], next, [stop])
+    before.push(both)
+  }
+
+  var after = List<Stretch?>.filled(stops.size + 1, problem.home)
+  for at, stop in reverse stops {
+    invariant after.size == stops.size + 1
+    invariant every i in at..after.size { ends_day(problem, after[i], stops[i..]) }
+
+    next = problem.stretch_at(stop)
+    both = problem.join_if_any(next, after[at + 1])
+    proof drivable.ends_with_both(problem, both, next, [stop], after[at + 1], stops[at + 1..])
+    after[at] = both
+  }
+
+  List.filled_by(before.size, at => Gap { before: before[at], after: after[at] })
+}
+
+fn Gap.filled(self, problem: Problem, summary: Stretch?) -> Stretch? {
+  claim if drivable.make_a_day(problem, @before, summary, @after) { result is not none }
+
+  (some(before), some(middle), some(after)) = (@before, summary, @after) else return none
 
   // On a crowded day, most gaps are too brief even without the driving.
   end = max(before.timing.earliest_end + middle.timing.duration, middle.timing.earliest_end)
@@ -38,36 +122,42 @@ fn Gap.filled(self, problem: Problem, middle: Stretch) -> Stretch? {
   problem.join(try problem.join(before, middle), after)
 }
 
-fn gaps_in(problem: Problem, stops: [Stop]) -> List<Gap> {
-  var gaps = List.filled(stops.size + 1, Gap { before: problem.home, after: problem.home })
-  for at in 0..stops.size {
-    gaps[at + 1].before = joined(problem, gaps[at].before, problem.stretch_at(stops[at]))
-  }
-
-  for at in reverse 0..stops.size {
-    gaps[at].after = joined(problem, problem.stretch_at(stops[at]), gaps[at + 1].after)
-  }
-
-  gaps
-}
-
-fn joined(problem: Problem, first: Stretch?, second: Stretch?) -> Stretch? {
-  problem.join(try first, try second)
-}
-
 // Puts the curb in where it costs least.
 fn with_curb(problem: Problem, stops: [Stop], gaps: [Gap], curb: Curb) -> List<Stop>? {
+  proved require are_gaps_in(problem, stops, gaps)
+  claim if result is none {
+    has_no_room(problem.town, problem.network, problem.day, stops, curb)
+  }
+
   stop = Stop.curb(curb)
   ways: List<List<Stop>> = [[stop], [:yard, stop], [stop, :yard], [:yard, stop, :yard]]
-  var best: List<Stop>? = none, least = 0
-  for way in ways {
-    stretch = problem.stretch_of(way) else continue
-    for at, gap in gaps {
-      whole = gap.filled(problem, stretch) else continue
-      if best is not none and whole.cost >= least { continue }
-      if is_inside_pin(problem.town, problem.day, stops, at) { continue }
-      (best, least) = (stops[..at] + way + stops[at..], whole.cost)
-    }
+  ways.filter_map(way => best_fit(problem, stops, gaps, way)).min_by(fit => fit.cost)?.stops
+}
+
+data Fit { stops: List<Stop>, cost: Int }
+
+fn best_fit(problem: Problem, stops: [Stop], gaps: [Gap], more: [Stop]) -> Fit? {
+  proved require are_gaps_in(problem, stops, gaps)
+  claim if result is none and not more.is_empty() {
+    fits_nowhere(problem.town, problem.network, problem.day, stops, more)
+  }
+
+  stretch = problem.stretch_of(more)
+  var best: Fit? = none
+  for at, gap in gaps {
+    proof drivable.day_in_three_parts(
+      problem,
+      gap.before,
+      stops[..at],
+      stretch,
+      more,
+      gap.after,
+      stops[at..],
+    )
+    cost = gap.filled(problem, stretch)?.cost else continue
+    if best is some(fit) and fit.cost <= cost { continue }
+    if is_inside_pin(problem.town, problem.day, stops, at) { continue }
+    best = Fit { stops: stops[..at] + more + stops[at..], cost }
   }
 
   best

@@ -1,11 +1,9 @@
 import random
 import ../town/fixtures { inside_posted, right, sign }
-import ../town/pins { Pin }
 import ../town/scribbles { any_sign, any_stroke, scribbled_town }
 import ../town/signs { Hours }
 import ../town/town { Lane }
 import ./atlas { Atlas, atlas_of, seconds_at }
-import ./network { Network }
 import ./project { Project }
 import ./week { Week, plan_week }
 

@@ -8,10 +8,20 @@ import ./route { Route, Step }
 
 type Truck { place: Place = yard, time: Int, load: Load = Load {}, steps: List<Step> = [] }
 
+spec fn Truck.has_swept(self, curb: Curb) -> Bool { @steps.count(step => step.swept == curb) > 0 }
+
 // Returns none if the stops can't be made in this order.
 pub fn schedule(town: Town, network: Network, day: Day, stops: [Stop]) -> Route? {
+  claim if result is some(route) {
+    identical(route.town, town)
+      and route.day == day
+      and every curb in route.missed { not stops.has(:curb(curb)) }
+  }
+
   var truck = Truck { time: town.sweeper.shift.first_second() }
-  for stop in stops {
+  for at, stop in stops {
+    invariant every curb: Curb { not stops[..at].has(:curb(curb)) or truck.has_swept(curb) }
+
     match stop {
       :curb(curb) => truck.sweep(town, network, curb, (try town.hours_at(curb, day)).first_second())
       :yard => truck.dump_and_refill(town, network)

@@ -6,7 +6,7 @@ import ./missed { Miss, misses_of }
 import ./network { Network }
 import ./problem { Problem, Stop }
 import ./project { Project }
-import ./room { topped_up }
+import ./room { is_full, topped_up }
 import ./route { Route }
 import ./schedule { schedule }
 import ./search { improve, mend }
@@ -24,12 +24,22 @@ pub type Week { pub readonly project: Project, pub readonly days: List<DayPlan> 
     Int(plan.route.day) == i and identical(plan.route.town, @project.town)
   }
   claim every plan in @days { plan.misses.map(miss => miss.curb) == plan.route.missed }
+  claim every plan in @days {
+    every curb in plan.route.missed { not @project.order_on(plan.route.day).stops.has(:curb(curb)) }
+  }
 
 pub fn Week.on(self, day: Day) -> read DayPlan { @days[Int(day)] }
 
 // Only the days whose orders are stale are searched again.
 pub fn plan_week(project: Project, effort: Int = usual_effort) -> Week {
   claim identical(result.project.town, project.town)
+
+  // A day that's searched misses no curb that its route has room for.
+  claim every day: Day {
+    if project.order_on(day).is_stale {
+      is_full(project.town, Network(project.town), day, result.project.order_on(day).stops)
+    }
+  }
 
   town = project.town
   network = Network(town)
@@ -50,6 +60,8 @@ pub fn plan_week(project: Project, effort: Int = usual_effort) -> Week {
 }
 
 fn stops_for(project: Project, network: Network, day: Day, effort: Int) -> List<Stop> {
+  claim if project.order_on(day).is_stale { is_full(project.town, network, day, result) }
+
   order = project.order_on(day)
 
   // A file that was edited by hand can have an order that isn't stale and still doesn't work.
@@ -70,6 +82,8 @@ pub fn search_day(
   effort: Int,
   seed: Int = 1,
 ) -> List<Stop> {
+  claim is_full(town, network, day, result)
+
   var pins = town.pins_on(day), stops: List<Stop> = earlier
   loop {
     problem = Problem(town, network, day, pins, stops)

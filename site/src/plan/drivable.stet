@@ -1,0 +1,222 @@
+// What it means to say that an order of stops can be driven, one stop at a time, and the proof that
+// the search's summaries never rule out an order that can.
+import ../town/signs { Day }
+import ../town/town { Lane, Town }
+import ./network { Network, yard }
+import ./problem { Problem, Stop }
+import ./stretch { Stretch }
+
+pub spec data Truck { place: Int, time: Int, debris: Int, water: Int }
+
+pub spec fn at_start_of_shift(town: Town) -> Truck {
+  Truck { place: yard, time: town.sweeper.shift.from * 60, debris: 0, water: 0 }
+}
+
+// Returns none if there's no way to the stop, or not enough time, room in the hopper or water.
+pub spec fn after_stop(town: Town, roads: Network, day: Day, truck: Truck, stop: Stop) -> Truck? {
+  sweeper = town.sweeper
+  :curb(curb) = stop else {
+    arrival = truck.time + try roads.seconds_between(truck.place, yard)
+    if arrival > sweeper.shift.until * 60 { return none }
+    return Truck { place: yard, time: arrival + sweeper.yard_minutes * 60, debris: 0, water: 0 }
+  }
+
+  block = try town.blocks.get(curb.block)
+  hours = try town.hours_at(curb, day)
+  is_forward = block.traffic == :forward_only or (block.traffic == :two_way and curb.side == :right)
+  place = try roads.place_if_open(Lane { block: curb.block, is_forward })
+  feet = block.line.feet()
+  start = max(truck.time + try roads.seconds_between(truck.place, place), hours.from * 60)
+  time = start + (feet * 3600).ceil_div(sweeper.sweeping_mph * 5280)
+  debris = truck.debris + if block.is_leafy { 3 * feet } else { feet }
+  water = truck.water + feet
+  if time > hours.until * 60 or not can_hold(town, debris, water) { return none }
+  Truck { place, time, debris, water }
+}
+
+spec fn can_hold(town: Town, debris: Int, water: Int) -> Bool {
+  debris <= town.sweeper.hopper_miles.units * 528 and water <= town.sweeper.water_miles.units * 528
+}
+
+pub spec fn after_stops(
+  town: Town,
+  roads: Network,
+  day: Day,
+  truck: Truck,
+  stops: [Stop],
+) -> Truck? {
+  first = stops.first() else return truck
+  after_stops(town, roads, day, try after_stop(town, roads, day, truck, first), stops[1..])
+}
+
+pub spec fn can_be_driven(town: Town, roads: Network, day: Day, stops: [Stop]) -> Bool {
+  last = after_stops(town, roads, day, at_start_of_shift(town), stops) else return false
+  after_stop(town, roads, day, last, :yard) is not none
+}
+
+// Where a summary says that the truck ends up.
+pub spec fn after_stretch(problem: Problem, truck: Truck, summary: Stretch?) -> Truck? {
+  stretch = try summary
+  if stretch.first_load.debris < 0 or stretch.first_load.water < 0 { return none }
+  if not stretch.has_yard_stop and stretch.first_load != stretch.last_load { return none }
+
+  arrival = truck.time + try problem.network.seconds_between(truck.place, stretch.first)
+  (debris, water) =
+    (truck.debris + stretch.first_load.debris, truck.water + stretch.first_load.water)
+  if arrival > stretch.timing.latest_start or not can_hold(problem.town, debris, water) {
+    return none
+  }
+
+  Truck {
+    place: stretch.last,
+    time: max(arrival + stretch.timing.duration, stretch.timing.earliest_end),
+    debris: if stretch.has_yard_stop { stretch.last_load.debris } else { debris },
+    water: if stretch.has_yard_stop { stretch.last_load.water } else { water },
+  }
+}
+
+pub spec fn is_at_work(town: Town, truck: Truck) -> Bool {
+  truck.time >= town.sweeper.shift.from * 60
+    and truck.debris >= 0
+    and truck.water >= 0
+    and can_hold(town, truck.debris, truck.water)
+}
+
+// Whenever a truck can make these stops, the summary says so, and says just where it ends up.
+pub spec fn sums_up(problem: Problem, summary: Stretch?, stops: [Stop]) -> Bool {
+  every truck: Truck {
+    if is_at_work(problem.town, truck)
+        and after_stops(problem.town, problem.network, problem.day, truck, stops) is some(end) {
+      after_stretch(problem, truck, summary) == end and is_at_work(problem.town, end)
+    }
+  }
+}
+
+// The summary has the day from its start to the end of these stops.
+pub spec fn begins_day(problem: Problem, summary: Stretch?, stops: [Stop]) -> Bool {
+  truck = at_start_of_shift(problem.town)
+  end = after_stops(problem.town, problem.network, problem.day, truck, stops) else return true
+  after_stretch(problem, truck, summary) == end and is_at_work(problem.town, end)
+}
+
+// The summary has these stops and the drive home.
+pub spec fn ends_day(problem: Problem, summary: Stretch?, stops: [Stop]) -> Bool {
+  every truck: Truck {
+    if is_at_work(problem.town, truck)
+        and after_stops(problem.town, problem.network, problem.day, truck, stops) is some(end)
+        and after_stop(problem.town, problem.network, problem.day, end, :yard) is not none {
+      after_stretch(problem, truck, summary) is not none
+    }
+  }
+}
+
+pub spec fn is_join(problem: Problem, both: Stretch?, first: Stretch?, second: Stretch?) -> Bool {
+  every truck: Truck {
+    if is_at_work(problem.town, truck)
+        and after_stretch(problem, truck, first) is some(middle)
+        and after_stretch(problem, middle, second) is some(end) {
+      after_stretch(problem, truck, both) == end
+    }
+  }
+}
+
+spec fn is_in_turn(problem: Problem, truck: Truck, first: [Stop], second: [Stop]) -> Bool {
+  (town, roads, day) = (problem.town, problem.network, problem.day)
+  after_stops(town, roads, day, truck, first + second)
+    == if after_stops(town, roads, day, truck, first) is some(middle) {
+      after_stops(town, roads, day, middle, second)
+    } else {
+      none
+    }
+}
+
+pub proof fn stops_in_turn(problem: Problem, truck: Truck, first: [Stop], second: [Stop]) {
+  claim is_in_turn(problem, truck, first, second)
+
+  (town, roads, day) = (problem.town, problem.network, problem.day)
+  if first.first() is some(stop) and after_stop(town, roads, day, truck, stop) is some(next) {
+    stops_in_turn(problem, next, first[1..], second)
+  }
+}
+
+pub proof fn sums_up_both(
+  problem: Problem,
+  both: Stretch?,
+  first: Stretch?,
+  earlier: [Stop],
+  second: Stretch?,
+  later: [Stop],
+) {
+  require is_join(problem, both, first, second)
+  claim if sums_up(problem, first, earlier) and sums_up(problem, second, later) {
+    sums_up(problem, both, earlier + later)
+  }
+
+  prove every truck: Truck { is_in_turn(problem, truck, earlier, later) } by {
+    stops_in_turn(problem, truck, earlier, later)
+  }
+}
+
+pub proof fn begins_with_both(
+  problem: Problem,
+  both: Stretch?,
+  first: Stretch?,
+  earlier: [Stop],
+  second: Stretch?,
+  later: [Stop],
+) {
+  require is_join(problem, both, first, second)
+  require begins_day(problem, first, earlier) and sums_up(problem, second, later)
+  claim begins_day(problem, both, earlier + later)
+
+  stops_in_turn(problem, at_start_of_shift(problem.town), earlier, later)
+}
+
+pub proof fn ends_with_both(
+  problem: Problem,
+  both: Stretch?,
+  first: Stretch?,
+  earlier: [Stop],
+  second: Stretch?,
+  later: [Stop],
+) {
+  require is_join(problem, both, first, second)
+  require sums_up(problem, first, earlier) and ends_day(problem, second, later)
+  claim ends_day(problem, both, earlier + later)
+
+  prove every truck: Truck { is_in_turn(problem, truck, earlier, later) } by {
+    stops_in_turn(problem, truck, earlier, later)
+  }
+}
+
+pub spec fn make_a_day(
+  problem: Problem,
+  first: Stretch?,
+  second: Stretch?,
+  third: Stretch?,
+) -> Bool {
+  start = at_start_of_shift(problem.town)
+  after_stretch(problem, start, first) is some(early)
+    and after_stretch(problem, early, second) is some(late)
+    and after_stretch(problem, late, third) is not none
+}
+
+pub proof fn day_in_three_parts(
+  problem: Problem,
+  first: Stretch?,
+  earlier: [Stop],
+  second: Stretch?,
+  middle: [Stop],
+  third: Stretch?,
+  later: [Stop],
+) {
+  require begins_day(problem, first, earlier) and ends_day(problem, third, later)
+  claim if sums_up(problem, second, middle)
+      and can_be_driven(problem.town, problem.network, problem.day, earlier + middle + later) {
+    make_a_day(problem, first, second, third)
+  }
+
+  start = at_start_of_shift(problem.town)
+  stops_in_turn(problem, start, earlier + middle, later)
+  stops_in_turn(problem, start, earlier, middle)
+}
