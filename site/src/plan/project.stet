@@ -3,7 +3,7 @@
 import json { Json }
 import ../town/pins
 import ../town/signs { Day, Sign }
-import ../town/town { Town }
+import ../town/town { Curb, Town }
 import ./problem { Stop }
 
 // An order is stale once the town has changed in a way that bears on its day.
@@ -26,6 +26,14 @@ pub fn Project.settle(edit self, day: Day, take stops: List<Stop>) {
 }
 
 pub fn Project.set_town(edit self, take town: Town) {
+  claim identical(@town, town)
+
+  // A day is searched again if any of its signs has changed.
+  claim every day: Day {
+    @order_on(day).is_stale
+      or every curb: Curb { town.hours_at(curb, day) == (old @town).hours_at(curb, day) }
+  }
+
   for day, edit order in @orders {
     if as_planned_on(copy town, day) != as_planned_on(copy @town, day) { order.is_stale = true }
   }
@@ -35,6 +43,8 @@ pub fn Project.set_town(edit self, take town: Town) {
 
 // The town without its names and other days' signs, which make no difference to this day's route.
 fn as_planned_on(take town: Town, day: Day) -> Town {
+  claim every curb: Curb { result.hours_at(curb, day) == (old town).hours_at(curb, day) }
+
   town.name = ""
   for _, edit block in town.blocks {
     block.street = ""

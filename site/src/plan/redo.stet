@@ -3,9 +3,10 @@ import ../town/signs { Day }
 import ./network { Network }
 import ./problem { Stop, yard_stop_cost }
 import ./project { Project }
+import ./room { is_full }
 import ./route { Route }
 import ./schedule { schedule }
-import ./week { Week, search_day }
+import ./week { Week, is_saved_in, plan_week, search_day }
 
 const effort = 60
 
@@ -14,6 +15,20 @@ pub data Redone { project: Project, route: Route }
 // Returns none unless it finds a route that's better than the week's own.
 pub fn redo_day(planned: Week, day: Day, seed: Int) -> Redone? {
   claim if result is some(redone) { badness(redone.route) < badness(planned.on(day).route) }
+
+  // The project has that route for the day, and is otherwise the week's own.
+  claim if result is some(redone) {
+    redone.route.day == day
+      and is_saved_in(redone.project, redone.route)
+      and identical(redone.project.town, planned.project.town)
+      and every other: Day {
+        other == day or redone.project.orders.get(other) == planned.project.orders.get(other)
+      }
+  }
+
+  claim if result?.project is some(saved) {
+    is_full(saved.town, Network(saved.town), day, saved.order_on(day).stops)
+  }
 
   town = planned.project.town
   network = Network(town)
@@ -27,6 +42,17 @@ pub fn redo_day(planned: Week, day: Day, seed: Int) -> Redone? {
 
   best = try found.min_by(redone => badness(redone.route))
   if badness(best.route) < badness(planned.on(day).route) { best } else { none }
+}
+
+// The page saves the project and plans from it, as it does after a reload. That gives the route
+// that was offered, and the same routes as before on the other days.
+pub proof fn saving_gives_what_was_offered(planned: Week, day: Day, seed: Int) {
+  claim if redo_day(planned, day, seed) returns some(redone)
+      and plan_week(redone.project) returns shown {
+    identical(shown.on(day).route, redone.route) and every other: Day {
+      other == day or identical(shown.on(other).route, planned.on(other).route)
+    }
+  }
 }
 
 // Pins matter most, then missed curbs, and then driving.

@@ -24,15 +24,30 @@ pub type Week { pub readonly project: Project, pub readonly days: List<DayPlan> 
     Int(plan.route.day) == i and identical(plan.route.town, @project.town)
   }
   claim every plan in @days { plan.misses.map(miss => miss.curb) == plan.route.missed }
+  claim every plan in @days { plan.directions == directions_for(plan.route) }
+  claim every plan in @days { is_saved_in(@project, plan.route) }
   claim every plan in @days {
     every curb in plan.route.missed { not @project.order_on(plan.route.day).stops.has(:curb(curb)) }
   }
+
+// The project has a settled order for the route's day, which gives just this route.
+pub spec fn is_saved_in(project: Project, route: Route) -> Bool {
+  order = project.orders.get(route.day) else return false
+  not order.is_stale
+    and schedule(project.town, Network(project.town), route.day, order.stops) is some(saved)
+    and identical(saved, route)
+}
 
 pub fn Week.on(self, day: Day) -> read DayPlan { @days[Int(day)] }
 
 // Only the days whose orders are stale are searched again.
 pub fn plan_week(project: Project, effort: Int = usual_effort) -> Week {
   claim identical(result.project.town, project.town)
+
+  // A route that was saved is the one that's shown.
+  claim every route: Route {
+    if is_saved_in(project, route) { identical(result.on(route.day).route, route) }
+  }
 
   // A day that's searched misses no curb that its route has room for.
   claim every day: Day {
@@ -60,7 +75,11 @@ pub fn plan_week(project: Project, effort: Int = usual_effort) -> Week {
 }
 
 fn stops_for(project: Project, network: Network, day: Day, effort: Int) -> List<Stop> {
-  claim if project.order_on(day).is_stale { is_full(project.town, network, day, result) }
+  spec saved = project.order_on(day)
+  claim if saved.is_stale { is_full(project.town, network, day, result) }
+  claim saved.is_stale
+    or schedule(project.town, network, day, saved.stops) is none
+    or result == saved.stops
 
   order = project.order_on(day)
 

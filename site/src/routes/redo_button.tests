@@ -1,9 +1,9 @@
 import test_tabs { css, wait }
 import ../plan/problem { Stop }
 import ../plan/project { Project }
-import ../town/fixtures { inside_posted, right }
+import ../town/fixtures { inside_posted, left, right, sign }
 import ../town/pins { Pin }
-import ../visits { enter, open_project, saved_town }
+import ../visits { enter, open_project, saved_project, saved_town }
 
 with test_tabs
 
@@ -29,6 +29,29 @@ test "redoing the rest shortens the route round its pin, and can be undone" {
   tab.click("Undo")
   wait(1s)
   expect tab.texts(css(".figures dd"))[2] == "6.0 mi"
+}
+
+test "the new route outlasts a reload, and the town and a wasteful Friday are left alone" {
+  var before = wasteful_project()
+  for id in 1..=2 { before.town.post(left(id), sign(8, 10, day: :friday)) }
+  before.settle(:friday, [:curb(left(1)), :curb(left(2))])
+  tab = open_project(before)
+  tab.click("Redo the rest")
+  wait(1s)
+  offered = tab.texts(css(".turn"))
+
+  tab.reload()
+  wait(1s)
+  expect tab.texts(css(".turn")) == offered and tab.texts(css(".figures dd"))[2] == "2.0 mi"
+  expect saved_town(tab) == before.town
+  expect saved_project(tab).order_on(:friday) == before.order_on(:friday)
+
+  monday = saved_project(tab).order_on(:monday)
+  tab.click("Friday")
+  tab.click("Redo the rest")
+  wait(1s)
+  expect saved_project(tab).order_on(:friday).stops == [:curb(left(2)), :curb(left(1))]
+  expect saved_project(tab).order_on(:monday) == monday
 }
 
 test "a change that's made during the search isn't lost" {
