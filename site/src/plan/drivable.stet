@@ -6,14 +6,14 @@ import ./network { Network, yard }
 import ./problem { Problem, Stop }
 import ./stretch { Stretch }
 
-pub spec data Truck { place: Int, time: Int, debris: Int, water: Int }
+spec data Truck { place: Int, time: Int, debris: Int, water: Int }
 
-pub spec fn at_start_of_shift(town: Town) -> Truck {
+spec fn at_start_of_shift(town: Town) -> Truck {
   Truck { place: yard, time: town.sweeper.shift.from * 60, debris: 0, water: 0 }
 }
 
 // Returns none if there's no way to the stop, or not enough time, room in the hopper or water.
-pub spec fn after_stop(town: Town, roads: Network, day: Day, truck: Truck, stop: Stop) -> Truck? {
+spec fn after_stop(town: Town, roads: Network, day: Day, truck: Truck, stop: Stop) -> Truck? {
   sweeper = town.sweeper
   :curb(curb) = stop else {
     arrival = truck.time + try roads.seconds_between(truck.place, yard)
@@ -38,24 +38,19 @@ spec fn can_hold(town: Town, debris: Int, water: Int) -> Bool {
   debris <= town.sweeper.hopper_miles.units * 528 and water <= town.sweeper.water_miles.units * 528
 }
 
-pub spec fn after_stops(
-  town: Town,
-  roads: Network,
-  day: Day,
-  truck: Truck,
-  stops: [Stop],
-) -> Truck? {
+spec fn after_stops(town: Town, roads: Network, day: Day, truck: Truck, stops: [Stop]) -> Truck? {
   first = stops.first() else return truck
   after_stops(town, roads, day, try after_stop(town, roads, day, truck, first), stops[1..])
 }
 
+// The truck can make every stop, and be back at the yard by the end of the shift.
 pub spec fn can_be_driven(town: Town, roads: Network, day: Day, stops: [Stop]) -> Bool {
   last = after_stops(town, roads, day, at_start_of_shift(town), stops) else return false
   after_stop(town, roads, day, last, :yard) is not none
 }
 
 // Where a summary says that the truck ends up.
-pub spec fn after_stretch(problem: Problem, truck: Truck, summary: Stretch?) -> Truck? {
+spec fn after_stretch(problem: Problem, truck: Truck, summary: Stretch?) -> Truck? {
   stretch = try summary
   if stretch.first_load.debris < 0 or stretch.first_load.water < 0 { return none }
   if not stretch.has_yard_stop and stretch.first_load != stretch.last_load { return none }
@@ -75,7 +70,8 @@ pub spec fn after_stretch(problem: Problem, truck: Truck, summary: Stretch?) -> 
   }
 }
 
-pub spec fn is_at_work(town: Town, truck: Truck) -> Bool {
+// This holds of the truck all day.
+spec fn is_at_work(town: Town, truck: Truck) -> Bool {
   truck.time >= town.sweeper.shift.from * 60
     and truck.debris >= 0
     and truck.water >= 0
@@ -110,6 +106,7 @@ pub spec fn ends_day(problem: Problem, summary: Stretch?, stops: [Stop]) -> Bool
   }
 }
 
+// `both` takes a truck wherever the other two would in turn.
 pub spec fn is_join(problem: Problem, both: Stretch?, first: Stretch?, second: Stretch?) -> Bool {
   every truck: Truck {
     if is_at_work(problem.town, truck)
@@ -120,6 +117,7 @@ pub spec fn is_join(problem: Problem, both: Stretch?, first: Stretch?, second: S
   }
 }
 
+// Making two lists of stops is making one and then the other.
 spec fn is_in_turn(problem: Problem, truck: Truck, first: [Stop], second: [Stop]) -> Bool {
   (town, roads, day) = (problem.town, problem.network, problem.day)
   after_stops(town, roads, day, truck, first + second)
@@ -130,7 +128,7 @@ spec fn is_in_turn(problem: Problem, truck: Truck, first: [Stop], second: [Stop]
     }
 }
 
-pub proof fn stops_in_turn(problem: Problem, truck: Truck, first: [Stop], second: [Stop]) {
+proof fn stops_in_turn(problem: Problem, truck: Truck, first: [Stop], second: [Stop]) {
   claim is_in_turn(problem, truck, first, second)
 
   (town, roads, day) = (problem.town, problem.network, problem.day)
@@ -189,6 +187,7 @@ pub proof fn ends_with_both(
   }
 }
 
+// A truck that starts with the shift gets through the three in turn.
 pub spec fn make_a_day(
   problem: Problem,
   first: Stretch?,

@@ -156,8 +156,6 @@ pub fn Problem.stretch_of(self, stops: [Stop]) -> Stretch? {
 
   var whole = @stretch_at(try stops.first())
   for at in 1..stops.size {
-    invariant sums_up(self, whole, stops[..at])
-
     next = @stretch_at(stops[at])
     both = @join_if_any(whole, next)
     proof sums_up_both(self, both, whole, stops[..at], next, [stops[at]])

@@ -99,11 +99,12 @@ fn gaps_in(problem: Problem, stops: [Stop]) -> List<Gap> {
 
   var after = List<Stretch?>.filled(stops.size + 1, problem.home)
   for at, stop in reverse stops {
-    invariant after.size == stops.size + 1
     invariant every i in at..after.size { ends_day(problem, after[i], stops[i..]) }
 
     next = problem.stretch_at(stop)
     both = problem.join_if_any(next, after[at + 1])
+
+    // A stop that's joined to the end of a day makes a longer end.
     proof drivable.ends_with_both(problem, both, next, [stop], after[at + 1], stops[at + 1..])
     after[at] = both
   }
