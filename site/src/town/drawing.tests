@@ -40,6 +40,13 @@ test "the first street gets the yard, which goes when its last block does" {
   expect town == Town {}
 }
 
+test "a town that has lost its yard doesn't get another from the next street that's drawn" {
+  var town = Town { ..square_town(), yard: at(5280, 0) }
+  remove_block(edit town, 5)
+  draw_street(edit town, Line { from: at(2640, 0), to: at(5280, 0) }, "Spur Ct")
+  expect town.yard is none
+}
+
 test "a line that carries straight on takes the street's name" {
   expect name_for(square_town(), Line { from: at(5280, 0), to: at(6000, 50) }) == "Spur Ct"
   expect name_for(square_town(), Line { from: at(5280, 0), to: at(5280, 900) }) == "Avenue 1"
