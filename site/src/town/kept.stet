@@ -11,13 +11,14 @@ spec fn has_same_rules(a: Block, b: Block) -> Bool {
     and a.is_leafy == b.is_leafy
 }
 
-// Blocks may have been added or split, but all that was there still is.
+// Blocks may have been added or split, but all that was there still is. Only a town's first street
+// may place the yard.
 pub spec fn keeps_the_rest(before: Town, after: Town) -> Bool {
   keeps_blocks(before, after)
     and keeps_blocks_unbroken(before, after)
     and keeps_turns(before, after)
     and after.sweeper == before.sweeper
-    and (before.yard is none or after.yard == before.yard)
+    and (before.blocks.is_empty() or after.yard == before.yard)
 }
 
 // A block still starts at the same corner, so its sides and its one-way mean what they did.
