@@ -11,6 +11,7 @@ const joining_distance = 25.0
 pub fn draw_street(edit town: Town, line: Line, street: Str) {
   claim keeps_the_rest(old town, town)
 
+  is_first_street = town.blocks.is_empty()
   var points: List<Point> = [line.from, line.to]
   for _, block in town.blocks {
     touching =
@@ -37,7 +38,7 @@ pub fn draw_street(edit town: Town, line: Line, street: Str) {
     town.blocks[unused_id(town)] = Block { street, line: piece }
   }
 
-  if town.yard is none { town.yard = town.corners().first() }
+  if is_first_street { town.yard = town.corners().first() }
 }
 
 // A line that carries straight on from a street takes its name. Any other gets a number.

@@ -69,7 +69,14 @@ pub fn furnish(edit town: Town, edit rng: Rng) {
 
 pub fn scribbled_town(edit rng: Rng, strokes: Int) -> Town {
   var town = Town {}
-  for _ in 0..strokes { _ = any_stroke(town, edit rng).apply(edit town) }
+  for _ in 0..strokes {
+    stroke = any_stroke(town, edit rng)
+    _ = stroke.apply(edit town)
+
+    // A town with no yard has no routes to test, so few are left that way.
+    if stroke is :draw(_, _) and town.yard is none { town.yard = town.corners().first() }
+  }
+
   town.sweeper.can_u_turn = rng.below(3) == 0
   if rng.below(2) == 0 { town.sweeper.water_miles = 1.0 }
   if rng.below(2) == 0 { town.sweeper.hopper_miles = 1.5 }
