@@ -32,6 +32,22 @@ test "an order stands until a change bears on its day" {
   expect plan_week(project).on(:monday).route.swept() == [1, 2, 3, 4].map(right)
 }
 
+test "pinning on Friday, or naming a pin, leaves Monday's route as it was printed" {
+  var town = inside_posted()
+  for curb in [right(5), left(5)] { town.post(curb, sign(8, 10, day: :friday)) }
+  town.pins = [Pin { day: :monday, curbs: [right(3), right(2)] }]
+  var project = Project { town: copy town }
+  project.settle(:monday, [4, 3, 2, 1].map(id => Stop.curb(right(id))))
+
+  town.pins.push(Pin { day: :friday, curbs: [right(5), left(5)] })
+  project.set_town(town)
+  expect plan_week(project).on(:monday).route.swept() == [4, 3, 2, 1].map(right)
+
+  town.pins[0].note = "Joe's"
+  project.set_town(town)
+  expect plan_week(project).on(:monday).route.swept() == [4, 3, 2, 1].map(right)
+}
+
 test "a saved order that breaks the rules is replaced" (quirks: List<Quirk>, stops: List<Stop>) {
   var project = Project { town: town_with(quirks) }
   project.settle(:monday, stops)
