@@ -1,0 +1,44 @@
+import random
+import ../town/pins { Pin }
+import ../town/scribbles { any_sign, one_of, scribbled_town }
+
+// Renames something, or changes Monday's signs or pins, as the page's controls do.
+fn change_apart_from_tuesday(edit town: Town, edit rng: random.Rng) {
+  curb = one_of(town.curbs(), edit rng)
+  match rng.below(6) {
+    0 => town.name += "ville"
+    1 => town.block(curb.block).street += " West"
+    2 => for edit pin in town.pins { pin.note += "Joe" }
+    3 => town.pins.retain(pin => pin.day != :monday)
+    4 => pin_two_curbs(edit town, :monday)
+    else => if town.hours_at(curb, :tuesday) is some(hours) {
+      town.post(curb, Sign { days: one_of([[:tuesday], [:monday, :tuesday]], edit rng), hours })
+    } else {
+      town.post(curb, one_of([none, Sign { ..any_sign(edit rng), days: [:monday] }], edit rng))
+    }
+  }
+}
+
+fn pin_two_curbs(edit town: Town, day: Day) {
+  free = town.curbs_due(day).filter(curb => not pins.is_pinned(town, curb, day))
+  if free.size >= 2 { town.pins.push(Pin { day, curbs: free[..2] }) }
+}
+
+test "a day is searched again for its own pins, and not for names or other days" (seed: u32) {
+  var rng = random.new(seed)
+  var town = scribbled_town(edit rng, 6)
+  if town.blocks.is_empty() { return }
+
+  pin_two_curbs(edit town, :tuesday)
+  var project = Project { town: copy town }
+  project.settle(:tuesday, [])
+  for _ in 0..12 {
+    change_apart_from_tuesday(edit town, edit rng)
+    project.set_town(town)
+    expect not project.order_on(:tuesday).is_stale
+  }
+
+  for edit pin in town.pins { pin.curbs.reverse() }
+  project.set_town(town)
+  expect project.order_on(:tuesday).is_stale == not town.pins_on(:tuesday).is_empty()
+}
