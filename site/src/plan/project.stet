@@ -1,7 +1,7 @@
 // What's saved: the town, and the order of each day's stops. Keeping the orders means that a route
 // is the same tomorrow as on the sheet that was printed today.
 import json { Json }
-import ../town/pins
+import ../town/pins { Pin }
 import ../town/signs { Day, Sign }
 import ../town/town { Curb, Town }
 import ./problem { Stop }
@@ -41,11 +41,12 @@ pub fn Project.set_town(edit self, take town: Town) {
   @town = town
 }
 
-// The town without its names and other days' signs, which make no difference to this day's route.
+// The town without its names and other days' signs and pins, which don't bear on this day's route.
 fn as_planned_on(take town: Town, day: Day) -> Town {
   claim every curb: Curb { result.hours_at(curb, day) == (old town).hours_at(curb, day) }
 
   town.name = ""
+  town.pins = town.pins_on(day).map(pin => Pin { ..pin, note: "" })
   for _, edit block in town.blocks {
     block.street = ""
     block.left_sign = only_on(block.left_sign, day)

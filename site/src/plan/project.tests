@@ -1,5 +1,4 @@
 import random
-import ../town/pins { Pin }
 import ../town/scribbles { any_sign, one_of, scribbled_town }
 
 // Renames something, or changes Monday's signs or pins, as the page's controls do.
