@@ -1,7 +1,11 @@
-import ../town/fixtures { Quirk, Small, grid_town, inside_posted, left, right, sign, town_with }
+import ../town/fixtures {
+  Quirk, Small, at, backward, draw_through, grid_town, inside_posted, left, right, sign, town_with,
+}
 import ../town/pins { Pin }
 import ../town/sample { sample_town }
-import ../town/town { Curb, Town }
+import ../town/signs { Hours, Sign }
+import ../town/sweeper { Sweeper }
+import ../town/town { Curb, Town, Turn }
 
 test "the sample town is swept but for Heron Ct, which is posted before the shift" {
   week = plan_week(Project { town: sample_town() })
@@ -89,6 +93,22 @@ test "a long way round is found when it's the only one that misses nothing" {
     :restrict(8, :forward_only), :shrink_tank, :allow_u_turns,
   ])
   expect score(plan_week(Project { town }).on(:monday).route) == (0, 26_400)
+}
+
+// Without the stop in the yard, it's home in time only because it sweeps Elm St on the way.
+test "a sweeper that sweeps faster than it drives still gets a route" {
+  var town = Town {}
+  draw_through(edit town, "Oak St", [at(0, 0), at(0, 2640)])
+  draw_through(edit town, "Elm St", [at(2640, 0), at(0, 0), at(-1200, 0)])
+  town.forbidden_turns = [Turn { from: backward(1), into: backward(2) }]
+  town.post(left(1), Sign { days: [:monday], hours: Hours { from: 360, until: 390 } })
+  for curb in [left(2), right(2)] {
+    town.post(curb, Sign { days: [:monday], hours: Hours { from: 375, until: 420 } })
+  }
+
+  shift = Hours { from: 360, until: 405 }
+  town.sweeper = Sweeper { sweeping_mph: 15, driving_mph: 2, yard_minutes: 1, shift }
+  expect plan_week(Project { town }).on(:monday).route.swept() == [left(1), left(2), right(2)]
 }
 
 fn route_with_pin(take town: Town, take curbs: List<Curb>) -> Route {
