@@ -19,6 +19,8 @@ const first_tolerance = 1500
 // The old order with whatever it lacks put in. If it has no room for a pin, this tries starting
 // from nothing, where the pins are placed first.
 pub fn mend(problem: Problem, earlier: [Stop]) -> Tour {
+  claim terminates
+
   var kept = Tour.following(problem, earlier)
   kept.fill(problem, kept.left_out(problem))
   if kept.left_out(problem).all(job => problem.jobs[job].curbs.size == 1) { return kept }
@@ -30,6 +32,8 @@ pub fn mend(problem: Problem, earlier: [Stop]) -> Tour {
 
 // The result never costs more than `start`, and is the same for the same seed.
 pub fn improve(problem: Problem, take start: Tour, seed: Int, rounds_per_job: Int) -> Tour {
+  claim terminates
+
   var rng = random.new(seed), current = start
   var best = current, best_cost = current.cost(problem), current_cost = best_cost
   rounds = rounds_per_job * problem.jobs.size.clamp(fewest_jobs, most_jobs)
