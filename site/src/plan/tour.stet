@@ -106,15 +106,26 @@ fn Tour.splice(edit self, problem: Problem, ids: [PieceId], at: Size) {
     @after.insert(at, problem.home)
   }
 
-  @before.truncate(at + 1)
-  for i in at..@pieces.size {
+  @sum_forward(problem, at)
+  @sum_backward(problem, at + ids.size)
+}
+
+// Takes out a piece that the tour is known not to need.
+fn Tour.remove(edit self, problem: Problem, at: Size) {
+  _ = @pieces.remove(at)
+  _ = @after.remove(at)
+  @sum_forward(problem, at)
+  @sum_backward(problem, at)
+}
+
+fn Tour.sum_forward(edit self, problem: Problem, from: Size) {
+  @before.truncate(from + 1)
+  for i in from..@pieces.size {
     @before.push(
       problem.join(@before[i], problem.pieces[@pieces[i]].stretch)
         else panic("the pieces were found to fit")
     )
   }
-
-  @sum_backward(problem, at + ids.size)
 }
 
 fn Tour.sum_backward(edit self, problem: Problem, from: Size) {
@@ -128,7 +139,9 @@ fn Tour.sum_backward(edit self, problem: Problem, from: Size) {
 pub fn Tour.fill(edit self, problem: Problem, jobs: [JobId]) {
   for job in jobs { @insert(problem, job) }
   while @needless_yard_stop(problem) is some(at) {
-    self = Tour(problem, @pieces[..at] + @pieces[at + 1..])
+    decreases @pieces.size
+
+    @remove(problem, at)
   }
 }
 
