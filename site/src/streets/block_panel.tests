@@ -1,5 +1,8 @@
 import test_tabs { css, wait }
-import ../town/fixtures { at, inside_posted, left, right, sign, square_town }
+import ../town/fixtures {
+  at, backward, forward, inside_posted, left, oak_loop, right, sign, square_town,
+}
+import ../town/town { Turn }
 import ../visits { click_map, enter, open_with, saved_town }
 
 with test_tabs
@@ -56,4 +59,19 @@ test "the route starts from where the yard is put, and goes round a forbidden tu
     "Leave the yard north on West Ave", "Right onto North St", "Continue on Spur Ct",
     "Turn around on Spur Ct", "Left onto East Ave",
   ]
+}
+
+test "at a fork, each turn that can be forbidden has words of its own" {
+  set_time_limit(2m)
+  tab = open_with(oak_loop())
+  tab.click("Streets")
+  click_map(tab, 1000, 0)
+  expect tab.texts(css(".approach legend")) == [
+    "Going east on Oak Loop",
+    "Going west on Oak Loop, from its south fork",
+    "Going west on Oak Loop, from its north fork",
+  ]
+
+  tab.click("No driving straight onto Oak Loop, left fork, going east on Oak Loop")
+  expect saved_town(tab).forbidden_turns == [Turn { from: forward(1), into: backward(4) }]
 }
