@@ -2,6 +2,7 @@
 import icons { Icon }
 import ../store
 import ../town/geometry { Point }
+import ../town/names { approach_name, turn_name }
 import ../town/town { Lane, Turn }
 import ./block_panel { PanelTitle }
 
@@ -26,12 +27,12 @@ pub view CornerPanel(corner: Point) {
 }
 
 view Approach(from: Lane, turns: [Turn]) {
-  coming = "{store.town.line_of(from).heading().name} on {store.town.block(from.block).street}"
+  coming = approach_name(store.town, from)
 
   <fieldset class="approach">
     <legend>"Going {coming}"</legend>
     for turn in turns.sorted_by(it => Int(store.town.bend_of(it))) key turn {
-      rule = "No {store.town.bend_of(turn).move} onto {store.town.block(turn.into.block).street}"
+      rule = "No {turn_name(store.town, turn)}"
       <label>
         <input
           type="checkbox"

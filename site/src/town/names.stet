@@ -1,6 +1,6 @@
 // What places in the town are called.
 import ./geometry { Line, Point }
-import ./town { BlockId, Curb, Lane, Town }
+import ./town { BlockId, Curb, Lane, Town, Turn }
 
 pub type Landmark = street(Text) | yard | dead_end | fork | bend
 
@@ -72,6 +72,16 @@ pub fn ordinal_text(number: Int) -> Text {
 }
 
 expect [2, 3, 4, 12, 21].map(ordinal_text) == ["2nd", "3rd", "4th", "12th", "21st"]
+
+// A way into a corner, such as "east on Main St".
+pub fn approach_name(town: Town, lane: Lane) -> Text {
+  "{town.line_of(lane).heading().name} on {town.block(lane.block).street}"
+}
+
+// A way on from there, such as "left turn onto 2nd Ave".
+pub fn turn_name(town: Town, turn: Turn) -> Text {
+  "{town.bend_of(turn).move} onto {town.block(turn.into.block).street}"
+}
 
 // The ends of a block, such as "1st Ave to 2nd Ave".
 pub fn block_span(town: Town, id: BlockId) -> Text {
