@@ -1,6 +1,6 @@
 // A route in words, for the driver. Each line has to leave just one way to go and place to stop.
 import ../town/geometry { Bend, distance_text }
-import ../town/names { Landmark, fork_name, landmark_at, ordinal_text }
+import ../town/names { Landmark, fork_name, fork_of, landmark_at, ordinal_text, with_fork }
 import ../town/signs { Hours, clock_text }
 import ../town/town { Curb, Side, Town, Turn }
 import ./route { Route, Step }
@@ -58,10 +58,6 @@ fn carries_on(route: Route, last: Step, next: Step) -> Bool {
     and town.block(last.lane.block).street == town.block(next.lane.block).street
     and work_in(route, last) == work_in(route, next)
     and fork_of(town, turn) is none
-}
-
-fn fork_of(town: Town, turn: Turn) -> Text? {
-  fork_name(town, turn.into, way => town.line_of(turn.from).could_bend(way, town.bend_of(turn)))
 }
 
 fn run(route: Route, first: Size, end: Size) -> Instruction {
@@ -133,10 +129,6 @@ fn title_for(route: Route, at: Size) -> Text {
   }
 
   with_fork(title, fork_of(town, turn))
-}
-
-fn with_fork(title: Str, fork: Text?) -> Text {
-  if fork is some(name) { "{title}, {name}" } else { title }
 }
 
 fn wait_before(route: Route, at: Size) -> Instruction? {

@@ -1,5 +1,5 @@
 // What places in the town are called.
-import ./geometry { Line, Point }
+import ./geometry { Line, Point, right_of }
 import ./town { BlockId, Curb, Lane, Town, Turn }
 
 pub type Landmark = street(Text) | yard | dead_end | fork | bend
@@ -46,7 +46,14 @@ pub fn landmark_at(town: Town, id: BlockId, corner: Point) -> Landmark {
 
 // Which fork a lane is, among the ways out of its corner that have its name and that `look_alike`.
 // Those that are closed to the sweeper count too. Returns none if there's no other.
-pub fn fork_name(town: Town, lane: Lane, look_alike: fn(Line) -> Bool) -> Text? {
+// `left` and `right` are the words for its two sides.
+pub fn fork_name(
+  town: Town,
+  lane: Lane,
+  look_alike: fn(Line) -> Bool,
+  left: Str = "left",
+  right: Str = "right",
+) -> Text? {
   line = town.line_of(lane)
   others = town.blocks_at(line.from)
     .filter(id => id != lane.block and town.block(id).street == town.block(lane.block).street)
@@ -55,10 +62,18 @@ pub fn fork_name(town: Town, lane: Lane, look_alike: fn(Line) -> Bool) -> Text? 
 
   if others.is_empty() { return none }
   match others.count(way => way.has_on_right(line.to)) {
-    0 => "left fork"
-    on_left if on_left < others.size => "{ordinal_text(on_left + 1)} fork from the left"
-    else => "right fork"
+    0 => "{left} fork"
+    on_left if on_left < others.size => "{ordinal_text(on_left + 1)} fork from the {left}"
+    else => "{right} fork"
   }
+}
+
+pub fn fork_of(town: Town, turn: Turn) -> Text? {
+  fork_name(town, turn.into, way => town.line_of(turn.from).could_bend(way, town.bend_of(turn)))
+}
+
+pub fn with_fork(words: Str, fork: Text?) -> Text {
+  if fork is some(name) { "{words}, {name}" } else { words }
 }
 
 pub fn ordinal_text(number: Int) -> Text {
@@ -73,14 +88,25 @@ pub fn ordinal_text(number: Int) -> Text {
 
 expect [2, 3, 4, 12, 21].map(ordinal_text) == ["2nd", "3rd", "4th", "12th", "21st"]
 
-// A way into a corner, such as "east on Main St".
+// A way into a corner, such as "east on Main St". Forks that merge there go by the compass, since
+// left and right would depend on which way one faces.
 pub fn approach_name(town: Town, lane: Lane) -> Text {
-  "{town.line_of(lane).heading().name} on {town.block(lane.block).street}"
+  (inward, outward) = (town.line_of(lane).heading(), town.line_of(lane.reversed()).heading())
+  fork = fork_name(
+    town,
+    lane.reversed(),
+    way => way.heading() == outward,
+    left: right_of(inward).name,
+    right: right_of(outward).name,
+  )
+
+  with_fork("{inward.name} on {town.block(lane.block).street}", fork.map(name => "from its {name}"))
 }
 
 // A way on from there, such as "left turn onto 2nd Ave".
 pub fn turn_name(town: Town, turn: Turn) -> Text {
-  "{town.bend_of(turn).move} onto {town.block(turn.into.block).street}"
+  street = town.block(turn.into.block).street
+  with_fork("{town.bend_of(turn).move} onto {street}", fork_of(town, turn))
 }
 
 // The ends of a block, such as "1st Ave to 2nd Ave".
