@@ -1,5 +1,5 @@
 import test_tabs { css, wait }
-import ../town/fixtures { at, inside_posted, left, sign, square_town }
+import ../town/fixtures { at, draw_through, inside_posted, left, sign, square_town }
 import ../town/town { Town }
 import ../visits { click_map, open_with, point_to, saved_town }
 
@@ -58,4 +58,33 @@ test "a click puts up the chosen sign on one side, or takes one down" {
   click_map(tab, 1320, 50)
   expect saved_town(tab).sign_at(left(1)) == sign(8, 11)
     and saved_town(tab).block(1).right_sign is none
+}
+
+// Its five blocks are 160 feet long, as those of a street that's drawn round a curve might be.
+fn short_blocks() -> Town {
+  var town = Town {}
+  draw_through(edit town, "Elm St", List.filled_by(6, i => at(i * 160, 0)))
+  town
+}
+
+test "a stroke along a street of short blocks posts every one of them" {
+  set_time_limit(2m)
+  tab = open_with(short_blocks())
+  tab.click("Streets")
+  tab.click("Post signs")
+  point_to(tab, 20, -44)
+  tab.pointer_down()
+  point_to(tab, 780, -44)
+  tab.pointer_up()
+  expect saved_town(tab).curbs_due(:monday) == [1, 2, 3, 4, 5].map(left)
+}
+
+test "a short block can be clicked, and so can its corner" {
+  set_time_limit(2m)
+  tab = open_with(short_blocks())
+  tab.click("Streets")
+  click_map(tab, 400, 0)
+  expect tab.is_visible("the bend to the bend, 160 ft")
+  click_map(tab, 460, 20)
+  expect tab.is_visible("Put the yard here")
 }
