@@ -3,7 +3,7 @@ import ../map/pointing
 import ../store
 import ../town/geometry { Point }
 import ../town/streets { street_through }
-import ../town/town { BlockId, Lane }
+import ../town/town { BlockId, Lane, Town }
 
 pub type Selection = nothing | block(BlockId) | corner(Point)
 
@@ -28,10 +28,12 @@ pub live lanes: List<Lane> = match @selection {
 pub fn select(next: Selection) { (@chosen, @is_whole_street) = (next, false) }
 pub fn set_whole_street(is_whole: Bool) { @is_whole_street = is_whole }
 
-pub fn select_at(point: Point) {
-  select(match (pointing.corner_near(store.town, point), pointing.block_near(store.town, point)) {
+pub fn select_at(point: Point) { select(selection_at(store.town, point)) }
+
+fn selection_at(town: Town, point: Point) -> Selection {
+  match (pointing.corner_near(town, point), pointing.block_near(town, point)) {
     (some(corner), _) => :corner(corner)
     (_, some(id)) => :block(id)
     else => :nothing
-  })
+  }
 }

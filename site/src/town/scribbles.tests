@@ -67,6 +67,24 @@ pub fn furnish(edit town: Town, edit rng: Rng) {
   pins.prune(edit town)
 }
 
+// Blocks 1 to 8 wind eastward, and are 100 to 400 feet long. Streets cross at some of their corners.
+pub fn winding_town(edit rng: Rng) -> Town {
+  var town = Town {}, corner = Point { x: 0, y: 0 }
+  for _ in 1..=8 {
+    across = 100 + rng.below(one_of([20, 120, 300], edit rng))
+    next = Point { x: corner.x + across, y: corner.y + across * (rng.below(61) - 30) / 100 }
+    draw_street(edit town, Line { from: corner, to: next }, "Winding Way")
+    corner = next
+  }
+
+  for at in town.corners().filter(_ => rng.below(3) == 0) {
+    line = Line { from: Point { ..at, y: at.y - 400 }, to: Point { ..at, y: at.y + 400 } }
+    draw_street(edit town, line, "Cross St")
+  }
+
+  town
+}
+
 pub fn scribbled_town(edit rng: Rng, strokes: Int) -> Town {
   var town = Town {}
   for _ in 0..strokes {
