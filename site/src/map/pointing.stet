@@ -12,18 +12,29 @@ pub fn corner_near(town: Town, point: Point) -> Point? {
   if corner.distance_to(point) <= corner_reach { corner } else { none }
 }
 
+// The corner that a press takes hold of. The middle of even a short block is left to the block.
+pub fn corner_under(town: Town, point: Point) -> Point? {
+  corner = try corner_near(town, point)
+  length = town.block(try block_near(town, point)).line.length()
+  if corner.distance_to(point) <= length / 3.0 { corner } else { none }
+}
+
 pub fn block_near(town: Town, point: Point) -> BlockId? {
   id = try town.blocks.keys().min_by(each => town.block(each).line.distance_to(point))
   if town.block(id).line.distance_to(point) <= pointer_reach { id } else { none }
 }
 
 pub fn curb_near(town: Town, point: Point) -> Curb? {
-  block = try block_near(town, point)
+  curb_facing(town, try block_near(town, point), point)
+}
+
+fn curb_facing(town: Town, block: BlockId, point: Point) -> Curb {
   Curb { block, side: if town.block(block).line.has_on_right(point) { :right } else { :left } }
 }
 
 // The curbs that a stroke runs along. A point that's near two blocks doesn't count, or the stroke
-// would take every street that it crossed.
+// would take every street that it crossed. Some blocks have no other points, so passing a block's
+// middle counts too.
 pub fn curbs_along(town: Town, stroke: Line) -> List<Curb> {
   parts = (stroke.length() / grid_step).to_int_clamped(1, 100)
   var found = Set<Curb>()
@@ -33,7 +44,29 @@ pub fn curbs_along(town: Town, stroke: Line) -> List<Curb> {
     if near == 1 and curb_near(town, point) is some(curb) { found.add(curb) }
   }
 
+  for id, _ in town.blocks { found.add(curb_passed(town, stroke, id) else continue) }
   found.keys()
+}
+
+// The side on which the stroke passes this block's middle, unless it's following a nearer street.
+fn curb_passed(town: Town, stroke: Line, id: BlockId) -> Curb? {
+  line = town.block(id).line
+  across = Line {
+    from: line.point_at(0.5, aside: -pointer_reach),
+    to: line.point_at(0.5, aside: pointer_reach),
+  }
+
+  point = try stroke.crossing(across)
+  follows_another = town.blocks.any((_, other) => {
+    runs_with(other.line, stroke) and other.line.distance_to(point) < line.distance_to(point)
+  })
+
+  if follows_another { none } else { curb_facing(town, id, point) }
+}
+
+// Whether the lines are within about 45 degrees of each other, whichever way each points.
+fn runs_with(line: Line, other: Line) -> Bool {
+  line.dot(other).abs() >= 0.7 * line.length() * other.length()
 }
 
 // A nearby corner, or else a spot on a nearby block, or else one on the grid. The blocks that meet

@@ -31,7 +31,7 @@ pub fn set_whole_street(is_whole: Bool) { @is_whole_street = is_whole }
 pub fn select_at(point: Point) { select(selection_at(store.town, point)) }
 
 fn selection_at(town: Town, point: Point) -> Selection {
-  match (pointing.corner_near(town, point), pointing.block_near(town, point)) {
+  match (pointing.corner_under(town, point), pointing.block_near(town, point)) {
     (some(corner), _) => :corner(corner)
     (_, some(id)) => :block(id)
     else => :nothing

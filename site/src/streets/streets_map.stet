@@ -79,7 +79,7 @@ view PointerPreview() {
   point = tools.pointer else return
 
   match tools.tool {
-    :select => if pointing.corner_near(store.town, point) is some(corner) {
+    :select => if pointing.corner_under(store.town, point) is some(corner) {
       <circle class="handle" cx={corner.x} cy={corner.y} r="36"/>
     }
     :paint => if pointing.curb_near(store.town, point) is some(curb) {

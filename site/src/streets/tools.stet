@@ -50,7 +50,7 @@ pub fn abandon_drag() { @drag = :nothing }
 pub fn press(point: Point) {
   @pointer = point
   @drag = match @tool {
-    :select if pointing.corner_near(store.town, point) is some(corner) => :corner(corner, corner)
+    :select if pointing.corner_under(store.town, point) is some(corner) => :corner(corner, corner)
     :paint if pointing.curb_near(store.town, point) is some(curb) => :curbs([curb])
     else => :nothing
   }
