@@ -1,4 +1,4 @@
-import ../town/fixtures { Quirk, inside_posted, left, right, sign, town_with }
+import ../town/fixtures { Quirk, at, draw_through, inside_posted, left, right, sign, town_with }
 import ../town/pins { Pin }
 import ../town/sample { sample_town }
 import ./week { plan_week }
@@ -13,6 +13,16 @@ test "a dead end on a day of its own costs the drive there and back" {
   [best, ..] = advice_for(plan_week(Project { town: stray_spur() })) else panic("there's no advice")
   expect best.curbs == [left(5), right(5)] and best.proposed == sign(8, 10)
   expect (best.feet_saved, best.misses_saved) == (5280, 0)
+}
+
+test "a stray sign is pointed out even if the road to it has no signs" {
+  var town = inside_posted()
+  draw_through(edit town, "Far Ln", [at(5280, 0), at(5280, -400)])
+  for curb in curbs_of(6) { town.post(curb, sign(8, 10, day: :friday)) }
+
+  [only] = advice_for(plan_week(Project { town })) else panic("there should be one piece of advice")
+  expect only.curbs == [left(6), right(6)] and only.proposed == sign(8, 10)
+  expect (only.feet_saved, only.misses_saved) == (5280, 0)
 }
 
 expect advice_for(plan_week(Project { town: inside_posted() })).is_empty()
