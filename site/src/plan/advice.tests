@@ -1,4 +1,6 @@
-import ../town/fixtures { Quirk, at, draw_through, inside_posted, left, right, sign, town_with }
+import ../town/fixtures {
+  Quirk, Small, at, draw_through, inside_posted, left, right, sign, town_with,
+}
 import ../town/pins { Pin }
 import ../town/sample { sample_town }
 import ./week { plan_week }
@@ -23,6 +25,28 @@ test "a stray sign is pointed out even if the road to it has no signs" {
   [only] = advice_for(plan_week(Project { town })) else panic("there should be one piece of advice")
   expect only.curbs == [left(6), right(6)] and only.proposed == sign(8, 10)
   expect (only.feet_saved, only.misses_saved) == (5280, 0)
+}
+
+test "a lane is pointed out wherever it is, if the town's hours would save a mile" (
+  blocks_away: Small,
+  day: Day,
+  start: Small,
+) {
+  var town = inside_posted()
+  draw_through(edit town, "Far Ln", List.filled_by(blocks_away + 2, i => at(2640, 2640 + i * 500)))
+  lane = curbs_of(6 + blocks_away)
+  var matching = copy town
+  for curb in lane {
+    town.post(curb, sign(start + 3, start + 4, day: day))
+    matching.post(curb, sign(8, 10))
+  }
+
+  weeks = [town, matching].map(it => plan_week(Project { town: it }, effort: 1))
+  feet = weeks.map(it => it.days.sum(plan => plan.route.brushes_up_feet()))
+  is_missed = weeks[0].days.any(plan => not plan.misses.is_empty())
+  if is_missed or feet[0] - feet[1] >= 5280 {
+    expect advice_for(weeks[0]).any(advice => advice.curbs == lane)
+  }
 }
 
 expect advice_for(plan_week(Project { town: inside_posted() })).is_empty()
