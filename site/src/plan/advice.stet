@@ -64,7 +64,7 @@ fn best_of(town: Town, found: [Advice]) -> List<Advice> {
 // Two signs that disagree could each be changed to match the other, and one of those is enough.
 fn Advice.replaces(self, other: Advice, town: Town) -> Bool {
   is_opposite = @posted == other.proposed and @proposed == other.posted
-  covered = if is_opposite { @curbs.flat_map(curb => neighbors_of(town, curb)) } else { @curbs }
+  covered = if is_opposite { surroundings(town, @curbs, @posted) } else { @curbs }
   covered.any(curb => other.curbs.has(curb))
 }
 
@@ -129,10 +129,27 @@ fn neighbors_of(town: Town, curb: Curb) -> List<Curb> {
   (town.blocks_at(line.from) + town.blocks_at(line.to)).flat_map(curbs_of)
 }
 
+// The curbs round these, out as far as the nearest other sign. Only blocks that have no signs are
+// looked past.
+fn surroundings(town: Town, curbs: [Curb], posted: Sign) -> List<Curb> {
+  var found = Set.of(curbs.flat_map(curb => curbs_of(curb.block))), edge: List<Curb> = curbs
+  while not edge.is_empty() {
+    var ring = List<Curb>()
+    for next in edge.flat_map(curb => neighbors_of(town, curb)) {
+      if found.add(next) { ring.push(next) }
+    }
+
+    if ring.any(curb => town.sign_at(curb) is some(sign) and sign != posted) { break }
+    edge = ring.filter(curb => curbs_of(curb.block).all(side => town.sign_at(side) is none))
+  }
+
+  found.keys()
+}
+
 // The neighbors' hours, on the same days or on theirs. A curb is never swept less often than now.
 fn alternatives(town: Town, curbs: [Curb], posted: Sign) -> List<Sign> {
   var found = Set<Sign>()
-  for neighbor in curbs.flat_map(curb => neighbors_of(town, curb)) {
+  for neighbor in surroundings(town, curbs, posted) {
     near = town.sign_at(neighbor) else continue
     found.add(Sign { ..near, days: copy posted.days })
     if near.days.size >= posted.days.size {
