@@ -22,7 +22,7 @@ pub view AdviceList() {
       </p>
     } else {
       <p class="muted">
-        "Across the week, these signs would do better with their neighbors' hours. Each saving is for that change alone."
+        "Across the week, these signs would do better with their neighbors' hours. Each saving is for making just that change and planning its days again."
       </p>
     }
     for i, item in all key i { <AdviceCard item={item} number={i + 1}/> }
