@@ -38,7 +38,7 @@ pub fn draw_street(edit town: Town, line: Line, street: Str) {
     town.blocks[unused_id(town)] = Block { street, line: piece }
   }
 
-  if is_first_street { town.yard = town.corners().first() }
+  if is_first_street and town.yard is none { town.yard = town.corners().first() }
 }
 
 // A line that carries straight on from a street takes its name. Any other gets a number.

@@ -18,7 +18,7 @@ pub spec fn keeps_the_rest(before: Town, after: Town) -> Bool {
     and keeps_blocks_unbroken(before, after)
     and keeps_turns(before, after)
     and after.sweeper == before.sweeper
-    and (before.blocks.is_empty() or after.yard == before.yard)
+    and (after.yard == before.yard or (before.yard is none and before.blocks.is_empty()))
 }
 
 // A block still starts at the same corner, so its sides and its one-way mean what they did.

@@ -67,7 +67,8 @@ pub fn furnish(edit town: Town, edit rng: Rng) {
   pins.prune(edit town)
 }
 
-// Blocks 1 to 8 wind eastward, and are 100 to 400 feet long. Streets cross at some of their corners.
+// Blocks 1 to 8 wind eastward, and are 100 to 400 feet long. Streets cross at some of their
+// corners.
 pub fn winding_town(edit rng: Rng) -> Town {
   var town = Town {}, corner = Point { x: 0, y: 0 }
   for _ in 1..=8 {
