@@ -1,7 +1,9 @@
-import test_tabs { css, wait }
-import ./town/fixtures { inside_posted, right }
+import test_tabs { css, role, wait }
+import ./town/fixtures { at, draw_through, inside_posted, right, sign }
+import ./town/geometry { Line }
 import ./town/pins { Pin }
-import ./visits { open_with, saved_town }
+import ./town/town { Block }
+import ./visits { open_file, open_with, saved_town }
 
 with test_tabs
 
@@ -31,6 +33,38 @@ test "a wrong file, or a change of mind, leaves the town alone" {
   tab.click("Sample town")
   tab.click("Cancel")
   expect saved_town(tab) == inside_posted()
+}
+
+// A route could sweep the one-way, and come back west on the block that's on top of it.
+fn doubled_main_st() -> Town {
+  var town = Town {}
+  draw_through(edit town, "Main St", [at(0, 0), at(1000, 0)])
+  town.blocks[2] = copy town.block(1)
+  town.blocks[1] = Block { ..town.block(2), traffic: :forward_only, right_sign: sign(8, 10) }
+  town
+}
+
+test "a file in which one block lies on another is refused, with the street's name" {
+  tab = open_with(inside_posted())
+  open_file(tab, Project { town: doubled_main_st() })
+  expect tab.is_visible(
+    "That town has one block on top of another on Main St, so nothing has changed."
+  )
+  expect saved_town(tab) == inside_posted() and tab.is_disabled("Undo")
+}
+
+test "a refused file names each street that lies on or under another, and no other" {
+  var town = inside_posted()
+  town.blocks[6] = Block { street: "Slip Rd", line: Line { from: at(900, 20), to: at(1500, 10) } }
+  tab = open_with(inside_posted())
+  open_file(tab, Project { town })
+  expect tab.has_text(css("body"), "on top of another on North St, Slip Rd, so")
+}
+
+test "a save in which one block lies on another counts as unreadable" {
+  set_time_limit(2m)
+  tab = open_with(doubled_main_st())
+  expect tab.has_text(role(:alert), "couldn't be read, so this is the sample")
 }
 
 test "a pin that was edited by hand is cleaned up" {

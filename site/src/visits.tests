@@ -14,6 +14,13 @@ pub fn open_project(project: Project) -> BrowserTab {
   tab
 }
 
+// Chooses the project's file under Open.
+pub fn open_file(tab: BrowserTab, project: Project) {
+  tab.add_file("town.json", "application/json", json.encode(project).bytes)
+  tab.type(css("[type=file]"), "town.json")
+  wait(1s)
+}
+
 pub fn saved_town(tab: BrowserTab) -> Town { saved_project(tab).town }
 
 pub fn saved_project(tab: BrowserTab) -> Project {

@@ -202,6 +202,25 @@ test "a street that shares only part of its way with another is still drawn" {
   expect town.block(6).line == Line { from: at(2640, 0), to: at(7920, 60) }
 }
 
+// Spur Ct and block 6 part by just enough to be a fork, though a piece of either wouldn't.
+fn narrow_fork() -> Town {
+  var town = square_town()
+  draw_street(edit town, Line { from: at(2640, 0), to: at(7920, 60) }, "Narrow Ln")
+  town
+}
+
+test "a street can't cut a narrow fork so that a piece of one side lies on the other" {
+  var town = narrow_fork()
+  draw_street(edit town, Line { from: at(3500, -500), to: at(3500, 500) }, "Cross St")
+  expect town == narrow_fork()
+}
+
+test "nor can a corner that's dropped on the fork" {
+  var town = narrow_fork()
+  draw_street(edit town, Line { from: at(3500, -900), to: at(3500, -500) }, "Cross St")
+  expect not move_corner(edit town, at(3500, -500), at(3500, 0))
+}
+
 test "a short stroke near a block's end doesn't lay another on it" {
   var town = Town {}
   draw_street(edit town, Line { from: at(1613, 825), to: at(0, 800) }, "First St")
