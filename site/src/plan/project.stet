@@ -1,6 +1,7 @@
 // What's saved: the town, and the order of each day's stops. Keeping the orders means that a route
 // is the same tomorrow as on the sheet that was printed today.
 import json { Json }
+import ../town/drawing { has_no_stacked_blocks }
 import ../town/pins { Pin }
 import ../town/signs { Day, Sign }
 import ../town/town { Curb, Town }
@@ -14,6 +15,8 @@ pub Project is Json
 
 // Text that was edited by hand may pin curbs that aren't there.
 pub fn read_project(text: Str) -> Project? {
+  claim if result is some(opened) { has_no_stacked_blocks(opened.town) }
+
   var project = try json.try_decode<Project>(text)
   pins.prune(edit project.town)
   project

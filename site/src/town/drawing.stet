@@ -10,6 +10,7 @@ const joining_distance = 25.0
 // Draws a straight street, with a corner wherever it meets or crosses another.
 pub fn draw_street(edit town: Town, line: Line, street: Str) {
   claim keeps_the_rest(old town, town)
+  claim if has_no_stacked_blocks(old town) { has_no_stacked_blocks(town) }
 
   is_first_street = town.blocks.is_empty()
   var points: List<Point> = [line.from, line.to]
@@ -58,6 +59,7 @@ pub fn name_for(town: Town, line: Line) -> Text {
 // would shrink to nothing or lie on top of another.
 pub fn move_corner(edit town: Town, corner: Point, target: Point) -> Bool {
   claim result or identical(town, old town)
+  claim if has_no_stacked_blocks(old town) { has_no_stacked_blocks(town) }
 
   // `joined` is the town once the block that the corner lands on has been split.
   claim if result {
@@ -96,6 +98,7 @@ fn shift_corner(edit town: Town, corner: Point, to: Point) {
 
 pub fn remove_block(edit town: Town, id: BlockId) {
   claim not town.blocks.has(id)
+  claim if has_no_stacked_blocks(old town) { has_no_stacked_blocks(town) }
   claim every other: BlockId {
     other == id or town.blocks.get(other) == (old town).blocks.get(other)
   }
@@ -120,7 +123,15 @@ fn lies_along(line: Line, longer: Line) -> Bool {
   longer.distance_to(line.from) <= leeway(line) and longer.distance_to(line.to) <= leeway(line)
 }
 
-// A block that was laid on these would let a route past their one-ways and forbidden turns.
+// A block that lay on another would let a route past that one's one-way and forbidden turns.
+pub spec fn has_no_stacked_blocks(town: Town) -> Bool {
+  every id, block in town.blocks {
+    every other_id, other in town.blocks {
+      id == other_id or not lies_along(block.line, other.line)
+    }
+  }
+}
+
 fn blocks_under(town: Town, line: Line) -> List<BlockId> {
   town.blocks.keys().filter(id => {
     other = town.block(id).line
