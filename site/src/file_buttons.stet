@@ -6,7 +6,7 @@ import uploads
 import widgets/dialog
 import widgets/menus
 import widgets/toasts
-import ./plan/project { Project, read_project }
+import ./plan/project { Project, Refusal, parse_project }
 import ./screens
 import ./store
 import ./streets/tools
@@ -67,9 +67,16 @@ fn download() {
 action open(file: File) {
   restart if running
 
-  if await Files.read_text(file) is some(text) and read_project(text) is some(opened) {
-    switch_to(opened)
-  } else {
-    toasts.show("That isn't a town from this page, so nothing has changed.", kind: :error)
+  text = (await Files.read_text(file)) else return refuse(:not_a_town)
+  opened = parse_project(text) catch refusal { return refuse(refusal) }
+  switch_to(opened)
+}
+
+fn refuse(refusal: Refusal) {
+  reason = match refusal {
+    :not_a_town => "That isn't a town from this page"
+    :stacked(streets) => "That town has one block on top of another on {streets.join(", ")}"
   }
+
+  toasts.show("{reason}, so nothing has changed.", kind: :error)
 }

@@ -1,4 +1,5 @@
 import test_tabs { css, role, wait }
+import ./plan/project { read_project }
 import ./town/fixtures { at, draw_through, inside_posted, right, sign }
 import ./town/geometry { Line }
 import ./town/pins { Pin }

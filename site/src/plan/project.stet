@@ -1,7 +1,8 @@
 // What's saved: the town, and the order of each day's stops. Keeping the orders means that a route
 // is the same tomorrow as on the sheet that was printed today.
 import json { Json }
-import ../town/drawing { has_no_stacked_blocks }
+import ../town/drawing { has_no_stacked_blocks, stacked_blocks }
+import ../town/names { street_names }
 import ../town/pins { Pin }
 import ../town/signs { Day, Sign }
 import ../town/town { Curb, Town }
@@ -13,13 +14,23 @@ pub data Order { stops: List<Stop> = [], is_stale: Bool = true }
 pub data Project { town: Town, orders: Map<Day, Order> = Map() }
 pub Project is Json
 
+pub type Refusal = not_a_town | stacked(streets: List<Text>)
+
 // Text that was edited by hand may pin curbs that aren't there.
+pub fn parse_project(text: Str) -> Project {
+  claim if succeeds { has_no_stacked_blocks(result.town) }
+
+  var project = json.try_decode<Project>(text) else fail Refusal.not_a_town
+  pins.prune(edit project.town)
+  stacked = stacked_blocks(project.town)
+  if not stacked.is_empty() { fail Refusal.stacked(street_names(project.town, stacked)) }
+  project
+}
+
 pub fn read_project(text: Str) -> Project? {
   claim if result is some(opened) { has_no_stacked_blocks(opened.town) }
 
-  var project = try json.try_decode<Project>(text)
-  pins.prune(edit project.town)
-  project
+  parse_project(text) catch _ { return none }
 }
 
 pub fn Project.order_on(self, day: Day) -> Order { @orders.get(day) else Order {} }

@@ -1,5 +1,6 @@
 import random
 import ../town/scribbles { any_sign, one_of, scribbled_town }
+import ./week { plan_week }
 
 // Renames something, or changes Monday's signs or pins, as the page's controls do.
 fn change_apart_from_tuesday(edit town: Town, edit rng: random.Rng) {
@@ -40,4 +41,11 @@ test "a day is searched again for its own pins, and not for names or other days"
   for edit pin in town.pins { pin.curbs.reverse() }
   project.set_town(town)
   expect project.order_on(:tuesday).is_stale == not town.pins_on(:tuesday).is_empty()
+}
+
+test "any town that's made with the page's tools opens again, with the same routes" (seed: u32) {
+  var rng = random.new(seed)
+  before = plan_week(Project { town: scribbled_town(edit rng, 3 + Int(seed % 18)) }, effort: 0)
+  opened = read_project(json.encode(before.project)) else panic("it can't be read back")
+  expect opened == before.project and plan_week(opened).days == before.days
 }

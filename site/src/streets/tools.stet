@@ -109,7 +109,12 @@ fn draw_to(corner: Point) {
     @street_name.trim()
   }
 
-  store.change_town(town => drawing.draw_street(edit town, line, name))
+  var is_drawn = false
+  store.change_town(town => is_drawn = drawing.draw_street(edit town, line, name))
+  if not is_drawn {
+    @anchor = line.from
+    toasts.show("The street can't go there, since one block would lie on top of another.")
+  }
 }
 
 fn move_corner(from: Point, to: Point) {

@@ -88,3 +88,18 @@ test "a short block can be clicked, and so can its corner" {
   click_map(tab, 460, 20)
   expect tab.is_visible("Put the yard here")
 }
+
+test "a street that would leave one block on another is refused, and drawing goes on from its start" {
+  set_time_limit(2m)
+  var town = square_town()
+  draw_through(edit town, "Narrow Ln", [at(2640, 0), at(7920, 60)])
+  tab = open_with(town)
+  tab.click("Streets")
+  tab.click("Draw streets")
+  for y in [-500, 500] { click_map(tab, 3500, y) }
+  expect tab.is_visible("The street can't go there, since one block would lie on top of another.")
+  expect tab.is_disabled("Undo")
+
+  click_map(tab, 4500, -500)
+  expect saved_town(tab).block(7).line == Line { from: at(3500, -500), to: at(4500, -500) }
+}

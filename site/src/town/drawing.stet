@@ -5,12 +5,26 @@ import ./pins
 import ./town { Block, BlockId, Lane, Town, Turn }
 
 // Things that come within this many feet of each other are joined.
-const joining_distance = 25.0
+const joining_feet = 25
+const joining_distance = F64(joining_feet)
 
-// Draws a straight street, with a corner wherever it meets or crosses another.
-pub fn draw_street(edit town: Town, line: Line, street: Str) {
+// Draws a straight street, with a corner wherever it meets or crosses another. Returns false, and
+// changes nothing, if that would leave one block on top of another.
+pub fn draw_street(edit town: Town, line: Line, street: Str) -> ignorable Bool {
+  claim result or identical(town, old town)
   claim keeps_the_rest(old town, town)
   claim if has_no_stacked_blocks(old town) { has_no_stacked_blocks(town) }
+
+  var drawn = copy town
+  lay_street(edit drawn, line, street)
+  if not stacked_blocks(drawn).is_empty() { return false }
+
+  town = drawn
+  true
+}
+
+fn lay_street(edit town: Town, line: Line, street: Str) {
+  claim keeps_the_rest(old town, town)
 
   is_first_street = town.blocks.is_empty()
   var points: List<Point> = [line.from, line.to]
@@ -70,13 +84,11 @@ pub fn move_corner(edit town: Town, corner: Point, target: Point) -> Bool {
 
   var moved = copy town
   to = make_corner(edit moved, target, except: corner)
-  dragged = moved.blocks_at(corner)
-  far_ends = dragged.map(id => moved.block(id).line.toward(corner).from)
+  far_ends = moved.blocks_at(corner).map(id => moved.block(id).line.toward(corner).from)
   if far_ends.any(end => end.distance_to(to) <= joining_distance) { return false }
 
   shift_corner(edit moved, corner, to)
-  is_on_top = dragged.any(id => blocks_under(moved, moved.block(id).line) != [id])
-  if is_on_top and to != corner { return false }
+  if not stacked_blocks(moved).is_empty() { return false }
 
   town = moved
   true
@@ -120,7 +132,19 @@ fn unused_id(town: Town) -> BlockId { (town.blocks.keys().max() else 0) + 1 }
 fn leeway(line: Line) -> F64 { min(joining_distance, line.length() / 10.0) }
 
 fn lies_along(line: Line, longer: Line) -> Bool {
-  longer.distance_to(line.from) <= leeway(line) and longer.distance_to(line.to) <= leeway(line)
+  could_reach(longer, line.from)
+    and longer.distance_to(line.from) <= leeway(line)
+    and longer.distance_to(line.to) <= leeway(line)
+}
+
+// Each edit compares every pair of blocks, and this rules out nearly all of them without measuring.
+fn could_reach(line: Line, point: Point) -> Bool {
+  is_about_between(point.x, line.from.x, line.to.x)
+    and is_about_between(point.y, line.from.y, line.to.y)
+}
+
+fn is_about_between(at: Int, a: Int, b: Int) -> Bool {
+  min(a, b) - joining_feet <= at <= max(a, b) + joining_feet
 }
 
 // A block that lay on another would let a route past that one's one-way and forbidden turns.
@@ -132,15 +156,21 @@ pub spec fn has_no_stacked_blocks(town: Town) -> Bool {
   }
 }
 
-fn blocks_under(town: Town, line: Line) -> List<BlockId> {
+// The blocks that lie on another, or under one.
+pub fn stacked_blocks(town: Town) -> List<BlockId> {
+  claim result.is_empty() == has_no_stacked_blocks(town)
+
   town.blocks.keys().filter(id => {
-    other = town.block(id).line
-    lies_along(line, other) or lies_along(other, line)
+    line = town.block(id).line
+    town.blocks.any((other_id, other) => other_id != id and are_stacked(line, other.line))
   })
 }
 
+fn are_stacked(a: Line, b: Line) -> Bool { lies_along(a, b) or lies_along(b, a) }
+
 fn is_paved(town: Town, line: Line) -> Bool {
-  paved = blocks_under(town, line).sum(id => town.block(id).line.length())
+  under = town.blocks.values().filter(block => are_stacked(line, block.line))
+  paved = under.sum(block => block.line.length())
   paved >= line.length() - 2.0 * leeway(line)
 }
 

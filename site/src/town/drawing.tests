@@ -211,7 +211,7 @@ fn narrow_fork() -> Town {
 
 test "a street can't cut a narrow fork so that a piece of one side lies on the other" {
   var town = narrow_fork()
-  draw_street(edit town, Line { from: at(3500, -500), to: at(3500, 500) }, "Cross St")
+  expect not draw_street(edit town, Line { from: at(3500, -500), to: at(3500, 500) }, "Cross St")
   expect town == narrow_fork()
 }
 
@@ -240,14 +240,28 @@ test "a drawn line is paved all the way, and no block is left on top of another"
   var rng = random.new(seed), town = Town {}
   for _ in 0..14 {
     stroke = any_stroke(town, edit rng)
-    _ = stroke.apply(edit town)
+    is_made = stroke.apply(edit town)
     expect not has_blocks_on_top_of_each_other(town)
 
     // Joining a corner can shift a street by 25 feet, and it may then run that far from another.
-    if stroke is :draw(line, _) and line.length() > 50.0 {
+    if is_made and stroke is :draw(line, _) and line.length() > 50.0 {
       for point in [0.0, 0.3, 0.5, 0.9, 1.0].map(share => line.point_at(share)) {
         expect town.blocks.any((_, block) => block.line.distance_to(point) <= 50.0)
       }
     }
   }
+}
+
+test "under one street in a hundred is refused, however wildly they're drawn" {
+  var drawn = List<Bool>()
+  for seed in 0..300 {
+    var rng = random.new(seed), town = Town {}
+    for _ in 0..14 {
+      stroke = any_stroke(town, edit rng)
+      is_made = stroke.apply(edit town)
+      if stroke is :draw(_, _) { drawn.push(is_made) }
+    }
+  }
+
+  expect drawn.count(is_made => not is_made) * 100 < drawn.size
 }

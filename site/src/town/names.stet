@@ -2,6 +2,11 @@
 import ./geometry { Line, Point, right_of }
 import ./town { BlockId, Curb, Lane, Town, Turn }
 
+// The streets that these blocks are on, each named once.
+pub fn street_names(town: Town, blocks: [BlockId]) -> List<Text> {
+  Set.of(blocks.map(id => town.block(id).street)).keys()
+}
+
 pub type Landmark = street(Text) | yard | dead_end | fork | bend
 
 pub fn Landmark.label(self) -> Text {

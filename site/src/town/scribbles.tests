@@ -34,7 +34,7 @@ pub fn any_stroke(town: Town, edit rng: Rng) -> Stroke {
 // Returns false if the editor refuses.
 pub fn Stroke.apply(self, edit town: Town) -> Bool {
   match self {
-    :draw(line, street) => draw_street(edit town, line, street)
+    :draw(line, street) => return draw_street(edit town, line, street)
     :drag(from, to) => return move_corner(edit town, from, to)
     :delete(id) => remove_block(edit town, id)
   }
