@@ -1,5 +1,5 @@
 import test_tabs { css, wait }
-import ../town/fixtures { at, draw_through, inside_posted, left, sign, square_town }
+import ../town/fixtures { at, draw_through, elm_short_of_main, inside_posted, left, sign, square_town }
 import ../town/town { Town }
 import ../visits { click_map, open_with, point_to, saved_town }
 
@@ -45,6 +45,24 @@ test "a corner moves when it's dropped, and not if the drag is interrupted" {
   point_to(tab, 4000, 1000)
   tab.pointer_up()
   expect saved_town(tab).block(5).line.to == at(4000, 1000)
+}
+
+test "a street that's dragged across another is joined to it, in one step for Undo" {
+  set_time_limit(2m)
+  tab = open_with(elm_short_of_main())
+  tab.click("Streets")
+  point_to(tab, 1000, 500)
+  tab.pointer_down()
+  point_to(tab, 1000, -200)
+  tab.pointer_up()
+  tab.click("Routes")
+  wait(1s)
+  expect tab.texts(css(".figures dd"))[0] == "4 of 4"
+  expect saved_town(tab).blocks.values().map(block => "{block.street} {block.line.feet()}").sorted()
+    == ["Elm St 1000", "Elm St 200", "Main St 1000", "Main St 1000"]
+
+  tab.click("Undo")
+  expect saved_town(tab) == elm_short_of_main() and tab.is_disabled("Undo")
 }
 
 test "a click puts up the chosen sign on one side, or takes one down" {

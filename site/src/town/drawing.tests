@@ -1,5 +1,8 @@
 import random
-import ./fixtures { at, backward, forward, right, sign, square_town }
+import ./fixtures {
+  at, backward, draw_through, elm_short_of_main, forward, right, sign, square_town,
+}
+import ./names
 import ./pins { Pin }
 import ./scribbles { Stroke, any_stroke, furnish }
 import ./town { Curb, Turn }
@@ -61,6 +64,34 @@ test "a moved corner takes the yard along, joins what it lands on, and can't fol
   expect move_corner(edit town, at(0, 0), at(-100, -100)) and town.yard == at(-100, -100)
   expect move_corner(edit town, at(5280, 0), at(1000, 2630))
   expect town.blocks_at(at(1000, 2640)).size == 3
+}
+
+test "a dragged block joins a corner that it passes through or near, and makes no other there" {
+  var town = elm_short_of_main()
+  draw_through(edit town, "Ash Ct", [at(each(1000, 1015), 0), at(1500, -500)])
+  corner = town.block(4).line.from
+  expect move_corner(edit town, at(1000, 500), at(1000, -200))
+  expect town.blocks_at(corner).size == 5 and town.blocks.size == 5
+}
+
+test "a crossing that was saved stays until one of its own blocks is dragged" {
+  var town = elm_short_of_main()
+  town.block(2).line = Line { from: at(1000, 1000), to: at(1000, -200) }
+  draw_through(edit town, "Ash Ct", [at(400, 1000), at(400, 500)])
+  expect move_corner(edit town, at(400, 500), at(400, -200))
+  expect town.blocks_at(at(400, 0)).size == 4 and town.blocks_at(at(1000, 0)).is_empty()
+
+  expect move_corner(edit town, at(1000, -200), at(1000, -300))
+  expect town.blocks_at(at(1000, 0)).size == 4
+}
+
+test "a street that's drawn across two others, just by their corner, is joined to both" {
+  var town = Town {}
+  draw_through(edit town, "Oak St", [at(1582, 22), at(501, 1272)])
+  draw_through(edit town, "Elm St", [at(0, 1600), at(940, 894)])
+  draw_through(edit town, "Ash Ct", [at(838, 1618), at(0, 400)])
+  meeting = town.corners().map(corner => names.street_names(town, town.blocks_at(corner)).sorted())
+  expect meeting.has(["Ash Ct", "Oak St"]) and meeting.has(["Ash Ct", "Elm St"])
 }
 
 test "any scribble leaves every forbidden turn at a corner" (strokes: List<(u8, u8, u8, u8)>) {

@@ -68,6 +68,16 @@ pub fn oak_loop() -> Town {
   town
 }
 
+// Main St runs east from the yard, and Elm St stops 500 feet south of its middle. Each has its
+// right side posted for Monday from 8 to 10.
+pub fn elm_short_of_main() -> Town {
+  var town = Town {}
+  draw_through(edit town, "Main St", [at(0, 0), at(2000, 0)])
+  draw_through(edit town, "Elm St", [at(1000, 1000), at(1000, 500)])
+  for id in 1..=2 { town.post(right(id), sign(8, 10)) }
+  town
+}
+
 pub type Small = Int where 0 <= it <= 11
 
 // A change to the square town, for generated tests. Hours are in quarters, so they often clash.
