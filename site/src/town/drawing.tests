@@ -4,7 +4,7 @@ import ./fixtures {
 }
 import ./names
 import ./pins { Pin }
-import ./scribbles { Stroke, any_stroke, furnish }
+import ./scribbles { Stroke, add_bridge, any_stroke, furnish }
 import ./town { Curb, Turn }
 
 test "a street drawn across the town makes a corner at each crossing" {
@@ -178,6 +178,7 @@ fn expect_rest_kept(before: Town, after: Town, stroke: Stroke) {
 test "each stroke keeps the other blocks, and their signs, one-ways, turns and pins" (seed: u32) {
   var rng = random.new(seed), town = square_town()
   for _ in 0..14 {
+    if rng.below(4) == 0 { add_bridge(edit town, edit rng) }
     furnish(edit town, edit rng)
     for id, edit block in town.blocks { block.street = "Block {id}" }
 
@@ -192,6 +193,65 @@ test "each stroke keeps the other blocks, and their signs, one-ways, turns and p
     for _, block in town.blocks {
       if block.street.starts_with("Block") { continue }
       expect stroke is :draw(_, street) and block == Block { street, line: block.line }
+    }
+  }
+}
+
+// Whether the other line's ends are on the two sides of this one, or just one of them is on it.
+fn straddles(line: Line, other: Line) -> Bool {
+  (east, south) = (line.to.x - line.from.x, line.to.y - line.from.y)
+  sides = [other.from, other.to].map(end => {
+    (east * (end.y - line.from.y) - south * (end.x - line.from.x)).clamp(-1, 1)
+  })
+
+  sides[0] != sides[1]
+}
+
+// Each place where two blocks cross or touch, and yet have no corner in common.
+data Bridge { over: Text, under: Text, at: Point }
+
+fn bridges_in(town: Town) -> List<Bridge> {
+  var found = List<Bridge>()
+  for _, a in town.blocks {
+    for _, b in town.blocks {
+      if a.line.has_end(b.line.from) or a.line.has_end(b.line.to) { continue }
+      if not straddles(a.line, b.line) or not straddles(b.line, a.line) { continue }
+      point = a.line.crossing(b.line) else panic("these lines cross")
+      found.push(Bridge { over: a.street, under: b.street, at: point })
+    }
+  }
+
+  found
+}
+
+test "no stroke makes a bridge, and an old one stays until one of its blocks is dragged" (
+  seed: u32,
+) {
+  var rng = random.new(seed), town = square_town()
+  for _ in 0..14 {
+    if rng.below(4) == 0 { add_bridge(edit town, edit rng) }
+    for id, edit block in town.blocks { block.street = "Block {id}" }
+
+    before = copy town
+    stroke = any_stroke(town, edit rng)
+    if not stroke.apply(edit town) { continue }
+    changed: List<Text> = match stroke {
+      :draw(_, street) => [street]
+      :drag(from, _) => names.street_names(before, before.blocks_at(from))
+      :delete(id) => [before.block(id).street]
+    }
+
+    untouched =
+      bridges_in(before).filter(it => not changed.has(it.over) and not changed.has(it.under))
+    left = bridges_in(town).map(it => (it.over, it.under))
+    expect left.all(pair => untouched.any(it => (it.over, it.under) == pair))
+
+    // A street that's put right through a bridge is joined to both of its blocks.
+    for bridge in untouched {
+      expect left.has((bridge.over, bridge.under))
+        or town.blocks.any(
+          (_, it) => changed.has(it.street) and it.line.distance_to(bridge.at) <= 25.0
+        )
     }
   }
 }

@@ -1,11 +1,11 @@
 // Towns that are drawn at random, with the editor's own functions. They have forks, loops, bridges
 // and very short blocks, and their streets share a few names.
 import random { Rng }
-import ./drawing { draw_street, move_corner, remove_block }
+import ./drawing { draw_street, move_corner, remove_block, stacked_blocks }
 import ./geometry { Line, Point }
 import ./pins { Pin }
 import ./signs { Day, Hours, Sign }
-import ./town { BlockId, Town, Traffic }
+import ./town { Block, BlockId, Town, Traffic }
 
 pub type Stroke = draw(line: Line, street: Text) | drag(from: Point, to: Point) | delete(BlockId)
 
@@ -40,6 +40,17 @@ pub fn Stroke.apply(self, edit town: Town) -> Bool {
   }
 
   true
+}
+
+// Links two corners without joining the streets between them, as an older save may have.
+pub fn add_bridge(edit town: Town, edit rng: Rng) {
+  corners = town.corners()
+  line = Line { from: rng.choice(corners) else return, to: one_of(corners, edit rng) }
+  if corners.count(corner => line.distance_to(corner) <= 25.0) != 2 or line.length() < 100.0 { return }
+
+  id = (town.blocks.keys().max() else 0) + 1
+  town.blocks[id] = Block { street: one_of(street_names, edit rng), line }
+  if not stacked_blocks(town).is_empty() { remove_block(edit town, id) }
 }
 
 // The hours are short and close together, so a day seldom has time for every curb.
@@ -96,6 +107,7 @@ pub fn scribbled_town(edit rng: Rng, strokes: Int) -> Town {
     if stroke is :draw(_, _) and town.yard is none { town.yard = town.corners().first() }
   }
 
+  if rng.below(2) == 0 { add_bridge(edit town, edit rng) }
   town.sweeper.can_u_turn = rng.below(3) == 0
   if rng.below(2) == 0 { town.sweeper.water_miles = 1.0 }
   if rng.below(2) == 0 { town.sweeper.hopper_miles = 1.5 }
