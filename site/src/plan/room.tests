@@ -82,7 +82,7 @@ test "on a crowded day no missed curb could be put in, even after a change" (see
 }
 
 test "a curb that even the full search leaves out is put in" {
-  var rng = random.new(326)
+  var rng = random.new(1951)
   expect_no_needless_misses(plan_week(Project { town: crowded_town(edit rng) }))
 }
 

@@ -1,5 +1,7 @@
 import test_tabs { css, wait }
-import ../town/fixtures { at, draw_through, elm_short_of_main, inside_posted, left, sign, square_town }
+import ../town/fixtures {
+  at, draw_through, elm_short_of_main, inside_posted, left, sign, square_town,
+}
 import ../town/town { Town }
 import ../visits { click_map, open_with, point_to, saved_town }
 

@@ -45,14 +45,19 @@ fn lay_street(edit town: Town, line: Line, street: Str) {
 
   // A corner isn't always just at its point, and the street mustn't double back to it.
   corners.sort_by(corner => line.dot(Line { from: line.from, to: corner }).to_int_clamped())
+  var laid = List<BlockId>()
   for i in 1..corners.size {
     invariant keeps_the_rest(old town, town)
 
     piece = Line { from: corners[i - 1], to: corners[i] }
     if piece.from == piece.to or is_paved(town, piece) { continue }
-    town.blocks[unused_id(town)] = Block { street, line: piece }
+    id = unused_id(town)
+    town.blocks[id] = Block { street, line: piece }
+    laid.push(id)
   }
 
+  // A piece that was bent to reach a corner may cross a block that the line itself didn't.
+  join_to_others(edit town, laid.filter(id => crossing_on(town, town.block(id).line) is not none))
   if is_first_street and town.yard is none { town.yard = town.corners().first() }
 }
 
@@ -69,25 +74,35 @@ pub fn name_for(town: Town, line: Line) -> Text {
   "{kind} {number}"
 }
 
-// A corner that's put on another street joins it. Returns false, and changes nothing, if a block
-// would shrink to nothing or lie on top of another.
+// A corner that's put on another street joins it, and its blocks join those that they come to
+// cross. Returns false, and changes nothing, if a block would shrink to nothing or lie on top of
+// another.
 pub fn move_corner(edit town: Town, corner: Point, target: Point) -> Bool {
   claim result or identical(town, old town)
   claim if has_no_stacked_blocks(old town) { has_no_stacked_blocks(town) }
 
-  // `joined` is the town once the block that the corner lands on has been split.
+  // `joined` is the town once the block that the corner lands on has been split, and `shifted` is
+  // the town before the blocks that now cross have been.
   claim if result {
     any joined: Town {
-      keeps_the_rest(old town, joined) and any end: Point { only_moves(joined, town, corner, end) }
+      keeps_the_rest(old town, joined) and any shifted: Town {
+        keeps_the_rest(shifted, town)
+          and any end: Point { only_moves(joined, shifted, corner, end) }
+      }
     }
   }
 
   var moved = copy town
   to = make_corner(edit moved, target, except: corner)
-  far_ends = moved.blocks_at(corner).map(id => moved.block(id).line.toward(corner).from)
+  dragged = moved.blocks_at(corner)
+  far_ends = dragged.map(id => moved.block(id).line.toward(corner).from)
   if far_ends.any(end => end.distance_to(to) <= joining_distance) { return false }
 
   shift_corner(edit moved, corner, to)
+  if not stacked_blocks(moved).is_empty() { return false }
+
+  // The pieces of a narrow fork can lie on each other, though its whole blocks don't.
+  join_to_others(edit moved, dragged)
   if not stacked_blocks(moved).is_empty() { return false }
 
   town = moved
@@ -107,6 +122,52 @@ fn shift_corner(edit town: Town, corner: Point, to: Point) {
 
   if town.yard == corner { town.yard = to }
 }
+
+// Gives each of these blocks a corner wherever it crosses or touches another. Only they are bent to
+// reach one, so the others' old crossings stay. It ends because each split leaves shorter pieces.
+fn join_to_others(edit town: Town, take waiting: List<BlockId>) {
+  claim keeps_the_rest(old town, town)
+
+  while waiting.pop() is some(id) {
+    invariant keeps_the_rest(old town, town)
+
+    line = copy town.block(id).line
+    if corner_passed_by(town, line) is some(corner) {
+      waiting.extend([id, split(edit town, id, corner)])
+    } else if crossing_on(town, line) is some((other, corner)) {
+      waiting.push(id)
+      if not line.has_end(corner) { waiting.push(split(edit town, id, corner)) }
+      if not town.block(other).line.has_end(corner) {
+        second = split(edit town, other, corner)
+        if waiting.has(other) { waiting.push(second) }
+      }
+    }
+  }
+}
+
+// The nearest corner that's beside the line, unless a block already links it to one of its ends.
+fn corner_passed_by(town: Town, line: Line) -> Point? {
+  passed = town.corners().filter(corner => {
+    line.distance_to(corner) <= joining_distance
+      and max(corner.distance_to(line.from), corner.distance_to(line.to)) < line.length()
+      and not town.blocks_at(corner).any(id => shares_end(town.block(id).line, line))
+  })
+
+  passed.min_by(corner => line.distance_to(corner))
+}
+
+// A block that the line crosses with no corner in common, and where.
+fn crossing_on(town: Town, line: Line) -> (BlockId, Point)? {
+  for id, block in town.blocks {
+    if not shares_end(block.line, line) and line.crossing(block.line) is some(point) {
+      return (id, point)
+    }
+  }
+
+  none
+}
+
+fn shares_end(a: Line, b: Line) -> Bool { a.has_end(b.from) or a.has_end(b.to) }
 
 pub fn remove_block(edit town: Town, id: BlockId) {
   claim not town.blocks.has(id)
@@ -191,12 +252,13 @@ fn make_corner(edit town: Town, point: Point, except: Point? = none) -> Point {
     .filter(end => min(end.distance_to(point), end.distance_to(corner)) <= joining_distance)
   if ends.min_by(end => Line { from: point, to: end }.feet()) is some(end) { return end }
 
-  split(edit town, id, corner)
+  _ = split(edit town, id, corner)
   corner
 }
 
-// Both halves keep the block's signs, and the second takes over the turns at the far end.
-fn split(edit town: Town, id: BlockId, corner: Point) {
+// Both halves keep the block's signs. Returns the second, which takes over the turns at the far
+// end.
+fn split(edit town: Town, id: BlockId, corner: Point) -> BlockId {
   claim keeps_the_rest(old town, town)
 
   whole = copy town.block(id)
@@ -208,4 +270,6 @@ fn split(edit town: Town, id: BlockId, corner: Point) {
     if turn.from == (Lane { block: id, is_forward: true }) { turn.from.block = second }
     if turn.into == (Lane { block: id, is_forward: false }) { turn.into.block = second }
   }
+
+  second
 }

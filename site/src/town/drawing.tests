@@ -210,18 +210,30 @@ fn straddles(line: Line, other: Line) -> Bool {
 // Each place where two blocks cross or touch, and yet have no corner in common.
 data Bridge { over: Text, under: Text, at: Point }
 
-fn bridges_in(town: Town) -> List<Bridge> {
+// A split rounds its corner to a foot, which can decide whether a block that ends on another just
+// crosses it or just stops short. With `or_nearly`, both count.
+fn bridges_in(town: Town, or_nearly: Bool = false) -> List<Bridge> {
   var found = List<Bridge>()
   for _, a in town.blocks {
     for _, b in town.blocks {
       if a.line.has_end(b.line.from) or a.line.has_end(b.line.to) { continue }
-      if not straddles(a.line, b.line) or not straddles(b.line, a.line) { continue }
-      point = a.line.crossing(b.line) else panic("these lines cross")
+      point = if straddles(a.line, b.line) and straddles(b.line, a.line) {
+        a.line.crossing(b.line) else panic("these lines cross")
+      } else {
+        [a.line.from, a.line.to, b.line.from, b.line.to].first_where(end => {
+          or_nearly and max(a.line.distance_to(end), b.line.distance_to(end)) < 2.0
+        }) else continue
+      }
+
       found.push(Bridge { over: a.street, under: b.street, at: point })
     }
   }
 
   found
+}
+
+fn Bridge.is_among(self, others: [Bridge]) -> Bool {
+  others.any(other => other.over == @over and other.under == @under)
 }
 
 test "no stroke makes a bridge, and an old one stays until one of its blocks is dragged" (
@@ -241,17 +253,18 @@ test "no stroke makes a bridge, and an old one stays until one of its blocks is 
       :delete(id) => [before.block(id).street]
     }
 
-    untouched =
-      bridges_in(before).filter(it => not changed.has(it.over) and not changed.has(it.under))
-    left = bridges_in(town).map(it => (it.over, it.under))
-    expect left.all(pair => untouched.any(it => (it.over, it.under) == pair))
+    (were_there, are_there) =
+      (bridges_in(before, or_nearly: true), bridges_in(town, or_nearly: true))
+    for bridge in bridges_in(town) {
+      expect bridge.is_among(were_there) and not changed.has(bridge.over)
+    }
 
     // A street that's put right through a bridge is joined to both of its blocks.
-    for bridge in untouched {
-      expect left.has((bridge.over, bridge.under))
-        or town.blocks.any(
-          (_, it) => changed.has(it.street) and it.line.distance_to(bridge.at) <= 25.0
-        )
+    for bridge in bridges_in(before) {
+      if changed.has(bridge.over) or changed.has(bridge.under) { continue }
+      expect bridge.is_among(are_there) or town.blocks.any((_, block) => {
+        changed.has(block.street) and block.line.distance_to(bridge.at) <= 25.0
+      })
     }
   }
 }
@@ -276,7 +289,7 @@ test "a block can't be dragged out along a one-way" {
 test "drawing over a one-way that has a bridge doesn't lay a two-way street on it" {
   var town = square_town()
   town.block(5).traffic = :forward_only
-  expect move_corner(edit town, at(5280, 0), at(0, 5280))
+  town.block(5).line = Line { from: at(2640, 0), to: at(0, 5280) }
   draw_street(edit town, Line { from: at(2640, 0), to: at(0, 5280) }, "Again")
   expect town.blocks.all((_, block) => block.street != "Again")
 }

@@ -46,7 +46,9 @@ pub fn Stroke.apply(self, edit town: Town) -> Bool {
 pub fn add_bridge(edit town: Town, edit rng: Rng) {
   corners = town.corners()
   line = Line { from: rng.choice(corners) else return, to: one_of(corners, edit rng) }
-  if corners.count(corner => line.distance_to(corner) <= 25.0) != 2 or line.length() < 100.0 { return }
+  if corners.count(corner => line.distance_to(corner) <= 25.0) != 2 or line.length() < 100.0 {
+    return
+  }
 
   id = (town.blocks.keys().max() else 0) + 1
   town.blocks[id] = Block { street: one_of(street_names, edit rng), line }
