@@ -1,6 +1,7 @@
 import ../town/fixtures {
   Quirk, Small, at, draw_through, inside_posted, left, right, sign, town_with,
 }
+import ../town/geometry { miles_text }
 import ../town/pins { Pin }
 import ../town/sample { sample_town }
 import ./week { plan_week }
@@ -54,6 +55,40 @@ expect advice_for(plan_week(Project { town: inside_posted() })).is_empty()
 test "pinned curbs aren't moved to another day" {
   town = Town { ..stray_spur(), pins: [Pin { day: :friday, curbs: [right(5), left(5)] }] }
   expect advice_for(plan_week(Project { town })).all(advice => not advice.curbs.has(right(5)))
+}
+
+// Main St has no signs, and leads to Elm St, whose sides are posted on different days.
+fn alternate_sides() -> Town {
+  var town = Town {}
+  draw_through(edit town, "Main St", [at(0, 0), at(2640, 0)])
+  draw_through(edit town, "Elm St", [at(2640, 0), at(3300, 0)])
+  town.post(right(2), sign(8, 10))
+  town.post(left(2), sign(8, 10, day: :tuesday))
+  town
+}
+
+test "a block's sides aren't given the same hours, which would leave nowhere to park" {
+  expect advice_for(plan_week(Project { town: alternate_sides() })).is_empty()
+}
+
+test "sides that are already posted together may be moved together" {
+  var town = alternate_sides()
+  town.post(left(2), sign(8, 10))
+  draw_through(edit town, "Ash Ct", [at(3300, 0), at(3960, 0)])
+  for curb in curbs_of(3) { town.post(curb, sign(8, 10, day: :tuesday)) }
+
+  [only] = advice_for(plan_week(Project { town })) else panic("there should be one piece of advice")
+  expect only.curbs == curbs_of(2) and only.proposed == sign(8, 10, day: :tuesday)
+  expect miles_text(only.feet_saved) == "1.5 mi"
+}
+
+test "a side may be given hours that only touch the other side's" {
+  var town = alternate_sides()
+  draw_through(edit town, "Ash Ct", [at(3300, 0), at(3960, 0)])
+  town.post(left(3), sign(10, 12))
+
+  [only] = advice_for(plan_week(Project { town })) else panic("there should be one piece of advice")
+  expect only.curbs == [left(2)] and only.proposed == sign(10, 12)
 }
 
 test "the sample's three odd signs come first" {
