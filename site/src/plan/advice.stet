@@ -1,7 +1,7 @@
 // Finds the signs whose hours cause detours or misses, by trying their neighbors' hours on them.
 import ../town/geometry { feet_per_mile }
 import ../town/signs { Day, Sign }
-import ../town/town { Curb, Town, curbs_of }
+import ../town/town { BlockId, Curb, Town, curbs_of }
 import ./network { Network }
 import ./problem { Stop }
 import ./project { Project }
@@ -29,13 +29,44 @@ pub data Advice {
 }
 
 pub fn Advice.applied_to(self, take project: Project) -> Project {
+  claim every curb: Curb {
+    result.town.sign_at(curb) == @sign_after((old project).town, curb)
+  }
+
   for curb in @curbs { project.town.post(curb, copy @proposed) }
   for (day, stops) in @orders { project.settle(day, stops) }
   project
 }
 
+spec fn Advice.sign_after(self, town: Town, curb: Curb) -> Sign? {
+  if @curbs.has(curb) { @proposed } else { town.sign_at(curb) }
+}
+
+// A block that always had a side free still has one.
+spec fn Advice.leaves_parking(self, town: Town) -> Bool {
+  every block: BlockId {
+    (left, right) = (Curb { block, side: :left }, Curb { block, side: :right })
+    if has_a_side_free(town.sign_at(left), town.sign_at(right)) {
+      has_a_side_free(@sign_after(town, left), @sign_after(town, right))
+    }
+  }
+}
+
+spec fn has_a_side_free(left: Sign?, right: Sign?) -> Bool {
+  every day: Day {
+    every minute: Int { may_park(left, day, minute) or may_park(right, day, minute) }
+  }
+}
+
+spec fn may_park(posted: Sign?, day: Day, minute: Int) -> Bool {
+  sign = posted else return true
+  not sign.days.has(day) or minute < sign.hours.from or minute >= sign.hours.until
+}
+
 // The best comes first, and no curb is in more than one.
 pub fn advice_for(planned: Week) -> List<Advice> {
+  claim every advice in result { advice.leaves_parking(planned.project.town) }
+
   town = planned.project.town
   network = Network(town)
   var found = List<Advice>()
