@@ -1,6 +1,6 @@
 // Finds the signs whose hours cause detours or misses, by trying their neighbors' hours on them.
 import ../town/geometry { feet_per_mile }
-import ../town/signs { Day, Sign }
+import ../town/signs { Day, Sign, minutes_per_day }
 import ../town/town { BlockId, Curb, Town, curbs_of }
 import ./network { Network }
 import ./problem { Stop }
@@ -54,7 +54,9 @@ spec fn Advice.leaves_parking(self, town: Town) -> Bool {
 
 spec fn has_a_side_free(left: Sign?, right: Sign?) -> Bool {
   every day: Day {
-    every minute: Int { may_park(left, day, minute) or may_park(right, day, minute) }
+    every minute in 0..minutes_per_day {
+      may_park(left, day, minute) or may_park(right, day, minute)
+    }
   }
 }
 
@@ -84,6 +86,8 @@ pub fn advice_for(planned: Week) -> List<Advice> {
 }
 
 fn best_of(town: Town, found: [Advice]) -> List<Advice> {
+  claim every advice in result { found.has(advice) }
+
   var chosen = List<Advice>()
   for advice in found.sorted_by(it => (-it.misses_saved, -it.feet_saved, it.curbs.size)) {
     if not chosen.any(better => better.replaces(advice, town)) { chosen.push(advice) }
@@ -99,13 +103,22 @@ fn Advice.replaces(self, other: Advice, town: Town) -> Bool {
   covered.any(curb => other.curbs.has(curb))
 }
 
-// Works out what the change gains, or returns none if it would disturb a pin. With no effort only
-// these curbs are moved, so that any gain is down to the sign and not to a luckier search.
+// Works out what the change gains, or returns none if it would disturb a pin or take a block's last
+// parking. With no effort only these curbs are moved, so that any gain is down to the sign and not
+// to a luckier search.
 fn tried(planned: Week, network: Network, take advice: Advice, effort: Int = 0) -> Advice? {
+  claim if result is some(found) { found.leaves_parking(planned.project.town) }
+
   town = advice.applied_to(Project { town: planned.project.town }).town
   if town.pins != planned.project.town.pins { return none }
+  takes_parking = advice.curbs.any(curb => {
+    posts_both_sides(town, curb.block) and not posts_both_sides(planned.project.town, curb.block)
+  })
 
+  if takes_parking { return none }
   for day in Day.all {
+    invariant advice.leaves_parking(planned.project.town)
+
     if not advice.posted.days.has(day) and not advice.proposed.days.has(day) { continue }
     rest = planned.project.order_on(day).stops
       .filter(stop => { not (stop is :curb(curb) and advice.curbs.has(curb)) })
@@ -119,6 +132,22 @@ fn tried(planned: Week, network: Network, take advice: Advice, effort: Int = 0) 
   }
 
   advice
+}
+
+// Whether there's a moment when neither side of the block may be parked on.
+fn posts_both_sides(town: Town, block: BlockId) -> Bool {
+  spec sides = (Curb { block, side: :left }, Curb { block, side: :right })
+  claim result != has_a_side_free(town.sign_at(sides.0), town.sign_at(sides.1))
+
+  left = town.sign_at(Curb { block, side: :left }) else return false
+  right = town.sign_at(Curb { block, side: :right }) else return false
+  day = left.days.first_where(it => right.days.has(it)) else return false
+  start = max(left.hours.from, right.hours.from)
+  if start >= min(left.hours.until, right.hours.until) { return false }
+
+  prove not may_park(left, day, start) and not may_park(right, day, start)
+  prove not has_a_side_free(left, right)
+  true
 }
 
 // Curbs that would be re-signed together: those with the same sign on one street, or in a small
