@@ -1,4 +1,4 @@
-import test_tabs { css }
+import test_tabs { css, role, wait }
 import ../town/fixtures { inside_posted, left, right, sign }
 import ../town/signs { Sign }
 import ../visits { open_with }
@@ -20,4 +20,21 @@ test "each curb is listed once for each of its days, and leads to its block" {
 
   tab.click(css("tr:has(.danger) button"))
   expect tab.value("Street name") == "Spur Ct"
+}
+
+test "a street's curbs sort together and are found together, however each is spelled" {
+  var town = inside_posted()
+  for (id, name) in [(1, "Oak  Loop"), (2, "Oak Ave"), (3, "oak loop")] {
+    town.block(id).street = name
+  }
+
+  tab = open_with(town)
+  tab.click("Curbs")
+  tab.click(role(:button, "Street"))
+  expect tab.texts(css("td:nth-child(2)"))[..3] == ["Oak Ave", "Oak Ave", "Oak Loop"]
+
+  tab.type(css("[type=search]"), "Oak Loop")
+  wait(1s)
+  expect tab.texts(css("td:nth-child(2)")).sorted()
+    == ["Oak Loop", "Oak Loop", "oak loop", "oak loop"]
 }

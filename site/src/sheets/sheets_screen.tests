@@ -1,6 +1,6 @@
 import test_tabs { css, wait }
 import ../plan/driver { drive }
-import ../town/fixtures { inside_posted, left, oak_loop, right, sign, square_town }
+import ../town/fixtures { inside_posted, left, oak_loop, respelled_loop, right, sign, square_town }
 import ../visits { open_with }
 
 with test_tabs
@@ -30,6 +30,12 @@ test "a driver who follows the printed sheet sweeps each side of a loop once" {
   passes = drive(oak_loop(), List.filled_by(titles.size, i => (titles[i], details[i])))
   expect passes.filter_map(pass => pass.swept).sorted_by(curb => (curb.block, Int(curb.side)))
     == [left(2), right(2), left(3), right(3), left(4), right(4)]
+}
+
+test "a fork is named even if its two sides are spelled differently" {
+  tab = open_with(respelled_loop())
+  tab.click("Sheets")
+  expect tab.texts(css(".turn b"))[1] == "Continue on Oak Loop, right fork"
 }
 
 test "a printout has the sheets and none of the controls" {

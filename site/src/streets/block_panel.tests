@@ -1,6 +1,6 @@
 import test_tabs { css, wait }
 import ../town/fixtures {
-  at, backward, forward, inside_posted, left, oak_loop, right, sign, square_town,
+  at, backward, forward, inside_posted, left, oak_loop, respelled_loop, right, sign, square_town,
 }
 import ../town/town { Turn }
 import ../visits { click_map, enter, open_with, saved_town }
@@ -74,4 +74,20 @@ test "at a fork, each turn that can be forbidden has words of its own" {
 
   tab.click("No driving straight onto Oak Loop, left fork, going east on Oak Loop")
   expect saved_town(tab).forbidden_turns == [Turn { from: forward(1), into: backward(4) }]
+}
+
+test "blocks that differ only in capitals are one street, and each keeps its spelling" {
+  set_time_limit(2m)
+  tab = open_with(respelled_loop())
+  tab.click("Streets")
+  expect tab.texts(css(".street-name")) == ["Depot Rd", "Oak Loop"]
+  click_map(tab, 1000, 0)
+  expect tab.texts(css(".panel h2")) == ["Depot Rd & Oak Loop"]
+
+  click_map(tab, 1300, -125)
+  tab.click("Change all 3 blocks")
+  tab.click("Leafy, so it fills the hopper three times as fast")
+  expect tab.value("Street name") == "oak loop"
+  expect saved_town(tab).blocks.values().filter(it => it.is_leafy).map(it => it.street)
+    == ["Oak Loop", "Oak Loop", "oak loop"]
 }

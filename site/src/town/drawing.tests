@@ -55,6 +55,12 @@ test "a line that carries straight on takes the street's name" {
   expect name_for(square_town(), Line { from: at(5280, 0), to: at(5280, 900) }) == "Avenue 1"
 }
 
+test "a new street doesn't get a number that's taken in another spelling" {
+  var town = square_town()
+  town.block(2).street = "AVENUE  1"
+  expect name_for(town, Line { from: at(5280, 0), to: at(5280, 900) }) == "Avenue 2"
+}
+
 test "a moved corner takes the yard along, joins what it lands on, and can't fold a block away" {
   var town = square_town()
   expect not move_corner(edit town, at(5280, 0), at(2640, 10))

@@ -68,6 +68,17 @@ pub fn oak_loop() -> Town {
   town
 }
 
+// The same loop, at the end of Depot Rd. Only block 2's right side is posted, and block 4 is
+// spelled another way.
+pub fn respelled_loop() -> Town {
+  var town = Town {}
+  draw_through(edit town, "Depot Rd", [at(0, 0), at(1000, 0)])
+  draw_through(edit town, "Oak Loop", [at(1000, 0), at(1600, 250), at(1600, -250)])
+  draw_through(edit town, "oak loop", [at(1600, -250), at(1000, 0)])
+  town.post(right(2), sign(8, 10))
+  town
+}
+
 // Main St runs east from the yard, and Elm St stops 500 feet south of its middle. Each has its
 // right side posted for Monday from 8 to 10.
 pub fn elm_short_of_main() -> Town {
