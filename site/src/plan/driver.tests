@@ -1,7 +1,8 @@
 // A driver who has the words of a sheet, and sees the streets and their names. The driver never
 // guesses or reads ahead, so a line that could mean two ways fails the test. None of this uses the
-// code that writes the sheet.
+// code that writes the sheet. Capitals and spaces don't tell two streets apart.
 import ../town/geometry { Point }
+import ../town/scribbles { plain_spelling }
 import ../town/town { Curb, Lane, Town }
 import ./route { Route }
 
@@ -25,7 +26,7 @@ fn roads_from(town: Town, corner: Point) -> List<Road> {
     lane = Lane { block: id, is_forward: block.line.from == corner }
     end = if lane.is_forward { block.line.to } else { block.line.from }
     (east, south) = (end.x - corner.x, end.y - corner.y)
-    roads.push(Road { lane, street: block.street, end, east, south })
+    roads.push(Road { lane, street: plain_spelling(block.street), end, east, south })
   }
 
   roads
@@ -58,7 +59,7 @@ pub fn drive(town: Town, sheet: [(Text, Text)]) -> List<Pass> {
 fn road_named(town: Town, arrived: Road?, title: Str) -> Road {
   (move, fork) = title.cut_text(", ")
   corner = arrived?.end else town.yard else panic("there's no yard to leave")
-  named = roads_from(town, corner).filter(road => move.ends_with(" {road.street}"))
+  named = roads_from(town, corner).filter(road => plain_spelling(move).ends_with(" {road.street}"))
   if move.starts_with("Turn around on ") {
     return the_only(named.filter(road => road.lane.block == arrived?.lane.block), title)
   }
@@ -120,7 +121,7 @@ fn is_at(town: Town, corner: Point, goal: Str) -> Bool {
     "the dead end" => roads.size == 1
     "the bend" => is_one_street and roads.size == 2
     "the fork" => is_one_street and roads.size > 2
-    else => roads.any(road => road.street == goal)
+    else => roads.any(road => road.street == plain_spelling(goal))
   }
 }
 

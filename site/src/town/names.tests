@@ -1,5 +1,9 @@
 import random
-import ./scribbles { scribbled_town }
+import ./scribbles { plain_spelling, scribbled_town }
+
+fn words_for(town: Town, turn: Turn) -> (Text, Text) {
+  (plain_spelling(approach_name(town, turn.from)), plain_spelling(turn_name(town, turn)))
+}
 
 test "in any town, the words for a turn mean no other at its corner" (seed: u32) {
   var rng = random.new(seed)
@@ -7,10 +11,10 @@ test "in any town, the words for a turn mean no other at its corner" (seed: u32)
   for corner in town.corners() {
     turns = town.turns_at(corner)
     for turn in turns {
-      alike =
-        turns.filter(other => approach_name(town, other.from) == approach_name(town, turn.from))
+      (coming, going) = words_for(town, turn)
+      alike = turns.filter(other => words_for(town, other).0 == coming)
       expect alike.all(other => other.from == turn.from)
-      expect alike.filter(other => turn_name(town, other) == turn_name(town, turn)) == [turn]
+      expect alike.filter(other => words_for(town, other).1 == going) == [turn]
     }
   }
 }

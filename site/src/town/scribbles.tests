@@ -9,7 +9,10 @@ import ./town { Block, BlockId, Town, Traffic }
 
 pub type Stroke = draw(line: Line, street: Text) | drag(from: Point, to: Point) | delete(BlockId)
 
-const street_names: List<Text> = ["Oak Loop", "Oak Loop", "Elm St", "Mill Rd"]
+const street_names: List<Text> = ["Oak Loop", "oak  loop", "Elm St", "Mill Rd"]
+
+// A name as it would be read aloud.
+pub fn plain_spelling(name: Str) -> Text { name.lower_ascii().words().list().join(" ") }
 
 pub fn one_of<T: Copy>(choices: [T], edit rng: Rng) -> T { choices[rng.below(choices.size)] }
 
