@@ -15,7 +15,7 @@ pub view CurbsScreen(week: Week) {
       value: it.name,
       label: it.title,
     })),
-    column("street", "Street"),
+    column("street_key", "Street", also_shows: ["street"]),
     column("side", "Side"),
     column("span", "Block", searchable: false),
     column("opens", "Posted", searchable: false),
@@ -37,6 +37,7 @@ pub view CurbsScreen(week: Week) {
       view cell(entry, field) {
         match field {
           "day" => "{entry.day?.title else ""}"
+          "street_key" => "{entry.street}"
           "opens" => "{entry.hours}"
           "outcome" => <OutcomeBadge outcome={entry.outcome}/>
           "start" => "{entry.note}"

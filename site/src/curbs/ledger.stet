@@ -3,7 +3,7 @@ import fields
 import ../plan/week { Week }
 import ../town/names { block_span }
 import ../town/signs { Day, Hours, clock_text }
-import ../town/town { BlockId, Curb, Town }
+import ../town/town { BlockId, Curb, Town, street_key }
 
 pub table Outcome | label: Str {
   swept           | "Swept"
@@ -11,11 +11,13 @@ pub table Outcome | label: Str {
   no_sign         | "No sign"
 }
 
-// The times are here as seconds too, so that the table sorts by them and not by their text.
+// The times are here as seconds too, and the street as its key, so that the table sorts by those
+// and not by their text.
 pub data Entry {
   id: Text,
   block: BlockId,
   street: Text,
+  street_key: Text,
   side: Text,
   span: Text,
   outcome: Outcome = :no_sign,
@@ -61,6 +63,7 @@ fn entry_for(town: Town, curb: Curb, day: Day?) -> Entry {
     id: "{curb.block} {curb.side.name} {day?.name else ""}",
     block: curb.block,
     street: block.street,
+    street_key: street_key(block.street),
     side: block.compass_side(curb.side).name,
     span: block_span(town, curb.block),
     day,

@@ -1,7 +1,7 @@
 // Where things are drawn on the map, and what's under the pointer. Sizes are in feet, and streets
 // are drawn wider than life so that their two sides can be told apart.
 import ../town/geometry { Line, Point }
-import ../town/town { Block, Curb, Lane, Town }
+import ../town/town { Block, BlockId, Curb, Lane, Town, street_key }
 
 const lane_offset = 13.0
 const curb_offset = 44.0
@@ -29,11 +29,12 @@ pub data Label { text: Text, at: Point, degrees: F64 }
 
 // Each street is named once, beside its middle block and the right way up.
 pub fn street_labels(town: Town) -> List<Label> {
-  var lines = Map<Text, List<Line>>()
-  for _, block in town.blocks { lines.get_or_insert(block.street, []).push(block.line) }
+  var streets = Map<Text, List<BlockId>>()
+  for id, block in town.blocks { streets.get_or_insert(street_key(block.street), []).push(id) }
 
-  lines.map((text, all) => {
-    middle = all[(all.size - 1) / 2]
+  streets.map((_, all) => {
+    block = town.block(all[(all.size - 1) / 2])
+    (text, middle) = (block.street, block.line)
     line = if -90.0 <= middle.degrees() < 90.0 { middle } else { middle.reversed() }
     Label { text, at: line.point_at(0.5, aside: -label_offset), degrees: line.degrees() }
   })

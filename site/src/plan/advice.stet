@@ -1,7 +1,7 @@
 // Finds the signs whose hours cause detours or misses, by trying their neighbors' hours on them.
 import ../town/geometry { feet_per_mile }
 import ../town/signs { Day, Sign, minutes_per_day }
-import ../town/town { BlockId, Curb, Town, curbs_of }
+import ../town/town { BlockId, Curb, Town, curbs_of, street_key }
 import ./network { Network }
 import ./problem { Stop }
 import ./project { Project }
@@ -161,7 +161,7 @@ fn groups_of(town: Town) -> List<(Sign, List<Curb>)> {
     patch = patch_from(town, first, edit seen)
     var streets = Map<Text, List<Curb>>()
     for curb in patch {
-      streets.get_or_insert(town.block(curb.block).street, []).push(curb)
+      streets.get_or_insert(street_key(town.block(curb.block).street), []).push(curb)
     }
 
     for _, curbs in streets { groups.push((sign, curbs)) }

@@ -55,7 +55,7 @@ fn carries_on(route: Route, last: Step, next: Step) -> Bool {
   is_curve = bend != :back and town.blocks_at(town.line_of(last.lane).to).size == 2
   (bend == :straight or is_curve)
     and next.start == last.end
-    and town.block(last.lane.block).street == town.block(next.lane.block).street
+    and town.block(last.lane.block).is_on(town.block(next.lane.block).street)
     and work_in(route, last) == work_in(route, next)
     and fork_of(town, turn) is none
 }
@@ -102,7 +102,7 @@ fn goal_of(route: Route, end: Size) -> Landmark {
   into = route.steps[end].lane
   street = town.block(into.block).street
   is_turning_off =
-    street != town.block(from.block).street and town.bend_of(Turn { from, into }) != :straight
+    not town.block(from.block).is_on(street) and town.bend_of(Turn { from, into }) != :straight
   if is_turning_off {
     :street(street)
   } else {

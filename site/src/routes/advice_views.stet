@@ -8,6 +8,7 @@ import ../planning
 import ../sign_plate { SignPlate }
 import ../store
 import ../town/geometry { miles_text }
+import ../town/names { street_names }
 import ../town/town { Town }
 
 pub view AdviceList() {
@@ -30,8 +31,7 @@ pub view AdviceList() {
 }
 
 view AdviceCard(item: Advice, number: Int) {
-  live streets =
-    Set.of(item.curbs.map(curb => store.town.block(curb.block).street)).keys().join(", ")
+  live streets = street_names(store.town, item.curbs.map(curb => curb.block)).join(", ")
 
   fn accept() {
     toasts.show("{@streets} is now posted {item.proposed.label()}.", kind: :success)

@@ -2,14 +2,14 @@
 import icons { Icon }
 import ../store
 import ../town/geometry { Point }
-import ../town/names { approach_name, turn_name }
+import ../town/names { approach_name, street_names, turn_name }
 import ../town/town { Lane, Turn }
 import ./block_panel { PanelTitle }
 
 pub view CornerPanel(corner: Point) {
   live turns = store.town.turns_at(corner)
 
-  streets = Set.of(store.town.blocks_at(corner).map(id => store.town.block(id).street)).keys()
+  streets = street_names(store.town, store.town.blocks_at(corner))
   is_yard = store.town.yard == corner
 
   <PanelTitle title={streets.join(" & ")} detail="Drag the corner to move it."/>

@@ -2,7 +2,7 @@
 import ./geometry { Line, Point }
 import ./kept { keeps_the_rest, only_moves }
 import ./pins
-import ./town { Block, BlockId, Lane, Town, Turn }
+import ./town { Block, BlockId, Lane, Town, Turn, street_key }
 
 // Things that come within this many feet of each other are joined.
 const joining_feet = 25
@@ -69,8 +69,9 @@ pub fn name_for(town: Town, line: Line) -> Text {
   }
 
   kind = if line.heading() is :north | :south { "Avenue" } else { "Street" }
+  taken = Set.of(town.blocks.map((_, block) => street_key(block.street)))
   var number = 1
-  while town.blocks.any((_, block) => block.street == "{kind} {number}") { number += 1 }
+  while taken.has(street_key("{kind} {number}")) { number += 1 }
   "{kind} {number}"
 }
 

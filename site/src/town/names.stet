@@ -1,10 +1,11 @@
 // What places in the town are called.
 import ./geometry { Line, Point, right_of }
-import ./town { BlockId, Curb, Lane, Town, Turn }
+import ./town { BlockId, Curb, Lane, Town, Turn, street_key }
 
 // The streets that these blocks are on, each named once.
 pub fn street_names(town: Town, blocks: [BlockId]) -> List<Text> {
-  Set.of(blocks.map(id => town.block(id).street)).keys()
+  var seen = Set<Text>()
+  blocks.map(id => town.block(id).street).filter(street => seen.add(street_key(street)))
 }
 
 pub type Landmark = street(Text) | yard | dead_end | fork | bend
@@ -20,10 +21,10 @@ pub fn Landmark.label(self) -> Text {
 }
 
 pub fn Landmark.is_at(self, town: Town, corner: Point) -> Bool {
-  streets = town.blocks_at(corner).map(id => town.block(id).street)
+  streets = town.blocks_at(corner).map(id => street_key(town.block(id).street))
   is_one_street = streets.all(street => street == streets[0])
   match self {
-    :street(name) => streets.has(name)
+    :street(name) => streets.has(street_key(name))
     :yard => corner == town.yard
     :dead_end => streets.size == 1
     :fork => is_one_street and streets.size > 2
@@ -35,7 +36,7 @@ pub fn Landmark.is_at(self, town: Town, corner: Point) -> Bool {
 pub fn landmark_at(town: Town, id: BlockId, corner: Point) -> Landmark {
   (block, meeting) = (town.block(id), town.blocks_at(corner))
   arriving = block.line.toward(corner)
-  others = meeting.filter(other => town.block(other).street != block.street)
+  others = meeting.filter(other => not town.block(other).is_on(block.street))
   crossing = others.first_where(other => {
     arriving.bend_into(town.block(other).line.toward(corner).reversed()) != :straight
   })
@@ -61,7 +62,7 @@ pub fn fork_name(
 ) -> Text? {
   line = town.line_of(lane)
   others = town.blocks_at(line.from)
-    .filter(id => id != lane.block and town.block(id).street == town.block(lane.block).street)
+    .filter(id => id != lane.block and town.block(id).is_on(town.block(lane.block).street))
     .map(id => town.block(id).line.toward(line.from).reversed())
     .filter(way => look_alike(way))
 

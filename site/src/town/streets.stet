@@ -17,7 +17,7 @@ fn follow(town: Town, edit lanes: List<Lane>) {
   while lanes.last() is some(last) {
     (corner, street) = (town.line_of(last).to, town.block(last.block).street)
     block = town.blocks_at(corner).first_where(id => {
-      town.block(id).street == street and not lanes.any(lane => lane.block == id)
+      town.block(id).is_on(street) and not lanes.any(lane => lane.block == id)
     }) else return
 
     lanes.push(Lane { block, is_forward: town.block(block).line.from == corner })

@@ -1,4 +1,5 @@
 // Everything that the supervisor enters, and the traffic rules that follow from it.
+import unicode
 import ./geometry { Bend, Compass, Line, Point, right_of }
 import ./pins { Pin }
 import ./signs { Day, Hours, Sign }
@@ -39,6 +40,11 @@ pub data Town {
 }
 
 pub fn Lane.reversed(self) -> Lane { Lane { block: @block, is_forward: not @is_forward } }
+
+// Names that differ only in capitals, or in how many spaces part their words, are one street.
+pub fn street_key(name: Str) -> Text { unicode.name_key(unicode.words(name).join(" ")) }
+
+pub fn Block.is_on(self, street: Str) -> Bool { street_key(@street) == street_key(street) }
 
 pub fn Block.sign(self, side: Side) -> Sign? {
   if side == :left { @left_sign } else { @right_sign }
