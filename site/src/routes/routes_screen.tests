@@ -1,5 +1,6 @@
-import test_tabs { css, open_tab, wait }
-import ../town/fixtures { inside_posted, left, right, sign, square_town }
+import test_tabs { css, open_tab, role, wait }
+import ../town/fixtures { hill_rd, inside_posted, left, right, sign, square_town }
+import ../town/pins { Pin }
 import ../visits { enter, open_with }
 
 with test_tabs
@@ -28,6 +29,38 @@ test "a missed curb is listed on its own day, with the reason" {
     "Spur Ct, south side, East Ave to the dead end. Posted 3–5 AM. Its hours don't fit in the shift.",
   ]
   expect tab.attribute(css("#map .missed"), "y1") == "44"
+}
+
+test "curbs that would share a name are numbered, alike under Routes and on the sheet" {
+  tab = open_with(hill_rd())
+  missed: List<Text> = [
+    "Hill Rd, south side, the yard to the bend.",
+    "Hill Rd, south side, the bend to the bend (1).",
+    "Hill Rd, south side, the bend to the bend (2).",
+    "Hill Rd, south side, the bend to the dead end.",
+  ]
+  expect tab.texts(css(".misses b")) == missed
+  tab.click("Sheets")
+  expect tab.texts(css(".misses b")) == missed
+}
+
+test "a curb has its number even in a list that lacks the other, however that's spelled" {
+  var town = hill_rd()
+  town.block(2).street = "hill  rd"
+  town.post(right(2), sign(8, 10, day: :tuesday))
+  town.pins = [Pin { day: :monday, curbs: [right(4), right(3)] }]
+  tab = open_with(town)
+  expect tab.texts(css(".misses b"))[1] == "Hill Rd, south side, the bend to the bend (2)."
+  tab.click(css("[role=tab]:has(.danger)"))
+  expect tab.texts(css(".curb-name"))[1] == "Hill Rd, south side, the bend to the bend (2)"
+
+  tab.click(role(:tab, "Curbs"))
+  expect tab.texts(css("td:nth-child(4)"))[..4] == [
+    "the yard to the bend",
+    "the bend to the bend (2)",
+    "the bend to the dead end",
+    "the bend to the bend (1)",
+  ]
 }
 
 test "a second tab follows along, and only its own changes clear the first one's Undo" {

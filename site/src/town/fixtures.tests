@@ -79,6 +79,16 @@ pub fn respelled_loop() -> Town {
   town
 }
 
+// Four blocks curve east from the yard. Their south side is posted before the shift.
+pub fn hill_rd() -> Town {
+  var town = Town {}
+  draw_through(edit town, "Hill Rd", [
+    at(0, 0), at(500, 0), at(1000, -100), at(1500, -100), at(2000, 0),
+  ])
+  for id in 1..=4 { town.post(right(id), sign(4, 5)) }
+  town
+}
+
 // Main St runs east from the yard, and Elm St stops 500 feet south of its middle. Each has its
 // right side posted for Monday from 8 to 10.
 pub fn elm_short_of_main() -> Town {
