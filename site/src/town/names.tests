@@ -1,5 +1,5 @@
 import random
-import ./scribbles { plain_spelling, scribbled_town }
+import ./scribbles { furnish, plain_spelling, scribbled_town, winding_town }
 
 fn words_for(town: Town, turn: Turn) -> (Text, Text) {
   (plain_spelling(approach_name(town, turn.from)), plain_spelling(turn_name(town, turn)))
@@ -17,4 +17,25 @@ test "in any town, the words for a turn mean no other at its corner" (seed: u32)
       expect alike.filter(other => words_for(town, other).1 == going) == [turn]
     }
   }
+}
+
+fn labels_in(town: Town) -> List<Text> {
+  town.curbs().map(curb => plain_spelling(curb_name(town, curb)))
+}
+
+test "each curb has a name of its own, with a number only if it needs one" (seed: u32) {
+  var rng = random.new(seed)
+  var town = if seed % 2 == 0 { winding_town(edit rng) } else { scribbled_town(edit rng, 10) }
+  labels = labels_in(town)
+  for label in labels {
+    name = label.cut_text(" (").0
+    alike = labels.filter(other => other.cut_text(" (").0 == name)
+    expect alike == List.filled_by(alike.size, i => {
+      if alike.size == 1 { "{name}" } else { "{name} ({i + 1})" }
+    })
+  }
+
+  // Were signs or pins to count, a curb could have another number on another day's sheet.
+  furnish(edit town, edit rng)
+  expect labels_in(town) == labels
 }
