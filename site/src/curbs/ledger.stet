@@ -1,7 +1,7 @@
 // What becomes of each curb over the week.
 import fields
 import ../plan/week { Week }
-import ../town/names { block_span }
+import ../town/names { CurbNames }
 import ../town/signs { Day, Hours, clock_text }
 import ../town/town { BlockId, Curb, Town, street_key }
 
@@ -33,10 +33,11 @@ pub Entry is fields.Fields
 // A curb has an entry for each day on its sign, or just one if it has no sign.
 pub fn entries_of(planned: Week) -> List<Entry> {
   town = planned.project.town
+  curb_names = CurbNames(town)
   var entries = List<Entry>()
   for plan in planned.days {
     for step in plan.route.steps {
-      entry = entry_for(town, step.swept else continue, plan.route.day)
+      entry = entry_for(town, curb_names, step.swept else continue, plan.route.day)
       entries.push(Entry {
         ..entry,
         outcome: :swept,
@@ -46,26 +47,26 @@ pub fn entries_of(planned: Week) -> List<Entry> {
     }
 
     for miss in plan.misses {
-      entry = entry_for(town, miss.curb, plan.route.day)
+      entry = entry_for(town, curb_names, miss.curb, plan.route.day)
       entries.push(Entry { ..entry, outcome: :missed, note: miss.reason.explanation })
     }
   }
 
   entries + town.curbs()
     .filter(curb => town.sign_at(curb) is none)
-    .map(curb => entry_for(town, curb, none))
+    .map(curb => entry_for(town, curb_names, curb, none))
 }
 
-fn entry_for(town: Town, curb: Curb, day: Day?) -> Entry {
-  block = town.block(curb.block)
+fn entry_for(town: Town, curb_names: CurbNames, curb: Curb, day: Day?) -> Entry {
+  name = curb_names.of(curb)
   hours: Hours? = if day is some(due) { town.hours_at(curb, due) } else { none }
   Entry {
     id: "{curb.block} {curb.side.name} {day?.name else ""}",
     block: curb.block,
-    street: block.street,
-    street_key: street_key(block.street),
-    side: block.compass_side(curb.side).name,
-    span: block_span(town, curb.block),
+    street: name.street,
+    street_key: street_key(name.street),
+    side: name.side,
+    span: name.span,
     day,
     opens: hours?.first_second(),
     hours: hours?.label() else "",

@@ -6,7 +6,7 @@ import ../map/shapes
 import ../plan/route { Route }
 import ../planning
 import ../store
-import ../town/names { curb_name }
+import ../town/names { CurbNames }
 import ../town/pins { Pin }
 import ../town/town { Curb }
 import ./pinning
@@ -61,6 +61,7 @@ pub view PinCount(route: Route) {
 
 pub view PinList(route: Route) {
   live day_pins = store.town.pins_on(viewing.day)
+  live curb_names = CurbNames(store.town)
 
   <div class="stack">
     <p class="muted">
@@ -75,6 +76,7 @@ pub view PinList(route: Route) {
     for i, pin in @day_pins key i {
       <PinCard
         pin={pin}
+        curb_names={@curb_names}
         number={i + 1}
         is_broken={planning.is_current and not pin.is_kept_by(route.swept())}
       />
@@ -84,8 +86,8 @@ pub view PinList(route: Route) {
 
 data Row { curb: Curb, name: Text }
 
-view PinCard(pin: Pin, number: Int, is_broken: Bool) {
-  live rows = pin.curbs.map(curb => Row { curb, name: curb_name(store.town, curb) })
+view PinCard(pin: Pin, curb_names: CurbNames, number: Int, is_broken: Bool) {
+  live rows = pin.curbs.map(curb => Row { curb, name: curb_names.of(curb).label() })
 
   <section class="card stack pin-card">
     <header class="panel-title">

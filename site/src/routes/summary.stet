@@ -2,7 +2,7 @@
 import ../plan/route { Route }
 import ../plan/week { DayPlan }
 import ../town/geometry { miles_text }
-import ../town/names { curb_name }
+import ../town/names { CurbNames }
 import ../town/signs { clock_text }
 
 pub fn working_hours(route: Route) -> Text {
@@ -25,13 +25,15 @@ pub view MissedCurbs(plan: DayPlan) {
   if plan.misses.is_empty() { return }
 
   town = plan.route.town
+  curb_names = CurbNames(town)
 
   <section class="misses">
     <h3>"{plan.misses.size.with_noun("curb", "curbs")} missed"</h3>
     <ul>
       for miss in plan.misses {
         hours = town.hours_at(miss.curb, plan.route.day)?.label() else ""
-        <li><b>"{curb_name(town, miss.curb)}. "</b>"Posted {hours}. {miss.reason.explanation}"</li>
+        name = curb_names.of(miss.curb).label()
+        <li><b>"{name}. "</b>"Posted {hours}. {miss.reason.explanation}"</li>
       }
     </ul>
   </section>

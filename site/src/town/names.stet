@@ -1,6 +1,6 @@
 // What places in the town are called.
 import ./geometry { Line, Point, right_of }
-import ./town { BlockId, Curb, Lane, Town, Turn, street_key }
+import ./town { BlockId, Curb, Lane, Town, Turn, curbs_of, street_key }
 
 // The streets that these blocks are on, each named once.
 pub fn street_names(town: Town, blocks: [BlockId]) -> List<Text> {
@@ -121,7 +121,34 @@ pub fn block_span(town: Town, id: BlockId) -> Text {
   "{landmark_at(town, id, line.from).label()} to {landmark_at(town, id, line.to).label()}"
 }
 
-pub fn curb_name(town: Town, curb: Curb) -> Text {
-  block = town.block(curb.block)
-  "{block.street}, {block.compass_side(curb.side).name} side, {block_span(town, curb.block)}"
+pub data CurbName { street: Text, side: Text, span: Text }
+
+pub fn CurbName.label(self) -> Text { "{@street}, {@side} side, {@span}" }
+
+// Every curb's name. Where several would be alike, each span ends in a number. Curbs with no sign
+// count too, so that a curb has the same number in every list.
+pub type CurbNames { names: Map<Curb, CurbName> }
+
+pub fn CurbNames.new(town: Town) -> CurbNames {
+  var names = Map<Curb, CurbName>(), alike = Map<Text, List<Curb>>()
+  for id, block in town.blocks {
+    span = block_span(town, id)
+    for curb in curbs_of(id) {
+      name = CurbName { street: block.street, side: block.compass_side(curb.side).name, span }
+      alike.get_or_insert(street_key(name.label()), []).push(curb)
+      names[curb] = name
+    }
+  }
+
+  var all = CurbNames { names }
+  for _, curbs in alike {
+    if curbs.size == 1 { continue }
+    for i, curb in curbs { all.of(curb).span += " ({i + 1})" }
+  }
+
+  all
+}
+
+pub fn CurbNames.of(self, curb: Curb) -> edit CurbName {
+  @names.get(curb) else panic("the town has no such curb")
 }

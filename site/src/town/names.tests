@@ -20,7 +20,8 @@ test "in any town, the words for a turn mean no other at its corner" (seed: u32)
 }
 
 fn labels_in(town: Town) -> List<Text> {
-  town.curbs().map(curb => plain_spelling(curb_name(town, curb)))
+  all = CurbNames(town)
+  town.curbs().map(curb => plain_spelling(all.of(curb).label()))
 }
 
 test "each curb has a name of its own, with a number only if it needs one" (seed: u32) {
