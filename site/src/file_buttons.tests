@@ -1,10 +1,11 @@
 import test_tabs { css, role, wait }
+import ./plan/problem { Stop }
 import ./plan/project { read_project }
 import ./town/fixtures { at, draw_through, inside_posted, right, sign }
 import ./town/geometry { Line }
 import ./town/pins { Pin }
 import ./town/town { Block }
-import ./visits { open_file, open_with, saved_town }
+import ./visits { open_file, open_project, open_with, saved_project, saved_town }
 
 with test_tabs
 
@@ -66,6 +67,34 @@ test "a save in which one block lies on another counts as unreadable" {
   set_time_limit(2m)
   tab = open_with(doubled_main_st())
   expect tab.has_text(role(:alert), "couldn't be read, so this is the sample")
+}
+
+// All four curbs are posted, and Monday's order is marked as up to date.
+fn saved_with(stops: List<Stop>) -> Project {
+  var town = Town {}
+  draw_through(edit town, "Main St", [at(0, 0), at(1320, 0)])
+  draw_through(edit town, "Elm St", [at(1320, 0), at(2640, 0)])
+  for curb in town.curbs() { town.post(curb, sign(8, 10)) }
+
+  var project = Project { town }
+  project.settle(:monday, stops)
+  project
+}
+
+test "a day is searched again on opening or reloading, if its saved order misses easy curbs" {
+  tab = open_project(saved_with([]))
+  expect tab.texts(css(".figures dd"))[..3] == ["4 of 4", "1.0 mi", "0.0 mi"]
+
+  open_file(tab, saved_with([]))
+  tab.click("Replace")
+  wait(1s)
+  expect tab.texts(css(".figures dd"))[..3] == ["4 of 4", "1.0 mi", "0.0 mi"]
+  expect saved_project(tab).order_on(:monday).stops.size == 4
+}
+
+test "and so is one whose order fills the shift with dumps that no sheet shows" {
+  tab = open_project(saved_with([:curb(right(1))] + List.filled(40, Stop.yard)))
+  expect tab.texts(css(".figures dd"))[0] == "4 of 4"
 }
 
 test "a pin that was edited by hand is cleaned up" {

@@ -1,9 +1,10 @@
 import test_tabs { css, wait }
 import ../plan/problem { Stop }
 import ../plan/project { Project }
-import ../town/fixtures { inside_posted, left, right, sign }
+import ../town/fixtures { hill_rd, inside_posted, left, right, sign }
 import ../town/pins { Pin }
-import ../visits { enter, open_project, saved_project, saved_town }
+import ../town/town { Town }
+import ../visits { enter, open_project, open_with, saved_project, saved_town }
 
 with test_tabs
 
@@ -61,4 +62,14 @@ test "a change that's made during the search isn't lost" {
   enter(tab, "Town name", "Roundville")
   wait(1s)
   expect saved_town(tab).name == "Roundville"
+}
+
+test "a day that has a posted curb can be redone, even if none is swept" {
+  tab = open_with(Town { ..hill_rd(), yard: each(hill_rd().yard, none) })
+  tab.click("Redo the rest")
+  wait(1s)
+  expect tab.is_visible("No better route turned up, so Monday's stays as it is.")
+
+  tab.click("Tuesday")
+  expect tab.is_disabled("Redo the rest")
 }
