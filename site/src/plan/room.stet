@@ -41,6 +41,18 @@ spec fn is_split_at(pin: Pin, stops: [Stop], at: Int) -> Bool {
     and pin.is_kept_by(curbs_in(stops))
 }
 
+// A trip to the yard is idle unless it's the only one between two curbs. No sheet shows such a
+// trip, so it's no reason to miss a curb.
+pub fn without_idle_trips(stops: [Stop]) -> List<Stop> {
+  var kept = List<Stop>()
+  for stop in stops {
+    if stop != :yard or kept.last() is some(:curb(_)) { kept.push(stop) }
+  }
+
+  if kept.last() is some(:yard) { _ = kept.pop() }
+  kept
+}
+
 pub fn topped_up(problem: Problem, take stops: List<Stop>) -> List<Stop> {
   claim is_full(problem.town, problem.network, problem.day, result)
 

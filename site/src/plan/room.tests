@@ -5,6 +5,8 @@ import ../town/signs { Hours }
 import ../town/town { Lane }
 import ./atlas { Atlas, atlas_of, seconds_at }
 import ./project { Project }
+import ./route { Route }
+import ./schedule { schedule }
 import ./week { Week, plan_week }
 
 // Drives the stops one by one, by the model's own roads.
@@ -36,6 +38,21 @@ fn pins_kept(town: Town, day: Day, stops: [Stop]) -> Int {
   town.pins_on(day).count(pin => pin.is_kept_by(curbs_in(stops)))
 }
 
+fn could_be_put_in(town: Town, roads: Atlas, day: Day, stops: [Stop], curb: Curb) -> Bool {
+  stop = Stop.curb(curb)
+  ways: List<List<Stop>> = [[stop], [:yard, stop], [stop, :yard], [:yard, stop, :yard]]
+  for at in 0..=stops.size {
+    for longer in ways.map(way => stops[..at] + way + stops[at..]) {
+      if can_drive(town, roads, day, longer)
+          and pins_kept(town, day, longer) >= pins_kept(town, day, stops) {
+        return true
+      }
+    }
+  }
+
+  false
+}
+
 fn expect_no_needless_misses(planned: Week) {
   town = planned.project.town
   roads = atlas_of(town)
@@ -44,17 +61,9 @@ fn expect_no_needless_misses(planned: Week) {
     expect curbs_in(stops) == planned.on(day).route.swept()
     expect stops.is_empty() or can_drive(town, roads, day, stops)
     for miss in planned.on(day).misses {
-      stop = Stop.curb(miss.curb)
-
       // Every other reason says that the curb couldn't be swept even on a day of its own.
-      expect (miss.reason == :no_time) == can_drive(town, roads, day, [stop])
-      ways: List<List<Stop>> = [[stop], [:yard, stop], [stop, :yard], [:yard, stop, :yard]]
-      for at in 0..=stops.size {
-        for longer in ways.map(way => stops[..at] + way + stops[at..]) {
-          expect not can_drive(town, roads, day, longer)
-            or pins_kept(town, day, longer) < pins_kept(town, day, stops)
-        }
-      }
+      expect (miss.reason == :no_time) == can_drive(town, roads, day, [:curb(miss.curb)])
+      expect not could_be_put_in(town, roads, day, stops, miss.curb)
     }
   }
 }
@@ -79,6 +88,46 @@ test "on a crowded day no missed curb could be put in, even after a change" (see
   var changed = copy planned.project
   changed.set_town(town)
   expect_no_needless_misses(plan_week(changed, effort: 1))
+}
+
+// This goes by the stops that the route's sheet would show.
+fn has_needless_miss(route: Route, roads: Atlas) -> Bool {
+  var stops = List<Stop>()
+  for i, step in route.steps {
+    if i > 0 and step.leaves_yard { stops.push(:yard) }
+    if step.swept is some(curb) { stops.push(:curb(curb)) }
+  }
+
+  route.missed.any(curb => could_be_put_in(route.town, roads, route.day, stops, curb))
+}
+
+fn edit_by_hand(edit stops: List<Stop>, edit rng: random.Rng) {
+  at = rng.below(stops.size + 1)
+  match rng.below(5) {
+    0 => stops.truncate(at)
+    1 if at < stops.size => _ = stops.remove(at)
+    2 if at + 1 < stops.size => stops.swap(at, at + 1)
+    3 => stops.extend(List.filled(rng.below(600), Stop.yard))
+    else => stops.insert(at, :yard)
+  }
+}
+
+test "a saved route stays just as it was, unless it misses a curb that could be put in" (
+  seed: u32,
+) {
+  var rng = random.new(seed)
+  var town = scribbled_town(edit rng, 3 + Int(seed % 6))
+  town.sweeper.sweeping_mph = 1 + rng.below(4)
+  var project = plan_week(Project { town }, effort: 0).project
+  var stops = project.order_on(:monday).stops
+  for _ in 0..rng.below(3) { edit_by_hand(edit stops, edit rng) }
+  project.settle(:monday, stops)
+
+  (roads, shown) = (atlas_of(town), plan_week(project, effort: 1).on(:monday).route)
+  expect not has_needless_miss(shown, roads)
+  if schedule(town, Network(town), :monday, stops) is some(saved) {
+    expect has_needless_miss(saved, roads) or shown == saved
+  }
 }
 
 test "a curb that even the full search leaves out is put in" {

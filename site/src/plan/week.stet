@@ -6,7 +6,7 @@ import ./missed { Miss, misses_of }
 import ./network { Network }
 import ./problem { Problem, Stop }
 import ./project { Project }
-import ./room { is_full, topped_up }
+import ./room { is_full, topped_up, without_idle_trips }
 import ./route { Route }
 import ./schedule { schedule }
 import ./search { improve, mend }
@@ -49,11 +49,10 @@ pub fn plan_week(project: Project, effort: Int = usual_effort) -> Week {
     if is_saved_in(project, route) { identical(result.on(route.day).route, route) }
   }
 
-  // A day that's searched misses no curb that its route has room for.
+  // However its order was saved, no day misses a curb that its route has room for.
   claim every day: Day {
-    if project.order_on(day).is_stale {
-      is_full(project.town, Network(project.town), day, result.project.order_on(day).stops)
-    }
+    stops = without_idle_trips(result.project.order_on(day).stops)
+    is_full(project.town, Network(project.town), day, stops)
   }
 
   town = project.town
