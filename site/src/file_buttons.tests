@@ -82,12 +82,9 @@ fn saved_with(stops: List<Stop>) -> Project {
 }
 
 test "a day is searched again on opening or reloading, if its saved order misses easy curbs" {
-  tab = open_project(saved_with([]))
-  expect tab.texts(css(".figures dd"))[..3] == ["4 of 4", "1.0 mi", "0.0 mi"]
-
-  open_file(tab, saved_with([]))
-  tab.click("Replace")
-  wait(1s)
+  is_file = each(true, false)
+  tab = if is_file { open_with(Town {}) } else { open_project(saved_with([])) }
+  if is_file { open_file(tab, saved_with([])) }
   expect tab.texts(css(".figures dd"))[..3] == ["4 of 4", "1.0 mi", "0.0 mi"]
   expect saved_project(tab).order_on(:monday).stops.size == 4
 }

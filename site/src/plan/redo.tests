@@ -5,16 +5,23 @@ import ./project { read_project }
 
 test "a redone day comes back from its saved text, with the other days unchanged" (seed: u32) {
   var rng = random.new(seed)
-  var idle = Project { town: scribbled_town(edit rng, 4) }
-  can_sweep = not plan_week(idle, effort: 0).on(:tuesday).route.steps.is_empty()
-  idle.settle(:tuesday, [])
-  before = plan_week(idle, effort: 0)
+  planned = plan_week(Project { town: scribbled_town(edit rng, 4) }, effort: 0)
+
+  // Going back to the yard after every curb is wasteful, if the day has time for it.
+  var wasteful = copy planned.project
+  swept = planned.on(:tuesday).route.swept()
+  wasteful.settle(:tuesday, swept.flat_map(curb => [Stop.curb(curb), :yard]))
+  before = plan_week(wasteful, effort: 0)
 
   found = redo_day(before, :tuesday, seed)
-  expect (found is not none) == can_sweep
+  if swept.is_empty() { expect found is none }
+  if badness(planned.on(:tuesday).route) < badness(before.on(:tuesday).route) {
+    expect found is not none
+  }
+
   redone = found else return
   after = plan_week(read_project(json.encode(redone.project)) else panic("it can't be read back"))
-  expect after.project.town == idle.town
+  expect after.project.town == wasteful.town
   for day in Day.all {
     expect after.on(day).route == if day == :tuesday { redone.route } else { before.on(day).route }
   }

@@ -44,6 +44,10 @@ spec fn is_split_at(pin: Pin, stops: [Stop], at: Int) -> Bool {
 // A trip to the yard is idle unless it's the only one between two curbs. No sheet shows such a
 // trip, so it's no reason to miss a curb.
 pub fn without_idle_trips(stops: [Stop]) -> List<Stop> {
+  claim has_no_idle_trips(result)
+  claim if has_no_idle_trips(stops) { result == stops }
+  claim curbs_in(result) == curbs_in(stops)
+
   var kept = List<Stop>()
   for stop in stops {
     if stop != :yard or kept.last() is some(:curb(_)) { kept.push(stop) }
@@ -53,24 +57,42 @@ pub fn without_idle_trips(stops: [Stop]) -> List<Stop> {
   kept
 }
 
-pub fn topped_up(problem: Problem, take stops: List<Stop>) -> List<Stop> {
-  claim is_full(problem.town, problem.network, problem.day, result)
+pub spec fn has_no_idle_trips(stops: [Stop]) -> Bool {
+  every at, stop in stops {
+    stop != :yard or (0 < at < stops.size - 1 and stops[at - 1] != :yard)
+  }
+}
 
-  loop { stops = with_more(problem, stops) else return stops }
+// Whether the stops miss a curb that could simply be put in.
+pub fn has_room(town: Town, network: Network, day: Day, stops: [Stop]) -> Bool {
+  claim result or is_full(town, network, day, without_idle_trips(stops))
+
+  with_more(town, network, day, without_idle_trips(stops)) is not none
+}
+
+pub fn topped_up(town: Town, network: Network, day: Day, take stops: List<Stop>) -> List<Stop> {
+  claim is_full(town, network, day, result) and has_no_idle_trips(result)
+  claim not has_room(town, network, day, result)
+
+  loop {
+    stops = without_idle_trips(stops)
+    stops = with_more(town, network, day, stops) else return stops
+  }
 }
 
 // Tries each missed curb once, and returns none if there was room for none of them.
-fn with_more(problem: Problem, stops: [Stop]) -> List<Stop>? {
-  claim if result is none { is_full(problem.town, problem.network, problem.day, stops) }
+fn with_more(town: Town, network: Network, day: Day, stops: [Stop]) -> List<Stop>? {
+  claim if result is none { is_full(town, network, day, stops) }
 
   made = Set.of(stops)
-  missed = problem.town.curbs_due(problem.day).filter(curb => not made.has(:curb(curb)))
+  missed = town.curbs_due(day).filter(curb => not made.has(:curb(curb)))
   prove every curb: Curb {
-    problem.town.hours_at(curb, problem.day) is none or stops.has(:curb(curb)) or missed.has(curb)
+    town.hours_at(curb, day) is none or stops.has(:curb(curb)) or missed.has(curb)
   }
 
   if missed.is_empty() { return none }
 
+  problem = Problem(town, network, day)
   var longer: List<Stop> = stops, gaps = gaps_in(problem, stops), has_grown = false
   for at, curb in missed {
     invariant are_gaps_in(problem, longer, gaps) and (has_grown or longer == stops)

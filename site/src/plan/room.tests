@@ -136,8 +136,7 @@ test "a curb that even the full search leaves out is put in" {
 }
 
 fn topped_up_in(town: Town, blocks: [Int]) -> List<Stop> {
-  network = Network(town)
-  topped_up(Problem(town, network, :monday), blocks.map(inside))
+  topped_up(town, Network(town), :monday, blocks.map(inside))
 }
 
 fn inside(block: Int) -> Stop { :curb(right(block)) }

@@ -6,7 +6,7 @@ import ./missed { Miss, misses_of }
 import ./network { Network }
 import ./problem { Problem, Stop }
 import ./project { Project }
-import ./room { is_full, topped_up, without_idle_trips }
+import ./room { has_no_idle_trips, has_room, is_full, topped_up, without_idle_trips }
 import ./route { Route }
 import ./schedule { schedule }
 import ./search { improve, mend }
@@ -30,17 +30,19 @@ pub type Week { pub readonly project: Project, pub readonly days: List<DayPlan> 
     every curb in plan.route.missed { not @project.order_on(plan.route.day).stops.has(:curb(curb)) }
   }
 
-// The project has a settled order for the route's day, which gives just this route.
+// The project has a settled order for the route's day, which gives just this route and has no room
+// for a curb that it misses.
 pub spec fn is_saved_in(project: Project, route: Route) -> Bool {
   order = project.orders.get(route.day) else return false
   not order.is_stale
+    and not has_room(project.town, Network(project.town), route.day, order.stops)
     and schedule(project.town, Network(project.town), route.day, order.stops) is some(saved)
     and identical(saved, route)
 }
 
 pub fn Week.on(self, day: Day) -> read DayPlan { @days[Int(day)] }
 
-// Only the days whose orders are stale are searched again.
+// A day is searched again only if its order is stale, breaks a rule or has room for a missed curb.
 pub fn plan_week(project: Project, effort: Int = usual_effort) -> Week {
   claim identical(result.project.town, project.town)
 
@@ -75,15 +77,19 @@ pub fn plan_week(project: Project, effort: Int = usual_effort) -> Week {
 
 fn stops_for(project: Project, network: Network, day: Day, effort: Int) -> List<Stop> {
   spec saved = project.order_on(day)
-  claim if saved.is_stale { is_full(project.town, network, day, result) }
+  claim not has_room(project.town, network, day, result)
+  claim is_full(project.town, network, day, without_idle_trips(result))
   claim saved.is_stale
     or schedule(project.town, network, day, saved.stops) is none
+    or has_room(project.town, network, day, saved.stops)
     or result == saved.stops
 
   order = project.order_on(day)
 
-  // A file that was edited by hand can have an order that isn't stale and still doesn't work.
-  if not order.is_stale and schedule(project.town, network, day, order.stops) is not none {
+  // A file that's old or was edited by hand can have an order that isn't stale and still won't do.
+  if not order.is_stale
+      and schedule(project.town, network, day, order.stops) is not none
+      and not has_room(project.town, network, day, order.stops) {
     return order.stops
   }
 
@@ -100,7 +106,8 @@ pub fn search_day(
   effort: Int,
   seed: Int = 1,
 ) -> List<Stop> {
-  claim is_full(town, network, day, result)
+  claim is_full(town, network, day, result) and has_no_idle_trips(result)
+  claim not has_room(town, network, day, result)
 
   var pins = town.pins_on(day), stops: List<Stop> = earlier
   loop {
@@ -108,7 +115,8 @@ pub fn search_day(
     tour = improve(problem, mend(problem, stops), seed, rounds_per_job: effort)
     left_out = tour.left_out(problem).map(job => problem.jobs[job].curbs)
     stops = problem.stops_of(tour.pieces)
-    broken = pins.find_where(pin => left_out.has(pin.curbs)) else return topped_up(problem, stops)
+    broken = pins.find_where(pin => left_out.has(pin.curbs))
+      else return topped_up(town, network, day, stops)
     _ = pins.remove(broken)
   }
 }

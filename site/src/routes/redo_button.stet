@@ -12,7 +12,9 @@ import ../town/signs { Day }
 
 pub view RedoButton(week: Week, day: Day) {
   <button
-    disabled={redo_rest.running or not planning.is_current or week.on(day).route.steps.is_empty()}
+    disabled={
+      redo_rest.running or not planning.is_current or not week.on(day).route.has_curbs_due()
+    }
     aria-busy={redo_rest.running}
     data-tip="Search longer for a better route that keeps the pins"
     on.click={redo_rest(week, day)}
