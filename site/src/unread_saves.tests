@@ -1,7 +1,9 @@
 import json
+import random
 import test_tabs { BrowserTab, css, open_tab, role }
 import ./plan/project { Project }
 import ./town/fixtures { inside_posted }
+import ./town/scribbles { one_of }
 import ./visits { click_map, enter, open_with }
 
 with test_tabs
@@ -46,4 +48,54 @@ test "the offer fits a phone, and isn't printed on the sheets" {
   expect tab.is_visible("Download it") and not tab.overflows_horizontally(css("html"))
   tab.set_printing(true)
   expect not tab.is_visible("Download it")
+}
+
+type Happening = damage | edit_town | reload | change_tabs | discard | think_again
+
+fn click_in_offer(tab: BrowserTab, number: Int, button: Str) {
+  tab.click(css(".unread-save:nth-of-type({number}) button", text: button))
+}
+
+// Downloads each save that the tab offers.
+fn offered_by(tab: BrowserTab) -> List<Text> {
+  List.filled_by(tab.count(css(".unread-save")), i => {
+    click_in_offer(tab, i + 1, "Download it")
+    tab.downloads().last()?.body.utf8_lossy() else panic("nothing was downloaded")
+  })
+}
+
+test "whatever happens in two tabs, each offers every unread save that wasn't discarded" {
+  set_time_limit(3m)
+  var rng = random.new(each(0..4)), kept = List<Text>()
+  var tabs = [open_with(inside_posted()), open_tab("/")]
+  for step in 0..25 {
+    tab = tabs[0]
+    match one_of(Happening.all, edit rng) {
+      :damage => {
+        // Only the page's own saves promise to set the last one aside.
+        if tab.stored(:unsent, "project") is some(text) and kept.has(text) { continue }
+        kept.push(" \{\"town\": Café {step}\r\n")
+        tab.store(:unsent, "project", kept[kept.size - 1])
+      }
+      :edit_town => {
+        tab.click("Streets")
+        enter(tab, "Town name", "Town {step}")
+      }
+      :reload => tab.reload()
+      :change_tabs => tabs.reverse()
+      :discard | :think_again if kept.is_empty() => {}
+      :discard => {
+        first = offered_by(tab)[0]
+        click_in_offer(tab, 1, "Discard it")
+        tab.click("Discard")
+        kept.retain(text => text != first)
+      }
+      :think_again => {
+        click_in_offer(tab, 1, "Discard it")
+        tab.click("Cancel")
+      }
+    }
+
+    for each_tab in tabs { expect offered_by(each_tab).sorted() == kept.sorted() }
+  }
 }
