@@ -35,6 +35,9 @@
 .top-bar [role="tab"] { height: auto; }
 .top-bar .actions { display: flex; align-items: center; gap: 0.25rem; margin-inline-start: auto; }
 
+.unread-save { display: flex; flex-wrap: wrap; align-items: center; gap: 0.5rem; border-radius: 0; }
+.unread-save p { margin: 0; margin-inline-end: 0.5rem; }
+
 .stage { position: relative; display: flex; flex-direction: column; height: 100%; }
 .panel { display: flex; flex-direction: column; gap: 1rem; height: 100%; padding: 1rem; overflow: auto; }
 .panel > * { flex: none; }

@@ -17,6 +17,10 @@ import ./store
 import ./streets/streets_screen { StreetsScreen }
 import ./streets/tools
 import ./sweeper_dialog { SweeperButton }
+import ./unread_saves { UnreadSaves }
+
+// A save that couldn't be read is discarded only once that's been confirmed.
+claim before unread_saves.discard(_) { dialog.confirm returned true }
 
 const config = site.Config { base: "./" }
 
@@ -60,11 +64,7 @@ view Page() {
         <FileButtons/>
       </div>
     </header>
-    if store.is_unreadable {
-      <p class="alert warning" role="alert">
-        "The saved town couldn't be read, so this is the sample."
-      </p>
-    }
+    <UnreadSaves/>
     <main class="screen" class.outdated={not planning.is_current and screens.current != :streets}>
       <tabs.Panel id="screens"><CurrentScreen key={file_buttons.towns_opened}/></tabs.Panel>
     </main>

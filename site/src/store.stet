@@ -5,13 +5,14 @@ import ./plan/project { Project, read_project }
 import ./town/sample { sample_town }
 import ./town/town { Town }
 
+pub const saved_key = "project"
 pub const sample_project = Project { town: sample_town() }
 
 var history = undo.History<Project>.new(max_steps: 100)
 var was_changed_elsewhere = false
 
 live saved = storage.slot(
-  "project",
+  saved_key,
   sample_project,
   from_text: read_project,
   area: :unsent,
@@ -58,6 +59,13 @@ pub fn keep_orders(planned: Project, planned_from: Project) {
       and not @is_unreadable {
     @saved.set(planned)
   }
+}
+
+// Saves the open project in place of text that can't be read, and keeps no copy of that text.
+pub fn replace_unreadable() {
+  shown = copy @project
+  _ = Storage.set(:unsent, saved_key, none)
+  @saved.set(shown)
 }
 
 // Undo would erase another tab's work, so that tab's change clears the history.

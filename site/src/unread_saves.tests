@@ -4,7 +4,7 @@ import test_tabs { BrowserTab, css, open_tab, role }
 import ./plan/project { Project }
 import ./town/fixtures { inside_posted }
 import ./town/scribbles { one_of }
-import ./visits { click_map, enter, open_with }
+import ./visits { click_map, enter, open_with, saved_town }
 
 with test_tabs
 
@@ -37,6 +37,16 @@ test "an unreadable save is offered through edits and reloads, until it's discar
   tab.reload()
   tab.click("Streets")
   expect tab.count(css(".unread-save")) == 0 and tab.is_visible("Gravel Ln")
+}
+
+test "a save that's spoiled while a town is open can be discarded, and the town stays" {
+  tab = open_with(inside_posted())
+  tab.store(:unsent, "project", cut_save())
+  expect tab.has_text(role(:alert), "A town that was saved earlier couldn't be read.")
+  tab.click("Discard it")
+  tab.click("Discard")
+  tab.reload()
+  expect tab.count(css(".unread-save")) == 0 and saved_town(tab) == inside_posted()
 }
 
 test "the offer fits a phone, and isn't printed on the sheets" {

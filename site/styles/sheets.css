@@ -22,6 +22,6 @@
 
 @media print {
   .app, .screen > [role="tabpanel"] { display: block; height: auto; }
-  .app > .top-bar, .print-bar { display: none; }
+  .app > :is(.top-bar, .unread-save), .print-bar { display: none; }
   .route-sheet + .route-sheet { break-before: page; }
 }
