@@ -1,4 +1,4 @@
-import test_tabs { css, wait }
+import test_tabs { BrowserTab, css, open_tab, wait }
 import ./town/fixtures { inside_posted, sign }
 import ./town/sweeper { Sweeper }
 import ./visits { open_with, saved_town }
@@ -41,4 +41,30 @@ test "a speed of zero isn't saved, and a form that's canceled is forgotten" {
   expect tab.is_disabled("Undo")
   tab.click("Sweeper")
   expect tab.value("Driving speed (mph)") == "15"
+}
+
+fn two_open_forms() -> (BrowserTab, BrowserTab) {
+  (first, second) = (open_with(inside_posted()), open_tab("/"))
+  first.click("Sweeper")
+  second.click("Sweeper")
+  (first, second)
+}
+
+test "saving the form keeps what another tab has saved meanwhile" {
+  (first, second) = two_open_forms()
+  second.type("Curb miles per tank", "3")
+  second.click("Save")
+  first.type("Minutes to dump and refill", "20")
+  first.click("Save")
+  expect saved_town(first).sweeper
+    == Sweeper { ..inside_posted().sweeper, water_miles: 3.0, yard_minutes: 20 }
+}
+
+test "a shift that would end before the other tab's start is saved as this form shows it" {
+  (first, second) = two_open_forms()
+  second.type("Shift from", "1:00 PM")
+  second.click("Save")
+  first.type("Shift until", "11:00 AM")
+  first.click("Save")
+  expect saved_town(first).sweeper.shift == sign(6, 11).hours
 }
