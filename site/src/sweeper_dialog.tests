@@ -68,3 +68,46 @@ test "a shift that would end before the other tab's start is saved as this form 
   first.click("Save")
   expect saved_town(first).sweeper.shift == sign(6, 11).hours
 }
+
+table Setting | label: Str                   | first_value: Str | second_value: Str {
+  hopper      | "Curb miles per hopper"      | "7.5"            | "8.5"
+  tank        | "Curb miles per tank"        | "2.5"            | "3.5"
+  sweeping    | "Sweeping speed (mph)"       | "6"              | "7"
+  driving     | "Driving speed (mph)"        | "20"             | "25"
+  dumping     | "Minutes to dump and refill" | "20"             | "25"
+  start       | "Shift from"                 | "7:00 AM"        | "8:00 AM"
+  end         | "Shift until"                | "1:00 PM"        | "2:00 PM"
+  u_turns     | ""                           | ""               | ""
+}
+
+fn change(tab: BrowserTab, setting: Setting, value: Str) {
+  if setting == :u_turns {
+    tab.click(css("dialog [type=checkbox]"))
+  } else {
+    tab.type(setting.label, value)
+  }
+}
+
+test "two forms that are open at once do what they would have done one after the other" {
+  set_time_limit(2m)
+  mine = each(Setting.all)
+
+  // A second click on the box would take back the first.
+  theirs = Setting.all.filter(setting => setting != :u_turns or mine != :u_turns)
+  saved = [true, false].map(is_left_open => {
+    (first, second) = (open_with(inside_posted()), open_tab("/"))
+    if is_left_open { first.click("Sweeper") }
+    second.click("Sweeper")
+    for setting in theirs { change(second, setting, setting.second_value) }
+    second.click("Save")
+    second.close()
+    if not is_left_open { first.click("Sweeper") }
+    change(first, mine, mine.first_value)
+    first.click("Save")
+    sweeper = saved_town(first).sweeper
+    first.close()
+    sweeper
+  })
+
+  expect saved[0] == saved[1]
+}
