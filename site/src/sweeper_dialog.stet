@@ -18,10 +18,12 @@ pub view SweeperButton() {
 }
 
 view SweeperForm(on.close) {
+  // Another tab may save while the form is open, so only what differs from this is saved.
+  var opened_with = store.town.sweeper
   var draft = store.town.sweeper
 
   fn save() {
-    store.change_town(town => town.sweeper = copy @draft)
+    store.change_town(town => town.sweeper = town.sweeper.with_changes(@opened_with, @draft))
     on.close()
   }
 

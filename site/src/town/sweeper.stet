@@ -18,6 +18,26 @@ pub data Sweeper {
   can_u_turn: Bool = false,
 }
 
+// This sweeper, with just the settings that were changed between `before` and `after`. If its shift
+// would then end before it starts, it gets the whole of `after`'s.
+pub fn Sweeper.with_changes(self, before: Sweeper, after: Sweeper) -> Sweeper {
+  from = latest(@shift.from, before.shift.from, after.shift.from)
+  until = latest(@shift.until, before.shift.until, after.shift.until)
+  Sweeper {
+    sweeping_mph: latest(@sweeping_mph, before.sweeping_mph, after.sweeping_mph),
+    driving_mph: latest(@driving_mph, before.driving_mph, after.driving_mph),
+    hopper_miles: latest(@hopper_miles, before.hopper_miles, after.hopper_miles),
+    water_miles: latest(@water_miles, before.water_miles, after.water_miles),
+    yard_minutes: latest(@yard_minutes, before.yard_minutes, after.yard_minutes),
+    shift: if from < until { Hours { from, until } } else { after.shift },
+    can_u_turn: latest(@can_u_turn, before.can_u_turn, after.can_u_turn),
+  }
+}
+
+fn latest<T: Equal + Copy>(now: T, before: T, after: T) -> T {
+  if after == before { now } else { after }
+}
+
 // How much of the hopper and of the tank has been used, in feet of ordinary curb.
 pub data Load { debris: Int = 0, water: Int = 0 }
 
