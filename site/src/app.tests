@@ -64,5 +64,5 @@ test "a one-way arrow points with the traffic" {
 
 test "the orders that the planner finds are saved with the town" {
   saved = saved_project(open_with(inside_posted())).order_on(:monday)
-  expect saved.stops.size == 4 and not saved.is_stale
+  expect saved.lineup.of(1).size == 4 and not saved.is_stale
 }

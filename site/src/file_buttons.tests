@@ -1,4 +1,5 @@
 import test_tabs { css, role, wait }
+import ./plan/lineup { alone }
 import ./plan/problem { Stop }
 import ./plan/project { read_project }
 import ./town/fixtures { at, draw_through, inside_posted, right, sign }
@@ -77,7 +78,7 @@ fn saved_with(stops: List<Stop>) -> Project {
   for curb in town.curbs() { town.post(curb, sign(8, 10)) }
 
   var project = Project { town }
-  project.settle(:monday, stops)
+  project.settle(:monday, alone(stops))
   project
 }
 
@@ -86,7 +87,7 @@ test "a day is searched again on opening or reloading, if its saved order misses
   tab = if is_file { open_with(Town {}) } else { open_project(saved_with([])) }
   if is_file { open_file(tab, saved_with([])) }
   expect tab.texts(css(".figures dd"))[..3] == ["4 of 4", "1.0 mi", "0.0 mi"]
-  expect saved_project(tab).order_on(:monday).stops.size == 4
+  expect saved_project(tab).order_on(:monday).lineup.of(1).size == 4
 }
 
 test "and so is one whose order fills the shift with dumps that no sheet shows" {

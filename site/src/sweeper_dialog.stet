@@ -19,11 +19,14 @@ pub view SweeperButton() {
 
 view SweeperForm(on.close) {
   // Another tab may save while the form is open, so only what differs from this is saved.
-  var opened_with = store.town.sweeper
-  var draft = store.town.sweeper
+  var opened_with = store.town.sweepers[0].settings
+  var draft = store.town.sweepers[0].settings
 
   fn save() {
-    store.change_town(town => town.sweeper = town.sweeper.with_changes(@opened_with, @draft))
+    store.change_town(
+      town => town.sweepers[0].settings =
+        town.sweepers[0].settings.with_changes(@opened_with, @draft)
+    )
     on.close()
   }
 

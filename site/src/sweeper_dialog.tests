@@ -1,6 +1,6 @@
 import test_tabs { BrowserTab, css, open_tab, wait }
 import ./town/fixtures { inside_posted, sign }
-import ./town/sweeper { Sweeper }
+import ./town/sweeper { Settings }
 import ./visits { open_with, saved_town }
 
 with test_tabs
@@ -17,7 +17,7 @@ test "every setting is saved, and the route follows" {
   tab.click(css("dialog [type=checkbox]"))
   tab.click("Save")
   wait(1s)
-  expect saved_town(tab).sweeper == Sweeper {
+  expect saved_town(tab).sweepers[0].settings == Settings {
     sweeping_mph: 6,
     driving_mph: 30,
     hopper_miles: 9.0,
@@ -56,8 +56,8 @@ test "saving the form keeps what another tab has saved meanwhile" {
   second.click("Save")
   first.type("Minutes to dump and refill", "20")
   first.click("Save")
-  expect saved_town(first).sweeper
-    == Sweeper { ..inside_posted().sweeper, water_miles: 3.0, yard_minutes: 20 }
+  expect saved_town(first).sweepers[0].settings
+    == Settings { ..inside_posted().sweepers[0].settings, water_miles: 3.0, yard_minutes: 20 }
 }
 
 test "a shift that would end before the other tab's start is saved as this form shows it" {
@@ -66,7 +66,7 @@ test "a shift that would end before the other tab's start is saved as this form 
   second.click("Save")
   first.type("Shift until", "11:00 AM")
   first.click("Save")
-  expect saved_town(first).sweeper.shift == sign(6, 11).hours
+  expect saved_town(first).sweepers[0].settings.shift == sign(6, 11).hours
 }
 
 table Setting | label: Str                   | first_value: Str | second_value: Str {
@@ -104,7 +104,7 @@ test "two forms that are open at once do what they would have done one after the
     if not is_left_open { first.click("Sweeper") }
     change(first, mine, mine.first_value)
     first.click("Save")
-    sweeper = saved_town(first).sweeper
+    sweeper = saved_town(first).sweepers[0].settings
     first.close()
     sweeper
   })

@@ -1,4 +1,5 @@
 // Finds the signs whose hours cause detours or misses, by trying their neighbors' hours on them.
+import ./lineup { alone }
 import ../town/geometry { feet_per_mile }
 import ../town/signs { Day, Sign, minutes_per_day }
 import ../town/town { BlockId, Curb, Town, curbs_of, street_key }
@@ -34,7 +35,7 @@ pub fn Advice.applied_to(self, take project: Project) -> Project {
   }
 
   for curb in @curbs { project.town.post(curb, copy @proposed) }
-  for (day, stops) in @orders { project.settle(day, stops) }
+  for (day, stops) in @orders { project.settle(day, alone(stops)) }
   project
 }
 
@@ -70,7 +71,7 @@ pub fn advice_for(planned: Week) -> List<Advice> {
   claim every advice in result { advice.leaves_parking(planned.project.town) }
 
   town = planned.project.town
-  network = Network(town)
+  network = Network(town, town.sweepers[0].settings)
   var found = List<Advice>()
   for (posted, curbs) in groups_of(town) {
     for proposed in alternatives(town, curbs, posted) {
@@ -120,11 +121,13 @@ fn tried(planned: Week, network: Network, take advice: Advice, effort: Int = 0) 
     invariant advice.leaves_parking(planned.project.town)
 
     if not advice.posted.days.has(day) and not advice.proposed.days.has(day) { continue }
-    rest = planned.project.order_on(day).stops
+    rest = planned.project.order_on(day).lineup
+      .of(1)
       .filter(stop => { not (stop is :curb(curb) and advice.curbs.has(curb)) })
 
     stops = search_day(town, network, day, rest, effort)
-    (before, after) = (planned.on(day).route, try schedule(town, network, day, stops))
+    (before, after) =
+      (planned.on(day).route, try schedule(town, town.sweepers[0], network, day, stops))
     if after.broken_pins() > before.broken_pins() { return none }
     advice.feet_saved += before.brushes_up_feet() - after.brushes_up_feet()
     advice.misses_saved += before.missed.size - after.missed.size

@@ -31,7 +31,7 @@ pub fn atlas_of(town: Town) -> Atlas {
 
       drives[(start, place)] = drive
       feet = line_of(town, place else continue).feet()
-      seconds = drive.seconds + seconds_at(town.sweeper.driving_mph, feet)
+      seconds = drive.seconds + seconds_at(town.sweepers[0].settings.driving_mph, feet)
       for (next, cost) in exits[place] {
         waiting.push_back((next, Drive { cost: drive.cost + feet + cost, seconds }))
       }
@@ -53,7 +53,10 @@ fn exits_from(town: Town, place: Lane?, lanes: [Lane]) -> List<(Lane?, Int)> {
   for into in lanes.filter(lane => line_of(town, lane).from == corner) {
     if place is some(from) {
       if town.forbidden_turns.has(Turn { from, into }) { continue }
-      if into.block == from.block and meeting > 1 and not town.sweeper.can_u_turn { continue }
+      if into.block == from.block and meeting > 1 and not town.sweepers[0].settings.can_u_turn {
+        continue
+      }
+
       is_straight = line_of(town, from).bend_into(line_of(town, into)) == :straight
       exits.push((into, if is_straight { 0 } else { 30 }))
     } else {

@@ -146,7 +146,7 @@ fn wait_before(route: Route, at: Size) -> Instruction? {
 }
 
 fn yard_stop(route: Route, at: Size) -> Instruction {
-  (last, sweeper) = (route.steps[at - 1], route.town.sweeper)
+  (last, settings) = (route.steps[at - 1], route.sweeper.settings)
   Instruction {
     activity: :in_yard,
     start: last.end,
@@ -155,7 +155,7 @@ fn yard_stop(route: Route, at: Size) -> Instruction {
     } else {
       "Dump and refill at the yard"
     },
-    detail: "Hopper {sweeper.hopper_percent(last.load)}% full, {sweeper.water_percent(last.load)}% of the water left",
+    detail: "Hopper {settings.hopper_percent(last.load)}% full, {settings.water_percent(last.load)}% of the water left",
     first_step: at,
     end_step: at,
   }

@@ -18,7 +18,8 @@ fn expect_followed(route: Route, lines: [Instruction]) {
 }
 
 fn sheet_for(town: Town, stops: [Stop]) -> List<Text> {
-  route = schedule(town, Network(town), :monday, stops) else panic("these stops can be made")
+  route = schedule(town, town.sweepers[0], Network(town, town.sweepers[0].settings), :monday, stops)
+    else panic("these stops can be made")
   expect_followed(route, directions_for(route))
   directions_for(route).map(line => "{clock_text(line.start)} {line.title}: {line.detail}")
 }

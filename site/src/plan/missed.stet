@@ -23,20 +23,20 @@ pub fn misses_of(route: Route, network: Network) -> List<Miss> {
 }
 
 fn reason_for(route: Route, network: Network, curb: Curb) -> Reason {
-  town = route.town
+  (town, settings) = (route.town, route.sweeper.settings)
   if town.yard is none { return :no_yard }
 
   place = network.place_of(town.lane_beside(curb))
   there = network.leg(yard, place) else return :no_way_there
   back = network.leg(place, yard) else return :no_way_back
   block = town.block(curb.block)
-  if not block.load().fits(town.sweeper.capacity()) { return :too_long }
+  if not block.load().fits(settings.capacity()) { return :too_long }
 
   hours = town.hours_at(curb, route.day) else panic("only a curb that's due can be missed")
-  work = seconds_for(block.line.feet(), town.sweeper.sweeping_mph)
+  work = seconds_for(block.line.feet(), settings.sweeping_mph)
   if hours.first_second() + work > hours.last_second() { return :too_brief }
 
-  shift = town.sweeper.shift
+  shift = settings.shift
   end = max(shift.first_second() + there.seconds, hours.first_second()) + work
   if end > min(hours.last_second(), shift.last_second() - back.seconds) {
     :outside_shift

@@ -7,8 +7,9 @@ fn reason_after(change: fn(edit Town)) -> Reason {
   var town = square_town()
   town.block(5).right_sign = sign(8, 10)
   change(edit town)
-  route = Route(town, :monday, []) else panic("staying in the yard is always legal")
-  misses_of(route, Network(town))[0].reason
+  route =
+    Route(town, town.sweepers[0], :monday, []) else panic("staying in the yard is always legal")
+  misses_of(route, Network(town, town.sweepers[0].settings))[0].reason
 }
 
 test "each kind of trouble gets its own reason" {
@@ -16,9 +17,12 @@ test "each kind of trouble gets its own reason" {
   expect reason_after(town => town.yard = none) == :no_yard
   expect reason_after(town => town.block(5).traffic = :backward_only) == :no_way_there
   expect reason_after(town => town.block(5).traffic = :forward_only) == :no_way_back
-  expect reason_after(town => town.sweeper.water_miles = 0.4) == :too_long
+  expect reason_after(town => town.sweepers[0].settings.water_miles = 0.4) == :too_long
   expect reason_after(town => town.block(5).right_sign = five_minutes) == :too_brief
-  expect reason_after(town => town.sweeper.shift = sign(10, 15).hours) == :outside_shift
-  expect reason_after(town => town.sweeper.shift = Hours { from: 0, until: 489 }) == :outside_shift
-  expect reason_after(town => town.sweeper.shift = Hours { from: 0, until: 490 }) == :no_time
+  expect reason_after(town => town.sweepers[0].settings.shift = sign(10, 15).hours)
+    == :outside_shift
+  expect reason_after(town => town.sweepers[0].settings.shift = Hours { from: 0, until: 489 })
+    == :outside_shift
+  expect reason_after(town => town.sweepers[0].settings.shift = Hours { from: 0, until: 490 })
+    == :no_time
 }

@@ -1,7 +1,7 @@
 // The shortest legal way from any lane to any other. The search runs over lanes and not corners,
 // since where the sweeper may go next depends on where it came from.
 import ../town/geometry { Point }
-import ../town/sweeper { seconds_for }
+import ../town/sweeper { Settings, seconds_for }
 import ../town/town { Lane, Town, Turn }
 
 // A turn counts as this much extra driving, so that long straight runs win a tie.
@@ -24,7 +24,7 @@ pub type Network { lanes: List<Lane>, places: Map<Lane, Place>, legs: List<List<
 data Link { feet: Int, seconds: Int, exits: List<Exit> }
 data Exit { into: Place, turns: Int = 0 }
 
-pub fn Network.new(town: Town) -> Network {
+pub fn Network.new(town: Town, settings: Settings) -> Network {
   lanes = town.open_lanes()
   var places = Map<Lane, Place>(), leaving = Map<Point, List<Place>>()
   for i, lane in lanes {
@@ -36,23 +36,23 @@ pub fn Network.new(town: Town) -> Network {
   var links: List<Link> = [Link { feet: 0, seconds: 0, exits: gates.map(into => Exit { into }) }]
   for lane in lanes {
     onward = leaving.get(town.line_of(lane).to) else []
-    links.push(link_of(town, lane, onward.map(place => (place, lanes[place - 1]))))
+    links.push(link_of(town, settings, lane, onward.map(place => (place, lanes[place - 1]))))
   }
 
   Network { lanes, places, legs: List.filled_by(links.size, from => legs_from(links, from)) }
 }
 
-fn link_of(town: Town, lane: Lane, onward: [(Place, Lane)]) -> Link {
+fn link_of(town: Town, settings: Settings, lane: Lane, onward: [(Place, Lane)]) -> Link {
   line = town.line_of(lane)
   var exits = List<Exit>()
   if line.to == town.yard { exits.push(Exit { into: yard }) }
   for (place, next) in onward {
-    if not town.is_allowed(Turn { from: lane, into: next }) { continue }
+    if not town.is_allowed(Turn { from: lane, into: next }, settings.can_u_turn) { continue }
     is_straight = line.bend_into(town.line_of(next)) == :straight
     exits.push(Exit { into: place, turns: if is_straight { 0 } else { 1 } })
   }
 
-  Link { feet: line.feet(), seconds: seconds_for(line.feet(), town.sweeper.driving_mph), exits }
+  Link { feet: line.feet(), seconds: seconds_for(line.feet(), settings.driving_mph), exits }
 }
 
 // Of two legs that cost the same, the quicker may be just what lets a curb fit.

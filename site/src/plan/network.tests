@@ -4,7 +4,7 @@ import ../town/scribbles { scribbled_town }
 import ./atlas { Drive, atlas_of }
 
 fn path_between(town: Town, from: Lane, to: Lane) -> List<Lane>? {
-  network = Network(town)
+  network = Network(town, town.sweepers[0].settings)
   _ = try network.leg(network.place_of(from), network.place_of(to))
   network.path(network.place_of(from), network.place_of(to))
 }
@@ -12,7 +12,7 @@ fn path_between(town: Town, from: Lane, to: Lane) -> List<Lane>? {
 test "to come back along a block, the sweeper turns round in the dead end" {
   expect path_between(square_town(), forward(1), backward(1)) == some([forward(5), backward(5)])
 
-  network = Network(square_town())
+  network = Network(square_town(), square_town().sweepers[0].settings)
   leg = network.leg(network.place_of(forward(1)), network.place_of(backward(1)))
   expect leg?.feet == 5280 and leg?.seconds == 240
 }
@@ -32,7 +32,7 @@ test "a forbidden turn is replaced by a detour" {
 test "there's no way out of a one-way dead end" {
   var town = square_town()
   town.block(5).traffic = :forward_only
-  network = Network(town)
+  network = Network(town, town.sweepers[0].settings)
   expect network.leg(yard, network.place_of(forward(5)))?.feet == 2640
   expect network.leg(network.place_of(forward(5)), yard) is none
 }
@@ -40,7 +40,7 @@ test "there's no way out of a one-way dead end" {
 test "every leg is the best legal drive, and is missing only if there's none" (seed: u32) {
   var rng = random.new(seed)
   town = scribbled_town(edit rng, 3 + Int(seed % 10))
-  (network, model) = (Network(town), atlas_of(town))
+  (network, model) = (Network(town, town.sweepers[0].settings), atlas_of(town))
   places = town.open_lanes().map(lane => (some(lane), network.place_of(lane))) + [(none, yard)]
 
   var drives = Map<(Lane?, Lane?), Drive>()

@@ -1,7 +1,7 @@
-// One day's work, in the form that the search needs.
+// One day's work for one sweeper, in the form that the search needs.
 import ../town/pins { Pin }
 import ../town/signs { Day }
-import ../town/sweeper { Load, seconds_for }
+import ../town/sweeper { Load, Settings, Sweeper, seconds_for }
 import ../town/town { Curb, Town }
 import ./drivable { is_join, sums_up, sums_up_both }
 import ./network { Network, yard }
@@ -31,6 +31,7 @@ pub data Way { pieces: List<PieceId>, stretch: Stretch }
 // Every tour begins and ends with `home`, which holds it to the shift.
 pub type Problem {
   pub readonly town: read Town,
+  pub readonly sweeper: read Sweeper,
   pub readonly network: read Network,
   pub readonly day: Day,
   capacity: Load,
@@ -38,29 +39,32 @@ pub type Problem {
   pub readonly pieces: List<Piece>,
   pub readonly jobs: List<Job> = [],
 }
-  claim @capacity == @town.sweeper.capacity()
-  claim is_stay_in_yard(@town, @home, 0)
-  claim @pieces.size > 0 and is_stay_in_yard(@town, @pieces[0].stretch, @town.sweeper.yard_minutes)
+  claim @capacity == @sweeper.settings.capacity()
+  claim is_stay_in_yard(@sweeper.settings, @home, 0)
+  claim @pieces.size > 0
+    and is_stay_in_yard(@sweeper.settings, @pieces[0].stretch, @sweeper.settings.yard_minutes)
 
-spec fn is_stay_in_yard(town: Town, stretch: Stretch, minutes: Int) -> Bool {
+spec fn is_stay_in_yard(settings: Settings, stretch: Stretch, minutes: Int) -> Bool {
   (stretch.first, stretch.last, stretch.has_yard_stop) == (yard, yard, true)
     and (stretch.first_load, stretch.last_load) == (Load {}, Load {})
     and stretch.timing.duration == minutes * 60
-    and stretch.timing.earliest_end == town.sweeper.shift.from * 60
-    and stretch.timing.latest_start == town.sweeper.shift.until * 60
+    and stretch.timing.earliest_end == settings.shift.from * 60
+    and stretch.timing.latest_start == settings.shift.until * 60
 }
 
 // A pin is one job, and so is each other curb that's due. `earlier` is the day's last order.
 pub fn Problem.new(
   town: Town,
+  sweeper: Sweeper,
   network: Network,
   day: Day,
   pins: List<Pin> = [],
   earlier: List<Stop> = [],
 ) -> Problem {
   claim identical(result.town, town) and identical(result.network, network) and result.day == day
+  claim identical(result.sweeper, sweeper)
 
-  shift = town.sweeper.shift
+  (settings, shift) = (sweeper.settings, sweeper.settings.shift)
   timing = Timing {
     duration: 0,
     latest_start: shift.last_second(),
@@ -68,11 +72,11 @@ pub fn Problem.new(
   }
 
   home = Stretch { first: yard, last: yard, timing, has_yard_stop: true }
-  dumping = Timing { ..timing, duration: town.sweeper.yard_minutes * 60 }
+  dumping = Timing { ..timing, duration: settings.yard_minutes * 60 }
   stretch = Stretch { ..home, timing: dumping, cost: yard_stop_cost }
   pieces: List<Piece> = [Piece { job: none, stops: [:yard], stretch }]
 
-  var problem = Problem { town, network, day, capacity: town.sweeper.capacity(), home, pieces }
+  var problem = Problem { town, sweeper, network, day, capacity: settings.capacity(), home, pieces }
   var loose = town.curbs_due(day)
   for pin in pins {
     // A file that was edited by hand could pin a curb twice, or one that isn't due.
@@ -171,7 +175,7 @@ pub fn Problem.stretch_at(self, stop: Stop) -> Stretch? {
   :curb(curb) = stop else return @pieces[yard_piece].stretch
   hours = try @town.hours_at(curb, @day)
   block = @town.block(curb.block)
-  timing = try Timing.within(hours, seconds_for(block.line.feet(), @town.sweeper.sweeping_mph))
+  timing = try Timing.within(hours, seconds_for(block.line.feet(), @sweeper.settings.sweeping_mph))
   place = @network.place_of(@town.lane_beside(curb))
   Stretch { first: place, last: place, timing, first_load: block.load(), last_load: block.load() }
 }

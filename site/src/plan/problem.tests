@@ -10,8 +10,8 @@ fn posted_town() -> Town {
 }
 
 fn cost_of(town: Town, stops: [Stop]) -> Int? {
-  network = Network(town)
-  Problem(town, network, :monday).stretch_of(stops)?.cost
+  network = Network(town, town.sweepers[0].settings)
+  Problem(town, town.sweepers[0], network, :monday).stretch_of(stops)?.cost
 }
 
 test "curbs can be joined only in the order of their hours" {
@@ -21,7 +21,7 @@ test "curbs can be joined only in the order of their hours" {
 
 test "leaves fill the hopper sooner, and a stop in the yard empties it" {
   var town = posted_town()
-  town.sweeper.hopper_miles = 1.5
+  town.sweepers[0].settings.hopper_miles = 1.5
   expect cost_of(town, [:curb(right(1)), :curb(right(3))]) == 2640 + 2 * turn
 
   town.block(3).is_leafy = true

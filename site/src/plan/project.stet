@@ -2,17 +2,24 @@
 // is the same tomorrow as on the sheet that was printed today.
 import json { Json }
 import ../town/drawing { has_no_stacked_blocks, stacked_blocks }
+import ../town/fleet { fault_in }
 import ../town/names { street_names }
 import ../town/pins { Pin }
 import ../town/signs { Day, Sign }
 import ../town/town { Curb, Town }
-import ./problem { Stop }
+import ./lineup { Lineup }
+import ./old_saves { ProjectV1 }
 
 // An order is stale once the town has changed in a way that bears on its day.
-pub data Order { stops: List<Stop> = [], is_stale: Bool = true }
+pub data Order { lineup: Lineup = Lineup {}, is_stale: Bool = true }
 
 pub data Project { town: Town, orders: Map<Day, Order> = Map() }
-pub Project is Json
+
+pub Project is Json {
+  is_saved = true
+  version = 2
+  fn upgrade(take old: ProjectV1) -> Project { old.with_fleet() }
+}
 
 pub type Refusal = not_a_town | stacked(streets: List<Text>)
 
@@ -21,6 +28,7 @@ pub fn parse_project(text: Str) -> Project {
   claim if succeeds { has_no_stacked_blocks(result.town) }
 
   var project = json.try_decode<Project>(text) else fail Refusal.not_a_town
+  if fault_in(project.town.sweepers) is not none { fail Refusal.not_a_town }
   pins.prune(edit project.town)
   stacked = stacked_blocks(project.town)
   if not stacked.is_empty() { fail Refusal.stacked(street_names(project.town, stacked)) }
@@ -35,8 +43,8 @@ pub fn read_project(text: Str) -> Project? {
 
 pub fn Project.order_on(self, day: Day) -> Order { @orders.get(day) else Order {} }
 
-pub fn Project.settle(edit self, day: Day, take stops: List<Stop>) {
-  @orders[day] = Order { stops, is_stale: false }
+pub fn Project.settle(edit self, day: Day, take lineup: Lineup) {
+  @orders[day] = Order { lineup, is_stale: false }
 }
 
 pub fn Project.set_town(edit self, take town: Town) {

@@ -1,4 +1,6 @@
 import random
+import ./lineup { alone }
+import ../town/fixtures { long_town }
 import ../town/scribbles { any_sign, one_of, scribbled_town }
 import ./week { plan_week }
 
@@ -31,7 +33,7 @@ test "a day is searched again for its own pins, and not for names or other days"
 
   pin_two_curbs(edit town, :tuesday)
   var project = Project { town: copy town }
-  project.settle(:tuesday, [])
+  project.settle(:tuesday, alone([]))
   for _ in 0..12 {
     change_apart_from_tuesday(edit town, edit rng)
     project.set_town(town)
@@ -48,4 +50,14 @@ test "any town that's made with the page's tools opens again, with the same rout
   before = plan_week(Project { town: scribbled_town(edit rng, 3 + Int(seed % 18)) }, effort: 0)
   opened = read_project(json.encode(before.project)) else panic("it can't be read back")
   expect opened == before.project and plan_week(opened).days == before.days
+}
+
+test "a file is refused unless it has one to four sweepers that can be told apart" {
+  text = json.encode(Project { town: long_town(sweepers: 4) })
+  expect read_project(text) is not none
+  expect read_project(text.replace("Sweeper 2", " ")) is none
+  expect read_project(text.replace("Sweeper 2", "sweeper  4")) is none
+  expect read_project(text.replace(`"id":2`, `"id":3`)) is none
+  expect read_project(text.replace(`"sweepers":[`, `"sweepers":[{"id":5,"name":"Fifth"},`)) is none
+  expect read_project(text.replace(`"sweepers":[`, `"sweepers":[],"unknown":[`)) is none
 }

@@ -1,4 +1,5 @@
 // A second, longer look for a better route round a day's pins.
+import ./lineup { alone }
 import ../town/signs { Day }
 import ./network { Network }
 import ./problem { Stop, yard_stop_cost }
@@ -27,17 +28,26 @@ pub fn redo_day(planned: Week, day: Day, seed: Int) -> Redone? {
   }
 
   claim if result?.project is some(saved) {
-    is_full(saved.town, Network(saved.town), day, saved.order_on(day).stops)
+    is_full(
+      saved.town,
+      saved.town.sweepers[0],
+      Network(saved.town, saved.town.sweepers[0].settings),
+      day,
+      saved.order_on(day).lineup.of(1),
+    )
   }
 
   town = planned.project.town
-  network = Network(town)
-  starts: List<List<Stop>> = [planned.project.order_on(day).stops, []]
+  network = Network(town, town.sweepers[0].settings)
+  starts: List<List<Stop>> = [planned.project.order_on(day).lineup.of(1), []]
   found = starts.filter_map(earlier => {
     stops = search_day(town, network, day, earlier, effort, seed: seed)
     var changed = copy planned.project
-    changed.settle(day, stops)
-    some(Redone { project: changed, route: try schedule(town, network, day, stops) })
+    changed.settle(day, alone(stops))
+    some(Redone {
+      project: changed,
+      route: try schedule(town, town.sweepers[0], network, day, stops),
+    })
   })
 
   best = try found.min_by(redone => badness(redone.route))

@@ -1,5 +1,6 @@
 import json
 import random
+import ./lineup { alone }
 import ../town/scribbles { scribbled_town }
 import ./project { read_project }
 
@@ -10,7 +11,7 @@ test "a redone day comes back from its saved text, with the other days unchanged
   // Going back to the yard after every curb is wasteful, if the day has time for it.
   var wasteful = copy planned.project
   swept = planned.on(:tuesday).route.swept()
-  wasteful.settle(:tuesday, swept.flat_map(curb => [Stop.curb(curb), :yard]))
+  wasteful.settle(:tuesday, alone(swept.flat_map(curb => [Stop.curb(curb), :yard])))
   before = plan_week(wasteful, effort: 0)
 
   found = redo_day(before, :tuesday, seed)

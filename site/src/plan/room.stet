@@ -2,6 +2,7 @@
 // search alone doesn't, since it tries only a few of the missed curbs in each round.
 import ../town/pins { Pin }
 import ../town/signs { Day }
+import ../town/sweeper { Sweeper }
 import ../town/town { Curb, Town }
 import ./drivable { begins_day, can_be_driven, ends_day, sums_up }
 import ./network { Network }
@@ -9,26 +10,40 @@ import ./problem { Problem, Stop }
 import ./stretch { Stretch }
 
 // Each curb that's due is either among the stops, or can't be put in anywhere.
-pub spec fn is_full(town: Town, roads: Network, day: Day, stops: [Stop]) -> Bool {
+pub spec fn is_full(town: Town, sweeper: Sweeper, roads: Network, day: Day, stops: [Stop]) -> Bool {
   every curb: Curb {
     town.hours_at(curb, day) is none
       or stops.has(:curb(curb))
-      or has_no_room(town, roads, day, stops, curb)
+      or has_no_room(town, sweeper, roads, day, stops, curb)
   }
 }
 
 // A trip to the yard may be added before the curb, after it, or both.
-spec fn has_no_room(town: Town, roads: Network, day: Day, stops: [Stop], curb: Curb) -> Bool {
+spec fn has_no_room(
+  town: Town,
+  sweeper: Sweeper,
+  roads: Network,
+  day: Day,
+  stops: [Stop],
+  curb: Curb,
+) -> Bool {
   stop = Stop.curb(curb)
-  fits_nowhere(town, roads, day, stops, [stop])
-    and fits_nowhere(town, roads, day, stops, [:yard, stop])
-    and fits_nowhere(town, roads, day, stops, [stop, :yard])
-    and fits_nowhere(town, roads, day, stops, [:yard, stop, :yard])
+  fits_nowhere(town, sweeper, roads, day, stops, [stop])
+    and fits_nowhere(town, sweeper, roads, day, stops, [:yard, stop])
+    and fits_nowhere(town, sweeper, roads, day, stops, [stop, :yard])
+    and fits_nowhere(town, sweeper, roads, day, stops, [:yard, stop, :yard])
 }
 
-spec fn fits_nowhere(town: Town, roads: Network, day: Day, stops: [Stop], more: [Stop]) -> Bool {
+spec fn fits_nowhere(
+  town: Town,
+  sweeper: Sweeper,
+  roads: Network,
+  day: Day,
+  stops: [Stop],
+  more: [Stop],
+) -> Bool {
   every at in 0..=stops.size {
-    not can_be_driven(town, roads, day, stops[..at] + more + stops[at..])
+    not can_be_driven(town, sweeper.settings, roads, day, stops[..at] + more + stops[at..])
       or any pin in town.pins { pin.day == day and is_split_at(pin, stops, at) }
   }
 }
@@ -64,25 +79,37 @@ pub spec fn has_no_idle_trips(stops: [Stop]) -> Bool {
 }
 
 // Whether the stops miss a curb that could simply be put in.
-pub fn has_room(town: Town, network: Network, day: Day, stops: [Stop]) -> Bool {
-  claim result or is_full(town, network, day, without_idle_trips(stops))
+pub fn has_room(town: Town, sweeper: Sweeper, network: Network, day: Day, stops: [Stop]) -> Bool {
+  claim result or is_full(town, sweeper, network, day, without_idle_trips(stops))
 
-  with_more(town, network, day, without_idle_trips(stops)) is not none
+  with_more(town, sweeper, network, day, without_idle_trips(stops)) is not none
 }
 
-pub fn topped_up(town: Town, network: Network, day: Day, take stops: List<Stop>) -> List<Stop> {
-  claim is_full(town, network, day, result) and has_no_idle_trips(result)
-  claim not has_room(town, network, day, result)
+pub fn topped_up(
+  town: Town,
+  sweeper: Sweeper,
+  network: Network,
+  day: Day,
+  take stops: List<Stop>,
+) -> List<Stop> {
+  claim is_full(town, sweeper, network, day, result) and has_no_idle_trips(result)
+  claim not has_room(town, sweeper, network, day, result)
 
   loop {
     stops = without_idle_trips(stops)
-    stops = with_more(town, network, day, stops) else return stops
+    stops = with_more(town, sweeper, network, day, stops) else return stops
   }
 }
 
 // Tries each missed curb once, and returns none if there was room for none of them.
-fn with_more(town: Town, network: Network, day: Day, stops: [Stop]) -> List<Stop>? {
-  claim if result is none { is_full(town, network, day, stops) }
+fn with_more(
+  town: Town,
+  sweeper: Sweeper,
+  network: Network,
+  day: Day,
+  stops: [Stop],
+) -> List<Stop>? {
+  claim if result is none { is_full(town, sweeper, network, day, stops) }
 
   made = Set.of(stops)
   missed = town.curbs_due(day).filter(curb => not made.has(:curb(curb)))
@@ -92,12 +119,12 @@ fn with_more(town: Town, network: Network, day: Day, stops: [Stop]) -> List<Stop
 
   if missed.is_empty() { return none }
 
-  problem = Problem(town, network, day)
+  problem = Problem(town, sweeper, network, day)
   var longer: List<Stop> = stops, gaps = gaps_in(problem, stops), has_grown = false
   for at, curb in missed {
     invariant are_gaps_in(problem, longer, gaps) and (has_grown or longer == stops)
     invariant has_grown or every tried in missed[..at] {
-      has_no_room(problem.town, problem.network, problem.day, stops, tried)
+      has_no_room(problem.town, problem.sweeper, problem.network, problem.day, stops, tried)
     }
 
     longer = with_curb(problem, longer, gaps, curb) else continue
@@ -161,7 +188,7 @@ fn Gap.filled(self, problem: Problem, summary: Stretch?) -> Stretch? {
 fn with_curb(problem: Problem, stops: [Stop], gaps: [Gap], curb: Curb) -> List<Stop>? {
   proved require are_gaps_in(problem, stops, gaps)
   claim if result is none {
-    has_no_room(problem.town, problem.network, problem.day, stops, curb)
+    has_no_room(problem.town, problem.sweeper, problem.network, problem.day, stops, curb)
   }
 
   stop = Stop.curb(curb)
@@ -174,7 +201,7 @@ data Fit { stops: List<Stop>, cost: Int }
 fn best_fit(problem: Problem, stops: [Stop], gaps: [Gap], more: [Stop]) -> Fit? {
   proved require are_gaps_in(problem, stops, gaps)
   claim if result is none and not more.is_empty() {
-    fits_nowhere(problem.town, problem.network, problem.day, stops, more)
+    fits_nowhere(problem.town, problem.sweeper, problem.network, problem.day, stops, more)
   }
 
   stretch = problem.stretch_of(more)

@@ -1,4 +1,5 @@
 import random
+import ./lineup { alone }
 import ../town/fixtures { inside_posted, right, sign }
 import ../town/scribbles { any_sign, any_stroke, scribbled_town }
 import ../town/signs { Hours }
@@ -11,7 +12,7 @@ import ./week { Week, plan_week }
 
 // Drives the stops one by one, by the model's own roads.
 fn can_drive(town: Town, roads: Atlas, day: Day, stops: [Stop]) -> Bool {
-  sweeper = town.sweeper
+  sweeper = town.sweepers[0].settings
   var place: Lane? = none, time = sweeper.shift.from * 60, debris = 0, water = 0
   for stop in stops {
     next = if stop is :curb(curb) { some(town.lane_beside(curb)) } else { none }
@@ -57,7 +58,7 @@ fn expect_no_needless_misses(planned: Week) {
   town = planned.project.town
   roads = atlas_of(town)
   for day in [Day.monday, :tuesday] {
-    stops = planned.project.order_on(day).stops
+    stops = planned.project.order_on(day).lineup.of(1)
     expect curbs_in(stops) == planned.on(day).route.swept()
     expect stops.is_empty() or can_drive(town, roads, day, stops)
     for miss in planned.on(day).misses {
@@ -72,8 +73,12 @@ fn expect_no_needless_misses(planned: Week) {
 fn crowded_town(edit rng: random.Rng) -> Town {
   strokes = 14 + rng.below(10)
   var town = scribbled_town(edit rng, strokes)
-  town.sweeper.sweeping_mph = 1
-  town.sweeper.shift = Hours { from: 6 * 60 + rng.below(20), until: 8 * 60 + rng.below(60) }
+  town.sweepers[0].settings.sweeping_mph = 1
+  town.sweepers[0].settings.shift = Hours {
+    from: 6 * 60 + rng.below(20),
+    until: 8 * 60 + rng.below(60),
+  }
+
   town
 }
 
@@ -117,15 +122,16 @@ test "a saved route stays just as it was, unless it misses a curb that could be 
 ) {
   var rng = random.new(seed)
   var town = scribbled_town(edit rng, 3 + Int(seed % 6))
-  town.sweeper.sweeping_mph = 1 + rng.below(4)
+  town.sweepers[0].settings.sweeping_mph = 1 + rng.below(4)
   var project = plan_week(Project { town }, effort: 0).project
-  var stops = project.order_on(:monday).stops
+  var stops = project.order_on(:monday).lineup.of(1)
   for _ in 0..rng.below(3) { edit_by_hand(edit stops, edit rng) }
-  project.settle(:monday, stops)
+  project.settle(:monday, alone(stops))
 
   (roads, shown) = (atlas_of(town), plan_week(project, effort: 1).on(:monday).route)
   expect not has_needless_miss(shown, roads)
-  if schedule(town, Network(town), :monday, stops) is some(saved) {
+  if schedule(town, town.sweepers[0], Network(town, town.sweepers[0].settings), :monday, stops)
+      is some(saved) {
     expect has_needless_miss(saved, roads) or shown == saved
   }
 }
@@ -136,7 +142,13 @@ test "a curb that even the full search leaves out is put in" {
 }
 
 fn topped_up_in(town: Town, blocks: [Int]) -> List<Stop> {
-  topped_up(town, Network(town), :monday, blocks.map(inside))
+  topped_up(
+    town,
+    town.sweepers[0],
+    Network(town, town.sweepers[0].settings),
+    :monday,
+    blocks.map(inside),
+  )
 }
 
 fn inside(block: Int) -> Stop { :curb(right(block)) }
@@ -150,7 +162,7 @@ test "a curb goes in where it costs least, but not in the middle of a pin" {
 
 test "a curb that needs a refill goes in with one" {
   var town = inside_posted()
-  town.sweeper.water_miles = 1.5
+  town.sweepers[0].settings.water_miles = 1.5
   town.post(right(4), sign(11, 12))
   expect topped_up_in(town, [1, 2, 3]) == [inside(1), inside(2), inside(3), :yard, inside(4)]
 }

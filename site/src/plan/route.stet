@@ -1,7 +1,7 @@
 // A day's route, and the rules that every route keeps. The page can show or print only a Route, and
 // only this file can make one, so the planner that proposes the steps needn't be trusted.
 import ../town/signs { Day }
-import ../town/sweeper { Load, seconds_for }
+import ../town/sweeper { Load, Settings, Sweeper, seconds_for }
 import ../town/town { Curb, Lane, Town, Turn }
 
 // One pass along one block. The brushes are up unless there's a `swept` curb. A step that
@@ -10,6 +10,7 @@ pub data Step { lane: Lane, swept: Curb?, leaves_yard: Bool, start: Int, end: In
 
 pub type Route {
   pub readonly town: Town,
+  pub readonly sweeper: Sweeper,
   pub readonly day: Day,
   pub readonly steps: List<Step>,
   pub readonly missed: List<Curb>,
@@ -21,9 +22,9 @@ pub type Route {
   }
   claim every step in @steps { is_within_hours(@town, @day, step) }
   claim every step in @steps { goes_with_traffic(@town, step) }
-  claim every step in @steps { can_be_driven(@town, step) }
-  claim every i in 0..@steps.size { is_entered_legally(@town, @steps, i) }
-  claim every i in 0..@steps.size { is_within_capacity(@town, @steps, i) }
+  claim every step in @steps { can_be_driven(@town, @sweeper.settings, step) }
+  claim every i in 0..@steps.size { is_entered_legally(@town, @sweeper.settings, @steps, i) }
+  claim every i in 0..@steps.size { is_within_capacity(@town, @sweeper.settings, @steps, i) }
   claim if @steps.last() is some(last) { @town.line_of(last.lane).to == @town.yard }
 
 // The rules below read the town's own fields, and not the helpers that the planner uses, so that
@@ -59,16 +60,16 @@ spec fn goes_with_traffic(town: Town, step: Step) -> Bool {
 }
 
 // The step is within the shift, and is no faster than the sweeper can go.
-spec fn can_be_driven(town: Town, step: Step) -> Bool {
+spec fn can_be_driven(town: Town, settings: Settings, step: Step) -> Bool {
   block = town.blocks.get(step.lane.block) else return false
-  shift = town.sweeper.shift
-  mph = if step.swept is none { town.sweeper.driving_mph } else { town.sweeper.sweeping_mph }
+  shift = settings.shift
+  mph = if step.swept is none { settings.driving_mph } else { settings.sweeping_mph }
   shift.from * 60 <= step.start <= step.end <= shift.until * 60
     and block.line.feet() * 3600 <= (step.end - step.start) * mph * 5280
 }
 
 // A step begins where and after the last one ended, by a legal turn or by a stop in the yard.
-spec fn is_entered_legally(town: Town, steps: [Step], i: Int) -> Bool {
+spec fn is_entered_legally(town: Town, settings: Settings, steps: [Step], i: Int) -> Bool {
   require 0 <= i < steps.size
 
   step = steps[i]
@@ -78,7 +79,7 @@ spec fn is_entered_legally(town: Town, steps: [Step], i: Int) -> Bool {
   last = steps[i - 1]
   if town.line_of(last.lane).to != corner { return false }
   if step.leaves_yard {
-    return corner == town.yard and step.start >= last.end + town.sweeper.yard_minutes * 60
+    return corner == town.yard and step.start >= last.end + settings.yard_minutes * 60
   }
 
   is_u_turn = step.lane.block == last.lane.block and step.lane.is_forward != last.lane.is_forward
@@ -88,11 +89,11 @@ spec fn is_entered_legally(town: Town, steps: [Step], i: Int) -> Bool {
 
   step.start >= last.end
     and not town.forbidden_turns.has(Turn { from: last.lane, into: step.lane })
-    and (not is_u_turn or is_dead_end or town.sweeper.can_u_turn)
+    and (not is_u_turn or is_dead_end or settings.can_u_turn)
 }
 
 // The load counts all that was swept since the yard, and the hopper and the tank are enough for it.
-spec fn is_within_capacity(town: Town, steps: [Step], i: Int) -> Bool {
+spec fn is_within_capacity(town: Town, settings: Settings, steps: [Step], i: Int) -> Bool {
   require 0 <= i < steps.size
 
   step = steps[i]
@@ -101,8 +102,8 @@ spec fn is_within_capacity(town: Town, steps: [Step], i: Int) -> Bool {
   feet = if step.swept is none { 0 } else { block.line.feet() }
   step.load.water == before.water + feet
     and step.load.debris == before.debris + (if block.is_leafy { 3 * feet } else { feet })
-    and step.load.water <= town.sweeper.water_miles.units * 528
-    and step.load.debris <= town.sweeper.hopper_miles.units * 528
+    and step.load.water <= settings.water_miles.units * 528
+    and step.load.debris <= settings.hopper_miles.units * 528
 }
 
 spec fn has_no_repeats(steps: [Step]) -> Bool {
@@ -113,45 +114,59 @@ spec fn has_no_repeats(steps: [Step]) -> Bool {
   }
 }
 
-spec fn keep_the_rules(town: Town, day: Day, steps: [Step]) -> Bool {
+spec fn keep_the_rules(town: Town, sweeper: Sweeper, day: Day, steps: [Step]) -> Bool {
+  settings = sweeper.settings
   each_is_legal = every step in steps {
-    is_within_hours(town, day, step) and goes_with_traffic(town, step) and can_be_driven(town, step)
+    is_within_hours(town, day, step)
+      and goes_with_traffic(town, step)
+      and can_be_driven(town, settings, step)
   }
 
   each_is_legal
     and has_no_repeats(steps)
     and (every i in 0..steps.size {
-      is_entered_legally(town, steps, i) and is_within_capacity(town, steps, i)
+      is_entered_legally(town, settings, steps, i) and is_within_capacity(town, settings, steps, i)
     })
     and (steps.is_empty() or town.line_of(steps[steps.size - 1].lane).to == town.yard)
 }
 
 // Returns none if the steps break a rule.
-pub fn Route.new(take town: Town, day: Day, take steps: List<Step>) -> Route? {
+pub fn Route.new(
+  take town: Town,
+  take sweeper: Sweeper,
+  day: Day,
+  take steps: List<Step>,
+) -> Route? {
   claim if result is some(route) {
-    identical(route.town, town) and route.day == day and route.steps == steps
+    identical(route.town, town)
+      and route.sweeper == sweeper
+      and route.day == day
+      and route.steps == steps
   }
 
   // Steps that keep the rules are never refused.
-  claim if keep_the_rules(town, day, steps) { result is not none }
+  claim if keep_the_rules(town, sweeper, day, steps) { result is not none }
 
-  if not steps.all(step => is_legal(town, day, step)) { return none }
+  settings = sweeper.settings
+  if not steps.all(step => is_legal(town, settings, day, step)) { return none }
   for i in 0..steps.size {
-    if not follows_on(town, steps, i) or not has_true_load(town, steps, i) { return none }
+    if not follows_on(town, settings, steps, i) or not has_true_load(town, settings, steps, i) {
+      return none
+    }
   }
 
   if steps.last() is some(last) and town.line_of(last.lane).to != town.yard { return none }
 
   swept = try swept_once(steps)
   missed = town.curbs_due(day).filter(curb => not swept.has(curb))
-  Route { town, day, steps, missed }
+  Route { town, sweeper, day, steps, missed }
 }
 
-fn is_legal(town: Town, day: Day, step: Step) -> Bool {
+fn is_legal(town: Town, settings: Settings, day: Day, step: Step) -> Bool {
   claim result
     == (is_within_hours(town, day, step)
       and goes_with_traffic(town, step)
-      and can_be_driven(town, step))
+      and can_be_driven(town, settings, step))
 
   if not town.is_open(step.lane) { return false }
   if step.swept is some(curb) {
@@ -159,8 +174,8 @@ fn is_legal(town: Town, day: Day, step: Step) -> Bool {
     if not is_during(step, hours) or town.lane_beside(curb) != step.lane { return false }
   }
 
-  mph = if step.swept is none { town.sweeper.driving_mph } else { town.sweeper.sweeping_mph }
-  is_during(step, town.sweeper.shift)
+  mph = if step.swept is none { settings.driving_mph } else { settings.sweeping_mph }
+  is_during(step, settings.shift)
     and step.end - step.start >= seconds_for(town.block(step.lane.block).line.feet(), mph)
 }
 
@@ -168,9 +183,9 @@ fn is_during(step: Step, hours: signs.Hours) -> Bool {
   hours.first_second() <= step.start <= step.end <= hours.last_second()
 }
 
-fn follows_on(town: Town, steps: [Step], i: Size) -> Bool {
+fn follows_on(town: Town, settings: Settings, steps: [Step], i: Size) -> Bool {
   require i < steps.size
-  claim result == is_entered_legally(town, steps, i)
+  claim result == is_entered_legally(town, settings, steps, i)
 
   step = steps[i]
   if step.leaves_yard and town.line_of(step.lane).from != town.yard { return false }
@@ -178,22 +193,22 @@ fn follows_on(town: Town, steps: [Step], i: Size) -> Bool {
 
   last = steps[i - 1]
   if step.leaves_yard {
-    town.line_of(last.lane).to == town.yard
-      and step.start - last.end >= town.sweeper.yard_minutes * 60
+    town.line_of(last.lane).to == town.yard and step.start - last.end >= settings.yard_minutes * 60
   } else {
-    town.is_allowed(Turn { from: last.lane, into: step.lane }) and step.start >= last.end
+    town.is_allowed(Turn { from: last.lane, into: step.lane }, settings.can_u_turn)
+      and step.start >= last.end
   }
 }
 
-fn has_true_load(town: Town, steps: [Step], i: Size) -> Bool {
+fn has_true_load(town: Town, settings: Settings, steps: [Step], i: Size) -> Bool {
   require i < steps.size
-  claim result == is_within_capacity(town, steps, i)
+  claim result == is_within_capacity(town, settings, steps, i)
 
   step = steps[i]
   block = town.blocks.get(step.lane.block) else return false
   before = if i == 0 or step.leaves_yard { Load {} } else { steps[i - 1].load }
   after = if step.swept is none { before } else { before.plus(block.load()) }
-  step.load == after and after.fits(town.sweeper.capacity())
+  step.load == after and after.fits(settings.capacity())
 }
 
 // The curbs that the steps sweep, or none if they sweep one twice.

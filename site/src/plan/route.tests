@@ -30,10 +30,13 @@ fn lap(start: Int) -> List<Step> {
   steps
 }
 
-fn is_accepted(town: Town, steps: List<Step>) -> Bool { Route(town, :monday, steps) is not none }
+fn is_accepted(town: Town, steps: List<Step>) -> Bool {
+  Route(town, town.sweepers[0], :monday, steps) is not none
+}
 
 test "the side that a route doesn't sweep is listed as missed" {
-  route = Route(posted_town(), :monday, lap(eight_am)) else panic("the lap is legal")
+  route = Route(posted_town(), posted_town().sweepers[0], :monday, lap(eight_am))
+    else panic("the lap is legal")
   expect route.swept() == [right(1)] and route.missed == [left(1)]
   expect (route.sweeping_feet(), route.brushes_up_feet(), route.yard_trips()) == (2640, 7920, 0)
 }
@@ -42,7 +45,7 @@ test "sweeping has to start and end within the posted hours, on the posted day" 
   expect not is_accepted(posted_town(), lap(eight_am - 1))
   expect is_accepted(posted_town(), lap(10 * 3600 - 360))
   expect not is_accepted(posted_town(), lap(10 * 3600 - 359))
-  expect Route(posted_town(), :tuesday, lap(eight_am)) is none
+  expect Route(posted_town(), posted_town().sweepers[0], :tuesday, lap(eight_am)) is none
 }
 
 test "a curb can't be swept twice" {
@@ -67,8 +70,8 @@ test "a route can't skip a block, turn round mid-street or end away from the yar
 
 test "a route can't use more water than the tank holds" {
   var town = posted_town()
-  town.sweeper.water_miles = 0.5
+  town.sweepers[0].settings.water_miles = 0.5
   expect is_accepted(town, lap(eight_am))
-  town.sweeper.water_miles = 0.4
+  town.sweepers[0].settings.water_miles = 0.4
   expect not is_accepted(town, lap(eight_am))
 }

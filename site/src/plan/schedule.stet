@@ -1,24 +1,31 @@
 // Turns an order of stops into a route, with every block driven and the time of each.
 import ../town/signs { Day }
-import ../town/sweeper { Load, seconds_for }
+import ../town/sweeper { Load, Settings, Sweeper, seconds_for }
 import ../town/town { Curb, Lane, Town }
 import ./network { Network, Place, yard }
 import ./problem { Stop }
 import ./route { Route, Step }
 
-type Truck { place: Place = yard, time: Int, load: Load = Load {}, steps: List<Step> = [] }
+type Truck {
+  settings: Settings,
+  place: Place = yard,
+  time: Int,
+  load: Load = Load {},
+  steps: List<Step> = [],
+}
 
 spec fn Truck.has_swept(self, curb: Curb) -> Bool { @steps.count(step => step.swept == curb) > 0 }
 
 // Returns none if the stops can't be made in this order.
-pub fn schedule(town: Town, network: Network, day: Day, stops: [Stop]) -> Route? {
+pub fn schedule(town: Town, sweeper: Sweeper, network: Network, day: Day, stops: [Stop]) -> Route? {
   claim if result is some(route) {
     identical(route.town, town)
+      and route.sweeper == sweeper
       and route.day == day
       and every curb in route.missed { not stops.has(:curb(curb)) }
   }
 
-  var truck = Truck { time: town.sweeper.shift.first_second() }
+  var truck = Truck { settings: sweeper.settings, time: sweeper.settings.shift.first_second() }
   for at, stop in stops {
     invariant every curb: Curb { not stops[..at].has(:curb(curb)) or truck.has_swept(curb) }
 
@@ -29,7 +36,7 @@ pub fn schedule(town: Town, network: Network, day: Day, stops: [Stop]) -> Route?
   }
 
   truck.drive_to(town, network, yard)
-  Route(town, day, truck.steps)
+  Route(town, sweeper, day, truck.steps)
 }
 
 fn Truck.sweep(edit self, town: Town, network: Network, curb: Curb, opens: Int) {
@@ -50,7 +57,7 @@ fn Truck.sweep(edit self, town: Town, network: Network, curb: Curb, opens: Int) 
 fn Truck.dump_and_refill(edit self, town: Town, network: Network) {
   @drive_to(town, network, yard)
   @place = yard
-  @time += town.sweeper.yard_minutes * 60
+  @time += @settings.yard_minutes * 60
   @load = Load {}
 }
 
@@ -59,7 +66,7 @@ fn Truck.drive_to(edit self, town: Town, network: Network, place: Place) {
 }
 
 fn Truck.pass(edit self, town: Town, network: Network, lane: Lane, swept: Curb?) {
-  mph = if swept is none { town.sweeper.driving_mph } else { town.sweeper.sweeping_mph }
+  mph = if swept is none { @settings.driving_mph } else { @settings.sweeping_mph }
   end = @time + seconds_for(town.block(lane.block).line.feet(), mph)
   @steps.push(Step { lane, swept, leaves_yard: @place == yard, start: @time, end, load: @load })
   @place = network.place_of(lane)

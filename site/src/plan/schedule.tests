@@ -6,7 +6,8 @@ test "the sweeper leaves just in time, waits for later hours, and takes its time
   town.block(4).right_sign = sign(9, 10)
   town.block(1).left_sign = sign(9, 10)
   stops: List<Stop> = [:curb(right(2)), :curb(right(4)), :yard, :curb(left(1))]
-  route = schedule(town, Network(town), :monday, stops) else panic("these stops can be made")
+  route = schedule(town, town.sweepers[0], Network(town, town.sweepers[0].settings), :monday, stops)
+    else panic("these stops can be made")
 
   // Each step is given by its lane, and the minutes after 8:00 when it starts.
   expect route.steps.map(step => (step.lane, step.start / 60 - 480)) == [
@@ -14,5 +15,11 @@ test "the sweeper leaves just in time, waits for later hours, and takes its time
     (forward(1), 81), (forward(5), 83), (backward(5), 85), (backward(1), 87),
   ]
   expect route.yard_trips() == 1 and route.missed.is_empty()
-  expect schedule(town, Network(town), :monday, stops.reversed()) is none
+  expect schedule(
+    town,
+    town.sweepers[0],
+    Network(town, town.sweepers[0].settings),
+    :monday,
+    stops.reversed(),
+  ) is none
 }

@@ -3,8 +3,8 @@ import ../town/town { Town }
 import ./network { Network }
 
 fn best_stops(town: Town) -> List<Stop> {
-  network = Network(town)
-  problem = Problem(town, network, :monday)
+  network = Network(town, town.sweepers[0].settings)
+  problem = Problem(town, town.sweepers[0], network, :monday)
   problem.stops_of(improve(problem, mend(problem, []), seed: 1, rounds_per_job: 20).pieces)
 }
 
@@ -14,7 +14,7 @@ test "the inside of the square is swept in one lap" {
 
 test "a tank that lasts half a lap is refilled once" {
   var town = inside_posted()
-  town.sweeper.water_miles = 1.0
+  town.sweepers[0].settings.water_miles = 1.0
   expect best_stops(town).size == 5 and best_stops(town)[2] == :yard
 }
 
@@ -26,8 +26,8 @@ test "earlier hours come first, however far away" {
 
 test "an earlier order is followed, without its repeats or the curbs that are no longer due" {
   town = inside_posted()
-  network = Network(town)
-  problem = Problem(town, network, :monday)
+  network = Network(town, town.sweepers[0].settings)
+  problem = Problem(town, town.sweepers[0], network, :monday)
   tour = Tour.following(problem, [3, 9, 1, 3].map(id => Stop.curb(right(id))))
   expect problem.stops_of(tour.pieces) == [:curb(right(3)), :curb(right(1))]
 }

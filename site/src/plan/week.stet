@@ -1,4 +1,5 @@
 // Plans every day of the week.
+import ./lineup { alone }
 import ../town/signs { Day }
 import ../town/town { Town }
 import ./directions { Instruction, directions_for }
@@ -27,7 +28,9 @@ pub type Week { pub readonly project: Project, pub readonly days: List<DayPlan> 
   claim every plan in @days { plan.directions == directions_for(plan.route) }
   claim every plan in @days { is_saved_in(@project, plan.route) }
   claim every plan in @days {
-    every curb in plan.route.missed { not @project.order_on(plan.route.day).stops.has(:curb(curb)) }
+    every curb in plan.route.missed {
+      not @project.order_on(plan.route.day).lineup.of(1).has(:curb(curb))
+    }
   }
 
 // The project has a settled order for the route's day, which gives just this route and has no room
@@ -35,8 +38,20 @@ pub type Week { pub readonly project: Project, pub readonly days: List<DayPlan> 
 pub spec fn is_saved_in(project: Project, route: Route) -> Bool {
   order = project.orders.get(route.day) else return false
   not order.is_stale
-    and not has_room(project.town, Network(project.town), route.day, order.stops)
-    and schedule(project.town, Network(project.town), route.day, order.stops) is some(saved)
+    and not has_room(
+      project.town,
+      project.town.sweepers[0],
+      Network(project.town, project.town.sweepers[0].settings),
+      route.day,
+      order.lineup.of(1),
+    )
+    and schedule(
+      project.town,
+      project.town.sweepers[0],
+      Network(project.town, project.town.sweepers[0].settings),
+      route.day,
+      order.lineup.of(1),
+    ) is some(saved)
     and identical(saved, route)
 }
 
@@ -53,23 +68,30 @@ pub fn plan_week(project: Project, effort: Int = usual_effort) -> Week {
 
   // However its order was saved, no day misses a curb that its route has room for.
   claim every day: Day {
-    stops = without_idle_trips(result.project.order_on(day).stops)
-    is_full(project.town, Network(project.town), day, stops)
+    stops = without_idle_trips(result.project.order_on(day).lineup.of(1))
+    is_full(
+      project.town,
+      project.town.sweepers[0],
+      Network(project.town, project.town.sweepers[0].settings),
+      day,
+      stops,
+    )
   }
 
   town = project.town
-  network = Network(town)
+  network = Network(town, town.sweepers[0].settings)
   var planned = Project { town }, days = List<DayPlan>()
   for day in Day.all {
     stops = stops_for(project, network, day, effort)
-    route = schedule(town, network, day, stops) else panic("the search proposed an illegal route")
+    route = schedule(town, town.sweepers[0], network, day, stops)
+      else panic("the search proposed an illegal route")
     days.push(DayPlan {
       misses: misses_of(route, network),
       directions: directions_for(route),
       route,
     })
 
-    planned.settle(day, stops)
+    planned.settle(day, alone(stops))
   }
 
   Week { project: planned, days }
@@ -77,24 +99,25 @@ pub fn plan_week(project: Project, effort: Int = usual_effort) -> Week {
 
 fn stops_for(project: Project, network: Network, day: Day, effort: Int) -> List<Stop> {
   spec saved = project.order_on(day)
-  claim not has_room(project.town, network, day, result)
-  claim is_full(project.town, network, day, without_idle_trips(result))
+  claim not has_room(project.town, project.town.sweepers[0], network, day, result)
+  claim is_full(project.town, project.town.sweepers[0], network, day, without_idle_trips(result))
   claim saved.is_stale
-    or schedule(project.town, network, day, saved.stops) is none
-    or has_room(project.town, network, day, saved.stops)
-    or result == saved.stops
+    or schedule(project.town, project.town.sweepers[0], network, day, saved.lineup.of(1)) is none
+    or has_room(project.town, project.town.sweepers[0], network, day, saved.lineup.of(1))
+    or result == saved.lineup.of(1)
 
   order = project.order_on(day)
 
   // A file that's old or was edited by hand can have an order that isn't stale and still won't do.
   if not order.is_stale
-      and schedule(project.town, network, day, order.stops) is not none
-      and not has_room(project.town, network, day, order.stops) {
-    return order.stops
+      and schedule(project.town, project.town.sweepers[0], network, day, order.lineup.of(1))
+        is not none
+      and not has_room(project.town, project.town.sweepers[0], network, day, order.lineup.of(1)) {
+    return order.lineup.of(1)
   }
 
   // The search starts from the old order, which therefore stays unless a better one turns up.
-  search_day(project.town, network, day, order.stops, effort)
+  search_day(project.town, network, day, order.lineup.of(1), effort)
 }
 
 // A pin that can't be kept is set aside, so that its curbs are still swept if they can be.
@@ -106,17 +129,17 @@ pub fn search_day(
   effort: Int,
   seed: Int = 1,
 ) -> List<Stop> {
-  claim is_full(town, network, day, result) and has_no_idle_trips(result)
-  claim not has_room(town, network, day, result)
+  claim is_full(town, town.sweepers[0], network, day, result) and has_no_idle_trips(result)
+  claim not has_room(town, town.sweepers[0], network, day, result)
 
   var pins = town.pins_on(day), stops: List<Stop> = earlier
   loop {
-    problem = Problem(town, network, day, pins, stops)
+    problem = Problem(town, town.sweepers[0], network, day, pins, stops)
     tour = improve(problem, mend(problem, stops), seed, rounds_per_job: effort)
     left_out = tour.left_out(problem).map(job => problem.jobs[job].curbs)
     stops = problem.stops_of(tour.pieces)
     broken = pins.find_where(pin => left_out.has(pin.curbs))
-      else return topped_up(town, network, day, stops)
+      else return topped_up(town, town.sweepers[0], network, day, stops)
     _ = pins.remove(broken)
   }
 }

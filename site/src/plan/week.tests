@@ -1,10 +1,11 @@
+import ./lineup { alone }
 import ../town/fixtures {
   Quirk, Small, at, backward, draw_through, grid_town, inside_posted, left, right, sign, town_with,
 }
 import ../town/pins { Pin }
 import ../town/sample { sample_town }
 import ../town/signs { Hours, Sign }
-import ../town/sweeper { Sweeper }
+import ../town/sweeper { Settings }
 import ../town/town { Curb, Town, Turn }
 
 test "the sample town is swept but for Heron Ct, which is posted before the shift" {
@@ -25,7 +26,7 @@ expect plan_week(Project { town: Town {} }).days.all(plan => plan.route.steps.is
 
 test "an order stands until a change bears on its day" {
   var project = Project { town: inside_posted() }, town = inside_posted()
-  project.settle(:monday, [4, 3, 2, 1].map(id => Stop.curb(right(id))))
+  project.settle(:monday, alone([4, 3, 2, 1].map(id => Stop.curb(right(id)))))
   town.block(1).street = "Renamed St"
   town.post(left(5), sign(8, 10, day: :friday))
   project.set_town(town)
@@ -41,7 +42,7 @@ test "pinning on Friday, or naming a pin, leaves Monday's route as it was printe
   for curb in [right(5), left(5)] { town.post(curb, sign(8, 10, day: :friday)) }
   town.pins = [Pin { day: :monday, curbs: [right(3), right(2)] }]
   var project = Project { town: copy town }
-  project.settle(:monday, [4, 3, 2, 1].map(id => Stop.curb(right(id))))
+  project.settle(:monday, alone([4, 3, 2, 1].map(id => Stop.curb(right(id)))))
 
   town.pins.push(Pin { day: :friday, curbs: [right(5), left(5)] })
   project.set_town(town)
@@ -54,7 +55,7 @@ test "pinning on Friday, or naming a pin, leaves Monday's route as it was printe
 
 test "a saved order that breaks the rules is replaced" (quirks: List<Quirk>, stops: List<Stop>) {
   var project = Project { town: town_with(quirks) }
-  project.settle(:monday, stops)
+  project.settle(:monday, alone(stops))
   route = plan_week(project, effort: 2).on(:monday).route
   expect route.swept().size + route.missed.size == project.town.curbs_due(:monday).size
 }
@@ -66,7 +67,7 @@ fn score(route: Route) -> (Int, Int) {
 
 // Tries every order that begins with `stops`, with and without a yard stop before each curb.
 fn best_score(town: Town, network: Network, stops: List<Stop>) -> (Int, Int)? {
-  route = try schedule(town, network, :monday, stops)
+  route = try schedule(town, town.sweepers[0], network, :monday, stops)
   var best = score(route)
   for curb in route.missed {
     best = min(best, best_score(town, network, stops + [:curb(curb)]) else best)
@@ -84,7 +85,7 @@ test "in a small town, the search does as well as trying every order" (quirks: L
   }
 
   route = plan_week(Project { town }).on(:monday).route
-  expect score(route) == best_score(town, Network(town), [])
+  expect score(route) == best_score(town, Network(town, town.sweepers[0].settings), [])
 }
 
 test "a long way round is found when it's the only one that misses nothing" {
@@ -107,7 +108,7 @@ test "a sweeper that sweeps faster than it drives still gets a route" {
   }
 
   shift = Hours { from: 360, until: 405 }
-  town.sweeper = Sweeper { sweeping_mph: 15, driving_mph: 2, yard_minutes: 1, shift }
+  town.sweepers[0].settings = Settings { sweeping_mph: 15, driving_mph: 2, yard_minutes: 1, shift }
   expect plan_week(Project { town }).on(:monday).route.swept() == [left(1), left(2), right(2)]
 }
 
@@ -124,7 +125,7 @@ test "a pin is kept even though it's the long way, and the rest is planned round
 
 test "a pin that's longer than a tank breaks off to refill" {
   var town = inside_posted()
-  town.sweeper.water_miles = 0.5
+  town.sweepers[0].settings.water_miles = 0.5
   route = route_with_pin(town, [4, 3, 2, 1].map(right))
   expect route.swept() == [4, 3, 2, 1].map(right) and route.yard_trips() == 3
 }

@@ -1,4 +1,5 @@
 import test_tabs { css, wait }
+import ../plan/lineup { alone }
 import ../plan/problem { Stop }
 import ../plan/project { Project }
 import ../town/fixtures { hill_rd, inside_posted, left, right, sign }
@@ -12,7 +13,7 @@ with test_tabs
 fn wasteful_project() -> Project {
   var wasteful = Project { town: inside_posted() }
   wasteful.town.pins = [Pin { day: :monday, curbs: [right(3), right(2)] }]
-  wasteful.settle(:monday, [4, 3, 2, 1].map(id => Stop.curb(right(id))))
+  wasteful.settle(:monday, alone([4, 3, 2, 1].map(id => Stop.curb(right(id)))))
   wasteful
 }
 
@@ -35,7 +36,7 @@ test "redoing the rest shortens the route round its pin, and can be undone" {
 test "the new route outlasts a reload, and the town and a wasteful Friday are left alone" {
   var before = wasteful_project()
   for id in 1..=2 { before.town.post(left(id), sign(8, 10, day: :friday)) }
-  before.settle(:friday, [:curb(left(1)), :curb(left(2))])
+  before.settle(:friday, alone([:curb(left(1)), :curb(left(2))]))
   tab = open_project(before)
   tab.click("Redo the rest")
   wait(1s)
@@ -51,7 +52,7 @@ test "the new route outlasts a reload, and the town and a wasteful Friday are le
   tab.click("Friday")
   tab.click("Redo the rest")
   wait(1s)
-  expect saved_project(tab).order_on(:friday).stops == [:curb(left(2)), :curb(left(1))]
+  expect saved_project(tab).order_on(:friday).lineup.of(1) == [:curb(left(2)), :curb(left(1))]
   expect saved_project(tab).order_on(:monday) == monday
 }
 

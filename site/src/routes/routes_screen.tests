@@ -7,7 +7,7 @@ with test_tabs
 
 test "the figures and the map add up for a day with a refill" {
   var town = inside_posted()
-  town.sweeper.water_miles = 1.0
+  town.sweepers[0].settings.water_miles = 1.0
   town.post(right(4), none)
   tab = open_with(town)
 
@@ -96,7 +96,7 @@ test "the directions are numbered as on the map, and pointing at one lights up i
 
 test "each curb's arrow points the way that it's swept, in the color of its load" {
   var town = square_town()
-  town.sweeper.water_miles = 0.5
+  town.sweepers[0].settings.water_miles = 0.5
   town.post(right(1), sign(8, 9))
   town.post(left(1), sign(10, 11))
   tab = open_with(town)

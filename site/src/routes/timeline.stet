@@ -30,10 +30,10 @@ pub view Timeline(route: Route) {
     <div class="gauges">
       <b>{clock_text(now)}</b>
       <span class="hopper">
-        <i class="swatch"></i>"Hopper {route.town.sweeper.hopper_percent(load)}%"
+        <i class="swatch"></i>"Hopper {route.sweeper.settings.hopper_percent(load)}%"
       </span>
       <span class="water">
-        <i class="swatch"></i>"Water {route.town.sweeper.water_percent(load)}%"
+        <i class="swatch"></i>"Water {route.sweeper.settings.water_percent(load)}%"
       </span>
     </div>
   </div>
@@ -89,11 +89,11 @@ view Levels(route: Route) {
   }
   <polyline
     class="hopper"
-    points={level_points(route, load => route.town.sweeper.hopper_percent(load))}
+    points={level_points(route, load => route.sweeper.settings.hopper_percent(load))}
   />
   <polyline
     class="water"
-    points={level_points(route, load => route.town.sweeper.water_percent(load))}
+    points={level_points(route, load => route.sweeper.settings.water_percent(load))}
   />
 }
 

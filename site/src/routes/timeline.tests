@@ -46,7 +46,7 @@ test "playing can be paused, and stops when another day is picked" {
 
 test "the chart and the gauges agree during a stop in the yard" {
   var town = square_town()
-  town.sweeper.water_miles = 0.5
+  town.sweepers[0].settings.water_miles = 0.5
   town.post(right(4), sign(8, 9))
   town.post(right(1), sign(9, 10))
   tab = open_with(town)

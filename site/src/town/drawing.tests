@@ -178,7 +178,7 @@ fn expect_rest_kept(before: Town, after: Town, stroke: Stroke) {
   })
 
   expect after.pins == followed.filter(pin => pin.curbs.size >= 2)
-  expect (after.name, after.sweeper) == (before.name, before.sweeper)
+  expect (after.name, after.sweepers) == (before.name, before.sweepers)
 }
 
 test "each stroke keeps the other blocks, and their signs, one-ways, turns and pins" (seed: u32) {

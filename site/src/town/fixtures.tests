@@ -2,7 +2,7 @@
 import ./drawing { draw_street }
 import ./geometry { Coordinate, Line, Point }
 import ./signs { Day, Hours, Sign }
-import ./sweeper { Sweeper }
+import ./sweeper { Settings, Sweeper }
 import ./town { Block, BlockId, Curb, Lane, Town, Traffic }
 
 pub fn at(x: Coordinate, y: Coordinate) -> Point { Point { x, y } }
@@ -39,7 +39,7 @@ pub fn square_town() -> Town {
       ((id, street, from, to)) => (id, Block { street, line: Line { from, to } }),
     ),
     yard: at(0, 0),
-    sweeper: Sweeper { sweeping_mph: 5, driving_mph: 15 },
+    sweepers: [Sweeper { settings: Settings { sweeping_mph: 5, driving_mph: 15 } }],
   }
 }
 
@@ -128,8 +128,8 @@ pub fn town_with(quirks: [Quirk]) -> Town {
         town.forbidden_turns.push(turns.get(turn % 6) else continue)
       }
       :plant_trees(block) => town.block(block % 5 + 1).is_leafy = true
-      :shrink_tank => town.sweeper.water_miles = 1.0
-      :allow_u_turns => town.sweeper.can_u_turn = true
+      :shrink_tank => town.sweepers[0].settings.water_miles = 1.0
+      :allow_u_turns => town.sweepers[0].settings.can_u_turn = true
     }
   }
 
@@ -150,5 +150,24 @@ pub fn grid_town(size: Int) -> Town {
     town.post(curb, sign(from_hour, from_hour + 4, day: Day.all[middle.x * 5 / (size * 400 + 1)]))
   }
 
+  town
+}
+
+// Main St runs a mile east from the yard and Elm St a mile west, each to a dead end. All four curbs
+// are posted for Monday from 8:00, and each takes 15 minutes. Those on the right lead outward.
+pub fn long_town(minutes: Int = 120, sweepers: Int = 1) -> Town {
+  var town = Town {}
+  draw_through(edit town, "Main St", [at(0, 0), at(5280, 0)])
+  draw_through(edit town, "Elm St", [at(0, 0), at(-5280, 0)])
+  hours = Hours { from: 480, until: 480 + minutes }
+  for curb in town.curbs() { town.post(curb, Sign { days: [:monday], hours }) }
+  with_sweepers(town, sweepers)
+}
+
+// The town with this many copies of its first sweeper, whose ids count from 1.
+pub fn with_sweepers(take town: Town, count: Int) -> Town {
+  first = copy town.sweepers[0]
+  town.sweepers =
+    List.filled_by(count, i => Sweeper { ..first, id: i + 1, name: "Sweeper {i + 1}" })
   town
 }

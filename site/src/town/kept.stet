@@ -17,7 +17,7 @@ pub spec fn keeps_the_rest(before: Town, after: Town) -> Bool {
   keeps_blocks(before, after)
     and keeps_blocks_unbroken(before, after)
     and keeps_turns(before, after)
-    and after.sweeper == before.sweeper
+    and after.sweepers == before.sweepers
     and (after.yard == before.yard or (before.yard is none and before.blocks.is_empty()))
 }
 
@@ -84,5 +84,5 @@ pub spec fn only_moves(before: Town, after: Town, corner: Point, to: Point) -> B
     and after.yard == (if before.yard == corner { some(to) } else { before.yard })
     and after.forbidden_turns == before.forbidden_turns
     and after.pins == before.pins
-    and after.sweeper == before.sweeper
+    and after.sweepers == before.sweepers
 }

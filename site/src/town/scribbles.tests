@@ -113,10 +113,10 @@ pub fn scribbled_town(edit rng: Rng, strokes: Int) -> Town {
   }
 
   if rng.below(2) == 0 { add_bridge(edit town, edit rng) }
-  town.sweeper.can_u_turn = rng.below(3) == 0
-  if rng.below(2) == 0 { town.sweeper.water_miles = 1.0 }
-  if rng.below(2) == 0 { town.sweeper.hopper_miles = 1.5 }
-  town.sweeper.yard_minutes = 1 + rng.below(15)
+  town.sweepers[0].settings.can_u_turn = rng.below(3) == 0
+  if rng.below(2) == 0 { town.sweepers[0].settings.water_miles = 1.0 }
+  if rng.below(2) == 0 { town.sweepers[0].settings.hopper_miles = 1.5 }
+  town.sweepers[0].settings.yard_minutes = 1 + rng.below(15)
   furnish(edit town, edit rng)
   town
 }

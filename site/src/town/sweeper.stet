@@ -1,13 +1,25 @@
-// The truck: how fast it goes, how much it holds, and when it works.
+// A truck: how fast it goes, how much it holds, and when it works.
 import ./geometry { feet_per_mile }
-import ./signs { Hours }
+import ./signs { Day, Hours }
 
 pub type Speed = Int where 1 <= it <= 60, "Enter a speed from 1 to 60."
 pub type YardMinutes = Int where 1 <= it <= 240, "Enter from 1 to 240 minutes."
 pub type Miles = Decimal(1) where 0.1 <= it <= 999.0, "Enter from 0.1 to 999 miles."
 
-// `hopper_miles` and `water_miles` are how much ordinary curb one hopper and one tank will do.
+pub type SweeperId = Int
+
+// Pins and saved orders go by the `id`, which outlasts a new name or place in the list.
 pub data Sweeper {
+  key id: SweeperId = 1,
+  name: Text = "Sweeper 1",
+  days: List<Day> = Day.all,
+  settings: Settings = Settings {},
+}
+
+pub fn Sweeper.works_on(self, day: Day) -> Bool { @days.has(day) }
+
+// `hopper_miles` and `water_miles` are how much ordinary curb one hopper and one tank will do.
+pub data Settings {
   sweeping_mph: Speed = 4,
   driving_mph: Speed = 15,
   hopper_miles: Miles = 6.0,
@@ -18,12 +30,12 @@ pub data Sweeper {
   can_u_turn: Bool = false,
 }
 
-// This sweeper, with just the settings that were changed between `before` and `after`. If its shift
-// would then end before it starts, it gets the whole of `after`'s.
-pub fn Sweeper.with_changes(self, before: Sweeper, after: Sweeper) -> Sweeper {
+// These settings, with just those that were changed between `before` and `after`. If the shift
+// would then end before it starts, they get the whole of `after`'s.
+pub fn Settings.with_changes(self, before: Settings, after: Settings) -> Settings {
   from = latest(@shift.from, before.shift.from, after.shift.from)
   until = latest(@shift.until, before.shift.until, after.shift.until)
-  Sweeper {
+  Settings {
     sweeping_mph: latest(@sweeping_mph, before.sweeping_mph, after.sweeping_mph),
     driving_mph: latest(@driving_mph, before.driving_mph, after.driving_mph),
     hopper_miles: latest(@hopper_miles, before.hopper_miles, after.hopper_miles),
@@ -49,12 +61,15 @@ pub fn Load.fits(self, limit: Load) -> Bool { @debris <= limit.debris and @water
 
 fn feet_in(miles: Miles) -> Int { miles.units * (feet_per_mile / 10) }
 
-pub fn Sweeper.capacity(self) -> Load {
+pub fn Settings.capacity(self) -> Load {
   Load { debris: feet_in(@hopper_miles), water: feet_in(@water_miles) }
 }
 
-pub fn Sweeper.hopper_percent(self, load: Load) -> Int { load.debris * 100 / @capacity().debris }
-pub fn Sweeper.water_percent(self, load: Load) -> Int { 100 - load.water * 100 / @capacity().water }
+pub fn Settings.hopper_percent(self, load: Load) -> Int { load.debris * 100 / @capacity().debris }
+
+pub fn Settings.water_percent(self, load: Load) -> Int {
+  100 - load.water * 100 / @capacity().water
+}
 
 // The time to cover a distance, rounded up to a whole second.
 pub fn seconds_for(feet: Int, mph: Speed) -> Int {
@@ -64,4 +79,4 @@ pub fn seconds_for(feet: Int, mph: Speed) -> Int {
 }
 
 expect seconds_for(5280, 4) == 15 * 60 and seconds_for(1, 60) == 1
-expect Sweeper { hopper_miles: 0.5 }.capacity() == Load { debris: 2640, water: 26_400 }
+expect Settings { hopper_miles: 0.5 }.capacity() == Load { debris: 2640, water: 26_400 }

@@ -1,5 +1,6 @@
 // Everything that the supervisor enters, and the traffic rules that follow from it.
 import unicode
+import ./fleet { Fleet }
 import ./geometry { Bend, Compass, Line, Point, right_of }
 import ./pins { Pin }
 import ./signs { Day, Hours, Sign }
@@ -35,7 +36,7 @@ pub data Town {
   blocks: Map<BlockId, Block> = Map(),
   forbidden_turns: List<Turn> = [],
   yard: Point? = none,
-  sweeper: Sweeper = Sweeper {},
+  sweepers: Fleet = [Sweeper {}],
   pins: List<Pin> = [],
 }
 
@@ -113,14 +114,18 @@ fn Town.is_dead_end(self, lane: Lane) -> Bool {
   @blocks.all((id, block) => id == lane.block or not block.line.has_end(corner))
 }
 
-// Whether the sweeper could make this turn if no sign forbade it.
+// Whether any of the sweepers could make this turn if no sign forbade it.
 pub fn Town.is_possible(self, turn: Turn) -> Bool {
-  if @line_of(turn.from).to != @line_of(turn.into).from { return false }
-  turn.into != turn.from.reversed() or @sweeper.can_u_turn or @is_dead_end(turn.from)
+  @can_be_made(turn, @sweepers.any(sweeper => sweeper.settings.can_u_turn))
 }
 
-pub fn Town.is_allowed(self, turn: Turn) -> Bool {
-  @is_possible(turn) and not @forbidden_turns.has(turn)
+fn Town.can_be_made(self, turn: Turn, can_u_turn: Bool) -> Bool {
+  if @line_of(turn.from).to != @line_of(turn.into).from { return false }
+  turn.into != turn.from.reversed() or can_u_turn or @is_dead_end(turn.from)
+}
+
+pub fn Town.is_allowed(self, turn: Turn, can_u_turn: Bool) -> Bool {
+  @can_be_made(turn, can_u_turn) and not @forbidden_turns.has(turn)
 }
 
 // The turns that are possible at a corner, including those that are forbidden.

@@ -1,4 +1,5 @@
 import ./fixtures { backward, forward, left, right, sign, square_town }
+import ./sweeper { Settings }
 
 test "the sides of a two-way block are swept in opposite directions, and of a one-way in the same" {
   var town = square_town()
@@ -11,18 +12,21 @@ test "the sides of a two-way block are swept in opposite directions, and of a on
 
 test "a U-turn needs a dead end, or a sweeper that can make one" {
   var town = square_town()
-  expect town.is_allowed(Turn { from: forward(5), into: backward(5) })
-  expect not town.is_allowed(Turn { from: backward(5), into: forward(5) })
+  at_corner = Turn { from: backward(5), into: forward(5) }
+  expect town.is_allowed(Turn { from: forward(5), into: backward(5) }, can_u_turn: false)
+  expect not town.is_allowed(at_corner, can_u_turn: false) and not town.is_possible(at_corner)
+  expect town.is_allowed(at_corner, can_u_turn: true)
 
-  town.sweeper.can_u_turn = true
-  expect town.is_allowed(Turn { from: backward(5), into: forward(5) })
+  // It can be forbidden at a corner as soon as one sweeper could make it.
+  town.sweepers.push(Sweeper { id: 2, name: "Nimble", settings: Settings { can_u_turn: true } })
+  expect town.is_possible(at_corner)
 }
 
 test "forbidding a turn leaves the opposite one alone" {
   turn = Turn { from: forward(1), into: forward(2) }
   town = Town { ..square_town(), forbidden_turns: [turn] }
-  expect town.is_possible(turn) and not town.is_allowed(turn)
-  expect town.is_allowed(Turn { from: backward(2), into: backward(1) })
+  expect town.is_possible(turn) and not town.is_allowed(turn, can_u_turn: true)
+  expect town.is_allowed(Turn { from: backward(2), into: backward(1) }, can_u_turn: false)
 }
 
 test "each side is due on its own days" {

@@ -1,0 +1,42 @@
+import json
+import ../town/fixtures { long_town, right }
+import ./project { read_project }
+import ./week { plan_week }
+
+// The page wrote this before there were fleets. It's the long town, posted from 8:00 to 8:40.
+pub const old_long_town = [
+  `{"town":{"name":"My town","blocks":[[1,{"street":"Main St",`,
+  `"line":{"from":{"x":0,"y":0},"to":{"x":5280,"y":0}},"traffic":"two_way",`,
+  `"left_sign":{"days":["monday"],"hours":{"from":480,"until":520}},`,
+  `"right_sign":{"days":["monday"],"hours":{"from":480,"until":520}},"is_leafy":false}],`,
+  `[2,{"street":"Elm St","line":{"from":{"x":0,"y":0},"to":{"x":-5280,"y":0}},"traffic":"two_way",`,
+  `"left_sign":{"days":["monday"],"hours":{"from":480,"until":520}},`,
+  `"right_sign":{"days":["monday"],"hours":{"from":480,"until":520}},"is_leafy":false}]],`,
+  `"forbidden_turns":[],"yard":{"x":0,"y":0},"sweeper":{"sweeping_mph":4,"driving_mph":15,`,
+  `"hopper_miles":6.0,"water_miles":5.0,"yard_minutes":15,"shift":{"from":360,"until":900},`,
+  `"can_u_turn":false},"pins":[]},"orders":[["monday",{"stops":[`,
+  `{"curb":{"block":1,"side":"right"}},{"curb":{"block":1,"side":"left"}}],"is_stale":false}],`,
+  `["tuesday",{"stops":[],"is_stale":false}],["wednesday",{"stops":[],"is_stale":false}],`,
+  `["thursday",{"stops":[],"is_stale":false}],["friday",{"stops":[],"is_stale":false}],`,
+  `["saturday",{"stops":[],"is_stale":false}],["sunday",{"stops":[],"is_stale":false}]]}`,
+].join("")
+
+fn opened(text: Str) -> Project { read_project(text) else panic("it should be readable") }
+
+test "an old save opens with Sweeper 1 working every day, and is the same once it's saved again" {
+  project = opened(old_long_town)
+  expect project.town == long_town(minutes: 40)
+  expect project.town.sweepers.map(it => (it.name, it.days.size)) == [("Sweeper 1", 7)]
+  expect opened(json.encode(project)) == project
+}
+
+test "an old save keeps its settings, its pins and its route, though a search would find another" {
+  pin = `{"day":"monday","curbs":[{"block":2,"side":"right"},{"block":2,"side":"left"}]}`
+  text = old_long_town
+    .replace(`"water_miles":5.0`, `"water_miles":2.5`)
+    .replace(`"block":1,"side":"left"`, `"block":2,"side":"right"`)
+    .replace(`"pins":[]`, `"pins":[` + pin + "]")
+  project = opened(text)
+  expect project.town.sweepers[0].settings.water_miles == 2.5 and project.town.pins.size == 1
+  expect plan_week(project).on(:monday).route.swept() == [right(1), right(2)]
+}
