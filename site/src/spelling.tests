@@ -26,7 +26,7 @@ fn words_about(town: Town) -> List<Text> {
 
   planned = plan_week(Project { town }, effort: 0)
   for plan in planned.days {
-    words.extend(plan.directions.map(line => "{line.title}: {line.detail}"))
+    words.extend(plan.directions[0].map(line => "{line.title}: {line.detail}"))
   }
 
   for advice in advice_for(planned) {

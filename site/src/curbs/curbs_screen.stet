@@ -51,14 +51,14 @@ pub view CurbsScreen(week: Week) {
 
 view WeekFigures(week: Week) {
   <dl class="figures">
-    <div><dt>"Curbs swept"</dt><dd>"{week.days.sum(plan => plan.route.swept().size)}"</dd></div>
+    <div><dt>"Curbs swept"</dt><dd>"{week.days.sum(plan => plan.dispatch.swept().size)}"</dd></div>
     <div><dt>"Missed"</dt><dd>"{week.days.sum(plan => plan.misses.size)}"</dd></div>
     <div>
-      <dt>"Sweeping"</dt><dd>{miles_text(week.days.sum(plan => plan.route.sweeping_feet()))}</dd>
+      <dt>"Sweeping"</dt><dd>{miles_text(week.days.sum(plan => plan.dispatch.sweeping_feet()))}</dd>
     </div>
     <div>
       <dt>"Brushes up"</dt>
-      <dd>{miles_text(week.days.sum(plan => plan.route.brushes_up_feet()))}</dd>
+      <dd>{miles_text(week.days.sum(plan => plan.dispatch.brushes_up_feet()))}</dd>
     </div>
   </dl>
 }

@@ -36,8 +36,9 @@ pub fn entries_of(planned: Week) -> List<Entry> {
   curb_names = CurbNames(town)
   var entries = List<Entry>()
   for plan in planned.days {
-    for step in plan.route.steps {
-      entry = entry_for(town, curb_names, step.swept else continue, plan.route.day)
+    day = plan.dispatch.day
+    for step in plan.dispatch.routes.flat_map(route => route.steps) {
+      entry = entry_for(town, curb_names, step.swept else continue, day)
       entries.push(Entry {
         ..entry,
         outcome: :swept,
@@ -47,8 +48,8 @@ pub fn entries_of(planned: Week) -> List<Entry> {
     }
 
     for miss in plan.misses {
-      entry = entry_for(town, curb_names, miss.curb, plan.route.day)
-      entries.push(Entry { ..entry, outcome: :missed, note: miss.reason.explanation })
+      entry = entry_for(town, curb_names, miss.curb, day)
+      entries.push(Entry { ..entry, outcome: :missed, note: miss.reason.explanation(day) })
     }
   }
 

@@ -1,10 +1,9 @@
 // Finds the signs whose hours cause detours or misses, by trying their neighbors' hours on them.
-import ./lineup { alone }
+import ./lineup { Lineup }
 import ../town/geometry { feet_per_mile }
 import ../town/signs { Day, Sign, minutes_per_day }
 import ../town/town { BlockId, Curb, Town, curbs_of, street_key }
-import ./network { Network }
-import ./problem { Stop }
+import ./network { Networks }
 import ./project { Project }
 import ./schedule { schedule }
 import ./week { Week, search_day }
@@ -26,7 +25,7 @@ pub data Advice {
   proposed: Sign,
   feet_saved: Int = 0,
   misses_saved: Int = 0,
-  orders: List<(Day, List<Stop>)> = [],
+  orders: List<(Day, Lineup)> = [],
 }
 
 pub fn Advice.applied_to(self, take project: Project) -> Project {
@@ -35,7 +34,7 @@ pub fn Advice.applied_to(self, take project: Project) -> Project {
   }
 
   for curb in @curbs { project.town.post(curb, copy @proposed) }
-  for (day, stops) in @orders { project.settle(day, alone(stops)) }
+  for (day, lineup) in @orders { project.settle(day, lineup) }
   project
 }
 
@@ -71,18 +70,18 @@ pub fn advice_for(planned: Week) -> List<Advice> {
   claim every advice in result { advice.leaves_parking(planned.project.town) }
 
   town = planned.project.town
-  network = Network(town, town.sweepers[0].settings)
+  networks = Networks(town)
   var found = List<Advice>()
   for (posted, curbs) in groups_of(town) {
     for proposed in alternatives(town, curbs, posted) {
-      advice = tried(planned, network, Advice { curbs, posted, proposed }) else continue
+      advice = tried(planned, networks, Advice { curbs, posted, proposed }) else continue
       if (advice.misses_saved, advice.feet_saved) >= (0, long_detour_feet) { found.push(advice) }
     }
   }
 
   best_of(town, best_of(town, found).flat_map(advice => {
     change = Advice { curbs: advice.curbs, posted: advice.posted, proposed: advice.proposed }
-    [advice, tried(planned, network, change, effort: closer_look) else advice]
+    [advice, tried(planned, networks, change, effort: closer_look) else advice]
   }))
 }
 
@@ -107,7 +106,7 @@ fn Advice.replaces(self, other: Advice, town: Town) -> Bool {
 // Works out what the change gains, or returns none if it would disturb a pin or take a block's last
 // parking. With no effort only these curbs are moved, so that any gain is down to the sign and not
 // to a luckier search.
-fn tried(planned: Week, network: Network, take advice: Advice, effort: Int = 0) -> Advice? {
+fn tried(planned: Week, networks: Networks, take advice: Advice, effort: Int = 0) -> Advice? {
   claim if result is some(found) { found.leaves_parking(planned.project.town) }
 
   town = advice.applied_to(Project { town: planned.project.town }).town
@@ -121,17 +120,13 @@ fn tried(planned: Week, network: Network, take advice: Advice, effort: Int = 0) 
     invariant advice.leaves_parking(planned.project.town)
 
     if not advice.posted.days.has(day) and not advice.proposed.days.has(day) { continue }
-    rest = planned.project.order_on(day).lineup
-      .of(1)
-      .filter(stop => { not (stop is :curb(curb) and advice.curbs.has(curb)) })
-
-    stops = search_day(town, network, day, rest, effort)
-    (before, after) =
-      (planned.on(day).route, try schedule(town, town.sweepers[0], network, day, stops))
+    rest = planned.project.order_on(day).lineup.without(advice.curbs)
+    lineup = search_day(town, networks, day, rest, effort)
+    (before, after) = (planned.on(day).dispatch, try schedule(town, networks, day, lineup))
     if after.broken_pins() > before.broken_pins() { return none }
     advice.feet_saved += before.brushes_up_feet() - after.brushes_up_feet()
     advice.misses_saved += before.missed.size - after.missed.size
-    advice.orders.push((day, stops))
+    advice.orders.push((day, lineup))
   }
 
   advice

@@ -43,7 +43,7 @@ test "a lane is pointed out wherever it is, if the town's hours would save a mil
   }
 
   weeks = [town, matching].map(it => plan_week(Project { town: it }, effort: 1))
-  feet = weeks.map(it => it.days.sum(plan => plan.route.brushes_up_feet()))
+  feet = weeks.map(it => it.days.sum(plan => plan.dispatch.brushes_up_feet()))
   is_missed = weeks[0].days.any(plan => not plan.misses.is_empty())
   if is_missed or feet[0] - feet[1] >= 5280 {
     expect advice_for(weeks[0]).any(advice => advice.curbs == lane)
@@ -101,7 +101,7 @@ test "taking the advice gains just what it says, and sweeps as often" (quirks: L
   before = plan_week(Project { town: town_with(quirks) }, effort: 1)
   for advice in advice_for(before) {
     after = plan_week(advice.applied_to(copy before.project))
-    feet = [before, after].map(it => it.days.sum(plan => plan.route.brushes_up_feet()))
+    feet = [before, after].map(it => it.days.sum(plan => plan.dispatch.brushes_up_feet()))
     misses = [before, after].map(it => it.days.sum(plan => plan.misses.size))
     expect (feet[0] - feet[1], misses[0] - misses[1]) == (advice.feet_saved, advice.misses_saved)
     expect advice.proposed.days.size == advice.posted.days.size

@@ -10,7 +10,7 @@ import ./driver { drive, passes_of }
 import ./network { Network }
 import ./problem { Stop }
 import ./project { Project }
-import ./schedule { schedule }
+import ./schedule { route_for }
 import ./week { plan_week }
 
 fn expect_followed(route: Route, lines: [Instruction]) {
@@ -18,8 +18,13 @@ fn expect_followed(route: Route, lines: [Instruction]) {
 }
 
 fn sheet_for(town: Town, stops: [Stop]) -> List<Text> {
-  route = schedule(town, town.sweepers[0], Network(town, town.sweepers[0].settings), :monday, stops)
-    else panic("these stops can be made")
+  route = route_for(
+    town,
+    town.sweepers[0],
+    Network(town, town.sweepers[0].settings),
+    :monday,
+    stops,
+  ) else panic("these stops can be made")
   expect_followed(route, directions_for(route))
   directions_for(route).map(line => "{clock_text(line.start)} {line.title}: {line.detail}")
 }
@@ -53,7 +58,7 @@ test "on a one-way block, the side is given from the driver's seat" {
 }
 
 test "the directions cover every step once, in order" (quirks: List<Quirk>) {
-  route = plan_week(Project { town: town_with(quirks) }, effort: 1).on(:monday).route
+  route = plan_week(Project { town: town_with(quirks) }, effort: 1).on(:monday).dispatch.routes[0]
   var covered = 0
   for line in directions_for(route) {
     expect line.first_step == covered
@@ -119,7 +124,7 @@ test "a run that passes its goal before it ends says so" {
 
 test "a driver who follows the sample's sheets drives its routes" {
   for plan in plan_week(Project { town: sample_town() }, effort: 1).days {
-    expect_followed(plan.route, plan.directions)
+    expect_followed(plan.dispatch.routes[0], plan.directions[0])
   }
 }
 
@@ -127,6 +132,6 @@ test "in any town, the words of a sheet lead along its route and no other" (seed
   var rng = random.new(seed)
   town = scribbled_town(edit rng, 3 + Int(seed % 10))
   for plan in plan_week(Project { town }, effort: 0).days {
-    expect_followed(plan.route, plan.directions)
+    expect_followed(plan.dispatch.routes[0], plan.directions[0])
   }
 }

@@ -1,38 +1,62 @@
 // Why a curb couldn't be swept.
-import ../town/sweeper { seconds_for }
-import ../town/town { Curb }
-import ./network { Network, yard }
-import ./route { Route }
+import ../town/signs { Day }
+import ../town/sweeper { Settings, seconds_for }
+import ../town/town { Curb, Town }
+import ./dispatch { Dispatch }
+import ./network { Network, Networks, yard }
 
-pub table Reason | explanation: Str {
-  no_yard        | "The town has no yard to start from."
-  no_way_there   | "There's no legal way to get there from the yard."
-  no_way_back    | "There's no legal way back to the yard from there."
-  too_long       | "It takes more than one hopper or one tank."
-  too_brief      | "Its hours are shorter than it takes to sweep."
-  outside_shift  | "Its hours don't fit in the shift."
-  no_time        | "No time was found for it among the other curbs."
+// The later a reason is in this list, the nearer a sweeper came to doing the curb.
+pub type Reason =
+  | no_yard
+  | nobody_works
+  | no_way_there
+  | no_way_back
+  | too_long
+  | too_brief
+  | outside_shift
+  | no_time
+
+pub fn Reason.explanation(self, day: Day) -> Text {
+  match self {
+    :no_yard => "The town has no yard to start from."
+    :nobody_works => "No sweeper works on {day.title}."
+    :no_way_there => "There's no legal way to get there from the yard."
+    :no_way_back => "There's no legal way back to the yard from there."
+    :too_long => "It takes more than one hopper or one tank."
+    :too_brief => "Its hours are shorter than it takes to sweep."
+    :outside_shift => "Its hours don't fit in the shift."
+    :no_time => "No time was found for it among the other curbs."
+  }
 }
 
 pub data Miss { key curb: Curb, reason: Reason }
 
-pub fn misses_of(route: Route, network: Network) -> List<Miss> {
-  claim result.map(miss => miss.curb) == route.missed
+pub fn misses_of(dispatch: Dispatch, networks: Networks) -> List<Miss> {
+  claim result.map(miss => miss.curb) == dispatch.missed
 
-  route.missed.map(curb => Miss { curb, reason: reason_for(route, network, curb) })
+  dispatch.missed.map(curb => Miss {
+    curb,
+    reason: fleets_reason(dispatch.town, networks, dispatch.day, curb),
+  })
 }
 
-fn reason_for(route: Route, network: Network, curb: Curb) -> Reason {
-  (town, settings) = (route.town, route.sweeper.settings)
+fn fleets_reason(town: Town, networks: Networks, day: Day, curb: Curb) -> Reason {
   if town.yard is none { return :no_yard }
 
+  town.working_on(day)
+      .map(sweeper => reason_for(town, sweeper.settings, networks.of(sweeper), day, curb))
+      .max_by(reason => Int(reason))
+    else :nobody_works
+}
+
+fn reason_for(town: Town, settings: Settings, network: Network, day: Day, curb: Curb) -> Reason {
   place = network.place_of(town.lane_beside(curb))
   there = network.leg(yard, place) else return :no_way_there
   back = network.leg(place, yard) else return :no_way_back
   block = town.block(curb.block)
   if not block.load().fits(settings.capacity()) { return :too_long }
 
-  hours = town.hours_at(curb, route.day) else panic("only a curb that's due can be missed")
+  hours = town.hours_at(curb, day) else panic("only a curb that's due can be missed")
   work = seconds_for(block.line.feet(), settings.sweeping_mph)
   if hours.first_second() + work > hours.last_second() { return :too_brief }
 

@@ -1,7 +1,7 @@
 // The shortest legal way from any lane to any other. The search runs over lanes and not corners,
 // since where the sweeper may go next depends on where it came from.
 import ../town/geometry { Point }
-import ../town/sweeper { Settings, seconds_for }
+import ../town/sweeper { Settings, Sweeper, seconds_for }
 import ../town/town { Lane, Town, Turn }
 
 // A turn counts as this much extra driving, so that long straight runs win a tie.
@@ -109,4 +109,23 @@ pub fn Network.path(self, from: Place, to: Place) -> List<Lane> {
   }
 
   path.reversed()
+}
+
+// The network of each of a town's sweepers. They're large, so sweepers that drive alike share one.
+pub type Networks { built: Map<(Int, Bool), Network> }
+
+fn way_of_driving(settings: Settings) -> (Int, Bool) { (settings.driving_mph, settings.can_u_turn) }
+
+pub fn Networks.new(town: Town) -> Networks {
+  var built = Map<(Int, Bool), Network>()
+  for sweeper in town.sweepers {
+    way = way_of_driving(sweeper.settings)
+    if not built.has(way) { built[way] = Network(town, sweeper.settings) }
+  }
+
+  Networks { built }
+}
+
+pub fn Networks.of(self, sweeper: Sweeper) -> read Network {
+  @built.get(way_of_driving(sweeper.settings)) else panic("the sweeper isn't one of the town's")
 }

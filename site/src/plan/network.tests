@@ -1,6 +1,6 @@
 import random
 import ../town/fixtures { backward, forward, square_town }
-import ../town/scribbles { scribbled_town }
+import ../town/scribbles { add_sweepers, one_of, scribbled_town }
 import ./atlas { Drive, atlas_of }
 
 fn path_between(town: Town, from: Lane, to: Lane) -> List<Lane>? {
@@ -39,8 +39,11 @@ test "there's no way out of a one-way dead end" {
 
 test "every leg is the best legal drive, and is missing only if there's none" (seed: u32) {
   var rng = random.new(seed)
-  town = scribbled_town(edit rng, 3 + Int(seed % 10))
-  (network, model) = (Network(town, town.sweepers[0].settings), atlas_of(town))
+  var town = scribbled_town(edit rng, 3 + Int(seed % 10))
+  add_sweepers(edit town, edit rng)
+  sweeper = one_of(town.sweepers, edit rng)
+  networks = Networks(town)
+  (network, model) = (networks.of(sweeper), atlas_of(town, sweeper.settings))
   places = town.open_lanes().map(lane => (some(lane), network.place_of(lane))) + [(none, yard)]
 
   var drives = Map<(Lane?, Lane?), Drive>()

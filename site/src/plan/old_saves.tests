@@ -38,5 +38,5 @@ test "an old save keeps its settings, its pins and its route, though a search wo
     .replace(`"pins":[]`, `"pins":[` + pin + "]")
   project = opened(text)
   expect project.town.sweepers[0].settings.water_miles == 2.5 and project.town.pins.size == 1
-  expect plan_week(project).on(:monday).route.swept() == [right(1), right(2)]
+  expect plan_week(project).on(:monday).dispatch.swept() == [right(1), right(2)]
 }

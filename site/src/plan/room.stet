@@ -1,20 +1,22 @@
-// Makes sure that no curb is missed which could simply be put into the route as it stands. The
+// Makes sure that no curb is missed which could simply be put into a route as it stands. The
 // search alone doesn't, since it tries only a few of the missed curbs in each round.
 import ../town/pins { Pin }
 import ../town/signs { Day }
 import ../town/sweeper { Sweeper }
 import ../town/town { Curb, Town }
 import ./drivable { begins_day, can_be_driven, ends_day, sums_up }
-import ./network { Network }
+import ./lineup { Lineup }
+import ./network { Network, Networks }
 import ./problem { Problem, Stop }
 import ./stretch { Stretch }
 
-// Each curb that's due is either among the stops, or can't be put in anywhere.
-pub spec fn is_full(town: Town, sweeper: Sweeper, roads: Network, day: Day, stops: [Stop]) -> Bool {
+// Each curb that's due is either among the stops, or can't be put into any working sweeper's route.
+pub spec fn is_full(town: Town, roads: Networks, day: Day, lineup: Lineup) -> Bool {
   every curb: Curb {
-    town.hours_at(curb, day) is none
-      or stops.has(:curb(curb))
-      or has_no_room(town, sweeper, roads, day, stops, curb)
+    town.hours_at(curb, day) is none or lineup.has(town, curb) or every sweeper in town.sweepers {
+      stops = without_idle_trips(lineup.of(sweeper.id))
+      not sweeper.days.has(day) or has_no_room(town, sweeper, roads.of(sweeper), day, stops, curb)
+    }
   }
 }
 
@@ -78,27 +80,60 @@ pub spec fn has_no_idle_trips(stops: [Stop]) -> Bool {
   }
 }
 
-// Whether the stops miss a curb that could simply be put in.
-pub fn has_room(town: Town, sweeper: Sweeper, network: Network, day: Day, stops: [Stop]) -> Bool {
-  claim result or is_full(town, sweeper, network, day, without_idle_trips(stops))
-
-  with_more(town, sweeper, network, day, without_idle_trips(stops)) is not none
+pub spec fn is_tidy(town: Town, lineup: Lineup) -> Bool {
+  every sweeper in town.sweepers { has_no_idle_trips(lineup.of(sweeper.id)) }
 }
 
-pub fn topped_up(
-  town: Town,
-  sweeper: Sweeper,
-  network: Network,
-  day: Day,
-  take stops: List<Stop>,
-) -> List<Stop> {
-  claim is_full(town, sweeper, network, day, result) and has_no_idle_trips(result)
-  claim not has_room(town, sweeper, network, day, result)
+fn tidied(town: Town, lineup: Lineup) -> Lineup {
+  claim is_tidy(town, result)
+
+  var tidy = Lineup {}
+  for sweeper in town.sweepers {
+    tidy.set(sweeper.id, without_idle_trips(lineup.of(sweeper.id)))
+  }
+
+  tidy
+}
+
+// Whether the lineup misses a curb that could simply be put in.
+pub fn has_room(town: Town, networks: Networks, day: Day, lineup: Lineup) -> Bool {
+  claim result or is_full(town, networks, day, lineup)
+
+  with_a_longer_route(town, networks, day, lineup) is not none
+}
+
+pub fn topped_up(town: Town, networks: Networks, day: Day, take lineup: Lineup) -> Lineup {
+  claim is_full(town, networks, day, result) and is_tidy(town, result)
+  claim not has_room(town, networks, day, result)
 
   loop {
-    stops = without_idle_trips(stops)
-    stops = with_more(town, sweeper, network, day, stops) else return stops
+    lineup = tidied(town, lineup)
+    lineup = with_a_longer_route(town, networks, day, lineup) else return lineup
   }
+}
+
+// Gives missed curbs to the first sweeper that has room for any, and returns none if none has.
+fn with_a_longer_route(town: Town, networks: Networks, day: Day, lineup: Lineup) -> Lineup? {
+  claim if result is none { is_full(town, networks, day, lineup) }
+
+  made = Set.of(town.sweepers.flat_map(sweeper => lineup.of(sweeper.id)))
+  missed = town.curbs_due(day).filter(curb => not made.has(:curb(curb)))
+  prove every curb: Curb {
+    town.hours_at(curb, day) is none or lineup.has(town, curb) or missed.has(curb)
+  }
+
+  if missed.is_empty() { return none }
+
+  // Those that already go out are asked first.
+  for sweeper in town.working_on(day).sorted_by(it => lineup.of(it.id).is_empty()) {
+    stops = without_idle_trips(lineup.of(sweeper.id))
+    more = with_more(town, sweeper, networks.of(sweeper), day, stops, missed) else continue
+    var longer = copy lineup
+    longer.set(sweeper.id, more)
+    return longer
+  }
+
+  none
 }
 
 // Tries each missed curb once, and returns none if there was room for none of them.
@@ -108,16 +143,11 @@ fn with_more(
   network: Network,
   day: Day,
   stops: [Stop],
+  missed: [Curb],
 ) -> List<Stop>? {
-  claim if result is none { is_full(town, sweeper, network, day, stops) }
-
-  made = Set.of(stops)
-  missed = town.curbs_due(day).filter(curb => not made.has(:curb(curb)))
-  prove every curb: Curb {
-    town.hours_at(curb, day) is none or stops.has(:curb(curb)) or missed.has(curb)
+  claim if result is none {
+    every curb in missed { has_no_room(town, sweeper, network, day, stops, curb) }
   }
-
-  if missed.is_empty() { return none }
 
   problem = Problem(town, sweeper, network, day)
   var longer: List<Stop> = stops, gaps = gaps_in(problem, stops), has_grown = false

@@ -1,19 +1,21 @@
 import random
 import ./lineup { alone }
-import ../town/fixtures { inside_posted, right, sign }
-import ../town/scribbles { any_sign, any_stroke, scribbled_town }
+import ../town/fixtures { inside_posted, long_town, right, sign }
+import ../town/scribbles { add_sweepers, any_sign, any_stroke, scribbled_town }
 import ../town/signs { Hours }
 import ../town/town { Lane }
 import ./atlas { Atlas, atlas_of, seconds_at }
+import ./dispatch { Dispatch }
 import ./project { Project }
-import ./route { Route }
 import ./schedule { schedule }
 import ./week { Week, plan_week }
 
 // Drives the stops one by one, by the model's own roads.
-fn can_drive(town: Town, roads: Atlas, day: Day, stops: [Stop]) -> Bool {
-  sweeper = town.sweepers[0].settings
-  var place: Lane? = none, time = sweeper.shift.from * 60, debris = 0, water = 0
+fn can_drive(town: Town, sweeper: Sweeper, roads: Atlas, day: Day, stops: [Stop]) -> Bool {
+  settings = sweeper.settings
+  if not sweeper.days.has(day) { return false }
+
+  var place: Lane? = none, time = settings.shift.from * 60, debris = 0, water = 0
   for stop in stops {
     next = if stop is :curb(curb) { some(town.lane_beside(curb)) } else { none }
     time += roads.drives.get((place, next))?.seconds else return false
@@ -21,30 +23,37 @@ fn can_drive(town: Town, roads: Atlas, day: Day, stops: [Stop]) -> Bool {
     if stop is :curb(curb) {
       (block, some(hours)) = (town.block(curb.block), town.hours_at(curb, day)) else return false
       feet = block.line.feet()
-      time = max(time, hours.from * 60) + seconds_at(sweeper.sweeping_mph, feet)
+      time = max(time, hours.from * 60) + seconds_at(settings.sweeping_mph, feet)
       debris += if block.is_leafy { 3 * feet } else { feet }
       water += feet
       if time > hours.until * 60 { return false }
-      if debris > sweeper.hopper_miles.units * 528 { return false }
-      if water > sweeper.water_miles.units * 528 { return false }
+      if debris > settings.hopper_miles.units * 528 { return false }
+      if water > settings.water_miles.units * 528 { return false }
     } else {
-      (time, debris, water) = (time + sweeper.yard_minutes * 60, 0, 0)
+      (time, debris, water) = (time + settings.yard_minutes * 60, 0, 0)
     }
   }
 
-  roads.drives.get((place, none)) is some(home) and time + home.seconds <= sweeper.shift.until * 60
+  roads.drives.get((place, none)) is some(home) and time + home.seconds <= settings.shift.until * 60
 }
 
 fn pins_kept(town: Town, day: Day, stops: [Stop]) -> Int {
   town.pins_on(day).count(pin => pin.is_kept_by(curbs_in(stops)))
 }
 
-fn could_be_put_in(town: Town, roads: Atlas, day: Day, stops: [Stop], curb: Curb) -> Bool {
+fn could_be_put_in(
+  town: Town,
+  sweeper: Sweeper,
+  roads: Atlas,
+  day: Day,
+  stops: [Stop],
+  curb: Curb,
+) -> Bool {
   stop = Stop.curb(curb)
   ways: List<List<Stop>> = [[stop], [:yard, stop], [stop, :yard], [:yard, stop, :yard]]
   for at in 0..=stops.size {
     for longer in ways.map(way => stops[..at] + way + stops[at..]) {
-      if can_drive(town, roads, day, longer)
+      if can_drive(town, sweeper, roads, day, longer)
           and pins_kept(town, day, longer) >= pins_kept(town, day, stops) {
         return true
       }
@@ -56,16 +65,22 @@ fn could_be_put_in(town: Town, roads: Atlas, day: Day, stops: [Stop], curb: Curb
 
 fn expect_no_needless_misses(planned: Week) {
   town = planned.project.town
-  roads = atlas_of(town)
+  atlases = town.sweepers.map(sweeper => atlas_of(town, sweeper.settings))
   for day in [Day.monday, :tuesday] {
-    stops = planned.project.order_on(day).lineup.of(1)
-    expect curbs_in(stops) == planned.on(day).route.swept()
-    expect stops.is_empty() or can_drive(town, roads, day, stops)
-    for miss in planned.on(day).misses {
-      // Every other reason says that the curb couldn't be swept even on a day of its own.
-      expect (miss.reason == :no_time) == can_drive(town, roads, day, [:curb(miss.curb)])
-      expect not could_be_put_in(town, roads, day, stops, miss.curb)
+    plan = planned.on(day)
+    var possible = Set<Curb>()
+    for i, sweeper in town.sweepers {
+      (roads, stops) = (atlases[i], planned.project.order_on(day).lineup.of(sweeper.id))
+      expect curbs_in(stops) == plan.dispatch.routes[i].swept()
+      expect stops.is_empty() or can_drive(town, sweeper, roads, day, stops)
+      for miss in plan.misses {
+        expect not could_be_put_in(town, sweeper, roads, day, stops, miss.curb)
+        if can_drive(town, sweeper, roads, day, [:curb(miss.curb)]) { possible.add(miss.curb) }
+      }
     }
+
+    // Every other reason says that the curb couldn't be swept even on a day of its own.
+    for miss in plan.misses { expect (miss.reason == :no_time) == possible.has(miss.curb) }
   }
 }
 
@@ -95,15 +110,27 @@ test "on a crowded day no missed curb could be put in, even after a change" (see
   expect_no_needless_misses(plan_week(changed, effort: 1))
 }
 
+test "nor could one be put into the route of any sweeper of a fleet" (seed: u32) {
+  set_time_limit(3m)
+  var rng = random.new(seed)
+  var town = scribbled_town(edit rng, 4 + Int(seed % 10))
+  town.sweepers[0].settings.sweeping_mph = 1
+  add_sweepers(edit town, edit rng)
+  expect_no_needless_misses(plan_week(Project { town }, effort: 1))
+}
+
 // This goes by the stops that the route's sheet would show.
-fn has_needless_miss(route: Route, roads: Atlas) -> Bool {
+fn has_needless_miss(dispatch: Dispatch, roads: Atlas) -> Bool {
+  route = dispatch.routes[0]
   var stops = List<Stop>()
   for i, step in route.steps {
     if i > 0 and step.leaves_yard { stops.push(:yard) }
     if step.swept is some(curb) { stops.push(:curb(curb)) }
   }
 
-  route.missed.any(curb => could_be_put_in(route.town, roads, route.day, stops, curb))
+  dispatch.missed.any(
+    curb => could_be_put_in(route.town, route.sweeper, roads, route.day, stops, curb)
+  )
 }
 
 fn edit_by_hand(edit stops: List<Stop>, edit rng: random.Rng) {
@@ -128,10 +155,10 @@ test "a saved route stays just as it was, unless it misses a curb that could be 
   for _ in 0..rng.below(3) { edit_by_hand(edit stops, edit rng) }
   project.settle(:monday, alone(stops))
 
-  (roads, shown) = (atlas_of(town), plan_week(project, effort: 1).on(:monday).route)
+  roads = atlas_of(town, town.sweepers[0].settings)
+  shown = plan_week(project, effort: 1).on(:monday).dispatch
   expect not has_needless_miss(shown, roads)
-  if schedule(town, town.sweepers[0], Network(town, town.sweepers[0].settings), :monday, stops)
-      is some(saved) {
+  if schedule(town, Networks(town), :monday, alone(stops)) is some(saved) {
     expect has_needless_miss(saved, roads) or shown == saved
   }
 }
@@ -142,13 +169,7 @@ test "a curb that even the full search leaves out is put in" {
 }
 
 fn topped_up_in(town: Town, blocks: [Int]) -> List<Stop> {
-  topped_up(
-    town,
-    town.sweepers[0],
-    Network(town, town.sweepers[0].settings),
-    :monday,
-    blocks.map(inside),
-  )
+  topped_up(town, Networks(town), :monday, alone(blocks.map(inside))).of(1)
 }
 
 fn inside(block: Int) -> Stop { :curb(right(block)) }
@@ -165,4 +186,21 @@ test "a curb that needs a refill goes in with one" {
   town.sweepers[0].settings.water_miles = 1.5
   town.post(right(4), sign(11, 12))
   expect topped_up_in(town, [1, 2, 3]) == [inside(1), inside(2), inside(3), :yard, inside(4)]
+}
+
+test "a curb goes to a sweeper that's already out, or else to one that's in the yard" {
+  started = alone([inside(1)], sweeper: 2)
+  sizes = [120, 40].map(minutes => {
+    town = long_town(minutes: minutes, sweepers: 2)
+    lineup = topped_up(town, Networks(town), :monday, started)
+    (lineup.of(1).size, lineup.of(2).size)
+  })
+
+  expect sizes == [(0, 4), (2, 2)]
+}
+
+test "a saved day is searched again if a sweeper that stays in the yard could do a missed curb" {
+  var project = Project { town: long_town(minutes: 20, sweepers: 2) }
+  project.settle(:monday, alone([inside(1)]))
+  expect plan_week(project).on(:monday).dispatch.swept().size == 2
 }

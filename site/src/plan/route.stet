@@ -1,5 +1,6 @@
-// A day's route, and the rules that every route keeps. The page can show or print only a Route, and
-// only this file can make one, so the planner that proposes the steps needn't be trusted.
+// One sweeper's route for a day, and the rules that every route keeps. The page can show or print
+// only a Route, and only this file can make one, so the planner that proposes the steps needn't be
+// trusted.
 import ../town/signs { Day }
 import ../town/sweeper { Load, Settings, Sweeper, seconds_for }
 import ../town/town { Curb, Lane, Town, Turn }
@@ -13,13 +14,8 @@ pub type Route {
   pub readonly sweeper: Sweeper,
   pub readonly day: Day,
   pub readonly steps: List<Step>,
-  pub readonly missed: List<Curb>,
 }
-  // A curb that's posted for this day is swept once or missed once, and no other curb is either.
-  claim every curb: Curb {
-    times = @steps.count(step => step.swept == curb) + @missed.count(it => it == curb)
-    times == if is_posted(@town, curb, @day) { 1 } else { 0 }
-  }
+  claim @steps.is_empty() or @sweeper.days.has(@day)
   claim every step in @steps { is_within_hours(@town, @day, step) }
   claim every step in @steps { goes_with_traffic(@town, step) }
   claim every step in @steps { can_be_driven(@town, @sweeper.settings, step) }
@@ -38,7 +34,7 @@ spec fn posted_sign(town: Town, curb: Curb) -> signs.Sign? {
   }
 }
 
-spec fn is_posted(town: Town, curb: Curb, day: Day) -> Bool {
+pub spec fn is_posted(town: Town, curb: Curb, day: Day) -> Bool {
   posted_sign(town, curb) is some(sign) and sign.days.has(day)
 }
 
@@ -106,14 +102,6 @@ spec fn is_within_capacity(town: Town, settings: Settings, steps: [Step], i: Int
     and step.load.debris <= settings.hopper_miles.units * 528
 }
 
-spec fn has_no_repeats(steps: [Step]) -> Bool {
-  every later in 0..steps.size {
-    every earlier in 0..later {
-      steps[later].swept is none or steps[earlier].swept != steps[later].swept
-    }
-  }
-}
-
 spec fn keep_the_rules(town: Town, sweeper: Sweeper, day: Day, steps: [Step]) -> Bool {
   settings = sweeper.settings
   each_is_legal = every step in steps {
@@ -123,7 +111,7 @@ spec fn keep_the_rules(town: Town, sweeper: Sweeper, day: Day, steps: [Step]) ->
   }
 
   each_is_legal
-    and has_no_repeats(steps)
+    and (steps.is_empty() or sweeper.days.has(day))
     and (every i in 0..steps.size {
       is_entered_legally(town, settings, steps, i) and is_within_capacity(town, settings, steps, i)
     })
@@ -148,6 +136,7 @@ pub fn Route.new(
   claim if keep_the_rules(town, sweeper, day, steps) { result is not none }
 
   settings = sweeper.settings
+  if not steps.is_empty() and not sweeper.works_on(day) { return none }
   if not steps.all(step => is_legal(town, settings, day, step)) { return none }
   for i in 0..steps.size {
     if not follows_on(town, settings, steps, i) or not has_true_load(town, settings, steps, i) {
@@ -157,9 +146,7 @@ pub fn Route.new(
 
   if steps.last() is some(last) and town.line_of(last.lane).to != town.yard { return none }
 
-  swept = try swept_once(steps)
-  missed = town.curbs_due(day).filter(curb => not swept.has(curb))
-  Route { town, sweeper, day, steps, missed }
+  Route { town, sweeper, day, steps }
 }
 
 fn is_legal(town: Town, settings: Settings, day: Day, step: Step) -> Bool {
@@ -211,32 +198,9 @@ fn has_true_load(town: Town, settings: Settings, steps: [Step], i: Size) -> Bool
   step.load == after and after.fits(settings.capacity())
 }
 
-// The curbs that the steps sweep, or none if they sweep one twice.
-fn swept_once(steps: [Step]) -> Set<Curb>? {
-  claim if has_no_repeats(steps) { result is not none }
-  claim if result is some(curbs) {
-    every curb: Curb {
-      steps.count(step => step.swept == curb) == if curbs.has(curb) { 1 } else { 0 }
-    }
-  }
-
-  var swept = Set<Curb>()
-  for step in steps {
-    curb = step.swept else continue
-    if swept.has(curb) { return none }
-    swept.add(curb)
-  }
-
-  swept
-}
-
 pub fn Route.swept(self) -> List<Curb> { @steps.filter_map(step => step.swept) }
 
-pub fn Route.has_curbs_due(self) -> Bool { not @steps.is_empty() or not @missed.is_empty() }
-
-pub fn Route.broken_pins(self) -> Int {
-  @town.pins_on(@day).count(pin => not pin.is_kept_by(@swept()))
-}
+pub fn Route.goes_out(self) -> Bool { not @steps.is_empty() }
 
 pub fn Route.feet_of(self, step: Step) -> Int { @town.block(step.lane.block).line.feet() }
 

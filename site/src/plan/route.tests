@@ -1,4 +1,5 @@
 import ../town/fixtures { backward, forward, left, right, sign, square_town }
+import ./dispatch { Dispatch }
 
 const eight_am = 8 * 3600
 
@@ -30,14 +31,17 @@ fn lap(start: Int) -> List<Step> {
   steps
 }
 
-fn is_accepted(town: Town, steps: List<Step>) -> Bool {
-  Route(town, town.sweepers[0], :monday, steps) is not none
+fn dispatch_of(town: Town, steps: List<Step>) -> Dispatch? {
+  route = try Route(town, town.sweepers[0], :monday, steps)
+  if town.sweepers.size == 1 { Dispatch(town, :monday, [route]) } else { none }
 }
 
+fn is_accepted(town: Town, steps: List<Step>) -> Bool { dispatch_of(town, steps) is not none }
+
 test "the side that a route doesn't sweep is listed as missed" {
-  route = Route(posted_town(), posted_town().sweepers[0], :monday, lap(eight_am))
-    else panic("the lap is legal")
-  expect route.swept() == [right(1)] and route.missed == [left(1)]
+  dispatch = dispatch_of(posted_town(), lap(eight_am)) else panic("the lap is legal")
+  route = dispatch.routes[0]
+  expect route.swept() == [right(1)] and dispatch.missed == [left(1)]
   expect (route.sweeping_feet(), route.brushes_up_feet(), route.yard_trips()) == (2640, 7920, 0)
 }
 

@@ -1,8 +1,10 @@
-// Turns an order of stops into a route, with every block driven and the time of each.
+// Turns orders of stops into routes, with every block driven and the time of each.
 import ../town/signs { Day }
 import ../town/sweeper { Load, Settings, Sweeper, seconds_for }
 import ../town/town { Curb, Lane, Town }
-import ./network { Network, Place, yard }
+import ./dispatch { Dispatch }
+import ./lineup { Lineup }
+import ./network { Network, Networks, Place, yard }
 import ./problem { Stop }
 import ./route { Route, Step }
 
@@ -16,13 +18,37 @@ type Truck {
 
 spec fn Truck.has_swept(self, curb: Curb) -> Bool { @steps.count(step => step.swept == curb) > 0 }
 
+// Returns none if a sweeper can't make its stops, or a curb would be swept twice.
+pub fn schedule(town: Town, networks: Networks, day: Day, lineup: Lineup) -> Dispatch? {
+  claim if result is some(made) {
+    identical(made.town, town)
+      and made.day == day
+      and every curb in made.missed { not lineup.has(town, curb) }
+  }
+
+  var routes = List<Route>()
+  for sweeper in town.sweepers {
+    routes.push(try route_for(town, sweeper, networks.of(sweeper), day, lineup.of(sweeper.id)))
+  }
+
+  Dispatch(town, day, routes)
+}
+
 // Returns none if the stops can't be made in this order.
-pub fn schedule(town: Town, sweeper: Sweeper, network: Network, day: Day, stops: [Stop]) -> Route? {
+pub fn route_for(
+  town: Town,
+  sweeper: Sweeper,
+  network: Network,
+  day: Day,
+  stops: [Stop],
+) -> Route? {
   claim if result is some(route) {
     identical(route.town, town)
       and route.sweeper == sweeper
       and route.day == day
-      and every curb in route.missed { not stops.has(:curb(curb)) }
+      and every curb: Curb {
+        not stops.has(:curb(curb)) or route.steps.count(step => step.swept == curb) > 0
+      }
   }
 
   var truck = Truck { settings: sweeper.settings, time: sweeper.settings.shift.first_second() }

@@ -3,7 +3,7 @@ import icons { Icon }
 import extra/sortable { Sortable }
 import ../map/layers { Marker, Stroke }
 import ../map/shapes
-import ../plan/route { Route }
+import ../plan/dispatch { Dispatch }
 import ../planning
 import ../store
 import ../town/names { CurbNames }
@@ -12,18 +12,18 @@ import ../town/town { Curb }
 import ./pinning
 import ./viewing
 
-pub view PinnedCurbs(route: Route) {
-  pinned = route.town.pins_on(route.day).flat_map(pin => pin.curbs)
+pub view PinnedCurbs(dispatch: Dispatch) {
+  pinned = dispatch.town.pins_on(dispatch.day).flat_map(pin => pin.curbs)
 
   for i, curb in pinned key i {
-    <Stroke class="pinned" along={shapes.curb_line(route.town, curb)}/>
+    <Stroke class="pinned" along={shapes.curb_line(dispatch.town, curb)}/>
   }
 }
 
-pub view PickedCurbs(route: Route) {
+pub view PickedCurbs(dispatch: Dispatch) {
   for i, curb in pinning.picked else [] key i {
-    if not route.town.blocks.has(curb.block) { continue }
-    line = shapes.curb_line(route.town, curb)
+    if not dispatch.town.blocks.has(curb.block) { continue }
+    line = shapes.curb_line(dispatch.town, curb)
     <g class="picked">
       <Stroke class="curb" along={line}/>
       <Marker class="run-number" at={line.point_at(0.4)}>
@@ -48,9 +48,9 @@ pub view PickingBar() {
   </div>
 }
 
-pub view PinCount(route: Route) {
-  day_pins = route.town.pins_on(route.day)
-  broken = route.broken_pins()
+pub view PinCount(dispatch: Dispatch) {
+  day_pins = dispatch.town.pins_on(dispatch.day)
+  broken = dispatch.broken_pins()
 
   if broken > 0 {
     <span class="badge danger">"{broken} not kept"</span>
@@ -59,7 +59,7 @@ pub view PinCount(route: Route) {
   }
 }
 
-pub view PinList(route: Route) {
+pub view PinList(dispatch: Dispatch) {
   live day_pins = store.town.pins_on(viewing.day)
   live curb_names = CurbNames(store.town)
 
@@ -68,7 +68,7 @@ pub view PinList(route: Route) {
       "Pin a sequence that a driver prefers. Its curbs stay together and in order, and the rest of the day is planned around them."
     </p>
     <button
-      disabled={pinning.picked is not none or route.steps.is_empty()}
+      disabled={pinning.picked is not none or dispatch.sent_out() == 0}
       on.click={pinning.begin()}
     >
       <Icon name={icons.pin}/>"Pick curbs on the map"
@@ -78,7 +78,7 @@ pub view PinList(route: Route) {
         pin={pin}
         curb_names={@curb_names}
         number={i + 1}
-        is_broken={planning.is_current and not pin.is_kept_by(route.swept())}
+        is_broken={planning.is_current and not dispatch.keeps(pin)}
       />
     }
   </div>

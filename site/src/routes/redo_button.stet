@@ -2,8 +2,8 @@
 import icons { Icon }
 import worker
 import widgets/toasts
+import ../plan/dispatch { Dispatch }
 import ../plan/redo { redo_day }
-import ../plan/route { Route }
 import ../plan/week { Week }
 import ../planning
 import ../store
@@ -13,7 +13,7 @@ import ../town/signs { Day }
 pub view RedoButton(week: Week, day: Day) {
   <button
     disabled={
-      redo_rest.running or not planning.is_current or not week.on(day).route.has_curbs_due()
+      redo_rest.running or not planning.is_current or not week.on(day).dispatch.has_curbs_due()
     }
     aria-busy={redo_rest.running}
     data-tip="Search longer for a better route that keeps the pins"
@@ -35,12 +35,12 @@ action redo_rest(planned: Week, day: Day) {
     found else return toasts.show("No better route turned up, so {day.title}'s stays as it is.")
   store.set_project(redone.project)
   toasts.show(
-    "{day.title}'s new route {gain_text(planned.on(day).route, redone.route)}.",
+    "{day.title}'s new route {gain_text(planned.on(day).dispatch, redone.dispatch)}.",
     kind: :success,
   )
 }
 
-fn gain_text(before: Route, after: Route) -> Text {
+fn gain_text(before: Dispatch, after: Dispatch) -> Text {
   rescued = before.missed.size - after.missed.size
   saved = before.brushes_up_feet() - after.brushes_up_feet()
   if after.broken_pins() < before.broken_pins() { return "keeps more of the pins" }

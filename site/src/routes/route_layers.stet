@@ -4,15 +4,17 @@ import ../map/layers { Marker, Stroke }
 import ../map/shapes
 import ../plan/directions { Instruction }
 import ../plan/route { Route }
+import ../town/town { Curb, Town }
 
 // The styles have this many colors for loads, which then repeat.
 pub const load_colors = 4
 
 // The part of the town that the day is about, or all of it on a day off.
-pub fn frame_for(route: Route) -> Frame {
-  blocks = route.steps.map(step => step.lane.block) + route.missed.map(curb => curb.block)
-  ends = blocks.map(id => route.town.block(id).line).flat_map(line => [line.from, line.to])
-  Frame.around(if ends.is_empty() { route.town.corners() } else { ends })
+pub fn frame_for(town: Town, routes: [Route], missed: [Curb]) -> Frame {
+  driven = routes.flat_map(route => route.steps.map(step => step.lane.block))
+  blocks = driven + missed.map(curb => curb.block)
+  ends = blocks.map(id => town.block(id).line).flat_map(line => [line.from, line.to])
+  Frame.around(if ends.is_empty() { town.corners() } else { ends })
 }
 
 // While a route is being played, the steps past `steps_begun` are faint.
@@ -37,8 +39,11 @@ pub view RouteLines(route: Route, steps_begun: Int? = none) {
       />
     }
   }
-  for curb in route.missed key curb {
-    <Stroke class="curb missed" along={shapes.curb_line(route.town, curb)}/>
+}
+
+pub view MissedLines(town: Town, missed: [Curb]) {
+  for curb in missed key curb {
+    <Stroke class="curb missed" along={shapes.curb_line(town, curb)}/>
   }
 }
 
@@ -57,7 +62,7 @@ pub view RunNumbers(route: Route, lines: [Instruction], steps_begun: Int? = none
   }
 }
 
-pub view RouteKey(route: Route) {
+pub view RouteKey(route: Route, missed: [Curb]) {
   <ul class="map-key" aria-label="Key">
     for load in 0..=min(route.yard_trips(), load_colors - 1) {
       is_reused = load + load_colors <= route.yard_trips()
@@ -67,7 +72,7 @@ pub view RouteKey(route: Route) {
       </li>
     }
     <li class="brushes-up"><i class="swatch dashed"></i>"Brushes up"</li>
-    if not route.missed.is_empty() {
+    if not missed.is_empty() {
       <li class="missed"><i class="swatch dashed"></i>"Missed"</li>
     }
   </ul>

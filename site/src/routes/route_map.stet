@@ -3,17 +3,20 @@ import ../map/canvas { Canvas }
 import ../map/frame { Frame }
 import ../map/layers { Landmarks, Marker, Roads, Stroke }
 import ../map/pointing { curb_near }
+import ../plan/directions { Instruction }
 import ../plan/route { Route }
 import ../plan/week { DayPlan }
 import ./advice_views { AdvisedCurbs }
 import ./pin_views { PickedCurbs, PinnedCurbs }
 import ./pinning
 import ./progress { progress_at }
-import ./route_layers { RouteKey, RouteLines, RunNumbers, frame_for }
+import ./route_layers { MissedLines, RouteKey, RouteLines, RunNumbers, frame_for }
 import ./viewing
 
 pub view RouteMap(plan: DayPlan) {
-  live route = plan.route
+  live route = plan.dispatch.routes[0]
+  live lines = plan.directions[0]
+  live missed = plan.dispatch.missed
   live shows_advice = viewing.section == :advice
 
   // The advice is about the whole week, so the day's route fades behind it.
@@ -24,39 +27,46 @@ pub view RouteMap(plan: DayPlan) {
 
   <Canvas
     key="{@route.day.name} {@shows_advice}"
-    home={if @shows_advice { Frame.around(@route.town.corners()) } else { frame_for(@route) }}
+    home={
+      if @shows_advice {
+        Frame.around(@route.town.corners())
+      } else {
+        frame_for(@route.town, [@route], @missed)
+      }
+    }
     on.tap={pinning.toggle_curb(curb_near(@route.town, value) else return)}
   >
     view overlay() {
-      <RouteKey route={@route}/>
-      <Caption plan={plan}/>
+      <RouteKey route={@route} missed={@missed}/>
+      <Caption lines={@lines}/>
     }
     <Roads town={@route.town}/>
-    <HighlightedLine plan={plan}/>
-    <PinnedCurbs route={@route}/>
+    <HighlightedLine route={@route} lines={@lines}/>
+    <PinnedCurbs dispatch={plan.dispatch}/>
     <RouteLines route={@route} steps_begun={@steps_begun}/>
+    <MissedLines town={@route.town} missed={@missed}/>
     <Landmarks town={@route.town}/>
     if pinning.picked is none {
-      <RunNumbers route={@route} lines={plan.directions} steps_begun={@steps_begun}/>
+      <RunNumbers route={@route} lines={@lines} steps_begun={@steps_begun}/>
     }
     if @shows_advice { <AdvisedCurbs town={@route.town}/> }
-    <PickedCurbs route={@route}/>
+    <PickedCurbs dispatch={plan.dispatch}/>
     <Truck route={@route}/>
   </Canvas>
 }
 
-view HighlightedLine(plan: DayPlan) {
+view HighlightedLine(route: Route, lines: [Instruction]) {
   index = viewing.highlighted else return
-  line = plan.directions.get(index) else return
+  line = lines.get(index) else return
 
   for i in line.first_step..line.end_step {
-    <Stroke class="glow" along={plan.route.town.line_of(plan.route.steps[i].lane)}/>
+    <Stroke class="glow" along={route.town.line_of(route.steps[i].lane)}/>
   }
 }
 
-view Caption(plan: DayPlan) {
+view Caption(lines: [Instruction]) {
   now = viewing.time else return
-  line = plan.directions.last_where(it => it.start <= now) else return
+  line = lines.last_where(it => it.start <= now) else return
 
   <p class="caption"><b>"{line.title}. "</b>{line.detail}</p>
 }

@@ -22,21 +22,27 @@ pub view RoutesScreen(week: Week) {
     view stage() {
       <DayPicker week={week}/>
       <RouteMap plan={@plan}/>
-      if pinning.picked is none { <Timeline route={@plan.route}/> } else { <PickingBar/> }
+      if pinning.picked is none {
+        <Timeline route={@plan.dispatch.routes[0]}/>
+      } else {
+        <PickingBar/>
+      }
     }
     view panel() {
       <header class="panel-title">
-        <hgroup><h2>{viewing.day.title}</h2><p>{working_hours(@plan.route)}</p></hgroup>
+        <hgroup>
+          <h2>{viewing.day.title}</h2><p>{working_hours(@plan.dispatch.routes[0])}</p>
+        </hgroup>
         <RedoButton week={week} day={viewing.day}/>
       </header>
-      if @plan.route.town == store.sample_project.town {
+      if @plan.dispatch.town == store.sample_project.town {
         <p class="muted">
           <small>
             "This is a sample town. Change it under Streets, or start your own with New."
           </small>
         </p>
       }
-      <Figures route={@plan.route}/>
+      <Figures dispatch={@plan.dispatch}/>
       <MissedCurbs plan={@plan}/>
       <Sections week={week}/>
     }
@@ -55,7 +61,7 @@ view Sections(week: Week) {
   >
     view label(section) {
       {section.label}
-      if section == :pins { <PinCount route={@plan.route}/> }
+      if section == :pins { <PinCount dispatch={@plan.dispatch}/> }
       if section == :advice and planning.sign_advice is some(all) and not all.is_empty() {
         <span class="badge warning">"{all.size}"</span>
       }
@@ -63,11 +69,11 @@ view Sections(week: Week) {
   </tabs.Tabs>
   <tabs.Panel id="sections" key={(viewing.day, viewing.section)}>
     match viewing.section {
-      :directions if not @plan.route.has_curbs_due() => <p class="empty">
+      :directions if not @plan.dispatch.has_curbs_due() => <p class="empty">
         "No curb is posted for {viewing.day.title}. Signs are put up under Streets."
       </p>
-      :directions => <TurnList route={@plan.route} lines={@plan.directions}/>
-      :pins => <PinList route={@plan.route}/>
+      :directions => <TurnList route={@plan.dispatch.routes[0]} lines={@plan.directions[0]}/>
+      :pins => <PinList dispatch={@plan.dispatch}/>
       :advice => <AdviceList/>
     }
   </tabs.Panel>
@@ -76,8 +82,8 @@ view Sections(week: Week) {
 view DayPicker(week: Week) {
   <div class="picker" role="group" aria-label="Day">
     for day in Day.all {
-      route = week.on(day).route
-      swept = route.swept().size
+      dispatch = week.on(day).dispatch
+      swept = dispatch.swept().size
       <button
         class="plain"
         aria-label={day.title}
@@ -85,8 +91,8 @@ view DayPicker(week: Week) {
         on.click={viewing.show_day(day)}
       >
         <b>{day.short}</b>
-        if not route.missed.is_empty() {
-          <small class="danger">"{route.missed.size} missed"</small>
+        if not dispatch.missed.is_empty() {
+          <small class="danger">"{dispatch.missed.size} missed"</small>
         } else {
           <small>
             if swept == 0 { "none" } else { {swept.with_noun("curb", "curbs")} }

@@ -2,14 +2,17 @@
 import icons { Icon }
 import ../map/layers { Landmarks, Roads }
 import ../plan/week { DayPlan, Week }
-import ../routes/route_layers { RouteKey, RouteLines, RunNumbers, frame_for, load_colors }
+import ../routes/route_layers {
+  MissedLines, RouteKey, RouteLines, RunNumbers, frame_for, load_colors,
+}
 import ../routes/summary { Figures, MissedCurbs, working_hours }
 import ../routes/turn_list { TurnText }
 import ../town/signs { Day }
 
 pub view SheetsScreen(week: Week) {
   var only: Day? = none
-  live working = week.days.filter(plan => plan.route.has_curbs_due()).map(plan => plan.route.day)
+  live working =
+    week.days.filter(plan => plan.dispatch.has_curbs_due()).map(plan => plan.dispatch.day)
   live days: List<Day> = if @only is some(day) and @working.has(day) { [day] } else { @working }
 
   <div class="sheets">
@@ -31,7 +34,7 @@ pub view SheetsScreen(week: Week) {
 }
 
 view Sheet(plan: DayPlan) {
-  route = plan.route
+  route = plan.dispatch.routes[0]
   loads = route.load_numbers()
 
   <article class="route-sheet light">
@@ -43,11 +46,11 @@ view Sheet(plan: DayPlan) {
       <span class="blank">"Driver"</span>
       <span class="blank">"Date"</span>
     </header>
-    <Figures route={route}/>
+    <Figures dispatch={plan.dispatch}/>
     <SheetMap plan={plan}/>
     <MissedCurbs plan={plan}/>
     <ol class="sheet-turns">
-      for i, line in plan.directions key i {
+      for i, line in plan.directions[0] key i {
         load = (loads.get(line.first_step) else 0) % load_colors
         <li class="{line.activity.name} load-{load}">
           <div class="turn"><TurnText line={line} number={i + 1}/></div>
@@ -58,8 +61,8 @@ view Sheet(plan: DayPlan) {
 }
 
 view SheetMap(plan: DayPlan) {
-  route = plan.route
-  frame = frame_for(route)
+  route = plan.dispatch.routes[0]
+  frame = frame_for(route.town, [route], plan.dispatch.missed)
 
   <svg
     class="map"
@@ -69,8 +72,9 @@ view SheetMap(plan: DayPlan) {
   >
     <Roads town={route.town}/>
     <RouteLines route={route}/>
+    <MissedLines town={route.town} missed={plan.dispatch.missed}/>
     <Landmarks town={route.town}/>
-    <RunNumbers route={route} lines={plan.directions}/>
+    <RunNumbers route={route} lines={plan.directions[0]}/>
   </svg>
-  <RouteKey route={route}/>
+  <RouteKey route={route} missed={plan.dispatch.missed}/>
 }

@@ -5,6 +5,7 @@ import ./drawing { draw_street, move_corner, remove_block, stacked_blocks }
 import ./geometry { Line, Point }
 import ./pins { Pin }
 import ./signs { Day, Hours, Sign }
+import ./sweeper { Sweeper }
 import ./town { Block, BlockId, Town, Traffic }
 
 pub type Stroke = draw(line: Line, street: Text) | drag(from: Point, to: Point) | delete(BlockId)
@@ -119,4 +120,32 @@ pub fn scribbled_town(edit rng: Rng, strokes: Int) -> Town {
   town.sweepers[0].settings.yard_minutes = 1 + rng.below(15)
   furnish(edit town, edit rng)
   town
+}
+
+// Half of these are just like `last`. The rest differ in one or two ways, and some have days off.
+pub fn any_sweeper(last: Sweeper, edit rng: Rng) -> Sweeper {
+  var settings = copy last.settings
+  for _ in 0..one_of([0, 0, 1, 2], edit rng) {
+    match rng.below(7) {
+      0 => settings.sweeping_mph = 1 + rng.below(4)
+      1 => settings.driving_mph = one_of([5, 15, 30], edit rng)
+      2 => settings.water_miles = one_of([0.2, 1.0, 5.0], edit rng)
+      3 => settings.hopper_miles = one_of([0.3, 1.5, 6.0], edit rng)
+      4 => settings.yard_minutes = 1 + rng.below(15)
+      5 => settings.shift = Hours { from: 360 + rng.below(70), until: 440 + rng.below(120) }
+      else => settings.can_u_turn = not settings.can_u_turn
+    }
+  }
+
+  days = Day.all.filter(_ => rng.below(5) > 0)
+  Sweeper { id: last.id + 1, name: "Sweeper {last.id + 1}", days, settings }
+}
+
+// Makes a fleet of two to four.
+pub fn add_sweepers(edit town: Town, edit rng: Rng) {
+  for last in 0..=rng.below(3) {
+    town.sweepers.push(any_sweeper(town.sweepers[last], edit rng))
+  }
+
+  if rng.below(5) == 0 { town.sweepers[0].days = [:tuesday] }
 }

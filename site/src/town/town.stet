@@ -169,6 +169,10 @@ pub fn Town.hours_at(self, curb: Curb, day: Day) -> Hours? {
   if sign.days.has(day) { sign.hours } else { none }
 }
 
+pub fn Town.working_on(self, day: Day) -> List<Sweeper> {
+  @sweepers.filter(sweeper => sweeper.works_on(day))
+}
+
 pub fn Town.pins_on(self, day: Day) -> List<Pin> { @pins.filter(pin => pin.day == day) }
 
 pub fn curbs_of(block: BlockId) -> List<Curb> {
