@@ -10,8 +10,10 @@ import ./stretch { Stretch, Timing }
 // A stop in the yard costs as much as this many feet, so it isn't made just to turn round.
 pub const yard_stop_cost = 2640
 
-// Missing a curb costs more than any driving that fits in a day, and breaking a pin more again.
-const missed_curb_cost = 10_000_000
+// Sending out a sweeper costs more than all the driving that fits in a fleet's day. Missing a curb
+// costs more than the whole fleet, and breaking a pin more again.
+pub const sweeper_cost = 50_000_000
+const missed_curb_cost = 5 * sweeper_cost
 const broken_pin_cost = 10_000 * missed_curb_cost
 
 // A route is settled by the order of its stops.
@@ -53,6 +55,7 @@ spec fn is_stay_in_yard(settings: Settings, stretch: Stretch, minutes: Int) -> B
 }
 
 // A pin is one job, and so is each other curb that's due. `earlier` is the day's last order.
+// Sweepers that are given the same pins number their jobs alike.
 pub fn Problem.new(
   town: Town,
   sweeper: Sweeper,

@@ -1,8 +1,9 @@
-// Improves a tour by ruin and repair: cut a few strings of curbs out of one neighborhood, put them
-// back where they cost least, and go on from there if that isn't much worse.
+// Improves a draft by ruin and repair: cut a few strings of curbs out of one neighborhood, put them
+// back where they cost least, with any sweeper, and go on from there if that isn't much worse.
 import random
-import ./problem { PieceId, Problem, Stop, yard_piece }
-import ./tour { Tour }
+import ./draft { Draft }
+import ./lineup { Lineup }
+import ./problem { PieceId, Problem, yard_piece }
 
 const longest_cut = 10
 const most_cuts = 3
@@ -13,75 +14,91 @@ const most_retries = 4
 const fewest_jobs = 25
 const most_jobs = 70
 
-// How many feet worse a tour may be and still be built on. This falls to zero by the last round.
+// How many feet worse a draft may be and still be built on. This falls to zero by the last round.
 const first_tolerance = 1500
 
 // The old order with whatever it lacks put in. If it has no room for a pin, this tries starting
 // from nothing, where the pins are placed first.
-pub fn mend(problem: Problem, earlier: [Stop]) -> Tour {
+pub fn mend(crew: [Problem], earlier: Lineup) -> Draft {
   claim terminates
 
-  var kept = Tour.following(problem, earlier)
-  kept.fill(problem, kept.left_out(problem))
-  if kept.left_out(problem).all(job => problem.jobs[job].curbs.size == 1) { return kept }
+  var kept = Draft.following(crew, earlier)
+  kept.fill(crew, kept.left_out(crew))
+  if kept.left_out(crew).all(job => crew[0].jobs[job].curbs.size == 1) { return kept }
 
-  var fresh = Tour(problem, [])
-  fresh.fill(problem, fresh.left_out(problem))
-  if fresh.cost(problem) < kept.cost(problem) { fresh } else { kept }
+  var fresh = Draft.following(crew, Lineup {})
+  fresh.fill(crew, fresh.left_out(crew))
+  if fresh.cost(crew) < kept.cost(crew) { fresh } else { kept }
 }
 
 // The result never costs more than `start`, and is the same for the same seed.
-pub fn improve(problem: Problem, take start: Tour, seed: Int, rounds_per_job: Int) -> Tour {
+pub fn improve(crew: [Problem], take start: Draft, seed: Int, rounds_per_job: Int) -> Draft {
   claim terminates
 
   var rng = random.new(seed), current = start
-  var best = current, best_cost = current.cost(problem), current_cost = best_cost
-  rounds = rounds_per_job * problem.jobs.size.clamp(fewest_jobs, most_jobs)
+  var best = current, best_cost = current.cost(crew), current_cost = best_cost
+  rounds = rounds_per_job * crew[0].jobs.size.clamp(fewest_jobs, most_jobs)
   for round in 0..rounds {
-    if current.pieces.is_empty() { break }
-    tour = rebuilt(problem, current, edit rng)
-    cost = tour.cost(problem)
-    if cost < best_cost { (best, best_cost) = (tour, cost) }
+    if current.tours.all(tour => tour.pieces.is_empty()) { break }
+    draft = rebuilt(crew, current, edit rng)
+    cost = draft.cost(crew)
+    if cost < best_cost { (best, best_cost) = (draft, cost) }
     if cost <= current_cost + rng.below(first_tolerance * (rounds - round) / rounds + 1) {
-      (current, current_cost) = (tour, cost)
+      (current, current_cost) = (draft, cost)
     }
   }
 
   best
 }
 
-fn rebuilt(problem: Problem, tour: Tour, edit rng: random.Rng) -> Tour {
-  var pieces = copy tour.pieces
-  center = pieces[rng.below(pieces.size)]
-  for _ in 0..=rng.below(most_cuts) { cut_near(problem, edit pieces, center, edit rng) }
-  if rng.below(5) == 0 { move_yard_stop(edit pieces, edit rng) }
-  if rng.below(8) == 0 { displace(edit pieces, center, edit rng) }
+// A piece in one sweeper's tour.
+data Held { who: Size, id: PieceId }
+
+fn held_in(pieces: [List<PieceId>]) -> List<Held> {
+  var all = List<Held>()
+  for who, ids in pieces {
+    for id in ids { all.push(Held { who, id }) }
+  }
+
+  all
+}
+
+fn rebuilt(crew: [Problem], draft: Draft, edit rng: random.Rng) -> Draft {
+  var pieces = draft.tours.map(tour => copy tour.pieces)
+  held = held_in(pieces)
+  center = held[rng.below(held.size)]
+  for _ in 0..=rng.below(most_cuts) { cut_near(crew, edit pieces, center, edit rng) }
+  if rng.below(5) == 0 { move_yard_stop(edit pieces[center.who], edit rng) }
+  if rng.below(8) == 0 { displace(edit pieces[center.who], center.id, edit rng) }
 
   // On a day with far too much to do, trying every missed curb in every round would take minutes.
-  var missed = tour.left_out(problem)
+  var missed = draft.left_out(crew)
   rng.shuffle(edit missed)
   resting = Set.of(missed[min(most_retries, missed.size)..])
 
-  var repaired = Tour(problem, pieces)
-  var jobs = repaired.left_out(problem).filter(job => not resting.has(job))
+  var repaired = Draft(crew, pieces)
+  var jobs = repaired.left_out(crew).filter(job => not resting.has(job))
   rng.shuffle(edit jobs)
-  repaired.fill(problem, jobs)
+  repaired.fill(crew, jobs)
   repaired
 }
 
-// Cuts out a string of pieces from wherever the tour now passes closest to `center`.
-fn cut_near(problem: Problem, edit pieces: List<PieceId>, center: PieceId, edit rng: random.Rng) {
-  nearest = pieces.min_by(id => distance(problem, center, id)) else return
-  at = pieces.find(nearest) else return
-  length = 1 + rng.below(min(longest_cut, pieces.size))
+// Cuts out a string of pieces from wherever a tour now passes closest to `center`.
+fn cut_near(crew: [Problem], edit pieces: List<List<PieceId>>, center: Held, edit rng: random.Rng) {
+  nearest = held_in(pieces).min_by(other => distance(crew, center, other)) else return
+  edit ids = pieces[nearest.who]
+  at = ids.find(nearest.id) else return
+  length = 1 + rng.below(min(longest_cut, ids.size))
   from = max(at - rng.below(length), 0)
-  pieces.remove_range(from, min(from + length, pieces.size))
+  ids.remove_range(from, min(from + length, ids.size))
 }
 
-fn distance(problem: Problem, from: PieceId, to: PieceId) -> Int {
+// Every sweeper's network numbers its places alike.
+fn distance(crew: [Problem], from: Held, to: Held) -> Int {
   if from == to { return -1 }
-  leg = problem.network.leg(problem.pieces[from].stretch.last, problem.pieces[to].stretch.first)
-  leg?.feet else Int.max_value()
+  (end, start) =
+    (crew[from.who].pieces[from.id].stretch.last, crew[to.who].pieces[to.id].stretch.first)
+  crew[from.who].network.leg(end, start)?.feet else Int.max_value()
 }
 
 // Dumping early, when the route happens to pass the yard, can save a long trip later.

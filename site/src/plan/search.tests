@@ -1,11 +1,13 @@
 import ../town/fixtures { inside_posted, left, right, sign }
 import ../town/town { Town }
 import ./network { Network }
+import ./problem { JobId, Stop }
+import ./tour { Tour }
 
 fn best_stops(town: Town) -> List<Stop> {
   network = Network(town, town.sweepers[0].settings)
-  problem = Problem(town, town.sweepers[0], network, :monday)
-  problem.stops_of(improve(problem, mend(problem, []), seed: 1, rounds_per_job: 20).pieces)
+  crew = [Problem(town, town.sweepers[0], network, :monday)]
+  improve(crew, mend(crew, Lineup {}), seed: 1, rounds_per_job: 20).lineup(crew).of(1)
 }
 
 test "the inside of the square is swept in one lap" {
@@ -28,6 +30,7 @@ test "an earlier order is followed, without its repeats or the curbs that are no
   town = inside_posted()
   network = Network(town, town.sweepers[0].settings)
   problem = Problem(town, town.sweepers[0], network, :monday)
-  tour = Tour.following(problem, [3, 9, 1, 3].map(id => Stop.curb(right(id))))
+  var done = Set<JobId>()
+  tour = Tour.following(problem, [3, 9, 1, 3].map(id => Stop.curb(right(id))), edit done)
   expect problem.stops_of(tour.pieces) == [:curb(right(3)), :curb(right(1))]
 }

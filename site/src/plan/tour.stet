@@ -1,6 +1,6 @@
-// An order for the day's jobs, with the two things that the search does to one: taking pieces out,
+// An order for one sweeper's jobs, with the two things that the search does to one: taking pieces out,
 // and putting jobs in where they cost least.
-import ./problem { JobId, PieceId, Problem, Stop, Way, yard_piece }
+import ./problem { JobId, PieceId, Problem, Stop, Way, sweeper_cost, yard_piece }
 import ./stretch { Stretch }
 
 // Finishing this much later costs as much as a foot of driving. That's little more than a tiebreak,
@@ -23,9 +23,10 @@ pub fn Tour.new(problem: Problem, wanted: [PieceId]) -> Tour {
   tour
 }
 
-// Follows an earlier order of stops as closely as the problem now allows.
-pub fn Tour.following(problem: Problem, stops: [Stop]) -> Tour {
-  var wanted = List<PieceId>(), done = Set<JobId>(), matched_to = 0
+// Follows an earlier order of stops as closely as the problem now allows, without the jobs that
+// are already `done`.
+pub fn Tour.following(problem: Problem, stops: [Stop], edit done: Set<JobId>) -> Tour {
+  var wanted = List<PieceId>(), matched_to = 0
   for at in 0..stops.size {
     if at < matched_to { continue }
     id = problem.pieces.find_where(piece => stops[at..].starts_with(piece.stops)) else continue
@@ -49,19 +50,13 @@ fn Tour.append(edit self, problem: Problem, ids: [PieceId]) -> Bool {
   fits
 }
 
-pub fn Tour.left_out(self, problem: Problem) -> List<JobId> {
-  var is_done = List.filled(problem.jobs.size, false)
-  for id in @pieces {
-    if problem.pieces[id].job is some(job) { is_done[job] = true }
-  }
-
-  List.filled_by(is_done.size, job => job).filter(job => not is_done[job])
-}
+fn Tour.goes_out(self) -> Bool { @pieces.any(id => id != yard_piece) }
 
 pub fn Tour.cost(self, problem: Problem) -> Int {
-  penalties = @left_out(problem).sum(job => problem.jobs[job].penalty)
+  if not @goes_out() { return 0 }
+
   finish = @before[@pieces.size].timing.earliest_end
-  @driving_cost(problem) + penalties + finish / seconds_per_foot
+  sweeper_cost + @driving_cost(problem) + finish / seconds_per_foot
 }
 
 fn Tour.driving_cost(self, problem: Problem) -> Int {
@@ -83,20 +78,28 @@ fn Tour.cost_with(self, problem: Problem, way: Way, at: Size, limit: Int) -> Int
   problem.join(try problem.join(@before[at], way.stretch), @after[at])?.cost
 }
 
-fn Tour.insert(edit self, problem: Problem, job: JobId) {
-  var least = Int.max_value(), best: (Size, Size)? = none
-  (ways, driving) = (problem.jobs[job].ways[..], @driving_cost(problem))
-  for choice, way in ways {
+// A way to do a job, where it would go, and what it would add to the cost.
+pub data Spot { way: Size, at: Size, extra: Int }
+
+// Returns none unless the job fits somewhere for less than `limit`.
+pub fn Tour.best_spot(self, problem: Problem, job: JobId, limit: Int) -> Spot? {
+  driving = @driving_cost(problem)
+  paid = if @goes_out() { driving } else { driving - sweeper_cost }
+  var least = paid + limit, best: Spot? = none
+  for choice, way in problem.jobs[job].ways {
     // A way that goes by the yard isn't worth trying once a cheap place has been found.
     if driving + way.stretch.cost >= least { continue }
     for at in 0..=@pieces.size {
       least = @cost_with(problem, way, at, least) else continue
-      best = (choice, at)
+      best = Spot { way: choice, at, extra: least - paid }
     }
   }
 
-  (choice, at) = best else return
-  @splice(problem, ways[choice].pieces, at)
+  best
+}
+
+pub fn Tour.insert(edit self, problem: Problem, job: JobId, spot: Spot) {
+  @splice(problem, problem.jobs[job].ways[spot.way].pieces, spot.at)
 }
 
 // Puts in pieces that are known to fit, and works out again only the summaries that include them.
@@ -135,9 +138,7 @@ fn Tour.sum_backward(edit self, problem: Problem, from: Size) {
   }
 }
 
-// Puts each of the jobs, which have been left out, where it costs least, if it fits anywhere.
-pub fn Tour.fill(edit self, problem: Problem, jobs: [JobId]) {
-  for job in jobs { @insert(problem, job) }
+pub fn Tour.drop_needless_yard_stops(edit self, problem: Problem) {
   while @needless_yard_stop(problem) is some(at) {
     decreases @pieces.size
 

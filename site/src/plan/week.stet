@@ -3,10 +3,10 @@ import ../town/signs { Day }
 import ../town/town { Town }
 import ./directions { Instruction, directions_for }
 import ./dispatch { Dispatch }
-import ./lineup { Lineup, alone }
+import ./lineup { Lineup }
 import ./missed { Miss, misses_of }
 import ./network { Networks }
-import ./problem { Problem, Stop }
+import ./problem { Problem }
 import ./project { Project }
 import ./room { has_room, is_full, is_tidy, topped_up }
 import ./schedule { schedule }
@@ -113,15 +113,16 @@ pub fn search_day(
   claim not has_room(town, networks, day, result)
 
   working = town.working_on(day)
-  sweeper = working.first() else return topped_up(town, networks, day, Lineup {})
-  var pins = town.pins_on(day), stops = earlier.of(sweeper.id)
+  if working.is_empty() { return topped_up(town, networks, day, Lineup {}) }
+
+  var pins = town.pins_on(day), lineup = copy earlier
   loop {
-    problem = Problem(town, sweeper, networks.of(sweeper), day, pins, stops)
-    tour = improve(problem, mend(problem, stops), seed, rounds_per_job: effort)
-    left_out = tour.left_out(problem).map(job => problem.jobs[job].curbs)
-    stops = problem.stops_of(tour.pieces)
+    crew = working.map(it => Problem(town, it, networks.of(it), day, pins, lineup.of(it.id)))
+    draft = improve(crew, mend(crew, lineup), seed, rounds_per_job: effort)
+    left_out = draft.left_out(crew).map(job => crew[0].jobs[job].curbs)
+    lineup = draft.lineup(crew)
     broken = pins.find_where(pin => left_out.has(pin.curbs))
-      else return topped_up(town, networks, day, alone(stops, sweeper.id))
+      else return topped_up(town, networks, day, lineup)
     _ = pins.remove(broken)
   }
 }

@@ -6,6 +6,8 @@ import ../town/sample { sample_town }
 import ../town/signs { Hours, Sign }
 import ../town/sweeper { Settings }
 import ../town/town { Curb, Town, Turn }
+import ./lineup { alone }
+import ./problem { Stop }
 
 test "the sample town is swept but for Heron Ct, which is posted before the shift" {
   week = plan_week(Project { town: sample_town() })
