@@ -78,7 +78,7 @@ pub fn Dispatch.brushes_up_feet(self) -> Int { @routes.sum(route => route.brushe
 pub fn Dispatch.yard_trips(self) -> Int { @routes.sum(route => route.yard_trips()) }
 
 pub fn Dispatch.keeps(self, pin: Pin) -> Bool {
-  @routes.any(route => pin.is_kept_by(route.swept()))
+  @routes.any(route => pin.is_kept_by(route.sweeper.id, route.swept()))
 }
 
 pub fn Dispatch.broken_pins(self) -> Int { @town.pins_on(@day).count(pin => not @keeps(pin)) }

@@ -82,3 +82,36 @@ test "two sweepers miss none of the owner's grid, and a third stays in the yard"
   three = after(two, town => town = with_sweepers(town, 3)).on(:monday).dispatch
   expect three.missed.is_empty() and counts(three)[2] == 0
 }
+
+test "a pin for one sweeper is kept only by that one, until it's removed" {
+  var town = long_town(sweepers: 2)
+  town.pins = [Pin { day: :monday, curbs: [right(2), left(2)], sweeper: 2 }]
+  pinned = after(plan_week(Project { town: long_town(sweepers: 2) }), it => it = copy town)
+  expect counts(pinned.on(:monday).dispatch) == [0, 4]
+  expect pinned.on(:monday).dispatch.rank() == (0, 0, 1, 0)
+
+  off = after(pinned, it => it.sweepers[1].days = [:tuesday])
+  expect counts(off.on(:monday).dispatch) == [4, 0]
+  expect off.on(:monday).dispatch.rank() == (1, 0, 1, 0)
+
+  removed = after(off, it => it.set_fleet([it.sweepers[0]]))
+  expect removed.project.town.pins.map(pin => pin.sweeper) == [none]
+  expect removed.on(:monday).dispatch.rank() == (0, 0, 1, 0)
+}
+
+test "a pin that its sweeper can't do goes to another, and isn't kept" {
+  var town = long_town(sweepers: 2)
+  town.sweepers[1].settings.water_miles = 0.5
+  town.pins = [Pin { day: :monday, curbs: [right(2), left(2)], sweeper: 2 }]
+  expect counts(monday_in(town)) == [4, 0] and monday_in(town).broken_pins() == 1
+}
+
+test "a pin for any sweeper makes way for one that has to have that sweeper" {
+  var town = long_town(minutes: 40, sweepers: 2)
+  town.pins = [
+    Pin { day: :monday, curbs: [right(1), left(1)] },
+    Pin { day: :monday, curbs: [right(2), left(2)], sweeper: 1 },
+  ]
+  monday = plan_week(Project { town }, effort: 0).on(:monday).dispatch
+  expect monday.rank() == (0, 0, 2, 0) and monday.routes[0].swept() == [right(2), left(2)]
+}

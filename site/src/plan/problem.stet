@@ -95,6 +95,8 @@ pub fn Problem.new(
 
 // A pin may break off for the yard wherever it did before, or first do so before any one curb.
 fn Problem.choices_for(self, pin: Pin, earlier: [Stop]) -> List<List<Stop>> {
+  if not pin.is_open_to(@sweeper.id) { return [] }
+
   stops = pin.curbs.map(curb => Stop.curb(curb))
   var choices = List<List<Stop>>()
   for at in 1..=stops.size {

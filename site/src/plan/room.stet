@@ -46,16 +46,16 @@ spec fn fits_nowhere(
 ) -> Bool {
   every at in 0..=stops.size {
     not can_be_driven(town, sweeper.settings, roads, day, stops[..at] + more + stops[at..])
-      or any pin in town.pins { pin.day == day and is_split_at(pin, stops, at) }
+      or any pin in town.pins { pin.day == day and is_split_at(pin, sweeper, stops, at) }
   }
 }
 
-spec fn is_split_at(pin: Pin, stops: [Stop], at: Int) -> Bool {
+spec fn is_split_at(pin: Pin, sweeper: Sweeper, stops: [Stop], at: Int) -> Bool {
   require 0 <= at <= stops.size
 
   curbs_in(stops[..at]).any(curb => pin.curbs.has(curb))
     and curbs_in(stops[at..]).any(curb => pin.curbs.has(curb))
-    and pin.is_kept_by(curbs_in(stops))
+    and pin.is_kept_by(sweeper.id, curbs_in(stops))
 }
 
 // A trip to the yard is idle unless it's the only one between two curbs. No sheet shows such a
@@ -248,7 +248,7 @@ fn best_fit(problem: Problem, stops: [Stop], gaps: [Gap], more: [Stop]) -> Fit? 
     )
     cost = gap.filled(problem, stretch)?.cost else continue
     if best is some(fit) and fit.cost <= cost { continue }
-    if is_inside_pin(problem.town, problem.day, stops, at) { continue }
+    if is_inside_pin(problem.town, problem.sweeper, problem.day, stops, at) { continue }
     best = Fit { stops: stops[..at] + more + stops[at..], cost }
   }
 
@@ -256,14 +256,14 @@ fn best_fit(problem: Problem, stops: [Stop], gaps: [Gap], more: [Stop]) -> Fit? 
 }
 
 // Whether a curb that was put in here would break a pin that's now kept.
-fn is_inside_pin(town: Town, day: Day, stops: [Stop], at: Size) -> Bool {
+fn is_inside_pin(town: Town, sweeper: Sweeper, day: Day, stops: [Stop], at: Size) -> Bool {
   last = curbs_in(stops[..at]).last() else return false
   next = curbs_in(stops[at..]).first() else return false
   town.pins.any(pin => {
     pin.day == day
       and pin.curbs.has(last)
       and pin.curbs.has(next)
-      and pin.is_kept_by(curbs_in(stops))
+      and pin.is_kept_by(sweeper.id, curbs_in(stops))
   })
 }
 

@@ -37,8 +37,8 @@ fn can_drive(town: Town, sweeper: Sweeper, roads: Atlas, day: Day, stops: [Stop]
   roads.drives.get((place, none)) is some(home) and time + home.seconds <= settings.shift.until * 60
 }
 
-fn pins_kept(town: Town, day: Day, stops: [Stop]) -> Int {
-  town.pins_on(day).count(pin => pin.is_kept_by(curbs_in(stops)))
+fn pins_kept(town: Town, sweeper: Sweeper, day: Day, stops: [Stop]) -> Int {
+  town.pins_on(day).count(pin => pin.is_kept_by(sweeper.id, curbs_in(stops)))
 }
 
 fn could_be_put_in(
@@ -54,7 +54,7 @@ fn could_be_put_in(
   for at in 0..=stops.size {
     for longer in ways.map(way => stops[..at] + way + stops[at..]) {
       if can_drive(town, sweeper, roads, day, longer)
-          and pins_kept(town, day, longer) >= pins_kept(town, day, stops) {
+          and pins_kept(town, sweeper, day, longer) >= pins_kept(town, sweeper, day, stops) {
         return true
       }
     }

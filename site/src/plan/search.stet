@@ -3,7 +3,7 @@
 import random
 import ./draft { Draft }
 import ./lineup { Lineup }
-import ./problem { PieceId, Problem, yard_piece }
+import ./problem { JobId, PieceId, Problem, yard_piece }
 
 const longest_cut = 10
 const most_cuts = 3
@@ -18,18 +18,24 @@ const most_jobs = 70
 const first_tolerance = 1500
 
 // The old order with whatever it lacks put in. If it has no room for a pin, this tries starting
-// from nothing, where the pins are placed first.
+// from nothing, where the pins are placed first, beginning with those that the fewest can do.
 pub fn mend(crew: [Problem], earlier: Lineup) -> Draft {
   claim terminates
 
   var kept = Draft.following(crew, earlier)
   kept.fill(crew, kept.left_out(crew))
-  if kept.left_out(crew).all(job => crew[0].jobs[job].curbs.size == 1) { return kept }
+  if kept.left_out(crew).all(job => not is_pin(crew, job)) { return kept }
 
   var fresh = Draft.following(crew, Lineup {})
-  fresh.fill(crew, fresh.left_out(crew))
+  jobs = fresh.left_out(crew)
+  pins = jobs
+    .filter(job => is_pin(crew, job))
+    .sorted_by(job => crew.count(problem => not problem.jobs[job].ways.is_empty()))
+  fresh.fill(crew, pins + jobs.filter(job => not is_pin(crew, job)))
   if fresh.cost(crew) < kept.cost(crew) { fresh } else { kept }
 }
+
+fn is_pin(crew: [Problem], job: JobId) -> Bool { crew[0].jobs[job].curbs.size != 1 }
 
 // The result never costs more than `start`, and is the same for the same seed.
 pub fn improve(crew: [Problem], take start: Draft, seed: Int, rounds_per_job: Int) -> Draft {

@@ -1,16 +1,22 @@
 // Sequences that drivers prefer.
 import ./signs { Day }
+import ./sweeper { SweeperId }
 import ./town { BlockId, Curb, Town }
 
 // Curbs to be swept one straight after another. Only a trip to the yard may come between them.
-pub data Pin { day: Day, curbs: List<Curb>, note: Text = "" }
+// Any one sweeper may do them, unless a `sweeper` is chosen.
+pub data Pin { day: Day, curbs: List<Curb>, note: Text = "", sweeper: SweeperId? = none }
+
+pub fn Pin.is_open_to(self, sweeper: SweeperId) -> Bool { @sweeper is none or @sweeper == sweeper }
 
 pub fn is_pinned(town: Town, curb: Curb, day: Day) -> Bool {
   town.pins.any(pin => pin.day == day and pin.curbs.has(curb))
 }
 
-// Whether the pin's curbs come together, and in its order, among those that were `swept`.
-pub fn Pin.is_kept_by(self, swept: [Curb]) -> Bool { is_stretch_of(@curbs, swept) }
+// Whether the pin's curbs come together, and in its order, among those that this sweeper `swept`.
+pub fn Pin.is_kept_by(self, sweeper: SweeperId, swept: [Curb]) -> Bool {
+  @is_open_to(sweeper) and is_stretch_of(@curbs, swept)
+}
 
 fn is_stretch_of(curbs: [Curb], swept: [Curb]) -> Bool {
   first = curbs.first() else return true
@@ -27,10 +33,12 @@ pub fn extended(sequence: [Curb], run: [Curb], swept: [Curb]) -> List<Curb> {
 }
 
 // A pin loses the curbs that are no longer due on its day, and goes once it has no order to keep.
+// If its sweeper is gone, it's for any.
 pub fn prune(edit town: Town) {
   trimmed = town.pins.map(pin => {
     due = pin.curbs.filter(curb => town.hours_at(curb, pin.day) is not none)
-    Pin { ..pin, curbs: Set.of(due).keys() }
+    is_there = town.sweepers.any(sweeper => sweeper.id == pin.sweeper)
+    Pin { ..pin, curbs: Set.of(due).keys(), sweeper: if is_there { pin.sweeper } else { none } }
   })
 
   town.pins = trimmed.filter(pin => pin.curbs.size >= 2)

@@ -24,6 +24,11 @@ test "a pin loses a curb that moves to another day, and goes when only one is le
 
 test "a pin isn't kept if its curbs are apart or out of order" {
   pin = Pin { day: :monday, curbs: [right(2), right(3)] }
-  expect pin.is_kept_by([1, 2, 3].map(right))
-  expect not pin.is_kept_by([2, 1, 3].map(right)) and not pin.is_kept_by([3, 2].map(right))
+  expect pin.is_kept_by(1, [1, 2, 3].map(right))
+  expect not pin.is_kept_by(1, [2, 1, 3].map(right)) and not pin.is_kept_by(1, [3, 2].map(right))
+}
+
+test "a pin for one sweeper isn't kept by another" {
+  pin = Pin { day: :monday, curbs: [right(2), right(3)], sweeper: 2 }
+  expect pin.is_kept_by(2, pin.curbs) and not pin.is_kept_by(1, pin.curbs)
 }

@@ -141,11 +141,14 @@ pub fn any_sweeper(last: Sweeper, edit rng: Rng) -> Sweeper {
   Sweeper { id: last.id + 1, name: "Sweeper {last.id + 1}", days, settings }
 }
 
-// Makes a fleet of two to four.
+// Makes a fleet of two to four, and gives some of the pins to one of them.
 pub fn add_sweepers(edit town: Town, edit rng: Rng) {
   for last in 0..=rng.below(3) {
     town.sweepers.push(any_sweeper(town.sweepers[last], edit rng))
   }
 
   if rng.below(5) == 0 { town.sweepers[0].days = [:tuesday] }
+  for edit pin in town.pins {
+    if rng.below(2) == 0 { pin.sweeper = 1 + rng.below(town.sweepers.size) }
+  }
 }

@@ -169,6 +169,11 @@ pub fn Town.hours_at(self, curb: Curb, day: Day) -> Hours? {
   if sign.days.has(day) { sign.hours } else { none }
 }
 
+pub fn Town.set_fleet(edit self, take sweepers: Fleet) {
+  @sweepers = sweepers
+  pins.prune(edit self)
+}
+
 pub fn Town.working_on(self, day: Day) -> List<Sweeper> {
   @sweepers.filter(sweeper => sweeper.works_on(day))
 }
