@@ -1,4 +1,5 @@
 // Finds the signs whose hours cause detours or misses, by trying their neighbors' hours on them.
+import ./crews { search_day }
 import ./lineup { Lineup }
 import ../town/geometry { feet_per_mile }
 import ../town/signs { Day, Sign, minutes_per_day }
@@ -6,7 +7,7 @@ import ../town/town { BlockId, Curb, Town, curbs_of, street_key }
 import ./network { Networks }
 import ./project { Project }
 import ./schedule { schedule }
-import ./week { Week, search_day }
+import ./week { Week }
 
 // A shorter detour isn't worth changing a sign for.
 const long_detour_feet = feet_per_mile / 4

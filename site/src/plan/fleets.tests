@@ -1,11 +1,20 @@
 // Days that are planned for several sweepers.
+import random
 import ../town/fixtures {
-  at, draw_through, left, long_town, owners_grid, right, sign, with_sweepers,
+  Quirk, grid_town, town_with, at, draw_through, left, long_town, owners_grid, right, sign,
+  with_sweepers,
 }
 import ../town/pins { Pin }
+import ../town/scribbles { add_sweepers }
+import ../town/signs { Hours, Sign }
+import ../town/sweeper { Settings }
 import ../town/town { Town }
 import ./dispatch { Dispatch }
+import ./lineup { Lineup }
+import ./network { Networks }
+import ./problem { Stop }
 import ./project { Project }
+import ./schedule { schedule }
 import ./week { Week, plan_week }
 
 fn monday_in(town: Town) -> Dispatch { plan_week(Project { town }).on(:monday).dispatch }
@@ -114,4 +123,105 @@ test "a pin for any sweeper makes way for one that has to have that sweeper" {
   ]
   monday = plan_week(Project { town }, effort: 0).on(:monday).dispatch
   expect monday.rank() == (0, 0, 2, 0) and monday.routes[0].swept() == [right(2), left(2)]
+}
+
+test "of sweepers that are alike, the first that works goes out" {
+  var week = plan_week(Project { town: long_town(sweepers: 3) })
+  expect counts(week.on(:monday).dispatch) == [4, 0, 0]
+  week = after(week, town => town.sweepers[0].days = [])
+  expect counts(week.on(:monday).dispatch) == [0, 4, 0]
+  expect counts(after(week, town => town.sweepers[0].days = [:monday]).on(:monday).dispatch)
+    == [4, 0, 0]
+}
+
+// Monday has 80 curbs, which one sweeper can do if it refills once.
+fn busy_monday() -> Town {
+  var town = grid_town(4)
+  for curb in town.curbs() { town.post(curb, sign(8, 11)) }
+  town
+}
+
+test "a long route goes whole to a sweeper that would drive less" {
+  before = plan_week(Project { town: busy_monday() })
+  expect before.on(:monday).dispatch.yard_trips() == 1
+
+  monday = after(before, town => {
+    town = with_sweepers(town, 2)
+    town.sweepers[1].settings = Settings { hopper_miles: 9.0, water_miles: 9.0 }
+  }).on(:monday).dispatch
+
+  expect counts(monday) == [0, 80] and monday.yard_trips() == 0
+}
+
+test "once the hours are long enough for one sweeper, the others stay in the yard" {
+  var town = with_sweepers(busy_monday(), 4)
+  for curb in town.curbs() {
+    town.post(curb, Sign { days: [:monday], hours: Hours { from: 480, until: 520 } })
+  }
+
+  before = plan_week(Project { town })
+  expect before.on(:monday).dispatch.sent_out() == 3
+
+  longer = after(before, it => for curb in it.curbs() { it.post(curb, sign(8, 11)) })
+  expect counts(longer.on(:monday).dispatch) == [80, 0, 0, 0]
+}
+
+// Tries every lineup that begins with this one, giving more stops to sweeper `first` or a later
+// one.
+fn best_rank(town: Town, networks: Networks, lineup: Lineup, first: Size) -> (Int, Int, Int, Int)? {
+  dispatch = try schedule(town, networks, :monday, lineup)
+  var best = rank_by_hand(dispatch)
+  for who in first..town.sweepers.size {
+    stops = lineup.of(town.sweepers[who].id)
+    for curb in dispatch.missed {
+      ways: List<List<Stop>> = [[:curb(curb)], [:yard, :curb(curb)]]
+      for way in ways[..if stops.is_empty() { 1 } else { 2 }] {
+        var longer = copy lineup
+        longer.set(town.sweepers[who].id, stops + way)
+        best = min(best, best_rank(town, networks, longer, who) else best)
+      }
+    }
+  }
+
+  best
+}
+
+// The ticket's order, worked out from the steps. A trip to the yard counts as half a mile.
+fn rank_by_hand(dispatch: Dispatch) -> (Int, Int, Int, Int) {
+  out = dispatch.routes.filter(route => route.steps.size > 0)
+  broken = dispatch.town.pins.count(
+    pin => pin.day == dispatch.day and not out.any(route => {
+      swept = route.steps.filter_map(step => step.swept)
+      (pin.sweeper else route.sweeper.id) == route.sweeper.id
+        and List.filled_by(swept.size, i => i).any(i => swept[i..].starts_with(pin.curbs))
+    })
+  )
+
+  steps = out.flat_map(route => route.steps)
+  feet =
+    steps.filter(step => step.swept is none).sum(step => dispatch.town.line_of(step.lane).feet())
+  trips = steps.count(step => step.leaves_yard) - out.size
+  (broken, dispatch.missed.size, out.size, feet + trips * 2640)
+}
+
+test "on a day of up to four curbs, a fleet does as well as by trying every lineup" (
+  quirks: List<Quirk>,
+  seed: u32,
+) {
+  set_time_limit(3m)
+  var town = town_with(quirks), rng = random.new(seed)
+  for i, curb in town.curbs_due(:monday) {
+    if i >= 4 { town.post(curb, none) }
+  }
+
+  var due = town.curbs_due(:monday)
+  rng.shuffle(edit due)
+  town.pins = due.chunks(2)
+    .filter(curbs => curbs.size == 2 and rng.below(3) == 0)
+    .map(curbs => Pin { day: :monday, curbs })
+  add_sweepers(edit town, edit rng)
+
+  monday = monday_in(town)
+  expect monday.rank() == rank_by_hand(monday)
+  expect monday.rank() == best_rank(town, Networks(town), Lineup {}, 0)
 }

@@ -19,6 +19,10 @@ const broken_pin_cost = 10_000 * missed_curb_cost
 // A route is settled by the order of its stops.
 pub type Stop = curb(Curb) | yard
 
+pub fn curbs_in(stops: [Stop]) -> List<Curb> {
+  stops.filter_map(stop => if stop is :curb(curb) { some(curb) } else { none })
+}
+
 pub type PieceId = Int
 pub type JobId = Int
 

@@ -1,12 +1,13 @@
 // A second, longer look for better routes round a day's pins.
 import ../town/signs { Day }
+import ./crews { search_day }
 import ./dispatch { Dispatch }
 import ./lineup { Lineup }
 import ./network { Networks }
 import ./project { Project }
 import ./room { is_full, is_tidy }
 import ./schedule { schedule }
-import ./week { Week, is_saved_in, plan_week, search_day }
+import ./week { Week, is_saved_in, plan_week }
 
 const effort = 60
 

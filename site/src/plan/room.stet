@@ -7,7 +7,7 @@ import ../town/town { Curb, Town }
 import ./drivable { begins_day, can_be_driven, ends_day, sums_up }
 import ./lineup { Lineup }
 import ./network { Network, Networks }
-import ./problem { Problem, Stop }
+import ./problem { Problem, Stop, curbs_in }
 import ./stretch { Stretch }
 
 // Each curb that's due is either among the stops, or can't be put into any working sweeper's route.
@@ -265,8 +265,4 @@ fn is_inside_pin(town: Town, sweeper: Sweeper, day: Day, stops: [Stop], at: Size
       and pin.curbs.has(next)
       and pin.is_kept_by(sweeper.id, curbs_in(stops))
   })
-}
-
-fn curbs_in(stops: [Stop]) -> List<Curb> {
-  stops.filter_map(stop => if stop is :curb(curb) { some(curb) } else { none })
 }

@@ -1,16 +1,14 @@
 // Plans every day of the week.
 import ../town/signs { Day }
-import ../town/town { Town }
+import ./crews { search_day }
 import ./directions { Instruction, directions_for }
 import ./dispatch { Dispatch }
 import ./lineup { Lineup }
 import ./missed { Miss, misses_of }
 import ./network { Networks }
-import ./problem { Problem }
 import ./project { Project }
-import ./room { has_room, is_full, is_tidy, topped_up }
+import ./room { has_room, is_full }
 import ./schedule { schedule }
-import ./search { improve, mend }
 
 // How long the search goes on, in rounds for each job.
 const usual_effort = 20
@@ -98,31 +96,4 @@ fn lineup_for(project: Project, networks: Networks, day: Day, effort: Int) -> Li
 
   // The search starts from the old order, which therefore stays unless a better one turns up.
   search_day(project.town, networks, day, order.lineup, effort)
-}
-
-// A pin that can't be kept is set aside, so that its curbs are still swept if they can be.
-pub fn search_day(
-  town: Town,
-  networks: Networks,
-  day: Day,
-  earlier: Lineup,
-  effort: Int,
-  seed: Int = 1,
-) -> Lineup {
-  claim is_full(town, networks, day, result) and is_tidy(town, result)
-  claim not has_room(town, networks, day, result)
-
-  working = town.working_on(day)
-  if working.is_empty() { return topped_up(town, networks, day, Lineup {}) }
-
-  var pins = town.pins_on(day), lineup = copy earlier
-  loop {
-    crew = working.map(it => Problem(town, it, networks.of(it), day, pins, lineup.of(it.id)))
-    draft = improve(crew, mend(crew, lineup), seed, rounds_per_job: effort)
-    left_out = draft.left_out(crew).map(job => crew[0].jobs[job].curbs)
-    lineup = draft.lineup(crew)
-    broken = pins.find_where(pin => left_out.has(pin.curbs))
-      else return topped_up(town, networks, day, lineup)
-    _ = pins.remove(broken)
-  }
 }

@@ -1,0 +1,143 @@
+// Searches one day, and decides which of its sweepers go out. A crew is some of those that work.
+import ../town/signs { Day }
+import ../town/sweeper { Sweeper }
+import ../town/town { Town }
+import ./dispatch { Dispatch }
+import ./lineup { Lineup }
+import ./network { Networks }
+import ./problem { Problem, curbs_in }
+import ./room { has_room, is_full, is_tidy, topped_up }
+import ./schedule { schedule }
+import ./search { improve, mend }
+
+// A crew first gets a quick try, with one part in this many of the effort.
+const quick_try = 10
+
+// A full search may fit in this many more curbs than a quick try did, and one in eight besides.
+const within_reach = 2
+
+pub fn search_day(
+  town: Town,
+  networks: Networks,
+  day: Day,
+  earlier: Lineup,
+  effort: Int,
+  seed: Int = 1,
+) -> Lineup {
+  claim is_full(town, networks, day, result) and is_tidy(town, result)
+  claim not has_room(town, networks, day, result)
+
+  (search, working) = (Search { town, networks, day, seed }, town.working_on(day))
+  var lineup = search.with_crew(working, earlier, effort)
+  if working.size > 1 and effort > 0 { lineup = search.with_best_crew(lineup, effort) }
+  topped_up(town, networks, day, lineup)
+}
+
+data Search { town: read Town, networks: read Networks, day: Day, seed: Int }
+
+// A pin that can't be kept is set aside, so that its curbs are still swept if they can be.
+fn Search.with_crew(self, crew: [Sweeper], earlier: Lineup, effort: Int) -> Lineup {
+  if crew.is_empty() { return Lineup {} }
+
+  var pins = @town.pins_on(@day), lineup = handed_over(earlier, crew)
+  loop {
+    problems = crew.map(it => Problem(@town, it, @networks.of(it), @day, pins, lineup.of(it.id)))
+    draft = improve(problems, mend(problems, lineup), @seed, rounds_per_job: effort)
+    left_out = draft.left_out(problems).map(job => problems[0].jobs[job].curbs)
+    lineup = draft.lineup(problems)
+    broken = pins.find_where(pin => left_out.has(pin.curbs))
+      else return in_list_order(@town, @day, lineup)
+    _ = pins.remove(broken)
+  }
+}
+
+// The crew keep their own stops. Any who have none start from the longest routes that others left.
+fn handed_over(earlier: Lineup, crew: [Sweeper]) -> Lineup {
+  var left = earlier.stops.keys()
+    .filter(id => not crew.any(sweeper => sweeper.id == id))
+    .map(id => earlier.of(id))
+    .sorted_by(stops => stops.size)
+
+  var lineup = Lineup {}
+  for sweeper in crew {
+    own = earlier.of(sweeper.id)
+    lineup.set(sweeper.id, if own.is_empty() { left.pop() else [] } else { own })
+  }
+
+  lineup
+}
+
+data Trial { crew: List<Sweeper>, lineup: Lineup, dispatch: Dispatch }
+
+fn Search.trial_of(self, crew: [Sweeper], take lineup: Lineup) -> Trial {
+  dispatch = schedule(@town, @networks, @day, lineup)
+    else panic("the search proposed an illegal route")
+  Trial { crew, lineup, dispatch }
+}
+
+// The search moves a few curbs at a time, so it seldom empties a long route or gives one to a
+// better truck. So each crew that's no larger than the one that goes out is tried by itself, and
+// the most promising of each size is searched in full.
+fn Search.with_best_crew(self, take found: Lineup, effort: Int) -> Lineup {
+  working = @town.working_on(@day)
+  var best = @trial_of(working, found)
+  reach = within_reach + @town.curbs_due(@day).size / 8
+  for size in 1..working.size {
+    out = working.filter(sweeper => not best.lineup.of(sweeper.id).is_empty())
+    if size > out.size { break }
+
+    crews = crews_of(working, size).filter(crew => crew != out and @is_worth_trying(crew))
+    quick = crews
+      .map(crew => @trial_of(crew, @with_crew(crew, best.lineup, effort / quick_try)))
+      .min_by(trial => trial.dispatch.rank()) else continue
+    if (quick.dispatch.broken_pins(), quick.dispatch.missed.size - reach)
+        > (best.dispatch.broken_pins(), best.dispatch.missed.size) {
+      continue
+    }
+
+    full = @trial_of(quick.crew, @with_crew(quick.crew, quick.lineup, effort))
+    best = [best, quick, full].min_by(trial => trial.dispatch.rank()) else panic("there are three")
+  }
+
+  best.lineup
+}
+
+// Each way to choose this many of the sweepers.
+fn crews_of(sweepers: [Sweeper], size: Int) -> List<List<Sweeper>> {
+  var crews: List<List<Sweeper>> = [[]]
+  for sweeper in sweepers { crews += crews.map(crew => crew + [sweeper]) }
+  crews.filter(crew => crew.size == size)
+}
+
+// A sweeper that has no pins can do nothing that an earlier one with its settings can't.
+fn Search.is_worth_trying(self, crew: [Sweeper]) -> Bool {
+  working = @town.working_on(@day)
+  for at, late in working {
+    if not crew.has(late) or @town.pins_on(@day).any(pin => pin.sweeper == late.id) { continue }
+    if working[..at].any(early => early.settings == late.settings and not crew.has(early)) {
+      return false
+    }
+  }
+
+  true
+}
+
+// A sweeper that's in the yard takes the route of a later one with the same settings, unless that
+// route keeps a pin that's for the later one.
+pub fn in_list_order(town: Town, day: Day, take lineup: Lineup) -> Lineup {
+  working = town.working_on(day)
+  for at, early in working {
+    if not curbs_in(lineup.of(early.id)).is_empty() { continue }
+    late = working[at + 1..].first_where(other => {
+      curbs = curbs_in(lineup.of(other.id))
+      other.settings == early.settings
+        and not curbs.is_empty()
+        and not town.pins_on(day).any(pin => pin.sweeper == other.id and pin.is_kept_by(other.id, curbs))
+    }) else continue
+
+    lineup.set(early.id, lineup.of(late.id))
+    lineup.set(late.id, [])
+  }
+
+  lineup
+}
