@@ -5,9 +5,9 @@ import ../town/fixtures {
   with_sweepers,
 }
 import ../town/pins { Pin }
-import ../town/scribbles { add_sweepers }
-import ../town/signs { Hours, Sign }
-import ../town/sweeper { Settings }
+import ../town/scribbles { add_sweepers, any_sweeper, scribbled_town }
+import ../town/signs { Day, Hours, Sign }
+import ../town/sweeper { Settings, Sweeper }
 import ../town/town { Town }
 import ./dispatch { Dispatch }
 import ./lineup { Lineup }
@@ -224,4 +224,44 @@ test "on a day of up to four curbs, a fleet does as well as by trying every line
   monday = monday_in(town)
   expect monday.rank() == rank_by_hand(monday)
   expect monday.rank() == best_rank(town, Networks(town), Lineup {}, 0)
+}
+
+// No sweeper goes out, without a pin of its own, while an earlier one that's like it stays.
+fn expect_list_order(dispatch: Dispatch) {
+  for i, late in dispatch.routes {
+    own = dispatch.town.pins_on(dispatch.day).filter(pin => pin.sweeper == late.sweeper.id)
+    if not late.goes_out() or own.any(pin => dispatch.keeps(pin)) { continue }
+    expect dispatch.routes[..i].all(early => {
+      early.goes_out()
+        or early.sweeper.settings != late.sweeper.settings
+        or not early.sweeper.days.has(dispatch.day)
+    })
+  }
+}
+
+test "another sweeper, or another working day, never makes a day rank worse" (seed: u32) {
+  set_time_limit(3m)
+  var rng = random.new(seed)
+  var town = scribbled_town(edit rng, 3 + Int(seed % 5))
+  town.sweepers[0].settings.sweeping_mph = 1 + rng.below(4)
+  add_sweepers(edit town, edit rng)
+  if town.sweepers.size > 2 { town.set_fleet(town.sweepers[..2]) }
+  var week = plan_week(Project { town }, effort: 1)
+  for _ in 0..3 {
+    fleet = week.project.town.sweepers
+    var more: List<Sweeper> = copy fleet
+    if fleet.size < 4 and rng.below(2) == 0 {
+      more.push(any_sweeper(fleet[fleet.size - 1], edit rng))
+    } else {
+      more[rng.below(more.size)].days = Day.all
+    }
+
+    next = after(week, it => it.set_fleet(copy more), effort: 1)
+    for day in Day.all {
+      expect rank_by_hand(next.on(day).dispatch) <= rank_by_hand(week.on(day).dispatch)
+      expect_list_order(next.on(day).dispatch)
+    }
+
+    week = next
+  }
 }

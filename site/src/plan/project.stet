@@ -6,6 +6,7 @@ import ../town/fleet { fault_in }
 import ../town/names { street_names }
 import ../town/pins { Pin }
 import ../town/signs { Day, Sign }
+import ../town/sweeper { Settings, Sweeper, SweeperId }
 import ../town/town { Curb, Town }
 import ./lineup { Lineup }
 import ./old_saves { ProjectV1 }
@@ -57,17 +58,26 @@ pub fn Project.set_town(edit self, take town: Town) {
   }
 
   for day, edit order in @orders {
-    if as_planned_on(copy town, day) != as_planned_on(copy @town, day) { order.is_stale = true }
+    if as_planned_on(copy town, day) != as_planned_on(copy @town, day)
+        or crew_on(town, day) != crew_on(@town, day) {
+      order.is_stale = true
+    }
   }
 
   @town = town
 }
 
-// The town without its names and other days' signs and pins, which don't bear on this day's route.
+// Who works that day, without their names and other days.
+fn crew_on(town: Town, day: Day) -> List<(SweeperId, Settings)> {
+  town.working_on(day).map(sweeper => (sweeper.id, sweeper.settings))
+}
+
+// The town without its sweepers, its names, or other days' signs and pins.
 fn as_planned_on(take town: Town, day: Day) -> Town {
   claim every curb: Curb { result.hours_at(curb, day) == (old town).hours_at(curb, day) }
 
   town.name = ""
+  town.sweepers = [Sweeper {}]
   town.pins = town.pins_on(day).map(pin => Pin { ..pin, note: "" })
   for _, edit block in town.blocks {
     block.street = ""

@@ -2,6 +2,7 @@ import random
 import ./lineup { alone }
 import ../town/fixtures { long_town }
 import ../town/scribbles { any_sign, one_of, scribbled_town }
+import ../town/town { curbs_of }
 import ./week { plan_week }
 
 // Renames something, or changes Monday's signs or pins, as the page's controls do.
@@ -60,4 +61,32 @@ test "a file is refused unless it has one to four sweepers that can be told apar
   expect read_project(text.replace(`"id":2`, `"id":3`)) is none
   expect read_project(text.replace(`"sweepers":[`, `"sweepers":[{"id":5,"name":"Fifth"},`)) is none
   expect read_project(text.replace(`"sweepers":[`, `"sweepers":[],"unknown":[`)) is none
+}
+
+// Sweeper 1 works every day, and Sweeper 2 on Tuesday and Wednesday. It has a pin on Monday.
+fn days_replanned_by(change: fn(edit Town)) -> List<Day> {
+  var town = long_town(sweepers: 2)
+  town.sweepers[1].days = [:tuesday, :wednesday]
+  town.pins = [Pin { day: :monday, curbs: curbs_of(1), sweeper: 2 }]
+  var project = plan_week(Project { town: copy town }, effort: 0).project
+  change(edit town)
+  project.set_town(town)
+  Day.all.filter(day => project.order_on(day).is_stale)
+}
+
+test "a change to the fleet replans only the days that it bears on" {
+  expect days_replanned_by(town => town.sweepers[1].name = "Old Blue").is_empty()
+  expect days_replanned_by(town => town.sweepers[1].days = [:wednesday, :friday])
+    == [:tuesday, :friday]
+  expect days_replanned_by(town => town.sweepers[1].settings.can_u_turn = true)
+    == [:tuesday, :wednesday]
+  expect days_replanned_by(town => town.set_fleet([town.sweepers[0]]))
+    == [:monday, :tuesday, :wednesday]
+  expect days_replanned_by(town => town.sweepers.push(Sweeper {
+    id: 3,
+    name: "3",
+    days: [:sunday],
+  })) == [:sunday]
+
+  expect days_replanned_by(town => town.pins[0].sweeper = none) == [:monday]
 }

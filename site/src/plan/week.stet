@@ -1,13 +1,13 @@
 // Plans every day of the week.
 import ../town/signs { Day }
-import ./crews { search_day }
+import ./crews { in_list_order, search_day }
 import ./directions { Instruction, directions_for }
 import ./dispatch { Dispatch }
 import ./lineup { Lineup }
 import ./missed { Miss, misses_of }
 import ./network { Networks }
 import ./project { Project }
-import ./room { has_room, is_full }
+import ./room { has_room, is_full, topped_up }
 import ./schedule { schedule }
 
 // How long the search goes on, in rounds for each job.
@@ -57,6 +57,12 @@ pub fn plan_week(project: Project, effort: Int = usual_effort) -> Week {
     is_full(project.town, Networks(project.town), day, result.project.order_on(day).lineup)
   }
 
+  // A day that's planned again ranks no worse than its saved order, if that's still legal.
+  claim every day: Day {
+    saved = schedule(project.town, Networks(project.town), day, project.order_on(day).lineup)
+    if saved is some(before) { result.on(day).dispatch.rank() <= before.rank() }
+  }
+
   town = project.town
   networks = Networks(town)
   var planned = Project { town }, days = List<DayPlan>()
@@ -84,16 +90,27 @@ fn lineup_for(project: Project, networks: Networks, day: Day, effort: Int) -> Li
     or schedule(project.town, networks, day, saved.lineup) is none
     or has_room(project.town, networks, day, saved.lineup)
     or identical(result, saved.lineup)
-
-  order = project.order_on(day)
-
-  // A file that's old or was edited by hand can have an order that isn't stale and still won't do.
-  if not order.is_stale
-      and schedule(project.town, networks, day, order.lineup) is not none
-      and not has_room(project.town, networks, day, order.lineup) {
-    return order.lineup
+  claim if schedule(project.town, networks, day, saved.lineup) is some(before) {
+    schedule(project.town, networks, day, result) is some(after) and after.rank() <= before.rank()
   }
 
-  // The search starts from the old order, which therefore stays unless a better one turns up.
-  search_day(project.town, networks, day, order.lineup, effort)
+  (town, order) = (project.town, project.order_on(day))
+  before = schedule(town, networks, day, order.lineup)
+    else return search_day(town, networks, day, order.lineup, effort)
+
+  // A file that's old or was edited by hand can have an order that isn't stale and still won't do.
+  if not order.is_stale and not has_room(town, networks, day, order.lineup) { return order.lineup }
+
+  found = search_day(town, networks, day, order.lineup, effort)
+  if ranks_as_well(networks, found, before) { return found }
+
+  // The search starts from the old order, but it also counts turns and the time of day, so it can
+  // end with routes that rank a little worse.
+  kept = topped_up(town, networks, day, in_list_order(town, day, order.lineup))
+  if not ranks_as_well(networks, kept, before) { panic("putting curbs in made the day worse") }
+  kept
+}
+
+fn ranks_as_well(networks: Networks, lineup: Lineup, other: Dispatch) -> Bool {
+  schedule(other.town, networks, other.day, lineup) is some(made) and made.rank() <= other.rank()
 }
