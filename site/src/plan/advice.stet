@@ -19,13 +19,15 @@ const largest_patch = 12
 const closer_look = 5
 
 // What would be gained each week if these curbs had the `proposed` sign. `orders` has the routes
-// that gain it, so taking the advice saves just what it says.
+// that gain it, so taking the advice saves just what it says. `more_sent_out` counts a sweeper once
+// for each day that it goes out.
 pub data Advice {
   curbs: List<Curb>,
   posted: Sign,
   proposed: Sign,
   feet_saved: Int = 0,
   misses_saved: Int = 0,
+  more_sent_out: Int = 0,
   orders: List<(Day, Lineup)> = [],
 }
 
@@ -69,6 +71,7 @@ spec fn may_park(posted: Sign?, day: Day, minute: Int) -> Bool {
 // The best comes first, and no curb is in more than one.
 pub fn advice_for(planned: Week) -> List<Advice> {
   claim every advice in result { advice.leaves_parking(planned.project.town) }
+  claim every advice in result { advice.more_sent_out <= 0 or advice.misses_saved > 0 }
 
   town = planned.project.town
   networks = Networks(town)
@@ -104,11 +107,12 @@ fn Advice.replaces(self, other: Advice, town: Town) -> Bool {
   covered.any(curb => other.curbs.has(curb))
 }
 
-// Works out what the change gains, or returns none if it would disturb a pin or take a block's last
-// parking. With no effort only these curbs are moved, so that any gain is down to the sign and not
-// to a luckier search.
+// Works out what the change gains, or returns none if it would disturb a pin, take a block's last
+// parking or send out more sweepers without saving a miss. With no effort only these curbs are
+// moved, so that any gain is down to the sign and not to a luckier search.
 fn tried(planned: Week, networks: Networks, take advice: Advice, effort: Int = 0) -> Advice? {
   claim if result is some(found) { found.leaves_parking(planned.project.town) }
+  claim if result is some(found) { found.more_sent_out <= 0 or found.misses_saved > 0 }
 
   town = advice.applied_to(Project { town: planned.project.town }).town
   if town.pins != planned.project.town.pins { return none }
@@ -127,10 +131,11 @@ fn tried(planned: Week, networks: Networks, take advice: Advice, effort: Int = 0
     if after.broken_pins() > before.broken_pins() { return none }
     advice.feet_saved += before.brushes_up_feet() - after.brushes_up_feet()
     advice.misses_saved += before.missed.size - after.missed.size
+    advice.more_sent_out += after.sent_out() - before.sent_out()
     advice.orders.push((day, lineup))
   }
 
-  advice
+  if advice.more_sent_out > 0 and advice.misses_saved <= 0 { none } else { advice }
 }
 
 // Whether there's a moment when neither side of the block may be parked on.

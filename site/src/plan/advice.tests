@@ -1,9 +1,14 @@
+import random
 import ../town/fixtures {
-  Quirk, Small, at, draw_through, inside_posted, left, right, sign, town_with,
+  long_town, with_sweepers, Quirk, Small, at, draw_through, inside_posted, left, right, sign,
+  town_with,
 }
 import ../town/geometry { miles_text }
 import ../town/pins { Pin }
 import ../town/sample { sample_town }
+import ../town/scribbles { add_sweepers }
+import ../town/signs { Hours }
+import ../town/sweeper { Settings }
 import ./week { plan_week }
 
 fn stray_spur() -> Town {
@@ -97,13 +102,60 @@ test "the sample's three odd signs come first" {
   expect streets[..3].sorted() == ["9th Ave", "Heron Ct", "Quarry Ln"]
 }
 
-test "taking the advice gains just what it says, and sweeps as often" (quirks: List<Quirk>) {
-  before = plan_week(Project { town: town_with(quirks) }, effort: 1)
+fn expect_true_advice(town: Town) {
+  before = plan_week(Project { town }, effort: 1)
   for advice in advice_for(before) {
     after = plan_week(advice.applied_to(copy before.project))
     feet = [before, after].map(it => it.days.sum(plan => plan.dispatch.brushes_up_feet()))
     misses = [before, after].map(it => it.days.sum(plan => plan.misses.size))
     expect (feet[0] - feet[1], misses[0] - misses[1]) == (advice.feet_saved, advice.misses_saved)
     expect advice.proposed.days.size == advice.posted.days.size
+
+    out = [before, after].map(it => it.days.sum(plan => plan.dispatch.sent_out()))
+    expect out[1] - out[0] == advice.more_sent_out and (out[1] <= out[0] or misses[1] < misses[0])
   }
+}
+
+test "taking the advice gains just what it says, and sweeps as often" (quirks: List<Quirk>) {
+  expect_true_advice(town_with(quirks))
+}
+
+test "and so it does for a fleet" (quirks: List<Quirk>, seed: u32) {
+  set_time_limit(3m)
+  var town = town_with(quirks), rng = random.new(seed)
+  add_sweepers(edit town, edit rng)
+  expect_true_advice(town)
+}
+
+// Main St's hours have time for its own two curbs. Elm St carries on from its far end.
+fn tight_main_st(elm: Sign) -> Town {
+  var town = with_sweepers(Town {}, 2)
+  draw_through(edit town, "Main St", [at(0, 0), at(5280, 0)])
+  draw_through(edit town, "Elm St", [at(5280, 0), at(10_560, 0)])
+  for curb in curbs_of(1) {
+    town.post(curb, Sign { days: [:monday], hours: Hours { from: 480, until: 520 } })
+  }
+
+  for curb in curbs_of(2) { town.post(curb, copy elm) }
+  town
+}
+
+test "a change that sends out another sweeper is offered if it saves a miss" {
+  advice = advice_for(plan_week(Project { town: tight_main_st(sign(3, 4)) }))
+  expect advice.map(it => (it.curbs, it.misses_saved, it.more_sent_out)) == [(curbs_of(2), 2, 1)]
+}
+
+test "but not if it only saves driving" {
+  // Sweeper 1 can't turn at the end of Main St, so it comes back the long way. Sweeper 2 can, but
+  // its shift ends before Main St's hours, and with Elm St's hours both would have to go out.
+  var town = long_town(minutes: 40, sweepers: 2)
+  draw_through(edit town, "Far Ln", [at(5280, 0), at(7920, 0)])
+  for curb in curbs_of(1) { town.post(curb, sign(10, 11)) }
+  town.sweepers[1].settings = Settings { can_u_turn: true, shift: sign(6, 9).hours }
+  before = plan_week(Project { town })
+  expect before.on(:monday).dispatch.rank() == (0, 0, 1, 5280)
+
+  for curb in curbs_of(1) { town.post(curb, town.sign_at(right(2))) }
+  expect plan_week(Project { town }).on(:monday).dispatch.rank() == (0, 0, 2, 0)
+  expect advice_for(before).is_empty()
 }

@@ -43,6 +43,9 @@ view AdviceCard(item: Advice, number: Int) {
     <hgroup>
       <h3>"{@streets}, {item.curbs.size.with_noun("curb", "curbs")}"</h3>
       <p>{gain_text(item)}</p>
+      if item.more_sent_out > 0 and store.town.sweepers.size > 1 {
+        <p>"Sends out {item.more_sent_out.with_noun("more sweeper", "more sweepers")} each week"</p>
+      }
     </hgroup>
     <div class="row">
       <SignPlate sign={item.posted}/>

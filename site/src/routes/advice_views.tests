@@ -1,5 +1,5 @@
 import test_tabs { css, wait }
-import ../town/fixtures { inside_posted, left, right, sign }
+import ../town/fixtures { inside_posted, left, long_town, right, sign }
 import ../visits { open_with, saved_town }
 
 with test_tabs
@@ -28,4 +28,13 @@ test "a sign that causes a miss is pointed out, with what sweeping it would add"
   tab = open_with(early)
   tab.click(css("[role=tab]:has(.warning)"))
   expect tab.texts(css(".advice p")) == ["Misses 1 curb fewer each week, for 0.5 mi more driving"]
+}
+
+test "a change that saves a miss by sending out another sweeper says so" {
+  var town = long_town(minutes: 40, sweepers: 2)
+  for curb in [left(2), right(2)] { town.post(curb, sign(3, 4)) }
+  tab = open_with(town)
+  tab.click(css("[role=tab]:has(.warning)"))
+  expect tab.texts(css(".advice p"))
+    == ["Misses 2 curbs fewer each week", "Sends out 1 more sweeper each week"]
 }

@@ -34,8 +34,9 @@ action redo_rest(planned: Week, day: Day) {
   redone =
     found else return toasts.show("No better route turned up, so {day.title}'s stays as it is.")
   store.set_project(redone.project)
+  what = if redone.project.town.sweepers.size == 1 { "route" } else { "plan" }
   toasts.show(
-    "{day.title}'s new route {gain_text(planned.on(day).dispatch, redone.dispatch)}.",
+    "{day.title}'s new {what} {gain_text(planned.on(day).dispatch, redone.dispatch)}.",
     kind: :success,
   )
 }
@@ -46,6 +47,11 @@ fn gain_text(before: Dispatch, after: Dispatch) -> Text {
   if after.broken_pins() < before.broken_pins() { return "keeps more of the pins" }
   if rescued > 0 {
     return "sweeps {rescued.with_noun("more curb", "more curbs")}"
+  }
+
+  spared = before.sent_out() - after.sent_out()
+  if spared > 0 {
+    return "sends out {spared.with_noun("sweeper", "sweepers")} fewer"
   }
 
   if saved > 0 {

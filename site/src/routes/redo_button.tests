@@ -2,7 +2,7 @@ import test_tabs { css, wait }
 import ../plan/lineup { alone }
 import ../plan/problem { Stop }
 import ../plan/project { Project }
-import ../town/fixtures { hill_rd, inside_posted, left, right, sign }
+import ../town/fixtures { hill_rd, inside_posted, left, long_town, right, sign }
 import ../town/pins { Pin }
 import ../town/town { Town }
 import ../visits { enter, open_project, open_with, saved_project, saved_town }
@@ -73,4 +73,16 @@ test "a day that has a posted curb can be redone, even if none is swept" {
 
   tab.click("Tuesday")
   expect tab.is_disabled("Redo the rest")
+}
+
+test "redoing a fleet's day moves curbs between sweepers, and can spare one" {
+  var shared = Project { town: long_town(sweepers: 2) }
+  var lineup = alone([:curb(right(1)), :curb(left(1))])
+  lineup.set(2, [:curb(right(2)), :curb(left(2))])
+  shared.settle(:monday, lineup)
+  tab = open_project(shared)
+  tab.click("Redo the rest")
+  wait(1s)
+  expect tab.is_visible("Monday's new plan sends out 1 sweeper fewer.")
+  expect [1, 2].map(id => saved_project(tab).order_on(:monday).lineup.of(id).size) == [4, 0]
 }
