@@ -50,6 +50,20 @@
 .ledger h2 { margin-inline-end: auto; font-size: 1.4rem; }
 .ledger .figures { gap: min(2.5rem, 5vw); }
 
+.sweeper-cards {
+  position: relative;
+  display: grid;
+  grid-template-columns: repeat(auto-fit, minmax(min(20rem, 100%), 1fr));
+  gap: 1rem;
+  max-height: calc(100dvh - 16rem);
+  overflow: auto;
+}
+.sweeper-cards .field-pair { align-items: end; }
+.sweeper-name { display: flex; align-items: end; gap: 0.5rem; }
+.sweeper-name label { flex: 1; min-width: 0; }
+dialog.fleet:has(.card + .card) { width: 54rem; }
+dialog.fleet footer .add { margin-inline-end: auto; }
+
 .swatch { display: inline-block; width: 1.4rem; height: 0.3rem; border-radius: 1rem; background: var(--ink); }
 
 .sign-plate {

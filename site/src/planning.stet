@@ -4,6 +4,7 @@ import ./plan/advice { Advice, advice_for }
 import ./plan/project { Project }
 import ./plan/week { Week, plan_week }
 import ./store
+import ./town/fleet { Fleet }
 
 // For a moment after a change, this is still the week that was planned before it.
 pub var week: Week? = none
@@ -21,6 +22,18 @@ pub live sign_advice: List<Advice>? = if @is_current
   found
 } else {
   none
+}
+
+// The orders on show aren't always saved, as after another tab's change. A day can be kept from
+// getting worse only if it's planned from those.
+pub fn change_fleet(sweepers: Fleet) {
+  if sweepers == store.town.sweepers { return }
+
+  var next = if @is_current and @week is some(shown) { copy shown.project } else { copy store.project }
+  var changed = copy store.town
+  changed.set_fleet(sweepers)
+  next.set_town(changed)
+  store.set_project(next)
 }
 
 task replan {

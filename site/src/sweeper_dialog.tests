@@ -1,7 +1,10 @@
-import test_tabs { BrowserTab, css, open_tab, wait }
-import ./town/fixtures { inside_posted, sign }
+import json
+import test_tabs { BrowserTab, css, in_row, open_tab, role, wait }
+import ./plan/project { Project }
+import ./town/fixtures { inside_posted, long_town, sign }
+import ./town/signs { Day }
 import ./town/sweeper { Settings }
-import ./visits { open_with, saved_town }
+import ./visits { open_with, saved_project, saved_town }
 
 with test_tabs
 
@@ -110,4 +113,116 @@ test "two forms that are open at once do what they would have done one after the
   })
 
   expect saved[0] == saved[1]
+}
+
+fn names_in(tab: BrowserTab) -> List<Text> { saved_town(tab).sweepers.map(it => it.name) }
+
+test "a new sweeper copies the last one, up to four, and one Undo takes back a save" {
+  tab = open_with(long_town())
+  tab.click("Sweeper")
+  expect not tab.is_visible("Remove Sweeper 1")
+  tab.click("Add a sweeper")
+  tab.type(in_row("Sweeper 2", "Curb miles per tank"), "2")
+  tab.click("Sweeper 2 works on Friday")
+  tab.click("Add a sweeper")
+  tab.click("Remove Sweeper 1")
+  tab.click("Add a sweeper")
+  tab.click("Add a sweeper")
+  expect tab.is_disabled("Add a sweeper")
+  tab.click("Save")
+  wait(1s)
+  expect names_in(tab) == ["Sweeper 2", "Sweeper 3", "Sweeper 4", "Sweeper 5"]
+  expect saved_town(tab).sweepers.all(it => {
+    it.settings == Settings { water_miles: 2.0 }
+      and it.days == Day.all.filter(day => day != :friday)
+  })
+
+  tab.click("Undo")
+  expect saved_town(tab) == long_town()
+}
+
+test "a name that's blank, or matches another's, is refused" {
+  tab = open_with(long_town(sweepers: 2))
+  tab.click("Sweeper")
+  name = css(".card:nth-child(2) .sweeper-name input")
+  tab.type(name, "sweeper  1")
+  tab.click("Save")
+  expect tab.texts(role(:alert)) == ["There's already a sweeper named Sweeper 1."]
+  tab.type(name, "  ")
+  tab.click("Save")
+  expect tab.texts(role(:alert)) == ["Each sweeper needs a name."]
+  expect names_in(tab) == ["Sweeper 1", "Sweeper 2"]
+
+  tab.type(name, " Old Blue ")
+  tab.click("Save")
+  expect names_in(tab) == ["Sweeper 1", "Old Blue"]
+}
+
+fn two_open_fleets(sweepers: Int) -> (BrowserTab, BrowserTab) {
+  (first, second) = (open_with(long_town(sweepers: sweepers)), open_tab("/"))
+  first.click("Sweeper")
+  second.click("Sweeper")
+  (first, second)
+}
+
+test "saving the form doesn't bring back a sweeper that another tab removed" {
+  (first, second) = two_open_fleets(3)
+  second.click("Remove Sweeper 2")
+  second.click("Save")
+  first.type(in_row("Sweeper 2", "Curb miles per tank"), "2")
+  first.type(in_row("Sweeper 3", "Curb miles per tank"), "3")
+  first.click("Save")
+  expect saved_town(first).sweepers.map(it => "{it.name}: {it.settings.water_miles}")
+    == ["Sweeper 1: 5.0", "Sweeper 3: 3.0"]
+}
+
+test "nor does it change a new sweeper that has taken that one's place and name" {
+  (first, second) = two_open_fleets(2)
+  for button in ["Remove Sweeper 2", "Add a sweeper", "Save"] { second.click(button) }
+  first.type(in_row("Sweeper 2", "Curb miles per tank"), "2")
+  first.click("Save")
+  expect saved_town(first).sweepers.map(it => it.settings) == [Settings {}, Settings {}]
+}
+
+test "two tabs' changes to one sweeper's name and days are both kept" {
+  (first, second) = two_open_fleets(1)
+  second.click("Sweeper 1 works on Monday")
+  second.type("Name", "Old Blue")
+  second.click("Save")
+  first.click("Sweeper 1 works on Sunday")
+  first.click("Save")
+  expect saved_town(first).sweepers.map(it => (it.name, it.days)) == [("Old Blue", Day.all[1..6])]
+}
+
+test "two tabs can't leave a town with no sweeper" {
+  (first, second) = two_open_fleets(2)
+  for button in ["Remove Sweeper 1", "Save"] { second.click(button) }
+  for button in ["Remove Sweeper 2", "Save"] { first.click(button) }
+  expect first.has_text(role(:alert), "a town needs at least one")
+  expect first.value("Name") == "Sweeper 2" and names_in(first) == ["Sweeper 2"]
+}
+
+test "nor with five, or two of one name, and the form then shows both tabs' sweepers" {
+  (first, second) = two_open_fleets(3)
+  for tab in [second, first] {
+    tab.click("Add a sweeper")
+    tab.click("Save")
+  }
+
+  expect first.has_text(role(:alert), "can have only 4") and first.count(css("dialog .card")) == 5
+  for button in ["Remove Sweeper 1", "Save"] { first.click(button) }
+  expect first.texts(role(:alert)) == ["There's already a sweeper named Sweeper 4."]
+  first.type(css(".card:last-child .sweeper-name input"), "Spare")
+  first.click("Save")
+  expect names_in(first) == ["Sweeper 2", "Sweeper 3", "Sweeper 4", "Spare"]
+}
+
+test "the fleet is changed from the routes on show, even if another tab left them unsaved" {
+  tab = open_with(inside_posted())
+  tab.store(:unsent, "project", json.encode(Project { town: long_town() }))
+  wait(1s)
+  expect saved_project(tab).order_on(:monday).lineup.of(1).is_empty()
+  for button in ["Sweeper", "Add a sweeper", "Save"] { tab.click(button) }
+  expect saved_project(tab).order_on(:monday).is_stale
+  expect saved_project(tab).order_on(:monday).lineup.of(1).size == 4
 }

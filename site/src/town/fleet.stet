@@ -1,5 +1,5 @@
 // The town's sweepers, as a list.
-import ./sweeper { Sweeper }
+import ./sweeper { Sweeper, SweeperId }
 import ./town { street_key }
 
 pub const most_sweepers = 4
@@ -23,4 +23,45 @@ pub fn fault_in(sweepers: [Sweeper]) -> Fault? {
 
 fn named(sweepers: [Sweeper], name: Str) -> Sweeper? {
   sweepers.first_where(sweeper => street_key(sweeper.name) == street_key(name))
+}
+
+pub fn with_id(sweepers: [Sweeper], id: SweeperId) -> Sweeper? {
+  sweepers.first_where(sweeper => sweeper.id == id)
+}
+
+// A copy of the last sweeper, with a name that's free.
+pub fn next_sweeper(sweepers: [Sweeper], id: SweeperId) -> Sweeper {
+  require not sweepers.is_empty()
+
+  var number = sweepers.size + 1
+  while named(sweepers, "Sweeper {number}") is not none { number += 1 }
+  Sweeper { ..sweepers[sweepers.size - 1], id, name: "Sweeper {number}" }
+}
+
+// The sweepers that there are `now`, with just what was changed between `before` and `after`.
+pub fn with_changes(now: [Sweeper], before: [Sweeper], after: [Sweeper]) -> List<Sweeper> {
+  // A sweeper that has been removed, here or elsewhere, isn't brought back.
+  claim every sweeper in result {
+    not has_id(before, sweeper.id) or (has_id(now, sweeper.id) and has_id(after, sweeper.id))
+  }
+
+  // No other sweeper is lost.
+  claim every sweeper in now {
+    has_id(result, sweeper.id) or (has_id(before, sweeper.id) and not has_id(after, sweeper.id))
+  }
+
+  var merged = List<Sweeper>()
+  for sweeper in now {
+    match (with_id(before, sweeper.id), with_id(after, sweeper.id)) {
+      (none, _) => merged.push(sweeper)
+      (some(was), some(changed)) => merged.push(sweeper.with_changes(was, changed))
+      (some(_), none) => {}
+    }
+  }
+
+  merged + after.filter(sweeper => with_id(before, sweeper.id) is none)
+}
+
+spec fn has_id(sweepers: [Sweeper], id: SweeperId) -> Bool {
+  any sweeper in sweepers { sweeper.id == id }
 }

@@ -30,9 +30,21 @@ pub data Settings {
   can_u_turn: Bool = false,
 }
 
+// This sweeper, with just what was changed between `before` and `after`. Each day counts by itself.
+pub fn Sweeper.with_changes(self, before: Sweeper, after: Sweeper) -> Sweeper {
+  claim result.id == @id
+
+  Sweeper {
+    id: @id,
+    name: latest(@name, before.name, after.name),
+    days: Day.all.filter(day => latest(@works_on(day), before.works_on(day), after.works_on(day))),
+    settings: @settings.with_changes(before.settings, after.settings),
+  }
+}
+
 // These settings, with just those that were changed between `before` and `after`. If the shift
 // would then end before it starts, they get the whole of `after`'s.
-pub fn Settings.with_changes(self, before: Settings, after: Settings) -> Settings {
+fn Settings.with_changes(self, before: Settings, after: Settings) -> Settings {
   from = latest(@shift.from, before.shift.from, after.shift.from)
   until = latest(@shift.until, before.shift.until, after.shift.until)
   Settings {
