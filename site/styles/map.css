@@ -28,19 +28,20 @@
 .no-turn { fill: #fff; stroke: #cf222e; stroke-width: 9; }
 .no-turn .arrow { fill: none; stroke: #111; }
 
-.load-0 { --ink: light-dark(#0b8f7c, #2cc7b0); }
-.load-1 { --ink: light-dark(#7c4fd6, #ab8bf5); }
-.load-2 { --ink: light-dark(#c96a00, #f5a13d); }
-.load-3 { --ink: light-dark(#2468d8, #6aa3ff); }
+.load-0, .sweeper-0 { --ink: light-dark(#0b8f7c, #2cc7b0); }
+.load-1, .sweeper-1 { --ink: light-dark(#7c4fd6, #ab8bf5); }
+.load-2, .sweeper-2 { --ink: light-dark(#c96a00, #f5a13d); }
+.load-3, .sweeper-3 { --ink: light-dark(#2468d8, #6aa3ff); }
 .brushes-up { --ink: light-dark(#4d5856, #c2ccc9); }
 .missed { --ink: var(--sign-red); }
+.one-color * { --ink: inherit; }
 
 .arrowhead { fill: var(--ink); }
 line.brushes-up { stroke: var(--ink); stroke-width: 10; stroke-dasharray: 22 30; }
 line.missed { stroke-width: 30; stroke-dasharray: 14 50; }
 
 .map-key { display: flex; flex-wrap: wrap; gap: 0.2rem 1rem; margin: 0; padding: 0; list-style: none; font-size: 0.8rem; }
-.map-key li { display: flex; align-items: center; gap: 0.4rem; margin: 0; }
+.map-key li { display: flex; align-items: center; gap: 0.4rem; margin: 0; overflow-wrap: anywhere; }
 .canvas > .map-key {
   position: absolute;
   inset: auto auto 0.6rem 0.6rem;

@@ -17,6 +17,19 @@
 .picker small:not(.danger) { color: var(--muted-foreground); }
 .picker [aria-pressed="true"] { background: var(--primary); color: var(--primary-foreground); }
 .picker [aria-pressed="true"] small { color: inherit; }
+.picker.sweepers { padding-top: 0; }
+.picker.sweepers button { flex-wrap: nowrap; align-items: center; padding: 0.3rem 0.4rem; font-size: 0.85rem; }
+.picker.sweepers b { overflow: hidden; font-weight: 500; text-overflow: ellipsis; }
+.picker .swatch { flex: none; width: 0.7rem; height: 0.7rem; outline: 1.5px solid var(--road); }
+
+.sweeper-list { margin: 0; padding: 0; list-style: none; }
+.sweeper-list > li { margin: 0; padding: 0.45rem 0; border-top: 1px solid var(--border); }
+.sweeper-list button { display: flex; align-items: center; gap: 0.5rem; width: 100%; text-align: start; }
+.sweeper-list button:hover b { text-decoration: underline; }
+.sweeper-list .swatch { flex: none; }
+.sweeper-list b, .panel-title h2 { overflow-wrap: anywhere; }
+.sweeper-list small { margin-inline-start: auto; color: var(--muted-foreground); white-space: nowrap; }
+.sweeper-list .figures dd { font-size: 0.9rem; }
 
 .figures { display: flex; justify-content: space-between; gap: 0.5rem; margin: 0; }
 .figures dt { color: var(--muted-foreground); font-size: 0.78rem; font-weight: 400; }
@@ -81,5 +94,7 @@
 
 @media screen and (max-width: 860px) {
   .picker { gap: 0.2rem; padding-inline: 0.4rem; }
+  .picker.sweepers { flex-wrap: wrap; }
+  .picker.sweepers button { flex-basis: 30%; }
   .picker small { width: 100%; font-size: 0.66rem; text-align: center; }
 }

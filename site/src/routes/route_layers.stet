@@ -71,9 +71,20 @@ pub view RouteKey(route: Route, missed: [Curb]) {
         if is_reused { "Loads {load + 1}, {load + 1 + load_colors}…" } else { "Load {load + 1}" }
       </li>
     }
-    <li class="brushes-up"><i class="swatch dashed"></i>"Brushes up"</li>
-    if not missed.is_empty() {
-      <li class="missed"><i class="swatch dashed"></i>"Missed"</li>
-    }
+    <OtherMarks missed={missed}/>
   </ul>
+}
+
+pub view FleetKey(routes: [Route], missed: [Curb]) {
+  <ul class="map-key" aria-label="Key">
+    for i, route in routes key i {
+      if route.goes_out() { <li class="sweeper-{i}"><i class="swatch"></i>{route.sweeper.name}</li> }
+    }
+    <OtherMarks missed={missed}/>
+  </ul>
+}
+
+view OtherMarks(missed: [Curb]) {
+  <li class="brushes-up"><i class="swatch dashed"></i>"Brushes up"</li>
+  if not missed.is_empty() { <li class="missed"><i class="swatch dashed"></i>"Missed"</li> }
 }

@@ -1,4 +1,4 @@
-// The map of the day's route.
+// The map of the day's routes.
 import ../map/canvas { Canvas }
 import ../map/frame { Frame }
 import ../map/layers { Landmarks, Marker, Roads, Stroke }
@@ -10,48 +10,53 @@ import ./advice_views { AdvisedCurbs }
 import ./pin_views { PickedCurbs, PinnedCurbs }
 import ./pinning
 import ./progress { progress_at }
-import ./route_layers { MissedLines, RouteKey, RouteLines, RunNumbers, frame_for }
+import ./route_layers { FleetKey, MissedLines, RouteKey, RouteLines, RunNumbers, frame_for }
 import ./viewing
 
-pub view RouteMap(plan: DayPlan) {
-  live route = plan.dispatch.routes[0]
-  live lines = plan.directions[0]
-  live missed = plan.dispatch.missed
+// It has the whole fleet, unless one route is `chosen`.
+pub view RouteMap(plan: DayPlan, chosen: Size?) {
+  live dispatch = plan.dispatch
+  live town = @dispatch.town
+  live shown: List<Route> = if chosen is some(at) { [@dispatch.routes[at]] } else { @dispatch.routes }
   live shows_advice = viewing.section == :advice
 
-  // The advice is about the whole week, so the day's route fades behind it.
-  live steps_begun: Int? = match viewing.time {
-    some(now) => @route.steps.count(step => step.start <= now)
-    none => if @shows_advice { 0 } else { none }
+  // The advice is about the whole week, so the day's routes fade behind it.
+  live steps_begun: Int? = match (viewing.time, chosen) {
+    (some(now), some(at)) => @dispatch.routes[at].steps.count(step => step.start <= now)
+    else => if @shows_advice { 0 } else { none }
   }
 
   <Canvas
-    key="{@route.day.name} {@shows_advice}"
-    home={
-      if @shows_advice {
-        Frame.around(@route.town.corners())
-      } else {
-        frame_for(@route.town, [@route], @missed)
-      }
-    }
-    on.tap={pinning.toggle_curb(curb_near(@route.town, value) else return)}
+    key={(@dispatch.day, @shows_advice, chosen)}
+    home={if @shows_advice { Frame.around(@town.corners()) } else { frame_for(@town, @shown, @dispatch.missed) }}
+    on.tap={pinning.toggle_curb(curb_near(@town, value) else return)}
   >
     view overlay() {
-      <RouteKey route={@route} missed={@missed}/>
-      <Caption lines={@lines}/>
+      if chosen is some(at) {
+        <RouteKey route={@dispatch.routes[at]} missed={@dispatch.missed}/>
+        <Caption lines={plan.directions[at]}/>
+      } else {
+        <FleetKey routes={@dispatch.routes} missed={@dispatch.missed}/>
+      }
     }
-    <Roads town={@route.town}/>
-    <HighlightedLine route={@route} lines={@lines}/>
-    <PinnedCurbs dispatch={plan.dispatch}/>
-    <RouteLines route={@route} steps_begun={@steps_begun}/>
-    <MissedLines town={@route.town} missed={@missed}/>
-    <Landmarks town={@route.town}/>
-    if pinning.picked is none {
-      <RunNumbers route={@route} lines={@lines} steps_begun={@steps_begun}/>
+    <Roads town={@town}/>
+    if chosen is some(at) {
+      <HighlightedLine route={@dispatch.routes[at]} lines={plan.directions[at]}/>
     }
-    if @shows_advice { <AdvisedCurbs town={@route.town}/> }
-    <PickedCurbs dispatch={plan.dispatch}/>
-    <Truck route={@route}/>
+    <PinnedCurbs dispatch={@dispatch}/>
+    for i, route in @shown key i {
+      <g class="sweeper-{i}" class.one-color={chosen is none}>
+        <RouteLines route={route} steps_begun={@steps_begun}/>
+      </g>
+    }
+    <MissedLines town={@town} missed={@dispatch.missed}/>
+    <Landmarks town={@town}/>
+    if chosen is some(at) and pinning.picked is none {
+      <RunNumbers route={@dispatch.routes[at]} lines={plan.directions[at]} steps_begun={@steps_begun}/>
+    }
+    if @shows_advice { <AdvisedCurbs town={@town}/> }
+    <PickedCurbs dispatch={@dispatch}/>
+    if chosen is some(at) { <Truck route={@dispatch.routes[at]}/> }
   </Canvas>
 }
 

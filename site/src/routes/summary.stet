@@ -6,19 +6,35 @@ import ../town/geometry { miles_text }
 import ../town/names { CurbNames }
 import ../town/signs { clock_text }
 
-pub fn working_hours(route: Route) -> Text {
-  (some(first), some(last)) = (route.steps.first(), route.steps.last()) else return "No route"
-  "{clock_text(first.start)} to {clock_text(last.end)}"
+// From when the first of them leaves until the last is back.
+pub fn working_hours(routes: [Route]) -> Text {
+  start = routes.filter_map(route => route.steps.first()?.start).min() else return "No route"
+  end = routes.filter_map(route => route.steps.last()?.end).max() else return "No route"
+  "{clock_text(start)} to {clock_text(end)}"
 }
 
-pub view Figures(dispatch: Dispatch) {
+pub fn status_of(route: Route) -> Text {
+  if not route.sweeper.works_on(route.day) { return "Off on {route.day.title}" }
+  if route.goes_out() { working_hours([route]) } else { "Stays in the yard" }
+}
+
+pub view DayFigures(dispatch: Dispatch) {
   swept = dispatch.swept().size
 
+  <Figures curbs="{swept} of {swept + dispatch.missed.size}" routes={dispatch.routes}/>
+}
+
+// Misses belong to the day, so one sweeper of several has just a count of its curbs.
+pub view RouteFigures(route: Route) {
+  <Figures curbs="{route.swept().size}" routes={[route]}/>
+}
+
+view Figures(curbs: Str, routes: [Route]) {
   <dl class="figures">
-    <div><dt>"Curbs"</dt><dd>"{swept} of {swept + dispatch.missed.size}"</dd></div>
-    <div><dt>"Sweeping"</dt><dd>{miles_text(dispatch.sweeping_feet())}</dd></div>
-    <div><dt>"Brushes up"</dt><dd>{miles_text(dispatch.brushes_up_feet())}</dd></div>
-    <div><dt>"Yard trips"</dt><dd>"{dispatch.yard_trips()}"</dd></div>
+    <div><dt>"Curbs"</dt><dd>{curbs}</dd></div>
+    <div><dt>"Sweeping"</dt><dd>{miles_text(routes.sum(it => it.sweeping_feet()))}</dd></div>
+    <div><dt>"Brushes up"</dt><dd>{miles_text(routes.sum(it => it.brushes_up_feet()))}</dd></div>
+    <div><dt>"Yard trips"</dt><dd>"{routes.sum(it => it.yard_trips())}"</dd></div>
   </dl>
 }
 

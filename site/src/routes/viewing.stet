@@ -1,6 +1,8 @@
 // Which route is being looked at, and how far it has been played.
+import ../plan/dispatch { Dispatch }
 import ../store
 import ../town/signs { Day }
+import ../town/sweeper { SweeperId }
 
 // Seconds of the route that play in each real one. Stops go by ten times as fast.
 const playing_speed = 150.0
@@ -14,6 +16,9 @@ pub table Section | label: Str {
 pub var day = Day.monday
 pub var section = Section.directions
 
+// This is none while the whole fleet is shown.
+pub var sweeper: SweeperId? = none
+
 // The line of the directions that the pointer is on.
 pub var highlighted: Size? = none
 
@@ -23,10 +28,16 @@ pub var time: Int? = none
 pub fn highlight(line: Size?) { @highlighted = line }
 pub fn show_section(next: Section) { @section = next }
 pub fn show_day(next: Day) { @day = next }
+pub fn show_sweeper(next: SweeperId?) { @sweeper = next }
 
 pub fn show_time(next: Int?) {
   play.stop()
   @time = next
+}
+
+// Which of the day's routes is shown by itself. A town's only sweeper needn't be chosen.
+pub fn chosen_in(dispatch: Dispatch, id: SweeperId?) -> Size? {
+  if dispatch.routes.size == 1 { 0 } else { dispatch.routes.find_where(it => it.sweeper.id == id) }
 }
 
 // `moving` has the start and the end of each step.
@@ -52,7 +63,7 @@ pub action play(moving: List<(Int, Int)>) {
 }
 
 task rewind {
-  restart on @day, store.project
+  restart on @day, @sweeper, store.project
 
   show_time(none)
   @highlighted = none

@@ -5,7 +5,7 @@ import ../plan/week { DayPlan, Week }
 import ../routes/route_layers {
   MissedLines, RouteKey, RouteLines, RunNumbers, frame_for, load_colors,
 }
-import ../routes/summary { Figures, MissedCurbs, working_hours }
+import ../routes/summary { DayFigures, MissedCurbs, working_hours }
 import ../routes/turn_list { TurnText }
 import ../town/signs { Day }
 
@@ -41,12 +41,12 @@ view Sheet(plan: DayPlan) {
     <header>
       <hgroup>
         <h2>"{route.day.title} sweeping route"</h2>
-        <p>"{route.town.name} · {working_hours(route)}"</p>
+        <p>"{route.town.name} · {working_hours([route])}"</p>
       </hgroup>
       <span class="blank">"Driver"</span>
       <span class="blank">"Date"</span>
     </header>
-    <Figures dispatch={plan.dispatch}/>
+    <DayFigures dispatch={plan.dispatch}/>
     <SheetMap plan={plan}/>
     <MissedCurbs plan={plan}/>
     <ol class="sheet-turns">
