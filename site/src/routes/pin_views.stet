@@ -6,9 +6,10 @@ import ../map/shapes
 import ../plan/dispatch { Dispatch }
 import ../planning
 import ../store
+import ../town/fleet { with_id }
 import ../town/names { CurbNames }
 import ../town/pins { Pin }
-import ../town/town { Curb }
+import ../town/town { Curb, Town }
 import ./pinning
 import ./viewing
 
@@ -101,10 +102,9 @@ view PinCard(pin: Pin, curb_names: CurbNames, number: Int, is_broken: Bool) {
         <Icon name={icons.pin_off}/>"Unpin"
       </button>
     </header>
+    if store.town.sweepers.size > 1 { <SweeperChoice pin={pin} number={number}/> }
     if is_broken {
-      <p class="alert warning">
-        "No route was found that sweeps all of these in this order, so they're planned separately."
-      </p>
+      <p class="alert warning">{broken_text(store.town, pin)}</p>
     }
     <Sortable
       items={@rows}
@@ -116,4 +116,27 @@ view PinCard(pin: Pin, curb_names: CurbNames, number: Int, is_broken: Bool) {
       view row(row) { <span class="curb-name">{row.name}</span> }
     </Sortable>
   </section>
+}
+
+view SweeperChoice(pin: Pin, number: Int) {
+  <select
+    aria-label="Sweeper for pin {number}"
+    value={pin.sweeper}
+    on.change={pinning.change_pin(pin, it => it.sweeper = value)}
+  >
+    <option value="">"Any sweeper"</option>
+    for sweeper in store.town.sweepers { <option value="{sweeper.id}">{sweeper.name}</option> }
+  </select>
+}
+
+fn broken_text(town: Town, pin: Pin) -> Text {
+  own = if pin.sweeper is some(id) { with_id(town.sweepers, id) } else { none }
+  cause = match own {
+    some(sweeper) if not sweeper.works_on(pin.day) =>
+      "These are for {sweeper.name}, which is off on {pin.day.title}"
+    some(sweeper) => "No route was found for {sweeper.name} that sweeps all of these in this order"
+    none => "No route was found that sweeps all of these in this order"
+  }
+
+  "{cause}, so they're planned separately."
 }

@@ -1,6 +1,6 @@
-import test_tabs { css, wait }
-import ../town/fixtures { inside_posted, right, sign }
-import ../visits { click_map, open_with, saved_town }
+import test_tabs { css, role, wait }
+import ../town/fixtures { inside_posted, left, long_town, right, sign }
+import ../visits { click_map, open_with, save_form, saved_town }
 
 with test_tabs
 
@@ -62,4 +62,47 @@ test "a pin that goes against the hours says so, until it's put in another order
   wait(1s)
   expect saved_town(tab).pins[0].curbs == [right(2), right(1)]
   expect tab.count(css(".pin-card .alert")) == 0
+}
+
+test "a pin is for the sweeper that's chosen, until that one is removed" {
+  var town = long_town(sweepers: 2)
+  town.pins = [Pin { day: :monday, curbs: [right(2), left(2)] }]
+  tab = open_with(town)
+  tab.click(role(:tab, "Pins 1"))
+  tab.type("Sweeper for pin 1", "Sweeper 2")
+  wait(1s)
+  expect tab.texts(css(".sweeper-list small")) == ["Stays in the yard", "8:00 AM to 9:00 AM"]
+  expect tab.count(css(".pin-card .alert")) == 0
+
+  save_form(tab, ["Sweeper 2 works on Monday"])
+  expect tab.texts(css(".sweeper-list small")) == ["8:00 AM to 9:00 AM", "Off on Monday"]
+  expect tab.is_visible("1 not kept")
+    and tab.texts(css(".pin-card .alert"))
+      == ["These are for Sweeper 2, which is off on Monday, so they're planned separately."]
+
+  save_form(tab, ["Remove Sweeper 2"])
+  expect saved_town(tab).pins == town.pins and tab.count(css(".pin-card :is(.alert, select)")) == 0
+
+  tab.click("Undo")
+  wait(1s)
+  expect saved_town(tab).sweepers.size == 2 and tab.value("Sweeper for pin 1") == "2"
+
+  tab.type("Sweeper for pin 1", "Any sweeper")
+  wait(1s)
+  expect saved_town(tab).pins == town.pins and tab.count(css(".pin-card .alert")) == 0
+}
+
+test "a sequence can be picked from two sweepers' directions, and goes to one of them" {
+  tab = open_with(long_town(minutes: 40, sweepers: 2))
+  for name in ["Sweeper 1", "Sweeper 2"] {
+    tab.click(css(".picker button", text: name))
+    tab.click("Pick step 1")
+  }
+
+  tab.click("Pin and redo the rest")
+  tab.click("All sweepers")
+  wait(1s)
+  expect saved_town(tab).pins[0].curbs.sorted_by(curb => curb.block) == [right(1), right(2)]
+  expect tab.texts(css(".panel > .figures dd")) == ["4 of 4", "4.0 mi", "4.0 mi", "0"]
+  expect tab.count(css(".pin-card")) == 1 and tab.count(css(".pin-card .alert")) == 0
 }
