@@ -23,9 +23,10 @@ pub view CurbsScreen(week: Week) {
       value: it.name,
       label: it.label,
     })),
+    column("sweeper", "Sweeper", filter: true),
     column("start", "When", cell_class: "wrap", searchable: false),
     actions_column("Edit"),
-  ]
+  ].filter(it => it.field != "sweeper" or week.project.town.sweepers.size > 1)
   live table = data_table.table(entries_of(week), entry => entry.id, @columns)
 
   <div class="ledger stack">

@@ -1,5 +1,6 @@
 import test_tabs { css, role, wait }
-import ../town/fixtures { inside_posted, left, right, sign }
+import ../town/fixtures { inside_posted, left, long_town, right, sign }
+import ../town/pins { Pin }
 import ../town/signs { Sign }
 import ../visits { open_with }
 
@@ -37,4 +38,18 @@ test "a street's curbs sort together and are found together, however each is spe
   wait(1s)
   expect tab.texts(css("td:nth-child(2)")).sorted()
     == ["Oak Loop", "Oak Loop", "oak loop", "oak loop"]
+}
+
+test "with several sweepers, each curb that's swept says by which" {
+  var town = long_town(minutes: 40, sweepers: 3)
+  town.sweepers[0].days = []
+  town.sweepers[2].name = "Old Blue"
+  town.post(left(1), sign(3, 4))
+  town.pins = [Pin { day: :monday, curbs: [right(2), left(2)], sweeper: 3 }]
+  tab = open_with(town)
+  tab.click("Curbs")
+
+  expect tab.texts(css(".figures dd")) == ["3", "1", "3.0 mi", "1.0 mi"]
+  expect tab.texts(css("td:nth-child(2)")) == ["Main St", "Elm St", "Elm St", "Main St"]
+  expect tab.texts(css("td:nth-child(7)")) == ["Sweeper 2", "Old Blue", "Old Blue", ""]
 }

@@ -24,6 +24,7 @@ pub data Entry {
   day: Day?,
   opens: Int?,
   hours: Text,
+  sweeper: Text = "",
   start: Int? = none,
   note: Text = "",
 }
@@ -37,14 +38,16 @@ pub fn entries_of(planned: Week) -> List<Entry> {
   var entries = List<Entry>()
   for plan in planned.days {
     day = plan.dispatch.day
-    for step in plan.dispatch.routes.flat_map(route => route.steps) {
-      entry = entry_for(town, curb_names, step.swept else continue, day)
-      entries.push(Entry {
-        ..entry,
-        outcome: :swept,
-        start: step.start,
-        note: clock_text(step.start),
-      })
+    for route in plan.dispatch.routes {
+      for step in route.steps {
+        entries.push(Entry {
+          ..entry_for(town, curb_names, step.swept else continue, day),
+          outcome: :swept,
+          sweeper: route.sweeper.name,
+          start: step.start,
+          note: clock_text(step.start),
+        })
+      }
     }
 
     for miss in plan.misses {
