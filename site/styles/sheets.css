@@ -3,6 +3,7 @@
 .route-sheet > header { display: flex; flex-wrap: wrap; align-items: end; gap: 0.5rem 1rem; }
 .route-sheet hgroup { margin-inline-end: auto; }
 .route-sheet h2 { font-size: 1.5rem; }
+.route-sheet .whose { color: inherit; font-size: 1.15rem; font-weight: 650; overflow-wrap: anywhere; }
 .route-sheet .blank { width: 8.5rem; border-bottom: 1px solid; font-size: 0.75rem; }
 .route-sheet .figures { justify-content: start; gap: min(3rem, 5vw); }
 .route-sheet .map { display: block; width: 100%; height: 3.8in; border: 1px solid var(--verge); border-radius: var(--radius); }
@@ -16,7 +17,7 @@
 @media screen {
   .sheets { min-height: 100%; padding: 1rem 0.5rem; background: var(--land); }
   .sheets > * { max-width: 8.5in; margin: 0 auto 1rem; }
-  .print-bar { justify-content: space-between; }
+  .print-bar select { max-width: 100%; }
   .route-sheet { padding: min(0.5in, 4vw); box-shadow: 0 2px 10px #0002; }
 }
 

@@ -1,19 +1,29 @@
 // The turn-by-turn sheets, as they'll be printed.
 import icons { Icon }
+import ../map/frame { Frame }
 import ../map/layers { Landmarks, Roads }
 import ../plan/week { DayPlan, Week }
 import ../routes/route_layers {
   MissedLines, RouteKey, RouteLines, RunNumbers, frame_for, load_colors,
 }
-import ../routes/summary { DayFigures, MissedCurbs, working_hours }
+import ../routes/summary { DayFigures, MissedCurbs, RouteFigures, working_hours }
 import ../routes/turn_list { TurnText }
 import ../town/signs { Day }
+import ../town/sweeper { SweeperId }
+import ../town/town { Curb }
+import ./pages { pages_for }
 
 pub view SheetsScreen(week: Week) {
   var only: Day? = none
+  var chosen: SweeperId? = none
+  live fleet = week.project.town.sweepers
+  live sweeper = if @fleet.size > 1 and @fleet.any(it => it.id == @chosen) { @chosen } else { none }
   live working =
     week.days.filter(plan => plan.dispatch.has_curbs_due()).map(plan => plan.dispatch.day)
   live days: List<Day> = if @only is some(day) and @working.has(day) { [day] } else { @working }
+  live printout = @days.map(day => pages_for(week.on(day), @sweeper))
+  live routes = @printout.sum(pages => pages.routes.size)
+  live is_blank = @routes == 0 and @printout.all(pages => pages.misses == :nowhere)
 
   <div class="sheets">
     if @working.is_empty() {
@@ -24,33 +34,65 @@ pub view SheetsScreen(week: Week) {
           <option value="">"The whole week"</option>
           for day in @working { <option value={day.name}>{day.title}</option> }
         </select>
-        <button class="primary" on.click={Window.print()}>
-          <Icon name={icons.printer}/>"Print {@days.size.with_noun("route", "routes")}"
+        if @fleet.size > 1 {
+          <select aria-label="Sweepers to print" value={edit @chosen}>
+            <option value="">"All sweepers"</option>
+            for each in @fleet { <option value="{each.id}">{each.name}</option> }
+          </select>
+        }
+        <button class="primary end" disabled={@is_blank} on.click={Window.print()}>
+          <Icon name={icons.printer}/>
+          if @routes > 0 { "Print {@routes.with_noun("route", "routes")}" } else { "Print" }
         </button>
       </div>
+      if @is_blank {
+        <p class="empty">"That sweeper doesn't go out, so it has no sheets."</p>
+      }
     }
-    for day in @days { <Sheet plan={week.on(day)}/> }
+    for i, day in @days key day {
+      pages = @printout[i]
+      for at in pages.routes {
+        <Sheet plan={week.on(day)} at={at} has_misses={pages.misses == :with_the_route}/>
+      }
+      if pages.misses == :by_themselves { <MissedSheet plan={week.on(day)}/> }
+    }
   </div>
 }
 
-view Sheet(plan: DayPlan) {
-  route = plan.dispatch.routes[0]
+view Sheet(plan: DayPlan, at: Size, has_misses: Bool) {
+  (route, lines) = (plan.dispatch.routes[at], plan.directions[at])
+  missed: List<Curb> = if has_misses { plan.dispatch.missed } else { [] }
   loads = route.load_numbers()
 
   <article class="route-sheet light">
     <header>
       <hgroup>
         <h2>"{route.day.title} sweeping route"</h2>
+        <p class="whose">{route.sweeper.name}</p>
         <p>"{route.town.name} · {working_hours([route])}"</p>
       </hgroup>
       <span class="blank">"Driver"</span>
       <span class="blank">"Date"</span>
     </header>
-    <DayFigures dispatch={plan.dispatch}/>
-    <SheetMap plan={plan}/>
-    <MissedCurbs plan={plan}/>
+    if plan.dispatch.routes.size == 1 {
+      <DayFigures dispatch={plan.dispatch}/>
+    } else {
+      <RouteFigures route={route}/>
+    }
+    <SheetMap
+      frame={frame_for(route.town, [route], missed)}
+      label="Map of {route.day.title}'s route"
+    >
+      <Roads town={route.town}/>
+      <RouteLines route={route}/>
+      <MissedLines town={route.town} missed={missed}/>
+      <Landmarks town={route.town}/>
+      <RunNumbers route={route} lines={lines}/>
+    </SheetMap>
+    <RouteKey route={route} missed={missed}/>
+    if has_misses { <MissedCurbs plan={plan}/> }
     <ol class="sheet-turns">
-      for i, line in plan.directions[0] key i {
+      for i, line in lines key i {
         load = (loads.get(line.first_step) else 0) % load_colors
         <li class="{line.activity.name} load-{load}">
           <div class="turn"><TurnText line={line} number={i + 1}/></div>
@@ -60,21 +102,27 @@ view Sheet(plan: DayPlan) {
   </article>
 }
 
-view SheetMap(plan: DayPlan) {
-  route = plan.dispatch.routes[0]
-  frame = frame_for(route.town, [route], plan.dispatch.missed)
+view MissedSheet(plan: DayPlan) {
+  (town, day, missed) = (plan.dispatch.town, plan.dispatch.day, plan.dispatch.missed)
 
+  <article class="route-sheet light">
+    <header><hgroup><h2>"{day.title}'s missed curbs"</h2><p>{town.name}</p></hgroup></header>
+    <SheetMap frame={frame_for(town, [], missed)} label="Map of {day.title}'s missed curbs">
+      <Roads town={town}/>
+      <MissedLines town={town} missed={missed}/>
+      <Landmarks town={town}/>
+    </SheetMap>
+    <MissedCurbs plan={plan}/>
+  </article>
+}
+
+view SheetMap(frame: Frame, label: Str, children: view()) {
   <svg
     class="map"
     viewBox="{frame.left()} {frame.top()} {frame.width} {frame.height}"
     role="img"
-    aria-label="Map of {route.day.title}'s route"
+    aria-label={label}
   >
-    <Roads town={route.town}/>
-    <RouteLines route={route}/>
-    <MissedLines town={route.town} missed={plan.dispatch.missed}/>
-    <Landmarks town={route.town}/>
-    <RunNumbers route={route} lines={plan.directions[0]}/>
+    children()
   </svg>
-  <RouteKey route={route} missed={plan.dispatch.missed}/>
 }
