@@ -29,7 +29,12 @@ pub live sign_advice: List<Advice>? = if @is_current
 pub fn change_fleet(sweepers: Fleet) {
   if sweepers == store.town.sweepers { return }
 
-  var next = if @is_current and @week is some(shown) { copy shown.project } else { copy store.project }
+  var next = if @is_current and @week is some(shown) {
+    copy shown.project
+  } else {
+    copy store.project
+  }
+
   var changed = copy store.town
   changed.set_fleet(sweepers)
   next.set_town(changed)

@@ -45,8 +45,8 @@ fn Search.with_crew(self, crew: [Sweeper], earlier: Lineup, effort: Int) -> Line
     draft = improve(problems, mend(problems, lineup), @seed, rounds_per_job: effort)
     left_out = draft.left_out(problems).map(job => problems[0].jobs[job].curbs)
     lineup = draft.lineup(problems)
-    broken = pins.find_where(pin => left_out.has(pin.curbs))
-      else return in_list_order(@town, @day, lineup)
+    broken =
+      pins.find_where(pin => left_out.has(pin.curbs)) else return in_list_order(@town, @day, lineup)
     _ = pins.remove(broken)
   }
 }
@@ -70,8 +70,8 @@ fn handed_over(earlier: Lineup, crew: [Sweeper]) -> Lineup {
 data Trial { crew: List<Sweeper>, lineup: Lineup, dispatch: Dispatch }
 
 fn Search.trial_of(self, crew: [Sweeper], take lineup: Lineup) -> Trial {
-  dispatch = schedule(@town, @networks, @day, lineup)
-    else panic("the search proposed an illegal route")
+  dispatch =
+    schedule(@town, @networks, @day, lineup) else panic("the search proposed an illegal route")
   Trial { crew, lineup, dispatch }
 }
 
@@ -88,8 +88,9 @@ fn Search.with_best_crew(self, take found: Lineup, effort: Int) -> Lineup {
 
     crews = crews_of(working, size).filter(crew => crew != out and @is_worth_trying(crew))
     quick = crews
-      .map(crew => @trial_of(crew, @with_crew(crew, best.lineup, effort / quick_try)))
-      .min_by(trial => trial.dispatch.rank()) else continue
+        .map(crew => @trial_of(crew, @with_crew(crew, best.lineup, effort / quick_try)))
+        .min_by(trial => trial.dispatch.rank())
+      else continue
     if (quick.dispatch.broken_pins(), quick.dispatch.missed.size - reach)
         > (best.dispatch.broken_pins(), best.dispatch.missed.size) {
       continue
@@ -132,7 +133,8 @@ pub fn in_list_order(town: Town, day: Day, take lineup: Lineup) -> Lineup {
       curbs = curbs_in(lineup.of(other.id))
       other.settings == early.settings
         and not curbs.is_empty()
-        and not town.pins_on(day).any(pin => pin.sweeper == other.id and pin.is_kept_by(other.id, curbs))
+        and not town.pins_on(day)
+          .any(pin => pin.sweeper == other.id and pin.is_kept_by(other.id, curbs))
     }) else continue
 
     lineup.set(early.id, lineup.of(late.id))

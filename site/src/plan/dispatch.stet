@@ -27,7 +27,7 @@ pub spec fn are_for_the_fleet(town: Town, day: Day, routes: [Route]) -> Bool {
   }
 }
 
-spec fn steps_in(routes: [Route]) -> [Step] { routes.flat_map(route => route.steps) }
+pub spec fn steps_in(routes: [Route]) -> [Step] { routes.flat_map(route => route.steps) }
 
 spec fn has_no_repeats(steps: [Step]) -> Bool {
   every later in 0..steps.size {

@@ -21,7 +21,10 @@ pub fn Draft.following(crew: [Problem], earlier: Lineup) -> Draft {
 
 pub fn Draft.lineup(self, crew: [Problem]) -> Lineup {
   var lineup = Lineup {}
-  for who, problem in crew { lineup.set(problem.sweeper.id, problem.stops_of(@tours[who].pieces)) }
+  for who, problem in crew {
+    lineup.set(problem.sweeper.id, problem.stops_of(@tours[who].pieces))
+  }
+
   lineup
 }
 

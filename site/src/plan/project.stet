@@ -57,6 +57,11 @@ pub fn Project.set_town(edit self, take town: Town) {
       or every curb: Curb { town.hours_at(curb, day) == (old @town).hours_at(curb, day) }
   }
 
+  // So is one whose working sweepers have, or their settings.
+  claim every day: Day {
+    @order_on(day).is_stale or crew_on(town, day) == crew_on(old @town, day)
+  }
+
   for day, edit order in @orders {
     if as_planned_on(copy town, day) != as_planned_on(copy @town, day)
         or crew_on(town, day) != crew_on(@town, day) {

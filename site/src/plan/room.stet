@@ -14,10 +14,27 @@ import ./stretch { Stretch }
 pub spec fn is_full(town: Town, roads: Networks, day: Day, lineup: Lineup) -> Bool {
   every curb: Curb {
     town.hours_at(curb, day) is none or lineup.has(town, curb) or every sweeper in town.sweepers {
-      stops = without_idle_trips(lineup.of(sweeper.id))
-      not sweeper.days.has(day) or has_no_room(town, sweeper, roads.of(sweeper), day, stops, curb)
+      not sweeper.days.has(day) or cannot_take(town, roads, day, lineup, sweeper, curb)
     }
   }
+}
+
+spec fn cannot_take(
+  town: Town,
+  roads: Networks,
+  day: Day,
+  lineup: Lineup,
+  sweeper: Sweeper,
+  curb: Curb,
+) -> Bool {
+  has_no_room(
+    town,
+    sweeper,
+    roads.of(sweeper),
+    day,
+    without_idle_trips(lineup.of(sweeper.id)),
+    curb,
+  )
 }
 
 // A trip to the yard may be added before the curb, after it, or both.
@@ -125,7 +142,14 @@ fn with_a_longer_route(town: Town, networks: Networks, day: Day, lineup: Lineup)
   if missed.is_empty() { return none }
 
   // Those that already go out are asked first.
-  for sweeper in town.working_on(day).sorted_by(it => lineup.of(it.id).is_empty()) {
+  asked = town.working_on(day).sorted_by(sweeper => lineup.of(sweeper.id).is_empty())
+  prove every sweeper in town.sweepers { not sweeper.days.has(day) or asked.has(sweeper) }
+
+  for at, sweeper in asked {
+    invariant every tried in asked[..at] {
+      every curb in missed { cannot_take(town, networks, day, lineup, tried, curb) }
+    }
+
     stops = without_idle_trips(lineup.of(sweeper.id))
     more = with_more(town, sweeper, networks.of(sweeper), day, stops, missed) else continue
     var longer = copy lineup

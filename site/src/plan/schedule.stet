@@ -2,7 +2,7 @@
 import ../town/signs { Day }
 import ../town/sweeper { Load, Settings, Sweeper, seconds_for }
 import ../town/town { Curb, Lane, Town }
-import ./dispatch { Dispatch }
+import ./dispatch { Dispatch, steps_in }
 import ./lineup { Lineup }
 import ./network { Network, Networks, Place, yard }
 import ./problem { Stop }
@@ -27,7 +27,12 @@ pub fn schedule(town: Town, networks: Networks, day: Day, lineup: Lineup) -> Dis
   }
 
   var routes = List<Route>()
-  for sweeper in town.sweepers {
+  for at, sweeper in town.sweepers {
+    invariant every curb: Curb {
+      is_stop = any done in town.sweepers[..at] { lineup.of(done.id).has(:curb(curb)) }
+      not is_stop or steps_in(routes).count(step => step.swept == curb) > 0
+    }
+
     routes.push(try route_for(town, sweeper, networks.of(sweeper), day, lineup.of(sweeper.id)))
   }
 

@@ -1,5 +1,5 @@
-// An order for one sweeper's jobs, with the two things that the search does to one: taking pieces out,
-// and putting jobs in where they cost least.
+// An order for one sweeper's jobs, with the two things that the search does to one: taking pieces
+// out, and putting jobs in where they cost least.
 import ./problem { JobId, PieceId, Problem, Stop, Way, sweeper_cost, yard_piece }
 import ./stretch { Stretch }
 

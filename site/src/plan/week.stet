@@ -41,6 +41,11 @@ pub spec fn is_saved_in(project: Project, dispatch: Dispatch) -> Bool {
     and identical(saved, dispatch)
 }
 
+spec fn is_no_worse(project: Project, networks: Networks, day: Day, shown: Dispatch) -> Bool {
+  saved = schedule(project.town, networks, day, project.order_on(day).lineup) else return true
+  shown.rank() <= saved.rank()
+}
+
 pub fn Week.on(self, day: Day) -> read DayPlan { @days[Int(day)] }
 
 // A day is searched again only if its order is stale, breaks a rule or has room for a missed curb.
@@ -59,14 +64,25 @@ pub fn plan_week(project: Project, effort: Int = usual_effort) -> Week {
 
   // A day that's planned again ranks no worse than its saved order, if that's still legal.
   claim every day: Day {
-    saved = schedule(project.town, Networks(project.town), day, project.order_on(day).lineup)
-    if saved is some(before) { result.on(day).dispatch.rank() <= before.rank() }
+    is_no_worse(project, Networks(project.town), day, result.on(day).dispatch)
   }
 
   town = project.town
   networks = Networks(town)
   var planned = Project { town }, days = List<DayPlan>()
-  for day in Day.all {
+  for at, day in Day.all {
+    invariant every done: Day {
+      Int(done) >= at or is_full(town, networks, done, planned.order_on(done).lineup)
+    }
+
+    invariant days.size == at
+      and every i, plan in days { is_no_worse(project, networks, Day.all[i], plan.dispatch) }
+    invariant every saved: Dispatch {
+      Int(saved.day) >= at
+        or not is_saved_in(project, saved)
+        or identical(days[Int(saved.day)].dispatch, saved)
+    }
+
     lineup = lineup_for(project, networks, day, effort)
     dispatch =
       schedule(town, networks, day, lineup) else panic("the search proposed an illegal route")

@@ -78,7 +78,9 @@ pub view RouteKey(route: Route, missed: [Curb]) {
 pub view FleetKey(routes: [Route], missed: [Curb]) {
   <ul class="map-key" aria-label="Key">
     for i, route in routes key i {
-      if route.goes_out() { <li class="sweeper-{i}"><i class="swatch"></i>{route.sweeper.name}</li> }
+      if route.goes_out() {
+        <li class="sweeper-{i}"><i class="swatch"></i>{route.sweeper.name}</li>
+      }
     }
     <OtherMarks missed={missed}/>
   </ul>
@@ -86,5 +88,7 @@ pub view FleetKey(routes: [Route], missed: [Curb]) {
 
 view OtherMarks(missed: [Curb]) {
   <li class="brushes-up"><i class="swatch dashed"></i>"Brushes up"</li>
-  if not missed.is_empty() { <li class="missed"><i class="swatch dashed"></i>"Missed"</li> }
+  if not missed.is_empty() {
+    <li class="missed"><i class="swatch dashed"></i>"Missed"</li>
+  }
 }

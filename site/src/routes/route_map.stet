@@ -17,7 +17,12 @@ import ./viewing
 pub view RouteMap(plan: DayPlan, chosen: Size?) {
   live dispatch = plan.dispatch
   live town = @dispatch.town
-  live shown: List<Route> = if chosen is some(at) { [@dispatch.routes[at]] } else { @dispatch.routes }
+  live shown: List<Route> = if chosen is some(at) {
+    [@dispatch.routes[at]]
+  } else {
+    @dispatch.routes
+  }
+
   live shows_advice = viewing.section == :advice
 
   // The advice is about the whole week, so the day's routes fade behind it.
@@ -28,7 +33,13 @@ pub view RouteMap(plan: DayPlan, chosen: Size?) {
 
   <Canvas
     key={(@dispatch.day, @shows_advice, chosen)}
-    home={if @shows_advice { Frame.around(@town.corners()) } else { frame_for(@town, @shown, @dispatch.missed) }}
+    home={
+      if @shows_advice {
+        Frame.around(@town.corners())
+      } else {
+        frame_for(@town, @shown, @dispatch.missed)
+      }
+    }
     on.tap={pinning.toggle_curb(curb_near(@town, value) else return)}
   >
     view overlay() {
@@ -52,7 +63,11 @@ pub view RouteMap(plan: DayPlan, chosen: Size?) {
     <MissedLines town={@town} missed={@dispatch.missed}/>
     <Landmarks town={@town}/>
     if chosen is some(at) and pinning.picked is none {
-      <RunNumbers route={@dispatch.routes[at]} lines={plan.directions[at]} steps_begun={@steps_begun}/>
+      <RunNumbers
+        route={@dispatch.routes[at]}
+        lines={plan.directions[at]}
+        steps_begun={@steps_begun}
+      />
     }
     if @shows_advice { <AdvisedCurbs town={@town}/> }
     <PickedCurbs dispatch={@dispatch}/>

@@ -1,4 +1,5 @@
 // What goes into a printout.
+import ../plan/route { Route }
 import ../plan/week { DayPlan }
 import ../town/sweeper { SweeperId }
 
@@ -12,8 +13,7 @@ pub type MissesGo = nowhere | with_the_route | by_themselves
 pub fn pages_for(plan: DayPlan, only: SweeperId?) -> Pages {
   spec routes = plan.dispatch.routes
   claim every at, route in routes {
-    is_wanted = route.goes_out() and (only is none or only == route.sweeper.id)
-    result.routes.count(it => it == at) == if is_wanted { 1 } else { 0 }
+    result.routes.count(it => it == at) == if is_wanted(route, only) { 1 } else { 0 }
   }
 
   // The whole fleet's printout has the misses just once, even if nobody goes out.
@@ -22,6 +22,11 @@ pub fn pages_for(plan: DayPlan, only: SweeperId?) -> Pages {
 
   var sheets = List<Size>(), has_misses = only is none
   for at, route in plan.dispatch.routes {
+    invariant every sheet in sheets { sheet < at }
+    invariant every i, done in routes[..at] {
+      sheets.count(it => it == i) == if is_wanted(done, only) { 1 } else { 0 }
+    }
+
     if only is not none and only != route.sweeper.id { continue }
     if route.goes_out() { sheets.push(at) }
     if route.sweeper.works_on(route.day) { has_misses = true }
@@ -36,4 +41,8 @@ pub fn pages_for(plan: DayPlan, only: SweeperId?) -> Pages {
   }
 
   Pages { routes: sheets, misses }
+}
+
+spec fn is_wanted(route: Route, only: SweeperId?) -> Bool {
+  not route.steps.is_empty() and (only is none or only == route.sweeper.id)
 }

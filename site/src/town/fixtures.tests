@@ -175,11 +175,18 @@ pub fn with_sweepers(take town: Town, count: Int) -> Town {
 // The owner's grid: 14 avenues and 12 streets, with 161 curbs posted for Monday from 8 to 11.
 pub fn owners_grid() -> Town {
   var town = Town {}
-  for i in 0..14 { draw_through(edit town, "Avenue {i}", [at(i * 600, 0), at(i * 600, 4950)]) }
-  for i in 0..12 { draw_through(edit town, "Street {i}", [at(0, i * 450), at(7800, i * 450)]) }
+  for i in 0..14 {
+    draw_through(edit town, "Avenue {i}", [at(i * 600, 0), at(i * 600, 4950)])
+  }
+
+  for i in 0..12 {
+    draw_through(edit town, "Street {i}", [at(0, i * 450), at(7800, i * 450)])
+  }
+
   for curb in town.curbs() {
     block = town.block(curb.block)
-    is_posted = block.line.point_at(0.5).x < 4200 and block.compass_side(curb.side) is :north | :east
+    is_posted =
+      block.line.point_at(0.5).x < 4200 and block.compass_side(curb.side) is :north | :east
     if is_posted { town.post(curb, sign(8, 11)) }
   }
 
