@@ -122,8 +122,6 @@ fn tried(planned: Week, networks: Networks, take advice: Advice, effort: Int = 0
 
   if takes_parking { return none }
   for day in Day.all {
-    invariant advice.leaves_parking(planned.project.town)
-
     if not advice.posted.days.has(day) and not advice.proposed.days.has(day) { continue }
     rest = planned.project.order_on(day).lineup.without(advice.curbs)
     lineup = search_day(town, networks, day, rest, effort)

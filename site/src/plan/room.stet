@@ -177,6 +177,8 @@ fn with_more(
   var longer: List<Stop> = stops, gaps = gaps_in(problem, stops), has_grown = false
   for at, curb in missed {
     invariant are_gaps_in(problem, longer, gaps) and (has_grown or longer == stops)
+
+    // Until a curb goes in, each one that's tried has been tried against these very stops.
     invariant has_grown or every tried in missed[..at] {
       has_no_room(problem.town, problem.sweeper, problem.network, problem.day, stops, tried)
     }
