@@ -1,5 +1,5 @@
 import test_tabs { css, open_tab, role }
-import ./town/fixtures { inside_posted }
+import ./town/fixtures { inside_posted, long_town, with_sweepers }
 import ./town/town { Town }
 import ./visits { enter, open_with, saved_project }
 
@@ -33,7 +33,9 @@ test "a damaged save opens the sample, and says so" {
 
 test "every screen fits a phone" {
   set_time_limit(2m)
-  tab = open_with(inside_posted())
+  var fleet = with_sweepers(inside_posted(), 4)
+  fleet.sweepers[0].name = "The-old-blue-truck-that-the-county-lent-us-in-the-spring"
+  tab = open_with(each(inside_posted(), fleet))
   tab.resize(390, 800)
   for screen in Screen.all {
     tab.click(role(:tab, screen.label))
@@ -52,7 +54,7 @@ test "a town with no streets gets a sentence in place of each list" {
 
 test "clicking about at random breaks nothing" {
   set_time_limit(5m)
-  open_with(inside_posted()).run_random_steps(80)
+  open_with(each(inside_posted(), long_town(minutes: 40, sweepers: 3))).run_random_steps(80)
 }
 
 test "a one-way arrow points with the traffic" {

@@ -43,7 +43,7 @@ pub fn enter(tab: BrowserTab, field: Str, text: Str) {
 
 // Presses these buttons in the Sweeper form, and waits for the routes.
 pub fn save_form(tab: BrowserTab, buttons: [Str]) {
-  tab.click(css("[aria-label=Sweeper]"))
+  tab.click(css(".top-bar [aria-label=Sweeper]"))
   for button in buttons { tab.click(button) }
   tab.click("Save")
   wait(1s)

@@ -2,7 +2,7 @@ import test_tabs { css, role, wait }
 import ../town/fixtures { inside_posted, left, long_town, right, sign }
 import ../town/pins { Pin }
 import ../town/signs { Sign }
-import ../visits { open_with }
+import ../visits { open_with, save_form }
 
 with test_tabs
 
@@ -52,4 +52,14 @@ test "with several sweepers, each curb that's swept says by which" {
   expect tab.texts(css(".figures dd")) == ["3", "1", "3.0 mi", "1.0 mi"]
   expect tab.texts(css("td:nth-child(2)")) == ["Main St", "Elm St", "Elm St", "Main St"]
   expect tab.texts(css("td:nth-child(7)")) == ["Sweeper 2", "Old Blue", "Old Blue", ""]
+}
+
+test "the table can be narrowed to one sweeper, until it's the only one" {
+  set_time_limit(2m)
+  tab = open_with(long_town(minutes: 40, sweepers: 2))
+  for button in ["Curbs", "Filter by Sweeper", "Sweeper 2"] { tab.click(button) }
+  expect tab.texts(css("td:nth-child(7)")) == ["Sweeper 2", "Sweeper 2"]
+  tab.press("escape")
+  save_form(tab, ["Remove Sweeper 2"])
+  expect tab.count(css("tbody tr")) == 4 and not tab.is_visible("Filter by Sweeper")
 }
