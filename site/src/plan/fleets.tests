@@ -239,8 +239,7 @@ fn expect_list_order(dispatch: Dispatch) {
   }
 }
 
-test "another sweeper, or another working day, never makes a day rank worse" (seed: u32) {
-  set_time_limit(3m)
+fn expect_no_worse_with_more(seed: u32) {
   var rng = random.new(seed)
   var town = scribbled_town(edit rng, 3 + Int(seed % 5))
   town.sweepers[0].settings.sweeping_mph = 1 + rng.below(4)
@@ -264,4 +263,13 @@ test "another sweeper, or another working day, never makes a day rank worse" (se
 
     week = next
   }
+}
+
+test "another sweeper, or another working day, never makes a day rank worse" (seed: u32) {
+  set_time_limit(3m)
+  expect_no_worse_with_more(seed)
+}
+
+test "nor does it where the search, which counts turns too, ends with 52 feet more driving" {
+  expect_no_worse_with_more(499)
 }
