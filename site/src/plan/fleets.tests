@@ -204,11 +204,7 @@ fn rank_by_hand(dispatch: Dispatch) -> (Int, Int, Int, Int) {
   (broken, dispatch.missed.size, out.size, feet + trips * 2640)
 }
 
-test "on a day of up to four curbs, a fleet does as well as by trying every lineup" (
-  quirks: List<Quirk>,
-  seed: u32,
-) {
-  set_time_limit(3m)
+fn expect_best_lineup(quirks: [Quirk], seed: u32) {
   var town = town_with(quirks), rng = random.new(seed)
   for i, curb in town.curbs_due(:monday) {
     if i >= 4 { town.post(curb, none) }
@@ -224,6 +220,21 @@ test "on a day of up to four curbs, a fleet does as well as by trying every line
   monday = monday_in(town)
   expect monday.rank() == rank_by_hand(monday)
   expect monday.rank() == best_rank(town, Networks(town), Lineup {}, 0)
+}
+
+test "on a day of up to four curbs, a fleet does as well as by trying every lineup" (
+  quirks: List<Quirk>,
+  seed: u32,
+) {
+  set_time_limit(3m)
+  expect_best_lineup(quirks, seed)
+}
+
+test "a curb moves to the sweeper that has a pin, though the pin must then break off to refill" {
+  expect_best_lineup(
+    [:post(6, 0, 1), :allow_u_turns, :shrink_tank, :post(8, 0, 3), :post(0, 0, 1), :post(1, 1, 2)],
+    6,
+  )
 }
 
 // No sweeper goes out, without a pin of its own, while an earlier one that's like it stays.

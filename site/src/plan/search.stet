@@ -75,7 +75,7 @@ fn rebuilt(crew: [Problem], draft: Draft, edit rng: random.Rng) -> Draft {
   center = held[rng.below(held.size)]
   for _ in 0..=rng.below(most_cuts) { cut_near(crew, edit pieces, center, edit rng) }
   if rng.below(5) == 0 { move_yard_stop(edit pieces[center.who], edit rng) }
-  if rng.below(8) == 0 { displace(edit pieces[center.who], center.id, edit rng) }
+  if rng.below(8) == 0 { displace(crew, edit pieces, center, edit rng) }
 
   // On a day with far too much to do, trying every missed curb in every round would take minutes.
   var missed = draft.left_out(crew)
@@ -114,7 +114,12 @@ fn move_yard_stop(edit pieces: List<PieceId>, edit rng: random.Rng) {
   pieces.insert(at, yard_piece)
 }
 
-// When hours are tight, the only order that misses nothing may put a piece where it isn't cheapest.
-fn displace(edit pieces: List<PieceId>, id: PieceId, edit rng: random.Rng) {
-  if not pieces.has(id) { pieces.insert(rng.below(pieces.size + 1), id) }
+// When hours are tight, the best order may put a piece where it isn't cheapest, or with another
+// sweeper.
+fn displace(crew: [Problem], edit pieces: List<List<PieceId>>, cut: Held, edit rng: random.Rng) {
+  who = if crew.size == 1 { 0 } else { rng.below(crew.size) }
+  stops = crew[cut.who].pieces[cut.id].stops
+  id = crew[who].pieces.find_where(piece => piece.stops == stops) else return
+  edit ids = pieces[who]
+  if not ids.has(id) { ids.insert(rng.below(ids.size + 1), id) }
 }
