@@ -1,4 +1,5 @@
 // Searches one day, and decides which of its sweepers go out. A crew is some of those that work.
+import ../town/pins { Pin }
 import ../town/signs { Day }
 import ../town/sweeper { Sweeper }
 import ../town/town { Town }
@@ -29,6 +30,7 @@ pub fn search_day(
 
   (search, working) = (Search { town, networks, day, seed }, town.working_on(day))
   var lineup = search.with_crew(working, earlier, effort)
+  if effort > 0 { lineup = search.with_best_pins(lineup, effort) }
   if working.size > 1 and effort > 0 { lineup = search.with_best_crew(lineup, effort) }
   topped_up(town, networks, day, lineup)
 }
@@ -36,10 +38,16 @@ pub fn search_day(
 data Search { town: read Town, networks: read Networks, day: Day, seed: Int }
 
 // A pin that can't be kept is set aside, so that its curbs are still swept if they can be.
-fn Search.with_crew(self, crew: [Sweeper], earlier: Lineup, effort: Int) -> Lineup {
+fn Search.with_crew(
+  self,
+  crew: [Sweeper],
+  earlier: Lineup,
+  effort: Int,
+  aside: Pin? = none,
+) -> Lineup {
   if crew.is_empty() { return Lineup {} }
 
-  var pins = @town.pins_on(@day), lineup = handed_over(earlier, crew)
+  var pins = @town.pins_on(@day).filter(pin => pin != aside), lineup = handed_over(earlier, crew)
   loop {
     problems = crew.map(it => Problem(@town, it, @networks.of(it), @day, pins, lineup.of(it.id)))
     draft = improve(problems, mend(problems, lineup), @seed, rounds_per_job: effort)
@@ -73,6 +81,33 @@ fn Search.trial_of(self, crew: [Sweeper], take lineup: Lineup) -> Trial {
   dispatch =
     schedule(@town, @networks, @day, lineup) else panic("the search proposed an illegal route")
   Trial { crew, lineup, dispatch }
+}
+
+// When pins clash, the search can't tell which is best to break, since it places a pin's curbs only
+// once that pin has been set aside. So each of the others gets a turn.
+fn Search.with_best_pins(self, take found: Lineup, effort: Int) -> Lineup {
+  (working, pins) = (@town.working_on(@day), @town.pins_on(@day))
+  if pins.size < 2 { return found }
+
+  var best = @trial_of(working, found)
+  if pins.all(pin => best.dispatch.keeps(pin) or not @could_keep(pin)) { return best.lineup }
+
+  for pin in pins {
+    if not best.dispatch.keeps(pin) { continue }
+    other =
+      @trial_of(working, @with_crew(working, best.lineup, effort / quick_try, aside: copy pin))
+    if other.dispatch.rank() < best.dispatch.rank() { best = other }
+  }
+
+  best.lineup
+}
+
+// Whether some sweeper could keep the pin if it had nothing else to do.
+fn Search.could_keep(self, pin: Pin) -> Bool {
+  @town.working_on(@day).any(sweeper => {
+    problem = Problem(@town, sweeper, @networks.of(sweeper), @day, [copy pin])
+    problem.jobs.any(job => job.curbs == pin.curbs and not job.ways.is_empty())
+  })
 }
 
 // The search moves a few curbs at a time, so it seldom empties a long route or gives one to a

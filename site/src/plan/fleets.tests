@@ -125,6 +125,18 @@ test "a pin for any sweeper makes way for one that has to have that sweeper" {
   expect monday.rank() == (0, 0, 2, 0) and monday.routes[0].swept() == [right(2), left(2)]
 }
 
+test "of two pins that clash, the one that would cause misses is broken" {
+  var town = long_town()
+  town.post(right(1), sign(8, 9))
+  town.post(left(1), sign(10, 11))
+  for curb in [left(2), right(2)] { town.post(curb, sign(9, 10)) }
+  town.pins = [
+    Pin { day: :monday, curbs: [right(1), left(1)] },
+    Pin { day: :monday, curbs: [left(2), right(2)] },
+  ]
+  expect monday_in(town).routes[0].swept() == [right(1), left(2), right(2), left(1)]
+}
+
 test "of sweepers that are alike, the first that works goes out" {
   var week = plan_week(Project { town: long_town(sweepers: 3) })
   expect counts(week.on(:monday).dispatch) == [4, 0, 0]
