@@ -249,6 +249,13 @@ test "a curb moves to the sweeper that has a pin, though the pin must then break
   )
 }
 
+test "two pins each break off to refill, if that's shorter than one refill between them" {
+  expect_best_lineup(
+    [:post(6, 0, 1), :allow_u_turns, :shrink_tank, :post(8, 0, 3), :post(0, 0, 4), :post(1, 3, 2)],
+    6,
+  )
+}
+
 // No sweeper goes out, without a pin of its own, while an earlier one that's like it stays.
 fn expect_list_order(dispatch: Dispatch) {
   for i, late in dispatch.routes {

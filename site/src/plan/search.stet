@@ -114,12 +114,22 @@ fn move_yard_stop(edit pieces: List<PieceId>, edit rng: random.Rng) {
   pieces.insert(at, yard_piece)
 }
 
-// When hours are tight, the best order may put a piece where it isn't cheapest, or with another
-// sweeper.
+// When hours are tight, the best order may put a job where it isn't cheapest, or with another
+// sweeper, or have a pin break off for the yard before it must.
 fn displace(crew: [Problem], edit pieces: List<List<PieceId>>, cut: Held, edit rng: random.Rng) {
-  who = if crew.size == 1 { 0 } else { rng.below(crew.size) }
-  stops = crew[cut.who].pieces[cut.id].stops
-  id = crew[who].pieces.find_where(piece => piece.stops == stops) else return
+  job = crew[cut.who].pieces[cut.id].job
+  who = any_below(crew.size, edit rng)
+  choices =
+    List.filled_by(crew[who].pieces.size, id => id).filter(id => crew[who].pieces[id].job == job)
+  if choices.is_empty() { return }
+
+  id = choices[any_below(choices.size, edit rng)]
   edit ids = pieces[who]
   if not ids.has(id) { ids.insert(rng.below(ids.size + 1), id) }
+}
+
+// Where there's no choice no number is drawn, so a town with one sweeper and no pins gets the
+// routes that it always has.
+fn any_below(count: Size, edit rng: random.Rng) -> Int {
+  if count == 1 { 0 } else { rng.below(count) }
 }
