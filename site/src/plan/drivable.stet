@@ -29,6 +29,8 @@ spec fn after_stop(
   }
 
   block = try town.blocks.get(curb.block)
+  if block.is_closed { return none }
+
   hours = try town.hours_at(curb, day)
   is_forward = block.traffic == :forward_only or (block.traffic == :two_way and curb.side == :right)
   place = try roads.place_if_open(Lane { block: curb.block, is_forward })

@@ -7,6 +7,7 @@ import ./network { Network, Networks, yard }
 
 // The later a reason is in this list, the nearer a sweeper came to doing the curb.
 pub type Reason =
+  | closed
   | no_yard
   | nobody_works
   | no_way_there
@@ -18,6 +19,7 @@ pub type Reason =
 
 pub fn Reason.explanation(self, day: Day) -> Text {
   match self {
+    :closed => "Its block is closed for road works."
     :no_yard => "The town has no yard to start from."
     :nobody_works => "No sweeper works on {day.title}."
     :no_way_there => "There's no legal way to get there from the yard."
@@ -41,6 +43,7 @@ pub fn misses_of(dispatch: Dispatch, networks: Networks) -> List<Miss> {
 }
 
 fn fleets_reason(town: Town, networks: Networks, day: Day, curb: Curb) -> Reason {
+  if town.block(curb.block).is_closed { return :closed }
   if town.yard is none { return :no_yard }
 
   town.working_on(day)

@@ -42,6 +42,17 @@ test "on a day when nobody works, that's the reason, unless there's no yard" {
   }) == :no_yard
 }
 
+test "a closed block is the reason for its own curbs, whatever else is wrong" {
+  expect reason_after(town => town.block(5).is_closed = true) == :closed
+  expect reason_after(town => {
+    town.block(5).is_closed = true
+    town.sweepers[0].days = []
+    town.yard = none
+  }) == :closed
+
+  expect reason_after(town => for id in 1..=2 { town.block(id).is_closed = true }) == :no_way_there
+}
+
 test "the reason is that of the working sweeper that comes nearest, wherever it's listed" {
   (small, late) = each((0, 1), (1, 0))
   var town = long_town(sweepers: 3)

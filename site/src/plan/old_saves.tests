@@ -1,5 +1,5 @@
 import json
-import ../town/fixtures { long_town, right }
+import ../town/fixtures { bypass_town, left, long_town, right }
 import ./project { read_project }
 import ./week { plan_week }
 
@@ -39,4 +39,39 @@ test "an old save keeps its settings, its pins and its route, though a search wo
   project = opened(text)
   expect project.town.sweepers[0].settings.water_miles == 2.5 and project.town.pins.size == 1
   expect plan_week(project).on(:monday).dispatch.swept() == [right(1), right(2)]
+}
+
+// The page wrote this before a block could be closed. It's the bypass town.
+pub const old_bypass_town = [
+  `{"stet_version":2,"town":{"name":"My town","blocks":[[1,{"street":"Main St",`,
+  `"line":{"from":{"x":0,"y":0},"to":{"x":1320,"y":0}},"traffic":"two_way","is_leafy":false}],`,
+  `[2,{"street":"Main St","line":{"from":{"x":1320,"y":0},"to":{"x":2640,"y":0}},`,
+  `"traffic":"two_way","is_leafy":false}],[3,{"street":"Main St",`,
+  `"line":{"from":{"x":2640,"y":0},"to":{"x":3960,"y":0}},"traffic":"two_way",`,
+  `"left_sign":{"days":["monday"],"hours":{"from":480,"until":600}},`,
+  `"right_sign":{"days":["monday"],"hours":{"from":480,"until":600}},"is_leafy":false}],`,
+  `[4,{"street":"1st Ave","line":{"from":{"x":1320,"y":0},"to":{"x":1320,"y":1320}},`,
+  `"traffic":"two_way","is_leafy":false}],[5,{"street":"2nd Ave",`,
+  `"line":{"from":{"x":2640,"y":0},"to":{"x":2640,"y":1320}},"traffic":"two_way",`,
+  `"is_leafy":false}],[6,{"street":"Mill St",`,
+  `"line":{"from":{"x":1320,"y":1320},"to":{"x":2640,"y":1320}},"traffic":"two_way",`,
+  `"is_leafy":false}]],"forbidden_turns":[],"yard":{"x":0,"y":0},"sweepers":[{"id":1,`,
+  `"name":"Sweeper 1","days":["monday","tuesday","wednesday","thursday","friday","saturday",`,
+  `"sunday"],"settings":{"sweeping_mph":4,"driving_mph":15,"hopper_miles":6.0,"water_miles":5.0,`,
+  `"yard_minutes":15,"shift":{"from":360,"until":900},"can_u_turn":false}}],"pins":[]},`,
+  `"orders":[["monday",{"lineup":{"stops":[[1,[{"curb":{"block":3,"side":"right"}},`,
+  `{"curb":{"block":3,"side":"left"}}]]]},"is_stale":false}],`,
+  `["tuesday",{"lineup":{"stops":[]},"is_stale":false}],`,
+  `["wednesday",{"lineup":{"stops":[]},"is_stale":false}],`,
+  `["thursday",{"lineup":{"stops":[]},"is_stale":false}],`,
+  `["friday",{"lineup":{"stops":[]},"is_stale":false}],`,
+  `["saturday",{"lineup":{"stops":[]},"is_stale":false}],`,
+  `["sunday",{"lineup":{"stops":[]},"is_stale":false}]]}`,
+].join("")
+
+test "a save from before road works opens with nothing closed, and keeps its routes" {
+  project = opened(old_bypass_town)
+  expect project.town == bypass_town() and project.town.blocks.all((_, it) => not it.is_closed)
+  expect plan_week(project).project == project
+  expect plan_week(project).on(:monday).dispatch.swept() == [right(3), left(3)]
 }

@@ -58,8 +58,8 @@ spec fn is_stay_in_yard(settings: Settings, stretch: Stretch, minutes: Int) -> B
     and stretch.timing.latest_start == settings.shift.until * 60
 }
 
-// A pin is one job, and so is each other curb that's due. `earlier` is the day's last order.
-// Sweepers that are given the same pins number their jobs alike.
+// A pin is one job, and so is each other curb that's due, unless it's closed. `earlier` is the
+// day's last order. Sweepers that are given the same pins number their jobs alike.
 pub fn Problem.new(
   town: Town,
   sweeper: Sweeper,
@@ -84,9 +84,10 @@ pub fn Problem.new(
   pieces: List<Piece> = [Piece { job: none, stops: [:yard], stretch }]
 
   var problem = Problem { town, sweeper, network, day, capacity: settings.capacity(), home, pieces }
-  var loose = town.curbs_due(day)
+  var loose = town.curbs_due(day).filter(curb => not town.block(curb.block).is_closed)
   for pin in pins {
-    // A file that was edited by hand could pin a curb twice, or one that isn't due.
+    // A pin that has a closed curb can't be kept. A file that was edited by hand could also pin a
+    // curb twice, or one that isn't due.
     rest = loose.filter(curb => not pin.curbs.has(curb))
     if rest.size + pin.curbs.size != loose.size { continue }
     problem.add_job(pin.curbs, problem.choices_for(pin, earlier), broken_pin_cost)
@@ -184,6 +185,8 @@ pub fn Problem.stretch_at(self, stop: Stop) -> Stretch? {
   :curb(curb) = stop else return @pieces[yard_piece].stretch
   hours = try @town.hours_at(curb, @day)
   block = @town.block(curb.block)
+  if block.is_closed { return none }
+
   timing = try Timing.within(hours, seconds_for(block.line.feet(), @sweeper.settings.sweeping_mph))
   place = @network.place_of(@town.lane_beside(curb))
   Stretch { first: place, last: place, timing, first_load: block.load(), last_load: block.load() }

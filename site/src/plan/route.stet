@@ -18,6 +18,7 @@ pub type Route {
   claim @steps.is_empty() or @sweeper.days.has(@day)
   claim every step in @steps { is_within_hours(@town, @day, step) }
   claim every step in @steps { goes_with_traffic(@town, step) }
+  claim every step in @steps { avoids_road_works(@town, step) }
   claim every step in @steps { can_be_driven(@town, @sweeper.settings, step) }
   claim every i in 0..@steps.size { is_entered_legally(@town, @sweeper.settings, @steps, i) }
   claim every i in 0..@steps.size { is_within_capacity(@town, @sweeper.settings, @steps, i) }
@@ -53,6 +54,10 @@ spec fn goes_with_traffic(town: Town, step: Step) -> Bool {
     :backward_only => not step.lane.is_forward
     :two_way => step.swept?.side != if step.lane.is_forward { :left } else { :right }
   }
+}
+
+spec fn avoids_road_works(town: Town, step: Step) -> Bool {
+  town.blocks.get(step.lane.block) is some(block) and not block.is_closed
 }
 
 // The step is within the shift, and is no faster than the sweeper can go.
@@ -107,6 +112,7 @@ spec fn keep_the_rules(town: Town, sweeper: Sweeper, day: Day, steps: [Step]) ->
   each_is_legal = every step in steps {
     is_within_hours(town, day, step)
       and goes_with_traffic(town, step)
+      and avoids_road_works(town, step)
       and can_be_driven(town, settings, step)
   }
 
@@ -153,6 +159,7 @@ fn is_legal(town: Town, settings: Settings, day: Day, step: Step) -> Bool {
   claim result
     == (is_within_hours(town, day, step)
       and goes_with_traffic(town, step)
+      and avoids_road_works(town, step)
       and can_be_driven(town, settings, step))
 
   if not town.is_open(step.lane) { return false }

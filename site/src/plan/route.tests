@@ -1,4 +1,4 @@
-import ../town/fixtures { backward, forward, left, right, sign, square_town }
+import ../town/fixtures { backward, forward, left, right, sign, square_town, with_closed }
 import ./dispatch { Dispatch }
 
 const eight_am = 8 * 3600
@@ -63,6 +63,11 @@ test "a wrong way or a forbidden turn is refused, even with the brushes up" {
 
   turn = Turn { from: forward(2), into: forward(3) }
   expect not is_accepted(Town { ..posted_town(), forbidden_turns: [turn] }, lap(eight_am))
+}
+
+test "a closed block is refused, whether it's swept or only driven along" {
+  expect not is_accepted(with_closed(posted_town(), [each(1..=4)]), lap(eight_am))
+  expect is_accepted(with_closed(posted_town(), [5]), lap(eight_am))
 }
 
 test "a route can't skip a block, turn round mid-street or end away from the yard" {

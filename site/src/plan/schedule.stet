@@ -61,7 +61,13 @@ pub fn route_for(
     invariant every curb: Curb { not stops[..at].has(:curb(curb)) or truck.has_swept(curb) }
 
     match stop {
-      :curb(curb) => truck.sweep(town, network, curb, (try town.hours_at(curb, day)).first_second())
+      :curb(curb) => {
+        hours = try town.hours_at(curb, day)
+
+        // The order may have been saved before the block was closed.
+        if town.block(curb.block).is_closed { return none }
+        truck.sweep(town, network, curb, hours.first_second())
+      }
       :yard => truck.dump_and_refill(town, network)
     }
   }

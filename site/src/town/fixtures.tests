@@ -99,6 +99,29 @@ pub fn elm_short_of_main() -> Town {
   town
 }
 
+// Main St runs east from the yard to a dead end. Every block is a quarter of a mile long, and both
+// sides of block 3 are posted for Monday from 8 to 10.
+//
+//     yard ──1──▶ · ──2 Main St──▶ · ──3──▶ ·
+//                 │                │
+//             4 1st Ave        5 2nd Ave
+//                 ▼                ▼
+//                 · ──6 Mill St──▶ ·
+pub fn bypass_town() -> Town {
+  var town = Town {}
+  draw_through(edit town, "Main St", [0, 1320, 2640, 3960].map(x => at(x, 0)))
+  draw_through(edit town, "1st Ave", [at(1320, 0), at(1320, 1320)])
+  draw_through(edit town, "2nd Ave", [at(2640, 0), at(2640, 1320)])
+  draw_through(edit town, "Mill St", [at(1320, 1320), at(2640, 1320)])
+  for curb in [left(3), right(3)] { town.post(curb, sign(8, 10)) }
+  town
+}
+
+pub fn with_closed(take town: Town, blocks: [BlockId]) -> Town {
+  for id in blocks { town.block(id).is_closed = true }
+  town
+}
+
 pub type Small = Int where 0 <= it <= 11
 
 // A change to the square town, for generated tests. Hours are in quarters, so they often clash.

@@ -16,6 +16,7 @@ pub type Side = left | right
 pub type Traffic = two_way | forward_only | backward_only
 
 // A piece of a street between two corners. Blocks meet wherever their ends are at the same point.
+// One that's closed for road works keeps its signs and other rules, for when it reopens.
 pub data Block {
   street: Text,
   line: Line,
@@ -23,6 +24,7 @@ pub data Block {
   left_sign: Sign? = none,
   right_sign: Sign? = none,
   is_leafy: Bool = false,
+  is_closed: Bool = false,
 } where line.from != line.to
 
 pub data Curb { block: BlockId, side: Side }
@@ -82,7 +84,7 @@ pub fn Town.line_of(self, lane: Lane) -> Line {
 }
 
 pub fn Town.is_open(self, lane: Lane) -> Bool {
-  @blocks.get(lane.block) is some(block) and allows(block.traffic, lane.is_forward)
+  @blocks.get(lane.block) is some(block) and not block.is_closed and allows(block.traffic, lane.is_forward)
 }
 
 pub fn Town.open_lanes(self) -> List<Lane> {

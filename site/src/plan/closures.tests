@@ -1,0 +1,57 @@
+// Days that are planned round blocks that are closed for road works.
+import ../town/fixtures { bypass_town, left, long_town, right, with_closed }
+import ../town/pins { Pin }
+import ../town/town { BlockId, Town }
+import ./lineup { alone }
+import ./project { Project }
+import ./week { DayPlan, Week, plan_week }
+
+fn monday_in(town: Town) -> DayPlan { plan_week(Project { town }).on(:monday) }
+
+// Plans again with just these blocks closed, as the page does.
+fn with_only_closed(planned: Week, closed: [BlockId], effort: Int = 20) -> Week {
+  var project = copy planned.project, town = copy planned.project.town
+  for id, edit block in town.blocks { block.is_closed = closed.has(id) }
+  project.set_town(town)
+  plan_week(project, effort: effort)
+}
+
+fn blocks_driven(planned: Week) -> List<BlockId> {
+  planned.on(:monday).dispatch.routes.flat_map(route => route.steps.map(step => step.lane.block))
+}
+
+test "a route goes round a closed block, and through it again once it's reopened" {
+  closed = with_only_closed(plan_week(Project { town: bypass_town() }), [2])
+  expect blocks_driven(closed) == [1, 4, 6, 5, 3, 3, 5, 6, 4, 1]
+  expect blocks_driven(with_only_closed(closed, [])) == [1, 2, 3, 3, 2, 1]
+}
+
+test "a closed block's corners stay open to the other blocks" {
+  expect blocks_driven(plan_week(Project { town: with_closed(bypass_town(), [4]) }))
+    == [1, 2, 3, 3, 2, 1]
+}
+
+test "a closed block's curbs are missed, even if a saved order that's up to date has them" {
+  var project = Project { town: with_closed(long_town(), [1]) }
+  project.settle(:monday, alone([:curb(right(1)), :curb(left(1))]))
+  monday = plan_week(project).on(:monday)
+  expect monday.dispatch.swept() == [right(2), left(2)]
+  expect monday.misses.map(miss => (miss.curb, miss.reason))
+    == [(left(1), :closed), (right(1), :closed)]
+}
+
+test "nobody goes out if the yard is shut in, or if every block is closed" {
+  expect monday_in(with_closed(bypass_town(), [1])).misses.map(miss => miss.reason)
+    == [:no_way_there, :no_way_there]
+  expect monday_in(with_closed(long_town(sweepers: 2), [1, 2])).dispatch.rank() == (0, 4, 0, 0)
+}
+
+test "a pin that has a closed curb is set aside, and is kept again once the block reopens" {
+  var town = long_town(sweepers: 2)
+  town.pins = [Pin { day: :monday, curbs: [left(2), left(1), right(2)], sweeper: 2 }]
+  closed = with_only_closed(plan_week(Project { town }), [1])
+  expect closed.on(:monday).dispatch.rank() == (1, 2, 1, 0)
+
+  reopened = with_only_closed(closed, [])
+  expect reopened.project.town == town and reopened.on(:monday).dispatch.keeps(town.pins[0])
+}
