@@ -14,6 +14,7 @@ pub data Drive { cost: Int = 0, seconds: Int = 0 }
 pub fn atlas_of(town: Town, settings: Settings) -> Atlas {
   var lanes = List<Lane>()
   for id, block in town.blocks {
+    if block.is_closed { continue }
     if block.traffic != :backward_only { lanes.push(Lane { block: id, is_forward: true }) }
     if block.traffic != :forward_only { lanes.push(Lane { block: id, is_forward: false }) }
   }
@@ -50,7 +51,8 @@ fn exits_from(town: Town, settings: Settings, place: Lane?, lanes: [Lane]) -> Li
   var exits = List<(Lane?, Int)>()
   if corner == town.yard { exits.push((none, 0)) }
 
-  meeting = town.blocks.count((_, block) => block.line.from == corner or block.line.to == corner)
+  open = town.blocks.values().filter(block => not block.is_closed)
+  meeting = open.count(block => block.line.from == corner or block.line.to == corner)
   for into in lanes.filter(lane => line_of(town, lane).from == corner) {
     if place is some(from) {
       if town.forbidden_turns.has(Turn { from, into }) { continue }

@@ -1,7 +1,10 @@
 // Days that are planned round blocks that are closed for road works.
-import ../town/fixtures { bypass_town, left, long_town, right, with_closed }
+import ../town/fixtures {
+  at, backward, bridge_town, bypass_town, draw_through, forward, left, long_town, right,
+  with_closed,
+}
 import ../town/pins { Pin }
-import ../town/town { BlockId, Town }
+import ../town/town { BlockId, Town, Turn }
 import ./lineup { alone }
 import ./project { Project }
 import ./week { DayPlan, Week, plan_week }
@@ -9,11 +12,11 @@ import ./week { DayPlan, Week, plan_week }
 fn monday_in(town: Town) -> DayPlan { plan_week(Project { town }).on(:monday) }
 
 // Plans again with just these blocks closed, as the page does.
-fn with_only_closed(planned: Week, closed: [BlockId], effort: Int = 20) -> Week {
+fn with_only_closed(planned: Week, closed: [BlockId]) -> Week {
   var project = copy planned.project, town = copy planned.project.town
   for id, edit block in town.blocks { block.is_closed = closed.has(id) }
   project.set_town(town)
-  plan_week(project, effort: effort)
+  plan_week(project)
 }
 
 fn blocks_driven(planned: Week) -> List<BlockId> {
@@ -54,4 +57,28 @@ test "a pin that has a closed curb is set aside, and is kept again once the bloc
 
   reopened = with_only_closed(closed, [])
   expect reopened.project.town == town and reopened.on(:monday).dispatch.keeps(town.pins[0])
+}
+
+test "a sweeper turns around at a barrier only where just one block is left open" {
+  var town = bridge_town()
+  draw_through(edit town, "Ash Ct", [at(2640, 0), at(2640, 2640)])
+  var week = plan_week(Project { town })
+  expect blocks_driven(week) == [1, 2, 2, 1]
+  week = with_only_closed(week, [2])
+  expect blocks_driven(week) == [1, 3, 3, 1]
+  week = with_only_closed(week, [2, 3])
+  expect blocks_driven(week) == [1, 1]
+  expect blocks_driven(with_only_closed(week, [])) == [1, 2, 2, 1]
+}
+
+test "it doesn't turn around there against a one-way, or if that's forbidden" {
+  var town = with_closed(bridge_town(), [2])
+  if each(true, false) {
+    town.block(1).traffic = :forward_only
+  } else {
+    town.forbidden_turns = [Turn { from: forward(1), into: backward(1) }]
+  }
+
+  expect monday_in(town).dispatch.sent_out() == 0
+  expect monday_in(town).misses.any(miss => miss.curb == right(1) and miss.reason == :no_way_back)
 }

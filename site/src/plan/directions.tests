@@ -4,7 +4,7 @@ import ../town/fixtures {
 }
 import ../town/geometry { Line }
 import ../town/sample { sample_town }
-import ../town/scribbles { add_sweepers, scribbled_town }
+import ../town/scribbles { add_sweepers, close_some, scribbled_town }
 import ../town/town { Town }
 import ./driver { drive, passes_of }
 import ./network { Network }
@@ -142,5 +142,14 @@ test "and so do the words of each sheet of a fleet" (seed: u32) {
   add_sweepers(edit town, edit rng)
   for plan in plan_week(Project { town }, effort: 0).days {
     for i, route in plan.dispatch.routes { expect_followed(route, plan.directions[i]) }
+  }
+}
+
+test "and so do they when some blocks are closed" (seed: u32) {
+  var rng = random.new(seed)
+  var town = scribbled_town(edit rng, 3 + Int(seed % 10))
+  close_some(edit town, edit rng)
+  for plan in plan_week(Project { town }, effort: 0).days {
+    expect_followed(plan.dispatch.routes[0], plan.directions[0])
   }
 }

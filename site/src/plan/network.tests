@@ -1,6 +1,6 @@
 import random
 import ../town/fixtures { backward, forward, square_town }
-import ../town/scribbles { add_sweepers, one_of, scribbled_town }
+import ../town/scribbles { add_sweepers, close_some, one_of, scribbled_town }
 import ./atlas { Drive, atlas_of }
 
 fn path_between(town: Town, from: Lane, to: Lane) -> List<Lane>? {
@@ -37,11 +37,7 @@ test "there's no way out of a one-way dead end" {
   expect network.leg(network.place_of(forward(5)), yard) is none
 }
 
-test "every leg is the best legal drive, and is missing only if there's none" (seed: u32) {
-  var rng = random.new(seed)
-  var town = scribbled_town(edit rng, 3 + Int(seed % 10))
-  add_sweepers(edit town, edit rng)
-  sweeper = one_of(town.sweepers, edit rng)
+fn expect_best_legs(town: Town, sweeper: Sweeper) {
   networks = Networks(town)
   (network, model) = (networks.of(sweeper), atlas_of(town, sweeper.settings))
   places = town.open_lanes().map(lane => (some(lane), network.place_of(lane))) + [(none, yard)]
@@ -56,4 +52,15 @@ test "every leg is the best legal drive, and is missing only if there's none" (s
   }
 
   expect drives.size == model.drives.size
+}
+
+test "every leg is the best legal drive, and is missing only if there's none" (seed: u32) {
+  var rng = random.new(seed)
+  var town = scribbled_town(edit rng, 3 + Int(seed % 10))
+  add_sweepers(edit town, edit rng)
+  sweeper = one_of(town.sweepers, edit rng)
+  expect_best_legs(town, sweeper)
+
+  close_some(edit town, edit rng)
+  expect_best_legs(town, sweeper)
 }

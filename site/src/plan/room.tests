@@ -1,7 +1,7 @@
 import random
 import ./lineup { alone }
 import ../town/fixtures { inside_posted, long_town, right, sign }
-import ../town/scribbles { add_sweepers, any_sign, any_stroke, scribbled_town }
+import ../town/scribbles { add_sweepers, any_sign, any_stroke, close_some, scribbled_town }
 import ../town/signs { Hours }
 import ../town/town { Lane }
 import ./atlas { Atlas, atlas_of, seconds_at }
@@ -80,7 +80,10 @@ fn expect_no_needless_misses(planned: Week) {
     }
 
     // Every other reason says that the curb couldn't be swept even on a day of its own.
-    for miss in plan.misses { expect (miss.reason == :no_time) == possible.has(miss.curb) }
+    for miss in plan.misses {
+      expect (miss.reason == :no_time) == possible.has(miss.curb)
+      expect (miss.reason == :closed) == town.block(miss.curb.block).is_closed
+    }
   }
 }
 
@@ -117,6 +120,24 @@ test "nor could one be put into the route of any sweeper of a fleet" (seed: u32)
   town.sweepers[0].settings.sweeping_mph = 1
   add_sweepers(edit town, edit rng)
   expect_no_needless_misses(plan_week(Project { town }, effort: 1))
+}
+
+test "nor as blocks are closed and reopened, and no route uses one that's closed" (seed: u32) {
+  set_time_limit(3m)
+  var rng = random.new(seed)
+  var town = scribbled_town(edit rng, 4 + Int(seed % 6))
+  if rng.below(2) == 0 { add_sweepers(edit town, edit rng) }
+  var planned = plan_week(Project { town }, effort: 1)
+  for _ in 0..2 {
+    close_some(edit town, edit rng)
+    var changed = copy planned.project
+    changed.set_town(town)
+    planned = plan_week(changed, effort: 1)
+    expect_no_needless_misses(planned)
+
+    steps = planned.days.flat_map(plan => plan.dispatch.routes.flat_map(route => route.steps))
+    expect steps.all(step => not town.block(step.lane.block).is_closed)
+  }
 }
 
 // This goes by the stops that the route's sheet would show.

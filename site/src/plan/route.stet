@@ -85,7 +85,9 @@ spec fn is_entered_legally(town: Town, settings: Settings, steps: [Step], i: Int
 
   is_u_turn = step.lane.block == last.lane.block and step.lane.is_forward != last.lane.is_forward
   is_dead_end = every id, block in town.blocks {
-    id == last.lane.block or (block.line.from != corner and block.line.to != corner)
+    id == last.lane.block
+      or block.is_closed
+      or (block.line.from != corner and block.line.to != corner)
   }
 
   step.start >= last.end

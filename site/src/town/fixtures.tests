@@ -117,6 +117,16 @@ pub fn bypass_town() -> Town {
   town
 }
 
+// Main St runs half a mile east from the yard, with both sides posted for Monday from 8 to 10.
+// Bridge Rd, which is block 2, carries on for a quarter of a mile to a dead end.
+pub fn bridge_town() -> Town {
+  var town = Town {}
+  draw_through(edit town, "Main St", [at(0, 0), at(2640, 0)])
+  draw_through(edit town, "Bridge Rd", [at(2640, 0), at(3960, 0)])
+  for curb in [left(1), right(1)] { town.post(curb, sign(8, 10)) }
+  town
+}
+
 pub fn with_closed(take town: Town, blocks: [BlockId]) -> Town {
   for id in blocks { town.block(id).is_closed = true }
   town
@@ -131,6 +141,7 @@ pub type Quirk =
   | restrict(block: Small, traffic: Traffic)
   | forbid(corner: Small, turn: Small)
   | plant_trees(block: Small)
+  | close(block: Small)
   | shrink_tank
   | allow_u_turns
 
@@ -151,6 +162,7 @@ pub fn town_with(quirks: [Quirk]) -> Town {
         town.forbidden_turns.push(turns.get(turn % 6) else continue)
       }
       :plant_trees(block) => town.block(block % 5 + 1).is_leafy = true
+      :close(block) => town.block(block % 5 + 1).is_closed = true
       :shrink_tank => town.sweepers[0].settings.water_miles = 1.0
       :allow_u_turns => town.sweepers[0].settings.can_u_turn = true
     }

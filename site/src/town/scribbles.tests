@@ -84,6 +84,11 @@ pub fn furnish(edit town: Town, edit rng: Rng) {
   pins.prune(edit town)
 }
 
+// Closes about one block in four, and opens the rest.
+pub fn close_some(edit town: Town, edit rng: Rng) {
+  for _, edit block in town.blocks { block.is_closed = rng.below(4) == 0 }
+}
+
 // Blocks 1 to 8 wind eastward, and are 100 to 400 feet long. Streets cross at some of their
 // corners.
 pub fn winding_town(edit rng: Rng) -> Town {

@@ -84,7 +84,9 @@ pub fn Town.line_of(self, lane: Lane) -> Line {
 }
 
 pub fn Town.is_open(self, lane: Lane) -> Bool {
-  @blocks.get(lane.block) is some(block) and not block.is_closed and allows(block.traffic, lane.is_forward)
+  @blocks.get(lane.block) is some(block)
+    and not block.is_closed
+    and allows(block.traffic, lane.is_forward)
 }
 
 pub fn Town.open_lanes(self) -> List<Lane> {
@@ -111,9 +113,10 @@ pub fn Town.blocks_at(self, corner: Point) -> List<BlockId> {
   found
 }
 
+// A corner whose other blocks are all closed counts as one.
 fn Town.is_dead_end(self, lane: Lane) -> Bool {
   corner = @line_of(lane).to
-  @blocks.all((id, block) => id == lane.block or not block.line.has_end(corner))
+  @blocks.all((id, block) => id == lane.block or block.is_closed or not block.line.has_end(corner))
 }
 
 // Whether any of the sweepers could make this turn if no sign forbade it.
