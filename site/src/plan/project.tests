@@ -1,7 +1,8 @@
 import random
 import ./lineup { alone }
 import ../town/fixtures { long_town }
-import ../town/scribbles { any_sign, one_of, scribbled_town }
+import ../town/scribbles { any_sign, close_some, one_of, scribbled_town }
+import ../town/streets { set_closed }
 import ../town/town { curbs_of }
 import ./week { plan_week }
 
@@ -51,6 +52,29 @@ test "any town that's made with the page's tools opens again, with the same rout
   before = plan_week(Project { town: scribbled_town(edit rng, 3 + Int(seed % 18)) }, effort: 0)
   opened = read_project(json.encode(before.project)) else panic("it can't be read back")
   expect opened == before.project and plan_week(opened).days == before.days
+}
+
+test "closing blocks loses nothing, even if the town is saved and edited before they reopen" (
+  seed: u32,
+) {
+  var rng = random.new(seed)
+  entered = scribbled_town(edit rng, 3 + Int(seed % 10))
+  var town = copy entered
+  close_some(edit town, edit rng)
+
+  // Posting a sign tidies the pins, as opening a save does.
+  for curb in town.curbs() { town.post(curb, town.sign_at(curb)) }
+  before = plan_week(Project { town }, effort: 0)
+  opened = read_project(json.encode(before.project)) else panic("it can't be read back")
+  expect opened == before.project and plan_week(opened).days == before.days
+
+  var reopened = copy opened.town
+  for id in town.blocks.keys() { set_closed(edit reopened, id, false) }
+  expect reopened == entered
+}
+
+test "closing a block replans every day" {
+  expect days_replanned_by(town => set_closed(edit town, 1, true)) == Day.all
 }
 
 test "a file is refused unless it has one to four sweepers that can be told apart" {

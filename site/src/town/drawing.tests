@@ -1,10 +1,11 @@
 import random
 import ./fixtures {
-  at, backward, draw_through, elm_short_of_main, forward, right, sign, square_town,
+  at, backward, bypass_town, draw_through, elm_short_of_main, forward, right, sign, square_town,
+  with_closed,
 }
 import ./names
 import ./pins { Pin }
-import ./scribbles { Stroke, add_bridge, any_stroke, furnish }
+import ./scribbles { Stroke, add_bridge, any_stroke, close_some, furnish }
 import ./town { Curb, Turn }
 
 test "a street drawn across the town makes a corner at each crossing" {
@@ -33,6 +34,24 @@ test "drawing over a street adds only the part that's new" {
   var town = square_town()
   draw_street(edit town, Line { from: at(0, 0), to: at(6000, 0) }, "Again")
   expect town.blocks.size == 6 and town.block(6).line == Line { from: at(5280, 0), to: at(6000, 0) }
+}
+
+fn closed_lines(town: Town) -> List<Line> {
+  town.blocks.values().filter(block => block.is_closed).map(block => block.line)
+}
+
+test "a closed block stays closed when it's crossed, drawn over or dragged, and new ones are open" {
+  var town = with_closed(bypass_town(), [2])
+  draw_through(edit town, "Oak St", [at(1980, 1320), at(1980, -660)])
+  expect closed_lines(town)
+    == [Line { from: at(1320, 0), to: at(1980, 0) }, Line { from: at(1980, 0), to: at(2640, 0) }]
+
+  crossed = copy town
+  draw_through(edit town, "Main St", [at(0, 0), at(3960, 0)])
+  expect town == crossed
+
+  expect move_corner(edit town, at(1980, 0), at(1980, 200))
+  expect closed_lines(town).map(line => line.has_end(at(1980, 200))) == [true, true]
 }
 
 test "the first street gets the yard, which goes when its last block does" {
@@ -181,11 +200,14 @@ fn expect_rest_kept(before: Town, after: Town, stroke: Stroke) {
   expect (after.name, after.sweepers) == (before.name, before.sweepers)
 }
 
-test "each stroke keeps the other blocks, and their signs, one-ways, turns and pins" (seed: u32) {
+test "each stroke keeps the other blocks, and their signs, one-ways, closures, turns and pins" (
+  seed: u32,
+) {
   var rng = random.new(seed), town = square_town()
   for _ in 0..14 {
     if rng.below(4) == 0 { add_bridge(edit town, edit rng) }
     furnish(edit town, edit rng)
+    close_some(edit town, edit rng)
     for id, edit block in town.blocks { block.street = "Block {id}" }
 
     before = copy town

@@ -2,6 +2,7 @@
 import ./drawing { draw_street }
 import ./geometry { Coordinate, Line, Point }
 import ./signs { Day, Hours, Sign }
+import ./streets { set_closed }
 import ./sweeper { Settings, Sweeper }
 import ./town { Block, BlockId, Curb, Lane, Town, Traffic }
 
@@ -128,7 +129,7 @@ pub fn bridge_town() -> Town {
 }
 
 pub fn with_closed(take town: Town, blocks: [BlockId]) -> Town {
-  for id in blocks { town.block(id).is_closed = true }
+  for id in blocks { set_closed(edit town, id, true) }
   town
 }
 

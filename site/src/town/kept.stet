@@ -1,5 +1,6 @@
 // What a change to the town's shape has to keep. Routes are proved against the town as it stands,
-// so their proofs wouldn't notice a sign, a one-way or a forbidden turn that an edit had lost.
+// so their proofs wouldn't notice a sign, a one-way, a closure or a forbidden turn that an edit had
+// lost.
 import ./geometry { Point }
 import ./town { Block, Lane, Town }
 
@@ -9,6 +10,7 @@ spec fn has_same_rules(a: Block, b: Block) -> Bool {
     and a.left_sign == b.left_sign
     and a.right_sign == b.right_sign
     and a.is_leafy == b.is_leafy
+    and a.is_closed == b.is_closed
 }
 
 // Blocks may have been added or split, but all that was there still is. Only a town's first street

@@ -1,5 +1,5 @@
 import random
-import ./scribbles { furnish, plain_spelling, scribbled_town, winding_town }
+import ./scribbles { close_some, furnish, plain_spelling, scribbled_town, winding_town }
 
 fn words_for(town: Town, turn: Turn) -> (Text, Text) {
   (plain_spelling(approach_name(town, turn.from)), plain_spelling(turn_name(town, turn)))
@@ -36,7 +36,8 @@ test "each curb has a name of its own, with a number only if it needs one" (seed
     })
   }
 
-  // Were signs or pins to count, a curb could have another number on another day's sheet.
+  // Were signs, pins or closures to count, a curb could have another name on another day's sheet.
   furnish(edit town, edit rng)
+  close_some(edit town, edit rng)
   expect labels_in(town) == labels
 }

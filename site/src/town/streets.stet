@@ -1,6 +1,6 @@
 // Changes to several blocks of one street at once. The blocks may have been drawn in different
 // directions, so they're given as lanes that all point the same way.
-import ./town { BlockId, Curb, Lane, Side, Town, Traffic, Turn }
+import ./town { Block, BlockId, Curb, Lane, Side, Town, Traffic, Turn }
 
 // The blocks of the same name that continue this one at either end, pointing the way that it does.
 pub fn street_through(town: Town, block: BlockId) -> List<Lane> {
@@ -35,4 +35,15 @@ pub fn set_traffic(edit town: Town, lane: Lane, traffic: Traffic) {
     :backward_only if not lane.is_forward => :forward_only
     else => traffic
   }
+}
+
+// Nothing else changes, so reopening a block gives back the very town that it was closed in.
+pub fn set_closed(edit town: Town, block: BlockId, is_closed: Bool) {
+  claim identical(town, Town { ..old town, blocks: town.blocks })
+  claim town.blocks.keys() == (old town).blocks.keys()
+  claim every id, was in (old town).blocks {
+    town.blocks.get(id) == if id == block { Block { ..was, is_closed } } else { was }
+  }
+
+  town.block(block).is_closed = is_closed
 }
