@@ -132,6 +132,8 @@ view SweeperChoice(pin: Pin, number: Int) {
 fn broken_text(town: Town, pin: Pin) -> Text {
   own = if pin.sweeper is some(id) { with_id(town.sweepers, id) } else { none }
   cause = match own {
+    _ if pin.curbs.any(curb => town.block(curb.block).is_closed) =>
+      "Some of these are closed for road works"
     some(sweeper) if not sweeper.works_on(pin.day) =>
       "These are for {sweeper.name}, which is off on {pin.day.title}"
     some(sweeper) => "No route was found for {sweeper.name} that sweeps all of these in this order"

@@ -1,11 +1,11 @@
-// The selected block's name, traffic and signs.
+// The selected block's name, traffic, signs and closure.
 import icons { Icon }
 import ../store
 import ../town/drawing { remove_block }
 import ../town/geometry { distance_text }
 import ../town/names { block_span }
 import ../town/signs { Sign, usual_sign }
-import ../town/streets { curb_on, set_traffic, street_through }
+import ../town/streets { curb_on, set_closed, set_traffic, street_through }
 import ../town/town { Block, BlockId, Lane, Side, Town }
 import ./selecting
 import ./sign_fields { SignFields }
@@ -53,6 +53,14 @@ pub view BlockPanel(id: BlockId) {
       on.change={change_selected((town, lane) => town.block(lane.block).is_leafy = checked)}
     />
     "Leafy, so it fills the hopper three times as fast"
+  </label>
+  <label>
+    <input
+      type="checkbox"
+      checked={block.is_closed}
+      on.change={change_selected((town, lane) => set_closed(edit town, lane.block, checked))}
+    />
+    "Closed for road works"
   </label>
   <button
     class="danger ghost"
