@@ -3,7 +3,7 @@ import test_tabs { BrowserTab, css, open_tab, role, wait }
 import ./plan/old_saves { old_bypass_town }
 import ./town/fixtures {
   at, backward, bridge_town, bypass_town, draw_through, forward, left, long_town, right,
-  with_closed,
+  with_closed, with_sweepers,
 }
 import ./town/pins { Pin }
 import ./town/town { BlockId, Turn }
@@ -186,4 +186,29 @@ test "a U-turn can be forbidden at a barrier, and a corner that's shut off has n
 
   click_map(tab, 3960, 0)
   expect tab.is_visible("Road works leave no turn to make here.")
+}
+
+// How many blocks are marked as closed, and how many keys explain the mark.
+fn marks_on(tab: BrowserTab, screen: Str) -> (Int, Int) {
+  tab.click(role(:tab, screen))
+  wait(1s)
+  (tab.count(css(".map .closed")), tab.texts(css(".map-key li")).count(line => line == closed_box))
+}
+
+test "each map marks a closed block, and its key explains the mark only if there is one" {
+  set_time_limit(3m)
+  (screen, sweepers) = (each("Streets", "Routes", "Sheets"), each(1, 2))
+  town = with_sweepers(bypass_town(), sweepers)
+  expect marks_on(open_with(town), screen) == (0, 0)
+
+  tab = open_with(with_closed(town, [2]))
+  expect marks_on(tab, screen) == (1, 1)
+  expect tab.attribute(css(".map .closed"), "transform") == "translate(1382 0) rotate(0)"
+  expect tab.attribute(css(".map .closed rect"), "width") == "1196"
+}
+
+test "so does the page of a day's missed curbs" {
+  tab = open_with(with_closed(bypass_town(), [3, 4]))
+  expect marks_on(tab, "Sheets") == (2, 1)
+  expect tab.texts(css(".route-sheet h2")) == ["Monday's missed curbs"]
 }

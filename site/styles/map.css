@@ -28,6 +28,12 @@
 .no-turn { fill: #fff; stroke: #cf222e; stroke-width: 9; }
 .no-turn .arrow { fill: none; stroke: #111; }
 
+/* A closed block's mark has no color to lose in print. */
+.barricade { fill: #fff; stroke: #111; stroke-width: 7; stroke-linecap: butt; }
+.barricade .stripes { stroke-width: 50; stroke-dasharray: 36; }
+.barricade path { stroke: var(--asphalt); stroke-width: 18; }
+.map-key svg { flex: none; width: 2.1rem; height: 0.9rem; }
+
 .load-0, .sweeper-0 { --ink: light-dark(#0b8f7c, #2cc7b0); }
 .load-1, .sweeper-1 { --ink: light-dark(#7c4fd6, #ab8bf5); }
 .load-2, .sweeper-2 { --ink: light-dark(#c96a00, #f5a13d); }

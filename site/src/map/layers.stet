@@ -29,6 +29,13 @@ pub view Roads(town: Town) {
 // These go over the curbs and the route.
 pub view Landmarks(town: Town) {
   for id, block in town.blocks key id {
+    if not block.is_closed { continue }
+    line = shapes.closure_line(block)
+    <Marker class="closed" at={line.from} degrees={line.degrees()}>
+      <Barricade feet={line.feet()}/>
+    </Marker>
+  }
+  for id, block in town.blocks key id {
     if block.traffic == :two_way { continue }
     line = town.line_of(Lane { block: id, is_forward: block.traffic == :forward_only })
     <Marker class="one-way" at={line.point_at(0.5)} degrees={line.degrees()}>
@@ -47,6 +54,31 @@ pub view Landmarks(town: Town) {
       <path d="M-105 80V-35L0 -100L105 -35V80Z"/>
       <text y="18">"YARD"</text>
     </Marker>
+  }
+}
+
+// It runs the length of a block, so that it shows on a map that has only one end of that.
+view Barricade(feet: Int) {
+  <g class="barricade">
+    <rect y="-25" width={feet} height="50"/>
+    <line class="stripes" x1="16" x2={max(feet - 16, 16)} transform="skewX(-30)"/>
+    <path d="M0 -46V46M{feet} -46V46"/>
+  </g>
+}
+
+// The line of a map's key that explains the mark, if the town has a closed block.
+pub view ClosureKey(town: Town) {
+  if not town.has_road_works() { return }
+  <li class="closed">
+    <svg viewBox="-10 -50 240 100" aria-hidden="true"><Barricade feet={220}/></svg>
+    "Closed for road works"
+  </li>
+}
+
+// The key of a map that otherwise needs none.
+pub view ClosureOnlyKey(town: Town) {
+  if town.has_road_works() {
+    <ul class="map-key" aria-label="Key"><ClosureKey town={town}/></ul>
   }
 }
 

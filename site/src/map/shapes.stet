@@ -25,6 +25,9 @@ pub fn driving_line(town: Town, lane: Lane) -> Line {
   Line { from: line.point_at(0.0, aside: lane_offset), to: line.point_at(1.0, aside: lane_offset) }
 }
 
+// The mark on a closed block stops short of its corners, which stay open.
+pub fn closure_line(block: Block) -> Line { beside(block.line, 0.0) }
+
 pub data Label { text: Text, at: Point, degrees: F64 }
 
 // Each street is named once, beside its middle block and the right way up.

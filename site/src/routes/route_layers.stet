@@ -1,6 +1,6 @@
 // A route, drawn over the town.
 import ../map/frame { Frame }
-import ../map/layers { Marker, Stroke }
+import ../map/layers { ClosureKey, Marker, Stroke }
 import ../map/shapes
 import ../plan/directions { Instruction }
 import ../plan/route { Route }
@@ -71,24 +71,25 @@ pub view RouteKey(route: Route, missed: [Curb]) {
         if is_reused { "Loads {load + 1}, {load + 1 + load_colors}…" } else { "Load {load + 1}" }
       </li>
     }
-    <OtherMarks missed={missed}/>
+    <OtherMarks town={route.town} missed={missed}/>
   </ul>
 }
 
-pub view FleetKey(routes: [Route], missed: [Curb]) {
+pub view FleetKey(town: Town, routes: [Route], missed: [Curb]) {
   <ul class="map-key" aria-label="Key">
     for i, route in routes key i {
       if route.goes_out() {
         <li class="sweeper-{i}"><i class="swatch"></i>{route.sweeper.name}</li>
       }
     }
-    <OtherMarks missed={missed}/>
+    <OtherMarks town={town} missed={missed}/>
   </ul>
 }
 
-view OtherMarks(missed: [Curb]) {
+view OtherMarks(town: Town, missed: [Curb]) {
   <li class="brushes-up"><i class="swatch dashed"></i>"Brushes up"</li>
   if not missed.is_empty() {
     <li class="missed"><i class="swatch dashed"></i>"Missed"</li>
   }
+  <ClosureKey town={town}/>
 }

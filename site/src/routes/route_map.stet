@@ -47,7 +47,7 @@ pub view RouteMap(plan: DayPlan, chosen: Size?) {
         <RouteKey route={@dispatch.routes[at]} missed={@dispatch.missed}/>
         <Caption lines={plan.directions[at]}/>
       } else {
-        <FleetKey routes={@dispatch.routes} missed={@dispatch.missed}/>
+        <FleetKey town={@town} routes={@dispatch.routes} missed={@dispatch.missed}/>
       }
     }
     <Roads town={@town}/>

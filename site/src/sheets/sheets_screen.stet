@@ -1,7 +1,7 @@
 // The turn-by-turn sheets, as they'll be printed.
 import icons { Icon }
 import ../map/frame { Frame }
-import ../map/layers { Landmarks, Roads }
+import ../map/layers { ClosureOnlyKey, Landmarks, Roads }
 import ../plan/week { DayPlan, Week }
 import ../routes/route_layers {
   MissedLines, RouteKey, RouteLines, RunNumbers, frame_for, load_colors,
@@ -112,6 +112,7 @@ view MissedSheet(plan: DayPlan) {
       <MissedLines town={town} missed={missed}/>
       <Landmarks town={town}/>
     </SheetMap>
+    <ClosureOnlyKey town={town}/>
     <MissedCurbs plan={plan}/>
   </article>
 }

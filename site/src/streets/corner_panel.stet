@@ -11,7 +11,7 @@ pub view CornerPanel(corner: Point) {
 
   streets = street_names(store.town, store.town.blocks_at(corner))
   is_yard = store.town.yard == corner
-  has_road_works = store.town.blocks_at(corner).any(id => store.town.block(id).is_closed)
+  is_by_road_works = store.town.blocks_at(corner).any(id => store.town.block(id).is_closed)
 
   <PanelTitle title={streets.join(" & ")} detail="Drag the corner to move it."/>
   <button disabled={is_yard} on.click={store.change_town(town => town.yard = corner)}>
@@ -20,7 +20,7 @@ pub view CornerPanel(corner: Point) {
   </button>
   <h3>"Forbidden turns"</h3>
   if @turns.is_empty() {
-    cause = if has_road_works { "Road works leave" } else { "One-way traffic leaves" }
+    cause = if is_by_road_works { "Road works leave" } else { "One-way traffic leaves" }
     <p class="muted">"{cause} no turn to make here."</p>
   }
   for from in Set.of(@turns.map(turn => turn.from)).keys() key from {

@@ -1,7 +1,7 @@
 // The town's map, with each curb in the colors of its days.
 import ../map/canvas { Canvas }
 import ../map/frame { Frame }
-import ../map/layers { Landmarks, Marker, Roads, Stroke }
+import ../map/layers { ClosureOnlyKey, Landmarks, Marker, Roads, Stroke }
 import ../map/pointing
 import ../map/shapes
 import ../store
@@ -20,6 +20,7 @@ pub view StreetsMap() {
     on.drop={tools.drop()}
     on.abandon={tools.abandon_drag()}
   >
+    view overlay() { <ClosureOnlyKey town={store.town}/> }
     <Grid/>
     <Roads town={store.town}/>
     <SelectionGlow/>

@@ -89,6 +89,8 @@ pub fn Town.is_open(self, lane: Lane) -> Bool {
     and allows(block.traffic, lane.is_forward)
 }
 
+pub fn Town.has_road_works(self) -> Bool { @blocks.any((_, block) => block.is_closed) }
+
 pub fn Town.open_lanes(self) -> List<Lane> {
   forward = @blocks.keys().map(block => Lane { block, is_forward: true })
   forward.flat_map(lane => [lane, lane.reversed()]).filter(lane => @is_open(lane))
