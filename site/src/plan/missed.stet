@@ -35,6 +35,9 @@ pub data Miss { key curb: Curb, reason: Reason }
 
 pub fn misses_of(dispatch: Dispatch, networks: Networks) -> List<Miss> {
   claim result.map(miss => miss.curb) == dispatch.missed
+  claim every miss in result {
+    (miss.reason == :closed) == (dispatch.town.blocks.get(miss.curb.block)?.is_closed == true)
+  }
 
   dispatch.missed.map(curb => Miss {
     curb,
