@@ -79,3 +79,77 @@ README.md allows each of these. I tried them, and each could hurt.
   tank and each day pinned whole, drove up to 0.9 mi more in a day, counting trips to the yard.
 - **A file in which an open block overlaps half of a closed one is opened,** and routes use the
   open one. I made that file by hand.
+
+## 2027-01-08, a second look (3f1f373)
+
+The code is as it was for the review above, so its bugs stand and aren't repeated here. In Chromium
+I drew towns with small slips of the hand, changed whole streets, painted signs, searched Curbs,
+typed odd numbers under Sweeper, typed and edited during planning, printed to PDF, and timed 480
+blocks with many pins. Outside the browser I made up to five edits in a row in each of 1,500 random
+towns (drawing, dragging, pinning, moving the yard and taking advice), and took all the advice in 72
+variants of the sample and 300 crowded grids. Nothing panicked, each of the 1,500 read back as it
+was saved, and their sheets all led the simulated driver right. I didn't try paper or another
+browser.
+
+Positions are in feet east and south of the yard. Each bug's town was drawn with the mouse in a
+blank town, in the order given.
+
+### Bugs, worst first
+
+**1. A street that's drawn just beside a corner lets a route make that corner's forbidden turn.**
+
+- Input: draw Main St from (0, 0) to (2640, 0), and 2nd Ave from (1320, 660) to (1320, -1320). At
+  their corner, forbid the left turn onto 2nd Ave going east. Draw Broadway from (620, 660) to
+  (1940, -660), which misses the corner by 28 ft. Post the east side of 2nd Ave's long north block.
+- Right: the sweeper doesn't get from Main St onto 2nd Ave by turning left there, since SPEC.md says
+  that no route makes a forbidden turn. With Broadway drawn 20 ft farther east, it turns right and
+  comes back up 2nd Ave, for 1.0 mi brushes up.
+- Seen: with no warning, the directions say "Left onto Broadway", "Brushes up 57 ft to 2nd Ave" and
+  "Left onto 2nd Ave", for 0.8 mi. The map shows one intersection, with no island in it, and the
+  route turns left there under the no-left-turn sign.
+
+**2. "Change all blocks" leaves out part of a street that forks, so closing it leaves some open.**
+
+- Input: draw Main St round a green, through (0, 0), (600, 0), (1200, -200) and (1800, 0), and then
+  through (600, 0), (1200, 200), (1800, 0), (2400, 0) and (3000, 0). That's seven joined blocks.
+  Draw Mill St through (0, 0), (0, 800), (2400, 800) and (2400, -600), and Elm St from (3000, 0) to
+  (3000, 600). Post Elm St's west side. Click Main St's first block, choose to change all its
+  blocks, and tick "Closed for road works".
+- Right: all seven are closed, and Elm St is missed. The ticket says that a closure, like a block's
+  other settings, "can be changed for all of a street's blocks at once".
+- Seen: the button says "Change all 5 blocks", whichever of the seven is clicked. The two east of
+  the green stay open, and the directions send the driver "Right onto Main St". Only the count and
+  the map show that they were left out.
+- Choosing "One-way east" in the same way leaves those two blocks two-way, and makes the two south
+  of the green one-way west.
+
+**3. Two streets can be joined on the map, but not for the routes.**
+
+- Input: draw Main St from (0, 0) to (2640, 0). Draw 1st Ave and 3rd Ave north from its ends to
+  y = -1320, and 2nd Ave from (1320, 0) to (1320, -1280), which is about 8 pixels short. Draw North
+  St from the end of 1st Ave to the end of 3rd Ave. Post 2nd Ave's east side.
+- Right: 2nd Ave joins North St, or else the map shows a gap. They do join if the same clicks draw
+  North St first.
+- Seen: the map shows an ordinary T junction, but the directions say "Sweep right curb 1,280 ft to
+  the dead end" and "Turn around on 2nd Ave". That's a U-turn at the junction, by a sweeper that
+  isn't set to make them. Make 2nd Ave one-way north, and its curb is missed, with "There's no legal
+  way back to the yard from there". The routes are the same if it's 60 ft short.
+
+### For the owner to decide
+
+- **"Change all blocks" also stops at a gap in a street.** In the sample, closing all of 3rd Ave
+  from its block south of Church St closes four of its five blocks. Monday still sweeps the fifth.
+- **With "Change all blocks", changing one part of a sign replaces the whole sign on every block.**
+  In the sample, click Main St's west block and end its north side at 10:30. That side's Wednesday
+  signs, and its Monday and Thursday ones, all become Monday 8–10:30 AM, with no warning.
+- **Only a route's first printed page says whose it is, or for which day.** The sample's week takes
+  11 pages. Monday's second and third have just numbered lines, so a fleet's are easily mixed up.
+- **A sheet's map can't be read in a big town.** For a route that reaches 8,400 ft from north to
+  south, the street names and step numbers are about 2 points high.
+- **Costly signs can advise a change that makes more of those very curbs missed.** It did in 4 of
+  the 300 crowded grids. Once it moved a street that was fully swept on Tuesday to Monday, where 4
+  of its 10 curbs were missed. The week did miss 2 fewer, which is the only figure for misses that
+  a card gives.
+- **Pins slow planning down more than README.md's times suggest.** With 480 blocks and four
+  sweepers, an edit took 7 seconds with no pins, and 21 with 40 pins of six curbs. Once the sweeper
+  that had half of those pins was taken off its weekdays, an edit took 35.
