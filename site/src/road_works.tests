@@ -2,8 +2,8 @@
 import test_tabs { BrowserTab, css, open_tab, role, wait }
 import ./plan/old_saves { old_bypass_town }
 import ./town/fixtures {
-  at, backward, bridge_town, bypass_town, draw_through, forward, left, long_town, right,
-  with_closed, with_sweepers,
+  at, backward, bent_bypass_town, bridge_town, bypass_town, draw_through, forward, left, long_town,
+  right, with_closed, with_sweepers,
 }
 import ./town/pins { Pin }
 import ./town/town { BlockId, Turn }
@@ -120,6 +120,21 @@ test "a closed block that's crossed and drawn over stays closed, until its whole
   tab.click("Change all 4 blocks")
   tab.click(closed_box)
   expect monday_on(tab)[1] == "1.0 mi" and closed_in(tab).is_empty()
+}
+
+test "drawing straight over a closed street adds nothing, unless it bends by over 70 feet" {
+  set_time_limit(3m)
+  (bend, blocks, driving) = each((40, 7, "2.0 mi"), (60, 7, "2.0 mi"), (100, 8, "1.0 mi"))
+  town = bent_bypass_town(bend)
+  tab = open_with(town)
+  expect monday_on(tab)[1] == "2.0 mi"
+
+  tab.click("Streets")
+  tab.click("Draw streets")
+  tab.type("Name of the new street", "Main St")
+  for x in [0, 3960, 3960] { click_map(tab, x, 0) }
+  expect saved_town(tab).blocks.size == blocks and (saved_town(tab) == town) == (blocks == 7)
+  expect monday_on(tab)[1] == driving
 }
 
 test "the sheet has the sweeper turn around at the barrier" {

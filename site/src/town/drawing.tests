@@ -5,6 +5,7 @@ import ./fixtures {
 }
 import ./names
 import ./pins { Pin }
+import ./sample { sample_town }
 import ./scribbles { Stroke, add_bridge, any_stroke, close_some, furnish }
 import ./town { Curb, Turn }
 
@@ -52,6 +53,17 @@ test "a closed block stays closed when it's crossed, drawn over or dragged, and 
 
   expect move_corner(edit town, at(1980, 0), at(1980, 200))
   expect closed_lines(town).map(line => line.has_end(at(1980, 200))) == [true, true]
+}
+
+test "drawing over the sample's River Rd, where it's closed and curves, adds nothing" {
+  var town = sample_town()
+  closed = with_closed(town, town.blocks_at(at(1980, 3480))
+    .filter(id => { town.block(id).is_on("River Rd") }))
+
+  town = copy closed
+  expect draw_street(edit town, Line { from: at(1320, 3460), to: at(2640, 3420) }, "River Rd")
+  expect town.blocks.count((_, block) => block.is_on("River Rd")) == 7
+  expect town == closed and closed_lines(town).size == 2
 }
 
 test "the first street gets the yard, which goes when its last block does" {

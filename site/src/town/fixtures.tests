@@ -118,6 +118,20 @@ pub fn bypass_town() -> Town {
   town
 }
 
+// The same, but with a corner in Main St's middle that's this many feet south of the rest. Block 2
+// runs from 1st Ave to that corner, and is closed.
+pub fn bent_bypass_town(bend: Coordinate) -> Town {
+  var town = Town {}
+  draw_through(edit town, "Main St", [
+    at(0, 0), at(1320, 0), at(1980, bend), at(2640, 0), at(3960, 0),
+  ])
+  draw_through(edit town, "1st Ave", [at(1320, 0), at(1320, 1320)])
+  draw_through(edit town, "2nd Ave", [at(2640, 0), at(2640, 1320)])
+  draw_through(edit town, "Mill St", [at(1320, 1320), at(2640, 1320)])
+  for curb in [left(4), right(4)] { town.post(curb, sign(8, 10)) }
+  with_closed(town, [2])
+}
+
 // Main St runs half a mile east from the yard, with both sides posted for Monday from 8 to 10.
 // Bridge Rd, which is block 2, carries on for a quarter of a mile to a dead end.
 pub fn bridge_town() -> Town {
