@@ -1,6 +1,6 @@
 import test_tabs { css, wait }
 import ../town/fixtures {
-  at, draw_through, elm_short_of_main, inside_posted, left, sign, square_town,
+  at, crossroads_town, draw_through, elm_short_of_main, inside_posted, left, sign, square_town,
 }
 import ../town/town { Town }
 import ../visits { click_map, open_with, point_to, saved_town }
@@ -65,6 +65,39 @@ test "a street that's dragged across another is joined to it, in one step for Un
 
   tab.click("Undo")
   expect saved_town(tab) == elm_short_of_main() and tab.is_disabled("Undo")
+}
+
+test "a street that's drawn or dragged just past a corner joins it, so its turn stays forbidden" {
+  set_time_limit(3m)
+  is_dragged = each(false, true)
+  tab = open_with(crossroads_town())
+  tab.click("Streets")
+  tab.click("Draw streets")
+  tab.type("Name of the new street", "Broadway")
+  click_map(tab, 620, 660)
+  if is_dragged {
+    click_map(tab, 1000, 280)
+    tab.click("Select")
+    point_to(tab, 1000, 280)
+    tab.pointer_down()
+    point_to(tab, 1940, -660)
+    tab.pointer_up()
+  } else {
+    click_map(tab, 1940, -660)
+  }
+
+  tab.click("Post signs")
+  click_map(tab, 1370, -900)
+  tab.click("Routes")
+  wait(1s)
+  expect tab.texts(css(".turn b"))[1] == "Right onto 2nd Ave"
+  figures = tab.texts(css(".figures dd"))
+  expect (figures[0], figures[2]) == ("1 of 1", "1.0 mi")
+
+  town = saved_town(tab)
+  expect town.blocks.size == 6
+  expect town.blocks_at(at(1320, 0)).map(id => town.block(id).street).sorted()
+    == ["2nd Ave", "2nd Ave", "Broadway", "Broadway", "Main St", "Main St"]
 }
 
 test "a click puts up the chosen sign on one side, or takes one down" {

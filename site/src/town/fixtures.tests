@@ -4,7 +4,7 @@ import ./geometry { Coordinate, Line, Point }
 import ./signs { Day, Hours, Sign }
 import ./streets { set_closed }
 import ./sweeper { Settings, Sweeper }
-import ./town { Block, BlockId, Curb, Lane, Town, Traffic }
+import ./town { Block, BlockId, Curb, Lane, Town, Traffic, Turn }
 
 pub fn at(x: Coordinate, y: Coordinate) -> Point { Point { x, y } }
 pub fn forward(block: BlockId) -> Lane { Lane { block, is_forward: true } }
@@ -139,6 +139,16 @@ pub fn bridge_town() -> Town {
   draw_through(edit town, "Main St", [at(0, 0), at(2640, 0)])
   draw_through(edit town, "Bridge Rd", [at(2640, 0), at(3960, 0)])
   for curb in [left(1), right(1)] { town.post(curb, sign(8, 10)) }
+  town
+}
+
+// Main St runs half a mile east from the yard, and 2nd Ave crosses its middle. Going east, the left
+// turn there is forbidden. Nothing is posted.
+pub fn crossroads_town() -> Town {
+  var town = Town {}
+  draw_through(edit town, "Main St", [at(0, 0), at(2640, 0)])
+  draw_through(edit town, "2nd Ave", [at(1320, 660), at(1320, -1320)])
+  town.forbidden_turns = [Turn { from: forward(1), into: forward(4) }]
   town
 }
 
