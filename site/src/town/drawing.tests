@@ -6,7 +6,8 @@ import ./fixtures {
 import ./names
 import ./pins { Pin }
 import ./sample { sample_town }
-import ./scribbles { Stroke, add_bridge, any_stroke, close_some, furnish }
+import ./scribbles { Stroke, add_bridge, any_stroke, close_some, furnish, one_of, winding_town }
+import ./streets { set_closed }
 import ./town { Curb, Turn }
 
 test "a street drawn across the town makes a corner at each crossing" {
@@ -408,4 +409,136 @@ test "under one street in a hundred is refused, however wildly they're drawn" {
   }
 
   expect drawn.count(is_made => not is_made) * 100 < drawn.size
+}
+
+// How far the point is from the line, and whether it's alongside it or beyond an end. This is
+// worked out apart from the code's own measures.
+fn beside(line: Line, point: Point) -> (F64, Bool) {
+  (east, south) = (line.to.x - line.from.x, line.to.y - line.from.y)
+  (x, y) = (point.x - line.from.x, point.y - line.from.y)
+  if 0 < x * east + y * south < east * east + south * south {
+    (F64((y * east - x * south).abs()) / line.length(), true)
+  } else {
+    (min(point.distance_to(line.from), point.distance_to(line.to)), false)
+  }
+}
+
+fn neighbors_of(town: Town, corner: Point) -> List<Point> {
+  town.blocks_at(corner).map(id => town.block(id).line.toward(corner).from)
+}
+
+// Whether a walk that begins like this one can take all the lines and visit all the corners, with
+// no corner twice and none that's far from `near`.
+fn leads_through(town: Town, near: Line, walk: [Point], lines: [Line], corners: [Point]) -> Bool {
+  here = walk[walk.size - 1]
+  if lines.is_empty() and corners.all(corner => walk.has(corner)) { return true }
+
+  neighbors_of(town, here).any(next => {
+    rest = lines.filter(line => not (line.has_end(here) and line.has_end(next)))
+    not walk.has(next)
+      and beside(near, next).0 <= 400.0
+      and not rest.any(line => line.has_end(here))
+      and leads_through(town, near, walk + [next], rest, corners)
+  })
+}
+
+// One street, made of its own blocks and any that were drawn over, goes through each corner that's
+// within 70 feet of those blocks or of `aim`. One that's beyond an end may be joined to that end.
+fn expect_joined(town: Town, street: Str, aim: Line) {
+  lines = town.blocks.values().filter(block => block.street == street).map(block => block.line)
+  passed = town.corners().filter(corner => (lines + [aim]).any(line => {
+    (feet, is_alongside) = beside(line, corner)
+    feet <= 70.0 and (is_alongside or not neighbors_of(town, corner).any(it => line.has_end(it)))
+  }))
+
+  if lines.is_empty() and passed.is_empty() { return }
+  expect town.corners().any(start => leads_through(town, aim, [start], lines, passed))
+}
+
+// Most of these strokes are aimed just past a corner, as a slip of the hand would be.
+fn near_miss(town: Town, edit rng: random.Rng) -> Stroke {
+  stroke = any_stroke(town, edit rng)
+  corner = rng.choice(town.corners()) else return stroke
+  mark = at(corner.x + rng.below(201) - 100, corner.y + rng.below(201) - 100)
+  beyond = one_of([1.0, 1.5, 2.0], edit rng)
+  match stroke {
+    :draw(line, street) => {
+      from = one_of([line.from, one_of(town.corners(), edit rng)], edit rng)
+      :draw(Line { from, to: Line { from, to: mark }.point_at(beyond) }, street)
+    }
+    :drag(from, _) =>
+      :drag(from, Line { from: neighbors_of(town, from)[0], to: mark }.point_at(beyond))
+    :delete(_) => stroke
+  }
+}
+
+test "a street that's drawn or dragged goes through each corner within 70 feet of it" (seed: u32) {
+  var rng = random.new(seed), town = square_town()
+  for _ in 0..14 {
+    if rng.below(4) == 0 { add_bridge(edit town, edit rng) }
+    for id, edit block in town.blocks { block.street = "Block {id}" }
+
+    before = copy town
+    stroke = near_miss(town, edit rng)
+    if not stroke.apply(edit town) { continue }
+    match stroke {
+      :draw(line, street) => expect_joined(town, street, line)
+      :drag(from, _) => for id in before.blocks_at(from) {
+        pieces = pieces_of(forward(id), before, town).map(lane => town.line_of(lane))
+        aim = Line { from: pieces[0].from, to: pieces[pieces.size - 1].to }
+        expect_joined(town, before.block(id).street, aim)
+      }
+      :delete(_) => {}
+    }
+  }
+}
+
+test "drawing over a winding street adds nothing, if it stays within 70 feet" (seed: u32) {
+  var rng = random.new(seed)
+  before = winding_town(edit rng)
+  corners = [before.block(1).line.from] + List.filled_by(8, i => before.block(i + 1).line.to)
+  for first in 0..corners.size {
+    for last in first + 1..corners.size {
+      line = Line { from: corners[first], to: corners[last] }
+      if corners[first..last].any(corner => beside(line, corner).0 > 70.0) { continue }
+
+      var town = copy before
+      expect draw_street(edit town, one_of([line, line.reversed()], edit rng), "Again")
+      expect town == before
+    }
+  }
+}
+
+// An older town can have streets that stop just short of another, as these do of the closed one.
+test "no street that's drawn or dragged along a closed block leads past its barricade" (seed: u32) {
+  var rng = random.new(seed), town = Town {}
+  length = 200 + rng.below(2000)
+  draw_through(edit town, "Main St", [at(0, 0), at(length, 0)])
+  for id in 2..=2 + rng.below(3) {
+    end = at(rng.below(length), one_of([1, -1], edit rng) * (26 + rng.below(45)))
+    town.blocks[id] = Block {
+      street: "Side St",
+      line: Line { from: at(end.x, end.y * 20), to: end },
+    }
+  }
+
+  set_closed(edit town, 1, true)
+  on_the_road = town.corners().filter(corner => corner.y.abs() <= 70)
+  for _ in 0..8 {
+    (from, to) = (one_of(on_the_road, edit rng), one_of(on_the_road, edit rng))
+    if rng.below(2) == 0 {
+      draw_street(edit town, Line { from, to }, "Again")
+    } else {
+      var spur = copy town
+      end = at(from.x - 300, -3000)
+      spur.blocks[town.blocks.size + 1] = Block { street: "Spur", line: Line { from, to: end } }
+      if move_corner(edit spur, end, to) { town = spur }
+    }
+  }
+
+  // A short link across the road is no way along it.
+  for _, block in town.blocks {
+    (from, to) = (block.line.from, block.line.to)
+    expect block.is_closed or max(from.y.abs(), to.y.abs()) > 70 or (from.x - to.x).abs() < 100
+  }
 }
