@@ -300,6 +300,6 @@ test "another sweeper, or another working day, never makes a day rank worse" (se
   expect_no_worse_with_more(seed)
 }
 
-test "nor does it where the search, which counts turns too, ends with 52 feet more driving" {
-  expect_no_worse_with_more(499)
+test "nor does it where the search, which counts turns too, ends with 650 feet more driving" {
+  expect_no_worse_with_more(533)
 }

@@ -113,7 +113,7 @@ fn draw_to(corner: Point) {
   store.change_town(town => is_drawn = drawing.draw_street(edit town, line, name))
   if not is_drawn {
     @anchor = line.from
-    toasts.show("The street can't go there, since one block would lie on top of another.")
+    refuse("The street can't go there, since one block would lie on top of another.")
   }
 }
 
@@ -121,8 +121,14 @@ fn move_corner(from: Point, to: Point) {
   var has_moved = false
   store.change_town(town => has_moved = drawing.move_corner(edit town, from, to))
   if not has_moved {
-    toasts.show("The corner can't go there, since a block would be lost.")
+    refuse("The corner can't go there, since a block would be lost or pass a corner by.")
   }
+}
+
+fn refuse(reason: Str) {
+  toasts.show(
+    "{reason} A street has to go through each corner within {drawing.road_feet} ft of it."
+  )
 }
 
 // Undo or another tab can take away what's being dragged, or the corner that's being drawn from.

@@ -1,6 +1,7 @@
 import test_tabs { css, wait }
 import ../town/fixtures {
-  at, crossroads_town, draw_through, elm_short_of_main, inside_posted, left, sign, square_town,
+  at, crossroads_town, draw_through, elm_short_of_main, inside_posted, left, narrow_fork, sign,
+  square_town,
 }
 import ../town/town { Town }
 import ../visits { click_map, open_with, point_to, saved_town }
@@ -142,15 +143,33 @@ test "a short block can be clicked, and so can its corner" {
   expect tab.is_visible("Put the yard here")
 }
 
-test "a street that would leave one block on another is refused, and drawing goes on from its start" {
+const rule = "A street has to go through each corner within 70 ft of it."
+
+test "a drag that would pass a corner by is refused, and nothing changes" {
   set_time_limit(2m)
   var town = square_town()
-  draw_through(edit town, "Narrow Ln", [at(2640, 0), at(7920, 60)])
+  town.block(5).line.to = at(3640, 0)
   tab = open_with(town)
+  tab.click("Streets")
+  point_to(tab, 0, 0)
+  tab.pointer_down()
+  point_to(tab, 4640, -120)
+  tab.pointer_up()
+  expect tab.is_visible(
+    "The corner can't go there, since a block would be lost or pass a corner by. {rule}"
+  )
+  expect saved_town(tab) == town and tab.is_disabled("Undo")
+}
+
+test "a street that would leave one block on another is refused, and drawing goes on from its start" {
+  set_time_limit(2m)
+  tab = open_with(narrow_fork())
   tab.click("Streets")
   tab.click("Draw streets")
   for y in [-500, 500] { click_map(tab, 3500, y) }
-  expect tab.is_visible("The street can't go there, since one block would lie on top of another.")
+  expect tab.is_visible(
+    "The street can't go there, since one block would lie on top of another. {rule}"
+  )
   expect tab.is_disabled("Undo")
 
   click_map(tab, 4500, -500)

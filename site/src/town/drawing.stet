@@ -4,61 +4,126 @@ import ./kept { keeps_the_rest, only_moves }
 import ./pins
 import ./town { Block, BlockId, Lane, Town, Turn, street_key }
 
-// Things that come within this many feet of each other are joined.
-const joining_feet = 25
-const joining_distance = F64(joining_feet)
+// A road is this wide on the map, so a street goes through each corner that it comes this near to.
+pub const road_feet = 70
+const road_width = F64(road_feet)
 
-// Draws a straight street, with a corner wherever it meets or crosses another. Returns false, and
-// changes nothing, if that would leave one block on top of another.
+// A block this many feet from another can still lie on it, and a shorter one is as good as lost.
+const slack_feet = 25
+const slack = F64(slack_feet)
+
+// Corners are rounded to a foot, so one that's this near a block may be meant to be right on it.
+const rounding = 2.0
+
+// Draws a street along the line, with a corner wherever it meets or crosses another. Returns false,
+// and changes nothing, if that would leave one block on top of another or pass a corner by.
 pub fn draw_street(edit town: Town, line: Line, street: Str) -> ignorable Bool {
   claim result or identical(town, old town)
   claim keeps_the_rest(old town, town)
   claim if has_no_stacked_blocks(old town) { has_no_stacked_blocks(town) }
 
+  way = way_along(town, line, [landing(town, line.from), landing(town, line.to)])
+  unpaved = lines_through(way).filter(piece => not is_paved(town, piece))
+  if unpaved.any(piece => town.blocks.any((_, block) => runs_over(piece, block.line))) {
+    return false
+  }
+
   var drawn = copy town
-  lay_street(edit drawn, line, street)
+  crossings = unpaved.flat_map(piece => crossings_on(town, piece).map(((_, point)) => point))
+  corners = in_order(line, way + crossings)
+  laid = lay_street(edit drawn, corners, street)
+  if passes_a_corner(drawn, laid, way: way) { return false }
   if not stacked_blocks(drawn).is_empty() { return false }
 
   town = drawn
   true
 }
 
-fn lay_street(edit town: Town, line: Line, street: Str) {
+// Links each corner to the next, unless a block already does. Returns the new blocks.
+fn lay_street(edit town: Town, corners: [Point], street: Str) -> List<BlockId> {
   claim keeps_the_rest(old town, town)
 
   is_first_street = town.blocks.is_empty()
-  var points: List<Point> = [line.from, line.to]
-  for _, block in town.blocks {
-    touching =
-      [block.line.from, block.line.to].filter(end => line.distance_to(end) <= joining_distance)
-    points.extend(touching)
-    if touching.is_empty() and line.crossing(block.line) is some(crossing) { points.push(crossing) }
-  }
-
-  points.sort_by(point => Line { from: line.from, to: point }.feet())
-  var corners = List<Point>()
-  for point in points {
+  for corner in corners {
     invariant keeps_the_rest(old town, town)
 
-    corners.push(make_corner(edit town, point))
+    make_corner(edit town, corner)
   }
 
-  // A corner isn't always just at its point, and the street mustn't double back to it.
-  corners.sort_by(corner => line.dot(Line { from: line.from, to: corner }).to_int_clamped())
   var laid = List<BlockId>()
-  for i in 1..corners.size {
+  for piece in lines_through(corners) {
     invariant keeps_the_rest(old town, town)
 
-    piece = Line { from: corners[i - 1], to: corners[i] }
-    if piece.from == piece.to or is_paved(town, piece) { continue }
+    if are_linked(town, piece.from, piece.to) { continue }
     id = unused_id(town)
     town.blocks[id] = Block { street, line: piece }
     laid.push(id)
   }
 
-  // A piece that was bent to reach a corner may cross a block that the line itself didn't.
-  join_to_others(edit town, laid.filter(id => crossing_on(town, town.block(id).line) is not none))
   if is_first_street and town.yard is none { town.yard = town.corners().first() }
+
+  // Where the street goes right through an old crossing, only one of its blocks has been split.
+  join_to_others(edit town, laid)
+}
+
+// The street's `ends` and each corner that it has to go through, in order. Bending to reach one
+// corner can bring it near another.
+fn way_along(town: Town, line: Line, ends: [Point]) -> List<Point> {
+  var way = in_order(line, ends + corners_passed(town, line))
+  loop {
+    passed = lines_through(way).flat_map(piece => corners_passed(town, piece))
+    if passed.all(corner => way.has(corner)) { return way }
+    way = in_order(line, way + passed)
+  }
+}
+
+// Each of the points once, in the order that the line passes them.
+fn in_order(line: Line, points: [Point]) -> List<Point> {
+  Set.of(points).keys().sorted_by(to => line.dot(Line { from: line.from, to }).to_int_clamped())
+}
+
+fn lines_through(points: [Point]) -> List<Line> {
+  var lines = List<Line>()
+  for i in 1..points.size { lines.push(Line { from: points[i - 1], to: points[i] }) }
+  lines
+}
+
+// The corners within a road's width of the line. One that's beyond an end doesn't count if a block
+// already joins it to that end.
+fn corners_passed(town: Town, line: Line) -> List<Point> {
+  town.corners().filter(corner => {
+    end = if corner.distance_to(line.from) < corner.distance_to(line.to) {
+      line.from
+    } else {
+      line.to
+    }
+
+    line.exact_distance_to(corner) <= road_width
+      and (line.is_alongside(corner) or not are_linked(town, corner, end))
+  })
+}
+
+// Whether one of a street's blocks still passes a corner, as it may where the street doubles back
+// or crosses another. One that's beyond its end is fine if it's on the street's `way` or blocks.
+fn passes_a_corner(town: Town, street: [BlockId], way: [Point] = []) -> Bool {
+  lines = street.map(id => town.block(id).line)
+  lines.any(line => corners_passed(town, line).any(corner => {
+    line.is_alongside(corner) or not (way.has(corner) or lines.any(it => it.has_end(corner)))
+  }))
+}
+
+fn are_linked(town: Town, a: Point, b: Point) -> Bool {
+  town.blocks.any(
+    (_, block) => block.line == Line { from: a, to: b } or block.line == Line { from: b, to: a }
+  )
+}
+
+// Whether the map would show the line as part of the other's road. One that goes across doesn't
+// count, however short it is.
+fn runs_over(line: Line, other: Line) -> Bool {
+  other.exact_distance_to(line.from) <= road_width
+    and other.exact_distance_to(line.to) <= road_width
+    and other.closest_to(line.from).distance_to(other.closest_to(line.to)) > line.length() / 2.0
 }
 
 // A line that carries straight on from a street takes its name. Any other gets a number.
@@ -76,8 +141,8 @@ pub fn name_for(town: Town, line: Line) -> Text {
 }
 
 // A corner that's put on another street joins it, and its blocks join those that they come to
-// cross. Returns false, and changes nothing, if a block would shrink to nothing or lie on top of
-// another.
+// cross. Returns false, and changes nothing, if a block would shrink to nothing, lie on top of
+// another or pass a corner by.
 pub fn move_corner(edit town: Town, corner: Point, target: Point) -> Bool {
   claim result or identical(town, old town)
   claim if has_no_stacked_blocks(old town) { has_no_stacked_blocks(town) }
@@ -94,20 +159,55 @@ pub fn move_corner(edit town: Town, corner: Point, target: Point) -> Bool {
   }
 
   var moved = copy town
-  to = make_corner(edit moved, target, except: corner)
+  to = landing(town, target, except: corner)
+  make_corner(edit moved, to, except: corner)
   dragged = moved.blocks_at(corner)
   far_ends = dragged.map(id => moved.block(id).line.toward(corner).from)
-  if far_ends.any(end => end.distance_to(to) <= joining_distance) { return false }
+  if far_ends.any(end => end.distance_to(to) <= slack) { return false }
 
   shift_corner(edit moved, corner, to)
-  if not stacked_blocks(moved).is_empty() { return false }
-
-  // The pieces of a narrow fork can lie on each other, though its whole blocks don't.
-  join_to_others(edit moved, dragged)
-  if not stacked_blocks(moved).is_empty() { return false }
+  if not rejoin(edit moved, dragged) or not stacked_blocks(moved).is_empty() { return false }
 
   town = moved
   true
+}
+
+// Bends each dragged block through the corners that it passes, and then joins it to the blocks that
+// it crosses. Returns false if that can't be done.
+fn rejoin(edit town: Town, dragged: [BlockId]) -> Bool {
+  claim keeps_the_rest(old town, town)
+
+  var streets = List<List<BlockId>>()
+  for id in dragged {
+    invariant keeps_the_rest(old town, town)
+
+    line = copy town.block(id).line
+    way = way_along(town, line, [line.from, line.to])
+    if way.first() != line.from or way.last() != line.to { return false }
+
+    var pieces: List<BlockId> = [id]
+    for corner in way[1..way.size - 1] {
+      invariant keeps_the_rest(old town, town)
+
+      pieces.push(split(edit town, pieces[pieces.size - 1], corner))
+    }
+
+    streets.push(pieces)
+  }
+
+  if streets.any(pieces => pieces.any(id => runs_over_another(town, id))) { return false }
+  for edit pieces in streets {
+    invariant keeps_the_rest(old town, town)
+
+    pieces = join_to_others(edit town, pieces)
+  }
+
+  not streets.any(pieces => passes_a_corner(town, pieces))
+}
+
+fn runs_over_another(town: Town, id: BlockId) -> Bool {
+  line = town.block(id).line
+  town.blocks.any((other_id, other) => other_id != id and runs_over(line, other.line))
 }
 
 fn shift_corner(edit town: Town, corner: Point, to: Point) {
@@ -124,48 +224,42 @@ fn shift_corner(edit town: Town, corner: Point, to: Point) {
   if town.yard == corner { town.yard = to }
 }
 
-// Gives each of these blocks a corner wherever it crosses or touches another. Only they are bent to
-// reach one, so the others' old crossings stay. It ends because each split leaves shorter pieces.
-fn join_to_others(edit town: Town, take waiting: List<BlockId>) {
+// Gives each of these blocks a corner wherever it crosses or touches another, and returns all their
+// pieces. It ends because each split leaves shorter pieces.
+fn join_to_others(edit town: Town, take waiting: List<BlockId>) -> List<BlockId> {
   claim keeps_the_rest(old town, town)
 
+  var joined = List<BlockId>()
   while waiting.pop() is some(id) {
     invariant keeps_the_rest(old town, town)
 
     line = copy town.block(id).line
-    if corner_passed_by(town, line) is some(corner) {
-      waiting.extend([id, split(edit town, id, corner)])
-    } else if crossing_on(town, line) is some((other, corner)) {
-      waiting.push(id)
-      if not line.has_end(corner) { waiting.push(split(edit town, id, corner)) }
-      if not town.block(other).line.has_end(corner) {
-        second = split(edit town, other, corner)
-        if waiting.has(other) { waiting.push(second) }
-      }
+    (other, corner) = crossings_on(town, line).first() else {
+      joined.push(id)
+      continue
+    }
+
+    waiting.push(id)
+    if not line.has_end(corner) { waiting.push(split(edit town, id, corner)) }
+    if not town.block(other).line.has_end(corner) {
+      second = split(edit town, other, corner)
+      if waiting.has(other) { waiting.push(second) }
     }
   }
+
+  joined
 }
 
-// The nearest corner that's beside the line, unless a block already links it to one of its ends.
-fn corner_passed_by(town: Town, line: Line) -> Point? {
-  passed = town.corners().filter(corner => {
-    line.distance_to(corner) <= joining_distance
-      and max(corner.distance_to(line.from), corner.distance_to(line.to)) < line.length()
-      and not town.blocks_at(corner).any(id => shares_end(town.block(id).line, line))
-  })
-
-  passed.min_by(corner => line.distance_to(corner))
-}
-
-// A block that the line crosses with no corner in common, and where.
-fn crossing_on(town: Town, line: Line) -> (BlockId, Point)? {
+// The blocks that the line crosses with no corner in common, and where.
+fn crossings_on(town: Town, line: Line) -> List<(BlockId, Point)> {
+  var found = List<(BlockId, Point)>()
   for id, block in town.blocks {
     if not shares_end(block.line, line) and line.crossing(block.line) is some(point) {
-      return (id, point)
+      found.push((id, point))
     }
   }
 
-  none
+  found
 }
 
 fn shares_end(a: Line, b: Line) -> Bool { a.has_end(b.from) or a.has_end(b.to) }
@@ -191,7 +285,7 @@ pub fn remove_block(edit town: Town, id: BlockId) {
 fn unused_id(town: Town) -> BlockId { (town.blocks.keys().max() else 0) + 1 }
 
 // Lines that part by more than a foot in ten are a fork, however short they are.
-fn leeway(line: Line) -> F64 { min(joining_distance, line.length() / 10.0) }
+fn leeway(line: Line) -> F64 { min(slack, line.length() / 10.0) }
 
 fn lies_along(line: Line, longer: Line) -> Bool {
   could_reach(longer, line.from)
@@ -206,7 +300,7 @@ fn could_reach(line: Line, point: Point) -> Bool {
 }
 
 fn is_about_between(at: Int, a: Int, b: Int) -> Bool {
-  min(a, b) - joining_feet <= at <= max(a, b) + joining_feet
+  min(a, b) - slack_feet <= at <= max(a, b) + slack_feet
 }
 
 // A block that lay on another would let a route past that one's one-way and forbidden turns.
@@ -231,30 +325,40 @@ pub fn stacked_blocks(town: Town) -> List<BlockId> {
 fn are_stacked(a: Line, b: Line) -> Bool { lies_along(a, b) or lies_along(b, a) }
 
 fn is_paved(town: Town, line: Line) -> Bool {
-  under = town.blocks.values().filter(block => are_stacked(line, block.line))
-  paved = under.sum(block => block.line.length())
-  paved >= line.length() - 2.0 * leeway(line)
+  town.blocks.any((_, block) => lies_along(line, block.line))
 }
 
-// Returns the corner to use for this point, and splits a block to make one if the point is on it.
-// The blocks that meet at `except` are passed over.
-fn make_corner(edit town: Town, point: Point, except: Point? = none) -> Point {
-  claim keeps_the_rest(old town, town)
+// Where a street that's aimed at this point ends: at a corner that's near it, or else on a block
+// that is. The corner `except` and its blocks are passed over.
+fn landing(town: Town, point: Point, except: Point? = none) -> Point {
+  spot = if block_within(road_width, town, point, except) is some(id) {
+    town.block(id).line.closest_to(point)
+  } else {
+    point
+  }
 
-  near = town.blocks.keys().filter(id => {
-    line = town.block(id).line
-    line.from != except and line.to != except and line.distance_to(point) <= joining_distance
+  near = town.corners().filter(corner => {
+    corner != except and min(corner.distance_to(point), corner.distance_to(spot)) <= road_width
   })
 
-  id = near.first() else return point
-  corner = town.block(id).line.closest_to(point)
-  ends = near
-    .flat_map(other => [town.block(other).line.from, town.block(other).line.to])
-    .filter(end => min(end.distance_to(point), end.distance_to(corner)) <= joining_distance)
-  if ends.min_by(end => Line { from: point, to: end }.feet()) is some(end) { return end }
+  near.min_by(corner => corner.distance_to(point)) else spot
+}
 
-  _ = split(edit town, id, corner)
-  corner
+fn block_within(feet: F64, town: Town, point: Point, except: Point?) -> BlockId? {
+  near = town.blocks.keys().filter(id => {
+    line = town.block(id).line
+    line.from != except and line.to != except and line.exact_distance_to(point) <= feet
+  })
+
+  near.min_by(id => town.block(id).line.exact_distance_to(point))
+}
+
+// Splits the block that the point is on, unless there's a corner there other than `except`.
+fn make_corner(edit town: Town, point: Point, except: Point? = none) {
+  claim keeps_the_rest(old town, town)
+
+  if point != except and not town.blocks_at(point).is_empty() { return }
+  if block_within(rounding, town, point, except) is some(id) { _ = split(edit town, id, point) }
 }
 
 // Both halves keep the block's signs. Returns the second, which takes over the turns at the far

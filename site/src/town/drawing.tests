@@ -1,7 +1,7 @@
 import random
 import ./fixtures {
-  at, backward, bypass_town, draw_through, elm_short_of_main, forward, right, sign, square_town,
-  with_closed,
+  at, backward, bypass_town, draw_through, elm_short_of_main, forward, narrow_fork, right, sign,
+  square_town, with_closed,
 }
 import ./names
 import ./pins { Pin }
@@ -187,8 +187,9 @@ fn expect_blocks_kept(before: Town, after: Town, stroke: Stroke) -> Map<Point, P
 fn expect_rest_kept(before: Town, after: Town, stroke: Stroke) {
   for was, now in expect_blocks_kept(before, after, stroke) {
     if stroke is :drag(from, to) and from == was {
-      // It may join a street that's 25 feet away, or a corner that's 25 feet from that spot.
-      expect now.distance_to(to) <= if before.corners().has(now) { 50.0 } else { 25.0 }
+      // It may join a street that's 70 feet away, or a corner that's 70 feet from that spot, which
+      // is rounded to a foot.
+      expect now.distance_to(to) <= if before.corners().has(now) { 141.0 } else { 71.0 }
     } else {
       expect now == was
     }
@@ -341,17 +342,64 @@ test "a street that starts just short of another's end carries on from that end"
   expect town.block(6).line == Line { from: at(5280, 0), to: at(6000, 0) }
 }
 
+test "a street goes through a corner that's 70 feet from it, but not one that's any farther" {
+  var town = square_town()
+  (aside, from) = each((30, 5280), (70, 5280), (71, 2000))
+  town.blocks.retain((id, _) => id != 2)
+  town.blocks[5].line = Line { from: at(5280, -900), to: at(5280, 1000 - aside) }
+  draw_street(edit town, Line { from: at(2000, 1000), to: at(7920, 1000) }, "Again")
+  expect town.blocks_at(at(7920, 1000)).map(id => town.block(id).line.from.x) == [from]
+}
+
 test "a street that shares only part of its way with another is still drawn" {
   var town = square_town()
   draw_street(edit town, Line { from: at(2640, 0), to: at(7920, 60) }, "Again")
-  expect town.block(6).line == Line { from: at(2640, 0), to: at(7920, 60) }
+  expect town.blocks.size == 6
+  expect town.block(6).line == Line { from: at(5280, 0), to: at(7920, 60) }
 }
 
-// Spur Ct and block 6 part by just enough to be a fork, though a piece of either wouldn't.
-fn narrow_fork() -> Town {
+test "a street goes through a corner that it comes near only by bending to reach another" {
+  var town = Town {}
+  draw_through(edit town, "Elm St", [at(1000, 900), at(1000, 60)])
+  draw_through(edit town, "Oak St", [at(1400, 900), at(1400, 100)])
+  draw_through(edit town, "Main St", [at(0, 0), at(3000, 0)])
+  expect town.blocks.values()[2..].map(block => block.line.to)
+    == [at(1000, 60), at(1400, 100), at(3000, 0)]
+}
+
+test "a drag is refused if a block would pass a corner that it can't go through" {
   var town = square_town()
-  draw_street(edit town, Line { from: at(2640, 0), to: at(7920, 60) }, "Narrow Ln")
-  town
+  expect not move_corner(edit town, at(0, 0), at(7920, -120))
+  expect town == square_town()
+}
+
+test "so is one that would have two blocks cross a street within 70 feet of each other" {
+  var town = Town {}
+  draw_through(edit town, "Main St", [at(0, 0), at(2000, 0)])
+  draw_through(edit town, "Loop Rd", [at(700, 1000), at(1000, 400), at(1300, 1000)])
+  expect not move_corner(edit town, at(1000, 400), at(1000, -100))
+  expect move_corner(edit town, at(1000, 400), at(1000, -200))
+}
+
+test "a street can't double back past a corner to run along the edge of a road" {
+  var town = Town {}
+  draw_through(edit town, "Main St", [at(0, 0), at(886, 0), at(1042, 0)])
+  for i, end in [at(882, 70), at(889, -70), at(781, -51)] {
+    town.blocks[i + 3] = Block {
+      street: "Side St",
+      line: Line { from: at(end.x, end.y * 20), to: end },
+    }
+  }
+
+  expect not draw_street(edit town, Line { from: at(781, -51), to: at(882, 70) }, "Again")
+}
+
+test "an older town's short block doesn't stop the next one from being dragged or drawn over" {
+  var town = square_town()
+  town.blocks[6] = Block { street: "Spur Ct", line: Line { from: at(5280, 0), to: at(5320, 0) } }
+  before = copy town
+  expect draw_street(edit town, town.block(5).line, "Again") and town == before
+  expect move_corner(edit town, at(2640, 0), at(2640, -300)) and town.blocks.size == 6
 }
 
 test "a street can't cut a narrow fork so that a piece of one side lies on the other" {
@@ -384,15 +432,22 @@ test "a street doesn't double back to a corner that's just behind its start" {
 test "a drawn line is paved all the way, and no block is left on top of another" (seed: u32) {
   var rng = random.new(seed), town = Town {}
   for _ in 0..14 {
-    stroke = any_stroke(town, edit rng)
+    (stroke, old_corners) = (any_stroke(town, edit rng), town.corners())
     is_made = stroke.apply(edit town)
     expect not has_blocks_on_top_of_each_other(town)
 
-    // Joining a corner can shift a street by 25 feet, and it may then run that far from another.
-    if is_made and stroke is :draw(line, _) and line.length() > 50.0 {
-      for point in [0.0, 0.3, 0.5, 0.9, 1.0].map(share => line.point_at(share)) {
-        expect town.blocks.any((_, block) => block.line.distance_to(point) <= 50.0)
-      }
+    :draw(line, _) = stroke else continue
+    if not is_made or line.length() <= 50.0 { continue }
+
+    // An end may move 70 feet to a block, and 70 more to a corner.
+    near =
+      [line.from, line.to].map(end => town.corners().filter(it => it.distance_to(end) <= 141.0))
+    expect near[0].any(from => near[1].any(to => leads_through(town, line, [from], [], [to])))
+
+    // Only a corner pulls the rest of it away.
+    if old_corners.any(corner => line.distance_to(corner) <= 141.0) { continue }
+    for point in [0.0, 0.3, 0.5, 0.9, 1.0].map(share => line.point_at(share)) {
+      expect town.blocks.any((_, block) => block.line.distance_to(point) <= 72.0)
     }
   }
 }

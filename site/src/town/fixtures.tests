@@ -51,6 +51,14 @@ pub fn inside_posted() -> Town {
   town
 }
 
+// The square, with a block 6 that an older page drew. It and Spur Ct part by just enough to be a
+// fork, though a piece of either wouldn't.
+pub fn narrow_fork() -> Town {
+  var town = square_town()
+  town.blocks[6] = Block { street: "Narrow Ln", line: Line { from: at(2640, 0), to: at(7920, 60) } }
+  town
+}
+
 // Draws a street through the points, in order.
 pub fn draw_through(edit town: Town, street: Str, points: [Point]) {
   for i in 1..points.size {
@@ -123,7 +131,11 @@ pub fn bypass_town() -> Town {
 pub fn bent_bypass_town(bend: Coordinate) -> Town {
   var town = Town {}
   draw_through(edit town, "Main St", [
-    at(0, 0), at(1320, 0), at(1980, bend), at(2640, 0), at(3960, 0),
+    at(0, 0),
+    at(1320, 0),
+    at(1980, bend),
+    at(2640, 0),
+    at(3960, 0),
   ])
   draw_through(edit town, "1st Ave", [at(1320, 0), at(1320, 1320)])
   draw_through(edit town, "2nd Ave", [at(2640, 0), at(2640, 1320)])

@@ -82,6 +82,20 @@ pub fn Line.closest_to(self, point: Point) -> Point {
 
 pub fn Line.distance_to(self, point: Point) -> F64 { @closest_to(point).distance_to(point) }
 
+// Whether the point is beside the line, and not level with an end or beyond one.
+pub fn Line.is_alongside(self, point: Point) -> Bool {
+  0.0 < @dot(Line { from: @from, to: point }) < @dot(self)
+}
+
+// This is `distance_to` without its rounding, which can be out by most of a foot.
+pub fn Line.exact_distance_to(self, point: Point) -> F64 {
+  if @is_alongside(point) {
+    @cross(Line { from: @from, to: point }).abs() / @length()
+  } else {
+    min(@from.distance_to(point), @to.distance_to(point))
+  }
+}
+
 // This is positive if `other` points to the right of this line, and zero if they're parallel.
 fn Line.cross(self, other: Line) -> F64 { @across() * other.down() - @down() * other.across() }
 
