@@ -56,6 +56,28 @@ test "a file in which one block lies on another is refused, with the street's na
   expect saved_town(tab) == inside_posted() and tab.is_disabled("Undo")
 }
 
+test "so is one in which two blocks overlap for half their length" {
+  var town = Town {}
+  draw_through(edit town, "Main St", [at(0, 0), at(2000, 0)])
+  draw_through(edit town, "A St", [at(2000, 0), at(2500, 800), at(3000, 0)])
+  draw_through(edit town, "B St", [at(1000, -400), at(500, -800), at(0, 0)])
+  town.block(4).line.from = at(1000, 0)
+  town.blocks[6] = Block { street: "Main St", line: Line { from: at(1000, 0), to: at(3000, 0) } }
+  town.post(right(1), sign(8, 10))
+  if each(true, false) {
+    town.block(1).traffic = :forward_only
+  } else {
+    town.block(1).is_closed = true
+  }
+
+  tab = open_with(inside_posted())
+  open_file(tab, Project { town })
+  expect tab.is_visible(
+    "That town has one block on top of another on Main St, so nothing has changed."
+  )
+  expect saved_town(tab) == inside_posted() and tab.is_disabled("Undo")
+}
+
 test "a refused file names each street that lies on or under another, and no other" {
   var town = inside_posted()
   town.blocks[6] = Block { street: "Slip Rd", line: Line { from: at(900, 20), to: at(1500, 10) } }
