@@ -1,5 +1,8 @@
 import json
-import ../town/fixtures { bypass_town, left, long_town, right }
+import ../town/fixtures { at, bypass_town, forward, left, long_town, right, sign }
+import ../town/geometry { Coordinate, Line }
+import ../town/town { Block, Town, Turn }
+import ./lineup { alone }
 import ./project { read_project }
 import ./week { plan_week }
 
@@ -74,4 +77,42 @@ test "a save from before road works opens with nothing closed, and keeps its rou
   expect project.town == bypass_town() and project.town.blocks.all((_, it) => not it.is_closed)
   expect plan_week(project).project == project
   expect plan_week(project).on(:monday).dispatch.swept() == [right(3), left(3)]
+}
+
+// A town as an older page left it. Its blocks are numbered from 1.
+fn saved_as(blocks: List<(Text, Coordinate, Coordinate, Coordinate, Coordinate)>) -> Town {
+  var town = Town { yard: at(0, 0) }
+  for i, (street, x1, y1, x2, y2) in blocks {
+    town.blocks[i + 1] = Block { street, line: Line { from: at(x1, y1), to: at(x2, y2) } }
+  }
+
+  town
+}
+
+test "a street that an older page drew just past a corner opens as it was, with its route" {
+  var town = saved_as([
+    ("Main St", 0, 0, 1280, 0), ("Main St", 1320, 0, 2640, 0), ("2nd Ave", 1320, 660, 1320, 0),
+    ("2nd Ave", 1320, 0, 1320, -40), ("Main St", 1280, 0, 1320, 0),
+    ("2nd Ave", 1320, -40, 1320, -1320), ("Broadway", 620, 660, 1280, 0),
+    ("Broadway", 1280, 0, 1320, -40), ("Broadway", 1320, -40, 1940, -660),
+  ])
+
+  town.forbidden_turns = [Turn { from: forward(5), into: forward(4) }]
+  town.post(right(6), sign(8, 10))
+  var project = Project { town: copy town }
+  project.settle(:monday, alone([:curb(right(6))]))
+  week = plan_week(opened(json.encode(project)))
+  expect week.project.town == town
+  expect week.on(:monday).dispatch.routes[0].steps.map(step => step.lane.block)
+    == [1, 8, 6, 6, 4, 5, 1]
+}
+
+// It let a dragged block pass a corner that a short block linked to its end.
+test "so do two blocks that it let be dragged side by side, 4 feet apart" {
+  town = saved_as([
+    ("Link", 0, 0, 30, 4), ("A St", 0, 0, 2000, 0), ("B St", 30, 4, 2030, 4),
+    ("Link", 2000, 0, 2030, 4),
+  ])
+
+  expect opened(json.encode(Project { town })).town == town
 }

@@ -1,9 +1,10 @@
 import random
 import ./lineup { alone }
-import ../town/fixtures { long_town }
+import ../town/fixtures { at, long_town }
+import ../town/geometry { Line }
 import ../town/scribbles { any_sign, close_some, one_of, scribbled_town }
 import ../town/streets { set_closed }
-import ../town/town { curbs_of }
+import ../town/town { Block, curbs_of }
 import ./week { plan_week }
 
 // Renames something, or changes Monday's signs or pins, as the page's controls do.
@@ -52,6 +53,30 @@ test "any town that's made with the page's tools opens again, with the same rout
   before = plan_week(Project { town: scribbled_town(edit rng, 3 + Int(seed % 18)) }, effort: 0)
   opened = read_project(json.encode(before.project)) else panic("it can't be read back")
   expect opened == before.project and plan_week(opened).days == before.days
+}
+
+// Each block is a random stretch of one straight road, with its ends rounded to a foot.
+test "two blocks along one road are opened just if they share none of it" (seed: u32) {
+  var rng = random.new(seed), town = Town {}
+  from = at(rng.below(2000), rng.below(2000))
+  road = Line { from, to: at(rng.below(8000) - 4000, one_of([from.y, 5000], edit rng)) }
+  if road.length() < 400.0 { return }
+
+  spans = [1, 2].map(_ => {
+    start = rng.below(10)
+    (start, start + 1 + rng.below(10 - start))
+  })
+
+  for i, span in spans {
+    line = Line { from: road.point_at(F64(span.0) / 10.0), to: road.point_at(F64(span.1) / 10.0) }
+    town.blocks[i + 1] = Block {
+      street: "Main St",
+      line: one_of([line, line.reversed()], edit rng),
+    }
+  }
+
+  are_apart = spans[0].1 <= spans[1].0 or spans[1].1 <= spans[0].0
+  expect (read_project(json.encode(Project { town })) is not none) == are_apart
 }
 
 test "closing blocks loses nothing, even if the town is saved and edited before they reopen" (
