@@ -293,6 +293,17 @@ fn lies_along(line: Line, longer: Line) -> Bool {
     and longer.distance_to(line.to) <= leeway(line)
 }
 
+// Whether each line ends on the other, so that they share the stretch between those two ends. This
+// allows for rounding and no more, since an older page's tools could leave blocks 3 feet apart.
+fn overlaps(a: Line, b: Line) -> Bool { shares_from(a.from, a, b) or shares_from(a.to, a, b) }
+
+fn shares_from(end: Point, a: Line, b: Line) -> Bool {
+  could_reach(b, end) and not shares_end(a, b) and [b.from, b.to].any(other_end => {
+    apart = max(b.exact_distance_to(end), a.exact_distance_to(other_end))
+    apart <= min(rounding, leeway(Line { from: end, to: other_end }))
+  })
+}
+
 // Each edit compares every pair of blocks, and this rules out nearly all of them without measuring.
 fn could_reach(line: Line, point: Point) -> Bool {
   is_about_between(point.x, line.from.x, line.to.x)
@@ -307,12 +318,12 @@ fn is_about_between(at: Int, a: Int, b: Int) -> Bool {
 pub spec fn has_no_stacked_blocks(town: Town) -> Bool {
   every id, block in town.blocks {
     every other_id, other in town.blocks {
-      id == other_id or not lies_along(block.line, other.line)
+      id == other_id or not (lies_along(block.line, other.line) or overlaps(block.line, other.line))
     }
   }
 }
 
-// The blocks that lie on another, or under one.
+// The blocks that lie on another, or under one, for all or part of their length.
 pub fn stacked_blocks(town: Town) -> List<BlockId> {
   claim result.is_empty() == has_no_stacked_blocks(town)
 
@@ -322,7 +333,9 @@ pub fn stacked_blocks(town: Town) -> List<BlockId> {
   })
 }
 
-fn are_stacked(a: Line, b: Line) -> Bool { lies_along(a, b) or lies_along(b, a) }
+fn are_stacked(a: Line, b: Line) -> Bool {
+  lies_along(a, b) or lies_along(b, a) or overlaps(a, b)
+}
 
 fn is_paved(town: Town, line: Line) -> Bool {
   town.blocks.any((_, block) => lies_along(line, block.line))
