@@ -2,8 +2,8 @@
 import test_tabs { BrowserTab, css, open_tab, role, wait }
 import ./plan/old_saves { old_bypass_town }
 import ./town/fixtures {
-  at, backward, bent_bypass_town, bridge_town, bypass_town, draw_through, forward, left, long_town,
-  right, with_closed, with_sweepers,
+  at, backward, bent_bypass_town, bridge_town, bypass_town, draw_through, forward, green_town, left,
+  long_town, right, with_closed, with_sweepers,
 }
 import ./town/pins { Pin }
 import ./town/town { BlockId, Turn }
@@ -169,6 +169,21 @@ test "a whole street is closed in one step for Undo" {
   expect closed_in(tab) == [1, 2, 3] and monday_on(tab) == ["0 of 2", "0.0 mi"]
   tab.click("Undo")
   expect saved_town(tab) == bypass_town() and tab.is_disabled("Undo")
+}
+
+test "so is all of a street that forks" {
+  set_time_limit(2m)
+  tab = open_with(green_town())
+  select_at(tab, 300, 0)
+  tab.click("Change all 7 blocks")
+  tab.click(closed_box)
+  expect closed_in(tab) == [1, 2, 3, 4, 5, 6, 7] and monday_on(tab)[0] == "0 of 1"
+  expect tab.texts(css(".misses li")) == [
+    "Elm St, west side, Main St to the dead end. Posted 8–10 AM. There's no legal way to get there from the yard.",
+  ]
+
+  tab.click("Undo")
+  expect saved_town(tab) == green_town() and tab.is_disabled("Undo")
 }
 
 test "a closed block's curbs are missed and its pin is marked, until it reopens" {

@@ -1,6 +1,7 @@
 import test_tabs { css, wait }
 import ../town/fixtures {
-  at, backward, forward, inside_posted, left, oak_loop, respelled_loop, right, sign, square_town,
+  at, backward, forward, green_town, inside_posted, left, oak_loop, respelled_loop, right, sign,
+  square_town,
 }
 import ../town/town { Turn }
 import ../visits { click_map, enter, open_with, saved_town }
@@ -27,6 +28,32 @@ test "a sign and a one-way reach the whole street, whichever way its blocks were
   expect saved.curbs_due(:friday) == [left(1), right(5)]
   expect saved.sign_at(right(5)) == sign(13, 15, day: :friday)
   expect (saved.block(1).traffic, saved.block(5).traffic) == (:forward_only, :backward_only)
+}
+
+test "a street that forks has its traffic and signs changed only a block at a time" {
+  set_time_limit(2m)
+  var town = green_town()
+  town.post(right(1), sign(8, 10))
+  tab = open_with(town)
+  tab.click("Streets")
+  click_map(tab, 300, 0)
+  notice = "This street forks, so its traffic and signs have to be changed a block at a time."
+  controls = [
+    "Traffic", "Post a sign on the north side", "Remove the sign on the south side",
+    "south side on Friday", "south side from", "south side until",
+  ]
+
+  tab.click("Change all 7 blocks")
+  expect tab.is_visible(notice) and controls.all(control => tab.is_disabled(control))
+  tab.click("Change this block")
+  expect not tab.is_visible(notice) and not controls.any(control => tab.is_disabled(control))
+
+  tab.click("Change all 7 blocks")
+  enter(tab, "Street name", "Green St")
+  tab.click("Leafy, so it fills the hopper three times as fast")
+  expect saved_town(tab).blocks.count((_, it) => it.street == "Green St" and it.is_leafy) == 7
+  tab.click("Delete 7 blocks")
+  expect saved_town(tab).blocks.keys() == [8, 9, 10, 11, 12]
 }
 
 test "a half-typed name goes to its own block, a blank one is refused, and a block can be deleted" {

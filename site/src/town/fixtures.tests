@@ -164,6 +164,22 @@ pub fn crossroads_town() -> Town {
   town
 }
 
+// Main St has seven blocks, and goes both ways round a green. Mill St leads from the yard to its
+// far side. The only way to Elm St is along Main St, and its west side is posted for Monday.
+pub fn green_town() -> Town {
+  var town = Town {}
+  draw_through(edit town, "Main St", [at(0, 0), at(600, 0), at(1200, -200), at(1800, 0)])
+  draw_through(edit town, "Main St", [
+    at(600, 0), at(1200, 200), at(1800, 0), at(2400, 0), at(3000, 0),
+  ])
+  draw_through(edit town, "Mill St", [
+    at(0, 0), at(0, 800), at(2400, 800), at(2400, 0), at(2400, -600),
+  ])
+  draw_through(edit town, "Elm St", [at(3000, 0), at(3000, 600)])
+  town.post(right(12), sign(8, 10))
+  town
+}
+
 pub fn with_closed(take town: Town, blocks: [BlockId]) -> Town {
   for id in blocks { set_closed(edit town, id, true) }
   town
