@@ -5,7 +5,7 @@ import ../town/drawing { remove_block }
 import ../town/geometry { distance_text }
 import ../town/names { block_span }
 import ../town/signs { Sign, usual_sign }
-import ../town/streets { curb_on, set_closed, set_traffic, street_through }
+import ../town/streets { curb_on, forks, set_closed, set_traffic, street_through }
 import ../town/town { Block, BlockId, Lane, Side, Town }
 import ./selecting
 import ./sign_fields { SignFields }
@@ -25,18 +25,25 @@ fn rename(name: Str) {
 
 pub view BlockPanel(id: BlockId) {
   block = store.town.blocks.get(id) else return
+  is_forked = forks(store.town, selecting.lanes)
 
   <PanelTitle
     title={block.street}
     detail="{block_span(store.town, id)}, {distance_text(block.line.feet())}"
   />
   <Scope blocks={street_through(store.town, id).size}/>
+  if is_forked {
+    <p class="muted" role="status">
+      "This street forks, so its traffic and signs have to be changed a block at a time."
+    </p>
+  }
   <div class="field-pair">
     <label>"Street name" <input value={block.street} on.change={rename(value)}/></label>
     <label>
       "Traffic"
       <select
         value={block.traffic}
+        disabled={is_forked}
         on.change={change_selected((town, lane) => set_traffic(edit town, lane, value))}
       >
         <option value="two_way">"Two-way"</option>
@@ -45,7 +52,9 @@ pub view BlockPanel(id: BlockId) {
       </select>
     </label>
   </div>
-  for side in Side.all { <SideSign block={block} side={side}/> }
+  for side in Side.all {
+    <SideSign block={block} side={side} is_locked={is_forked}/>
+  }
   <label>
     <input
       type="checkbox"
@@ -94,14 +103,14 @@ view Scope(blocks: Int) {
   </div>
 }
 
-view SideSign(block: Block, side: Side) {
+view SideSign(block: Block, side: Side, is_locked: Bool) {
   fn post(sign: Sign?) {
     change_selected((town, lane) => town.post(curb_on(lane, side), sign))
   }
 
   name = "{block.compass_side(side).name} side"
 
-  <section class="side-sign">
+  <fieldset class="side-sign" aria-label={name} disabled={is_locked}>
     <header class="panel-title">
       <h3>{name}</h3>
       if block.sign(side) is none {
@@ -125,5 +134,5 @@ view SideSign(block: Block, side: Side) {
     if block.sign(side) is some(sign) {
       <SignFields sign={sign} name={name} on.change={post(value)}/>
     }
-  </section>
+  </fieldset>
 }

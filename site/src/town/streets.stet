@@ -1,27 +1,30 @@
 // Changes to several blocks of one street at once. The blocks may have been drawn in different
-// directions, so they're given as lanes that all point the same way.
+// directions, so they're given as lanes.
 import ./town { Block, BlockId, Curb, Lane, Side, Town, Traffic, Turn }
 
-// The blocks of the same name that continue this one at either end, pointing the way that it does.
+// Each block of the same name that's joined to this one through others of that name. They point the
+// way that it does, unless the street forks.
 pub fn street_through(town: Town, block: BlockId) -> List<Lane> {
-  first = Lane { block, is_forward: true }
-  var behind: List<Lane> = [first.reversed()]
-  follow(town, edit behind)
+  street = town.block(block).street
+  var lanes: List<Lane> = [Lane { block, is_forward: true }], followed = 0
+  while followed < lanes.size {
+    line = town.line_of(lanes[followed])
+    for id in town.blocks_at(line.from) + town.blocks_at(line.to) {
+      if lanes.any(lane => lane.block == id) or not town.block(id).is_on(street) { continue }
+      next = town.block(id).line
+      lanes.push(Lane { block: id, is_forward: next.from == line.to or next.to == line.from })
+    }
 
-  var lanes = behind.reversed().map(lane => lane.reversed())
-  follow(town, edit lanes)
+    followed += 1
+  }
+
   lanes
 }
 
-fn follow(town: Town, edit lanes: List<Lane>) {
-  while lanes.last() is some(last) {
-    (corner, street) = (town.line_of(last).to, town.block(last.block).street)
-    block = town.blocks_at(corner).first_where(id => {
-      town.block(id).is_on(street) and not lanes.any(lane => lane.block == id)
-    }) else return
-
-    lanes.push(Lane { block, is_forward: town.block(block).line.from == corner })
-  }
+// Whether three or more of these meet at a corner, so that they have no one direction or side.
+pub fn forks(town: Town, lanes: [Lane]) -> Bool {
+  ends = lanes.flat_map(lane => [town.line_of(lane).from, town.line_of(lane).to])
+  ends.any(corner => ends.count(end => end == corner) >= 3)
 }
 
 // The curb that's on this side of someone who's going along the lane.

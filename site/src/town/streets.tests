@@ -1,4 +1,6 @@
 import random
+import ./fixtures { at }
+import ./sample { sample_town }
 import ./scribbles { plain_spelling, scribbled_town }
 
 // Adds any block of the name that touches one that's been found, until there are no more.
@@ -27,7 +29,8 @@ test "a street is every block that's joined by its name, and runs one way unless
     (lanes, blocks) = (street_through(town, id), joined_by_name(town, id))
     expect lanes.map(lane => lane.block).sorted() == blocks.sorted()
 
-    is_fork = town.corners().any(at => blocks.count(it => town.block(it).line.has_end(at)) >= 3)
+    is_fork = town.corners().any(end => blocks.count(it => town.block(it).line.has_end(end)) >= 3)
+    expect forks(town, lanes) == is_fork
     if is_fork { continue }
 
     // No two of its lanes lead into one corner, or out of one.
@@ -36,4 +39,10 @@ test "a street is every block that's joined by its name, and runs one way unless
     expect Set.of(lines.map(line => line.from)).size == lines.size
     expect Set.of(lines.map(line => line.to)).size == lines.size
   }
+}
+
+test "a gap ends a street, as it does the sample's 3rd Ave" {
+  town = sample_town()
+  block = town.blocks_at(at(1320, 1120)).first_where(id => town.block(id).is_on("3rd Ave"))
+  expect street_through(town, block else panic("it's there")).size == 4
 }
