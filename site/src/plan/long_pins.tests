@@ -1,0 +1,102 @@
+// Pins that can be kept only by going to the yard at just the right times.
+import ../town/fixtures { at, draw_through, left, right, sign }
+import ../town/pins { Pin }
+import ../town/signs { Hours, Sign }
+import ../town/town { BlockId, Curb, Town }
+import ./lineup { alone }
+import ./problem { Stop }
+import ./project { Project }
+import ./redo { redo_day }
+import ./week { Week, plan_week }
+
+// Six dead ends leave the yard, and are posted in pairs. A tank lasts for three of them, but
+// there's no time to refill within a pair. The pin goes out and back along each.
+fn star_town() -> Town {
+  var town = Town {}, curbs = List<Curb>()
+  streets = [
+    ("North St", at(0, -4400), 480), ("South St", at(0, 4400), 480),
+    ("East St", at(4400, 0), 570), ("West St", at(-4400, 0), 570),
+    ("Oak St", at(3100, 3100), 660), ("Elm St", at(-3100, -3100), 660),
+  ]
+
+  for i, (street, end, from) in streets {
+    draw_through(edit town, street, [at(0, 0), end])
+    for curb in [right(i + 1), left(i + 1)] {
+      town.post(curb, Sign { days: [:monday], hours: Hours { from, until: from + 60 } })
+      curbs.push(curb)
+    }
+  }
+
+  town.pins = [Pin { day: :monday, curbs }]
+  town
+}
+
+// Plans again after a change, as the page does.
+fn after(planned: Week, change: fn(edit Town), effort: Int = 20) -> Week {
+  var project = copy planned.project, town = copy planned.project.town
+  change(edit town)
+  project.set_town(town)
+  plan_week(project, effort: effort)
+}
+
+fn out_and_back(blocks: [BlockId]) -> List<Stop> {
+  blocks.flat_map(id => [Stop.curb(right(id)), Stop.curb(left(id))])
+}
+
+test "a pin that needs two early refills is kept, and is again once its block reopens" {
+  week = plan_week(Project { town: star_town() })
+  expect week.project.order_on(:monday).lineup.of(1)
+    == out_and_back([1, 2]) + [:yard] + out_and_back([3, 4]) + [:yard] + out_and_back([5, 6])
+  expect week.on(:monday).dispatch.brushes_up_feet() == 0
+
+  closed = after(week, town => town.block(3).is_closed = true)
+  expect closed.on(:monday).dispatch.broken_pins() == 1
+  reopened = after(closed, town => town.block(3).is_closed = false)
+  expect reopened.on(:monday).dispatch == week.on(:monday).dispatch
+}
+
+test "a saved day that breaks such a pin opens as it was, and keeps it when it's redone" {
+  var project = Project { town: star_town() }
+  stops = out_and_back([2, 1]) + [:yard] + out_and_back([4, 3]) + [:yard] + out_and_back([6, 5])
+  project.settle(:monday, alone(stops))
+  week = plan_week(project)
+  expect week.project.order_on(:monday).lineup.of(1) == stops
+  expect redo_day(week, :monday, 1)?.dispatch.broken_pins() == 0
+}
+
+// 8 avenues and 12 streets, posted in three bands from north to south.
+fn banded_grid() -> Town {
+  var town = Town {}
+  for i in 0..8 {
+    draw_through(edit town, "Avenue {i}", [at(i * 600, 0), at(i * 600, 4950)])
+  }
+
+  for i in 0..12 {
+    draw_through(edit town, "Street {i}", [at(0, i * 450), at(4200, i * 450)])
+  }
+
+  for curb in town.curbs() {
+    block = town.block(curb.block)
+    from_hour = 8 + block.line.from.y / 1800 * 2
+    if block.compass_side(curb.side) is :north | :east {
+      town.post(curb, sign(from_hour, from_hour + 2))
+    }
+  }
+
+  town
+}
+
+test "a whole route that's pinned is kept again, whichever block was closed and reopened" {
+  set_time_limit(3m)
+  planned = plan_week(Project { town: banded_grid() })
+  route = planned.on(:monday).dispatch.swept()
+  pinned = after(planned, town => town.pins = [Pin { day: :monday, curbs: copy route }], effort: 1)
+  expect route.size == 161 and pinned.on(:monday).dispatch.broken_pins() == 0
+
+  east_of_yard = planned.project.town.blocks_at(at(0, 0))[1]
+  for id in [east_of_yard, route[0].block, route[80].block, route[160].block] {
+    closed = after(pinned, town => town.block(id).is_closed = true, effort: 1)
+    reopened = after(closed, town => town.block(id).is_closed = false, effort: 1)
+    expect reopened.on(:monday).dispatch.broken_pins() == 0
+  }
+}
