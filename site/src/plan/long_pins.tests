@@ -1,12 +1,16 @@
 // Pins that can be kept only by going to the yard at just the right times.
+import random
 import ../town/fixtures { at, draw_through, left, right, sign }
 import ../town/pins { Pin }
+import ../town/scribbles { add_sweepers, close_some, one_of, scribbled_town }
 import ../town/signs { Hours, Sign }
 import ../town/town { BlockId, Curb, Town }
 import ./lineup { alone }
+import ./network { Network }
 import ./problem { Stop }
 import ./project { Project }
 import ./redo { redo_day }
+import ./schedule { route_for }
 import ./week { Week, plan_week }
 
 // Six dead ends leave the yard, and are posted in pairs. A tank lasts for three of them, but
@@ -99,4 +103,39 @@ test "a whole route that's pinned is kept again, whichever block was closed and 
     reopened = after(closed, town => town.block(id).is_closed = false, effort: 1)
     expect reopened.on(:monday).dispatch.broken_pins() == 0
   }
+}
+
+// Sends one of the sweepers round some curbs, and to the yard at random. Then it pins them, and
+// posts each for just the minutes in which it was swept, so few other trips to the yard would do.
+fn pin_a_tight_route(edit town: Town, edit rng: random.Rng) {
+  sweeper = rng.choice(town.working_on(:monday)) else return
+  network = Network(town, sweeper.settings)
+  var curbs = town.curbs(), stops = List<Stop>()
+  rng.shuffle(edit curbs)
+  for curb in curbs[..min(30, curbs.size)] {
+    town.post(curb, sign(0, 24))
+    more: List<Stop> = one_of([[:curb(curb)], [:curb(curb)], [:yard, :curb(curb)]], edit rng)
+    if route_for(town, sweeper, network, :monday, stops + more) is not none { stops += more }
+  }
+
+  route = route_for(town, sweeper, network, :monday, stops) else panic("each stop was tried")
+  for step in route.steps {
+    hours = Hours { from: step.start / 60, until: step.end / 60 + 1 }
+    town.post(step.swept else continue, Sign { days: [:monday], hours })
+  }
+
+  chosen = one_of([none, some(sweeper.id)], edit rng)
+  town.pins = [Pin { day: :monday, curbs: route.swept(), sweeper: chosen }]
+  pins.prune(edit town)
+}
+
+test "a day's only pin is kept if some trips to the yard would let a sweeper keep it" (seed: u32) {
+  var rng = random.new(seed)
+  var town = scribbled_town(edit rng, 5 + Int(seed % 5))
+  town.pins = []
+  town.sweepers[0].settings.water_miles = one_of([0.4, 0.6, 1.0], edit rng)
+  if rng.below(4) == 0 { close_some(edit town, edit rng) }
+  if rng.below(2) == 0 { add_sweepers(edit town, edit rng) }
+  pin_a_tight_route(edit town, edit rng)
+  expect plan_week(Project { town }, effort: rng.below(2)).on(:monday).dispatch.broken_pins() == 0
 }
