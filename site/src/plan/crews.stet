@@ -6,7 +6,7 @@ import ../town/town { Town }
 import ./dispatch { Dispatch }
 import ./lineup { Lineup }
 import ./network { Networks }
-import ./problem { Problem, curbs_in }
+import ./problem { Problem, Stop, curbs_in }
 import ./room { has_room, is_full, is_tidy, topped_up }
 import ./schedule { schedule }
 import ./search { improve, mend }
@@ -28,14 +28,59 @@ pub fn search_day(
   claim is_full(town, networks, day, result) and is_tidy(town, result)
   claim not has_room(town, networks, day, result)
 
-  (search, working) = (Search { town, networks, day, seed }, town.working_on(day))
-  var lineup = search.with_crew(working, earlier, effort)
-  if effort > 0 { lineup = search.with_best_pins(lineup, effort) }
-  if working.size > 1 and effort > 0 { lineup = search.with_best_crew(lineup, effort) }
-  topped_up(town, networks, day, lineup)
+  search = Search { town, networks, day, seed }
+  found = search.starting_from(earlier, effort)
+  if not search.may_keep_more_pins(found) { return found }
+
+  // A pin that has a new way can crowd out others, so this search doesn't replace the first.
+  again = Search { ..search, is_thorough: true }.starting_from(found, effort)
+  if search.rank_of(again) < search.rank_of(found) { again } else { found }
 }
 
-data Search { town: read Town, networks: read Networks, day: Day, seed: Int }
+data Search {
+  town: read Town,
+  networks: read Networks,
+  day: Day,
+  seed: Int,
+  is_thorough: Bool = false,
+}
+
+fn Search.starting_from(self, earlier: Lineup, effort: Int) -> Lineup {
+  claim is_full(@town, @networks, @day, result) and is_tidy(@town, result)
+  claim not has_room(@town, @networks, @day, result)
+
+  working = @town.working_on(@day)
+  var lineup = @with_crew(working, earlier, effort)
+  if effort > 0 { lineup = @with_best_pins(lineup, effort) }
+  if working.size > 1 and effort > 0 { lineup = @with_best_crew(lineup, effort) }
+  topped_up(@town, @networks, @day, lineup)
+}
+
+// Whether the lineup breaks a pin that some sweeper could do with other trips to the yard.
+fn Search.may_keep_more_pins(self, lineup: Lineup) -> Bool {
+  working = @town.working_on(@day)
+  broken = @town.pins_on(@day).filter(pin => {
+    not working.any(sweeper => pin.is_kept_by(sweeper.id, curbs_in(lineup.of(sweeper.id))))
+  })
+
+  not broken.is_empty() and working.any(sweeper => {
+    problem = @problem_for(sweeper, [])
+    broken.any(pin => problem.has_another_way(pin))
+  })
+}
+
+fn Search.problem_for(
+  self,
+  sweeper: Sweeper,
+  pins: List<Pin>,
+  earlier: List<Stop> = [],
+) -> Problem {
+  Problem(@town, sweeper, @networks.of(sweeper), @day, pins, earlier, is_thorough: @is_thorough)
+}
+
+fn Search.rank_of(self, lineup: Lineup) -> (Int, Int, Int, Int) {
+  @trial_of(@town.working_on(@day), lineup).dispatch.rank()
+}
 
 // A pin that can't be kept is set aside, so that its curbs are still swept if they can be.
 fn Search.with_crew(
@@ -49,7 +94,7 @@ fn Search.with_crew(
 
   var pins = @town.pins_on(@day).filter(pin => pin != aside), lineup = handed_over(earlier, crew)
   loop {
-    problems = crew.map(it => Problem(@town, it, @networks.of(it), @day, pins, lineup.of(it.id)))
+    problems = crew.map(it => @problem_for(it, pins, lineup.of(it.id)))
     draft = improve(problems, mend(problems, lineup), @seed, rounds_per_job: effort)
     left_out = draft.left_out(problems).map(job => problems[0].jobs[job].curbs)
     lineup = draft.lineup(problems)
@@ -105,7 +150,7 @@ fn Search.with_best_pins(self, take found: Lineup, effort: Int) -> Lineup {
 // Whether some sweeper could keep the pin if it had nothing else to do.
 fn Search.could_keep(self, pin: Pin) -> Bool {
   @town.working_on(@day).any(sweeper => {
-    problem = Problem(@town, sweeper, @networks.of(sweeper), @day, [copy pin])
+    problem = @problem_for(sweeper, [copy pin])
     problem.jobs.any(job => job.curbs == pin.curbs and not job.ways.is_empty())
   })
 }

@@ -1,6 +1,6 @@
 // Pins that can be kept only by going to the yard at just the right times.
 import random
-import ../town/fixtures { at, draw_through, left, right, sign }
+import ../town/fixtures { at, draw_through, left, right, sign, with_sweepers }
 import ../town/pins { Pin }
 import ../town/scribbles { add_sweepers, close_some, one_of, scribbled_town }
 import ../town/signs { Hours, Sign }
@@ -66,6 +66,24 @@ test "a saved day that breaks such a pin opens as it was, and keeps it when it's
   week = plan_week(project)
   expect week.project.order_on(:monday).lineup.of(1) == stops
   expect redo_day(week, :monday, 1)?.dispatch.broken_pins() == 0
+}
+
+// The star has a seventh street, with two pins that have to be done during its long one.
+fn with_short_pins(take town: Town) -> Town {
+  draw_through(edit town, "Ash Ct", [at(0, 0), at(1000, -1000), at(2000, -2000)])
+  for id in [7, 8] {
+    for curb in [right(id), left(id)] { town.post(curb, sign(9, 10)) }
+    town.pins.push(Pin { day: :monday, curbs: [right(id), left(id)] })
+  }
+
+  town
+}
+
+test "such a pin is kept beside others if there's room, and doesn't break two to be kept" {
+  (sweepers, kept) = each((2, [true, true, true]), (1, [false, true, true]))
+  town = with_sweepers(with_short_pins(star_town()), sweepers)
+  monday = plan_week(Project { town: copy town }, effort: each(0, 20)).on(:monday).dispatch
+  expect town.pins.map(pin => monday.keeps(pin)) == kept
 }
 
 // 8 avenues and 12 streets, posted in three bands from north to south.

@@ -59,7 +59,8 @@ spec fn is_stay_in_yard(settings: Settings, stretch: Stretch, minutes: Int) -> B
 }
 
 // A pin is one job, and so is each other curb that's due, unless it's closed. `earlier` is the
-// day's last order. Sweepers that are given the same pins number their jobs alike.
+// day's last order. Sweepers that are given the same pins number their jobs alike. If it
+// `is_thorough`, a pin may also be done in its quickest way.
 pub fn Problem.new(
   town: Town,
   sweeper: Sweeper,
@@ -67,6 +68,7 @@ pub fn Problem.new(
   day: Day,
   pins: List<Pin> = [],
   earlier: List<Stop> = [],
+  is_thorough: Bool = false,
 ) -> Problem {
   claim identical(result.town, town) and identical(result.network, network) and result.day == day
   claim identical(result.sweeper, sweeper)
@@ -90,7 +92,9 @@ pub fn Problem.new(
     // curb twice, or one that isn't due.
     rest = loose.filter(curb => not pin.curbs.has(curb))
     if rest.size + pin.curbs.size != loose.size { continue }
-    problem.add_job(pin.curbs, problem.choices_for(pin, earlier), broken_pin_cost)
+    var choices = problem.choices_for(pin, earlier)
+    if is_thorough and problem.quickest_stops(pin) is some(stops) { choices.push(stops) }
+    problem.add_job(pin.curbs, choices, broken_pin_cost)
     loose = rest
   }
 
@@ -129,6 +133,46 @@ fn Problem.with_yard_stops(self, stops: [Stop], first_before: Size = 0) -> List<
   }
 
   all
+}
+
+// The first of a pin's curbs, swept from the start of the shift and ending in the yard.
+data Progress { stops: List<Stop>, stretch: Stretch }
+
+// The stops that get a pin done soonest, or none if no trips to the yard would get it done. The
+// yard empties the hopper and fills the tank, so of the ways to be there after the same curb, only
+// the soonest is worth going on from.
+fn Problem.quickest_stops(self, pin: Pin) -> List<Stop>? {
+  if not pin.is_open_to(@sweeper.id) { return none }
+
+  stops = pin.curbs.map(curb => Stop.curb(curb))
+  stretches = stops.map(stop => @stretch_at(stop))
+  var soonest = List<Progress?>.filled(stops.size + 1, none)
+  soonest[0] = Progress { stops: [], stretch: @home }
+  for from in 0..stops.size {
+    start = soonest[from].take() else continue
+    var so_far = start.stretch
+    for to in from + 1..=stops.size {
+      so_far = @join_if_any(so_far, stretches[to - 1]) else break
+      is_last = to == stops.size
+      stretch =
+        @join(so_far, if is_last { @home } else { @pieces[yard_piece].stretch }) else continue
+      if soonest[to] is some(best) and not ends_sooner(stretch, best.stretch) { continue }
+
+      trip: List<Stop> = if is_last { [] } else { [:yard] }
+      soonest[to] = Progress { stops: start.stops + stops[from..to] + trip, stretch }
+    }
+  }
+
+  soonest[stops.size]?.stops
+}
+
+fn ends_sooner(a: Stretch, b: Stretch) -> Bool {
+  (a.timing.earliest_end, a.cost) < (b.timing.earliest_end, b.cost)
+}
+
+// Whether being thorough gives the sweeper a way to do the pin that it wouldn't otherwise have.
+pub fn Problem.has_another_way(self, pin: Pin) -> Bool {
+  @quickest_stops(pin) is some(stops) and not @choices_for(pin, []).has(stops)
 }
 
 // Each of the `choices` is one list of stops that would get the job done.
