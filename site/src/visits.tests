@@ -36,6 +36,11 @@ pub fn click_map(tab: BrowserTab, x: Int, y: Int) {
   tab.pointer_up()
 }
 
+pub fn tap_map(tab: BrowserTab, x: Int, y: Int) {
+  tab.finger_down(css("#map"), F64(x), F64(y))
+  tab.finger_up()
+}
+
 pub fn enter(tab: BrowserTab, field: Str, text: Str) {
   tab.type(field, text)
   tab.press("enter")
