@@ -1,7 +1,10 @@
 // What becomes of a name that's typed, if the map is pressed before Enter is.
-import test_tabs { css }
+import test_tabs { BrowserTab, css, role }
+import ./town/fixtures { bypass_town, left, right }
+import ./town/pins { Pin }
 import ./town/sample { sample_town }
-import ./visits { open_with, saved_town, tap_map }
+import ./town/town { Town }
+import ./visits { click_map, open_with, saved_town, tap_map }
 
 with test_tabs
 
@@ -28,4 +31,49 @@ test "and so is the town's" {
   tab.type("Town name", "Lakeside")
   tap_map(tab, 330, 560)
   expect saved_town(tab).name == "Lakeside" and tab.value("Street name") == "Maple St"
+}
+
+// Each field that's beside a map, and saves what's typed only when it's left.
+table Field    | label: Str {
+  town         | "Town name"
+  block        | "Street name"
+  whole_street | "Street name"
+  pin          | "Name of pin 1"
+}
+
+fn Field.show(self, tab: BrowserTab) {
+  if self == :pin { return tab.click(role(:tab, "Pins 1")) }
+
+  tab.click("Streets")
+  tab.click("Select")
+  if self != :town { click_map(tab, 660, 0) }
+  if self == :whole_street { tab.click("Change all 3 blocks") }
+}
+
+fn Field.set(self, edit town: Town, text: Str) {
+  match self {
+    :town => town.name = text
+    :block => town.block(1).street = text
+    :whole_street => for id in 1..=3 { town.block(id).street = text }
+    :pin => town.pins[0].note = text
+  }
+}
+
+test "what's typed in any field is kept, and nothing else changes, wherever a map is pressed" {
+  set_time_limit(4m)
+  field = each(Field.all)
+  var town = bypass_town()
+  town.pins = [Pin { day: :monday, curbs: [right(3), left(3)] }]
+  tab = open_with(town)
+
+  // These are a block, a corner and open ground.
+  for (x, y) in [(1320, 300), (2640, 0), (1980, 300)] {
+    for how in ["Clicked", "Tapped"] {
+      field.show(tab)
+      tab.type(field.label, "{how} {x}")
+      if how == "Tapped" { tap_map(tab, x, y) } else { click_map(tab, x, y) }
+      field.set(edit town, "{how} {x}")
+      expect saved_town(tab) == town
+    }
+  }
 }
