@@ -33,6 +33,18 @@ test "and so is the town's" {
   expect saved_town(tab).name == "Lakeside" and tab.value("Street name") == "Maple St"
 }
 
+test "a phone's map holds still for the tap, though it's been scrolled partly out of sight" {
+  set_time_limit(2m)
+  tab = open_with(bypass_town())
+  tab.resize(390, 500)
+  tab.click("Streets")
+  tab.type("Town name", "Lakeside")
+  tab.scroll_by("Town name", 0.0, 200.0)
+  expect tab.bounding_box(css("#map")).y < 0.0
+  tap_map(tab, 1980, 1320)
+  expect saved_town(tab).name == "Lakeside" and tab.texts(css(".panel h2")) == ["Mill St"]
+}
+
 // Each field that's beside a map, and saves what's typed only when it's left.
 table Field    | label: Str {
   town         | "Town name"

@@ -1,4 +1,5 @@
 // A map to pan and zoom, which tells its owner where in the town the pointer is.
+import browser
 import extra/gestures
 import extra/zoomable/buttons
 import ../town/geometry { Point }
@@ -23,6 +24,10 @@ pub view Canvas(
 
   fn press(event: PointerEvent) {
     if event.button != 0 { return }
+
+    // A field saves what's typed when it loses the focus. A mouse takes that now, but a finger
+    // would only after its tap, which may have removed the field. Focusing the map could scroll it.
+    if event.touch or event.pen { document.active_element?.as<HTMLElement>()?.blur() }
 
     // From here on the map holds still, even as the town grows.
     @chosen = @shown
