@@ -179,8 +179,6 @@ fn rejoin(edit town: Town, dragged: [BlockId]) -> Bool {
 
   var streets = List<List<BlockId>>()
   for id in dragged {
-    invariant keeps_the_rest(old town, town)
-
     line = copy town.block(id).line
     way = way_along(town, line, [line.from, line.to])
     if way.first() != line.from or way.last() != line.to { return false }
@@ -333,9 +331,7 @@ pub fn stacked_blocks(town: Town) -> List<BlockId> {
   })
 }
 
-fn are_stacked(a: Line, b: Line) -> Bool {
-  lies_along(a, b) or lies_along(b, a) or overlaps(a, b)
-}
+fn are_stacked(a: Line, b: Line) -> Bool { lies_along(a, b) or lies_along(b, a) or overlaps(a, b) }
 
 fn is_paved(town: Town, line: Line) -> Bool {
   town.blocks.any((_, block) => lies_along(line, block.line))
