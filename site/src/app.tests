@@ -1,7 +1,7 @@
-import test_tabs { css, open_tab, role }
+import test_tabs { css, role }
 import ./town/fixtures { inside_posted, long_town, with_sweepers }
 import ./town/town { Town }
-import ./visits { enter, open_with, saved_project }
+import ./visits { enter, open_save, open_with, saved_project }
 
 with test_tabs
 
@@ -25,9 +25,7 @@ test "a change can be undone and redone, and outlasts a reload" {
 }
 
 test "a damaged save opens the sample, and says so" {
-  tab = open_tab("/")
-  tab.store(:unsent, "project", "not a town")
-  tab.reload()
+  tab = open_save("not a town")
   expect tab.has_text(role(:alert), "couldn't be read")
 }
 

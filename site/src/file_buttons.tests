@@ -1,4 +1,4 @@
-import test_tabs { css, role, wait }
+import test_tabs { css, role }
 import ./plan/lineup { alone }
 import ./plan/problem { Stop }
 import ./plan/project { read_project }
@@ -6,7 +6,9 @@ import ./town/fixtures { at, draw_through, inside_posted, right, sign }
 import ./town/geometry { Line }
 import ./town/pins { Pin }
 import ./town/town { Block }
-import ./visits { open_file, open_project, open_with, saved_project, saved_town }
+import ./visits {
+  choose_file, figure, figures, open_file, open_project, open_with, saved_project, saved_town,
+}
 
 with test_tabs
 
@@ -20,16 +22,14 @@ test "a town that's downloaded opens again with the same routes" {
   expect saved_town(tab).blocks.is_empty() and tab.is_visible("Draw a street")
 
   file = tab.downloads()[0]
-  tab.add_file(file.name, "application/json", file.body)
-  tab.type(css("[type=file]"), "Squareton sweeping.json")
-  wait(1s)
+  expect file.name == "Squareton sweeping.json"
+  choose_file(tab, file.text())
   expect saved_town(tab) == inside_posted() and tab.texts(css(".turn")) == routes
 }
 
 test "a wrong file, or a change of mind, leaves the town alone" {
   tab = open_with(inside_posted())
-  tab.add_file("other.json", "application/json", `{"cats": 3}`.bytes)
-  tab.type(css("[type=file]"), "other.json")
+  choose_file(tab, `{"cats": 3}`)
   expect tab.is_visible("That isn't a town from this page, so nothing has changed.")
 
   tab.click("New")
@@ -108,13 +108,13 @@ test "a day is searched again on opening or reloading, if its saved order misses
   is_file = each(true, false)
   tab = if is_file { open_with(Town {}) } else { open_project(saved_with([])) }
   if is_file { open_file(tab, saved_with([])) }
-  expect tab.texts(css(".figures dd"))[..3] == ["4 of 4", "1.0 mi", "0.0 mi"]
+  expect figures(tab) == ["4 of 4", "1.0 mi", "0.0 mi", "0"]
   expect saved_project(tab).order_on(:monday).lineup.of(1).size == 4
 }
 
 test "and so is one whose order fills the shift with dumps that no sheet shows" {
   tab = open_project(saved_with([:curb(right(1))] + List.filled(40, Stop.yard)))
-  expect tab.texts(css(".figures dd"))[0] == "4 of 4"
+  expect figure(tab, "Curbs") == "4 of 4"
 }
 
 test "a pin that was edited by hand is cleaned up" {

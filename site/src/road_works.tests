@@ -1,5 +1,5 @@
 // Closing and reopening blocks on the page.
-import test_tabs { BrowserTab, css, open_tab, role, wait }
+import test_tabs { BrowserTab, css, role, wait }
 import ./plan/old_saves { old_bypass_town }
 import ./town/fixtures {
   at, backward, bent_bypass_town, bridge_town, bypass_town, draw_through, forward, green_town, left,
@@ -7,7 +7,7 @@ import ./town/fixtures {
 }
 import ./town/pins { Pin }
 import ./town/town { BlockId, Turn }
-import ./visits { click_map, open_with, saved_town }
+import ./visits { choose_file, click_map, figure, open_save, open_with, saved_town }
 
 with test_tabs
 
@@ -28,8 +28,7 @@ fn toggle_at(tab: BrowserTab, x: Int, y: Int) {
 fn monday_on(tab: BrowserTab) -> List<Text> {
   tab.click("Routes")
   wait(1s)
-  figures = tab.texts(css(".figures dd"))
-  [figures[0], figures[2]]
+  [figure(tab, "Curbs"), figure(tab, "Brushes up")]
 }
 
 fn closed_in(tab: BrowserTab) -> List<BlockId> {
@@ -39,9 +38,7 @@ fn closed_in(tab: BrowserTab) -> List<BlockId> {
 
 test "in an older save, Monday goes round a block that's closed, until that's undone" {
   set_time_limit(2m)
-  tab = open_tab("/")
-  tab.store(:unsent, "project", old_bypass_town)
-  tab.reload()
+  tab = open_save(old_bypass_town)
   expect monday_on(tab) == ["2 of 2", "1.0 mi"] and closed_in(tab).is_empty()
 
   toggle_at(tab, 1980, 0)
@@ -88,10 +85,7 @@ test "a closure outlasts a reload and a download, and the block reopens just as 
   expect monday_on(tab)[1] == "2.0 mi" and closed_in(tab) == [2]
 
   for button in ["Download", "New", "Blank town", "Replace"] { tab.click(button) }
-  file = tab.downloads()[0]
-  tab.add_file(file.name, "application/json", file.body)
-  tab.type(css("[type=file]"), file.name)
-  wait(1s)
+  choose_file(tab, tab.downloads()[0].text())
   expect monday_on(tab)[1] == "2.0 mi"
 
   select_at(tab, 1980, 0)

@@ -4,7 +4,7 @@ import test_tabs { BrowserTab, css, open_tab, role }
 import ./plan/project { Project }
 import ./town/fixtures { inside_posted }
 import ./town/scribbles { one_of }
-import ./visits { click_map, enter, open_with, saved_town }
+import ./visits { click_map, enter, open_save, open_with, saved_town }
 
 with test_tabs
 
@@ -13,16 +13,9 @@ fn cut_save() -> Text {
   whole[..whole.size - 30]
 }
 
-fn open_damaged(text: Str) -> BrowserTab {
-  tab = open_tab("/")
-  tab.store(:unsent, "project", text)
-  tab.reload()
-  tab
-}
-
 test "an unreadable save is offered through edits and reloads, until it's discarded" {
   set_time_limit(3m)
-  tab = open_damaged(cut_save())
+  tab = open_save(cut_save())
   expect tab.has_text(role(:alert), "The saved town couldn't be read, so this is the sample.")
   tab.click("Streets")
   click_map(tab, 5010, 430)

@@ -2,7 +2,7 @@ import test_tabs { css, role, wait }
 import ../town/fixtures { inside_posted, left, long_town, right, sign }
 import ../town/pins { Pin }
 import ../town/signs { Sign }
-import ../visits { open_with, save_form }
+import ../visits { figures, open_with, save_form }
 
 with test_tabs
 
@@ -13,7 +13,7 @@ test "each curb is listed once for each of its days, and leads to its block" {
   tab = open_with(town)
   tab.click("Curbs")
 
-  expect tab.texts(css(".figures dd")) == ["5", "1", "2.5 mi", "1.5 mi"]
+  expect figures(tab) == ["5", "1", "2.5 mi", "1.5 mi"]
   expect tab.texts(css("td .badge")).join(",")
     == "Swept,Swept,Swept,Swept,Missed,Swept,No sign,No sign,No sign,No sign,No sign"
   expect tab.texts(css("tr:nth-child(2) td"))[..7]
@@ -49,7 +49,7 @@ test "with several sweepers, each curb that's swept says by which" {
   tab = open_with(town)
   tab.click("Curbs")
 
-  expect tab.texts(css(".figures dd")) == ["3", "1", "3.0 mi", "1.0 mi"]
+  expect figures(tab) == ["3", "1", "3.0 mi", "1.0 mi"]
   expect tab.texts(css("td:nth-child(2)")) == ["Main St", "Elm St", "Elm St", "Main St"]
   expect tab.texts(css("td:nth-child(7)")) == ["Sweeper 2", "Old Blue", "Old Blue", ""]
 }

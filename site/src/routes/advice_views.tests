@@ -1,6 +1,6 @@
 import test_tabs { css, wait }
 import ../town/fixtures { inside_posted, left, long_town, right, sign }
-import ../visits { open_with, saved_town }
+import ../visits { figure, open_with, saved_town }
 
 with test_tabs
 
@@ -9,7 +9,7 @@ test "a sign that causes a detour is pointed out, and one click changes it" {
   for curb in [left(5), right(5)] { stray.post(curb, sign(13, 14)) }
   tab = open_with(stray)
   tab.click(css("[role=tab]:has(.warning)"))
-  expect tab.texts(css(".figures dd"))[2] == "1.0 mi"
+  expect figure(tab, "Brushes up") == "1.0 mi"
   expect tab.texts(css(".advice hgroup > *"))
     == ["Spur Ct, 2 curbs", "Saves 1.0 mi a week with the brushes up"]
   expect tab.texts(css(".advice .sign-plate b")) == ["1–2 PM", "8–10 AM"]
@@ -19,7 +19,7 @@ test "a sign that causes a detour is pointed out, and one click changes it" {
   tab.click("Change signs 1")
   wait(1s)
   expect saved_town(tab).sign_at(left(5)) == sign(8, 10)
-  expect tab.texts(css(".figures dd"))[2] == "0.0 mi" and tab.count(css(".advice")) == 0
+  expect figure(tab, "Brushes up") == "0.0 mi" and tab.count(css(".advice")) == 0
 }
 
 test "a sign that causes a miss is pointed out, with what sweeping it would add" {

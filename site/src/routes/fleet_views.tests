@@ -1,7 +1,7 @@
-import test_tabs { BrowserTab, css, in_row, open_tab, wait }
+import test_tabs { BrowserTab, css, in_row, wait }
 import ../plan/old_saves { old_long_town }
 import ../town/fixtures { long_town, sign }
-import ../visits { open_with, save_form }
+import ../visits { figure, open_save, open_with, save_form }
 
 with test_tabs
 
@@ -14,16 +14,13 @@ fn directions_of(tab: BrowserTab, name: Str) -> List<Text> {
 }
 
 test "an old save has one sweeper, and a second takes the other street" {
-  tab = open_tab("/")
-  tab.store(:unsent, "project", old_long_town)
-  tab.reload()
-  wait(1s)
+  tab = open_save(old_long_town)
   main: List<Text> = [
     "Leave the yard east on Main St",
     "Turn around on Main St",
     "Finish at the yard",
   ]
-  expect totals(tab)[0] == "2 of 4" and tab.texts(css(".turn b")) == main
+  expect figure(tab, "Curbs") == "2 of 4" and tab.texts(css(".turn b")) == main
   expect tab.count(css(".sweepers, .sweeper-list")) == 0
 
   save_form(tab, ["Add a sweeper"])
@@ -61,7 +58,8 @@ test "the map has each sweeper in its color, until one is chosen with its timeli
   tab.click(css(".picker button", text: "Sweeper 1"))
   expect tab.texts(css(".gauges b")) == ["8:00 AM"]
   save_form(tab, ["Remove Sweeper 1"])
-  expect statuses(tab) == ["Off on Monday", "8:00 AM to 8:30 AM"] and totals(tab)[0] == "2 of 4"
+  expect statuses(tab) == ["Off on Monday", "8:00 AM to 8:30 AM"]
+    and figure(tab, "Curbs") == "2 of 4"
 }
 
 test "the first sweeper that works goes out, and if none does, the misses say so" {
@@ -69,10 +67,10 @@ test "the first sweeper that works goes out, and if none does, the misses say so
   expect statuses(tab) == ["8:00 AM to 9:00 AM", "Stays in the yard", "Stays in the yard"]
   save_form(tab, ["Sweeper 1 works on Monday"])
   expect statuses(tab) == ["Off on Monday", "8:00 AM to 9:00 AM", "Stays in the yard"]
-  expect totals(tab)[0] == "4 of 4"
+  expect figure(tab, "Curbs") == "4 of 4"
 
   save_form(tab, ["Sweeper 2 works on Monday", "Sweeper 3 works on Monday"])
-  expect totals(tab)[0] == "0 of 4"
+  expect figure(tab, "Curbs") == "0 of 4"
   expect tab.texts(css(".misses li")).count(it => it.ends_with("No sweeper works on Monday.")) == 4
 }
 
@@ -88,5 +86,5 @@ test "the misses go by the sweeper that comes nearest, which goes out once its s
   tab.type(in_row("Sweeper {late + 1}", "Shift from"), "6:00 AM")
   tab.click("Save")
   wait(1s)
-  expect totals(tab)[0] == "4 of 4" and statuses(tab)[small] == "Stays in the yard"
+  expect figure(tab, "Curbs") == "4 of 4" and statuses(tab)[small] == "Stays in the yard"
 }

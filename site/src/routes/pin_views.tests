@@ -1,6 +1,6 @@
 import test_tabs { css, role, wait }
 import ../town/fixtures { inside_posted, left, long_town, right, sign }
-import ../visits { click_map, open_with, save_form, saved_town }
+import ../visits { click_map, figure, open_with, save_form, saved_town }
 
 with test_tabs
 
@@ -16,11 +16,11 @@ test "curbs picked on the map are swept in that order until they're unpinned" {
   wait(1s)
   expect tab.texts(css(".curb-name"))
     == ["South St, north side, East Ave to West Ave", "East Ave, west side, North St to South St"]
-  expect tab.texts(css(".figures dd"))[2] == "2.0 mi" and tab.count(css("#map .pinned")) == 2
+  expect figure(tab, "Brushes up") == "2.0 mi" and tab.count(css("#map .pinned")) == 2
 
   tab.click("Unpin 1")
   wait(1s)
-  expect tab.texts(css(".figures dd"))[2] == "0.0 mi"
+  expect figure(tab, "Brushes up") == "0.0 mi"
 }
 
 test "picking two lines of the directions takes in those between them" {
@@ -54,7 +54,7 @@ test "a pin that goes against the hours says so, until it's put in another order
   pinned.pins = [Pin { day: :monday, curbs: [right(1), right(2)] }]
   tab = open_with(pinned)
   tab.click(css("[role=tab]:has(.danger)"))
-  expect tab.count(css(".pin-card .alert")) == 1 and tab.texts(css(".figures dd"))[0] == "4 of 4"
+  expect tab.count(css(".pin-card .alert")) == 1 and figure(tab, "Curbs") == "4 of 4"
 
   tab.press_in(css(".pin-card li:first-child button"), "space")
   tab.press("down")

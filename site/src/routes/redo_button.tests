@@ -5,7 +5,7 @@ import ../plan/project { Project }
 import ../town/fixtures { hill_rd, inside_posted, left, long_town, right, sign }
 import ../town/pins { Pin }
 import ../town/town { Town }
-import ../visits { enter, open_project, open_with, saved_project, saved_town }
+import ../visits { enter, figure, open_project, open_with, saved_project, saved_town }
 
 with test_tabs
 
@@ -19,18 +19,18 @@ fn wasteful_project() -> Project {
 
 test "redoing the rest shortens the route round its pin, and can be undone" {
   tab = open_project(wasteful_project())
-  expect tab.texts(css(".figures dd"))[2] == "6.0 mi"
+  expect figure(tab, "Brushes up") == "6.0 mi"
   tab.click("Redo the rest")
   wait(1s)
   expect tab.is_visible("Monday's new route has 4.0 mi less with the brushes up.")
-  expect tab.texts(css(".figures dd"))[2] == "2.0 mi"
+  expect figure(tab, "Brushes up") == "2.0 mi"
 
   tab.click("Redo the rest")
   wait(1s)
   expect tab.is_visible("No better route turned up, so Monday's stays as it is.")
   tab.click("Undo")
   wait(1s)
-  expect tab.texts(css(".figures dd"))[2] == "6.0 mi"
+  expect figure(tab, "Brushes up") == "6.0 mi"
 }
 
 test "the new route outlasts a reload, and the town and a wasteful Friday are left alone" {
@@ -44,7 +44,7 @@ test "the new route outlasts a reload, and the town and a wasteful Friday are le
 
   tab.reload()
   wait(1s)
-  expect tab.texts(css(".turn")) == offered and tab.texts(css(".figures dd"))[2] == "2.0 mi"
+  expect tab.texts(css(".turn")) == offered and figure(tab, "Brushes up") == "2.0 mi"
   expect saved_town(tab) == before.town
   expect saved_project(tab).order_on(:friday) == before.order_on(:friday)
 

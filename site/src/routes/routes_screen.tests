@@ -1,7 +1,7 @@
 import test_tabs { css, open_tab, role, wait }
 import ../town/fixtures { hill_rd, inside_posted, left, right, sign, square_town }
 import ../town/pins { Pin }
-import ../visits { enter, open_with }
+import ../visits { enter, figures, open_with }
 
 with test_tabs
 
@@ -12,7 +12,7 @@ test "the figures and the map add up for a day with a refill" {
   tab = open_with(town)
 
   // That's two laps, with three blocks swept and five driven.
-  expect tab.texts(css(".figures dd")) == ["3 of 3", "1.5 mi", "2.5 mi", "1"]
+  expect figures(tab) == ["3 of 3", "1.5 mi", "2.5 mi", "1"]
   expect tab.count(css("#map .curb")) == 3 and tab.count(css("#map .brushes-up")) == 5
 }
 
@@ -24,7 +24,7 @@ test "a missed curb is listed on its own day, with the reason" {
   expect tab.is_visible("8:00 AM to 8:24 AM") and tab.count(css(".misses")) == 0
 
   tab.click("Tuesday")
-  expect tab.texts(css(".figures dd")) == ["0 of 1", "0.0 mi", "0.0 mi", "0"]
+  expect figures(tab) == ["0 of 1", "0.0 mi", "0.0 mi", "0"]
   expect tab.texts(css(".misses li")) == [
     "Spur Ct, south side, East Ave to the dead end. Posted 3–5 AM. Its hours don't fit in the shift.",
   ]

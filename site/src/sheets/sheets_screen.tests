@@ -5,7 +5,7 @@ import ../town/fixtures {
 }
 import ../town/pins { Pin }
 import ../town/signs { Hours, Sign }
-import ../visits { open_with, save_form }
+import ../visits { figures, open_with, save_form }
 
 with test_tabs
 
@@ -19,7 +19,7 @@ test "each day that has curbs gets a sheet, with its turns and what it misses" {
 
   tab.type("Days to print", "Friday")
   expect tab.is_visible("Print 1 route") and tab.is_visible("Squareton · 9:00 AM to 9:12 AM")
-  expect tab.texts(css(".figures dd")) == ["1 of 2", "0.5 mi", "1.5 mi", "0"]
+  expect figures(tab) == ["1 of 2", "0.5 mi", "1.5 mi", "0"]
   expect tab.texts(css(".misses b")) == ["Spur Ct, south side, East Ave to the dead end."]
   expect tab.texts(css(".turn b")) == [
     "Leave the yard south on West Ave", "Left onto South St", "Left onto East Ave",

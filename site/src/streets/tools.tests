@@ -4,7 +4,7 @@ import ../town/fixtures {
   square_town,
 }
 import ../town/town { Town }
-import ../visits { click_map, open_with, point_to, saved_town }
+import ../visits { click_map, drag_map, figure, figures, open_with, point_to, saved_town }
 
 with test_tabs
 
@@ -20,13 +20,10 @@ test "a town is drawn from nothing, posted and routed" {
 
   // The stroke crosses the avenue, which it leaves alone.
   tab.click("Post signs")
-  point_to(tab, -700, 50)
-  tab.pointer_down()
-  point_to(tab, 700, 50)
-  tab.pointer_up()
+  drag_map(tab, from: (-700, 50), to: (700, 50))
   tab.click("Routes")
   wait(1s)
-  expect tab.texts(css(".figures dd")) == ["2 of 2", "0.4 mi", "0.4 mi", "0"]
+  expect figures(tab) == ["2 of 2", "0.4 mi", "0.4 mi", "0"]
 }
 
 test "a corner moves when it's dropped, and not if the drag is interrupted" {
@@ -43,10 +40,7 @@ test "a corner moves when it's dropped, and not if the drag is interrupted" {
   tab.pointer_up()
   expect tab.is_disabled("Undo")
 
-  point_to(tab, 5280, 0)
-  tab.pointer_down()
-  point_to(tab, 4000, 1000)
-  tab.pointer_up()
+  drag_map(tab, from: (5280, 0), to: (4000, 1000))
   expect saved_town(tab).block(5).line.to == at(4000, 1000)
 }
 
@@ -54,13 +48,10 @@ test "a street that's dragged across another is joined to it, in one step for Un
   set_time_limit(2m)
   tab = open_with(elm_short_of_main())
   tab.click("Streets")
-  point_to(tab, 1000, 500)
-  tab.pointer_down()
-  point_to(tab, 1000, -200)
-  tab.pointer_up()
+  drag_map(tab, from: (1000, 500), to: (1000, -200))
   tab.click("Routes")
   wait(1s)
-  expect tab.texts(css(".figures dd"))[0] == "4 of 4"
+  expect figure(tab, "Curbs") == "4 of 4"
   expect saved_town(tab).blocks.values().map(block => "{block.street} {block.line.feet()}").sorted()
     == ["Elm St 1000", "Elm St 200", "Main St 1000", "Main St 1000"]
 
@@ -79,10 +70,7 @@ test "a street that's drawn or dragged just past a corner joins it, so its turn 
   if is_dragged {
     click_map(tab, 1000, 280)
     tab.click("Select")
-    point_to(tab, 1000, 280)
-    tab.pointer_down()
-    point_to(tab, 1940, -660)
-    tab.pointer_up()
+    drag_map(tab, from: (1000, 280), to: (1940, -660))
   } else {
     click_map(tab, 1940, -660)
   }
@@ -92,8 +80,7 @@ test "a street that's drawn or dragged just past a corner joins it, so its turn 
   tab.click("Routes")
   wait(1s)
   expect tab.texts(css(".turn b"))[1] == "Right onto 2nd Ave"
-  figures = tab.texts(css(".figures dd"))
-  expect (figures[0], figures[2]) == ("1 of 1", "1.0 mi")
+  expect figure(tab, "Curbs") == "1 of 1" and figure(tab, "Brushes up") == "1.0 mi"
 
   town = saved_town(tab)
   expect town.blocks.size == 6
@@ -126,10 +113,7 @@ test "a stroke along a street of short blocks posts every one of them" {
   tab = open_with(short_blocks())
   tab.click("Streets")
   tab.click("Post signs")
-  point_to(tab, 20, -44)
-  tab.pointer_down()
-  point_to(tab, 780, -44)
-  tab.pointer_up()
+  drag_map(tab, from: (20, -44), to: (780, -44))
   expect saved_town(tab).curbs_due(:monday) == [1, 2, 3, 4, 5].map(left)
 }
 
@@ -151,10 +135,7 @@ test "a drag that would pass a corner by is refused, and nothing changes" {
   town.block(5).line.to = at(3640, 0)
   tab = open_with(town)
   tab.click("Streets")
-  point_to(tab, 0, 0)
-  tab.pointer_down()
-  point_to(tab, 4640, -120)
-  tab.pointer_up()
+  drag_map(tab, from: (0, 0), to: (4640, -120))
   expect tab.is_visible(
     "The corner can't go there, since a block would be lost or pass a corner by. {rule}"
   )
