@@ -1,9 +1,32 @@
-import test_tabs { css, role }
+import test_tabs { css, open_tab, role, wait }
 import ./town/fixtures { inside_posted, long_town, with_sweepers }
 import ./town/town { Town }
-import ./visits { enter, open_save, open_with, saved_project }
+import ./visits { enter, figures, open_save, open_with, saved_project }
 
 with test_tabs
+
+test "a first visit shows the sample, with each day's figures and its five costly signs" {
+  set_time_limit(3m)
+  tab = open_tab("/")
+  wait(1s)
+  expect tab.texts(css(".figures dt")) == ["Curbs", "Sweeping", "Brushes up", "Yard trips"]
+  shown = ["Monday", "Tuesday", "Wednesday", "Thursday", "Friday"].map(day => {
+    tab.click(day)
+    figures(tab)
+  })
+
+  expect shown == [
+    ["56 of 56", "6.5 mi", "2.8 mi", "1"],
+    ["40 of 40", "4.8 mi", "3.8 mi", "1"],
+    ["28 of 28", "3.4 mi", "3.5 mi", "0"],
+    ["42 of 44", "5.0 mi", "3.6 mi", "1"],
+    ["34 of 34", "4.0 mi", "2.6 mi", "0"],
+  ]
+
+  tab.click(role(:tab, "Costly signs 5"))
+  expect tab.texts(css(".advice h3")).map(title => "{title.cut(',').0}")
+    == ["Heron Ct", "9th Ave", "Quarry Ln", "Mill St", "4th Ave"]
+}
 
 test "the town is drawn with its posted curbs on the inside of the square" {
   tab = open_with(inside_posted())

@@ -2,7 +2,7 @@ import test_tabs { css, role }
 import ./plan/lineup { alone }
 import ./plan/problem { Stop }
 import ./plan/project { read_project }
-import ./town/fixtures { at, draw_through, inside_posted, right, sign }
+import ./town/fixtures { at, draw_through, inside_posted, main_st_town, right, sign }
 import ./town/geometry { Line }
 import ./town/pins { Pin }
 import ./town/town { Block }
@@ -84,6 +84,27 @@ test "a refused file names each street that lies on or under another, and no oth
   tab = open_with(inside_posted())
   open_file(tab, Project { town })
   expect tab.has_text(css("body"), "on top of another on North St, Slip Rd, so")
+}
+
+test "Open refuses a block that's just near enough to lie on another, and not one a foot farther" {
+  (west, east, south) = each((1000, 3000, 2), (500, 1500, 25), (500, 600, 10))
+  var town = main_st_town()
+  tab = open_with(Town {})
+
+  town.blocks[2] = Block {
+    street: "Slip Rd",
+    line: Line { from: at(west, south), to: at(east, south) },
+  }
+
+  open_file(tab, Project { town: copy town })
+  expect tab.is_visible(
+    "That town has one block on top of another on Main St, Slip Rd, so nothing has changed."
+  )
+  expect saved_town(tab) == Town {}
+
+  town.block(2).line = Line { from: at(west, south + 1), to: at(east, south + 1) }
+  open_file(tab, Project { town: copy town })
+  expect saved_town(tab) == town
 }
 
 test "a save in which one block lies on another counts as unreadable" {

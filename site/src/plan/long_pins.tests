@@ -1,10 +1,11 @@
 // Pins that can be kept only by going to the yard at just the right times.
 import random
-import ../town/fixtures { at, draw_through, left, right, sign, with_sweepers }
+import ../town/fixtures { at, draw_through, left, right, sign, star_town, with_sweepers }
 import ../town/pins { Pin }
 import ../town/scribbles { add_sweepers, close_some, one_of, scribbled_town }
 import ../town/signs { Hours, Sign }
-import ../town/town { BlockId, Curb, Town }
+import ../town/town { Town }
+import ./helpers { out_and_back }
 import ./lineup { alone }
 import ./network { Network }
 import ./problem { Stop }
@@ -13,38 +14,12 @@ import ./redo { redo_day }
 import ./schedule { route_for }
 import ./week { Week, plan_week }
 
-// Six dead ends leave the yard, and are posted in pairs. A tank lasts for three of them, but
-// there's no time to refill within a pair. The pin goes out and back along each.
-fn star_town() -> Town {
-  var town = Town {}, curbs = List<Curb>()
-  streets = [
-    ("North St", at(0, -4400), 480), ("South St", at(0, 4400), 480),
-    ("East St", at(4400, 0), 570), ("West St", at(-4400, 0), 570),
-    ("Oak St", at(3100, 3100), 660), ("Elm St", at(-3100, -3100), 660),
-  ]
-
-  for i, (street, end, from) in streets {
-    draw_through(edit town, street, [at(0, 0), end])
-    for curb in [right(i + 1), left(i + 1)] {
-      town.post(curb, Sign { days: [:monday], hours: Hours { from, until: from + 60 } })
-      curbs.push(curb)
-    }
-  }
-
-  town.pins = [Pin { day: :monday, curbs }]
-  town
-}
-
 // Plans again after a change, as the page does.
 fn after(planned: Week, change: fn(edit Town), effort: Int = 20) -> Week {
   var project = copy planned.project, town = copy planned.project.town
   change(edit town)
   project.set_town(town)
   plan_week(project, effort: effort)
-}
-
-fn out_and_back(blocks: [BlockId]) -> List<Stop> {
-  blocks.flat_map(id => [Stop.curb(right(id)), Stop.curb(left(id))])
 }
 
 test "a pin that needs two early refills is kept, and is again once its block reopens" {

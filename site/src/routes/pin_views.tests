@@ -92,6 +92,33 @@ test "a pin is for the sweeper that's chosen, until that one is removed" {
   expect saved_town(tab).pins == town.pins and tab.count(css(".pin-card .alert")) == 0
 }
 
+test "a pin that its sweeper can't do names that sweeper, which then has no sheet" {
+  var town = long_town(sweepers: 2)
+  town.sweepers[1].settings.water_miles = 0.5
+  town.pins = [Pin { day: :monday, curbs: [right(2), left(2)], sweeper: 2 }]
+  tab = open_with(town)
+  tab.click(role(:tab, "Pins 1 not kept"))
+  expect figure(tab, "Curbs") == "4 of 4"
+  expect tab.texts(css(".pin-card .alert")) == [
+    "No route was found for Sweeper 2 that sweeps all of these in this order, so they're planned separately.",
+  ]
+
+  tab.click("Sheets")
+  tab.type("Sweepers to print", "Sweeper 2")
+  expect tab.is_visible("That sweeper doesn't go out, so it has no sheets.")
+}
+
+test "a pin for any sweeper that goes against the hours says that no route was found" {
+  var town = long_town()
+  for curb in [right(2), left(2)] { town.post(curb, sign(10, 12)) }
+  town.pins = [Pin { day: :monday, curbs: [right(2), right(1)] }]
+  tab = open_with(town)
+  tab.click(role(:tab, "Pins 1 not kept"))
+  expect figure(tab, "Curbs") == "4 of 4"
+  expect tab.texts(css(".pin-card .alert"))
+    == ["No route was found that sweeps all of these in this order, so they're planned separately."]
+}
+
 test "a sequence can be picked from two sweepers' directions, and goes to one of them" {
   tab = open_with(long_town(minutes: 40, sweepers: 2))
   for name in ["Sweeper 1", "Sweeper 2"] {

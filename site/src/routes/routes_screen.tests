@@ -1,6 +1,7 @@
 import test_tabs { css, open_tab, role, wait }
-import ../town/fixtures { hill_rd, inside_posted, left, right, sign, square_town }
+import ../town/fixtures { at, draw_through, hill_rd, inside_posted, left, right, sign, square_town }
 import ../town/pins { Pin }
+import ../town/town { Town }
 import ../visits { enter, figures, open_with }
 
 with test_tabs
@@ -102,4 +103,29 @@ test "each curb's arrow points the way that it's swept, in the color of its load
   tab = open_with(town)
   arrows = [0, 1].map(load => tab.attribute(css("#map .load-{load} > g"), "transform") else "")
   expect arrows == ["translate(1823 44) rotate(0)", "translate(817 -44) rotate(180)"]
+}
+
+test "a day of six loads uses two colors again, and its key says so under Routes and on the sheet" {
+  var town = Town {}
+  for (street, end) in [
+    ("East St", at(1320, 0)), ("West St", at(-1320, 0)), ("South St", at(0, 1320)),
+  ] {
+    draw_through(edit town, street, [at(0, 0), end])
+  }
+
+  for curb in town.curbs() { town.post(curb, sign(8, 12)) }
+  town.sweepers[0].settings.water_miles = 0.3
+  tab = open_with(town)
+  for screen in ["Routes", "Sheets"] {
+    tab.click(screen)
+    expect figures(tab) == ["6 of 6", "1.5 mi", "1.5 mi", "5"]
+    expect tab.texts(css(".map-key li"))
+      == ["Loads 1, 5…", "Loads 2, 6…", "Load 3", "Load 4", "Brushes up"]
+    for part in [".map .load-N .curb", ".map .run-number.load-N", "li.sweeping.load-N"] {
+      expect [0, 1, 2, 3].map(color => tab.count(css(part.replace("N", "{color}")))) == [2, 2, 1, 1]
+    }
+  }
+
+  tab.click("Routes")
+  expect [0, 1, 2, 3].map(color => tab.count(css(".band.load-{color}"))) == [4, 4, 2, 2]
 }

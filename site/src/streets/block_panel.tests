@@ -1,10 +1,10 @@
 import test_tabs { css, wait }
 import ../town/fixtures {
-  at, backward, forward, green_town, inside_posted, left, oak_loop, respelled_loop, right, sign,
-  square_town,
+  at, backward, draw_through, forward, green_town, inside_posted, left, main_st_town, oak_loop,
+  respelled_loop, right, sign, square_town,
 }
 import ../town/town { Turn }
-import ../visits { click_map, enter, open_with, saved_town }
+import ../visits { click_map, enter, figure, figures, open_with, saved_town }
 
 with test_tabs
 
@@ -86,6 +86,41 @@ test "the route starts from where the yard is put, and goes round a forbidden tu
     "Leave the yard north on West Ave", "Right onto North St", "Continue on Spur Ct",
     "Turn around on Spur Ct", "Left onto East Ave",
   ]
+}
+
+test "deleting the yard's last block leaves nothing swept, until that's undone" {
+  set_time_limit(2m)
+  var town = Town {}
+  draw_through(edit town, "Depot Rd", [at(0, 0), at(1000, 0)])
+  draw_through(edit town, "Main St", [at(1000, 0), at(3000, 0)])
+  town.post(right(2), sign(8, 10))
+  tab = open_with(town)
+  tab.click("Streets")
+  click_map(tab, 500, 0)
+  tab.click("Delete 1 block")
+  expect tab.is_visible("There's no yard, so nothing can be swept. Click a corner to put it there.")
+
+  tab.click("Routes")
+  wait(1s)
+  expect tab.texts(css(".misses li")).map(it => it.ends_with("The town has no yard to start from."))
+    == [true]
+
+  tab.press("ctrl+z")
+  wait(1s)
+  expect figures(tab) == ["1 of 1", "0.4 mi", "0.8 mi", "0"]
+  tab.press("ctrl+shift+z")
+  wait(1s)
+  expect figure(tab, "Curbs") == "0 of 1"
+}
+
+test "the dead end of a one-way street has no turn to forbid, and says why" {
+  set_time_limit(2m)
+  var town = main_st_town()
+  town.block(1).traffic = :forward_only
+  tab = open_with(town)
+  tab.click("Streets")
+  click_map(tab, 2000, 0)
+  expect tab.is_visible("One-way traffic leaves no turn to make here.")
 }
 
 test "at a fork, each turn that can be forbidden has words of its own" {

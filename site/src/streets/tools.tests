@@ -1,7 +1,7 @@
 import test_tabs { css, wait }
 import ../town/fixtures {
-  at, crossroads_town, draw_through, elm_short_of_main, inside_posted, left, narrow_fork, sign,
-  square_town,
+  at, crossroads_town, draw_through, elm_short_of_main, inside_posted, left, main_st_town,
+  narrow_fork, sign, square_town,
 }
 import ../town/town { Town }
 import ../visits { click_map, drag_map, figure, figures, open_with, point_to, saved_town }
@@ -24,6 +24,28 @@ test "a town is drawn from nothing, posted and routed" {
   tab.click("Routes")
   wait(1s)
   expect figures(tab) == ["2 of 2", "0.4 mi", "0.4 mi", "0"]
+}
+
+test "a click joins a corner within 85 feet, or else a block within 70" {
+  set_time_limit(3m)
+  (first, second, start, main_st_blocks) = each(
+    (at(2080, 0), at(2200, 600), at(2000, 0), 1),
+    (at(2100, 0), at(2200, 600), at(2100, 0), 1),
+    (at(1000, 60), at(1000, 600), at(1000, 0), 2),
+    (at(1000, 80), at(1000, 600), at(1000, 80), 1),
+  )
+
+  tab = open_with(main_st_town())
+  tab.click("Streets")
+  tab.click("Draw streets")
+  tab.type("Name of the new street", "Oak St")
+  for point in [first, second] { click_map(tab, point.x, point.y) }
+
+  town = saved_town(tab)
+  expect town.blocks.values().filter(block => block.is_on("Oak St")).map(block => block.line)
+    == [Line { from: start, to: second }]
+  expect town.blocks.count((_, block) => block.is_on("Main St")) == main_st_blocks
+  expect (town.blocks_at(start).size > 1) == (start != first)
 }
 
 test "a corner moves when it's dropped, and not if the drag is interrupted" {

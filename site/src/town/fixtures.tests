@@ -1,6 +1,7 @@
 // Small towns whose answers can be worked out by hand.
 import ./drawing { draw_street }
 import ./geometry { Coordinate, Line, Point }
+import ./pins { Pin }
 import ./signs { Day, Hours, Sign }
 import ./streets { set_closed }
 import ./sweeper { Settings, Sweeper }
@@ -66,6 +67,13 @@ pub fn draw_through(edit town: Town, street: Str, points: [Point]) {
   }
 }
 
+// Main St runs 2,000 feet east from the yard to a dead end. Nothing is posted.
+pub fn main_st_town() -> Town {
+  var town = Town {}
+  draw_through(edit town, "Main St", [at(0, 0), at(2000, 0)])
+  town
+}
+
 // Block 1 leads from the yard to a narrow loop, whose sides are posted for Monday from 8 to 10.
 // Blocks 2 to 4 go round it by the right fork, and all four have the same name.
 pub fn oak_loop() -> Town {
@@ -101,8 +109,7 @@ pub fn hill_rd() -> Town {
 // Main St runs east from the yard, and Elm St stops 500 feet south of its middle. Each has its
 // right side posted for Monday from 8 to 10.
 pub fn elm_short_of_main() -> Town {
-  var town = Town {}
-  draw_through(edit town, "Main St", [at(0, 0), at(2000, 0)])
+  var town = main_st_town()
   draw_through(edit town, "Elm St", [at(1000, 1000), at(1000, 500)])
   for id in 1..=2 { town.post(right(id), sign(8, 10)) }
   town
@@ -177,6 +184,28 @@ pub fn green_town() -> Town {
   ])
   draw_through(edit town, "Elm St", [at(3000, 0), at(3000, 600)])
   town.post(right(12), sign(8, 10))
+  town
+}
+
+// Six dead ends leave the yard, and are posted in pairs. A tank lasts for three of them, but
+// there's no time to refill within a pair. The pin goes out and back along each.
+pub fn star_town() -> Town {
+  var town = Town {}, curbs = List<Curb>()
+  streets = [
+    ("North St", at(0, -4400), 480), ("South St", at(0, 4400), 480),
+    ("East St", at(4400, 0), 570), ("West St", at(-4400, 0), 570),
+    ("Oak St", at(3100, 3100), 660), ("Elm St", at(-3100, -3100), 660),
+  ]
+
+  for i, (street, end, from) in streets {
+    draw_through(edit town, street, [at(0, 0), end])
+    for curb in [right(i + 1), left(i + 1)] {
+      town.post(curb, Sign { days: [:monday], hours: Hours { from, until: from + 60 } })
+      curbs.push(curb)
+    }
+  }
+
+  town.pins = [Pin { day: :monday, curbs }]
   town
 }
 
