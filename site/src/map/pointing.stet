@@ -20,8 +20,8 @@ pub fn corner_under(town: Town, point: Point) -> Point? {
 }
 
 pub fn block_near(town: Town, point: Point) -> BlockId? {
-  id = try town.blocks.keys().min_by(each => town.block(each).line.distance_to(point))
-  if town.block(id).line.distance_to(point) <= pointer_reach { id } else { none }
+  id = try town.blocks.keys().min_by(each => town.block(each).line.rounded_distance_to(point))
+  if town.block(id).line.rounded_distance_to(point) <= pointer_reach { id } else { none }
 }
 
 pub fn curb_near(town: Town, point: Point) -> Curb? {
@@ -40,7 +40,7 @@ pub fn curbs_along(town: Town, stroke: Line) -> List<Curb> {
   var found = Set<Curb>()
   for i in 1..=parts {
     point = stroke.point_at(F64(i) / F64(parts))
-    near = town.blocks.count((_, block) => block.line.distance_to(point) <= pointer_reach)
+    near = town.blocks.count((_, block) => block.line.rounded_distance_to(point) <= pointer_reach)
     if near == 1 and curb_near(town, point) is some(curb) { found.add(curb) }
   }
 
@@ -58,7 +58,8 @@ fn curb_passed(town: Town, stroke: Line, id: BlockId) -> Curb? {
 
   point = try stroke.crossing(across)
   follows_another = town.blocks.any((_, other) => {
-    runs_with(other.line, stroke) and other.line.distance_to(point) < line.distance_to(point)
+    runs_with(other.line, stroke)
+      and other.line.rounded_distance_to(point) < line.rounded_distance_to(point)
   })
 
   if follows_another { none } else { curb_facing(town, id, point) }
@@ -77,7 +78,9 @@ pub fn snapped(town: Town, point: Point, except: Point? = none) -> Point {
   on_grid = Point.nearest(to_grid(point.x), to_grid(point.y))
   for _, block in town.blocks {
     if block.line.from == except or block.line.to == except { continue }
-    if block.line.distance_to(point) <= snapping_reach { return block.line.closest_to(on_grid) }
+    if block.line.rounded_distance_to(point) <= snapping_reach {
+      return block.line.closest_to(on_grid)
+    }
   }
 
   on_grid

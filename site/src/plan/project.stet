@@ -1,11 +1,11 @@
 // What's saved: the town, and the order of each day's stops. Keeping the orders means that a route
 // is the same tomorrow as on the sheet that was printed today.
 import json { Json }
-import ../town/drawing { has_no_stacked_blocks, stacked_blocks }
 import ../town/fleet { fault_in }
 import ../town/names { street_names }
 import ../town/pins { Pin }
 import ../town/signs { Day, Sign }
+import ../town/stacking { has_no_stacked_blocks, stacked_blocks }
 import ../town/sweeper { Settings, Sweeper, SweeperId }
 import ../town/town { Curb, Town }
 import ./lineup { Lineup }

@@ -2,8 +2,10 @@
 import widgets/toasts
 import ../map/pointing
 import ../store
+import ../town/clearance { road_feet }
 import ../town/drawing
 import ../town/geometry { Line, Point }
+import ../town/names { name_for_new_street }
 import ../town/signs { Sign, usual_sign }
 import ../town/town { Curb }
 import ./selecting
@@ -104,7 +106,7 @@ fn draw_to(corner: Point) {
   if @anchor == corner { return cancel() }
   line = Line { from: replace(edit @anchor, corner) else return, to: corner }
   name: Text = if @street_name.is_blank() {
-    drawing.name_for(store.town, line)
+    name_for_new_street(store.town, line)
   } else {
     @street_name.trim()
   }
@@ -126,9 +128,7 @@ fn move_corner(from: Point, to: Point) {
 }
 
 fn refuse(reason: Str) {
-  toasts.show(
-    "{reason} A street has to go through each corner within {drawing.road_feet} ft of it."
-  )
+  toasts.show("{reason} A street has to go through each corner within {road_feet} ft of it.")
 }
 
 // Undo or another tab can take away what's being dragged, or the corner that's being drawn from.

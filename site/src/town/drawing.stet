@@ -1,16 +1,17 @@
-// Changes to the shape of the town.
+// Changes to the shape of the town: drawing a street, dragging a corner and deleting a block. An
+// edit goes where ./clearance lets it, and never leaves blocks that ./stacking would refuse to
+// open.
+import ./clearance {
+  block_within, in_order, is_hidden, landing, lines_through, passes_a_corner, way_along,
+}
 import ./geometry { Line, Point }
 import ./kept { keeps_the_rest, only_moves }
 import ./pins
-import ./town { Block, BlockId, Lane, Town, Turn, street_key }
+import ./stacking { has_no_stacked_blocks, lies_along, stacked_blocks }
+import ./town { Block, BlockId, Lane, Town, Turn }
 
-// A road is this wide on the map, so a street goes through each corner that it comes this near to.
-pub const road_feet = 70
-const road_width = F64(road_feet)
-
-// A block this many feet from another can still lie on it, and a shorter one is as good as lost.
-const slack_feet = 25
-const slack = F64(slack_feet)
+// A drag has to leave each block longer than this many feet, or the block is as good as lost.
+const shortest_block = 25.0
 
 // Corners are rounded to a foot, so one that's this near a block may be meant to be right on it.
 const rounding = 2.0
@@ -23,13 +24,14 @@ pub fn draw_street(edit town: Town, line: Line, street: Str) -> ignorable Bool {
   claim if has_no_stacked_blocks(old town) { has_no_stacked_blocks(town) }
 
   way = way_along(town, line, [landing(town, line.from), landing(town, line.to)])
-  unpaved = lines_through(way).filter(piece => not is_paved(town, piece))
-  if unpaved.any(piece => town.blocks.any((_, block) => runs_over(piece, block.line))) {
-    return false
-  }
+
+  // A piece that lies along a block is being drawn over, and adds nothing.
+  added = lines_through(way)
+    .filter(piece => not town.blocks.any((_, block) => lies_along(piece, block.line)))
+  if added.any(piece => is_hidden(town, piece)) { return false }
 
   var drawn = copy town
-  crossings = unpaved.flat_map(piece => crossings_on(town, piece).map(((_, point)) => point))
+  crossings = added.flat_map(piece => crossings_on(town, piece).map(((_, point)) => point))
   corners = in_order(line, way + crossings)
   laid = lay_street(edit drawn, corners, street)
   if passes_a_corner(drawn, laid, way: way) { return false }
@@ -54,7 +56,7 @@ fn lay_street(edit town: Town, corners: [Point], street: Str) -> List<BlockId> {
   for piece in lines_through(corners) {
     invariant keeps_the_rest(old town, town)
 
-    if are_linked(town, piece.from, piece.to) { continue }
+    if town.links(piece.from, piece.to) { continue }
     id = unused_id(town)
     town.blocks[id] = Block { street, line: piece }
     laid.push(id)
@@ -64,80 +66,6 @@ fn lay_street(edit town: Town, corners: [Point], street: Str) -> List<BlockId> {
 
   // Where the street goes right through an old crossing, only one of its blocks has been split.
   join_to_others(edit town, laid)
-}
-
-// The street's `ends` and each corner that it has to go through, in order. Bending to reach one
-// corner can bring it near another.
-fn way_along(town: Town, line: Line, ends: [Point]) -> List<Point> {
-  var way = in_order(line, ends + corners_passed(town, line))
-  loop {
-    passed = lines_through(way).flat_map(piece => corners_passed(town, piece))
-    if passed.all(corner => way.has(corner)) { return way }
-    way = in_order(line, way + passed)
-  }
-}
-
-// Each of the points once, in the order that the line passes them.
-fn in_order(line: Line, points: [Point]) -> List<Point> {
-  Set.of(points).keys().sorted_by(to => line.dot(Line { from: line.from, to }).to_int_clamped())
-}
-
-fn lines_through(points: [Point]) -> List<Line> {
-  var lines = List<Line>()
-  for i in 1..points.size { lines.push(Line { from: points[i - 1], to: points[i] }) }
-  lines
-}
-
-// The corners within a road's width of the line. One that's beyond an end doesn't count if a block
-// already joins it to that end.
-fn corners_passed(town: Town, line: Line) -> List<Point> {
-  town.corners().filter(corner => {
-    end = if corner.distance_to(line.from) < corner.distance_to(line.to) {
-      line.from
-    } else {
-      line.to
-    }
-
-    line.exact_distance_to(corner) <= road_width
-      and (line.is_alongside(corner) or not are_linked(town, corner, end))
-  })
-}
-
-// Whether one of a street's blocks still passes a corner, as it may where the street doubles back
-// or crosses another. One that's beyond its end is fine if it's on the street's `way` or blocks.
-fn passes_a_corner(town: Town, street: [BlockId], way: [Point] = []) -> Bool {
-  lines = street.map(id => town.block(id).line)
-  lines.any(line => corners_passed(town, line).any(corner => {
-    line.is_alongside(corner) or not (way.has(corner) or lines.any(it => it.has_end(corner)))
-  }))
-}
-
-fn are_linked(town: Town, a: Point, b: Point) -> Bool {
-  town.blocks.any(
-    (_, block) => block.line == Line { from: a, to: b } or block.line == Line { from: b, to: a }
-  )
-}
-
-// Whether the map would show the line as part of the other's road. One that goes across doesn't
-// count, however short it is.
-fn runs_over(line: Line, other: Line) -> Bool {
-  other.exact_distance_to(line.from) <= road_width
-    and other.exact_distance_to(line.to) <= road_width
-    and other.closest_to(line.from).distance_to(other.closest_to(line.to)) > line.length() / 2.0
-}
-
-// A line that carries straight on from a street takes its name. Any other gets a number.
-pub fn name_for(town: Town, line: Line) -> Text {
-  for id in town.blocks_at(line.from) {
-    block = town.block(id)
-    if block.line.toward(line.from).bend_into(line) == :straight { return block.street }
-  }
-
-  kind = if line.heading() is :north | :south { "Avenue" } else { "Street" }
-  taken = Set.of(town.blocks.map((_, block) => street_key(block.street)))
-  var number = 1
-  while taken.has(street_key("{kind} {number}")) { number += 1 }
-  "{kind} {number}"
 }
 
 // A corner that's put on another street joins it, and its blocks join those that they come to
@@ -163,7 +91,7 @@ pub fn move_corner(edit town: Town, corner: Point, target: Point) -> Bool {
   make_corner(edit moved, to, except: corner)
   dragged = moved.blocks_at(corner)
   far_ends = dragged.map(id => moved.block(id).line.toward(corner).from)
-  if far_ends.any(end => end.distance_to(to) <= slack) { return false }
+  if far_ends.any(end => end.distance_to(to) <= shortest_block) { return false }
 
   shift_corner(edit moved, corner, to)
   if not rejoin(edit moved, dragged) or not stacked_blocks(moved).is_empty() { return false }
@@ -177,7 +105,7 @@ pub fn move_corner(edit town: Town, corner: Point, target: Point) -> Bool {
 fn rejoin(edit town: Town, dragged: [BlockId]) -> Bool {
   claim keeps_the_rest(old town, town)
 
-  var streets = List<List<BlockId>>()
+  var bent = List<List<BlockId>>()
   for id in dragged {
     line = copy town.block(id).line
     way = way_along(town, line, [line.from, line.to])
@@ -190,22 +118,20 @@ fn rejoin(edit town: Town, dragged: [BlockId]) -> Bool {
       pieces.push(split(edit town, pieces[pieces.size - 1], corner))
     }
 
-    streets.push(pieces)
+    bent.push(pieces)
   }
 
-  if streets.any(pieces => pieces.any(id => runs_over_another(town, id))) { return false }
-  for edit pieces in streets {
+  if bent.any(pieces => pieces.any(id => is_hidden(town, town.block(id).line, except: id))) {
+    return false
+  }
+
+  for edit pieces in bent {
     invariant keeps_the_rest(old town, town)
 
     pieces = join_to_others(edit town, pieces)
   }
 
-  not streets.any(pieces => passes_a_corner(town, pieces))
-}
-
-fn runs_over_another(town: Town, id: BlockId) -> Bool {
-  line = town.block(id).line
-  town.blocks.any((other_id, other) => other_id != id and runs_over(line, other.line))
+  not bent.any(pieces => passes_a_corner(town, pieces))
 }
 
 fn shift_corner(edit town: Town, corner: Point, to: Point) {
@@ -252,15 +178,13 @@ fn join_to_others(edit town: Town, take waiting: List<BlockId>) -> List<BlockId>
 fn crossings_on(town: Town, line: Line) -> List<(BlockId, Point)> {
   var found = List<(BlockId, Point)>()
   for id, block in town.blocks {
-    if not shares_end(block.line, line) and line.crossing(block.line) is some(point) {
+    if not block.line.shares_end(line) and line.crossing(block.line) is some(point) {
       found.push((id, point))
     }
   }
 
   found
 }
-
-fn shares_end(a: Line, b: Line) -> Bool { a.has_end(b.from) or a.has_end(b.to) }
 
 pub fn remove_block(edit town: Town, id: BlockId) {
   claim not town.blocks.has(id)
@@ -281,86 +205,6 @@ pub fn remove_block(edit town: Town, id: BlockId) {
 }
 
 fn unused_id(town: Town) -> BlockId { (town.blocks.keys().max() else 0) + 1 }
-
-// Lines that part by more than a foot in ten are a fork, however short they are.
-fn leeway(line: Line) -> F64 { min(slack, line.length() / 10.0) }
-
-fn lies_along(line: Line, longer: Line) -> Bool {
-  could_reach(longer, line.from)
-    and longer.distance_to(line.from) <= leeway(line)
-    and longer.distance_to(line.to) <= leeway(line)
-}
-
-// Whether each line ends on the other, so that they share the stretch between those two ends. This
-// allows for rounding and no more, since an older page's tools could leave blocks 3 feet apart.
-fn overlaps(a: Line, b: Line) -> Bool { shares_from(a.from, a, b) or shares_from(a.to, a, b) }
-
-fn shares_from(end: Point, a: Line, b: Line) -> Bool {
-  could_reach(b, end) and not shares_end(a, b) and [b.from, b.to].any(other_end => {
-    apart = max(b.exact_distance_to(end), a.exact_distance_to(other_end))
-    apart <= min(rounding, leeway(Line { from: end, to: other_end }))
-  })
-}
-
-// Each edit compares every pair of blocks, and this rules out nearly all of them without measuring.
-fn could_reach(line: Line, point: Point) -> Bool {
-  is_about_between(point.x, line.from.x, line.to.x)
-    and is_about_between(point.y, line.from.y, line.to.y)
-}
-
-fn is_about_between(at: Int, a: Int, b: Int) -> Bool {
-  min(a, b) - slack_feet <= at <= max(a, b) + slack_feet
-}
-
-// A block that lay on another would let a route past that one's one-way and forbidden turns.
-pub spec fn has_no_stacked_blocks(town: Town) -> Bool {
-  every id, block in town.blocks {
-    every other_id, other in town.blocks {
-      id == other_id or not (lies_along(block.line, other.line) or overlaps(block.line, other.line))
-    }
-  }
-}
-
-// The blocks that lie on another, or under one, for all or part of their length.
-pub fn stacked_blocks(town: Town) -> List<BlockId> {
-  claim result.is_empty() == has_no_stacked_blocks(town)
-
-  town.blocks.keys().filter(id => {
-    line = town.block(id).line
-    town.blocks.any((other_id, other) => other_id != id and are_stacked(line, other.line))
-  })
-}
-
-fn are_stacked(a: Line, b: Line) -> Bool { lies_along(a, b) or lies_along(b, a) or overlaps(a, b) }
-
-fn is_paved(town: Town, line: Line) -> Bool {
-  town.blocks.any((_, block) => lies_along(line, block.line))
-}
-
-// Where a street that's aimed at this point ends: at a corner that's near it, or else on a block
-// that is. The corner `except` and its blocks are passed over.
-fn landing(town: Town, point: Point, except: Point? = none) -> Point {
-  spot = if block_within(road_width, town, point, except) is some(id) {
-    town.block(id).line.closest_to(point)
-  } else {
-    point
-  }
-
-  near = town.corners().filter(corner => {
-    corner != except and min(corner.distance_to(point), corner.distance_to(spot)) <= road_width
-  })
-
-  near.min_by(corner => corner.distance_to(point)) else spot
-}
-
-fn block_within(feet: F64, town: Town, point: Point, except: Point?) -> BlockId? {
-  near = town.blocks.keys().filter(id => {
-    line = town.block(id).line
-    line.from != except and line.to != except and line.exact_distance_to(point) <= feet
-  })
-
-  near.min_by(id => town.block(id).line.exact_distance_to(point))
-}
 
 // Splits the block that the point is on, unless there's a corner there other than `except`.
 fn make_corner(edit town: Town, point: Point, except: Point? = none) {

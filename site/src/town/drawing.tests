@@ -82,17 +82,6 @@ test "a town that has lost its yard doesn't get another from the next street tha
   expect town.yard is none
 }
 
-test "a line that carries straight on takes the street's name" {
-  expect name_for(square_town(), Line { from: at(5280, 0), to: at(6000, 50) }) == "Spur Ct"
-  expect name_for(square_town(), Line { from: at(5280, 0), to: at(5280, 900) }) == "Avenue 1"
-}
-
-test "a new street doesn't get a number that's taken in another spelling" {
-  var town = square_town()
-  town.block(2).street = "AVENUE  1"
-  expect name_for(town, Line { from: at(5280, 0), to: at(5280, 900) }) == "Avenue 2"
-}
-
 test "a moved corner takes the yard along, joins what it lands on, and can't fold a block away" {
   var town = square_town()
   expect not move_corner(edit town, at(5280, 0), at(2640, 10))
@@ -263,7 +252,7 @@ fn bridges_in(town: Town, or_nearly: Bool = false) -> List<Bridge> {
         a.line.crossing(b.line) else panic("these lines cross")
       } else {
         [a.line.from, a.line.to, b.line.from, b.line.to].first_where(end => {
-          or_nearly and max(a.line.distance_to(end), b.line.distance_to(end)) < 2.0
+          or_nearly and max(a.line.rounded_distance_to(end), b.line.rounded_distance_to(end)) < 2.0
         }) else continue
       }
 
@@ -305,7 +294,7 @@ test "no stroke makes a bridge, and an old one stays until one of its blocks is 
     for bridge in bridges_in(before) {
       if changed.has(bridge.over) or changed.has(bridge.under) { continue }
       expect bridge.is_among(are_there) or town.blocks.any((_, block) => {
-        changed.has(block.street) and block.line.distance_to(bridge.at) <= 25.0
+        changed.has(block.street) and block.line.rounded_distance_to(bridge.at) <= 25.0
       })
     }
   }
@@ -445,9 +434,9 @@ test "a drawn line is paved all the way, and no block is left on top of another"
     expect near[0].any(from => near[1].any(to => leads_through(town, line, [from], [], [to])))
 
     // Only a corner pulls the rest of it away.
-    if old_corners.any(corner => line.distance_to(corner) <= 141.0) { continue }
+    if old_corners.any(corner => line.rounded_distance_to(corner) <= 141.0) { continue }
     for point in [0.0, 0.3, 0.5, 0.9, 1.0].map(share => line.point_at(share)) {
-      expect town.blocks.any((_, block) => block.line.distance_to(point) <= 72.0)
+      expect town.blocks.any((_, block) => block.line.rounded_distance_to(point) <= 72.0)
     }
   }
 }

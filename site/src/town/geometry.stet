@@ -44,6 +44,7 @@ pub fn Line.toward(self, end: Point) -> Line {
 }
 
 pub fn Line.has_end(self, point: Point) -> Bool { @from == point or @to == point }
+pub fn Line.shares_end(self, other: Line) -> Bool { @has_end(other.from) or @has_end(other.to) }
 
 // The line's direction, in degrees clockwise from east.
 pub fn Line.degrees(self) -> F64 { @down().atan2(@across()).to_degrees() }
@@ -80,14 +81,16 @@ pub fn Line.closest_to(self, point: Point) -> Point {
   @point_at((along / max(@length() * @length(), 1.0)).clamp(0.0, 1.0))
 }
 
-pub fn Line.distance_to(self, point: Point) -> F64 { @closest_to(point).distance_to(point) }
+// How far the point is from the nearest spot on the line that a corner could be put at. That spot
+// is rounded to a foot, so this can be out by most of one. Use `exact_distance_to` where that
+// matters.
+pub fn Line.rounded_distance_to(self, point: Point) -> F64 { @closest_to(point).distance_to(point) }
 
 // Whether the point is beside the line, and not level with an end or beyond one.
 pub fn Line.is_alongside(self, point: Point) -> Bool {
   0.0 < @dot(Line { from: @from, to: point }) < @dot(self)
 }
 
-// This is `distance_to` without its rounding, which can be out by most of a foot.
 pub fn Line.exact_distance_to(self, point: Point) -> F64 {
   if @is_alongside(point) {
     @cross(Line { from: @from, to: point }).abs() / @length()

@@ -8,6 +8,20 @@ pub fn street_names(town: Town, blocks: [BlockId]) -> List<Text> {
   blocks.map(id => town.block(id).street).filter(street => seen.add(street_key(street)))
 }
 
+// A line that carries straight on from a street takes its name. Any other gets a number.
+pub fn name_for_new_street(town: Town, line: Line) -> Text {
+  for id in town.blocks_at(line.from) {
+    block = town.block(id)
+    if block.line.toward(line.from).bend_into(line) == :straight { return block.street }
+  }
+
+  kind = if line.heading() is :north | :south { "Avenue" } else { "Street" }
+  taken = Set.of(town.blocks.map((_, block) => street_key(block.street)))
+  var number = 1
+  while taken.has(street_key("{kind} {number}")) { number += 1 }
+  "{kind} {number}"
+}
+
 pub type Landmark = street(Text) | yard | dead_end | fork | bend
 
 pub fn Landmark.label(self) -> Text {

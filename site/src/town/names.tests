@@ -1,4 +1,5 @@
 import random
+import ./fixtures { at, square_town }
 import ./scribbles { close_some, furnish, plain_spelling, scribbled_town, winding_town }
 
 fn words_for(town: Town, turn: Turn) -> (Text, Text) {
@@ -40,4 +41,17 @@ test "each curb has a name of its own, with a number only if it needs one" (seed
   furnish(edit town, edit rng)
   close_some(edit town, edit rng)
   expect labels_in(town) == labels
+}
+
+test "a line that carries straight on takes the street's name" {
+  expect name_for_new_street(square_town(), Line { from: at(5280, 0), to: at(6000, 50) })
+    == "Spur Ct"
+  expect name_for_new_street(square_town(), Line { from: at(5280, 0), to: at(5280, 900) })
+    == "Avenue 1"
+}
+
+test "a new street doesn't get a number that's taken in another spelling" {
+  var town = square_town()
+  town.block(2).street = "AVENUE  1"
+  expect name_for_new_street(town, Line { from: at(5280, 0), to: at(5280, 900) }) == "Avenue 2"
 }

@@ -1,10 +1,11 @@
 // Towns that are drawn at random, with the editor's own functions. They have forks, loops, bridges
 // and very short blocks, and their streets share a few names.
 import random { Rng }
-import ./drawing { draw_street, move_corner, remove_block, stacked_blocks }
+import ./drawing { draw_street, move_corner, remove_block }
 import ./geometry { Line, Point }
 import ./pins { Pin }
 import ./signs { Day, Hours, Sign }
+import ./stacking { stacked_blocks }
 import ./sweeper { Sweeper }
 import ./town { Block, BlockId, Town, Traffic }
 
@@ -50,7 +51,8 @@ pub fn Stroke.apply(self, edit town: Town) -> Bool {
 pub fn add_bridge(edit town: Town, edit rng: Rng) {
   corners = town.corners()
   line = Line { from: rng.choice(corners) else return, to: one_of(corners, edit rng) }
-  if corners.count(corner => line.distance_to(corner) <= 25.0) != 2 or line.length() < 100.0 {
+  if corners.count(corner => line.rounded_distance_to(corner) <= 25.0) != 2
+      or line.length() < 100.0 {
     return
   }
 

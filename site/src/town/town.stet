@@ -115,6 +115,13 @@ pub fn Town.blocks_at(self, corner: Point) -> List<BlockId> {
   found
 }
 
+// Whether a block runs from one of these corners to the other.
+pub fn Town.links(self, a: Point, b: Point) -> Bool {
+  @blocks.any(
+    (_, block) => block.line == Line { from: a, to: b } or block.line == Line { from: b, to: a }
+  )
+}
+
 // A corner whose other blocks are all closed counts as one.
 fn Town.is_dead_end(self, lane: Lane) -> Bool {
   corner = @line_of(lane).to
