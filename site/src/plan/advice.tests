@@ -9,6 +9,7 @@ import ../town/sample { sample_town }
 import ../town/scribbles { add_sweepers }
 import ../town/signs { Hours }
 import ../town/sweeper { Settings }
+import ./rank { Rank }
 import ./week { plan_week }
 
 fn stray_spur() -> Town {
@@ -153,9 +154,9 @@ test "but not if it only saves driving" {
   for curb in curbs_of(1) { town.post(curb, sign(10, 11)) }
   town.sweepers[1].settings = Settings { can_u_turn: true, shift: sign(6, 9).hours }
   before = plan_week(Project { town })
-  expect before.on(:monday).dispatch.rank() == (0, 0, 1, 5280)
+  expect before.on(:monday).dispatch.rank() == Rank { sent_out: 1, driving: 5280 }
 
   for curb in curbs_of(1) { town.post(curb, town.sign_at(right(2))) }
-  expect plan_week(Project { town }).on(:monday).dispatch.rank() == (0, 0, 2, 0)
+  expect plan_week(Project { town }).on(:monday).dispatch.rank() == Rank { sent_out: 2 }
   expect advice_for(before).is_empty()
 }

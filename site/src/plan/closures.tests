@@ -7,6 +7,7 @@ import ../town/pins { Pin }
 import ../town/town { BlockId, Town, Turn }
 import ./lineup { alone }
 import ./project { Project }
+import ./rank { Rank }
 import ./week { DayPlan, Week, plan_week }
 
 fn monday_in(town: Town) -> DayPlan { plan_week(Project { town }).on(:monday) }
@@ -46,14 +47,15 @@ test "a closed block's curbs are missed, even if a saved order that's up to date
 test "nobody goes out if the yard is shut in, or if every block is closed" {
   expect monday_in(with_closed(bypass_town(), [1])).misses.map(miss => miss.reason)
     == [:no_way_there, :no_way_there]
-  expect monday_in(with_closed(long_town(sweepers: 2), [1, 2])).dispatch.rank() == (0, 4, 0, 0)
+  expect monday_in(with_closed(long_town(sweepers: 2), [1, 2])).dispatch.rank()
+    == Rank { missed: 4 }
 }
 
 test "a pin that has a closed curb is set aside, and is kept again once the block reopens" {
   var town = long_town(sweepers: 2)
   town.pins = [Pin { day: :monday, curbs: [left(2), left(1), right(2)], sweeper: 2 }]
   closed = with_only_closed(plan_week(Project { town }), [1])
-  expect closed.on(:monday).dispatch.rank() == (1, 2, 1, 0)
+  expect closed.on(:monday).dispatch.rank() == Rank { broken_pins: 1, missed: 2, sent_out: 1 }
 
   reopened = with_only_closed(closed, [])
   expect reopened.project.town == town and reopened.on(:monday).dispatch.keeps(town.pins[0])

@@ -7,6 +7,7 @@ import ./dispatch { Dispatch }
 import ./lineup { Lineup }
 import ./network { Networks }
 import ./problem { Problem, Stop, curbs_in }
+import ./rank { Rank }
 import ./room { has_room, is_full, is_tidy, topped_up }
 import ./schedule { schedule }
 import ./search { improve, mend }
@@ -78,7 +79,7 @@ fn Search.problem_for(
   Problem(@town, sweeper, @networks.of(sweeper), @day, pins, earlier, is_thorough: @is_thorough)
 }
 
-fn Search.rank_of(self, lineup: Lineup) -> (Int, Int, Int, Int) {
+fn Search.rank_of(self, lineup: Lineup) -> Rank {
   @trial_of(@town.working_on(@day), lineup).dispatch.rank()
 }
 
@@ -171,10 +172,7 @@ fn Search.with_best_crew(self, take found: Lineup, effort: Int) -> Lineup {
         .map(crew => @trial_of(crew, @with_crew(crew, best.lineup, effort / quick_try)))
         .min_by(trial => trial.dispatch.rank())
       else continue
-    if (quick.dispatch.broken_pins(), quick.dispatch.missed.size - reach)
-        > (best.dispatch.broken_pins(), best.dispatch.missed.size) {
-      continue
-    }
+    if quick.dispatch.rank().at_best(more_curbs: reach) > best.dispatch.rank() { continue }
 
     full = @trial_of(quick.crew, @with_crew(quick.crew, quick.lineup, effort))
     best = [best, quick, full].min_by(trial => trial.dispatch.rank()) else panic("there are three")

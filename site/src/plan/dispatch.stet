@@ -3,6 +3,7 @@ import ../town/pins { Pin }
 import ../town/signs { Day }
 import ../town/town { Curb, Town }
 import ./problem { yard_stop_cost }
+import ./rank { Rank }
 import ./route { Route, Step, is_posted }
 
 // A sweeper that's off, or stays in the yard, has a route with no steps.
@@ -83,8 +84,11 @@ pub fn Dispatch.keeps(self, pin: Pin) -> Bool {
 
 pub fn Dispatch.broken_pins(self) -> Int { @town.pins_on(@day).count(pin => not @keeps(pin)) }
 
-// Less is better. Pins matter most, then misses, then the sweepers that go out, and then driving.
-pub fn Dispatch.rank(self) -> (Int, Int, Int, Int) {
-  driving = @brushes_up_feet() + @yard_trips() * yard_stop_cost
-  (@broken_pins(), @missed.size, @sent_out(), driving)
+pub fn Dispatch.rank(self) -> Rank {
+  Rank {
+    broken_pins: @broken_pins(),
+    missed: @missed.size,
+    sent_out: @sent_out(),
+    driving: @brushes_up_feet() + @yard_trips() * yard_stop_cost,
+  }
 }

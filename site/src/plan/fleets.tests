@@ -14,6 +14,7 @@ import ./lineup { Lineup }
 import ./network { Networks }
 import ./problem { Stop }
 import ./project { Project }
+import ./rank { Rank }
 import ./schedule { schedule }
 import ./week { Week, plan_week }
 
@@ -35,7 +36,7 @@ test "when the hours are too short for one sweeper, two take a street each" {
   monday = monday_in(long_town(minutes: 40, sweepers: 2))
   expect monday.routes.map(route => route.swept()).sorted_by(curbs => curbs[0].block)
     == [[right(1), left(1)], [right(2), left(2)]]
-  expect monday.rank() == (0, 0, 2, 0)
+  expect monday.rank() == Rank { sent_out: 2 }
 }
 
 test "a sweeper whose tank is too small stays in the yard" {
@@ -67,13 +68,13 @@ test "one sweeper does all of a pin, even if that makes both drive further" {
   town.pins = [Pin { day: :monday, curbs: [right(1), right(2)] }]
   monday = monday_in(town)
   expect monday.routes.any(route => route.swept() == [right(1), right(2)])
-  expect monday.rank() == (0, 0, 2, 4 * 5280)
+  expect monday.rank() == Rank { sent_out: 2, driving: 4 * 5280 }
 }
 
 test "a pin that takes two sweepers isn't kept, and its curbs are still swept" {
   var town = long_town(minutes: 40, sweepers: 2)
   town.pins = [Pin { day: :monday, curbs: [right(1), left(1), right(2)] }]
-  expect monday_in(town).rank() == (1, 0, 2, 0)
+  expect monday_in(town).rank() == Rank { broken_pins: 1, sent_out: 2 }
 }
 
 test "two sweepers miss none of the owner's grid, and a third stays in the yard" {
@@ -97,15 +98,15 @@ test "a pin for one sweeper is kept only by that one, until it's removed" {
   town.pins = [Pin { day: :monday, curbs: [right(2), left(2)], sweeper: 2 }]
   pinned = after(plan_week(Project { town: long_town(sweepers: 2) }), it => it = copy town)
   expect counts(pinned.on(:monday).dispatch) == [0, 4]
-  expect pinned.on(:monday).dispatch.rank() == (0, 0, 1, 0)
+  expect pinned.on(:monday).dispatch.rank() == Rank { sent_out: 1 }
 
   off = after(pinned, it => it.sweepers[1].days = [:tuesday])
   expect counts(off.on(:monday).dispatch) == [4, 0]
-  expect off.on(:monday).dispatch.rank() == (1, 0, 1, 0)
+  expect off.on(:monday).dispatch.rank() == Rank { broken_pins: 1, sent_out: 1 }
 
   removed = after(off, it => it.set_fleet([it.sweepers[0]]))
   expect removed.project.town.pins.map(pin => pin.sweeper) == [none]
-  expect removed.on(:monday).dispatch.rank() == (0, 0, 1, 0)
+  expect removed.on(:monday).dispatch.rank() == Rank { sent_out: 1 }
 }
 
 test "a pin that its sweeper can't do goes to another, and isn't kept" {
@@ -122,7 +123,7 @@ test "a pin for any sweeper makes way for one that has to have that sweeper" {
     Pin { day: :monday, curbs: [right(2), left(2)], sweeper: 1 },
   ]
   monday = plan_week(Project { town }, effort: 0).on(:monday).dispatch
-  expect monday.rank() == (0, 0, 2, 0) and monday.routes[0].swept() == [right(2), left(2)]
+  expect monday.rank() == Rank { sent_out: 2 } and monday.routes[0].swept() == [right(2), left(2)]
 }
 
 test "of two pins that clash, the one that would cause misses is broken" {
@@ -230,8 +231,9 @@ fn expect_best_lineup(quirks: [Quirk], seed: u32) {
   add_sweepers(edit town, edit rng)
 
   monday = monday_in(town)
-  expect monday.rank() == rank_by_hand(monday)
-  expect monday.rank() == best_rank(town, Networks(town), Lineup {}, 0)
+  (broken_pins, missed, sent_out, driving) = rank_by_hand(monday)
+  expect monday.rank() == Rank { broken_pins, missed, sent_out, driving }
+  expect rank_by_hand(monday) == best_rank(town, Networks(town), Lineup {}, 0)
 }
 
 test "on a day of up to four curbs, a fleet does as well as by trying every lineup" (

@@ -1,5 +1,6 @@
 import ../town/fixtures { backward, forward, left, long_town, right, sign, square_town }
 import ./lineup { alone }
+import ./rank { Rank }
 
 test "the sweeper leaves just in time, waits for later hours, and takes its time in the yard" {
   var town = square_town()
@@ -29,7 +30,8 @@ test "each sweeper goes at its own speed, and the day's misses are what none of 
   dispatch = schedule(town, Networks(town), :monday, lineup) else panic("these stops can be made")
   expect dispatch.routes.map(route => route.steps.map(step => step.end / 60 - 480))
     == [[15, 30], [], [10, 14]]
-  expect dispatch.missed == [left(2)] and dispatch.rank() == (0, 1, 2, 5280)
+  expect dispatch.missed == [left(2)]
+    and dispatch.rank() == Rank { missed: 1, sent_out: 2, driving: 5280 }
 }
 
 test "two sweepers can't both sweep a curb, and one that's off can't sweep any" {

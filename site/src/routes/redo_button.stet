@@ -42,21 +42,12 @@ action redo_rest(planned: Week, day: Day) {
 }
 
 fn gain_text(before: Dispatch, after: Dispatch) -> Text {
-  rescued = before.missed.size - after.missed.size
   saved = before.brushes_up_feet() - after.brushes_up_feet()
-  if after.broken_pins() < before.broken_pins() { return "keeps more of the pins" }
-  if rescued > 0 {
-    return "sweeps {rescued.with_noun("more curb", "more curbs")}"
-  }
-
-  spared = before.sent_out() - after.sent_out()
-  if spared > 0 {
-    return "sends out {spared.with_noun("sweeper", "sweepers")} fewer"
-  }
-
-  if saved > 0 {
-    "has {distance_text(saved)} less with the brushes up"
-  } else {
-    "has fewer trips to the yard"
+  match after.rank().gain_over(before.rank()) {
+    :kept_pins => "keeps more of the pins"
+    :swept_curbs(count) => "sweeps {count.with_noun("more curb", "more curbs")}"
+    :spared_sweepers(count) => "sends out {count.with_noun("sweeper", "sweepers")} fewer"
+    :less_driving if saved > 0 => "has {distance_text(saved)} less with the brushes up"
+    :less_driving => "has fewer trips to the yard"
   }
 }
