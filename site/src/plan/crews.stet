@@ -6,6 +6,7 @@ import ../town/town { Town }
 import ./dispatch { Dispatch }
 import ./lineup { Lineup }
 import ./network { Networks }
+import ./pin_trips { Trips, choices_for, has_unusual_choice }
 import ./problem { Problem, Stop, curbs_in }
 import ./rank { Rank }
 import ./room { has_room, is_full, is_tidy, topped_up }
@@ -34,17 +35,11 @@ pub fn search_day(
   if not search.may_keep_more_pins(found) { return found }
 
   // A pin that has a new way can crowd out others, so this search doesn't replace the first.
-  again = Search { ..search, is_thorough: true }.starting_from(found, effort)
+  again = Search { ..search, trips: :usual_and_quickest }.starting_from(found, effort)
   if search.rank_of(again) < search.rank_of(found) { again } else { found }
 }
 
-data Search {
-  town: read Town,
-  networks: read Networks,
-  day: Day,
-  seed: Int,
-  is_thorough: Bool = false,
-}
+data Search { town: read Town, networks: read Networks, day: Day, seed: Int, trips: Trips = :usual }
 
 fn Search.starting_from(self, earlier: Lineup, effort: Int) -> Lineup {
   claim is_full(@town, @networks, @day, result) and is_tidy(@town, result)
@@ -65,8 +60,8 @@ fn Search.may_keep_more_pins(self, lineup: Lineup) -> Bool {
   })
 
   not broken.is_empty() and working.any(sweeper => {
-    problem = @problem_for(sweeper, [])
-    broken.any(pin => problem.has_another_way(pin))
+    problem = Problem(@town, sweeper, @networks.of(sweeper), @day)
+    broken.any(pin => has_unusual_choice(problem, pin))
   })
 }
 
@@ -76,7 +71,9 @@ fn Search.problem_for(
   pins: List<Pin>,
   earlier: List<Stop> = [],
 ) -> Problem {
-  Problem(@town, sweeper, @networks.of(sweeper), @day, pins, earlier, is_thorough: @is_thorough)
+  var problem = Problem(@town, sweeper, @networks.of(sweeper), @day)
+  problem.add_jobs(pins, (it, pin) => choices_for(it, pin, @trips, earlier))
+  problem
 }
 
 fn Search.rank_of(self, lineup: Lineup) -> Rank {

@@ -58,18 +58,8 @@ spec fn is_stay_in_yard(settings: Settings, stretch: Stretch, minutes: Int) -> B
     and stretch.timing.latest_start == settings.shift.until * 60
 }
 
-// A pin is one job, and so is each other curb that's due, unless it's closed. `earlier` is the
-// day's last order. Sweepers that are given the same pins number their jobs alike. If it
-// `is_thorough`, a pin may also be done in its quickest way.
-pub fn Problem.new(
-  town: Town,
-  sweeper: Sweeper,
-  network: Network,
-  day: Day,
-  pins: List<Pin> = [],
-  earlier: List<Stop> = [],
-  is_thorough: Bool = false,
-) -> Problem {
+// It has no jobs yet, but can already say whether some stops could be made.
+pub fn Problem.new(town: Town, sweeper: Sweeper, network: Network, day: Day) -> Problem {
   claim identical(result.town, town) and identical(result.network, network) and result.day == day
   claim identical(result.sweeper, sweeper)
 
@@ -85,94 +75,24 @@ pub fn Problem.new(
   stretch = Stretch { ..home, timing: dumping, cost: yard_stop_cost }
   pieces: List<Piece> = [Piece { job: none, stops: [:yard], stretch }]
 
-  var problem = Problem { town, sweeper, network, day, capacity: settings.capacity(), home, pieces }
-  var loose = town.curbs_due(day).filter(curb => not town.block(curb.block).is_closed)
+  Problem { town, sweeper, network, day, capacity: settings.capacity(), home, pieces }
+}
+
+// A pin is one job, to be done by any of the lists of stops that `choices_for` gives. So is each
+// other curb that's due, unless it's closed. Sweepers that are given the same pins number their
+// jobs alike.
+pub fn Problem.add_jobs(edit self, pins: [Pin], choices_for: fn(Problem, Pin) -> List<List<Stop>>) {
+  var loose = @town.curbs_due(@day).filter(curb => not @town.block(curb.block).is_closed)
   for pin in pins {
     // A pin that has a closed curb can't be kept. A file that was edited by hand could also pin a
     // curb twice, or one that isn't due.
     rest = loose.filter(curb => not pin.curbs.has(curb))
     if rest.size + pin.curbs.size != loose.size { continue }
-    var choices = problem.choices_for(pin, earlier)
-    if is_thorough and problem.quickest_stops(pin) is some(stops) { choices.push(stops) }
-    problem.add_job(pin.curbs, choices, broken_pin_cost)
+    @add_job(pin.curbs, choices_for(self, pin), broken_pin_cost)
     loose = rest
   }
 
-  for curb in loose { problem.add_job([curb], [[:curb(curb)]], missed_curb_cost) }
-  problem
-}
-
-// A pin may break off for the yard wherever it did before, or first do so before any one curb.
-fn Problem.choices_for(self, pin: Pin, earlier: [Stop]) -> List<List<Stop>> {
-  if not pin.is_open_to(@sweeper.id) { return [] }
-
-  stops = pin.curbs.map(curb => Stop.curb(curb))
-  var choices = List<List<Stop>>()
-  for at in 1..=stops.size {
-    choices.push(@with_yard_stops(stops, first_before: at) else continue)
-  }
-
-  from = earlier.find(stops.first() else return []) else return choices
-  to = from + (earlier[from..].find(stops[stops.size - 1]) else return choices)
-  if earlier[from..=to].filter(stop => stop != :yard) == stops { choices.push(earlier[from..=to]) }
-  choices
-}
-
-// Adds a stop in the yard at `first_before`, and wherever else the sweeper couldn't go on.
-fn Problem.with_yard_stops(self, stops: [Stop], first_before: Size = 0) -> List<Stop>? {
-  var so_far = @home, all = List<Stop>()
-  for at, stop in stops {
-    next = try @stretch_at(stop)
-    if at == first_before or @join(so_far, next) is none {
-      so_far = try @join(so_far, @pieces[yard_piece].stretch)
-      all.push(:yard)
-    }
-
-    so_far = try @join(so_far, next)
-    all.push(stop)
-  }
-
-  all
-}
-
-// The first of a pin's curbs, swept from the start of the shift and ending in the yard.
-data Progress { stops: List<Stop>, stretch: Stretch }
-
-// The stops that get a pin done soonest, or none if no trips to the yard would get it done. The
-// yard empties the hopper and fills the tank, so of the ways to be there after the same curb, only
-// the soonest is worth going on from.
-fn Problem.quickest_stops(self, pin: Pin) -> List<Stop>? {
-  if not pin.is_open_to(@sweeper.id) { return none }
-
-  stops = pin.curbs.map(curb => Stop.curb(curb))
-  stretches = stops.map(stop => @stretch_at(stop))
-  var soonest = List<Progress?>.filled(stops.size + 1, none)
-  soonest[0] = Progress { stops: [], stretch: @home }
-  for from in 0..stops.size {
-    start = soonest[from].take() else continue
-    var so_far = start.stretch
-    for to in from + 1..=stops.size {
-      so_far = @join_if_any(so_far, stretches[to - 1]) else break
-      is_last = to == stops.size
-      stretch =
-        @join(so_far, if is_last { @home } else { @pieces[yard_piece].stretch }) else continue
-      if soonest[to] is some(best) and not ends_sooner(stretch, best.stretch) { continue }
-
-      trip: List<Stop> = if is_last { [] } else { [:yard] }
-      soonest[to] = Progress { stops: start.stops + stops[from..to] + trip, stretch }
-    }
-  }
-
-  soonest[stops.size]?.stops
-}
-
-fn ends_sooner(a: Stretch, b: Stretch) -> Bool {
-  (a.timing.earliest_end, a.cost) < (b.timing.earliest_end, b.cost)
-}
-
-// Whether being thorough gives the sweeper a way to do the pin that it wouldn't otherwise have.
-pub fn Problem.has_another_way(self, pin: Pin) -> Bool {
-  @quickest_stops(pin) is some(stops) and not @choices_for(pin, []).has(stops)
+  for curb in loose { @add_job([curb], [[:curb(curb)]], missed_curb_cost) }
 }
 
 // Each of the `choices` is one list of stops that would get the job done.

@@ -4,9 +4,15 @@ import ./network { Network }
 import ./problem { JobId, Stop }
 import ./tour { Tour }
 
+fn monday_problem(town: Town, network: Network) -> Problem {
+  var problem = Problem(town, town.sweepers[0], network, :monday)
+  problem.add_jobs([], (_, _) => [])
+  problem
+}
+
 fn best_stops(town: Town) -> List<Stop> {
   network = Network(town, town.sweepers[0].settings)
-  crew = [Problem(town, town.sweepers[0], network, :monday)]
+  crew = [monday_problem(town, network)]
   improve(crew, mend(crew, Lineup {}), seed: 1, rounds_per_job: 20).lineup(crew).of(1)
 }
 
@@ -29,7 +35,7 @@ test "earlier hours come first, however far away" {
 test "an earlier order is followed, without its repeats or the curbs that are no longer due" {
   town = inside_posted()
   network = Network(town, town.sweepers[0].settings)
-  problem = Problem(town, town.sweepers[0], network, :monday)
+  problem = monday_problem(town, network)
   var done = Set<JobId>()
   tour = Tour.following(problem, [3, 9, 1, 3].map(id => Stop.curb(right(id))), edit done)
   expect problem.stops_of(tour.pieces) == [:curb(right(3)), :curb(right(1))]
