@@ -6,7 +6,6 @@ import ../town/signs { Day, Sign, minutes_per_day }
 import ../town/town { BlockId, Curb, Town, curbs_of, street_key }
 import ./network { Networks }
 import ./project { Project }
-import ./schedule { schedule }
 import ./week { Week }
 
 // A shorter detour isn't worth changing a sign for.
@@ -124,13 +123,13 @@ fn tried(planned: Week, networks: Networks, take advice: Advice, effort: Int = 0
   for day in Day.all {
     if not advice.posted.days.has(day) and not advice.proposed.days.has(day) { continue }
     rest = planned.project.order_on(day).lineup.without(advice.curbs)
-    lineup = search_day(town, networks, day, rest, effort)
-    (before, after) = (planned.on(day).dispatch, try schedule(town, networks, day, lineup))
+    found = try search_day(town, networks, day, rest, effort)
+    (before, after) = (planned.on(day).dispatch, found.dispatch)
     if after.broken_pins() > before.broken_pins() { return none }
     advice.feet_saved += before.brushes_up_feet() - after.brushes_up_feet()
     advice.misses_saved += before.missed.size - after.missed.size
     advice.more_sent_out += after.sent_out() - before.sent_out()
-    advice.orders.push((day, lineup))
+    advice.orders.push((day, found.lineup))
   }
 
   if advice.more_sent_out > 0 and advice.misses_saved <= 0 { none } else { advice }

@@ -8,7 +8,6 @@ import ./lineup { Lineup }
 import ./network { Networks }
 import ./pin_trips { Trips, choices_for, has_unusual_choice }
 import ./problem { Problem, Stop, curbs_in }
-import ./rank { Rank }
 import ./room { has_room, is_full, is_tidy, topped_up }
 import ./schedule { schedule }
 import ./search { improve, mend }
@@ -19,6 +18,18 @@ const quick_try = 10
 // A full search may fit in this many more curbs than a quick try did, and one in eight besides.
 const within_reach = 2
 
+// A lineup, and the routes that it gives.
+pub data Trial { lineup: Lineup, dispatch: Dispatch }
+
+spec fn is_finished(town: Town, networks: Networks, day: Day, trial: Trial) -> Bool {
+  is_full(town, networks, day, trial.lineup)
+    and is_tidy(town, trial.lineup)
+    and not has_room(town, networks, day, trial.lineup)
+    and schedule(town, networks, day, trial.lineup) is some(made)
+    and identical(made, trial.dispatch)
+}
+
+// Returns none only if the routes that it ends with break a rule.
 pub fn search_day(
   town: Town,
   networks: Networks,
@@ -26,40 +37,35 @@ pub fn search_day(
   earlier: Lineup,
   effort: Int,
   seed: Int = 1,
-) -> Lineup {
-  claim is_full(town, networks, day, result) and is_tidy(town, result)
-  claim not has_room(town, networks, day, result)
+) -> Trial? {
+  claim if result is some(found) { is_finished(town, networks, day, found) }
 
-  search = Search { town, networks, day, seed }
-  found = search.starting_from(earlier, effort)
-  if not search.may_keep_more_pins(found) { return found }
+  search = Search { town, networks, day, seed, trips: :usual }
+  first = try search.starting_from(earlier, effort)
+  if not search.has_untried_trips(first.dispatch) { return first }
 
-  // A pin that has a new way can crowd out others, so this search doesn't replace the first.
-  again = Search { ..search, trips: :usual_and_quickest }.starting_from(found, effort)
-  if search.rank_of(again) < search.rank_of(found) { again } else { found }
+  // A pin that has a new choice can crowd out others, so this search doesn't replace the first.
+  second = try Search { ..search, trips: :usual_and_quickest }.starting_from(first.lineup, effort)
+  if second.dispatch.rank() < first.dispatch.rank() { second } else { first }
 }
 
-data Search { town: read Town, networks: read Networks, day: Day, seed: Int, trips: Trips = :usual }
+data Search { town: read Town, networks: read Networks, day: Day, seed: Int, trips: Trips }
 
-fn Search.starting_from(self, earlier: Lineup, effort: Int) -> Lineup {
-  claim is_full(@town, @networks, @day, result) and is_tidy(@town, result)
-  claim not has_room(@town, @networks, @day, result)
+fn Search.starting_from(self, earlier: Lineup, effort: Int) -> Trial? {
+  claim if result is some(found) { is_finished(@town, @networks, @day, found) }
 
   working = @town.working_on(@day)
   var lineup = @with_crew(working, earlier, effort)
   if effort > 0 { lineup = @with_best_pins(lineup, effort) }
   if working.size > 1 and effort > 0 { lineup = @with_best_crew(lineup, effort) }
-  topped_up(@town, @networks, @day, lineup)
+  lineup = topped_up(@town, @networks, @day, lineup)
+  Trial { dispatch: try schedule(@town, @networks, @day, lineup), lineup }
 }
 
-// Whether the lineup breaks a pin that some sweeper could do with other trips to the yard.
-fn Search.may_keep_more_pins(self, lineup: Lineup) -> Bool {
-  working = @town.working_on(@day)
-  broken = @town.pins_on(@day).filter(pin => {
-    not working.any(sweeper => pin.is_kept_by(sweeper.id, curbs_in(lineup.of(sweeper.id))))
-  })
-
-  not broken.is_empty() and working.any(sweeper => {
+// Whether a pin that these routes break could be done with trips to the yard that aren't the usual.
+fn Search.has_untried_trips(self, dispatch: Dispatch) -> Bool {
+  broken = @town.pins_on(@day).filter(pin => not dispatch.keeps(pin))
+  not broken.is_empty() and @town.working_on(@day).any(sweeper => {
     problem = Problem(@town, sweeper, @networks.of(sweeper), @day)
     broken.any(pin => has_unusual_choice(problem, pin))
   })
@@ -74,10 +80,6 @@ fn Search.problem_for(
   var problem = Problem(@town, sweeper, @networks.of(sweeper), @day)
   problem.add_jobs(pins, (it, pin) => choices_for(it, pin, @trips, earlier))
   problem
-}
-
-fn Search.rank_of(self, lineup: Lineup) -> Rank {
-  @trial_of(@town.working_on(@day), lineup).dispatch.rank()
 }
 
 // A pin that can't be kept is set aside, so that its curbs are still swept if they can be.
@@ -118,12 +120,10 @@ fn handed_over(earlier: Lineup, crew: [Sweeper]) -> Lineup {
   lineup
 }
 
-data Trial { crew: List<Sweeper>, lineup: Lineup, dispatch: Dispatch }
-
-fn Search.trial_of(self, crew: [Sweeper], take lineup: Lineup) -> Trial {
+fn Search.trial_of(self, take lineup: Lineup) -> Trial {
   dispatch =
     schedule(@town, @networks, @day, lineup) else panic("the search proposed an illegal route")
-  Trial { crew, lineup, dispatch }
+  Trial { lineup, dispatch }
 }
 
 // When pins clash, the search can't tell which is best to break, since it places a pin's curbs only
@@ -132,13 +132,12 @@ fn Search.with_best_pins(self, take found: Lineup, effort: Int) -> Lineup {
   (working, pins) = (@town.working_on(@day), @town.pins_on(@day))
   if pins.size < 2 { return found }
 
-  var best = @trial_of(working, found)
-  if pins.all(pin => best.dispatch.keeps(pin) or not @could_keep(pin)) { return best.lineup }
+  var best = @trial_of(found)
+  if pins.all(pin => best.dispatch.keeps(pin) or not @fits_an_empty_day(pin)) { return best.lineup }
 
   for pin in pins {
     if not best.dispatch.keeps(pin) { continue }
-    other =
-      @trial_of(working, @with_crew(working, best.lineup, effort / quick_try, aside: copy pin))
+    other = @trial_of(@with_crew(working, best.lineup, effort / quick_try, aside: copy pin))
     if other.dispatch.rank() < best.dispatch.rank() { best = other }
   }
 
@@ -146,7 +145,7 @@ fn Search.with_best_pins(self, take found: Lineup, effort: Int) -> Lineup {
 }
 
 // Whether some sweeper could keep the pin if it had nothing else to do.
-fn Search.could_keep(self, pin: Pin) -> Bool {
+fn Search.fits_an_empty_day(self, pin: Pin) -> Bool {
   @town.working_on(@day).any(sweeper => {
     problem = @problem_for(sweeper, [copy pin])
     problem.jobs.any(job => job.curbs == pin.curbs and not job.ways.is_empty())
@@ -158,20 +157,20 @@ fn Search.could_keep(self, pin: Pin) -> Bool {
 // the most promising of each size is searched in full.
 fn Search.with_best_crew(self, take found: Lineup, effort: Int) -> Lineup {
   working = @town.working_on(@day)
-  var best = @trial_of(working, found)
+  var best = @trial_of(found)
   reach = within_reach + @town.curbs_due(@day).size / 8
   for size in 1..working.size {
     out = working.filter(sweeper => not best.lineup.of(sweeper.id).is_empty())
     if size > out.size { break }
 
     crews = crews_of(working, size).filter(crew => crew != out and @is_worth_trying(crew))
-    quick = crews
-        .map(crew => @trial_of(crew, @with_crew(crew, best.lineup, effort / quick_try)))
-        .min_by(trial => trial.dispatch.rank())
+    (crew, quick) = crews
+        .map(it => (it, @trial_of(@with_crew(it, best.lineup, effort / quick_try))))
+        .min_by(((_, trial)) => trial.dispatch.rank())
       else continue
     if quick.dispatch.rank().at_best(more_curbs: reach) > best.dispatch.rank() { continue }
 
-    full = @trial_of(quick.crew, @with_crew(quick.crew, quick.lineup, effort))
+    full = @trial_of(@with_crew(crew, quick.lineup, effort))
     best = [best, quick, full].min_by(trial => trial.dispatch.rank()) else panic("there are three")
   }
 

@@ -1,12 +1,11 @@
 // A second, longer look for better routes round a day's pins.
 import ../town/signs { Day }
-import ./crews { search_day }
+import ./crews { Trial, search_day }
 import ./dispatch { Dispatch }
 import ./lineup { Lineup }
 import ./network { Networks }
 import ./project { Project }
 import ./room { is_full, is_tidy }
-import ./schedule { schedule }
 import ./week { Week, is_saved_in, plan_week }
 
 const effort = 60
@@ -37,10 +36,10 @@ pub fn redo_day(planned: Week, day: Day, seed: Int) -> Redone? {
   networks = Networks(town)
   starts: List<Lineup> = [planned.project.order_on(day).lineup, Lineup {}]
   found = starts.filter_map(earlier => {
-    lineup = search_day(town, networks, day, earlier, effort, seed: seed)
+    Trial { lineup, dispatch } = try search_day(town, networks, day, earlier, effort, seed: seed)
     var changed = copy planned.project
     changed.settle(day, lineup)
-    some(Redone { project: changed, dispatch: try schedule(town, networks, day, lineup) })
+    some(Redone { project: changed, dispatch })
   })
 
   best = try found.min_by(redone => redone.dispatch.rank())

@@ -111,14 +111,18 @@ fn lineup_for(project: Project, networks: Networks, day: Day, effort: Int) -> Li
   }
 
   (town, order) = (project.town, project.order_on(day))
-  before = schedule(town, networks, day, order.lineup)
-    else return search_day(town, networks, day, order.lineup, effort)
+  before = schedule(town, networks, day, order.lineup) else {
+    found = search_day(town, networks, day, order.lineup, effort)
+    return found?.lineup else panic("the search proposed an illegal route")
+  }
 
   // A file that's old or was edited by hand can have an order that isn't stale and still won't do.
   if not order.is_stale and not has_room(town, networks, day, order.lineup) { return order.lineup }
 
-  found = search_day(town, networks, day, order.lineup, effort)
-  if ranks_as_well(networks, found, before) { return found }
+  if search_day(town, networks, day, order.lineup, effort) is some(found)
+      and found.dispatch.rank() <= before.rank() {
+    return found.lineup
+  }
 
   // The search starts from the old order, but it also counts turns and the time of day, so it can
   // end with routes that rank a little worse.
