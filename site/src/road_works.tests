@@ -2,8 +2,8 @@
 import test_tabs { BrowserTab, css, role, wait }
 import ./plan/old_saves { old_bypass_town }
 import ./town/fixtures {
-  at, backward, bent_bypass_town, bridge_town, bypass_town, draw_through, forward, green_town, left,
-  long_town, right, with_closed, with_sweepers,
+  at, backward, bridge_town, bypass_town, draw_through, forward, green_town, left, long_town, right,
+  with_closed, with_sweepers,
 }
 import ./town/pins { Pin }
 import ./town/town { BlockId, Turn }
@@ -119,7 +119,7 @@ test "a closed block that's crossed and drawn over stays closed, until its whole
 test "drawing straight over a closed street adds nothing, unless it bends by over 70 feet" {
   set_time_limit(3m)
   (bend, blocks, driving) = each((40, 7, "2.0 mi"), (60, 7, "2.0 mi"), (100, 8, "1.0 mi"))
-  town = bent_bypass_town(bend)
+  town = with_closed(bypass_town(bend: bend), [2])
   tab = open_with(town)
   expect monday_on(tab)[1] == "2.0 mi"
 

@@ -4,6 +4,7 @@ import ./plan/project { Project }
 import ./town/fixtures { inside_posted, long_town, sign }
 import ./town/signs { Day }
 import ./town/sweeper { Settings }
+import ./town/town { Town }
 import ./visits { open_with, saved_project, saved_town }
 
 with test_tabs
@@ -46,15 +47,15 @@ test "a speed of zero isn't saved, and a form that's canceled is forgotten" {
   expect tab.value("Driving speed (mph)") == "15"
 }
 
-fn two_open_forms() -> (BrowserTab, BrowserTab) {
-  (first, second) = (open_with(inside_posted()), open_tab("/"))
+fn two_open_forms(town: Town) -> (BrowserTab, BrowserTab) {
+  (first, second) = (open_with(town), open_tab("/"))
   first.click("Sweeper")
   second.click("Sweeper")
   (first, second)
 }
 
 test "saving the form keeps what another tab has saved meanwhile" {
-  (first, second) = two_open_forms()
+  (first, second) = two_open_forms(inside_posted())
   second.type("Curb miles per tank", "3")
   second.click("Save")
   first.type("Minutes to dump and refill", "20")
@@ -64,7 +65,7 @@ test "saving the form keeps what another tab has saved meanwhile" {
 }
 
 test "a shift that would end before the other tab's start is saved as this form shows it" {
-  (first, second) = two_open_forms()
+  (first, second) = two_open_forms(inside_posted())
   second.type("Shift from", "1:00 PM")
   second.click("Save")
   first.type("Shift until", "11:00 AM")
@@ -158,15 +159,8 @@ test "a name that's blank, or matches another's, is refused" {
   expect names_in(tab) == ["Sweeper 1", "Old Blue"]
 }
 
-fn two_open_fleets(sweepers: Int) -> (BrowserTab, BrowserTab) {
-  (first, second) = (open_with(long_town(sweepers: sweepers)), open_tab("/"))
-  first.click("Sweeper")
-  second.click("Sweeper")
-  (first, second)
-}
-
 test "saving the form doesn't bring back a sweeper that another tab removed" {
-  (first, second) = two_open_fleets(3)
+  (first, second) = two_open_forms(long_town(sweepers: 3))
   second.click("Remove Sweeper 2")
   second.click("Save")
   first.type(in_row("Sweeper 2", "Curb miles per tank"), "2")
@@ -177,7 +171,7 @@ test "saving the form doesn't bring back a sweeper that another tab removed" {
 }
 
 test "nor does it change a new sweeper that has taken that one's place and name" {
-  (first, second) = two_open_fleets(2)
+  (first, second) = two_open_forms(long_town(sweepers: 2))
   for button in ["Remove Sweeper 2", "Add a sweeper", "Save"] { second.click(button) }
   first.type(in_row("Sweeper 2", "Curb miles per tank"), "2")
   first.click("Save")
@@ -185,7 +179,7 @@ test "nor does it change a new sweeper that has taken that one's place and name"
 }
 
 test "two tabs' changes to one sweeper's name and days are both kept" {
-  (first, second) = two_open_fleets(1)
+  (first, second) = two_open_forms(long_town(sweepers: 1))
   second.click("Sweeper 1 works on Monday")
   second.type("Name", "Old Blue")
   second.click("Save")
@@ -195,7 +189,7 @@ test "two tabs' changes to one sweeper's name and days are both kept" {
 }
 
 test "two tabs can't leave a town with no sweeper" {
-  (first, second) = two_open_fleets(2)
+  (first, second) = two_open_forms(long_town(sweepers: 2))
   for button in ["Remove Sweeper 1", "Save"] { second.click(button) }
   for button in ["Remove Sweeper 2", "Save"] { first.click(button) }
   expect first.has_text(role(:alert), "a town needs at least one")
@@ -203,7 +197,7 @@ test "two tabs can't leave a town with no sweeper" {
 }
 
 test "nor with five, or two of one name, and the form then shows both tabs' sweepers" {
-  (first, second) = two_open_fleets(3)
+  (first, second) = two_open_forms(long_town(sweepers: 3))
   for tab in [second, first] {
     tab.click("Add a sweeper")
     tab.click("Save")

@@ -9,6 +9,7 @@ import ../town/sample { sample_town }
 import ../town/scribbles { add_sweepers }
 import ../town/signs { Hours }
 import ../town/sweeper { Settings }
+import ./helpers { monday_in }
 import ./rank { Rank }
 import ./week { plan_week }
 
@@ -157,6 +158,6 @@ test "but not if it only saves driving" {
   expect before.on(:monday).dispatch.rank() == Rank { sent_out: 1, driving: 5280 }
 
   for curb in curbs_of(1) { town.post(curb, town.sign_at(right(2))) }
-  expect plan_week(Project { town }).on(:monday).dispatch.rank() == Rank { sent_out: 2 }
+  expect monday_in(town).rank() == Rank { sent_out: 2 }
   expect advice_for(before).is_empty()
 }

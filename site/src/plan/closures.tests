@@ -5,20 +5,18 @@ import ../town/fixtures {
 }
 import ../town/pins { Pin }
 import ../town/town { BlockId, Town, Turn }
+import ./helpers { after, monday_in, out_and_back }
 import ./lineup { alone }
+import ./missed { Miss }
 import ./project { Project }
 import ./rank { Rank }
-import ./week { DayPlan, Week, plan_week }
+import ./week { Week, plan_week }
 
-fn monday_in(town: Town) -> DayPlan { plan_week(Project { town }).on(:monday) }
-
-// Plans again with just these blocks closed, as the page does.
 fn with_only_closed(planned: Week, closed: [BlockId]) -> Week {
-  var project = copy planned.project, town = copy planned.project.town
-  for id, edit block in town.blocks { block.is_closed = closed.has(id) }
-  project.set_town(town)
-  plan_week(project)
+  after(planned, town => for id, edit block in town.blocks { block.is_closed = closed.has(id) })
 }
+
+fn misses_in(town: Town) -> List<Miss> { plan_week(Project { town }).on(:monday).misses }
 
 fn blocks_driven(planned: Week) -> List<BlockId> {
   planned.on(:monday).dispatch.routes.flat_map(route => route.steps.map(step => step.lane.block))
@@ -37,7 +35,7 @@ test "a closed block's corners stay open to the other blocks" {
 
 test "a closed block's curbs are missed, even if a saved order that's up to date has them" {
   var project = Project { town: with_closed(long_town(), [1]) }
-  project.settle(:monday, alone([:curb(right(1)), :curb(left(1))]))
+  project.settle(:monday, alone(out_and_back([1])))
   monday = plan_week(project).on(:monday)
   expect monday.dispatch.swept() == [right(2), left(2)]
   expect monday.misses.map(miss => (miss.curb, miss.reason))
@@ -45,10 +43,9 @@ test "a closed block's curbs are missed, even if a saved order that's up to date
 }
 
 test "nobody goes out if the yard is shut in, or if every block is closed" {
-  expect monday_in(with_closed(bypass_town(), [1])).misses.map(miss => miss.reason)
+  expect misses_in(with_closed(bypass_town(), [1])).map(miss => miss.reason)
     == [:no_way_there, :no_way_there]
-  expect monday_in(with_closed(long_town(sweepers: 2), [1, 2])).dispatch.rank()
-    == Rank { missed: 4 }
+  expect monday_in(with_closed(long_town(sweepers: 2), [1, 2])).rank() == Rank { missed: 4 }
 }
 
 test "a pin that has a closed curb is set aside, and is kept again once the block reopens" {
@@ -81,6 +78,6 @@ test "it doesn't turn around there against a one-way, or if that's forbidden" {
     town.forbidden_turns = [Turn { from: forward(1), into: backward(1) }]
   }
 
-  expect monday_in(town).dispatch.sent_out() == 0
-  expect monday_in(town).misses.any(miss => miss.curb == right(1) and miss.reason == :no_way_back)
+  expect monday_in(town).sent_out() == 0
+  expect misses_in(town).any(miss => miss.curb == right(1) and miss.reason == :no_way_back)
 }

@@ -1,7 +1,7 @@
 // Days that are planned for several sweepers.
 import random
 import ../town/fixtures {
-  Quirk, grid_town, town_with, at, draw_through, left, long_town, owners_grid, right, sign,
+  Quirk, at, avenue_grid, draw_through, grid_town, left, long_town, right, sign, town_with,
   with_sweepers,
 }
 import ../town/pins { Pin }
@@ -10,23 +10,14 @@ import ../town/signs { Day, Hours, Sign }
 import ../town/sweeper { Settings, Sweeper }
 import ../town/town { Town }
 import ./dispatch { Dispatch }
+import ./helpers { after, monday_in }
 import ./lineup { Lineup }
 import ./network { Networks }
 import ./problem { Stop }
 import ./project { Project }
 import ./rank { Rank }
 import ./schedule { schedule }
-import ./week { Week, plan_week }
-
-fn monday_in(town: Town) -> Dispatch { plan_week(Project { town }).on(:monday).dispatch }
-
-// Plans again after a change, as the page does.
-fn after(planned: Week, change: fn(edit Town), effort: Int = 20) -> Week {
-  var project = copy planned.project, town = copy planned.project.town
-  change(edit town)
-  project.set_town(town)
-  plan_week(project, effort: effort)
-}
+import ./week { plan_week }
 
 fn counts(dispatch: Dispatch) -> List<Int> { dispatch.routes.map(route => route.swept().size) }
 
@@ -77,12 +68,17 @@ test "a pin that takes two sweepers isn't kept, and its curbs are still swept" {
   expect monday_in(town).rank() == Rank { broken_pins: 1, sent_out: 2 }
 }
 
-test "two sweepers miss none of the owner's grid, and a third stays in the yard" {
+// Its western half has 161 curbs, all posted for Monday from 8 to 11.
+fn crowded_grid() -> Town {
+  avenue_grid(14, line => if line.point_at(0.5).x < 4200 { sign(8, 11) } else { none })
+}
+
+test "two sweepers miss none of a grid that's too much for one, and a third stays in the yard" {
   set_time_limit(3m)
 
-  // The owner saw 70 missed. That varies by a curb or two with the order that streets are drawn in,
-  // and for this order the page missed 72 before there were fleets.
-  one = plan_week(Project { town: owners_grid() })
+  // One sweeper misses 72. That would vary by a curb or two with the order that streets are drawn
+  // in.
+  one = plan_week(Project { town: crowded_grid() })
   expect counts(one.on(:monday).dispatch) == [161 - 72]
 
   two = after(one, town => town = with_sweepers(town, 2))
@@ -199,7 +195,8 @@ fn best_rank(town: Town, networks: Networks, lineup: Lineup, first: Size) -> (In
   best
 }
 
-// The ticket's order, worked out from the steps. A trip to the yard counts as half a mile.
+// Broken pins, then misses, then sweepers sent out, and then driving, in which a trip to the yard
+// counts as half a mile. This is worked out from the steps, apart from the code's own rank.
 fn rank_by_hand(dispatch: Dispatch) -> (Int, Int, Int, Int) {
   out = dispatch.routes.filter(route => route.steps.size > 0)
   broken = dispatch.town.pins.count(

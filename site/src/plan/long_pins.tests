@@ -1,26 +1,20 @@
 // Pins that can be kept only by going to the yard at just the right times.
 import random
-import ../town/fixtures { at, draw_through, left, right, sign, star_town, with_sweepers }
+import ../town/fixtures {
+  at, avenue_grid, draw_through, left, right, sign, star_town, with_sweepers,
+}
 import ../town/pins { Pin }
 import ../town/scribbles { add_sweepers, close_some, one_of, scribbled_town }
 import ../town/signs { Hours, Sign }
 import ../town/town { Town }
-import ./helpers { out_and_back }
+import ./helpers { after, out_and_back }
 import ./lineup { alone }
 import ./network { Network }
 import ./problem { Stop }
 import ./project { Project }
 import ./redo { redo_day }
 import ./schedule { route_for }
-import ./week { Week, plan_week }
-
-// Plans again after a change, as the page does.
-fn after(planned: Week, change: fn(edit Town), effort: Int = 20) -> Week {
-  var project = copy planned.project, town = copy planned.project.town
-  change(edit town)
-  project.set_town(town)
-  plan_week(project, effort: effort)
-}
+import ./week { plan_week }
 
 test "a pin that needs two early refills is kept, and is again once its block reopens" {
   week = plan_week(Project { town: star_town() })
@@ -61,26 +55,12 @@ test "such a pin is kept beside others if there's room, and doesn't break two to
   expect town.pins.map(pin => monday.keeps(pin)) == kept
 }
 
-// 8 avenues and 12 streets, posted in three bands from north to south.
+// It's posted in three bands from north to south.
 fn banded_grid() -> Town {
-  var town = Town {}
-  for i in 0..8 {
-    draw_through(edit town, "Avenue {i}", [at(i * 600, 0), at(i * 600, 4950)])
-  }
-
-  for i in 0..12 {
-    draw_through(edit town, "Street {i}", [at(0, i * 450), at(4200, i * 450)])
-  }
-
-  for curb in town.curbs() {
-    block = town.block(curb.block)
-    from_hour = 8 + block.line.from.y / 1800 * 2
-    if block.compass_side(curb.side) is :north | :east {
-      town.post(curb, sign(from_hour, from_hour + 2))
-    }
-  }
-
-  town
+  avenue_grid(8, line => {
+    from_hour = 8 + line.from.y / 1800 * 2
+    sign(from_hour, from_hour + 2)
+  })
 }
 
 test "a whole route that's pinned is kept again, whichever block was closed and reopened" {

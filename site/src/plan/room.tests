@@ -1,4 +1,5 @@
 import random
+import ./helpers { after }
 import ./lineup { alone }
 import ../town/fixtures { inside_posted, long_town, right, sign }
 import ../town/scribbles { add_sweepers, any_sign, any_stroke, close_some, scribbled_town }
@@ -108,9 +109,7 @@ test "on a crowded day no missed curb could be put in, even after a change" (see
 
   if rng.below(2) == 0 { _ = any_stroke(town, edit rng).apply(edit town) }
   if rng.choice(town.curbs()) is some(curb) { town.post(curb, any_sign(edit rng)) }
-  var changed = copy planned.project
-  changed.set_town(town)
-  expect_no_needless_misses(plan_week(changed, effort: 1))
+  expect_no_needless_misses(after(planned, it => it = copy town, effort: 1))
 }
 
 test "nor could one be put into the route of any sweeper of a fleet" (seed: u32) {
@@ -130,9 +129,7 @@ test "nor as blocks are closed and reopened, and no route uses one that's closed
   var planned = plan_week(Project { town }, effort: 1)
   for _ in 0..2 {
     close_some(edit town, edit rng)
-    var changed = copy planned.project
-    changed.set_town(town)
-    planned = plan_week(changed, effort: 1)
+    planned = after(planned, it => it = copy town, effort: 1)
     expect_no_needless_misses(planned)
 
     steps = planned.days.flat_map(plan => plan.dispatch.routes.flat_map(route => route.steps))

@@ -1,4 +1,5 @@
 import ../town/fixtures { backward, forward, left, long_town, right, sign, square_town }
+import ./helpers { out_and_back }
 import ./lineup { alone }
 import ./rank { Rank }
 
@@ -21,10 +22,8 @@ test "the sweeper leaves just in time, waits for later hours, and takes its time
   expect schedule(town, Networks(town), :monday, alone(stops.reversed())) is none
 }
 
-fn out_and_back(block: Int) -> List<Stop> { [:curb(right(block)), :curb(left(block))] }
-
 test "each sweeper goes at its own speed, and the day's misses are what none of them sweeps" {
-  var town = long_town(sweepers: 3), lineup = alone(out_and_back(1))
+  var town = long_town(sweepers: 3), lineup = alone(out_and_back([1]))
   town.sweepers[2].settings.sweeping_mph = 6
   lineup.set(3, [:curb(right(2))])
   dispatch = schedule(town, Networks(town), :monday, lineup) else panic("these stops can be made")
@@ -35,11 +34,11 @@ test "each sweeper goes at its own speed, and the day's misses are what none of 
 }
 
 test "two sweepers can't both sweep a curb, and one that's off can't sweep any" {
-  var town = long_town(sweepers: 2), lineup = alone(out_and_back(1))
+  var town = long_town(sweepers: 2), lineup = alone(out_and_back([1]))
   lineup.set(2, [:curb(left(1))])
   expect schedule(town, Networks(town), :monday, lineup) is none
 
-  lineup.set(2, out_and_back(2))
+  lineup.set(2, out_and_back([2]))
   expect schedule(town, Networks(town), :monday, lineup) is not none
   town.sweepers[1].days = [:tuesday]
   expect schedule(town, Networks(town), :monday, lineup) is none

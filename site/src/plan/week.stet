@@ -11,7 +11,7 @@ import ./room { has_room, is_full, topped_up }
 import ./schedule { schedule }
 
 // How long the search goes on, in rounds for each job.
-const usual_effort = 20
+pub const usual_effort = 20
 
 // `directions` has a list for each of the routes.
 pub data DayPlan { dispatch: Dispatch, misses: List<Miss>, directions: List<List<Instruction>> }

@@ -6,6 +6,7 @@ import ../town/sample { sample_town }
 import ../town/signs { Hours, Sign }
 import ../town/sweeper { Settings }
 import ../town/town { Curb, Town, Turn }
+import ./helpers { monday_in }
 import ./lineup { alone }
 import ./problem { Stop }
 
@@ -86,7 +87,7 @@ test "in a small town, the search does as well as trying every order" (quirks: L
     if i >= 4 { town.post(curb, none) }
   }
 
-  planned = plan_week(Project { town }).on(:monday).dispatch
+  planned = monday_in(town)
   expect score(planned) == best_score(town, Networks(town), [])
 }
 
@@ -95,7 +96,7 @@ test "a long way round is found when it's the only one that misses nothing" {
     :post(3, 2, 2), :post(7, 1, 2), :post(5, 3, 0), :forbid(5, 11),
     :restrict(8, :forward_only), :shrink_tank, :allow_u_turns,
   ])
-  expect score(plan_week(Project { town }).on(:monday).dispatch) == (0, 26_400)
+  expect score(monday_in(town)) == (0, 26_400)
 }
 
 // Without the stop in the yard, it's home in time only because it sweeps Elm St on the way.
@@ -111,12 +112,12 @@ test "a sweeper that sweeps faster than it drives still gets a route" {
 
   shift = Hours { from: 360, until: 405 }
   town.sweepers[0].settings = Settings { sweeping_mph: 15, driving_mph: 2, yard_minutes: 1, shift }
-  expect plan_week(Project { town }).on(:monday).dispatch.swept() == [left(1), left(2), right(2)]
+  expect monday_in(town).swept() == [left(1), left(2), right(2)]
 }
 
 fn route_with_pin(take town: Town, take curbs: List<Curb>) -> Dispatch {
   town.pins.push(Pin { day: :monday, curbs })
-  plan_week(Project { town }).on(:monday).dispatch
+  monday_in(town)
 }
 
 test "a pin is kept even though it's the long way, and the rest is planned round it" {

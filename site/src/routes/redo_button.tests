@@ -78,8 +78,8 @@ test "a day that has a posted curb can be redone, even if none is swept" {
 
 test "redoing a fleet's day moves curbs between sweepers, and can spare one" {
   var shared = Project { town: long_town(sweepers: 2) }
-  var lineup = alone([:curb(right(1)), :curb(left(1))])
-  lineup.set(2, [:curb(right(2)), :curb(left(2))])
+  var lineup = alone(out_and_back([1]))
+  lineup.set(2, out_and_back([2]))
   shared.settle(:monday, lineup)
   tab = open_project(shared)
   redo_rest_in(tab)

@@ -5,7 +5,7 @@ import ./pins { Pin }
 import ./signs { Day, Hours, Sign }
 import ./streets { set_closed }
 import ./sweeper { Settings, Sweeper }
-import ./town { Block, BlockId, Curb, Lane, Town, Traffic, Turn }
+import ./town { Block, BlockId, Curb, Lane, Town, Traffic, Turn, curbs_of }
 
 pub fn at(x: Coordinate, y: Coordinate) -> Point { Point { x, y } }
 pub fn forward(block: BlockId) -> Lane { Lane { block, is_forward: true } }
@@ -123,32 +123,18 @@ pub fn elm_short_of_main() -> Town {
 //             4 1st Ave        5 2nd Ave
 //                 ▼                ▼
 //                 · ──6 Mill St──▶ ·
-pub fn bypass_town() -> Town {
-  var town = Town {}
-  draw_through(edit town, "Main St", [0, 1320, 2640, 3960].map(x => at(x, 0)))
+//
+// With a `bend`, block 2 ends at a corner in Main St's middle that's this many feet south of the
+// rest, and each later block's number is one higher.
+pub fn bypass_town(bend: Coordinate? = none) -> Town {
+  var town = Town {}, main_st: List<Point> = [0, 1320, 2640, 3960].map(x => at(x, 0))
+  if bend is some(south) { main_st.insert(2, at(1980, south)) }
+  draw_through(edit town, "Main St", main_st)
   draw_through(edit town, "1st Ave", [at(1320, 0), at(1320, 1320)])
   draw_through(edit town, "2nd Ave", [at(2640, 0), at(2640, 1320)])
   draw_through(edit town, "Mill St", [at(1320, 1320), at(2640, 1320)])
-  for curb in [left(3), right(3)] { town.post(curb, sign(8, 10)) }
+  for curb in curbs_of(main_st.size - 1) { town.post(curb, sign(8, 10)) }
   town
-}
-
-// The same, but with a corner in Main St's middle that's this many feet south of the rest. Block 2
-// runs from 1st Ave to that corner, and is closed.
-pub fn bent_bypass_town(bend: Coordinate) -> Town {
-  var town = Town {}
-  draw_through(edit town, "Main St", [
-    at(0, 0),
-    at(1320, 0),
-    at(1980, bend),
-    at(2640, 0),
-    at(3960, 0),
-  ])
-  draw_through(edit town, "1st Ave", [at(1320, 0), at(1320, 1320)])
-  draw_through(edit town, "2nd Ave", [at(2640, 0), at(2640, 1320)])
-  draw_through(edit town, "Mill St", [at(1320, 1320), at(2640, 1320)])
-  for curb in [left(4), right(4)] { town.post(curb, sign(8, 10)) }
-  with_closed(town, [2])
 }
 
 // Main St runs half a mile east from the yard, with both sides posted for Monday from 8 to 10.
@@ -289,22 +275,21 @@ pub fn with_sweepers(take town: Town, count: Int) -> Town {
   town
 }
 
-// The owner's grid: 14 avenues and 12 streets, with 161 curbs posted for Monday from 8 to 11.
-pub fn owners_grid() -> Town {
+// Avenues that are 600 feet apart cross 12 streets that are 450 feet apart. Each block's north or
+// east side has whatever sign it's given.
+pub fn avenue_grid(avenues: Int, sign_for: fn(Line) -> Sign?) -> Town {
   var town = Town {}
-  for i in 0..14 {
+  for i in 0..avenues {
     draw_through(edit town, "Avenue {i}", [at(i * 600, 0), at(i * 600, 4950)])
   }
 
   for i in 0..12 {
-    draw_through(edit town, "Street {i}", [at(0, i * 450), at(7800, i * 450)])
+    draw_through(edit town, "Street {i}", [at(0, i * 450), at((avenues - 1) * 600, i * 450)])
   }
 
   for curb in town.curbs() {
     block = town.block(curb.block)
-    is_posted =
-      block.line.point_at(0.5).x < 4200 and block.compass_side(curb.side) is :north | :east
-    if is_posted { town.post(curb, sign(8, 11)) }
+    if block.compass_side(curb.side) is :north | :east { town.post(curb, sign_for(block.line)) }
   }
 
   town
