@@ -56,7 +56,7 @@ test "a file in which one block lies on another is refused, with the street's na
   expect saved_town(tab) == inside_posted() and tab.is_disabled("Undo")
 }
 
-test "so is one in which two blocks overlap for half their length" {
+test "a file in which two blocks overlap for half their length is refused" {
   var town = Town {}
   draw_through(edit town, "Main St", [at(0, 0), at(2000, 0)])
   draw_through(edit town, "A St", [at(2000, 0), at(2500, 800), at(3000, 0)])
@@ -133,7 +133,7 @@ test "a day is searched again on opening or reloading, if its saved order misses
   expect saved_project(tab).order_on(:monday).lineup.of(1).size == 4
 }
 
-test "and so is one whose order fills the shift with dumps that no sheet shows" {
+test "a saved day is searched again if its order fills the shift with dumps that no sheet shows" {
   tab = open_project(saved_with([:curb(right(1))] + List.filled(40, Stop.yard)))
   expect figure(tab, "Curbs") == "4 of 4"
 }

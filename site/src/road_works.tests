@@ -142,7 +142,7 @@ test "the sheet has the sweeper turn around at the barrier" {
     == ["Leave the yard east on Main St", "Turn around on Main St", "Finish at the yard"]
 }
 
-test "it drives on to a dead end while two blocks are open at that corner" {
+test "a sweeper drives on to a dead end while two blocks are open at a barrier's corner" {
   set_time_limit(2m)
   var town = bridge_town()
   draw_through(edit town, "Ash Ct", [at(2640, 0), at(2640, 2640)])
@@ -165,7 +165,7 @@ test "a whole street is closed in one step for Undo" {
   expect saved_town(tab) == bypass_town() and tab.is_disabled("Undo")
 }
 
-test "so is all of a street that forks" {
+test "all of a street that forks is closed in one step for Undo" {
   set_time_limit(2m)
   tab = open_with(green_town())
   select_at(tab, 300, 0)
@@ -231,7 +231,7 @@ test "each map marks a closed block, and its key explains the mark only if there
   expect tab.attribute(css(".map .closed rect"), "width") == "1196"
 }
 
-test "so does the page of a day's missed curbs" {
+test "the page of a day's missed curbs marks closed blocks, and explains the mark" {
   tab = open_with(with_closed(bypass_town(), [3, 4]))
   expect marks_on(tab, "Sheets") == (2, 1)
   expect tab.texts(css(".route-sheet h2")) == ["Monday's missed curbs"]

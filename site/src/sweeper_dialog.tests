@@ -9,7 +9,7 @@ import ./visits { open_with, saved_project, saved_town }
 
 with test_tabs
 
-test "every setting is saved, and the route follows" {
+test "every setting in the Sweeper form is saved, and the route follows" {
   tab = open_with(inside_posted())
   tab.click("Sweeper")
   tab.type("Curb miles per hopper", "9")
@@ -142,7 +142,7 @@ test "a new sweeper copies the last one, up to four, and one Undo takes back a s
   expect saved_town(tab) == long_town()
 }
 
-test "a name that's blank, or matches another's, is refused" {
+test "a sweeper's name that's blank, or matches another's, is refused" {
   tab = open_with(long_town(sweepers: 2))
   tab.click("Sweeper")
   name = css(".card:nth-child(2) .sweeper-name input")
@@ -170,7 +170,7 @@ test "saving the form doesn't bring back a sweeper that another tab removed" {
     == ["Sweeper 1: 5.0", "Sweeper 3: 3.0"]
 }
 
-test "nor does it change a new sweeper that has taken that one's place and name" {
+test "saving the form doesn't change another tab's new sweeper that took a removed one's name" {
   (first, second) = two_open_forms(long_town(sweepers: 2))
   for button in ["Remove Sweeper 2", "Add a sweeper", "Save"] { second.click(button) }
   first.type(in_row("Sweeper 2", "Curb miles per tank"), "2")
@@ -196,7 +196,7 @@ test "two tabs can't leave a town with no sweeper" {
   expect first.value("Name") == "Sweeper 2" and names_in(first) == ["Sweeper 2"]
 }
 
-test "nor with five, or two of one name, and the form then shows both tabs' sweepers" {
+test "two tabs can't leave five sweepers or two of one name, and the form then shows them all" {
   (first, second) = two_open_forms(long_town(sweepers: 3))
   for tab in [second, first] {
     tab.click("Add a sweeper")

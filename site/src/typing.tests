@@ -24,7 +24,7 @@ test "a street's name is kept when the next block is tapped, in one step for Und
   expect saved_town(tab) == sample_town() and tab.is_disabled("Undo")
 }
 
-test "and so is the town's" {
+test "the town's name is kept when the map is tapped" {
   set_time_limit(2m)
   tab = open_with(sample_town())
   tab.click("Streets")

@@ -42,7 +42,7 @@ test "a save that's spoiled while a town is open can be discarded, and the town 
   expect tab.count(css(".unread-save")) == 0 and saved_town(tab) == inside_posted()
 }
 
-test "the offer fits a phone, and isn't printed on the sheets" {
+test "the offer of an unreadable save fits a phone, and isn't printed on the sheets" {
   set_time_limit(2m)
   tab = open_with(inside_posted())
   tab.store(:unsent, "project.unread", cut_save())

@@ -122,7 +122,7 @@ test "taking the advice gains just what it says, and sweeps as often" (quirks: L
   expect_true_advice(town_with(quirks))
 }
 
-test "and so it does for a fleet" (quirks: List<Quirk>, seed: u32) {
+test "taking the advice gains just what it says for a fleet" (quirks: List<Quirk>, seed: u32) {
   set_time_limit(3m)
   var town = town_with(quirks), rng = random.new(seed)
   add_sweepers(edit town, edit rng)
@@ -147,7 +147,7 @@ test "a change that sends out another sweeper is offered if it saves a miss" {
   expect advice.map(it => (it.curbs, it.misses_saved, it.more_sent_out)) == [(curbs_of(2), 2, 1)]
 }
 
-test "but not if it only saves driving" {
+test "a change that sends out another sweeper isn't offered if it only saves driving" {
   // Sweeper 1 can't turn at the end of Main St, so it comes back the long way. Sweeper 2 can, but
   // its shift ends before Main St's hours, and with Elm St's hours both would have to go out.
   var town = long_town(minutes: 40, sweepers: 2)

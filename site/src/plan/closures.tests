@@ -70,7 +70,7 @@ test "a sweeper turns around at a barrier only where just one block is left open
   expect blocks_driven(with_only_closed(week, [])) == [1, 2, 2, 1]
 }
 
-test "it doesn't turn around there against a one-way, or if that's forbidden" {
+test "a sweeper doesn't turn around at a barrier against a one-way, or if that's forbidden" {
   var town = with_closed(bridge_town(), [2])
   if each(true, false) {
     town.block(1).traffic = :forward_only

@@ -29,7 +29,7 @@ fn sheet_for(town: Town, stops: [Stop]) -> List<Text> {
   directions_for(route).map(line => "{clock_text(line.start)} {line.title}: {line.detail}")
 }
 
-test "a day with a wait, a refill and a dead end" {
+test "a sheet gives the words and times of a wait, a refill and a dead end" {
   var town = inside_posted()
   town.block(5).street = "North St"
   town.block(4).is_leafy = true
@@ -136,7 +136,7 @@ test "in any town, the words of a sheet lead along its route and no other" (seed
   }
 }
 
-test "and so do the words of each sheet of a fleet" (seed: u32) {
+test "the words of each sheet of a fleet lead along its route and no other" (seed: u32) {
   var rng = random.new(seed)
   var town = scribbled_town(edit rng, 3 + Int(seed % 6))
   add_sweepers(edit town, edit rng)
@@ -145,7 +145,7 @@ test "and so do the words of each sheet of a fleet" (seed: u32) {
   }
 }
 
-test "and so do they when some blocks are closed" (seed: u32) {
+test "a sheet's words lead along its route and no other when some blocks are closed" (seed: u32) {
   var rng = random.new(seed)
   var town = scribbled_town(edit rng, 3 + Int(seed % 10))
   close_some(edit town, edit rng)

@@ -299,6 +299,6 @@ test "another sweeper, or another working day, never makes a day rank worse" (se
   expect_no_worse_with_more(seed)
 }
 
-test "nor does it where the search, which counts turns too, ends with 650 feet more driving" {
+test "a larger fleet leaves a day no worse, though the search ends with 650 feet more driving" {
   expect_no_worse_with_more(533)
 }

@@ -28,7 +28,7 @@ test "a pin that needs two early refills is kept, and is again once its block re
   expect reopened.on(:monday).dispatch == week.on(:monday).dispatch
 }
 
-test "a saved day that breaks such a pin opens as it was, and keeps it when it's redone" {
+test "a saved day that breaks a long pin opens as it was, and keeps the pin when it's redone" {
   var project = Project { town: star_town() }
   stops = out_and_back([2, 1]) + [:yard] + out_and_back([4, 3]) + [:yard] + out_and_back([6, 5])
   project.settle(:monday, alone(stops))
@@ -48,7 +48,7 @@ fn with_short_pins(take town: Town) -> Town {
   town
 }
 
-test "such a pin is kept beside others if there's room, and doesn't break two to be kept" {
+test "a long pin is kept beside others if there's room, and doesn't break two to be kept" {
   (sweepers, kept) = each((2, [true, true, true]), (1, [false, true, true]))
   town = with_sweepers(with_short_pins(star_town()), sweepers)
   monday = plan_week(Project { town: copy town }, effort: each(0, 20)).on(:monday).dispatch

@@ -17,7 +17,7 @@ test "to come back along a block, the sweeper turns round in the dead end" {
   expect leg?.feet == 5280 and leg?.seconds == 240
 }
 
-test "to drive a block again, it goes round the square" {
+test "to drive a block again, the sweeper goes round the square" {
   expect path_between(square_town(), forward(1), forward(1))
     == some([forward(2), forward(3), forward(4)])
 }

@@ -107,8 +107,8 @@ test "a street that an older page drew just past a corner opens as it was, with 
     == [1, 8, 6, 6, 4, 5, 1]
 }
 
-// It let a dragged block pass a corner that a short block linked to its end.
-test "so do two blocks that it let be dragged side by side, 4 feet apart" {
+// A dragged block could then pass a corner that a short block linked to its end.
+test "two blocks that an older page let be dragged side by side, 4 feet apart, still open" {
   town = saved_as([
     ("Link", 0, 0, 30, 4), ("A St", 0, 0, 2000, 0), ("B St", 30, 4, 2030, 4),
     ("Link", 2000, 0, 2030, 4),

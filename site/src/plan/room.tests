@@ -112,7 +112,7 @@ test "on a crowded day no missed curb could be put in, even after a change" (see
   expect_no_needless_misses(after(planned, it => it = copy town, effort: 1))
 }
 
-test "nor could one be put into the route of any sweeper of a fleet" (seed: u32) {
+test "no missed curb could be put into the route of any sweeper of a fleet" (seed: u32) {
   set_time_limit(3m)
   var rng = random.new(seed)
   var town = scribbled_town(edit rng, 4 + Int(seed % 10))
@@ -121,7 +121,7 @@ test "nor could one be put into the route of any sweeper of a fleet" (seed: u32)
   expect_no_needless_misses(plan_week(Project { town }, effort: 1))
 }
 
-test "nor as blocks are closed and reopened, and no route uses one that's closed" (seed: u32) {
+test "as blocks close and reopen, no missed curb fits and no route uses a closed one" (seed: u32) {
   set_time_limit(3m)
   var rng = random.new(seed)
   var town = scribbled_town(edit rng, 4 + Int(seed % 6))

@@ -37,7 +37,7 @@ test "redoing the rest shortens the route round its pin, and can be undone" {
   expect figure(tab, "Brushes up") == "6.0 mi"
 }
 
-test "the new route outlasts a reload, and the town and a wasteful Friday are left alone" {
+test "a redone route outlasts a reload, and the town and a wasteful Friday are left alone" {
   var before = wasteful_project()
   for id in 1..=2 { before.town.post(left(id), sign(8, 10, day: :friday)) }
   before.settle(:friday, alone([:curb(left(1)), :curb(left(2))]))
@@ -58,7 +58,7 @@ test "the new route outlasts a reload, and the town and a wasteful Friday are le
   expect saved_project(tab).order_on(:monday) == monday
 }
 
-test "a change that's made during the search isn't lost" {
+test "a change that's made while Redo the rest searches isn't lost" {
   tab = open_project(wasteful_project())
   tab.click("Redo the rest")
   tab.click("Streets")

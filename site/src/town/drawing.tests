@@ -362,7 +362,7 @@ test "a drag is refused if a block would pass a corner that it can't go through"
   expect town == square_town()
 }
 
-test "so is one that would have two blocks cross a street within 70 feet of each other" {
+test "a drag is refused if two blocks would cross a street within 70 feet of each other" {
   var town = Town {}
   draw_through(edit town, "Main St", [at(0, 0), at(2000, 0)])
   draw_through(edit town, "Loop Rd", [at(700, 1000), at(1000, 400), at(1300, 1000)])
@@ -397,7 +397,7 @@ test "a street can't cut a narrow fork so that a piece of one side lies on the o
   expect town == narrow_fork()
 }
 
-test "nor can a corner that's dropped on the fork" {
+test "a corner can't be dropped on a narrow fork so that a piece of one side lies on the other" {
   var town = narrow_fork()
   draw_street(edit town, Line { from: at(3500, -900), to: at(3500, -500) }, "Cross St")
   expect not move_corner(edit town, at(3500, -500), at(3500, 0))
