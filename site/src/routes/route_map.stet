@@ -4,74 +4,90 @@ import ../map/frame { Frame }
 import ../map/layers { Landmarks, Marker, Roads, Stroke }
 import ../map/pointing { curb_near }
 import ../plan/directions { Instruction }
+import ../plan/dispatch { Dispatch }
 import ../plan/route { Route }
-import ../plan/week { DayPlan }
 import ./advice_views { AdvisedCurbs }
+import ./itinerary { Itinerary }
 import ./pin_views { PickedCurbs, PinnedCurbs }
 import ./pinning
 import ./progress { progress_at }
 import ./route_layers { FleetKey, MissedLines, RouteKey, RouteLines, RunNumbers, frame_for }
 import ./viewing
 
+live shows_advice = viewing.section == :advice
+
+// The `steps_begun` of a route that isn't being played. The advice is about the whole week, so the
+// day's routes fade behind it.
+live steps_at_rest: Int? = if @shows_advice { 0 } else { none }
+
 // It has the whole fleet, unless one route is `chosen`.
-pub view RouteMap(plan: DayPlan, chosen: Size?) {
-  live dispatch = plan.dispatch
-  live town = @dispatch.town
-  live shown: List<Route> = if chosen is some(at) {
-    [@dispatch.routes[at]]
+pub view RouteMap(dispatch: Dispatch, chosen: Itinerary?) {
+  if chosen is some(one) {
+    <SweeperMap key={one.place} dispatch={dispatch} route={one.route} lines={one.lines}/>
   } else {
-    @dispatch.routes
+    <FleetMap dispatch={dispatch}/>
+  }
+}
+
+view FleetMap(dispatch: Dispatch) {
+  <DayCanvas dispatch={dispatch} routes={dispatch.routes}>
+    view overlay() {
+      <FleetKey town={dispatch.town} routes={dispatch.routes} missed={dispatch.missed}/>
+    }
+    <Roads town={dispatch.town}/>
+    <PinnedCurbs dispatch={dispatch}/>
+    for i, route in dispatch.routes key i {
+      <g class="sweeper-{i} one-color"><RouteLines route={route} steps_begun={@steps_at_rest}/></g>
+    }
+    <MissedLines town={dispatch.town} missed={dispatch.missed}/>
+    <Landmarks town={dispatch.town}/>
+    if @shows_advice { <AdvisedCurbs town={dispatch.town}/> }
+    <PickedCurbs dispatch={dispatch}/>
+  </DayCanvas>
+}
+
+view SweeperMap(dispatch: Dispatch, route: Route, lines: [Instruction]) {
+  live steps_begun: Int? = if viewing.time is some(now) {
+    route.steps.count(step => step.start <= now)
+  } else {
+    @steps_at_rest
   }
 
-  live shows_advice = viewing.section == :advice
+  <DayCanvas dispatch={dispatch} routes={[route]}>
+    view overlay() {
+      <RouteKey route={route} missed={dispatch.missed}/>
+      <Caption lines={lines}/>
+    }
+    <Roads town={dispatch.town}/>
+    <HighlightedLine route={route} lines={lines}/>
+    <PinnedCurbs dispatch={dispatch}/>
+    <RouteLines route={route} steps_begun={@steps_begun}/>
+    <MissedLines town={dispatch.town} missed={dispatch.missed}/>
+    <Landmarks town={dispatch.town}/>
+    if pinning.picked is none {
+      <RunNumbers route={route} lines={lines} steps_begun={@steps_begun}/>
+    }
+    if @shows_advice { <AdvisedCurbs town={dispatch.town}/> }
+    <PickedCurbs dispatch={dispatch}/>
+    <Truck route={route}/>
+  </DayCanvas>
+}
 
-  // The advice is about the whole week, so the day's routes fade behind it.
-  live steps_begun: Int? = match (viewing.time, chosen) {
-    (some(now), some(at)) => @dispatch.routes[at].steps.count(step => step.start <= now)
-    else => if @shows_advice { 0 } else { none }
-  }
-
+// It starts out framing these routes, or the whole town for the advice. A tap picks a curb.
+view DayCanvas(dispatch: Dispatch, routes: [Route], children: view(), overlay: view()) {
   <Canvas
-    key={(@dispatch.day, @shows_advice, chosen)}
+    key={(dispatch.day, @shows_advice)}
     home={
       if @shows_advice {
-        Frame.around(@town.corners())
+        Frame.around(dispatch.town.corners())
       } else {
-        frame_for(@town, @shown, @dispatch.missed)
+        frame_for(dispatch.town, routes, dispatch.missed)
       }
     }
-    on.tap={pinning.toggle_curb(curb_near(@town, value) else return)}
+    overlay={overlay}
+    on.tap={pinning.toggle_curb(curb_near(dispatch.town, value) else return)}
   >
-    view overlay() {
-      if chosen is some(at) {
-        <RouteKey route={@dispatch.routes[at]} missed={@dispatch.missed}/>
-        <Caption lines={plan.directions[at]}/>
-      } else {
-        <FleetKey town={@town} routes={@dispatch.routes} missed={@dispatch.missed}/>
-      }
-    }
-    <Roads town={@town}/>
-    if chosen is some(at) {
-      <HighlightedLine route={@dispatch.routes[at]} lines={plan.directions[at]}/>
-    }
-    <PinnedCurbs dispatch={@dispatch}/>
-    for i, route in @shown key i {
-      <g class="sweeper-{i}" class.one-color={chosen is none}>
-        <RouteLines route={route} steps_begun={@steps_begun}/>
-      </g>
-    }
-    <MissedLines town={@town} missed={@dispatch.missed}/>
-    <Landmarks town={@town}/>
-    if chosen is some(at) and pinning.picked is none {
-      <RunNumbers
-        route={@dispatch.routes[at]}
-        lines={plan.directions[at]}
-        steps_begun={@steps_begun}
-      />
-    }
-    if @shows_advice { <AdvisedCurbs town={@town}/> }
-    <PickedCurbs dispatch={@dispatch}/>
-    if chosen is some(at) { <Truck route={@dispatch.routes[at]}/> }
+    children()
   </Canvas>
 }
 

@@ -5,6 +5,7 @@ import ../plan/week { DayPlan }
 import ../town/geometry { miles_text }
 import ../town/names { CurbNames }
 import ../town/signs { clock_text }
+import ./itinerary { Itinerary }
 
 // From when the first of them leaves until the last is back.
 pub fn working_hours(routes: [Route]) -> Text {
@@ -18,10 +19,14 @@ pub fn status_of(route: Route) -> Text {
   if route.goes_out() { working_hours([route]) } else { "Stays in the yard" }
 }
 
-pub view DayFigures(dispatch: Dispatch) {
-  swept = dispatch.swept().size
-
-  <Figures curbs="{swept} of {swept + dispatch.missed.size}" routes={dispatch.routes}/>
+// The day's figures, or just the `chosen` sweeper's if it's one of several.
+pub view DayFigures(dispatch: Dispatch, chosen: read Itinerary?) {
+  if chosen is some(one) and one.is_one_of_several() {
+    <RouteFigures route={one.route}/>
+  } else {
+    swept = dispatch.swept().size
+    <Figures curbs="{swept} of {swept + dispatch.missed.size}" routes={dispatch.routes}/>
+  }
 }
 
 // Misses belong to the day, so one sweeper of several has just a count of its curbs.

@@ -1,8 +1,9 @@
 // Which route is being looked at, and how far it has been played.
-import ../plan/dispatch { Dispatch }
+import ../plan/week { DayPlan }
 import ../store
 import ../town/signs { Day }
 import ../town/sweeper { SweeperId }
+import ./itinerary { Itinerary, itinerary_at }
 
 // Seconds of the route that play in each real one. Stops go by ten times as fast.
 const playing_speed = 150.0
@@ -36,8 +37,9 @@ pub fn show_time(next: Int?) {
 }
 
 // Which of the day's routes is shown by itself. A town's only sweeper needn't be chosen.
-pub fn chosen_in(dispatch: Dispatch, id: SweeperId?) -> Size? {
-  if dispatch.routes.size == 1 { 0 } else { dispatch.routes.find_where(it => it.sweeper.id == id) }
+pub fn chosen_in(plan: DayPlan, id: SweeperId?) -> Itinerary? {
+  routes = plan.dispatch.routes
+  itinerary_at(plan, try routes.find_where(route => routes.size == 1 or route.sweeper.id == id))
 }
 
 // `moving` has the start and the end of each step.

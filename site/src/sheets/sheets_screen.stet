@@ -3,10 +3,11 @@ import icons { Icon }
 import ../map/frame { Frame }
 import ../map/layers { ClosureOnlyKey, Landmarks, Roads }
 import ../plan/week { DayPlan, Week }
+import ../routes/itinerary { Itinerary, itinerary_at }
 import ../routes/route_layers {
   MissedLines, RouteKey, RouteLines, RunNumbers, frame_for, load_colors,
 }
-import ../routes/summary { DayFigures, MissedCurbs, RouteFigures, working_hours }
+import ../routes/summary { DayFigures, MissedCurbs, working_hours }
 import ../routes/turn_list { TurnText }
 import ../town/signs { Day }
 import ../town/sweeper { SweeperId }
@@ -50,17 +51,21 @@ pub view SheetsScreen(week: Week) {
       }
     }
     for i, day in @days key day {
-      pages = @printout[i]
-      for at in pages.routes {
-        <Sheet plan={week.on(day)} at={at} has_misses={pages.misses == :with_the_route}/>
+      (plan, pages) = (week.on(day), @printout[i])
+      for place in pages.routes {
+        <Sheet
+          plan={plan}
+          itinerary={itinerary_at(plan, place)}
+          has_misses={pages.misses == :with_the_route}
+        />
       }
-      if pages.misses == :by_themselves { <MissedSheet plan={week.on(day)}/> }
+      if pages.misses == :by_themselves { <MissedSheet plan={plan}/> }
     }
   </div>
 }
 
-view Sheet(plan: DayPlan, at: Size, has_misses: Bool) {
-  (route, lines) = (plan.dispatch.routes[at], plan.directions[at])
+view Sheet(plan: DayPlan, itinerary: Itinerary, has_misses: Bool) {
+  (route, lines) = (itinerary.route, itinerary.lines)
   missed: List<Curb> = if has_misses { plan.dispatch.missed } else { [] }
   loads = route.load_numbers()
 
@@ -74,11 +79,7 @@ view Sheet(plan: DayPlan, at: Size, has_misses: Bool) {
       <span class="blank">"Driver"</span>
       <span class="blank">"Date"</span>
     </header>
-    if plan.dispatch.routes.size == 1 {
-      <DayFigures dispatch={plan.dispatch}/>
-    } else {
-      <RouteFigures route={route}/>
-    }
+    <DayFigures dispatch={plan.dispatch} chosen={itinerary}/>
     <SheetMap
       frame={frame_for(route.town, [route], missed)}
       label="Map of {route.day.title}'s route"
