@@ -2,11 +2,11 @@
 import icons { Icon }
 import unicode
 import widgets/dialog
+import ./day_toggles { DayToggles }
 import ./hours_fields { HoursFields }
 import ./planning
 import ./store
 import ./town/fleet { Fault, Fleet, fault_in, most_sweepers, next_sweeper, with_changes }
-import ./town/signs { Day }
 import ./town/sweeper { Settings, Sweeper }
 
 // Ids are drawn at random, so that a new sweeper is never taken for one that another tab has added
@@ -87,10 +87,6 @@ fn fault_text(fault: Fault) -> Text {
 }
 
 view SweeperFields(edit sweeper: Sweeper, can_remove: Bool, on.remove) {
-  fn toggle(toggled: Day) {
-    @sweeper.days = Day.all.filter(day => @sweeper.works_on(day) != (day == toggled))
-  }
-
   <fieldset class="card stack">
     <legend class="sr-only">{@sweeper.name}</legend>
     <div class="sweeper-name">
@@ -108,19 +104,11 @@ view SweeperFields(edit sweeper: Sweeper, can_remove: Bool, on.remove) {
     </div>
     <fieldset>
       <legend>"Days it works"</legend>
-      <div class="day-toggles">
-        for day in Day.all {
-          <button
-            type="button"
-            class="small day-{day.name}"
-            aria-label="{@sweeper.name} works on {day.title}"
-            aria-pressed={@sweeper.works_on(day)}
-            on.click={toggle(day)}
-          >
-            {day.short}
-          </button>
-        }
-      </div>
+      <DayToggles
+        days={@sweeper.days}
+        name="{@sweeper.name} works"
+        on.change={@sweeper.days = value}
+      />
     </fieldset>
     <SettingsFields settings={edit @sweeper.settings}/>
   </fieldset>

@@ -223,14 +223,3 @@ pub fn Route.brushes_up_feet(self) -> Int {
 
 // The trips back to the yard during the day, which doesn't count the one that ends it.
 pub fn Route.yard_trips(self) -> Int { max(@steps.count(step => step.leaves_yard) - 1, 0) }
-
-// For each step, how many trips to the yard came before it.
-pub fn Route.load_numbers(self) -> List<Int> {
-  var numbers = List<Int>(), number = -1
-  for step in @steps {
-    if step.leaves_yard { number += 1 }
-    numbers.push(number)
-  }
-
-  numbers
-}

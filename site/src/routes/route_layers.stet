@@ -5,9 +5,7 @@ import ../map/shapes
 import ../plan/directions { Instruction }
 import ../plan/route { Route }
 import ../town/town { Curb, Town }
-
-// The styles have this many colors for loads, which then repeat.
-pub const load_colors = 4
+import ./load_colors { LoadColors, color_count }
 
 // The part of the town that the day is about, or all of it on a day off.
 pub fn frame_for(town: Town, routes: [Route], missed: [Curb]) -> Frame {
@@ -19,13 +17,13 @@ pub fn frame_for(town: Town, routes: [Route], missed: [Curb]) -> Frame {
 
 // While a route is being played, the steps past `steps_begun` are faint.
 pub view RouteLines(route: Route, steps_begun: Int? = none) {
-  loads = route.load_numbers()
+  colors = LoadColors(route)
 
   for i, step in route.steps key i {
     is_ahead = i >= (steps_begun else route.steps.size)
     if step.swept is some(curb) {
       line = shapes.curb_line(route.town, curb)
-      <g class="load-{loads[i] % load_colors}" class.ahead={is_ahead}>
+      <g class="load-{colors.of_step(i)}" class.ahead={is_ahead}>
         <Stroke class="curb" along={line}/>
         <Marker at={line.point_at(0.7)} degrees={line.degrees()}>
           <path class="arrowhead" d="M-24 -31L30 0L-24 31Z"/>
@@ -49,13 +47,13 @@ pub view MissedLines(town: Town, missed: [Curb]) {
 
 // Each run of sweeping is marked, where it starts, with its number in the directions.
 pub view RunNumbers(route: Route, lines: [Instruction], steps_begun: Int? = none) {
-  loads = route.load_numbers()
+  colors = LoadColors(route)
 
   for i, line in lines key i {
     if line.first_step >= (steps_begun else route.steps.size) { continue }
     curb = line.curbs.first() else continue
     at = shapes.curb_line(route.town, curb, offset: 58.0).point_at(0.14)
-    <Marker class="run-number load-{loads[line.first_step] % load_colors}" at={at}>
+    <Marker class="run-number load-{colors.of_line(line)}" at={at}>
       <circle r="50"/>
       <text>"{i + 1}"</text>
     </Marker>
@@ -64,11 +62,11 @@ pub view RunNumbers(route: Route, lines: [Instruction], steps_begun: Int? = none
 
 pub view RouteKey(route: Route, missed: [Curb]) {
   <ul class="map-key" aria-label="Key">
-    for load in 0..=min(route.yard_trips(), load_colors - 1) {
-      is_reused = load + load_colors <= route.yard_trips()
+    for load in 0..=min(route.yard_trips(), color_count - 1) {
+      is_reused = load + color_count <= route.yard_trips()
       <li class="load-{load}">
         <i class="swatch"></i>
-        if is_reused { "Loads {load + 1}, {load + 1 + load_colors}…" } else { "Load {load + 1}" }
+        if is_reused { "Loads {load + 1}, {load + 1 + color_count}…" } else { "Load {load + 1}" }
       </li>
     }
     <OtherMarks town={route.town} missed={missed}/>

@@ -3,8 +3,8 @@ import icons { Icon }
 import ../plan/route { Route }
 import ../town/signs { clock_text }
 import ../town/sweeper { Load }
+import ./load_colors { LoadColors }
 import ./progress { load_before, progress_at }
-import ./route_layers { load_colors }
 import ./viewing
 
 pub view Timeline(route: Route) {
@@ -75,11 +75,11 @@ view Chart(route: Route, start: Int, end: Int) {
 }
 
 view Levels(route: Route) {
-  loads = route.load_numbers()
+  colors = LoadColors(route)
 
   for i, step in route.steps key i {
     <rect
-      class="band load-{loads[i] % load_colors}"
+      class="band load-{colors.of_step(i)}"
       class.lifted={step.swept is none}
       x={step.start}
       y="110"

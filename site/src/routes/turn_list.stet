@@ -4,8 +4,8 @@ import ../plan/directions { Instruction }
 import ../plan/route { Route }
 import ../town/pins { is_pinned }
 import ../town/signs { clock_text }
+import ./load_colors { LoadColors }
 import ./pinning
-import ./route_layers { load_colors }
 import ./viewing
 
 pub view TurnList(route: Route, lines: [Instruction]) {
@@ -15,12 +15,14 @@ pub view TurnList(route: Route, lines: [Instruction]) {
     none
   }
 
-  loads = route.load_numbers()
+  colors = LoadColors(route)
 
   <ol class="turns" aria-label="Directions" on.pointerleave={viewing.highlight(none)}>
     for i, line in lines key i {
-      load = (loads.get(line.first_step) else 0) % load_colors
-      <li class="{line.activity.name} load-{load}" on.pointerenter={viewing.highlight(i)}>
+      <li
+        class="{line.activity.name} load-{colors.of_line(line)}"
+        on.pointerenter={viewing.highlight(i)}
+      >
         <button
           class="plain turn"
           aria-current={i == @current}

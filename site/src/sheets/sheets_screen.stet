@@ -4,9 +4,8 @@ import ../map/frame { Frame }
 import ../map/layers { ClosureOnlyKey, Landmarks, Roads }
 import ../plan/week { DayPlan, Week }
 import ../routes/itinerary { Itinerary, itinerary_at }
-import ../routes/route_layers {
-  MissedLines, RouteKey, RouteLines, RunNumbers, frame_for, load_colors,
-}
+import ../routes/load_colors { LoadColors }
+import ../routes/route_layers { MissedLines, RouteKey, RouteLines, RunNumbers, frame_for }
 import ../routes/summary { DayFigures, MissedCurbs, working_hours }
 import ../routes/turn_list { TurnText }
 import ../town/signs { Day }
@@ -67,7 +66,7 @@ pub view SheetsScreen(week: Week) {
 view Sheet(plan: DayPlan, itinerary: Itinerary, has_misses: Bool) {
   (route, lines) = (itinerary.route, itinerary.lines)
   missed: List<Curb> = if has_misses { plan.dispatch.missed } else { [] }
-  loads = route.load_numbers()
+  colors = LoadColors(route)
 
   <article class="route-sheet light">
     <header>
@@ -94,8 +93,7 @@ view Sheet(plan: DayPlan, itinerary: Itinerary, has_misses: Bool) {
     if has_misses { <MissedCurbs plan={plan}/> }
     <ol class="sheet-turns">
       for i, line in lines key i {
-        load = (loads.get(line.first_step) else 0) % load_colors
-        <li class="{line.activity.name} load-{load}">
+        <li class="{line.activity.name} load-{colors.of_line(line)}">
           <div class="turn"><TurnText line={line} number={i + 1}/></div>
         </li>
       }
