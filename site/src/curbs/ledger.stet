@@ -3,7 +3,8 @@ import fields
 import ../plan/week { Week }
 import ../town/names { CurbNames }
 import ../town/signs { Day, Hours, clock_text }
-import ../town/town { BlockId, Curb, Town, street_key }
+import ../town/spelling { name_key }
+import ../town/town { BlockId, Curb, Town }
 
 pub table Outcome | label: Str {
   swept           | "Swept"
@@ -68,7 +69,7 @@ fn entry_for(town: Town, curb_names: CurbNames, curb: Curb, day: Day?) -> Entry 
     id: "{curb.block} {curb.side.name} {day?.name else ""}",
     block: curb.block,
     street: name.street,
-    street_key: street_key(name.street),
+    street_key: name_key(name.street),
     side: name.side,
     span: name.span,
     day,

@@ -84,7 +84,9 @@ pub view ClosureOnlyKey(town: Town) {
 
 // The sign stands just before the corner, toward the side that can't be taken.
 view NoTurnSign(town: Town, turn: Turn) {
-  if not town.is_open(turn.from) or not town.is_open(turn.into) or not town.is_possible(turn) {
+  if not town.is_passable(turn.from)
+      or not town.is_passable(turn.into)
+      or not town.is_possible(turn) {
     return
   }
 

@@ -1,7 +1,8 @@
-// Where things are drawn on the map, and what's under the pointer. Sizes are in feet, and streets
+// Where things are drawn on the map. Sizes are in feet, and streets
 // are drawn wider than life so that their two sides can be told apart.
 import ../town/geometry { Line, Point }
-import ../town/town { Block, BlockId, Curb, Lane, Town, street_key }
+import ../town/spelling { name_key }
+import ../town/town { Block, BlockId, Curb, Lane, Town }
 
 const lane_offset = 13.0
 const curb_offset = 44.0
@@ -33,7 +34,7 @@ pub data Label { text: Text, at: Point, degrees: F64 }
 // Each street is named once, beside its middle block and the right way up.
 pub fn street_labels(town: Town) -> List<Label> {
   var streets = Map<Text, List<BlockId>>()
-  for id, block in town.blocks { streets.get_or_insert(street_key(block.street), []).push(id) }
+  for id, block in town.blocks { streets.get_or_insert(name_key(block.street), []).push(id) }
 
   streets.map((_, all) => {
     block = town.block(all[(all.size - 1) / 2])

@@ -1,9 +1,10 @@
 // Finds the signs whose hours cause detours or misses, by trying their neighbors' hours on them.
+import ../town/spelling { name_key }
 import ./crews { search_day }
 import ./lineup { Lineup }
 import ../town/geometry { feet_per_mile }
 import ../town/signs { Day, Sign, minutes_per_day }
-import ../town/town { BlockId, Curb, Town, curbs_of, street_key }
+import ../town/town { BlockId, Curb, Town, curbs_of }
 import ./network { Networks }
 import ./project { Project }
 import ./week { Week }
@@ -162,7 +163,7 @@ fn groups_of(town: Town) -> List<(Sign, List<Curb>)> {
     patch = patch_from(town, first, edit seen)
     var streets = Map<Text, List<Curb>>()
     for curb in patch {
-      streets.get_or_insert(street_key(town.block(curb.block).street), []).push(curb)
+      streets.get_or_insert(name_key(town.block(curb.block).street), []).push(curb)
     }
 
     for _, curbs in streets { groups.push((sign, curbs)) }

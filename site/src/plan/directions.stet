@@ -2,7 +2,7 @@
 import ../town/geometry { Bend, distance_text }
 import ../town/names { Landmark, fork_name, fork_of, landmark_at, ordinal_text, with_fork }
 import ../town/signs { Hours, clock_text }
-import ../town/town { Curb, Side, Town, Turn }
+import ../town/town { Curb, Side, Turn }
 import ./route { Route, Step }
 
 pub type Activity = sweeping | driving | waiting | in_yard

@@ -102,7 +102,7 @@ test "a fork gets a line of its own, even if the sweeping carries on" {
   ]
 }
 
-test "forks at the yard's gate are counted from the left, including one that's closed" {
+test "forks at the yard's gate are counted from the left, including a one-way that leads in" {
   var town = Town { ..oak_loop(), yard: at(1000, 0) }
   town.block(4).traffic = :forward_only
   draw_through(edit town, "Oak Loop", [at(1000, 0), at(1400, 0)])

@@ -33,7 +33,7 @@ spec fn after_stop(
 
   hours = try town.hours_at(curb, day)
   is_forward = block.traffic == :forward_only or (block.traffic == :two_way and curb.side == :right)
-  place = try roads.place_if_open(Lane { block: curb.block, is_forward })
+  place = try roads.place_if_passable(Lane { block: curb.block, is_forward })
   feet = block.line.feet()
   start = max(truck.time + try roads.seconds_between(truck.place, place), hours.from * 60)
   time = start + (feet * 3600).ceil_div(settings.sweeping_mph * 5280)

@@ -7,7 +7,7 @@ import ../town/town { Lane, Town, Turn }
 // A turn counts as this much extra driving, so that long straight runs win a tie.
 const feet_per_turn = 30
 
-// A place is the yard, which is 0, or one of the open lanes, which are numbered from 1.
+// A place is the yard, which is 0, or one of the passable lanes, which are numbered from 1.
 pub type Place = Int
 pub const yard: Place = 0
 
@@ -25,7 +25,7 @@ data Link { feet: Int, seconds: Int, exits: List<Exit> }
 data Exit { into: Place, turns: Int = 0 }
 
 pub fn Network.new(town: Town, settings: Settings) -> Network {
-  lanes = town.open_lanes()
+  lanes = town.passable_lanes()
   var places = Map<Lane, Place>(), leaving = Map<Point, List<Place>>()
   for i, lane in lanes {
     places[lane] = i + 1
@@ -87,14 +87,14 @@ fn legs_from(links: [Link], from: Place) -> List<Leg?> {
   legs
 }
 
-pub spec fn Network.place_if_open(self, lane: Lane) -> Place? { @places.get(lane) }
+pub spec fn Network.place_if_passable(self, lane: Lane) -> Place? { @places.get(lane) }
 
 pub spec fn Network.seconds_between(self, from: Int, to: Int) -> Int? {
   (try (try @legs.get(from)).get(to))?.seconds
 }
 
 pub fn Network.place_of(self, lane: Lane) -> Place {
-  @places.get(lane) else panic("the lane isn't open")
+  @places.get(lane) else panic("the lane isn't passable")
 }
 
 // Returns none if there's no legal way.

@@ -40,7 +40,7 @@ test "there's no way out of a one-way dead end" {
 fn expect_best_legs(town: Town, sweeper: Sweeper) {
   networks = Networks(town)
   (network, model) = (networks.of(sweeper), atlas_of(town, sweeper.settings))
-  places = town.open_lanes().map(lane => (some(lane), network.place_of(lane))) + [(none, yard)]
+  places = town.passable_lanes().map(lane => (some(lane), network.place_of(lane))) + [(none, yard)]
 
   var drives = Map<(Lane?, Lane?), Drive>()
   for (start, from) in places {

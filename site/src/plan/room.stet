@@ -4,7 +4,7 @@ import ../town/pins { Pin }
 import ../town/signs { Day }
 import ../town/sweeper { Sweeper }
 import ../town/town { Curb, Town }
-import ./drivable { begins_day, can_be_driven, ends_day, sums_up }
+import ./drivable { begins_day, can_be_driven, ends_day }
 import ./lineup { Lineup }
 import ./network { Network, Networks }
 import ./problem { Problem, Stop, curbs_in }

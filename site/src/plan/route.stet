@@ -19,7 +19,7 @@ pub type Route {
   claim every step in @steps { is_within_hours(@town, @day, step) }
   claim every step in @steps { goes_with_traffic(@town, step) }
   claim every step in @steps { avoids_road_works(@town, step) }
-  claim every step in @steps { can_be_driven(@town, @sweeper.settings, step) }
+  claim every step in @steps { is_within_shift_and_speed(@town, @sweeper.settings, step) }
   claim every i in 0..@steps.size { is_entered_legally(@town, @sweeper.settings, @steps, i) }
   claim every i in 0..@steps.size { is_within_capacity(@town, @sweeper.settings, @steps, i) }
   claim if @steps.last() is some(last) { @town.line_of(last.lane).to == @town.yard }
@@ -61,7 +61,7 @@ spec fn avoids_road_works(town: Town, step: Step) -> Bool {
 }
 
 // The step is within the shift, and is no faster than the sweeper can go.
-spec fn can_be_driven(town: Town, settings: Settings, step: Step) -> Bool {
+spec fn is_within_shift_and_speed(town: Town, settings: Settings, step: Step) -> Bool {
   block = town.blocks.get(step.lane.block) else return false
   shift = settings.shift
   mph = if step.swept is none { settings.driving_mph } else { settings.sweeping_mph }
@@ -115,7 +115,7 @@ spec fn keep_the_rules(town: Town, sweeper: Sweeper, day: Day, steps: [Step]) ->
     is_within_hours(town, day, step)
       and goes_with_traffic(town, step)
       and avoids_road_works(town, step)
-      and can_be_driven(town, settings, step)
+      and is_within_shift_and_speed(town, settings, step)
   }
 
   each_is_legal
@@ -162,9 +162,9 @@ fn is_legal(town: Town, settings: Settings, day: Day, step: Step) -> Bool {
     == (is_within_hours(town, day, step)
       and goes_with_traffic(town, step)
       and avoids_road_works(town, step)
-      and can_be_driven(town, settings, step))
+      and is_within_shift_and_speed(town, settings, step))
 
-  if not town.is_open(step.lane) { return false }
+  if not town.is_passable(step.lane) { return false }
   if step.swept is some(curb) {
     hours = town.hours_at(curb, day) else return false
     if not is_during(step, hours) or town.lane_beside(curb) != step.lane { return false }

@@ -128,8 +128,8 @@ fn displace(crew: [Problem], edit pieces: List<List<PieceId>>, cut: Held, edit r
   if not ids.has(id) { ids.insert(rng.below(ids.size + 1), id) }
 }
 
-// Where there's no choice no number is drawn, so a town with one sweeper and no pins gets the
-// routes that it always has.
+// Drawing a number shifts every later one, and so changes the routes that are found. So none is
+// drawn where there's nothing to choose between.
 fn any_below(count: Size, edit rng: random.Rng) -> Int {
   if count == 1 { 0 } else { rng.below(count) }
 }

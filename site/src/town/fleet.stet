@@ -1,6 +1,6 @@
 // The town's sweepers, as a list.
+import ./spelling { name_key }
 import ./sweeper { Sweeper, SweeperId }
-import ./town { street_key }
 
 pub const most_sweepers = 4
 
@@ -13,7 +13,7 @@ pub fn fault_in(sweepers: [Sweeper]) -> Fault? {
   if sweepers.is_empty() { return :no_sweeper }
   if sweepers.size > most_sweepers { return :too_many }
   for i, sweeper in sweepers {
-    if street_key(sweeper.name).is_empty() { return :blank_name }
+    if name_key(sweeper.name).is_empty() { return :blank_name }
     if named(sweepers[..i], sweeper.name) is some(other) { return :same_name(other.name) }
     if sweepers[..i].any(other => other.id == sweeper.id) { return :same_id }
   }
@@ -22,7 +22,7 @@ pub fn fault_in(sweepers: [Sweeper]) -> Fault? {
 }
 
 fn named(sweepers: [Sweeper], name: Str) -> Sweeper? {
-  sweepers.first_where(sweeper => street_key(sweeper.name) == street_key(name))
+  sweepers.first_where(sweeper => name_key(sweeper.name) == name_key(name))
 }
 
 pub fn with_id(sweepers: [Sweeper], id: SweeperId) -> Sweeper? {

@@ -1,11 +1,12 @@
 // What places in the town are called.
 import ./geometry { Line, Point, right_of }
-import ./town { BlockId, Curb, Lane, Town, Turn, curbs_of, street_key }
+import ./spelling { name_key }
+import ./town { BlockId, Curb, Lane, Town, Turn, curbs_of }
 
 // The streets that these blocks are on, each named once.
 pub fn street_names(town: Town, blocks: [BlockId]) -> List<Text> {
   var seen = Set<Text>()
-  blocks.map(id => town.block(id).street).filter(street => seen.add(street_key(street)))
+  blocks.map(id => town.block(id).street).filter(street => seen.add(name_key(street)))
 }
 
 // A line that carries straight on from a street takes its name. Any other gets a number.
@@ -16,9 +17,9 @@ pub fn name_for_new_street(town: Town, line: Line) -> Text {
   }
 
   kind = if line.heading() is :north | :south { "Avenue" } else { "Street" }
-  taken = Set.of(town.blocks.map((_, block) => street_key(block.street)))
+  taken = Set.of(town.blocks.map((_, block) => name_key(block.street)))
   var number = 1
-  while taken.has(street_key("{kind} {number}")) { number += 1 }
+  while taken.has(name_key("{kind} {number}")) { number += 1 }
   "{kind} {number}"
 }
 
@@ -35,10 +36,10 @@ pub fn Landmark.label(self) -> Text {
 }
 
 pub fn Landmark.is_at(self, town: Town, corner: Point) -> Bool {
-  streets = town.blocks_at(corner).map(id => street_key(town.block(id).street))
+  streets = town.blocks_at(corner).map(id => name_key(town.block(id).street))
   is_one_street = streets.all(street => street == streets[0])
   match self {
-    :street(name) => streets.has(street_key(name))
+    :street(name) => streets.has(name_key(name))
     :yard => corner == town.yard
     :dead_end => streets.size == 1
     :fork => is_one_street and streets.size > 2
@@ -65,7 +66,7 @@ pub fn landmark_at(town: Town, id: BlockId, corner: Point) -> Landmark {
 }
 
 // Which fork a lane is, among the ways out of its corner that have its name and that `look_alike`.
-// Those that are closed to the sweeper count too. Returns none if there's no other.
+// Those that aren't passable count too. Returns none if there's no other.
 // `left` and `right` are the words for its two sides.
 pub fn fork_name(
   town: Town,
@@ -149,7 +150,7 @@ pub fn CurbNames.new(town: Town) -> CurbNames {
     span = block_span(town, id)
     for curb in curbs_of(id) {
       name = CurbName { street: block.street, side: block.compass_side(curb.side).name, span }
-      alike.get_or_insert(street_key(name.label()), []).push(curb)
+      alike.get_or_insert(name_key(name.label()), []).push(curb)
       names[curb] = name
     }
   }

@@ -33,12 +33,6 @@ fn dial_text(minute: Int) -> Text { "{(minute / 60 + 11) % 12 + 1}:{(minute % 60
 // A time of day such as "9:05 AM".
 pub fn clock_text(second: Int) -> Text { "{dial_text(second / 60)} {half_of_day(second / 60)}" }
 
-// A length of time such as "1 h 5 min", to the nearest minute.
-pub fn duration_text(seconds: Int) -> Text {
-  minutes = (seconds + 30) / 60
-  if minutes < 60 { "{minutes} min" } else { "{minutes / 60} h {minutes % 60} min" }
-}
-
 // Hours as a sign gives them, such as "8–9:30 AM" or "11 AM–1 PM".
 pub fn Hours.label(self) -> Text {
   is_one_half = half_of_day(@from) == half_of_day(@until) and @until < minutes_per_day

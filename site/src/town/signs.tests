@@ -1,5 +1,4 @@
 expect clock_text(0) == "12:00 AM" and clock_text(12 * 3600 + 359) == "12:05 PM"
-expect duration_text(89) == "1 min" and duration_text(3900) == "1 h 5 min"
 
 test "hours read as they do on a sign" {
   expect Hours { from: 480, until: 570 }.label() == "8–9:30 AM"

@@ -1,6 +1,6 @@
 // Changes to several blocks of one street at once. The blocks may have been drawn in different
 // directions, so they're given as lanes.
-import ./town { Block, BlockId, Curb, Lane, Side, Town, Traffic, Turn }
+import ./town { Block, BlockId, Curb, Lane, Side, Town, Traffic }
 
 // Each block of the same name that's joined to this one through others of that name. They point the
 // way that it does, unless the street forks.

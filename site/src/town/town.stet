@@ -1,9 +1,9 @@
 // Everything that the supervisor enters, and the traffic rules that follow from it.
-import unicode
 import ./fleet { Fleet }
 import ./geometry { Bend, Compass, Line, Point, right_of }
 import ./pins { Pin }
 import ./signs { Day, Hours, Sign }
+import ./spelling { name_key }
 import ./sweeper { Load, Sweeper }
 
 // A leafy block fills the hopper this many times as fast as an ordinary one.
@@ -44,10 +44,7 @@ pub data Town {
 
 pub fn Lane.reversed(self) -> Lane { Lane { block: @block, is_forward: not @is_forward } }
 
-// Names that differ only in capitals, or in how many spaces part their words, are one street.
-pub fn street_key(name: Str) -> Text { unicode.name_key(unicode.words(name).join(" ")) }
-
-pub fn Block.is_on(self, street: Str) -> Bool { street_key(@street) == street_key(street) }
+pub fn Block.is_on(self, street: Str) -> Bool { name_key(@street) == name_key(street) }
 
 pub fn Block.sign(self, side: Side) -> Sign? {
   if side == :left { @left_sign } else { @right_sign }
@@ -83,7 +80,8 @@ pub fn Town.line_of(self, lane: Lane) -> Line {
   if lane.is_forward { line } else { line.reversed() }
 }
 
-pub fn Town.is_open(self, lane: Lane) -> Bool {
+// Whether a sweeper may drive this way, which road works or a one-way would stop.
+pub fn Town.is_passable(self, lane: Lane) -> Bool {
   @blocks.get(lane.block) is some(block)
     and not block.is_closed
     and allows(block.traffic, lane.is_forward)
@@ -91,9 +89,9 @@ pub fn Town.is_open(self, lane: Lane) -> Bool {
 
 pub fn Town.has_road_works(self) -> Bool { @blocks.any((_, block) => block.is_closed) }
 
-pub fn Town.open_lanes(self) -> List<Lane> {
+pub fn Town.passable_lanes(self) -> List<Lane> {
   forward = @blocks.keys().map(block => Lane { block, is_forward: true })
-  forward.flat_map(lane => [lane, lane.reversed()]).filter(lane => @is_open(lane))
+  forward.flat_map(lane => [lane, lane.reversed()]).filter(lane => @is_passable(lane))
 }
 
 pub fn Town.corners(self) -> List<Point> {
@@ -144,7 +142,7 @@ pub fn Town.is_allowed(self, turn: Turn, can_u_turn: Bool) -> Bool {
 
 // The turns that are possible at a corner, including those that are forbidden.
 pub fn Town.turns_at(self, corner: Point) -> List<Turn> {
-  lanes = @open_lanes()
+  lanes = @passable_lanes()
   leaving = lanes.filter(lane => @line_of(lane).from == corner)
   arriving = lanes.filter(lane => @line_of(lane).to == corner)
   arriving

@@ -7,7 +7,7 @@ test "the sides of a two-way block are swept in opposite directions, and of a on
 
   town.block(1).traffic = :backward_only
   expect town.lane_beside(right(1)) == backward(1) and town.lane_beside(left(1)) == backward(1)
-  expect not town.is_open(forward(1)) and town.open_lanes().size == 9
+  expect not town.is_passable(forward(1)) and town.passable_lanes().size == 9
 }
 
 test "a U-turn needs a dead end, or a sweeper that can make one" {
