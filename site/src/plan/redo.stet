@@ -32,18 +32,42 @@ pub fn redo_day(planned: Week, day: Day, seed: Int) -> Redone? {
     is_full(saved.town, Networks(saved.town), day, lineup) and is_tidy(saved.town, lineup)
   }
 
-  town = planned.project.town
-  networks = Networks(town)
+  networks = Networks(planned.project.town)
   starts: List<Lineup> = [planned.project.order_on(day).lineup, Lineup {}]
-  found = starts.filter_map(earlier => {
-    Trial { lineup, dispatch } = try search_day(town, networks, day, earlier, effort, seed: seed)
-    var changed = copy planned.project
-    changed.settle(day, lineup)
-    some(Redone { project: changed, dispatch })
-  })
-
+  found = starts.filter_map(earlier => redone_from(planned.project, networks, day, earlier, seed))
   best = try found.min_by(redone => redone.dispatch.rank())
   if best.dispatch.rank() < planned.on(day).dispatch.rank() { best } else { none }
+}
+
+// The project with the day searched again, starting from the `earlier` lineup.
+fn redone_from(
+  project: Project,
+  networks: Networks,
+  day: Day,
+  earlier: Lineup,
+  seed: Int,
+) -> Redone? {
+  proved require identical(networks, Networks(project.town))
+  claim if result is some(redone) {
+    redone.dispatch.day == day and is_saved_in(redone.project, redone.dispatch)
+  }
+
+  claim if result?.project is some(saved) {
+    identical(saved.town, project.town) and every other: Day {
+      other == day or identical(saved.orders.get(other), project.orders.get(other))
+    }
+  }
+
+  claim if result?.project is some(saved) {
+    lineup = saved.order_on(day).lineup
+    is_full(project.town, networks, day, lineup) and is_tidy(project.town, lineup)
+  }
+
+  Trial { lineup, dispatch } =
+    try search_day(project.town, networks, day, earlier, effort, seed: seed)
+  var changed = copy project
+  changed.settle(day, lineup)
+  Redone { project: changed, dispatch }
 }
 
 // The page saves the project and plans from it, as it does after a reload. That gives the routes
